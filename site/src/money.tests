@@ -1,0 +1,32 @@
+test "figures are grouped in thousands, lakhs and crores" {
+  expect in_figures(0) == "₹0.00"
+  expect in_figures(999.99) == "₹999.99"
+  expect in_figures(1000) == "₹1,000.00"
+  expect in_figures(99_999.05) == "₹99,999.05"
+  expect in_figures(100_000) == "₹1,00,000.00"
+  expect in_figures(12_345_678.90) == "₹1,23,45,678.90"
+  expect in_figures(max_amount) == "₹1,00,00,00,000.00"
+}
+
+test "grouping changes no digit" (amount: Amount) {
+  expect Rupees.read(in_figures(amount).replace("₹", "").replace(",", "")) == amount
+}
+
+test "amounts are spelled as on a cheque" {
+  expect in_words(0) == "Rupees Zero Only"
+  expect in_words(0.01) == "One Paisa Only"
+  expect in_words(1) == "Rupee One Only"
+  expect in_words(19.20) == "Rupees Nineteen and Twenty Paise Only"
+  expect in_words(100_001) == "Rupees One Lakh One Only"
+  expect in_words(111_213_014.15)
+    == "Rupees Eleven Crore Twelve Lakh Thirteen Thousand Fourteen and Fifteen Paise Only"
+  expect in_words(161_718_010.58)
+    == "Rupees Sixteen Crore Seventeen Lakh Eighteen Thousand Ten and Fifty-Eight Paise Only"
+  expect in_words(3_245_679.90)
+    == "Rupees Thirty-Two Lakh Forty-Five Thousand Six Hundred Seventy-Nine and Ninety Paise Only"
+  expect in_words(3_640_000_087) == "Rupees Three Hundred Sixty-Four Crore Eighty-Seven Only"
+}
+
+test "different amounts are never spelled alike" (first: Amount, second: Amount) {
+  expect (in_words(first) == in_words(second)) == (first == second)
+}
