@@ -1,0 +1,82 @@
+// Which flats a rule covers.
+import ./flat { Extent, Flat, Floor, Measure, floor_name }
+
+pub table Comparison | for_floors: Str | for_areas: Str {
+  more               | "above"         | "over"
+  less               | "below"         | "under"
+  at_least           | "on or above"   | "of at least"
+  at_most            | "on or below"   | "of at most"
+}
+
+pub type Condition =
+  | named(List<Text>)
+  | in_wings(List<Text>)
+  | on_floors(List<Floor>)
+  | floor(Comparison, Floor)
+  | area(Comparison, Extent)
+  | having(feature: Text)
+  | lacking(feature: Text)
+
+// The flats that meet all of these conditions, which is every flat if there are none.
+pub data Group { conditions: List<Condition> = [] }
+
+// The flats that are in some included group, and in no excepted one.
+pub data Payers { included: List<Group> = [Group {}], excepted: List<Group> = [] }
+
+pub fn Payers.covers(self, flat: Flat) -> Bool {
+  @included.any(group => group.covers(flat)) and not @excepted.any(group => group.covers(flat))
+}
+
+fn Group.covers(self, flat: Flat) -> Bool {
+  @conditions.all(condition => condition.is_met_by(flat))
+}
+
+fn Condition.is_met_by(self, flat: Flat) -> Bool {
+  match self {
+    :named(names) => names.has(flat.name)
+    :in_wings(wings) => wings.has(flat.wing)
+    :on_floors(floors) => floors.has(flat.floor)
+    :floor(comparison, floor) => comparison.holds(flat.floor, floor)
+    :area(comparison, area) => comparison.holds(flat.area.units, area.units)
+    :having(feature) => flat.count(feature) > 0
+    :lacking(feature) => flat.count(feature) == 0
+  }
+}
+
+fn Comparison.holds(self, value: Int, limit: Int) -> Bool {
+  match self {
+    :more => value > limit
+    :less => value < limit
+    :at_least => value >= limit
+    :at_most => value <= limit
+  }
+}
+
+// Says it back in one fixed wording, so that the writer can see how their sentence was understood.
+pub fn Payers.describe(self) -> Text {
+  included = @included.map(group => group.describe()).join(", plus ")
+  if @excepted.is_empty() { return included }
+  "{included}, except {@excepted.map(group => group.describe()).join(" and ")}"
+}
+
+fn Group.describe(self) -> Text {
+  if @conditions.is_empty() { return "all flats" }
+  "flats {@conditions.map(condition => condition.describe()).join(" ")}"
+}
+
+fn Condition.describe(self) -> Text {
+  match self {
+    :named(names) => "numbered {either(names)}"
+    :in_wings(wings) => "in wing {either(wings)}"
+    :on_floors(floors) => "on the {either(floors.map(floor_name))} floor"
+    :floor(comparison, floor) => "{comparison.for_floors} the {floor_name(floor)} floor"
+    :area(comparison, area) => "{comparison.for_areas} {Measure.area.describe(area)}"
+    :having(feature) => "listed with “{feature}”"
+    :lacking(feature) => "listed without “{feature}”"
+  }
+}
+
+fn either(choices: [Text]) -> Text {
+  if choices.size < 2 { return choices.join("") }
+  "{choices[..choices.size - 1].join(", ")} or {choices[choices.size - 1]}"
+}
