@@ -1,0 +1,99 @@
+// Shares one expense among the flats. The page's promises about money are proved here.
+import ./flat { Extent, Flat, Measure }
+import ./money { Amount, Rupees, max_amount }
+import ./payers { Payers }
+
+pub type Method =
+  | shared  // The amount is a total, which is divided in proportion to the measure.
+  | rate    // The amount is charged for each unit of the measure.
+
+pub data Rule { amount: Amount, method: Method, measure: Measure, payers: Payers = Payers {} }
+
+// There's a share for every flat, in the order of the flats.
+pub data Split { rule: Rule, total: Amount, shares: List<Rupees> }
+
+pub type Sharing =
+  | split(Split)
+  | matches_no_flat
+  | nothing_to_measure  // It goes by parking, say, and none of its flats has any.
+  | too_large
+
+// How much a flat counts for under this rule.
+pub fn Rule.weight(self, flat: Flat) -> Extent {
+  if @payers.covers(flat) { flat.measure(@measure) } else { 0 }
+}
+
+// What a household can rely on, whatever the rule says.
+pub spec fn is_fair(split: Split, flats: [Flat]) -> Bool {
+  (rule, shares) = (split.rule, split.shares)
+  shares.size == flats.size
+    // The shares add up to the expense exactly.
+    and shares.sum(share => share.units) == split.total.units
+    // Nobody is paid, and a flat that the rule leaves out pays nothing.
+    and every i, flat in flats {
+      shares[i] >= 0 and (rule.payers.covers(flat) or shares[i] == 0)
+    }
+    // Flats that the rule treats alike differ by at most one paisa.
+    and every i, one in flats {
+      every j, other in flats {
+        if rule.weight(one) == rule.weight(other) { shares[i].units - shares[j].units <= 1 }
+      }
+    }
+}
+
+// Each share is the amount that the rule asks for, apart from rounding.
+pub spec fn follows_rule(split: Split, flats: [Flat]) -> Bool {
+  (rule, shares) = (split.rule, split.shares)
+  whole = flats.sum(flat => rule.weight(flat).units)
+  shares.size == flats.size and match rule.method {
+    :shared => split.total == rule.amount and every i, flat in flats {
+      -whole < shares[i].units * whole - rule.amount.units * rule.weight(flat).units < whole
+    }
+    :rate => every i, flat in flats {
+      -50 < shares[i].units * 100 - rule.amount.units * rule.weight(flat).units <= 50
+    }
+  }
+}
+
+pub fn share(rule: Rule, flats: [Flat]) -> Sharing {
+  claim (result is :matches_no_flat) == every flat in flats { not rule.payers.covers(flat) }
+  claim match result {
+    :split(split) => split.rule == rule and is_fair(split, flats) and follows_rule(split, flats)
+    :matches_no_flat | :nothing_to_measure => every flat in flats { rule.weight(flat) == 0 }
+    :too_large => rule.method is :rate
+      and flats.sum(flat => at_rate(rule.amount, rule.weight(flat)).units) > max_amount.units
+  }
+
+  if not flats.any(flat => rule.payers.covers(flat)) { return :matches_no_flat }
+  if flats.all(flat => rule.weight(flat) == 0) { return :nothing_to_measure }
+
+  match rule.method {
+    :shared => {
+      shares = rule.amount.split_by_weights(flats.map(flat => rule.weight(flat).units))
+        else panic("some weight is positive, and none is negative")
+      :split(Split { rule, total: rule.amount, shares })
+    }
+    :rate => {
+      shares = flats.map(flat => at_rate(rule.amount, rule.weight(flat)))
+      total = add_up(shares) else return :too_large
+      :split(Split { rule, total, shares })
+    }
+  }
+}
+
+// This rounds to the nearest paisa, and rounds a half up.
+fn at_rate(rate: Amount, quantity: Extent) -> Rupees {
+  Rupees.units((rate.units * quantity.units + 50) / 100)
+}
+
+// Returns none if the total is more than an expense may be.
+fn add_up(shares: [Rupees]) -> Amount? {
+  var total: Amount = 0
+  for at, share in shares {
+    invariant total.units == shares[..at].sum(earlier => earlier.units)
+
+    total = try Amount.of(total + share)
+  }
+
+  total
+}

@@ -1,0 +1,55 @@
+import ./fixtures { six_flats }
+import ./payers { Condition, Group }
+
+fn among(condition: Condition) -> Payers {
+  Payers { included: [Group { conditions: [condition] }] }
+}
+
+fn shares_of(rule: Rule, flats: [Flat]) -> Text {
+  :split(split) = share(rule, flats) else return "not shared"
+  "{split.shares.map(share => share.text()).join(" + ")} = {split.total}"
+}
+
+test "the paise left over from an equal split go to the flats that are listed first" {
+  rule = Rule { amount: 100, method: :shared, measure: :flats }
+  expect shares_of(rule, six_flats()) == "16.67 + 16.67 + 16.67 + 16.67 + 16.66 + 16.66 = 100.00"
+}
+
+test "by area, a leftover paisa goes to the flat that lost most in rounding" {
+  // The exact shares are 25.9259…, 37.0370… and 37.0370….
+  upstairs = among(:named(["B-101", "B-201", "B-301"]))
+  rule = Rule { amount: 100, method: :shared, measure: :area, payers: upstairs }
+  expect shares_of(rule, six_flats()) == "0.00 + 0.00 + 0.00 + 25.92 + 37.04 + 37.04 = 100.00"
+}
+
+test "a rate is charged for each unit" {
+  rule = Rule { amount: 300, method: :rate, measure: :feature("parking") }
+  expect shares_of(rule, six_flats()) == "0.00 + 300.00 + 0.00 + 300.00 + 600.00 + 0.00 = 1200.00"
+}
+
+test "a rate is rounded to the nearest paisa for each flat" {
+  areas: List<Extent> = [100.50, 100.49]
+  flats = areas.map(area => Flat { name: "{area}", wing: "", floor: 0, area })
+  expect shares_of(Rule { amount: 0.01, method: :rate, measure: :area }, flats)
+    == "1.01 + 1.00 = 2.01"
+}
+
+test "an expense that nobody would pay isn't shared" {
+  rule = Rule {
+    amount: 100,
+    method: each(Method.shared, Method.rate),
+    measure: :feature("parking"),
+  }
+
+  expect share(rule, []) is :matches_no_flat
+  expect share(Rule { ..rule, payers: among(:floor(:more, 3)) }, six_flats()) is :matches_no_flat
+  expect share(Rule { ..rule, payers: among(:on_floors([0])) }, six_flats()) is :nothing_to_measure
+}
+
+test "the largest amount on the largest flats doesn't overflow" {
+  flats = List.filled(2000, Flat { name: "1", wing: "", floor: 0, area: 100_000 })
+  rule = Rule { amount: max_amount, method: :rate, measure: :area }
+  expect share(rule, flats) is :too_large
+  expect share(Rule { ..rule, method: :shared }, flats) is :split(split)
+    and split.shares.all(share => share == 500_000)
+}
