@@ -43,7 +43,13 @@ pub fn Measure.unit(self) -> Text {
 }
 
 pub fn Measure.units(self) -> Text {
-  if self is :area { @unit() } else { "{@unit()}s" }
+  unit = @unit()
+  if self is :area { return unit }
+  if unit.ends_with("ny") or unit.ends_with("ry") {
+    "{unit[..unit.size - 1]}ies"
+  } else {
+    "{unit}s"
+  }
 }
 
 // Writes a quantity with its unit, as in "1,050.5 sq ft" or "2 parking spaces".
