@@ -1,0 +1,168 @@
+// Reads one line of the list of flats, such as "A-101 Kulkarni, 650 sq ft, 1 parking, rented".
+import ./flat { Extent, Flat, Floor, parking }
+import ./reader { Mark, Problem, Reader, Role, Span, square_feet }
+
+pub data FlatNumber { wing: Text, door: Text }
+
+// Reads "A-101", "a/101", "A101", "B-G2" or "101".
+pub fn read_number(word: Str) -> FlatNumber? {
+  text = word.upper_ascii().replace("/", "-")
+  digits_at = try text.bytes.find_where(byte => byte.is_digit())
+  if text.cut_last('-') is (wing, some(door)) { return FlatNumber { wing, door } }
+  if is_ground_door(text) { return FlatNumber { wing: "", door: text } }
+  FlatNumber { wing: text[..digits_at], door: text[digits_at..] }
+}
+
+fn is_ground_door(door: Str) -> Bool { door.starts_with("G") and door.size <= 3 }
+
+pub fn FlatNumber.name(self) -> Text {
+  if @wing.is_empty() { @door } else { "{@wing}-{@door}" }
+}
+
+// 1203 is on the 12th floor, and 001 and G1 are on the ground. Flat 7 could be anywhere.
+fn FlatNumber.floor(self) -> Floor? {
+  if is_ground_door(@door) { return 0 }
+  digits = @door.bytes.find_where(byte => not byte.is_digit()) else @door.size
+  if digits < 3 { return none }
+  Floor.of(try @door[..digits - 2].to_int())
+}
+
+// What the line has said so far, after the flat's number.
+type Details {
+  household: Text = "",
+  wing: Text? = none,
+  floor: Floor? = none,
+  area: Extent? = none,
+  features: Map<Text, Extent> = Map(),
+}
+
+pub fn read_flat(line: Str, edit marks: List<Mark>) -> Flat fails Problem {
+  var reader = Reader(line)
+  written = read_number(reader.peek())
+    else fail reader.problem("Begin with the flat's number, such as A-101.")
+  reader.at += 1
+  number_span = reader.span_from(0)
+  marks.push(Mark { role: :title, span: number_span })
+
+  details = read_details(edit reader, edit marks)
+  number = FlatNumber { ..written, wing: details.wing else written.wing }
+  if written.wing != "" and written.wing != number.wing {
+    fail Problem { message: "{written.name()} can't be in wing {number.wing}.", span: number_span }
+  }
+
+  name = number.name()
+  area = details.area else fail lacks(name, "an area, such as “650 sq ft”", number_span)
+  floor = details.floor
+    else (number.floor() else fail lacks(name, "a floor, such as “2nd floor”", number_span))
+  Flat {
+    name,
+    wing: number.wing,
+    floor,
+    area,
+    household: details.household,
+    features: details.features,
+  }
+}
+
+fn lacks(name: Str, what: Str, span: Span) -> Problem {
+  Problem { message: "Flat {name} needs a comma and then {what}.", span }
+}
+
+// Rows that are pasted from a spreadsheet have tabs between their cells, and may have no units.
+const area_column = 2
+const parking_column = 3
+
+fn is_at_end_of_detail(reader: Reader) -> Bool { reader.peek() is "" | "," | "\t" }
+
+fn read_details(edit reader: Reader, edit marks: List<Mark>) -> Details {
+  var details = Details { household: read_household(edit reader) }, column = 0
+  while not reader.is_done() {
+    if not is_at_end_of_detail(reader) {
+      fail reader.problem("Put a comma before this. Each detail is like “2 parking” or “rented”.")
+    }
+
+    reader.at += 1
+    column += 1
+    if is_at_end_of_detail(reader) { continue }
+    if column == 1 and details.household == "" and is_at_household(reader) {
+      details.household = read_household(edit reader)
+      continue
+    }
+
+    first = reader.at
+    role = details.read_next(edit reader, column)
+    marks.push(Mark { role, span: reader.span_from(first) })
+  }
+
+  details
+}
+
+fn is_at_household(reader: Reader) -> Bool {
+  var ahead = copy reader
+  reader.is_at(:word) and not reader.sees("wing|no|parking") and ahead.floor() is none
+}
+
+fn read_household(edit reader: Reader) -> Text {
+  reader.accept(":|-|–")
+  first = reader.at
+  while not is_at_end_of_detail(reader) {
+    if reader.sees("parking|floor") or reader.sees(square_feet) {
+      fail reader.problem("Put a comma between the household's name and this.")
+    }
+
+    reader.at += 1
+  }
+
+  if reader.at == first { "" } else { reader.text_of(reader.span_from(first)) }
+}
+
+fn Details.read_next(edit self, edit reader: Reader, column: Int) -> Role {
+  first = reader.at
+  if reader.floor() is some(floor) {
+    if replace(edit @floor, floor) is not none { fail repeated(reader, first) }
+    return :payers
+  }
+
+  if reader.accept("wing") {
+    if is_at_end_of_detail(reader) { fail reader.problem_from(first, "Say which wing.") }
+    reader.at += 1
+    if replace(edit @wing, reader.peek(-1).upper_ascii()) is not none {
+      fail repeated(reader, first)
+    }
+
+    return :payers
+  }
+
+  count: Extent = if reader.is_at(:number) {
+    reader.extent()
+  } else if reader.accept("no") {
+    0
+  } else {
+    1
+  }
+
+  has_number = reader.at > first
+  is_bare = has_number and is_at_end_of_detail(reader)
+  if (has_number and reader.accept(square_feet)) or (is_bare and column == area_column) {
+    if count == 0 {
+      fail reader.problem_from(first, "A flat's area has to be more than 0.")
+    }
+
+    if replace(edit @area, count) is not none { fail repeated(reader, first) }
+    return :amount
+  }
+
+  feature: Text = if is_bare and column == parking_column {
+    parking
+  } else {
+    reader.feature() else fail reader.problem("Say what this is, as in “650 sq ft” or “2 parking”.")
+  }
+
+  if @features.has(feature) { fail repeated(reader, first) }
+  @features[feature] = count
+  :method
+}
+
+fn repeated(reader: Reader, first: Int) -> Problem {
+  reader.problem_from(first, "This line has already given that. Keep just one of them.")
+}

@@ -1,0 +1,52 @@
+fn read_back(line: Str) -> Text {
+  var marks = List<Mark>()
+  flat = read_flat(line, edit marks) catch problem {
+    return "[{line[problem.span.start..problem.span.end]}] {problem.message}"
+  }
+
+  features = flat.features.map((name, count) => " {name}={count.to_int(:down)}").join("")
+  "{flat.name} ({flat.household}) wing={flat.wing} floor={flat.floor} area={flat.area}{features}"
+}
+
+test "a flat has a wing, a floor, an area and whatever else is listed" {
+  expect read_back("a-1203 Mrs. D'Souza, 1,050.25 sq. ft., 2 parking spaces, 5 taps, Rented")
+    == "A-1203 (Mrs. D'Souza) wing=A floor=12 area=1050.25 parking=2 tap=5 rented=1"
+  expect read_back("B/002, जोशी, no parking, 400sqft")
+    == "B-002 (जोशी) wing=B floor=0 area=400.00 parking=0"
+}
+
+test "the wing and the floor come from the number, unless they're given" {
+  expect read_back("G2, 300 sq ft") == "G2 () wing= floor=0 area=300.00"
+  expect read_back("G201, 300 sq ft") == "G-201 () wing=G floor=2 area=300.00"
+  expect read_back("C1-G2, 300 sq ft") == "C1-G2 () wing=C1 floor=0 area=300.00"
+  expect read_back("301A, 300 sq ft") == "301A () wing= floor=3 area=300.00"
+  expect read_back("7, wing b, 2nd floor, 300 sq ft") == "B-7 () wing=B floor=2 area=300.00"
+  expect read_back("101, ground floor, 300 sq ft") == "101 () wing= floor=0 area=300.00"
+}
+
+test "rows can be pasted from a spreadsheet" {
+  expect read_back("A-101\tShah\t650\t1") == "A-101 (Shah) wing=A floor=1 area=650.00 parking=1"
+  expect read_back("A-101\t\t650\t") == "A-101 () wing=A floor=1 area=650.00"
+  expect read_back("A-101\tShah\t\t1")
+    .starts_with("[A-101] Flat A-101 needs a comma and then an area")
+}
+
+test "a line that's in doubt is refused, and the place is pointed out" {
+  (line, problem) = each(
+    ("Shah, 650 sq ft", "[Shah] Begin with the flat's number"),
+    ("A-7 Shah, 650 sq ft", "[A-7] Flat A-7 needs a comma and then a floor"),
+    ("A-101 Shah 1 parking, 650 sq ft", "[parking] Put a comma between"),
+    ("A-101, 650 sq ft 1 parking", "[1] Put a comma before this"),
+    ("A-101, 650 sq ft, 700 sq ft", "[700 sq ft] This line has already"),
+    ("A-101, 650 sq ft, no parking, 1 parking", "[1 parking] This line has already"),
+    ("A-101, 0 sq ft", "[0 sq ft] A flat's area"),
+    ("A-101, -650 sq ft", "[-] Say what this is"),
+    ("A-101, 9,99,999 sq ft", "[9,99,999] An area or a count"),
+    ("A-101, 650 sq ft, wing B", "[A-101] A-101 can't be in wing B"),
+  )
+  expect read_back(line).starts_with(problem)
+}
+
+test "no line makes it panic" (start: Text, rest: Text) {
+  expect read_back("{start}{each("", "A-101 ", "7, 650 sq ft, ")}{rest}") != ""
+}
