@@ -1,0 +1,220 @@
+// Reads the end of a sentence, which says who pays: "wing B above the ground floor except B-201".
+import ./flat { Flat, Floor, parking }
+import ./flat_line { read_number }
+import ./payers { Comparison, Condition, Group, Payers }
+import ./reader { Problem, Reader, square_feet }
+
+pub const except = "except for|except|excluding|other than|but not"
+
+const joiners = ", and|, or|,|and|&|or"
+const group_joiners = ", plus|plus|, and|, or|,|and|&|or"
+const everyone = "all|everyone|everybody|flats|flat|households|household|members"
+const fillers = "the|every|each|in|on|of|that|which|are|-"
+const having = "with a|with an|with|having|have"
+const lacking = "without a|without an|without|with no|have no|not"
+
+table wordings(comparison: Comparison) -> Str {
+  :more     => "above|over|higher than|larger than|bigger than|more than"
+  :less     => "below|under|lower than|smaller than|less than"
+  :at_least => "at least"
+  :at_most  => "at most|up to|upto"
+}
+
+// Every wing, flat and feature has to be in the list, or "except shpos" would except nobody.
+pub fn read_payers(edit reader: Reader, flats: [Flat]) -> Payers fails Problem {
+  var payers = Payers {}
+  if not reader.sees(except) { payers.included = read_groups(edit reader, flats) }
+  if reader.accept(except) { payers.excepted = read_groups(edit reader, flats) }
+  if not reader.is_done() {
+    fail reader.problem("Use “except” once, and join the rest with “and”.")
+  }
+
+  payers
+}
+
+fn read_groups(edit reader: Reader, flats: [Flat]) -> List<Group> {
+  var groups: List<Group> = [read_group(edit reader, flats)]
+  while reader.accept(group_joiners) and not reader.sees(except) {
+    groups.push(read_group(edit reader, flats))
+  }
+
+  groups
+}
+
+fn read_group(edit reader: Reader, flats: [Flat]) -> Group {
+  var group = Group {}, is_complete = false
+  while not reader.is_done() and not reader.sees(except) {
+    if reader.sees(group_joiners) and not accept_narrowing(edit reader) { break }
+    if reader.accept("only") { continue }
+    is_complete = not reader.accept(fillers)
+    if is_complete and not reader.accept(everyone) {
+      group.conditions.push(read_condition(edit reader, flats))
+    }
+  }
+
+  if not is_complete {
+    fail reader.problem("Say which flats, such as “all flats” or “wing B”.")
+  }
+
+  group
+}
+
+// "And" usually adds flats, but in "above floor 1 and below floor 4" it goes on about the same
+// ones.
+fn accept_narrowing(edit reader: Reader) -> Bool {
+  first = reader.at
+  is_and = reader.accept(", and|and|&") or (not reader.accept(", or|or") and reader.accept(","))
+  goes_on = reader.sees("in|on|of")
+    or reader.sees(having)
+    or reader.sees(lacking)
+    or Comparison.all.any(comparison => reader.sees(wordings(comparison)))
+  if goes_on and not is_and {
+    fail reader.problem_from(first, "Name the flats again after “or”.")
+  }
+
+  if not goes_on { reader.at = first }
+  goes_on
+}
+
+fn read_condition(edit reader: Reader, flats: [Flat]) -> Condition {
+  for comparison in Comparison.all {
+    if reader.accept(wordings(comparison)) { return read_limit(edit reader, comparison) }
+  }
+
+  if reader.accept(lacking) { return :lacking(read_lone_feature(edit reader, flats)) }
+  if reader.accept(having) { return :having(read_lone_feature(edit reader, flats)) }
+  if read_wings(edit reader, flats) is some(wings) { return :in_wings(wings) }
+  if read_floors(edit reader) is some(condition) { return condition }
+  if read_number(reader.peek()) is not none { return :named(read_names(edit reader, flats)) }
+  :having(read_feature(edit reader, flats))
+}
+
+fn read_limit(edit reader: Reader, comparison: Comparison) -> Condition {
+  reader.accept("the")
+  if reader.floor() is some(floor) { return :floor(comparison, floor) }
+  if reader.is_at(:number) {
+    area = reader.extent()
+    if reader.accept(square_feet) { return :area(comparison, area) }
+  }
+
+  fail reader.problem("Give a floor or an area here, such as “the 2nd floor” or “600 sq ft”.")
+}
+
+pub fn read_feature(edit reader: Reader, flats: [Flat]) -> Text fails Problem {
+  if reader.is_done() { fail reader.problem("The sentence stops short here.") }
+  unknown = reader.problem("No flat is listed with “{reader.peek()}”.")
+  feature = reader.feature() else fail unknown
+  if feature != parking and not flats.any(flat => flat.features.has(feature)) { fail unknown }
+  feature
+}
+
+// "Flats with parking and shops" could be one kind of flat or two, so it isn't guessed at.
+fn read_lone_feature(edit reader: Reader, flats: [Flat]) -> Text {
+  feature = read_feature(edit reader, flats)
+  var ahead = copy reader
+  if ahead.accept(joiners)
+      and ahead.feature() is some(next)
+      and not ahead.sees(everyone)
+      and flats.any(flat => flat.features.has(next)) {
+    fail ahead.problem_from(
+      reader.at,
+      "Write “and with {next}” to need both, or “plus {next}” to add those flats.",
+    )
+  }
+
+  feature
+}
+
+// Reads "wing B", "wings A and B", "wing A and wing B" or "A and B wings".
+fn read_wings(edit reader: Reader, flats: [Flat]) -> List<Text>? {
+  var ahead = copy reader, wings = List<Text>(), end = reader.at, says_wing = false
+  loop {
+    is_named = ahead.accept("wing -|wing|wings|in wing")
+    wing = ahead.peek().upper_ascii()
+    could_be_wing = ahead.is_at(:word) and (wing.size == 1 or flats.any(flat => flat.wing == wing))
+    if is_named and ahead.is_done() { fail ahead.problem("Say which wing.") }
+    if not (is_named or could_be_wing) { break }
+
+    wings.push(wing)
+    ahead.at += 1
+    if is_named or ahead.accept("- wing|wing|wings") { says_wing = true }
+    end = ahead.at
+    if not ahead.accept(joiners) { break }
+  }
+
+  if not says_wing { return none }
+  first = replace(edit reader.at, end)
+  if wings.first_where(wing => flats.all(flat => flat.wing != wing)) is some(missing) {
+    fail reader.problem_from(first, "No flat is in wing {missing}.")
+  }
+
+  wings
+}
+
+// Reads a list of floors, or else "from the 2nd floor" or "2nd floor and above".
+fn read_floors(edit reader: Reader) -> Condition? {
+  is_start = reader.sees("from")
+  floors = try read_floor_list(edit reader)
+  [floor] = floors else return :on_floors(floors)
+  if accept_ending(edit reader, "and above|or above|and up|upwards|onwards") or is_start {
+    return :floor(:at_least, floor)
+  }
+
+  if accept_ending(edit reader, "and below|or below") {
+    :floor(:at_most, floor)
+  } else {
+    :on_floors(floors)
+  }
+}
+
+// In "2nd floor and above 600 sq ft", those words begin the next condition instead.
+fn accept_ending(edit reader: Reader, phrases: Str) -> Bool {
+  var ahead = copy reader
+  ahead.accept(phrases)
+    and not ahead.is_at(:number)
+    and not ahead.sees("the|floor")
+    and reader.accept(phrases)
+}
+
+// Reads "ground floor", "floors 1, 3 and 5" or "1st to 3rd floors".
+fn read_floor_list(edit reader: Reader) -> List<Floor>? {
+  var ahead = copy reader, floors = List<Floor>(), end = reader.at
+  var says_floor = false, range_start: Floor? = none
+  ahead.accept("from")
+  loop {
+    ahead.accept("the")
+    is_named = ahead.accept("floor|floors") or ahead.sees("ground")
+    floor = ahead.floor_number() else break
+    start = range_start else floor
+    for between in min(start, floor)..=max(start, floor) {
+      if not floors.has(between) { floors.push(between) }
+    }
+
+    if ahead.accept("- floor|floor|floors") or is_named { says_floor = true }
+    end = ahead.at
+    range_start = if ahead.accept("to|up to|upto|through|-|–") { floor } else { none }
+    if range_start is none and not ahead.accept(joiners) { break }
+  }
+
+  if not says_floor { return none }
+  reader.at = end
+  floors
+}
+
+fn read_names(edit reader: Reader, flats: [Flat]) -> List<Text> {
+  var names = List<Text>(), end = reader.at
+  while read_number(reader.peek()) is some(number)
+      and flats.any(flat => flat.name == number.name()) {
+    names.push(number.name())
+    reader.at += 1
+    end = reader.at
+    if not reader.accept(joiners) { break }
+  }
+
+  if names.is_empty() {
+    fail reader.problem("There's no flat {reader.peek().upper_ascii()} in the list.")
+  }
+
+  reader.at = end
+  names
+}

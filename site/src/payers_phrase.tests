@@ -1,0 +1,70 @@
+import ./fixtures { six_flats }
+
+fn who(phrase: Str) -> Text {
+  var reader = Reader(phrase)
+  payers = read_payers(edit reader, six_flats()) catch problem {
+    return "[{reader.text_of(problem.span)}] {problem.message}"
+  }
+
+  six_flats().filter(flat => payers.covers(flat)).map(flat => flat.name).join(" ")
+}
+
+test "wings" {
+  expect who(
+    each("all flats", "everyone", "wings A and B", "A & B wings", "in wing A and in wing B")
+  ) == "A-001 A-101 B-001 B-101 B-201 B-301"
+  expect who(each("wing A", "A wing", "the A-wing flats", "wing-a only")) == "A-001 A-101"
+}
+
+test "floors" {
+  expect who("wing B above the ground floor") == "B-101 B-201 B-301"
+  expect who(each("the ground floor", "ground-floor flats", "below floor 1")) == "A-001 B-001"
+  expect who(each("2nd floor and above", "from the second floor", "above the 1st floor"))
+    == "B-201 B-301"
+  expect who(each("wing B up to floor 1", "wing B 1st floor and below")) == "B-001 B-101"
+  expect who(each("floors 1 and 3", "the first and third floors")) == "A-101 B-101 B-301"
+}
+
+test "a range of floors includes both of its ends" {
+  expect who(
+    each("floors 1 to 3", "floors 3-1", "1st floor up to 3rd floor", "from floor 1 to floor 3")
+  ) == "A-101 B-101 B-201 B-301"
+}
+
+test "areas" {
+  expect who("flats over 700 sq ft") == "B-201 B-301"
+  expect who("flats of at least 700 sq ft") == "B-101 B-201 B-301"
+  expect who("flats under 500 sq ft") == "A-001"
+  expect who("flats up to 500 sq. ft.") == "A-001 A-101 B-001"
+}
+
+test "features and flats by name" {
+  expect who("flats with parking") == "A-101 B-101 B-201"
+  expect who(each("flats without parking", "flats with no parking")) == "A-001 B-001 B-301"
+  expect who(each("rented flats", "flats that are rented", "b101 and B/301")) == "B-101 B-301"
+  expect who("all flats, except the shops, B-201 and the first floor") == "B-001 B-301"
+  expect who("except wing B") == "A-001 A-101"
+}
+
+test "“and” adds flats, unless it goes on describing the same ones" {
+  expect who("the shops and rented flats") == "A-001 B-101 B-301"
+  expect who("flats above the ground floor and below the 2nd floor") == "A-101 B-101"
+  expect who("wing B, above the ground floor, with parking") == "B-101 B-201"
+  expect who("1st floor and above 600 sq ft") == "B-101"
+  expect who("wing A and wing B above the 2nd floor") == "B-301"
+  expect who("wing A plus wing B above the 2nd floor") == "A-001 A-101 B-301"
+}
+
+test "a name that isn't in the list is refused, even as an exception" {
+  expect who("wings A and C") == "[wings A and C] No flat is in wing C."
+  expect who("all flats except shpos") == "[shpos] No flat is listed with “shpos”."
+  expect who("all flats except A-101 and A-999") == "[A-999] There's no flat A-999 in the list."
+}
+
+test "a phrase that's unfinished or could mean two things is refused" {
+  expect who(each("the", "wing A and", "all flats in", "all flats except"))
+    .contains("Say which flats")
+  expect who("flats above 2").starts_with("[2] Give a floor or an area")
+  expect who("flats with parking and shops").starts_with("[and shops] Write “and with shop”")
+  expect who("wing B below floor 1 or above floor 2") == "[or] Name the flats again after “or”."
+}
