@@ -5,6 +5,8 @@ import ./payers { Comparison, Condition, Group, Payers }
 import ./reader { Problem, Reader, square_feet }
 
 pub const except = "except for|except|excluding|other than|but not"
+pub const equally = "equally|evenly"
+pub const in_proportion = "by|according to|in proportion to|as per"
 
 const joiners = ", and|, or|,|and|&|or"
 const group_joiners = ", plus|plus|, and|, or|,|and|&|or"
@@ -25,7 +27,7 @@ pub fn read_payers(edit reader: Reader, flats: [Flat]) -> Payers fails Problem {
   var payers = Payers {}
   if not reader.sees(except) { payers.included = read_groups(edit reader, flats) }
   if reader.accept(except) { payers.excepted = read_groups(edit reader, flats) }
-  if not reader.is_done() {
+  if reader.sees(except) {
     fail reader.problem("Use “except” once, and join the rest with “and”.")
   }
 
@@ -43,7 +45,7 @@ fn read_groups(edit reader: Reader, flats: [Flat]) -> List<Group> {
 
 fn read_group(edit reader: Reader, flats: [Flat]) -> Group {
   var group = Group {}, is_complete = false
-  while not reader.is_done() and not reader.sees(except) {
+  while not is_past_groups(reader) {
     if reader.sees(group_joiners) and not accept_narrowing(edit reader) { break }
     if reader.accept("only") { continue }
     is_complete = not reader.accept(fillers)
@@ -57,6 +59,10 @@ fn read_group(edit reader: Reader, flats: [Flat]) -> Group {
   }
 
   group
+}
+
+fn is_past_groups(reader: Reader) -> Bool {
+  reader.is_done() or reader.sees(except) or reader.sees(equally) or reader.sees(in_proportion)
 }
 
 // "And" usually adds flats, but in "above floor 1 and below floor 4" it goes on about the same

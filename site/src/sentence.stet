@@ -1,0 +1,206 @@
+// Reads an expense, such as "Lift repairs ₹48,500 shared equally among wing B".
+import ./flat { Flat, Measure }
+import ./money { Amount, Rupees }
+import ./payers { Payers }
+import ./payers_phrase { equally, except, in_proportion, read_feature, read_payers }
+import ./reader { Mark, Problem, Reader, Role, square_feet }
+import ./sharing { Method, Rule }
+
+// What has been understood so far, which is worth showing even if the rest can't be read.
+pub data Gist {
+  title: Text = "",
+  // This is none for a rate, whose total isn't in the sentence.
+  total: Amount? = none,
+  payers: Payers? = none,
+  marks: List<Mark> = [],
+}
+
+const currency = "₹|rs|inr"
+const lakhs = "lakh|lakhs|lac|lacs"
+const crores = "crore|crores|cr"
+const verbs = "shared|split|divided"
+const per = "per|for each|for every"
+const among = "among|amongst|between|across|for|from|to|paid by|charged to"
+const areas = "area|carpet area|floor area|size"
+const links = ":|,|=|-|–|—|of|at|is|are|to be|cost|costs|charged"
+
+pub fn read_sentence(line: Str, flats: [Flat], edit gist: Gist) -> Rule fails Problem {
+  var reader = Reader(line.replace("\t", " "))
+  gist.read_title(edit reader)
+  var amount = gist.read_amount(edit reader)
+  if gist.title == "" and reader.accept("for|on") { gist.read_title(edit reader) }
+  if amount is none { amount = gist.take_amount_from_end(edit reader) }
+  if gist.title == "" {
+    fail reader.problem("Begin with what the expense is for, as in “Lift repairs”.")
+  }
+
+  // The rest is read even without an amount, so that its flats can already be shaded.
+  no_amount = reader.problem("Give the amount after the name, as in “₹12,500” or “Rs 12,500”.")
+  rule = gist.read_terms(edit reader, flats) catch problem {
+    fail if amount is none { no_amount } else { problem }
+  }
+
+  Rule { ..rule, amount: amount else fail no_amount }
+}
+
+fn Gist.mark(edit self, role: Role, reader: Reader, first: Int) {
+  if reader.at > first { @marks.push(Mark { role, span: reader.span_from(first) }) }
+}
+
+fn Gist.read_title(edit self, edit reader: Reader) {
+  first = reader.at
+  var end = first
+  while not reader.is_done() and not is_at_amount(reader) and not is_at_verb(reader) {
+    if reader.accept(links) { continue }
+    reader.at += 1
+    end = reader.at
+  }
+
+  if end == first { return }
+  named = Reader { ..reader, at: end }
+  @title = named.text_of(named.span_from(first))
+  @mark(:title, named, first)
+}
+
+// "Split AC repairs" is a name, so it's what comes next that makes a word the verb.
+fn is_at_verb(reader: Reader) -> Bool {
+  if not reader.sees(verbs) { return false }
+  next = Reader { ..reader, at: reader.at + 1 }
+  next.is_done() or next.sees(equally) or next.sees(in_proportion) or next.sees(among)
+}
+
+// A number needs no "₹" if it's followed by the verb or the rate, and no number comes before it.
+fn is_at_amount(reader: Reader) -> Bool {
+  if not reader.is_at(:number) { return reader.sees(currency) }
+  if reader.tokens[..reader.at].any(token => token.kind == :number) { return false }
+  var next = Reader { ..reader, at: reader.at + 1 }
+  while next.accept(lakhs) or next.accept(crores) or next.accept("/ -|rupees|,") {}
+
+  is_at_verb(next) or next.sees(per) or next.sees("each")
+}
+
+fn Gist.read_amount(edit self, edit reader: Reader) -> Amount? {
+  if not is_at_amount(reader) { return none }
+  first = reader.at
+  before = reader.line[..reader.tokens[first].start]
+  is_negative = before.ends_with(" -") or before.ends_with("−") or before == "-"
+  reader.accept(currency)
+  if is_negative or reader.sees("-|−") {
+    fail reader.problem("An expense can't be less than zero.")
+  }
+
+  paise = reader.hundredths()
+  scale = if reader.accept(lakhs) {
+    100_000
+  } else if reader.accept(crores) {
+    10_000_000
+  } else {
+    1
+  }
+
+  reader.accept("/ -|rupees")
+  too_large = reader.problem_from(first, "An expense can't be more than ₹100 crore.")
+  amount = Amount.of(Rupees.units(paise.checked_mul(scale) else fail too_large)) else fail too_large
+  @mark(:amount, reader, first)
+  @total = amount
+  amount
+}
+
+// Reads the amount in "… among wing B: ₹48,500", and cuts it off the line.
+fn Gist.take_amount_from_end(edit self, edit reader: Reader) -> Amount? {
+  var ahead = copy reader, end = reader.at
+  while not ahead.sees(currency) {
+    if ahead.is_done() { return none }
+    if ahead.accept(links) { continue }
+    ahead.at += 1
+    end = ahead.at
+  }
+
+  amount = @read_amount(edit ahead)
+  if not ahead.is_done() {
+    fail ahead.problem("Put the amount after the name, or at the very end.")
+  }
+
+  reader.tokens.truncate(end)
+  amount
+}
+
+// Reads how it's shared and who pays, in either order. The rule's amount is left at zero.
+fn Gist.read_terms(edit self, edit reader: Reader, flats: [Flat]) -> Rule {
+  while reader.accept("to be") or (not reader.sees(among) and reader.accept(links)) {}
+
+  no_method =
+    reader.problem("Say how it's shared: “shared equally”, “shared by area” or “per flat”.")
+  first = reader.at
+  has_verb = reader.accept(verbs)
+  rate = if has_verb { none } else { @read_rate(edit reader, flats) }
+  var measure = if rate is none { read_basis(edit reader, flats) } else { rate }
+  @mark(:method, reader, first)
+  if not has_verb and measure is none and not reader.sees(among) { fail no_method }
+
+  payers = @read_who(edit reader, flats)
+  last = reader.at
+  if measure is none { measure = read_basis(edit reader, flats) }
+  @mark(:method, reader, last)
+  if not reader.is_done() { fail reader.problem("The sentence should end before this.") }
+
+  // "₹250 charged to rented flats" could mean each or altogether, unless it names just one flat.
+  names_one_flat = payers.included is [group] and group.conditions is [:named([_])]
+  if not has_verb and measure is none and not names_one_flat { fail no_method }
+  method: Method = if rate is none { :shared } else { :rate }
+  Rule { amount: 0, method, measure: measure else :flats, payers }
+}
+
+fn Gist.read_rate(edit self, edit reader: Reader, flats: [Flat]) -> Measure? {
+  is_each = reader.accept("each")
+  if not is_each and not reader.accept(per) { return none }
+  @total = none
+
+  // In "per rented flat", the last two words are left to say who pays.
+  if is_each or reader.accept("flat|household") or reader.peek(1) == "flat" { return :flats }
+  if reader.accept(square_feet) { :area } else { :feature(read_feature(edit reader, flats)) }
+}
+
+// Reads "equally", "by area" or "by taps". In "by wing B" the words say who pays, and are left.
+fn read_basis(edit reader: Reader, flats: [Flat]) -> Measure? {
+  if reader.accept(equally) { return :flats }
+  var ahead = copy reader
+  if not ahead.accept(in_proportion) { return none }
+  ahead.accept("the number of|number of|their")
+  measure: Measure = if ahead.accept(areas) or ahead.accept(square_feet) {
+    :area
+  } else {
+    :feature(read_feature(edit ahead, flats) catch _ { return none })
+  }
+
+  if ahead.sees("flats") { return none }
+  reader.at = ahead.at
+  measure
+}
+
+fn Gist.read_who(edit self, edit reader: Reader, flats: [Flat]) -> Payers {
+  reader.accept(",")
+  if reader.is_done() and names_some_flats(@title, flats) {
+    fail reader.problem(
+      "The name points to some of the flats, so add who pays, as in “among wing B” or “among all flats”."
+    )
+  }
+
+  has_preposition = reader.accept(among) or reader.accept("by")
+  first = reader.at
+  payers = if reader.is_done() and not has_preposition {
+    Payers {}
+  } else {
+    read_payers(edit reader, flats)
+  }
+
+  @mark(:payers, reader, first)
+  @payers = payers
+  payers
+}
+
+fn names_some_flats(title: Str, flats: [Flat]) -> Bool {
+  Reader(title).tokens.any(token => {
+    token.text is "wing" | "floor" or flats.any(flat => flat.name.equals_no_case_ascii(token.text))
+  })
+}

@@ -1,0 +1,78 @@
+import ./fixtures { six_flats }
+
+fn read_back(line: Str) -> Text {
+  var gist = Gist {}
+  rule = read_sentence(line, six_flats(), edit gist) catch problem {
+    return "[{line[problem.span.start..problem.span.end]}] {problem.message}"
+  }
+
+  "{gist.title}|{rule.amount} {rule.method.name} {rule.measure.unit()}|{rule.payers.describe()}"
+}
+
+test "one expense can be put in many ways" {
+  line = each(
+    "Lift repairs ₹48,500 shared equally among wing B above the ground floor",
+    "Lift repairs of Rs. 48,500/- to be split between B wing flats above ground floor.",
+    "Lift repairs 48500 shared equally by wing B above the ground floor",
+    "Lift repairs shared equally among wing B above the ground floor: ₹48,500",
+    "₹48,500 for Lift repairs, shared by wing B above the ground floor equally",
+  )
+  expect read_back(line)
+    == "Lift repairs|48500.00 shared flat|flats in wing B above the ground floor"
+}
+
+test "a total can be shared by area, or by anything that flats are listed with" {
+  expect read_back("Tax ₹1.25 lakh shared by area") == "Tax|125000.00 shared sq ft|all flats"
+  expect read_back("Tax Rs 2 crore shared among wing A in proportion to carpet area")
+    == "Tax|20000000.00 shared sq ft|flats in wing A"
+  expect read_back("Water ₹900 divided by the number of taps, except wing A")
+    == "Water|900.00 shared tap|all flats, except flats in wing A"
+}
+
+test "a rate is for each flat, square foot or feature" {
+  expect read_back("Fund ₹0.75 per sq. ft.") == "Fund|0.75 rate sq ft|all flats"
+  expect read_back("Parking at 300 per parking slot")
+    == "Parking|300.00 rate parking space|all flats"
+  expect read_back(
+    "Fee ₹250 {each("per flat for rented flats", "each from rented flats", "per rented flat")}"
+  ) == "Fee|250.00 rate flat|flats listed with “rented”"
+}
+
+test "one flat can be charged by name" {
+  expect read_back("Late fee ₹100 charged to B-101")
+    == "Late fee|100.00 shared flat|flats numbered B-101"
+}
+
+test "a name may have numbers, and the sentence's own words" {
+  title = each("Split AC for lift 2", "Diwali 2026", "Painting as per AGM", "पाणी बिल")
+  expect read_back("{title} ₹10 shared equally") == "{title}|10.00 shared flat|all flats"
+}
+
+test "a sentence that's in doubt is refused, and the place is pointed out" {
+  (line, problem) = each(
+    ("Lift repairs", "[repairs] Give the amount"),
+    ("Lift 48 500 shared equally", "[shared] Give the amount"),
+    ("Lift ₹48 500 shared equally", "[500] Say how it's shared"),
+    ("Lift ₹500 + ₹90 shared equally", "[+] Say how it's shared"),
+    ("Lift ₹500 shared equally among", "[among] Say which flats"),
+    ("Lift ₹500 shared equally among wing B by area", "[by] The sentence should end"),
+    ("Lift ₹500 per month", "[month] No flat is listed with"),
+    ("Fee ₹250 charged to rented flats", "[charged] Say how it's shared"),
+    ("Wing B lift ₹500 shared equally", "[equally] The name points to some of the flats"),
+    ("₹500 shared equally", "[shared] Begin with what the expense is for"),
+    ("Refund -₹500 shared equally", "[500] An expense can't be less than zero"),
+    ("Tower ₹101 crore shared equally", "[₹101 crore] An expense can't be more"),
+    ("Tower ₹9999999999999999 crore shared", "[₹9999999999999999 crore] An expense can't be more"),
+  )
+  expect read_back(line).starts_with(problem)
+}
+
+test "a sentence with no amount still says who would pay" {
+  var gist = Gist {}
+  expect read_sentence(
+    "lift repairs shared equally among wing B",
+    six_flats(),
+    edit gist,
+  ) fails Problem { .. }
+  expect gist.payers?.describe() == "flats in wing B"
+}
