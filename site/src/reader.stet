@@ -127,3 +127,9 @@ pub fn Reader.floor(edit self) -> Floor? {
   @at = first
   none
 }
+
+// A blank line or a heading. The space is needed, so that "#2 lift ₹900" isn't passed over.
+pub fn is_remark(line: Str) -> Bool {
+  trimmed = line.trim()
+  trimmed == "" or trimmed == "#" or trimmed.starts_with("# ")
+}

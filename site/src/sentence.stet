@@ -82,8 +82,7 @@ fn is_at_amount(reader: Reader) -> Bool {
 fn Gist.read_amount(edit self, edit reader: Reader) -> Amount? {
   if not is_at_amount(reader) { return none }
   first = reader.at
-  before = reader.line[..reader.tokens[first].start]
-  is_negative = before.ends_with(" -") or before.ends_with("−") or before == "-"
+  is_negative = follows_minus(reader)
   reader.accept(currency)
   if is_negative or reader.sees("-|−") {
     fail reader.problem("An expense can't be less than zero.")
@@ -104,6 +103,12 @@ fn Gist.read_amount(edit self, edit reader: Reader) -> Amount? {
   @mark(:amount, reader, first)
   @total = amount
   amount
+}
+
+// The dash in "Lift - ₹500" or "Lift-₹500" is only punctuation.
+fn follows_minus(reader: Reader) -> Bool {
+  before = reader.line[..reader.tokens[reader.at].start]
+  before.ends_with(" -") or before.ends_with("−") or before == "-"
 }
 
 // Reads the amount in "… among wing B: ₹48,500", and cuts it off the line.

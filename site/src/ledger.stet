@@ -1,0 +1,155 @@
+// Turns the sentences into expenses, and the expenses into a bill for every flat.
+import ./flat { Flat }
+import ./money { Rupees }
+import ./reader { Problem, Span, is_remark }
+import ./sentence { Gist, read_sentence }
+import ./sharing { Split, follows_rule, is_fair, share }
+
+pub type Outcome = billed(Split) | flagged(Problem)
+
+// Lines count from 0.
+pub data Expense { key line: Int, sentence: Text, gist: Gist, outcome: Outcome }
+
+pub type Ledger { pub readonly flats: List<Flat>, pub readonly expenses: List<Expense> }
+  claim every expense in @expenses { is_accounted_for(expense.outcome, @flats) }
+
+// An expense is either flagged, or else some flat pays it and it's shared out fairly.
+spec fn is_accounted_for(outcome: Outcome, flats: [Flat]) -> Bool {
+  :billed(split) = outcome else return true
+  is_fair(split, flats)
+    and follows_rule(split, flats)
+    and any flat in flats { split.rule.payers.covers(flat) }
+}
+
+pub fn Ledger.new(take flats: List<Flat>, lines: [Text]) -> Ledger {
+  // No line is dropped or counted twice, whatever it says.
+  claim result.expenses.map(expense => expense.sentence)
+    == lines.filter(text => not is_remark(text))
+  claim identical(result.flats, flats)
+
+  var expenses = List<Expense>()
+  for line, sentence in lines {
+    if is_remark(sentence) { continue }
+    var gist = Gist {}
+    outcome = settle(sentence, flats, edit gist)
+    expenses.push(Expense { line, sentence, gist, outcome })
+  }
+
+  Ledger { flats, expenses }
+}
+
+fn settle(sentence: Str, flats: [Flat], edit gist: Gist) -> Outcome {
+  claim is_accounted_for(result, flats)
+
+  rule = read_sentence(sentence, flats, edit gist) catch problem { return :flagged(problem) }
+  message: Text = match share(rule, flats) {
+    :split(split) => return :billed(split)
+    :matches_no_flat => "No flat matches this, so nobody is billed for it."
+    :nothing_to_measure =>
+      "None of these flats has any {rule.measure.units()}, so nobody is billed."
+    :too_large => "At this rate it comes to more than ₹100 crore."
+  }
+
+  who = gist.marks.first_where(mark => mark.role == :payers)
+  :flagged(Problem { message, span: who?.span else Span { start: 0, end: sentence.size } })
+}
+
+pub fn Expense.title(self) -> Text {
+  if @gist.title == "" { "Line {@line + 1}" } else { @gist.title }
+}
+
+pub fn Expense.billed_total(self) -> Rupees {
+  if @outcome is :billed(split) { split.total } else { 0 }
+}
+
+spec fn Expense.share_of(self, position: Int) -> Int {
+  if @outcome is :billed(split) and 0 <= position < split.shares.size {
+    split.shares[position].units
+  } else {
+    0
+  }
+}
+
+pub fn Ledger.billed_total(self) -> Rupees { @expenses.sum(expense => expense.billed_total()) }
+
+pub fn Ledger.flagged(self) -> List<Expense> {
+  @expenses.filter(expense => expense.outcome is :flagged(_))
+}
+
+// A charge keeps the line of its rule, so that it can be traced back.
+pub data Charge { key line: Int, title: Text, amount: Rupees }
+
+pub data Bill { flat: Flat, charges: List<Charge>, total: Rupees }
+
+pub fn Ledger.bill(self, position: Size) -> Bill {
+  require position < @flats.size
+  claim identical(result.flat, @flats[position])
+  claim result.total.units == result.charges.sum(charge => charge.amount.units)
+  claim result.total.units == @expenses.sum(expense => expense.share_of(position))
+  claim every charge in result.charges {
+    any expense in @expenses {
+      expense.line == charge.line and expense.share_of(position) == charge.amount.units
+    }
+  }
+
+  flat = @flats[position]
+  var charges = List<Charge>()
+  for expense in @expenses {
+    if expense.outcome is :billed(split) and split.rule.weight(flat) > 0 {
+      charges.push(Charge {
+        line: expense.line,
+        title: expense.title(),
+        amount: split.shares[position],
+      })
+    }
+  }
+
+  Bill { flat, total: charges.sum(charge => charge.amount), charges }
+}
+
+pub fn Ledger.bills(self) -> List<Bill> {
+  // Every flat gets a bill, and together the bills raise exactly what was billed.
+  claim result.size == @flats.size
+  claim every position, flat in @flats { identical(result[position].flat, flat) }
+  claim result.sum(bill => bill.total.units)
+    == @expenses.sum(expense => expense.billed_total().units)
+
+  bills = List.filled_by(@flats.size, position => @bill(position))
+  spec positions = range_list(0, @flats.size)
+  prove bills.map(bill => bill.total.units)
+    == positions.map(position => @expenses.sum(expense => expense.share_of(position)))
+  proof adds_up_both_ways(self)
+  bills
+}
+
+// The shares come to the same, whether they're added flat by flat or expense by expense.
+proof fn adds_up_both_ways(ledger: Ledger) {
+  spec positions = range_list(0, ledger.flats.size)
+  claim positions.sum(position => ledger.expenses.sum(expense => expense.share_of(position)))
+    == ledger.expenses.sum(expense => expense.billed_total().units)
+
+  prove every expense in ledger.expenses {
+    positions.sum(position => expense.share_of(position)) == expense.billed_total().units
+  } by {
+    shares_add_up(expense, ledger.flats)
+  }
+
+  sum_by_rows_or_columns(
+    positions,
+    ledger.expenses,
+    (position, expense) => expense.share_of(position),
+    position => ledger.expenses.sum(expense => expense.share_of(position)),
+    expense => expense.billed_total().units,
+  )
+}
+
+proof fn shares_add_up(expense: Expense, flats: [Flat]) {
+  require is_accounted_for(expense.outcome, flats)
+  claim range_list(0, flats.size).sum(position => expense.share_of(position))
+    == expense.billed_total().units
+
+  if expense.outcome is :billed(split) {
+    prove range_list(0, flats.size).map(position => expense.share_of(position))
+      == split.shares.map(share => share.units)
+  }
+}
