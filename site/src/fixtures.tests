@@ -1,3 +1,6 @@
+import json
+import test_tabs { BrowserTab, open_blank_tab }
+import ./sheet { Letterhead, Sheet }
 import ./flat { Extent, Flat, Floor }
 
 fn listed(name: Str, floor: Floor, area: Extent, features: [(Text, Extent)]) -> Flat {
@@ -14,4 +17,32 @@ pub fn six_flats() -> List<Flat> {
     listed("B-201", 2, 1000, [("parking", 2)]),
     listed("B-301", 3, 1000, [("rented", 1)]),
   ]
+}
+
+pub const expenses_field = "Expenses, one to a line"
+pub const flats_field = "Flats, one to a line"
+
+// The same six flats, as they'd be typed.
+pub const small_flats = """
+  A-001 Gala Stores, 300 sq ft, shop
+  A-101 Kulkarni, 500 sq ft, 1 parking, 3 taps
+  B-001 Irani, 500 sq ft, no parking, 3 taps
+  B-101 Desai, 700 sq ft, 1 parking, rented, 4 taps
+  B-201 Joshi, 1,000 sq ft, 2 parking
+  B-301 Nair, 1,000 sq ft, rented
+  """
+
+pub const small_expenses = """
+  Tax ₹8,00,000 shared by area
+  Lift ₹1,000 shared equally among wing B above the ground floor
+  Parking ₹300 per parking space
+  """
+
+// Opens the page on a sheet that was saved earlier.
+pub fn open_sheet(expenses: Str = small_expenses, flats: Str = small_flats) -> BrowserTab {
+  letterhead = Letterhead { society: "Tulsi CHS", period: "March 2027", due: "15 March" }
+  tab = open_blank_tab()
+  tab.store(:local, "sheet", json.encode(Sheet { expenses, flats, letterhead }))
+  tab.visit("/")
+  tab
 }

@@ -1,0 +1,19 @@
+// The sheet that's open, and all that's worked out from it.
+import storage
+import ./example { example_sheet }
+import ./ledger { Ledger }
+import ./register { read_register }
+import ./sheet { lines_of }
+
+live saved = storage.slot("sheet", example_sheet)
+
+pub live expenses_text = @saved.value.expenses
+pub live flats_text = @saved.value.flats
+pub live letterhead = @saved.value.letterhead
+
+pub live register = read_register(lines_of(@flats_text))
+pub live ledger = Ledger(@register.flats, lines_of(@expenses_text))
+
+pub fn write_expenses(text: Str) { @saved.change(sheet => sheet.expenses = text) }
+
+pub fn write_flats(text: Str) { @saved.change(sheet => sheet.flats = text) }

@@ -1,0 +1,54 @@
+// The side of the page where the treasurer writes.
+import widgets/tabs
+import ./attention { Section }
+import ./books
+import ./coloring { color_expenses, color_flats }
+import ./editor { Editor }
+
+pub view Desk() {
+  <section class="desk" aria-label="Sheet">
+    <div class="toolbar">
+      <tabs.Tabs
+        id="sections"
+        aria-label="Parts of the sheet"
+        items={Section.all}
+        selected={attention.section}
+        on.select={attention.open_section(value)}
+      >
+        view label(section) { {section.label} }
+      </tabs.Tabs>
+    </div>
+    <tabs.Panel id="sections" class="writing">
+      match attention.section {
+        :expenses => <ExpensesEditor/>
+        :flats => <FlatsEditor/>
+      }
+    </tabs.Panel>
+  </section>
+}
+
+view ExpensesEditor() {
+  <Editor
+    id="expenses"
+    aria-label="Expenses, one to a line"
+    placeholder="Write one expense to a line, such as\nSecurity guards Rs 54,000 shared equally among all flats"
+    text={books.expenses_text}
+    lines={color_expenses(books.expenses_text, books.ledger)}
+    cursor_line={attention.expense_line}
+    on.write={books.write_expenses(value)}
+    on.move={attention.point_at_expense(value)}
+  />
+}
+
+view FlatsEditor() {
+  <Editor
+    id="flats"
+    aria-label="Flats, one to a line"
+    placeholder="List one flat to a line, such as\nA-101 Anil Kulkarni, 650 sq ft, 1 parking"
+    text={books.flats_text}
+    lines={color_flats(books.flats_text, books.register)}
+    cursor_line={attention.flat_line}
+    on.write={books.write_flats(value)}
+    on.move={attention.point_at_flat(value)}
+  />
+}

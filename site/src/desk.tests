@@ -1,0 +1,26 @@
+import test_tabs { css }
+import ./fixtures { expenses_field, flats_field, open_sheet }
+
+with test_tabs
+
+test "each part of a sentence is colored, and its total is in the margin" {
+  tab = open_sheet()
+  tab.type(expenses_field, "पाणी ₹50 per tap for wing B")
+  expect tab.texts(css(".words span")) == ["पाणी", "₹50", "per tap", "wing B"]
+  expect tab.texts(css(".words .as-payers")) == ["wing B"]
+  expect tab.texts(css(".margin")) == ["₹350.00"]
+}
+
+test "a mistake is underlined where it is" {
+  tab = open_sheet()
+  tab.type(expenses_field, "Water ₹50 shared equally except shpos")
+  expect tab.texts(css(".words .as-mistake")) == ["shpos"]
+  expect tab.texts(css(".margin")) == ["Not billed"]
+}
+
+test "each flat's floor is in the margin" {
+  tab = open_sheet()
+  tab.click("Flats")
+  tab.type(flats_field, "A-1201, 500 sq ft\nA-7, 500 sq ft")
+  expect tab.texts(css(".margin")) == ["12th floor", "Not billed"]
+}

@@ -1,0 +1,65 @@
+// A textarea whose text is clear, over a colored copy. So typing, undo and input methods are all
+// the browser's own.
+import browser
+import ./coloring { ColoredLine, Piece }
+
+pub view Editor(
+  text: Text,
+  lines: [ColoredLine],
+  cursor_line: Int,
+  on.write: Text,
+  on.move: Int,
+  ...textarea,
+) {
+  fn report_cursor(field: HTMLTextAreaElement) {
+    if not field.matches(":focus") { return }
+    is_backward = field.selection_direction == :backward
+    before = String.slice(
+      field.value,
+      0,
+      if is_backward { field.selection_start } else { field.selection_end },
+    )
+    on.move(before.bytes.count(byte => byte == '\n'))
+  }
+
+  fn follow_cursor(field: HTMLTextAreaElement) {
+    document.on_selectionchange(_ => report_cursor(field))
+
+    // The selection doesn't change when a click returns to the same place, or always at a deletion.
+    field.on_click(_ => report_cursor(field))
+    field.on_keyup(_ => report_cursor(field))
+    field.on_input(_ => report_cursor(field))
+  }
+
+  <div class="editor">
+    <div class="page">
+      <div aria-hidden="true">
+        for number, line in lines key number {
+          <div class="line is-{line.status.name}" class.current={number == cursor_line}>
+            <span class="line-number">"{number + 1}"</span>
+            <span class="words"><Pieces pieces={line.pieces}/></span>
+            <span class="margin">{line.note}</span>
+          </div>
+        }
+      </div>
+      <textarea
+        spellcheck="false"
+        autocapitalize="off"
+        value={text}
+        on.input={on.write(value)}
+        on.mount={follow_cursor(element)}
+        ...
+      ></textarea>
+    </div>
+  </div>
+}
+
+pub view Pieces(pieces: [Piece]) {
+  for i, piece in pieces key i {
+    if piece.role is some(role) {
+      <span class="as-{role.name}">{piece.text}</span>
+    } else {
+      {piece.text}
+    }
+  }
+}
