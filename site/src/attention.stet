@@ -12,6 +12,21 @@ pub var section = Section.expenses
 pub var expense_line = 1
 pub var flat_line = 0
 
+pub live expense =
+  books.ledger.expenses.first_where(it => @section != :flats and it.line == @expense_line)
+
+pub live entry =
+  books.register.entries.first_where(it => @section == :flats and it.line == @flat_line)
+
+pub live listed_flat = if @entry?.outcome is some(:listed(at)) {
+  books.register.flats.get(at)
+} else {
+  none
+}
+
+// The flat that's outlined in the building.
+pub live marked_flat = @listed_flat?.name
+
 pub fn open_section(chosen: Section) { @section = chosen }
 
 pub fn point_at_expense(line: Int) { @expense_line = line }

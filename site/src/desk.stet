@@ -2,11 +2,15 @@
 import widgets/tabs
 import ./attention { Section }
 import ./books
+import ./building { Building }
+import ./caption { Caption }
 import ./coloring { color_expenses, color_flats }
 import ./editor { Editor }
 
 pub view Desk() {
   <section class="desk" aria-label="Sheet">
+    <Building/>
+    <Caption/>
     <div class="toolbar">
       <tabs.Tabs
         id="sections"

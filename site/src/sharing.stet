@@ -23,6 +23,8 @@ pub fn Rule.weight(self, flat: Flat) -> Extent {
   if @payers.covers(flat) { flat.measure(@measure) } else { 0 }
 }
 
+pub fn Rule.payer_count(self, flats: [Flat]) -> Int { flats.count(flat => @weight(flat) > 0) }
+
 // What a household can rely on, whatever the rule says.
 pub spec fn is_fair(split: Split, flats: [Flat]) -> Bool {
   (rule, shares) = (split.rule, split.shares)

@@ -1,0 +1,77 @@
+// The building at dusk, with a light on in each flat that pays the rule under the cursor.
+import ./attention
+import ./books
+import ./elevation { Light, Storey, lights, towers }
+import ./flat { Flat }
+import ./money { in_figures }
+
+pub view Building() {
+  live wings = towers(books.ledger.flats)
+  live lit = lights(attention.expense, books.ledger.flats)
+
+  <div class="scene" class.crowded={@wings.any(tower => tower.storeys.size > 6)}>
+    <SeaLink/>
+    <div class="street" role="group" aria-label="The building">
+      if @wings.is_empty() {
+        <p class="vacant">"The building rises here as you list its flats."</p>
+      }
+      for tower in @wings {
+        <div class="tower">
+          <div class="parapet">
+            if tower.wing != "" { "Wing {tower.wing}" }
+          </div>
+          <div class="facade">
+            for storey in tower.storeys { <Row storey={storey} lit={@lit}/> }
+          </div>
+        </div>
+      }
+    </div>
+  </div>
+}
+
+view Row(storey: Storey, lit: [Light]) {
+  <div class="storey">
+    <span class="floor" aria-hidden="true">
+      if storey.floor == 0 { "G" } else { "{storey.floor}" }
+    </span>
+    for position in storey.positions {
+      flat = books.ledger.flats.get(position) else continue
+      <Home flat={flat} light={lit.get(position) else :off}/>
+    }
+  </div>
+}
+
+view Home(flat: Flat, light: Light) {
+  <button
+    type="button"
+    id="home-{flat.name}"
+    class="plain home"
+    class.lit={light is :paying(_, _)}
+    class.unpriced={light is :unpriced}
+    style.--glow="{if light is :paying(_, percent) { percent } else { 0 }}%"
+    aria-current={attention.marked_flat == flat.name}
+  >
+    <span class="door">{flat.name}</span>
+    if light is :paying(share, _) { <span class="share">{in_figures(share)}</span> }
+  </button>
+}
+
+const pylons: List<Int> = [70, 730]
+
+view SeaLink() {
+  <svg
+    class="sea-link"
+    viewBox="0 0 800 150"
+    preserveAspectRatio="xMidYMax slice"
+    aria-hidden="true"
+  >
+    for pylon in pylons {
+      <path class="pylon" d="M{pylon - 7} 150 L{pylon} 24 L{pylon + 7} 150"/>
+      for cable in 1..=7 {
+        <path d="M{pylon - cable * 14} 116 L{pylon} {72 - cable * 6} L{pylon + cable * 14} 116"/>
+      }
+    }
+    <path class="pylon" d="M0 116 H800"/>
+    <rect y="128" width="800" height="22"/>
+  </svg>
+}

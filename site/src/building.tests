@@ -1,0 +1,55 @@
+import test_tabs { css }
+import ./fixtures { expenses_field, flats_field, open_sheet }
+
+with test_tabs
+
+test "each flat is drawn in its wing and on its floor" {
+  tab = open_sheet("", "B-201, 1 sq ft\nA-001, 1 sq ft\nB-001, 1 sq ft\nB-202, 1 sq ft")
+  expect tab.texts(css(".tower")) == ["Wing B 2 B-201 B-202 1 G B-001", "Wing A G A-001"]
+}
+
+test "the rule under the cursor shades the flats that pay it" {
+  tab = open_sheet()
+  tab.press_in(expenses_field, "ctrl+end")
+  expect tab.texts(css(".lit")) == ["A-101 ₹300.00", "B-201 ₹600.00", "B-101 ₹300.00"]
+  expect tab.texts(css(".caption"))
+    == ["Parking: ₹300.00 per parking space for all flats. 3 flats pay ₹1,200.00 in all."]
+
+  // The key is still down, as it is when someone runs through the list.
+  tab.key_down("up")
+  expect tab.texts(css(".lit")) == ["B-301 ₹333.33", "B-201 ₹333.33", "B-101 ₹333.34"]
+  expect tab.texts(css(".caption"))
+    == ["Lift: ₹1,000.00 shared equally among flats in wing B above the ground floor. 3 flats pay."]
+  tab.key_up("up")
+
+  tab.point_at(expenses_field, 60.0, 20.0)
+  tab.pointer_down()
+  tab.pointer_up()
+  expect tab.count(css(".lit")) == 6 and tab.has_text(css(".caption"), "Tax:")
+}
+
+test "a blank line shades nothing, and deleting it goes back to the rule above" {
+  tab = open_sheet()
+  tab.press_in(expenses_field, "ctrl+end")
+  tab.press("enter")
+  expect tab.count(css(".lit")) == 0
+  tab.press("backspace")
+  expect tab.count(css(".lit")) == 3
+}
+
+test "a sentence that has no amount yet hatches its flats, and says what it needs" {
+  tab = open_sheet()
+  tab.type(expenses_field, "lift repairs shared equally among wing B above the ground floor")
+  expect tab.texts(css(".unpriced")) == ["B-301", "B-201", "B-101"]
+  expect tab.has_text(css(".caption"), "lift repairs isn't billed. Give the amount")
+}
+
+test "the flat under the cursor is outlined and described" {
+  tab = open_sheet()
+  tab.click("Flats")
+  tab.press_in(flats_field, "ctrl+end")
+  expect tab.texts(css(".home[aria-current=true]")) == ["B-301"]
+  expect tab.texts(css(".caption")) == ["Flat B-301: Wing B, 3rd floor, 1,000 sq ft, rented"]
+  tab.type(flats_field, "")
+  expect tab.is_visible("The building rises here as you list its flats.")
+}

@@ -1,0 +1,37 @@
+// The strip under the building, which says how the line under the cursor was understood.
+import icons { Icon }
+import ./attention
+import ./books
+import ./wording { describe_flat, describe_split }
+
+pub view Caption() {
+  <div class="caption" role="status">
+    if attention.expense is some(expense) {
+      match expense.outcome {
+        :billed(split) => <Said
+          title={expense.title()}
+          text={describe_split(split, books.ledger.flats)}
+        />
+        :flagged(problem) => <Flag title="{expense.title()} isn't billed." text={problem.message}/>
+      }
+    } else if attention.entry?.outcome is some(:flagged(problem)) {
+      <Flag title="This line is left out." text={problem.message}/>
+    } else if attention.listed_flat is some(flat) {
+      <Said title="Flat {flat.name}" text={describe_flat(flat)}/>
+    } else if attention.section == :flats {
+      <p class="muted">
+        "List one flat to a line, as in “A-101 Anil Kulkarni, 650 sq ft, 1 parking”."
+      </p>
+    } else {
+      <p class="muted">"Put the cursor on an expense to light up the flats that pay it."</p>
+    }
+  </div>
+}
+
+view Said(title: Str, text: Str) {
+  <p><strong>"{title}: "</strong>{text}</p>
+}
+
+view Flag(title: Str, text: Str) {
+  <p class="flag"><Icon name={icons.flag}/><strong>" {title} "</strong>{text}</p>
+}

@@ -1,0 +1,44 @@
+// The building as it's seen from the street, and which of its windows a rule lights.
+import ./flat { Flat, Floor }
+import ./ledger { Expense }
+import ./money { Rupees }
+
+pub data Storey { key floor: Floor, positions: List<Size> }
+
+// Its storeys go from the top down to the ground, including any that have no flats.
+pub data Tower { key wing: Text, storeys: List<Storey> }
+
+pub fn towers(flats: [Flat]) -> List<Tower> {
+  var storeys_by_wing = Map<Text, List<Storey>>()
+  for position, flat in flats {
+    edit storeys = storeys_by_wing.get_or_insert(flat.wing, [])
+    while storeys.size <= flat.floor { storeys.push(Storey { floor: storeys.size, positions: [] }) }
+
+    storeys[flat.floor].positions.push(position)
+  }
+
+  storeys_by_wing.map((wing, storeys) => Tower { wing, storeys: storeys.reversed() })
+}
+
+pub type Light =
+  | off
+  | unpriced  // The sentence names this flat, but is flagged.
+  | paying(share: Rupees, percent_of_largest: Int)
+
+// Returns a light for each flat.
+pub fn lights(expense: Expense?, flats: [Flat]) -> List<Light> {
+  some(:billed(split)) = expense?.outcome else {
+    payers = expense?.gist.payers
+    return flats.map(flat => if payers?.covers(flat) == true { Light.unpriced } else { Light.off })
+  }
+
+  weights = flats.map(flat => split.rule.weight(flat).units)
+  largest = weights.max() else return []
+  List.filled_by(flats.size, at => {
+    if weights[at] == 0 {
+      Light.off
+    } else {
+      Light.paying(split.shares[at], weights[at] * 100 / largest)
+    }
+  })
+}

@@ -1,0 +1,40 @@
+// Puts flats and rules into sentences.
+import ./flat { Flat, Measure, Quantity, floor_name, parking }
+import ./money { in_figures }
+import ./sharing { Split }
+
+pub fn describe_flat(flat: Flat) -> Text {
+  var parts: List<Text> = ["{floor_name(flat.floor)} floor", Measure.area.describe(flat.area)]
+  if flat.wing != "" { parts.insert(0, "Wing {flat.wing}") }
+  for feature, count in flat.features {
+    parts.push(
+      if count == 0 {
+        "no {feature}"
+      } else if count == 1 and feature != parking {
+        feature
+      } else {
+        Measure.feature(feature).describe(count)
+      }
+    )
+  }
+
+  parts.join(", ")
+}
+
+pub fn describe_split(split: Split, flats: [Flat]) -> Text {
+  rule = split.rule
+  who = rule.payers.describe()
+  paying = rule.payer_count(flats).with_noun("flat pays", "flats pay")
+  match rule.method {
+    :shared => "{in_figures(split.total)} shared {basis(rule.measure)} among {who}. {paying}."
+    :rate => "{in_figures(rule.amount)} per {rule.measure.unit()} for {who}. {paying} {in_figures(split.total)} in all."
+  }
+}
+
+fn basis(measure: Measure) -> Text {
+  match measure {
+    :flats => "equally"
+    :area => "by area"
+    :feature(_) => "by {measure.units()}"
+  }
+}
