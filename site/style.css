@@ -15,7 +15,7 @@
   --ink-mistake: light-dark(#c0222c, #ff8f8f);
 }
 
-.app { height: 100dvh; }
+h1, h2, h3, p { margin: 0; }
 
 .toolbar {
   display: flex;
@@ -29,3 +29,32 @@
 }
 
 .toolbar [role=tablist] { border: 0; box-shadow: none; }
+
+.paper {
+  --background: var(--card);
+  display: grid;
+  grid-template-columns: minmax(0, 1fr);
+  gap: 1rem;
+  max-width: 44rem;
+  margin-inline: auto;
+}
+
+.paper :is(th, td):first-child { padding-inline-start: 0; }
+.paper :is(th, td):last-child { padding-inline-end: 0; }
+.paper td { height: 2.125rem; padding-block: 0.2rem; }
+
+.paper td .link {
+  margin-inline-end: 0.25rem;
+  text-align: start;
+  text-decoration-color: color-mix(in srgb, currentColor 30%, transparent);
+  white-space: normal;
+}
+
+@media screen {
+  .paper {
+    padding: 1.25rem clamp(0.75rem, 5%, 2rem) 1.5rem;
+    border-radius: 0.2rem;
+    background: var(--card);
+    box-shadow: 0 1px 2px #0002, 0 0.4rem 1.2rem #0000000f;
+  }
+}

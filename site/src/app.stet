@@ -1,5 +1,44 @@
+import icons { Icon }
+import extra/panes { Pane, Panes }
 import ./desk { Desk }
+import ./preview { Preview }
+
+const sides = [
+  Pane { label: "Sheet", least: 420 },
+  Pane { label: "Preview", size: 560, least: 420 },
+]
+
+// Any narrower, and the preview goes under the sheet. The style sheets use the same width.
+const narrow_window = "(max-width: 56rem)"
+
+var is_narrow = Window.matches_media(narrow_window)
+
+task follow_window_size {
+  loop {
+    await Window.wait_for(["resize"])
+    @is_narrow = Window.matches_media(narrow_window)
+  }
+}
 
 view Page() {
-  <main class="app"><Desk/></main>
+  <div class="app">
+    <header class="top-bar">
+      <h1><Icon name={icons.building_2}/>"Charge Sheet"</h1>
+      <p class="wide-only">
+        "Write how each expense is shared. Every flat gets its bill, exact to the paisa."
+      </p>
+    </header>
+    <main>
+      if @is_narrow {
+        <Desk/>
+        <Preview/>
+      } else {
+        <Panes panes={sides}>
+          view pane(index) {
+            if index == 0 { <Desk/> } else { <Preview/> }
+          }
+        </Panes>
+      }
+    </main>
+  </div>
 }

@@ -1,5 +1,6 @@
 // What the treasurer is looking at. The editor, the building and the preview all follow it.
 import ./books
+import ./sheet { lines_of }
 
 pub table Section | label: Str {
   expenses        | "Expenses"
@@ -32,3 +33,19 @@ pub fn open_section(chosen: Section) { @section = chosen }
 pub fn point_at_expense(line: Int) { @expense_line = line }
 
 pub fn point_at_flat(line: Int) { @flat_line = line }
+
+pub fn edit_expense(line: Int) {
+  (@section, @expense_line) = (Section.expenses, line)
+  put_cursor_after("expenses", books.expenses_text, line)
+}
+
+pub fn edit_flat(line: Int) {
+  (@section, @flat_line) = (Section.flats, line)
+  put_cursor_after("flats", books.flats_text, line)
+}
+
+fn put_cursor_after(editor_id: Str, text: Str, line: Int) {
+  Window.focus(editor_id)
+  Window.place_caret(editor_id, lines_of(text)[..line + 1].join("\n"))
+  Window.scroll_into_view("line-{line}")
+}

@@ -13,6 +13,8 @@ pub live letterhead = @saved.value.letterhead
 
 pub live register = read_register(lines_of(@flats_text))
 pub live ledger = Ledger(@register.flats, lines_of(@expenses_text))
+pub live bills = @ledger.bills()
+pub live flagged_count = @ledger.flagged().size + @register.flagged_count()
 
 pub fn write_expenses(text: Str) { @saved.change(sheet => sheet.expenses = text) }
 

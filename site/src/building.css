@@ -4,6 +4,7 @@
   --trim: #b5654a;
   position: relative;
   flex: none;
+  overflow: hidden;
   background: linear-gradient(#23255c, #4b4486 45%, #b0688a 78%, #f0a176);
   color: #fff;
 }

@@ -56,13 +56,13 @@ view Home(flat: Flat, light: Light) {
   </button>
 }
 
-const pylons: List<Int> = [70, 730]
+const pylons: List<Int> = [48, 752]
 
 view SeaLink() {
   <svg
     class="sea-link"
     viewBox="0 0 800 150"
-    preserveAspectRatio="xMidYMax slice"
+    preserveAspectRatio="xMidYMax meet"
     aria-hidden="true"
   >
     for pylon in pylons {
@@ -71,7 +71,7 @@ view SeaLink() {
         <path d="M{pylon - cable * 14} 116 L{pylon} {72 - cable * 6} L{pylon + cable * 14} 116"/>
       }
     }
-    <path class="pylon" d="M0 116 H800"/>
-    <rect y="128" width="800" height="22"/>
+    <path class="pylon" d="M-2000 116 H2800"/>
+    <rect x="-2000" y="128" width="4800" height="22"/>
   </svg>
 }

@@ -1,4 +1,4 @@
-import test_tabs { css }
+import test_tabs { css, role }
 import ./fixtures { expenses_field, flats_field, open_sheet }
 
 with test_tabs
@@ -46,7 +46,7 @@ test "a sentence that has no amount yet hatches its flats, and says what it need
 
 test "the flat under the cursor is outlined and described" {
   tab = open_sheet()
-  tab.click("Flats")
+  tab.click(role(:tab, "Flats"))
   tab.press_in(flats_field, "ctrl+end")
   expect tab.texts(css(".home[aria-current=true]")) == ["B-301"]
   expect tab.texts(css(".caption")) == ["Flat B-301: Wing B, 3rd floor, 1,000 sq ft, rented"]

@@ -1,4 +1,4 @@
-import test_tabs { css }
+import test_tabs { css, role }
 import ./fixtures { expenses_field, flats_field, open_sheet }
 
 with test_tabs
@@ -20,7 +20,7 @@ test "a mistake is underlined where it is" {
 
 test "each flat's floor is in the margin" {
   tab = open_sheet()
-  tab.click("Flats")
+  tab.click(role(:tab, "Flats"))
   tab.type(flats_field, "A-1201, 500 sq ft\nA-7, 500 sq ft")
   expect tab.texts(css(".margin")) == ["12th floor", "Not billed"]
 }

@@ -35,7 +35,11 @@ pub view Editor(
     <div class="page">
       <div aria-hidden="true">
         for number, line in lines key number {
-          <div class="line is-{line.status.name}" class.current={number == cursor_line}>
+          <div
+            id="line-{number}"
+            class="line is-{line.status.name}"
+            class.current={number == cursor_line}
+          >
             <span class="line-number">"{number + 1}"</span>
             <span class="words"><Pieces pieces={line.pieces}/></span>
             <span class="margin">{line.note}</span>

@@ -11,6 +11,14 @@ pub data Letterhead {
 
 pub Letterhead is Json
 
+pub fn Letterhead.society_name(self) -> Text {
+  if @society.is_blank() { "Housing Society" } else { @society }
+}
+
+pub fn Letterhead.heading(self, kind: Str) -> Text {
+  if @period.is_blank() { kind } else { "{kind} for {@period}" }
+}
+
 pub data Sheet { expenses: Text, flats: Text, letterhead: Letterhead = Letterhead {} }
 pub Sheet is Json
 

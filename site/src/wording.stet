@@ -1,7 +1,7 @@
 // Puts flats and rules into sentences.
 import ./flat { Flat, Measure, Quantity, floor_name, parking }
 import ./money { in_figures }
-import ./sharing { Split }
+import ./sharing { Rule, Split }
 
 pub fn describe_flat(flat: Flat) -> Text {
   var parts: List<Text> = ["{floor_name(flat.floor)} floor", Measure.area.describe(flat.area)]
@@ -23,11 +23,18 @@ pub fn describe_flat(flat: Flat) -> Text {
 
 pub fn describe_split(split: Split, flats: [Flat]) -> Text {
   rule = split.rule
-  who = rule.payers.describe()
+  (how, who) = (describe_method(rule), rule.payers.describe())
   paying = rule.payer_count(flats).with_noun("flat pays", "flats pay")
   match rule.method {
-    :shared => "{in_figures(split.total)} shared {basis(rule.measure)} among {who}. {paying}."
-    :rate => "{in_figures(rule.amount)} per {rule.measure.unit()} for {who}. {paying} {in_figures(split.total)} in all."
+    :shared => "{in_figures(split.total)} shared {how} among {who}. {paying}."
+    :rate => "{how} for {who}. {paying} {in_figures(split.total)} in all."
+  }
+}
+
+pub fn describe_method(rule: Rule) -> Text {
+  match rule.method {
+    :shared => basis(rule.measure)
+    :rate => "{in_figures(rule.amount)} per {rule.measure.unit()}"
   }
 }
 

@@ -1,0 +1,106 @@
+// The committee's copy: what each expense came to, and what each household owes.
+import fields
+import extra/data_table
+import ./attention
+import ./books
+import ./flags { Flags }
+import ./ledger { Expense }
+import ./money { Rupees, in_figures }
+import ./paper { Masthead, Total }
+import ./wording { describe_method }
+
+pub view Summary() {
+  <article class="paper" aria-label="Summary of charges">
+    <Masthead kind="Summary of charges"/>
+    <Flags/>
+    <ByExpense/>
+    <ByHousehold/>
+  </article>
+}
+
+pub data ExpenseRow { line: Int, title: Text, method: Text, flats: Int, total: Rupees }
+pub ExpenseRow is fields.Fields
+
+fn expense_row(expense: Expense) -> ExpenseRow? {
+  :billed(split) = expense.outcome else return none
+  ExpenseRow {
+    line: expense.line,
+    title: expense.title(),
+    method: describe_method(split.rule),
+    flats: split.rule.payer_count(books.ledger.flats),
+    total: split.total,
+  }
+}
+
+view ByExpense() {
+  live columns = [
+    data_table.column("title", "Expense", cell_class: "wrap"),
+    data_table.column("flats", "Flats", sortable: false),
+    data_table.column("total", "Amount"),
+  ]
+  live rows = books.ledger.expenses.filter_map(expense => expense_row(expense))
+  live table = data_table.table(@rows, row => "{row.line}", @columns, is_paged: false)
+
+  <section class="by-expense">
+    <data_table.Table
+      table={@table}
+      label="Billed expenses"
+      empty="Nothing is billed yet."
+      cards={false}
+    >
+      view cell(row, field) {
+        match field {
+          "title" => <ExpenseName row={row}/>
+          "total" => "{in_figures(row.total)}"
+          else => "{@table.cell_text(row, field)}"
+        }
+      }
+    </data_table.Table>
+    <Total label="Total billed" amount={books.ledger.billed_total()}/>
+  </section>
+}
+
+view ExpenseName(row: ExpenseRow) {
+  <button type="button" class="link" on.click={attention.edit_expense(row.line)}>
+    {row.title}
+  </button>
+  <small class="muted">" {row.method}"</small>
+}
+
+pub data HouseholdRow { flat: Text, household: Text, total: Rupees }
+pub HouseholdRow is fields.Fields
+
+view ByHousehold() {
+  live columns = [
+    data_table.column("flat", "Flat"),
+    data_table.column("household", "Household", cell_class: "wrap"),
+    data_table.column("total", "Bill"),
+  ]
+  live rows = books.bills.map(bill => HouseholdRow {
+    flat: bill.flat.name,
+    household: bill.flat.household,
+    total: bill.total,
+  })
+
+  live table = data_table.table(@rows, row => row.flat, @columns, is_paged: false)
+
+  <section class="by-household">
+    <data_table.Table
+      table={@table}
+      label="Households"
+      empty="No flats are listed yet."
+      cards={false}
+    >
+      view cell(row, field) {
+        match field {
+          "total" => "{in_figures(row.total)}"
+          else => "{@table.cell_text(row, field)}"
+        }
+      }
+    </data_table.Table>
+    <Total
+      label="Total of {@rows.size.with_noun("bill", "bills")}"
+      amount={@rows.sum(row => row.total)}
+    />
+  </section>
+}
