@@ -7,32 +7,74 @@ pub table Section | label: Str {
   flats           | "Flats"
 }
 
+pub table Document | label: Str {
+  summary          | "Summary"
+  bills            | "Bills"
+}
+
 pub var section = Section.expenses
+pub var document = Document.summary
 
 // The line of each text that the cursor is on. The page opens on the example's lift repairs.
 pub var expense_line = 1
 pub var flat_line = 0
 
-pub live expense =
-  books.ledger.expenses.first_where(it => @section != :flats and it.line == @expense_line)
+// This is a name and not a position, so that the same bill stays open as flats are added above it.
+var chosen_flat = ""
 
-pub live entry =
-  books.register.entries.first_where(it => @section == :flats and it.line == @flat_line)
+// While this is true, the bill explains the charge of whichever expense the cursor is on.
+pub var is_explaining = false
 
-pub live listed_flat = if @entry?.outcome is some(:listed(at)) {
-  books.register.flats.get(at)
+pub live expense = if @section == :flats { none } else { books.ledger.expense_on(@expense_line) }
+pub live entry = if @section == :flats { books.register.entry_on(@flat_line) } else { none }
+
+pub live listed_flat = match @entry?.outcome {
+  some(:listed(position)) => books.register.flats.get(position)
+  else => none
+}
+
+pub live bill_position: Size? = if books.bills.is_empty() {
+  none
+} else {
+  books.bills.find_where(bill => bill.flat.name == @chosen_flat) else 0
+}
+
+pub live billed_flat = @bill_position.map(position => books.bills[position].flat.name)
+
+// The flat that's outlined in the building.
+pub live marked_flat: Text? = if @section == :flats {
+  @listed_flat?.name
+} else if @document == :bills {
+  @billed_flat
 } else {
   none
 }
 
-// The flat that's outlined in the building.
-pub live marked_flat = @listed_flat?.name
-
 pub fn open_section(chosen: Section) { @section = chosen }
+
+pub fn open_document(chosen: Document) { @document = chosen }
 
 pub fn point_at_expense(line: Int) { @expense_line = line }
 
-pub fn point_at_flat(line: Int) { @flat_line = line }
+pub fn point_at_flat(line: Int) {
+  @flat_line = line
+  if @listed_flat is some(flat) { @chosen_flat = flat.name }
+}
+
+pub fn choose_flat(name: Str) {
+  @chosen_flat = name
+  @flat_line = books.register.line_of_name.get(name) else return
+}
+
+pub fn open_bill(name: Str, explains: Bool = false) {
+  choose_flat(name)
+  (@document, @is_explaining) = (Document.bills, explains)
+  Window.scroll_to("preview")
+}
+
+pub fn explain_charge(line: Int, is_open: Bool) {
+  (@section, @expense_line, @is_explaining) = (Section.expenses, line, is_open)
+}
 
 pub fn edit_expense(line: Int) {
   (@section, @expense_line) = (Section.expenses, line)

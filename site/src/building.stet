@@ -50,6 +50,8 @@ view Home(flat: Flat, light: Light) {
     class.unpriced={light is :unpriced}
     style.--glow="{if light is :paying(_, percent) { percent } else { 0 }}%"
     aria-current={attention.marked_flat == flat.name}
+    title={flat.household}
+    on.click={attention.open_bill(flat.name, explains: light is :paying(_, _))}
   >
     <span class="door">{flat.name}</span>
     if light is :paying(share, _) { <span class="share">{in_figures(share)}</span> }

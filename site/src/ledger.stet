@@ -72,6 +72,10 @@ spec fn Expense.share_of(self, position: Int) -> Int {
 
 pub fn Ledger.billed_total(self) -> Rupees { @expenses.sum(expense => expense.billed_total()) }
 
+pub fn Ledger.expense_on(self, line: Int) -> Expense? {
+  @expenses.first_where(expense => expense.line == line)
+}
+
 pub fn Ledger.flagged(self) -> List<Expense> {
   @expenses.filter(expense => expense.outcome is :flagged(_))
 }

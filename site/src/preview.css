@@ -4,3 +4,7 @@
   .preview { height: 100%; background: light-dark(#ebe6dc, #121116); }
   .tray { display: block; flex: 1; min-height: 0; margin: 0; padding: clamp(0.5rem, 3%, 1.5rem); overflow-y: auto; }
 }
+
+.picker { display: flex; align-items: center; gap: 0.15rem; min-width: 0; }
+.picker select { width: 12rem; min-width: 0; min-height: 0; height: 1.9rem; padding-block: 0; text-overflow: ellipsis; }
+.hint { margin: -0.4rem 0 0.5rem; font-size: 0.8125rem; color: var(--muted-foreground); text-align: center; }

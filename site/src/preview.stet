@@ -1,8 +1,66 @@
 // The side of the page that shows what the sheet comes to.
+import icons { Icon }
+import widgets/tabs
+import ./attention { Document }
+import ./bill { OpenBill }
+import ./books
 import ./summary { Summary }
 
 pub view Preview() {
   <section id="preview" class="preview" aria-label="Preview">
-    <div class="tray"><Summary/></div>
+    <div class="toolbar">
+      <tabs.Tabs
+        id="documents"
+        aria-label="What to preview"
+        items={Document.all}
+        selected={attention.document}
+        on.select={attention.open_document(value)}
+      >
+        view label(document) {
+          {document.label}
+          if document == :summary and books.flagged_count > 0 {
+            <span class="badge danger">"{books.flagged_count} flagged"</span>
+          }
+        }
+      </tabs.Tabs>
+      if attention.document == :bills and attention.bill_position is some(position) {
+        <FlatPicker position={position}/>
+      }
+    </div>
+    <tabs.Panel id="documents" class="tray" key={attention.document.name}>
+      if attention.document == :summary {
+        <Summary/>
+      } else if attention.bill_position is some(position) {
+        <p class="hint">"Click a charge to see how it was worked out."</p>
+        <OpenBill position={position}/>
+      } else {
+        <p class="hint">"There will be a bill here for each flat that you list."</p>
+      }
+    </tabs.Panel>
   </section>
+}
+
+view FlatPicker(position: Size) {
+  fn step(by: Int) {
+    flats = books.ledger.flats
+    attention.choose_flat(flats[(position + by).floor_mod(flats.size)].name)
+  }
+
+  <div class="picker">
+    <button type="button" class="ghost icon small" aria-label="Previous bill" on.click={step(-1)}>
+      <Icon name={icons.chevron_left}/>
+    </button>
+    <select
+      aria-label="Whose bill"
+      value={attention.billed_flat else ""}
+      on.change={attention.choose_flat(value)}
+    >
+      for flat in books.ledger.flats {
+        <option value={flat.name}>"{flat.name} {flat.household}"</option>
+      }
+    </select>
+    <button type="button" class="ghost icon small" aria-label="Next bill" on.click={step(1)}>
+      <Icon name={icons.chevron_right}/>
+    </button>
+  </div>
 }

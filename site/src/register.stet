@@ -9,19 +9,23 @@ pub type Listing = listed(position: Size) | flagged(Problem)
 // Lines count from 0.
 pub data Entry { key line: Int, marks: List<Mark>, outcome: Listing }
 
-pub data Register { flats: List<Flat> = [], entries: List<Entry> = [] }
+pub data Register {
+  flats: List<Flat> = [],
+  entries: List<Entry> = [],
+  line_of_name: Map<Text, Int> = Map(),
+}
 
 pub fn read_register(lines: [Text]) -> Register {
-  var register = Register {}, line_of_name = Map<Text, Int>()
+  var register = Register {}
   for line, text in lines {
     if is_remark(text) { continue }
     var marks = List<Mark>()
-    flat = read_new_flat(text, line_of_name, edit marks) catch problem {
+    flat = read_new_flat(text, register.line_of_name, edit marks) catch problem {
       register.entries.push(Entry { line, marks, outcome: :flagged(problem) })
       continue
     }
 
-    line_of_name[flat.name] = line
+    register.line_of_name[flat.name] = line
     register.entries.push(Entry { line, marks, outcome: :listed(register.flats.size) })
     register.flats.push(flat)
   }
@@ -40,3 +44,7 @@ fn read_new_flat(text: Str, line_of_name: Map<Text, Int>, edit marks: List<Mark>
 }
 
 pub fn Register.flagged_count(self) -> Int { @entries.count(entry => entry.outcome is :flagged(_)) }
+
+pub fn Register.entry_on(self, line: Int) -> Entry? {
+  @entries.first_where(entry => entry.line == line)
+}

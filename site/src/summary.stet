@@ -93,6 +93,7 @@ view ByHousehold() {
     >
       view cell(row, field) {
         match field {
+          "flat" => <BillLink name={row.flat}/>
           "total" => "{in_figures(row.total)}"
           else => "{@table.cell_text(row, field)}"
         }
@@ -103,4 +104,15 @@ view ByHousehold() {
       amount={@rows.sum(row => row.total)}
     />
   </section>
+}
+
+view BillLink(name: Str) {
+  <button
+    type="button"
+    class="link"
+    aria-label="Open the bill for {name}"
+    on.click={attention.open_bill(name)}
+  >
+    {name}
+  </button>
 }

@@ -45,3 +45,7 @@ fn basis(measure: Measure) -> Text {
     :feature(_) => "by {measure.units()}"
   }
 }
+
+pub fn draft_notice(flagged_count: Int) -> Text {
+  "Draft: {flagged_count.with_noun("flagged line is", "flagged lines are")} not yet in the bills."
+}

@@ -1,0 +1,73 @@
+import test_tabs { css, role }
+import ./fixtures { expenses_field, flats_field, open_sheet, small_expenses, small_flats }
+
+with test_tabs
+
+test "a bill has its household, its charges, and its total in figures and words" {
+  tab = open_sheet()
+  tab.click("Open the bill for B-101")
+  expect tab.texts(css(".masthead")) == ["Tulsi CHS Maintenance bill for March 2027"]
+  expect tab.texts(css(".addressee"))
+    == ["B-101 Desai Wing B, 1st floor, 700 sq ft, 1 parking space, rented, 4 taps"]
+  expect tab.texts(css(".charge")) == ["Tax ₹1,40,000.00", "Lift ₹333.34", "Parking ₹300.00"]
+  expect tab.texts(css(".total p")) == [
+    "Total payable ₹1,40,633.34",
+    "Rupees One Lakh Forty Thousand Six Hundred Thirty-Three and Thirty-Four Paise Only",
+  ]
+  expect tab.texts(css(".bill footer")) == ["Due by 15 March"]
+}
+
+test "clicking a charge explains it and shades its flats, and clicking again closes it" {
+  tab = open_sheet()
+  tab.click("Open the bill for B-101")
+  tab.click(css(".charge", showing: "Tax"))
+  expect tab.texts(css(".explanation :is(blockquote, p)")) == [
+    "Tax ₹8,00,000 shared by area",
+    "The rule covers all flats. B-101 is one of 6 that pay.",
+    "₹8,00,000.00 × 700 sq ft ÷ 4,000 sq ft = ₹1,40,000.00",
+    "It comes out even, so nothing is rounded.",
+    "The 6 shares add up to exactly ₹8,00,000.00.",
+  ]
+  expect tab.count(css(".lit")) == 6
+  tab.click(css(".charge", showing: "Tax"))
+  expect tab.count(css(".explanation")) == 0
+}
+
+test "an explanation leads to its rule, and follows as that's edited" {
+  tab = open_sheet()
+  tab.click(css(".home", showing: "B-201"))
+  expect tab.texts(css(".working")) == ["₹1,000.00 ÷ 3 flats = ₹333.3333…"]
+  tab.click("Edit line 2")
+  tab.paste(expenses_field, " except B-301")
+  expect tab.texts(css(".working")) == ["₹1,000.00 ÷ 2 flats = ₹500.00"]
+  tab.paste(expenses_field, " and B-201")
+  expect tab.texts(css(".charges li")) == ["Tax ₹2,00,000.00", "Parking ₹600.00"]
+}
+
+test "the picker and the arrows go through the bills, and round the end" {
+  tab = open_sheet()
+  tab.click("Bills")
+  tab.click("Previous bill")
+  expect tab.texts(css(".door-plate")) == ["B-301"]
+  tab.type("Whose bill", "A-101 Kulkarni")
+  tab.click("Next bill")
+  expect tab.texts(css(".door-plate")) == ["B-001"]
+  expect tab.texts(css(".home[aria-current=true]")) == ["B-001"]
+}
+
+test "a bill is a draft while anything is flagged" {
+  tab = open_sheet("Lift ₹500 shared equally among wing C")
+  tab.click("Bills")
+  expect tab.is_visible("Nothing is charged to this flat.")
+  expect tab.texts(css(".draft")) == ["Draft: 1 flagged line is not yet in the bills."]
+}
+
+test "the bill follows the cursor in the list of flats, even as they're all deleted" {
+  tab = open_sheet()
+  tab.click(css(".home", showing: "B-301"))
+  tab.click(role(:tab, "Flats"))
+  tab.type(flats_field, "B-101, 100 sq ft, 1 parking\nB-102, 300 sq ft")
+  expect tab.texts(css(".door-plate, .figures strong")) == ["B-102", "₹6,00,500.00"]
+  tab.type(flats_field, "")
+  expect tab.is_visible("There will be a bill here for each flat that you list.")
+}
