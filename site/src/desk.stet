@@ -1,4 +1,5 @@
 // The side of the page where the treasurer writes.
+import icons { Icon }
 import widgets/tabs
 import ./attention { Section }
 import ./books
@@ -6,8 +7,11 @@ import ./building { Building }
 import ./caption { Caption }
 import ./coloring { color_expenses, color_flats }
 import ./editor { Editor }
+import ./phrasebook { Phrasebook }
 
 pub view Desk() {
+  var shows_help = false
+
   <section class="desk" aria-label="Sheet">
     <Building/>
     <Caption/>
@@ -21,6 +25,9 @@ pub view Desk() {
       >
         view label(section) { {section.label} }
       </tabs.Tabs>
+      <button type="button" class="ghost small" on.click={@shows_help = true}>
+        <Icon name={icons.book_open}/>"How to write"
+      </button>
     </div>
     <tabs.Panel id="sections" class="writing">
       match attention.section {
@@ -28,6 +35,7 @@ pub view Desk() {
         :flats => <FlatsEditor/>
       }
     </tabs.Panel>
+    if @shows_help { <Phrasebook on.close={@shows_help = false}/> }
   </section>
 }
 

@@ -24,3 +24,11 @@ test "each flat's floor is in the margin" {
   tab.type(flats_field, "A-1201, 500 sq ft\nA-7, 500 sq ft")
   expect tab.texts(css(".margin")) == ["12th floor", "Not billed"]
 }
+
+test "the phrasebook opens and closes" {
+  tab = open_sheet()
+  tab.click("How to write")
+  expect tab.is_visible("Who pays")
+  tab.press("escape")
+  expect not tab.is_visible("Who pays")
+}

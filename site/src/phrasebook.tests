@@ -1,0 +1,13 @@
+import ./example { example_sheet }
+import ./ledger { Ledger }
+import ./register { read_register }
+import ./sheet { lines_of }
+
+test "every phrase in the phrasebook is understood" {
+  flats = read_register(lines_of(example_sheet.flats)).flats
+  sentences = expense_phrases.map(phrase => phrase.text)
+    + payer_phrases.map(phrase => "Lift ₹100 shared equally among {phrase.text}")
+    + payer_phrases.map(phrase => "Lift ₹100 per flat for {phrase.text}")
+  expect Ledger(flats, sentences).flagged().map(expense => expense.sentence) == []
+  expect read_register(flat_phrases.map(phrase => phrase.text)).flagged_count() == 0
+}
