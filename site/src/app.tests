@@ -16,3 +16,24 @@ test "what's typed outlasts a reload" {
   tab.reload()
   expect tab.value(expenses_field) == "Paint ₹60 shared equally"
 }
+
+test "two tabs that edit different parts keep each other's work" {
+  first = open_sheet()
+  second = open_tab("/")
+  second.click("Letterhead")
+  first.type(expenses_field, "Paint ₹60 shared equally")
+  second.type("Society", "Mogra CHS")
+  for tab in [first, second] {
+    expect tab.texts(css(".masthead h2, .by-expense .figures"))
+      == ["Mogra CHS", "Total billed ₹60.00"]
+  }
+}
+
+test "the page goes on working when the browser can't save" {
+  tab = open_sheet()
+  tab.set_storage_full(true)
+  tab.press_in(expenses_field, "ctrl+end")
+  tab.paste(expenses_field, "\nPaint ₹60")
+  tab.paste(expenses_field, " shared equally")
+  expect tab.texts(css(".by-expense .figures")) == ["Total billed ₹8,02,260.00"]
+}

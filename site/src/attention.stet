@@ -5,6 +5,7 @@ import ./sheet { lines_of }
 pub table Section | label: Str {
   expenses        | "Expenses"
   flats           | "Flats"
+  letterhead      | "Letterhead"
 }
 
 pub table Document | label: Str {

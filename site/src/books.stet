@@ -3,7 +3,7 @@ import storage
 import ./example { example_sheet }
 import ./ledger { Ledger }
 import ./register { read_register }
-import ./sheet { lines_of }
+import ./sheet { Letterhead, lines_of }
 
 live saved = storage.slot("sheet", example_sheet)
 
@@ -19,3 +19,7 @@ pub live flagged_count = @ledger.flagged().size + @register.flagged_count()
 pub fn write_expenses(text: Str) { @saved.change(sheet => sheet.expenses = text) }
 
 pub fn write_flats(text: Str) { @saved.change(sheet => sheet.flats = text) }
+
+pub fn write_letterhead(change: pure fn(edit Letterhead)) {
+  @saved.change(sheet => change(edit sheet.letterhead))
+}

@@ -7,6 +7,7 @@ import ./building { Building }
 import ./caption { Caption }
 import ./coloring { color_expenses, color_flats }
 import ./editor { Editor }
+import ./letterhead_form { LetterheadForm }
 import ./phrasebook { Phrasebook }
 
 pub view Desk() {
@@ -33,6 +34,7 @@ pub view Desk() {
       match attention.section {
         :expenses => <ExpensesEditor/>
         :flats => <FlatsEditor/>
+        :letterhead => <LetterheadForm/>
       }
     </tabs.Panel>
     if @shows_help { <Phrasebook on.close={@shows_help = false}/> }

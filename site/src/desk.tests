@@ -32,3 +32,16 @@ test "the phrasebook opens and closes" {
   tab.press("escape")
   expect not tab.is_visible("Who pays")
 }
+
+test "the letterhead is on the bill" {
+  tab = open_sheet()
+  tab.click("Letterhead")
+  tab.type("Society", "Mogra CHS")
+  tab.type("Address", "Mahim")
+  tab.type("Bills are for", "")
+  tab.type("Due by", "Friday")
+  tab.type("Note on every bill", "Pay by UPI.")
+  tab.click("Bills")
+  expect tab.texts(css(".masthead, .bill footer"))
+    == ["Mogra CHS Mahim Maintenance bill", "Due by Friday Pay by UPI."]
+}
