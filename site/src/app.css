@@ -18,6 +18,7 @@ h1 {
 }
 
 .top-bar p { color: var(--muted-foreground); line-height: 1.2; }
+.actions { position: relative; display: flex; gap: 0.5rem; margin-inline-start: auto; }
 
 @media screen and (width > 56rem) {
   .app { display: grid; grid-template: auto minmax(0, 1fr) / minmax(0, 1fr); height: 100dvh; }

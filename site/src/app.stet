@@ -1,7 +1,14 @@
 import icons { Icon }
 import extra/panes { Pane, Panes }
+import widgets/dialog
+import widgets/toasts
+import ./books
 import ./desk { Desk }
+import ./file_menu { FileMenu }
 import ./preview { Preview }
+
+// A whole sheet is only replaced once the treasurer has agreed to it.
+claim before books.replace_sheet(_) { dialog.confirm returned true }
 
 const sides = [
   Pane { label: "Sheet", least: 420 },
@@ -27,6 +34,7 @@ view Page() {
       <p class="wide-only">
         "Write how each expense is shared. Every flat gets its bill, exact to the paisa."
       </p>
+      <div class="actions"><FileMenu/></div>
     </header>
     <main>
       if @is_narrow {
@@ -40,5 +48,7 @@ view Page() {
         </Panes>
       }
     </main>
+    <dialog.ConfirmDialog/>
+    <toasts.ToastList/>
   </div>
 }

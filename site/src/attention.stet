@@ -87,6 +87,12 @@ pub fn edit_flat(line: Int) {
   put_cursor_after("flats", books.flats_text, line)
 }
 
+// A sheet that has no flats yet opens where they're listed.
+pub fn start_over() {
+  (@document, @expense_line, @flat_line, @is_explaining) = (Document.summary, 0, 0, false)
+  if books.flats_text.is_blank() { edit_flat(0) } else { edit_expense(0) }
+}
+
 fn put_cursor_after(editor_id: Str, text: Str, line: Int) {
   Window.focus(editor_id)
   Window.place_caret(editor_id, lines_of(text)[..line + 1].join("\n"))

@@ -3,13 +3,14 @@ import storage
 import ./example { example_sheet }
 import ./ledger { Ledger }
 import ./register { read_register }
-import ./sheet { Letterhead, lines_of }
+import ./sheet { Letterhead, Sheet, lines_of }
 
 live saved = storage.slot("sheet", example_sheet)
 
-pub live expenses_text = @saved.value.expenses
-pub live flats_text = @saved.value.flats
-pub live letterhead = @saved.value.letterhead
+pub live sheet = @saved.value
+pub live expenses_text = @sheet.expenses
+pub live flats_text = @sheet.flats
+pub live letterhead = @sheet.letterhead
 
 pub live register = read_register(lines_of(@flats_text))
 pub live ledger = Ledger(@register.flats, lines_of(@expenses_text))
@@ -23,3 +24,5 @@ pub fn write_flats(text: Str) { @saved.change(sheet => sheet.flats = text) }
 pub fn write_letterhead(change: pure fn(edit Letterhead)) {
   @saved.change(sheet => change(edit sheet.letterhead))
 }
+
+pub fn replace_sheet(replacement: Sheet) { @saved.set(replacement) }

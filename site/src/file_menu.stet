@@ -1,0 +1,71 @@
+// Starting afresh, and taking a sheet to and from a file.
+import browser
+import icons { Icon }
+import json
+import widgets/dialog
+import widgets/menus { Menu, MenuItem }
+import widgets/toasts
+import ./attention
+import ./books
+import ./example { example_sheet }
+import ./sheet { Sheet }
+
+// A new key replaces the file field, so that the same file can be chosen again.
+var files_read = 0
+
+pub view FileMenu() {
+  <Menu class="ghost">
+    view label() { "File" <Icon name={icons.chevron_down}/> }
+    <MenuItem on.click={start_with(Sheet { expenses: "", flats: "" }, "an empty sheet")}>
+      "Start your own society"
+    </MenuItem>
+    <MenuItem on.click={start_with(example_sheet, "the example")}>"Load the example"</MenuItem>
+    <hr/>
+    <MenuItem on.click={Window.click_match("#sheet-file", 0)}>"Open a saved copy"</MenuItem>
+    <MenuItem on.click={download(json.encode(books.sheet), "json")}>"Save a copy"</MenuItem>
+  </Menu>
+  <input
+    type="file"
+    id="sheet-file"
+    class="sr-only"
+    tabindex="-1"
+    aria-label="Saved copy"
+    accept=".json"
+    key={@files_read}
+    on.change={for file in event.files { open_file(file) }}
+  />
+}
+
+fn download(text: Str, ending: Str) {
+  Files.download(File([text], "{books.letterhead.heading("Charge sheet")}.{ending}"))
+}
+
+action start_with(sheet: Sheet, description: Text) {
+  skip if running
+
+  await ask_to_replace(sheet, description)
+}
+
+action open_file(file: File) {
+  queue if running
+
+  text = await Files.read_text(file)
+  @files_read += 1
+  if json.try_decode<Sheet>(text else "") is some(sheet) {
+    await ask_to_replace(sheet, "the saved copy")
+  } else {
+    toasts.show("That file isn't a saved charge sheet.", kind: :error)
+  }
+}
+
+fn ask_to_replace(sheet: Sheet, description: Str) {
+  is_sure = await dialog.confirm(
+    "Replace this sheet with {description}?",
+    detail: "Its flats, expenses and letterhead will be lost, unless you've saved a copy.",
+    accept: "Replace",
+    is_destructive: true,
+  )
+  if not is_sure { return }
+  books.replace_sheet(sheet)
+  attention.start_over()
+}
