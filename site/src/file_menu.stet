@@ -8,6 +8,7 @@ import widgets/toasts
 import ./attention
 import ./books
 import ./example { example_sheet }
+import ./exports { as_spreadsheet }
 import ./sheet { Sheet }
 
 // A new key replaces the file field, so that the same file can be chosen again.
@@ -23,6 +24,7 @@ pub view FileMenu() {
     <hr/>
     <MenuItem on.click={Window.click_match("#sheet-file", 0)}>"Open a saved copy"</MenuItem>
     <MenuItem on.click={download(json.encode(books.sheet), "json")}>"Save a copy"</MenuItem>
+    <MenuItem on.click={download(as_spreadsheet(books.ledger, books.register), "csv")}>"Download a spreadsheet"</MenuItem>
   </Menu>
   <input
     type="file"

@@ -7,4 +7,16 @@
 
 .picker { display: flex; align-items: center; gap: 0.15rem; min-width: 0; }
 .picker select { width: 12rem; min-width: 0; min-height: 0; height: 1.9rem; padding-block: 0; text-overflow: ellipsis; }
-.hint { margin: -0.4rem 0 0.5rem; font-size: 0.8125rem; color: var(--muted-foreground); text-align: center; }
+
+.hint {
+  display: flex;
+  flex-wrap: wrap;
+  justify-content: space-between;
+  column-gap: 1rem;
+  max-width: 44rem;
+  margin: -0.3rem auto 0.5rem;
+  color: var(--muted-foreground);
+  font-size: 0.8125rem;
+}
+
+.hint button { font-size: inherit; }

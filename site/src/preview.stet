@@ -4,6 +4,8 @@ import widgets/tabs
 import ./attention { Document }
 import ./bill { OpenBill }
 import ./books
+import widgets/toasts
+import ./exports { as_message }
 import ./summary { Summary }
 
 pub view Preview() {
@@ -31,13 +33,27 @@ pub view Preview() {
       if attention.document == :summary {
         <Summary/>
       } else if attention.bill_position is some(position) {
-        <p class="hint">"Click a charge to see how it was worked out."</p>
+        <div class="hint">
+          <p>"Click a charge to see how it was worked out."</p>
+          <button type="button" class="link" on.click={copy_bill(position)}>"Copy as a message"</button>
+        </div>
         <OpenBill position={position}/>
       } else {
         <p class="hint">"There will be a bill here for each flat that you list."</p>
       }
     </tabs.Panel>
   </section>
+}
+
+action copy_bill(position: Size) {
+  skip if running
+
+  message = as_message(books.bills[position], books.letterhead, books.flagged_count)
+  if await Clipboard.write(message) {
+    toasts.show("The bill is copied, and ready to paste.", kind: :success)
+  } else {
+    toasts.show("This browser wouldn't copy the bill.", kind: :error)
+  }
 }
 
 view FlatPicker(position: Size) {

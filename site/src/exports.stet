@@ -1,0 +1,63 @@
+// The bills as text to take elsewhere: a spreadsheet for the auditor, and a message for a
+// household.
+import csv
+import ./ledger { Bill, Ledger }
+import ./money { in_figures, in_words }
+import ./register { Register }
+import ./sheet { Letterhead }
+import ./wording { draft_notice }
+
+// There's a row for each flat and a column for each expense. Flagged lines are listed underneath.
+pub fn as_spreadsheet(ledger: Ledger, register: Register) -> Text {
+  var headings: List<Text> = ["Flat", "Household", "Total"]
+  var totals: List<Text> = ["Total", "", ledger.billed_total().text()]
+  var rows = List<List<Text>>()
+  for bill in ledger.bills() {
+    rows.push([bill.flat.name, bill.flat.household, bill.total.text()])
+  }
+
+  for expense in ledger.expenses {
+    :billed(split) = expense.outcome else continue
+    headings.push(expense.title())
+    totals.push(split.total.text())
+    for position, share in split.shares { rows[position].push(share.text()) }
+  }
+
+  var writer = csv.Writer.for_people(',')
+  writer.write_row(headings)
+  for row in rows + [totals] + flagged_rows(ledger, register) { writer.write_row(row) }
+
+  // Excel only reads "₹" and Marathi names properly after a byte order mark.
+  "\u{feff}{writer.take_text()}"
+}
+
+fn flagged_rows(ledger: Ledger, register: Register) -> List<List<Text>> {
+  var rows = List<List<Text>>()
+  for expense in ledger.expenses {
+    :flagged(problem) = expense.outcome else continue
+    rows.push(["Not billed", expense.sentence, problem.message])
+  }
+
+  for entry in register.entries {
+    :flagged(problem) = entry.outcome else continue
+    rows.push(["Not billed", "Line {entry.line + 1} of the flats", problem.message])
+  }
+
+  rows
+}
+
+pub fn as_message(bill: Bill, letterhead: Letterhead, flagged_count: Int) -> Text {
+  var lines: List<Text> = [
+    letterhead.society_name(),
+    letterhead.heading("Maintenance bill"),
+    "Flat {bill.flat.name} {bill.flat.household}".trim(),
+    "",
+  ]
+  for charge in bill.charges { lines.push("{charge.title}: {in_figures(charge.amount)}") }
+
+  lines.extend(["", "Total payable: {in_figures(bill.total)}", in_words(bill.total)])
+  if not letterhead.due.is_blank() { lines.push("Due by {letterhead.due}") }
+  if not letterhead.note.is_blank() { lines.push(letterhead.note) }
+  if flagged_count > 0 { lines.push(draft_notice(flagged_count)) }
+  lines.join("\n")
+}

@@ -1,0 +1,45 @@
+import test_tabs
+import ./fixtures { open_sheet, small_expenses, small_flats }
+
+with test_tabs
+
+test "the spreadsheet has every share, and whatever was left out" {
+  tab = open_sheet(
+    "{small_expenses}\nGate ₹90 shared among wing C",
+    "{small_flats}\nB-301, 9 sq ft",
+  )
+  tab.click("File")
+  tab.click("Download a spreadsheet")
+  expect tab.downloads()[0].text().starts_with("\u{feff}")
+  expect tab.downloads()[0].text().lines() == [
+    "Flat,Household,Total,Tax,Lift,Parking",
+    "A-001,Gala Stores,60000.00,60000.00,0.00,0.00",
+    "A-101,Kulkarni,100300.00,100000.00,0.00,300.00",
+    "B-001,Irani,100000.00,100000.00,0.00,0.00",
+    "B-101,Desai,140633.34,140000.00,333.34,300.00",
+    "B-201,Joshi,200933.33,200000.00,333.33,600.00",
+    "B-301,Nair,200333.33,200000.00,333.33,0.00",
+    "Total,,802200.00,800000.00,1000.00,1200.00",
+    "Not billed,Gate ₹90 shared among wing C,No flat is in wing C.",
+    `Not billed,Line 7 of the flats,"Flat B-301 is already listed, on line 6."`,
+  ]
+}
+
+test "a bill can be copied as a message" {
+  tab = open_sheet("{small_expenses}\nGate")
+  tab.click("Open the bill for A-101")
+  tab.click("Copy as a message")
+  expect tab.copied() == """
+    Tulsi CHS
+    Maintenance bill for March 2027
+    Flat A-101 Kulkarni
+
+    Tax: ₹1,00,000.00
+    Parking: ₹300.00
+
+    Total payable: ₹1,00,300.00
+    Rupees One Lakh Three Hundred Only
+    Due by 15 March
+    Draft: 1 flagged line is not yet in the bills.
+    """
+}
