@@ -4,6 +4,7 @@
 
 :root {
   --font-serif: "Iowan Old Style", "Palatino Linotype", Georgia, "Liberation Serif", serif;
+  --desk-top: light-dark(#ebe6dc, #121116);
 
   /* The light in the windows of the flats that pay, which also marks their rule. */
   --lamp: #ffbe3d;
@@ -57,4 +58,10 @@ h1, h2, h3, p { margin: 0; }
     background: var(--card);
     box-shadow: 0 1px 2px #0002, 0 0.4rem 1.2rem #0000000f;
   }
+}
+
+/* On paper there's just the preview, outside its pane so that it can run over several sheets. */
+@media print {
+  .desk, .toolbar, .preview .hint, main [role=separator] { display: none !important; }
+  main :has(.desk, .preview) { display: contents; }
 }

@@ -23,3 +23,7 @@ h1 {
 @media screen and (width > 56rem) {
   .app { display: grid; grid-template: auto minmax(0, 1fr) / minmax(0, 1fr); height: 100dvh; }
 }
+
+@media print {
+  .top-bar { display: none; }
+}

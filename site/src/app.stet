@@ -6,6 +6,7 @@ import ./books
 import ./desk { Desk }
 import ./file_menu { FileMenu }
 import ./preview { Preview }
+import ./print_run { PrintRun }
 
 // A whole sheet is only replaced once the treasurer has agreed to it.
 claim before books.replace_sheet(_) { dialog.confirm returned true }
@@ -28,14 +29,10 @@ task follow_window_size {
 }
 
 view Page() {
+  var is_printing = false
+
   <div class="app">
-    <header class="top-bar">
-      <h1><Icon name={icons.building_2}/>"Charge Sheet"</h1>
-      <p class="wide-only">
-        "Write how each expense is shared. Every flat gets its bill, exact to the paisa."
-      </p>
-      <div class="actions"><FileMenu/></div>
-    </header>
+    <TopBar on.print={@is_printing = true}/>
     <main>
       if @is_narrow {
         <Desk/>
@@ -48,7 +45,23 @@ view Page() {
         </Panes>
       }
     </main>
+    if @is_printing { <PrintRun on.close={@is_printing = false}/> }
     <dialog.ConfirmDialog/>
     <toasts.ToastList/>
   </div>
+}
+
+view TopBar(on.print) {
+  <header class="top-bar">
+    <h1><Icon name={icons.building_2}/>"Charge Sheet"</h1>
+    <p class="wide-only">
+      "Write how each expense is shared. Every flat gets its bill, exact to the paisa."
+    </p>
+    <div class="actions">
+      <FileMenu/>
+      <button type="button" class="primary" disabled={books.bills.is_empty()} on.click={on.print()}>
+        <Icon name={icons.printer}/>"Print bills"
+      </button>
+    </div>
+  </header>
 }

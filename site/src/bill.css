@@ -26,6 +26,8 @@ small { display: block; color: var(--muted-foreground); }
 
 .title { flex: 1; text-align: start; white-space: normal; overflow-wrap: anywhere; }
 .charge[aria-expanded=true] { font-weight: 600; }
+.printed { padding-bottom: 0.45rem; break-inside: avoid; }
+.printed .charge { padding-bottom: 0; font-weight: 600; }
 
 @media screen {
   .current {

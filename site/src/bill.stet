@@ -34,6 +34,21 @@ pub view OpenBill(position: Size) {
   </BillPaper>
 }
 
+// Nothing can be clicked on paper, so each charge has its rule and its working under it.
+pub view PrintedBill(bill: Bill, position: Size) {
+  <BillPaper bill={bill}>
+    for charge in bill.charges {
+      expense = books.ledger.expense_on(charge.line) else continue
+      :billed(split) = expense.outcome else continue
+      <li class="printed">
+        <p class="charge"><span class="title">{charge.title}</span><span class="number">{in_figures(charge.amount)}</span></p>
+        <small>{expense.sentence}</small>
+        <small>{explain(split, books.ledger.flats, position).working}</small>
+      </li>
+    }
+  </BillPaper>
+}
+
 // The children are the list's items, one for each charge.
 view BillPaper(bill: Bill, children: view()) {
   head = books.letterhead
