@@ -29,10 +29,9 @@ h1, h2, h3, p { margin: 0; }
   background: var(--card);
 }
 
-.toolbar [role=tablist] { border: 0; box-shadow: none; }
+.toolbar [role=tablist] { flex: none; border: 0; box-shadow: none; }
 
 .paper {
-  --background: var(--card);
   display: grid;
   grid-template-columns: minmax(0, 1fr);
   gap: 1rem;
@@ -40,6 +39,9 @@ h1, h2, h3, p { margin: 0; }
   margin-inline: auto;
 }
 
+.paper table { min-width: 0 !important; }
+.paper :is(.on-paper, tr, th, td) { --row-background: var(--card); background: var(--card); }
+.paper td small { display: inline-block; }
 .paper :is(th, td):first-child { padding-inline-start: 0; }
 .paper :is(th, td):last-child { padding-inline-end: 0; }
 .paper td { height: 2.125rem; padding-block: 0.2rem; }

@@ -37,3 +37,17 @@ test "the page goes on working when the browser can't save" {
   tab.paste(expenses_field, " shared equally")
   expect tab.texts(css(".by-expense .figures")) == ["Total billed ₹8,02,260.00"]
 }
+
+test "nothing is cut off on a phone" {
+  tab = open_tab("/")
+  tab.resize(390, 800)
+  expect not tab.overflows_horizontally(css("html, .street, .on-paper"))
+  tab.click(css(".home", showing: "B-201"))
+  expect not tab.overflows_horizontally(css("html, .tray"))
+  expect tab.bounding_box(css(".working")).y < 800.0
+}
+
+test "clicking and typing at random never breaks the page" {
+  set_time_limit(120s)
+  open_sheet().run_random_steps(40)
+}

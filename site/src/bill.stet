@@ -41,7 +41,10 @@ pub view PrintedBill(bill: Bill, position: Size) {
       expense = books.ledger.expense_on(charge.line) else continue
       :billed(split) = expense.outcome else continue
       <li class="printed">
-        <p class="charge"><span class="title">{charge.title}</span><span class="number">{in_figures(charge.amount)}</span></p>
+        <p class="charge">
+          <span class="title">{charge.title}</span>
+          <span class="number">{in_figures(charge.amount)}</span>
+        </p>
         <small>{expense.sentence}</small>
         <small>{explain(split, books.ledger.flats, position).working}</small>
       </li>

@@ -28,7 +28,7 @@ pub type Light =
 // Returns a light for each flat.
 pub fn lights(expense: Expense?, flats: [Flat]) -> List<Light> {
   some(:billed(split)) = expense?.outcome else {
-    payers = expense?.gist.payers
+    payers = copy expense?.gist.payers
     return flats.map(flat => if payers?.covers(flat) == true { Light.unpriced } else { Light.off })
   }
 

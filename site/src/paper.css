@@ -4,7 +4,7 @@ h2 {
   font: 700 1.25rem / 1.25 var(--font-serif);
   letter-spacing: 0;
   overflow-wrap: anywhere;
-  text-wrap: balance;
+  text-wrap: wrap;
 }
 
 .muted { font-size: 0.8125rem; }

@@ -1,10 +1,10 @@
 // The side of the page that shows what the sheet comes to.
 import icons { Icon }
 import widgets/tabs
+import widgets/toasts
 import ./attention { Document }
 import ./bill { OpenBill }
 import ./books
-import widgets/toasts
 import ./exports { as_message }
 import ./summary { Summary }
 
@@ -35,7 +35,9 @@ pub view Preview() {
       } else if attention.bill_position is some(position) {
         <div class="hint">
           <p>"Click a charge to see how it was worked out."</p>
-          <button type="button" class="link" on.click={copy_bill(position)}>"Copy as a message"</button>
+          <button type="button" class="link" on.click={copy_bill(position)}>
+            "Copy as a message"
+          </button>
         </div>
         <OpenBill position={position}/>
       } else {

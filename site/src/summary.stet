@@ -35,8 +35,8 @@ fn expense_row(expense: Expense) -> ExpenseRow? {
 view ByExpense() {
   live columns = [
     data_table.column("title", "Expense", cell_class: "wrap"),
-    data_table.column("flats", "Flats", sortable: false),
-    data_table.column("total", "Amount"),
+    data_table.column("flats", "Flats", sortable: false, width: 56),
+    data_table.column("total", "Amount", width: 136),
   ]
   live rows = books.ledger.expenses.filter_map(expense => expense_row(expense))
   live table = data_table.table(@rows, row => "{row.line}", @columns, is_paged: false)
@@ -47,6 +47,7 @@ view ByExpense() {
       label="Billed expenses"
       empty="Nothing is billed yet."
       cards={false}
+      class="on-paper"
     >
       view cell(row, field) {
         match field {
@@ -64,7 +65,8 @@ view ExpenseName(row: ExpenseRow) {
   <button type="button" class="link" on.click={attention.edit_expense(row.line)}>
     {row.title}
   </button>
-  <small class="muted">" {row.method}"</small>
+  " "
+  <small class="muted">{row.method}</small>
 }
 
 pub data HouseholdRow { flat: Text, household: Text, total: Rupees }
@@ -72,9 +74,9 @@ pub HouseholdRow is fields.Fields
 
 view ByHousehold() {
   live columns = [
-    data_table.column("flat", "Flat"),
+    data_table.column("flat", "Flat", width: 80),
     data_table.column("household", "Household", cell_class: "wrap"),
-    data_table.column("total", "Bill"),
+    data_table.column("total", "Bill", width: 136),
   ]
   live rows = books.bills.map(bill => HouseholdRow {
     flat: bill.flat.name,
@@ -90,6 +92,7 @@ view ByHousehold() {
       label="Households"
       empty="No flats are listed yet."
       cards={false}
+      class="on-paper"
     >
       view cell(row, field) {
         match field {
