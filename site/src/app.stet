@@ -2,6 +2,7 @@ import icons { Icon }
 import extra/panes { Pane, Panes }
 import widgets/dialog
 import widgets/toasts
+import widgets/tooltips
 import ./books
 import ./desk { Desk }
 import ./file_menu { FileMenu }
@@ -48,6 +49,7 @@ view Page() {
     if @is_printing { <PrintRun on.close={@is_printing = false}/> }
     <dialog.ConfirmDialog/>
     <toasts.ToastList/>
+    <tooltips.Tooltips/>
   </div>
 }
 

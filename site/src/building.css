@@ -5,6 +5,7 @@
   position: relative;
   flex: none;
   overflow: hidden;
+  container-type: inline-size;
   background: linear-gradient(#23255c, #4b4486 45%, #b0688a 78%, #f0a176);
   color: #fff;
 }
@@ -23,16 +24,19 @@
 .sea-link .pylon { stroke-width: 3; }
 .sea-link rect { fill: #2c2a5e; }
 
+/* The windows shrink until the whole society fits, so that every lit one is in sight. */
 .street {
+  --bay-width: clamp(0.6rem, (100cqw - 1.5rem - var(--towers) * (1.7rem + 2cqw)) / var(--across), 4.9rem);
+  --bay-height: clamp(0.55rem, (40svh - 3rem) / var(--high), min(2.7rem, var(--bay-width) * 0.75));
   position: relative;
   display: grid;
   grid-auto-flow: column;
   grid-auto-columns: max-content;
   align-items: end;
   justify-content: safe center;
-  gap: 1.5rem;
+  gap: 2cqw;
   min-height: 9.5rem;
-  max-height: 40dvh;
+  max-height: 40svh;
   padding: 1rem 0.75rem 0;
   border-bottom: 0.4rem solid #1d1c3f;
   overflow: auto;
@@ -42,12 +46,14 @@
 .vacant { align-self: start; }
 
 .parapet {
-  width: 6rem;
+  width: 40%;
+  min-width: max-content;
+  padding-inline: 0.3rem;
   height: 1.3rem;
   margin-inline: auto;
   border-radius: 0.7rem 0.7rem 0 0;
   background: var(--trim);
-  box-shadow: 1.5rem 0.7rem var(--trim), -1.5rem 0.7rem var(--trim);
+  box-shadow: 0.8rem 0.7rem var(--trim), -0.8rem 0.7rem var(--trim);
   font-size: 0.6875rem;
   font-weight: 700;
   letter-spacing: 0.14em;
@@ -65,29 +71,31 @@
 .storey {
   display: flex;
   align-items: center;
-  gap: 0.25rem;
-  padding: 0.25rem 0.6rem 0.2rem 0;
-  border-bottom: 2px solid #cdb794;
+  gap: calc(var(--bay-width) * 0.06);
+  height: var(--bay-height);
+  padding-inline-end: 0.6rem;
+  border-bottom: 1px solid #cdb794;
 }
 
-.floor { width: 1.1rem; color: #6f5a3c; font-size: 0.625rem; text-align: end; padding-inline-end: 0.1rem; }
+.floor { width: 1.1rem; color: #6f5a3c; font-size: min(0.625rem, var(--bay-height) * 0.8); text-align: end; padding-inline-end: 0.1rem; }
 
 .home {
   display: grid;
   place-content: center;
   gap: 0;
-  min-width: 4.5rem;
-  width: auto;
-  height: 2.1rem;
+  container: home / size;
+  width: calc(var(--bay-width) * 0.94);
+  height: calc(var(--bay-height) * 0.78);
+  min-width: 0;
   min-height: 0;
-  padding: 0 0.2rem;
+  padding: 0;
+  white-space: nowrap;
   border-radius: 0.2rem;
   background: #3a3b63;
   color: #d3d2ea;
   font-size: 0.6875rem;
   line-height: 1.2;
   text-align: center;
-  transition: background-color 0.25s, box-shadow 0.25s;
 }
 
 .home:hover { filter: brightness(1.1); }
@@ -106,12 +114,10 @@
 
 .share { font-weight: 700; font-variant-numeric: tabular-nums; }
 
-.crowded .storey { padding-block: 0.1rem; border-bottom-width: 1px; }
-.crowded .home { min-width: 2.8rem; height: 1.2rem; font-size: 0.625rem; }
-.crowded .share { display: none; }
-
-@media (max-width: 36rem), (max-height: 42rem) {
-  .street { gap: 0.6rem; }
-  .home { min-width: 2.7rem; height: 1.5rem; }
+@container home (width < 3.9rem) or (height < 1.6rem) {
   .share { display: none; }
+}
+
+@container home (width < 2.3rem) or (height < 0.7rem) {
+  .door { display: none; }
 }

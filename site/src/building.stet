@@ -9,7 +9,12 @@ pub view Building() {
   live wings = towers(books.ledger.flats)
   live lit = lights(attention.expense, books.ledger.flats)
 
-  <div class="scene" class.crowded={@wings.any(tower => tower.storeys.size > 6)}>
+  <div
+    class="scene"
+    style.--towers="{@wings.size}"
+    style.--across="{@wings.sum(tower => tower.width())}"
+    style.--high="{@wings.map(tower => tower.storeys.size).max() else 0}"
+  >
     <SeaLink/>
     <div class="street" role="group" aria-label="The building">
       if @wings.is_empty() {
@@ -42,15 +47,18 @@ view Row(storey: Storey, lit: [Light]) {
 }
 
 view Home(flat: Flat, light: Light) {
+  pays = if light is :paying(share, _) { " pays {in_figures(share)}" } else { "" }
+  label = "{flat.label()}{pays}"
+
   <button
     type="button"
-    id="home-{flat.name}"
     class="plain home"
     class.lit={light is :paying(_, _)}
     class.unpriced={light is :unpriced}
     style.--glow="{if light is :paying(_, percent) { percent } else { 0 }}%"
     aria-current={attention.marked_flat == flat.name}
-    title={flat.household}
+    aria-label={label}
+    data-tip={label}
     on.click={attention.open_bill(flat.name, explains: light is :paying(_, _))}
   >
     <span class="door">{flat.name}</span>

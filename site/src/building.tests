@@ -53,3 +53,24 @@ test "the flat under the cursor is outlined and described" {
   tab.type(flats_field, "")
   expect tab.is_visible("The building rises here as you list its flats.")
 }
+
+test "four towers of 22 floors are all in sight" {
+  set_time_limit(120s)
+  var flats = ""
+  for wing in ["A", "B", "C", "D"] {
+    for number in 0..132 {
+      flats.add("{wing}-{number / 6 + 1}0{number % 6 + 1}, 650.25 sq ft, 1 parking\n")
+    }
+  }
+
+  tab = open_sheet(
+    "Tax ₹1,12,340 shared by area\n".repeat(20) + "Lift ₹900 shared among floor 1",
+    flats,
+  )
+  tab.press_in(expenses_field, "ctrl+end")
+  expect tab.count(css(".lit")) == 24
+  scene = tab.bounding_box(css(".scene"))
+  expect tab.bounding_boxes(css(".lit")).all(window => window.overlaps(scene))
+  tab.press("2")
+  expect tab.is_visible("D-1206 pays ₹37.50")
+}

@@ -8,6 +8,8 @@ pub data Storey { key floor: Floor, positions: List<Size> }
 // Its storeys go from the top down to the ground, including any that have no flats.
 pub data Tower { key wing: Text, storeys: List<Storey> }
 
+pub fn Tower.width(self) -> Int { @storeys.map(storey => storey.positions.size).max() else 0 }
+
 pub fn towers(flats: [Flat]) -> List<Tower> {
   var storeys_by_wing = Map<Text, List<Storey>>()
   for position, flat in flats {

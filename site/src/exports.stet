@@ -50,7 +50,7 @@ pub fn as_message(bill: Bill, letterhead: Letterhead, flagged_count: Int) -> Tex
   var lines: List<Text> = [
     letterhead.society_name(),
     letterhead.heading("Maintenance bill"),
-    "Flat {bill.flat.name} {bill.flat.household}".trim(),
+    "Flat {bill.flat.label()}",
     "",
   ]
   for charge in bill.charges { lines.push("{charge.title}: {in_figures(charge.amount)}") }

@@ -24,6 +24,10 @@ pub const parking = "parking"
 
 pub type Measure = flats | area | feature(Text)
 
+pub fn Flat.label(self) -> Text {
+  if @household == "" { @name } else { "{@name} {@household}" }
+}
+
 pub fn Flat.count(self, feature: Str) -> Extent { @features.get(feature) else 0 }
 
 pub fn Flat.measure(self, measure: Measure) -> Extent {

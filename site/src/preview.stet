@@ -74,7 +74,7 @@ view FlatPicker(position: Size) {
       on.change={attention.choose_flat(value)}
     >
       for flat in books.ledger.flats {
-        <option value={flat.name}>"{flat.name} {flat.household}"</option>
+        <option value={flat.name}>{flat.label()}</option>
       }
     </select>
     <button type="button" class="ghost icon small" aria-label="Next bill" on.click={step(1)}>
