@@ -27,6 +27,12 @@ pub fn Payers.covers(self, flat: Flat) -> Bool {
   @included.any(group => group.covers(flat)) and not @excepted.any(group => group.covers(flat))
 }
 
+// Whether some flats are included, and yet one of the exceptions takes none of them away.
+pub fn Payers.has_idle_exception(self, flats: [Flat]) -> Bool {
+  included = flats.filter(flat => @included.any(group => group.covers(flat)))
+  not included.is_empty() and @excepted.any(group => not included.any(flat => group.covers(flat)))
+}
+
 fn Group.covers(self, flat: Flat) -> Bool {
   @conditions.all(condition => condition.is_met_by(flat))
 }

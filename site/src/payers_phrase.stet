@@ -26,9 +26,18 @@ table wordings(comparison: Comparison) -> Str {
 pub fn read_payers(edit reader: Reader, flats: [Flat]) -> Payers fails Problem {
   var payers = Payers {}
   if not reader.sees(except) { payers.included = read_groups(edit reader, flats) }
+  first = reader.at
   if reader.accept(except) { payers.excepted = read_groups(edit reader, flats) }
   if reader.sees(except) {
     fail reader.problem("Use “except” once, and join the rest with “and”.")
+  }
+
+  // In "wing B except B-101 and wing A", wing A was surely meant to pay.
+  if payers.has_idle_exception(flats) {
+    fail reader.problem_from(
+      first,
+      "Part of this excepts no flat. Put all who pay before “except”.",
+    )
   }
 
   payers
@@ -36,10 +45,17 @@ pub fn read_payers(edit reader: Reader, flats: [Flat]) -> Payers fails Problem {
 
 fn read_groups(edit reader: Reader, flats: [Flat]) -> List<Group> {
   var groups: List<Group> = [read_group(edit reader, flats)]
-  while reader.accept(group_joiners) and not reader.sees(except) {
+
+  // "Wing B, first floor" could be one group or two, so a list has to end with "and" or "plus".
+  var last_comma: Problem? = none
+  loop {
+    joiner = reader.problem("Write “and” here to add these flats, or drop the comma to need both.")
+    if not reader.accept(group_joiners) or reader.sees(except) { break }
+    last_comma = if reader.peek(-1) == "," { joiner } else { none }
     groups.push(read_group(edit reader, flats))
   }
 
+  if last_comma is some(problem) { fail problem }
   groups
 }
 
@@ -108,7 +124,8 @@ fn read_limit(edit reader: Reader, comparison: Comparison) -> Condition {
 
 pub fn read_feature(edit reader: Reader, flats: [Flat]) -> Text fails Problem {
   if reader.is_done() { fail reader.problem("The sentence stops short here.") }
-  unknown = reader.problem("No flat is listed with “{reader.peek()}”.")
+  unknown =
+    reader.problem("“{reader.peek()}” isn't understood here, and no flat is listed with it.")
   feature = reader.feature() else fail unknown
   if feature != parking and not flats.any(flat => flat.features.has(feature)) { fail unknown }
   feature
@@ -184,27 +201,29 @@ fn accept_ending(edit reader: Reader, phrases: Str) -> Bool {
 
 // Reads "ground floor", "floors 1, 3 and 5" or "1st to 3rd floors".
 fn read_floor_list(edit reader: Reader) -> List<Floor>? {
-  var ahead = copy reader, floors = List<Floor>(), end = reader.at
-  var says_floor = false, range_start: Floor? = none
+  var ahead = copy reader, floors = List<Floor>(), range_start: Floor? = none
+  var certain: List<Floor>? = none, follows_floor = false
   ahead.accept("from")
   loop {
     ahead.accept("the")
-    is_named = ahead.accept("floor|floors") or ahead.sees("ground")
+    if ahead.accept("floor|floors") { follows_floor = true }
+    is_ground = ahead.sees("ground")
     floor = ahead.floor_number() else break
     start = range_start else floor
     for between in min(start, floor)..=max(start, floor) {
       if not floors.has(between) { floors.push(between) }
     }
 
-    if ahead.accept("- floor|floor|floors") or is_named { says_floor = true }
-    end = ahead.at
+    // The 2 in "ground floor and 2 BHK flats" isn't a floor, so a number waits for that word.
+    if ahead.accept("- floor|floor|floors") or follows_floor or is_ground {
+      (certain, reader.at) = (some(floors), ahead.at)
+    }
+
     range_start = if ahead.accept("to|up to|upto|through|-|–") { floor } else { none }
-    if range_start is none and not ahead.accept(joiners) { break }
+    if range_start is none and not ahead.accept("and on") and not ahead.accept(joiners) { break }
   }
 
-  if not says_floor { return none }
-  reader.at = end
-  floors
+  certain
 }
 
 fn read_names(edit reader: Reader, flats: [Flat]) -> List<Text> {

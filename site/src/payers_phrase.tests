@@ -57,7 +57,8 @@ test "“and” adds flats, unless it goes on describing the same ones" {
 
 test "a name that isn't in the list is refused, even as an exception" {
   expect who("wings A and C") == "[wings A and C] No flat is in wing C."
-  expect who("all flats except shpos") == "[shpos] No flat is listed with “shpos”."
+  expect who("all flats except shpos")
+    == "[shpos] “shpos” isn't understood here, and no flat is listed with it."
   expect who("all flats except A-101 and A-999") == "[A-999] There's no flat A-999 in the list."
 }
 
@@ -67,4 +68,18 @@ test "a phrase that's unfinished or could mean two things is refused" {
   expect who("flats above 2").starts_with("[2] Give a floor or an area")
   expect who("flats with parking and shops").starts_with("[and shops] Write “and with shop”")
   expect who("wing B below floor 1 or above floor 2") == "[or] Name the flats again after “or”."
+}
+
+test "a comma alone doesn't add flats" {
+  expect who(each("wing B, first floor", "all flats, wing B only"))
+    .starts_with("[,] Write “and” here")
+}
+
+test "an exception that takes no flat away is refused" {
+  expect who("wing B except B-101 and wing A").starts_with("[except B-101 and wing A] Part of this")
+}
+
+test "a list of floors ends where it stops saying “floor”" {
+  expect who("ground floor and 2 parking").starts_with("[2] ")
+  expect who("all except flats on the ground floor and on the first floor") == "B-201 B-301"
 }

@@ -206,6 +206,7 @@ fn Gist.read_who(edit self, edit reader: Reader, flats: [Flat]) -> Payers {
 
 fn names_some_flats(title: Str, flats: [Flat]) -> Bool {
   Reader(title).tokens.any(token => {
-    token.text is "wing" | "floor" or flats.any(flat => flat.name.equals_no_case_ascii(token.text))
+    token.text is "wing" | "wings" | "floor" | "floors" | "flats" | "shops" | "except"
+      or flats.any(flat => flat.name.equals_no_case_ascii(token.text))
   })
 }

@@ -56,9 +56,10 @@ test "a sentence that's in doubt is refused, and the place is pointed out" {
     ("Lift ₹500 + ₹90 shared equally", "[+] Say how it's shared"),
     ("Lift ₹500 shared equally among", "[among] Say which flats"),
     ("Lift ₹500 shared equally among wing B by area", "[by] The sentence should end"),
-    ("Lift ₹500 per month", "[month] No flat is listed with"),
+    ("Lift ₹500 per month", "[month] “month” isn't understood here"),
     ("Fee ₹250 charged to rented flats", "[charged] Say how it's shared"),
     ("Wing B lift ₹500 shared equally", "[equally] The name points to some of the flats"),
+    ("Paint for shops ₹500 shared equally", "[equally] The name points to some of the flats"),
     ("₹500 shared equally", "[shared] Begin with what the expense is for"),
     ("Refund -₹500 shared equally", "[500] An expense can't be less than zero"),
     ("Tower ₹101 crore shared equally", "[₹101 crore] An expense can't be more"),
