@@ -46,6 +46,12 @@ fn Reader.phrase_size(self, phrases: Str) -> Int {
   0
 }
 
+pub fn Reader.drop_brackets_ahead(edit self) {
+  ahead = @tokens[@at..].filter(token => token.text is not ("(" | ")"))
+  @tokens.truncate(@at)
+  @tokens.append(ahead)
+}
+
 // The part of the line that has been read since the token at `first`.
 pub fn Reader.span_from(self, first: Int) -> Span {
   Span { start: @tokens[first].start, end: @tokens[@at - 1].end }

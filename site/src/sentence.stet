@@ -22,7 +22,7 @@ const verbs = "shared|split|divided"
 const per = "per|for each|for every"
 const among = "among|amongst|between|across|for|from|to|paid by|charged to"
 const areas = "area|carpet area|floor area|size"
-const links = ":|,|=|-|–|—|of|at|is|are|to be|cost|costs|charged"
+const links = ":|(|,|=|-|–|—|of|at|is|are|to be|cost|costs|charged"
 
 pub fn read_sentence(line: Str, flats: [Flat], edit gist: Gist) -> Rule fails Problem {
   var reader = Reader(line.replace("\t", " "))
@@ -132,6 +132,7 @@ fn Gist.take_amount_from_end(edit self, edit reader: Reader) -> Amount? {
 
 // Reads how it's shared and who pays, in either order. The rule's amount is left at zero.
 fn Gist.read_terms(edit self, edit reader: Reader, flats: [Flat]) -> Rule {
+  reader.drop_brackets_ahead()
   while reader.accept("to be") or (not reader.sees(among) and reader.accept(links)) {}
 
   no_method =
@@ -140,6 +141,7 @@ fn Gist.read_terms(edit self, edit reader: Reader, flats: [Flat]) -> Rule {
   has_verb = reader.accept(verbs)
   rate = if has_verb { none } else { @read_rate(edit reader, flats) }
   var measure = if rate is none { read_basis(edit reader, flats) } else { rate }
+  if rate is none { reader.accept(verbs) }  // As in "equally shared".
   @mark(:method, reader, first)
   if not has_verb and measure is none and not reader.sees(among) { fail no_method }
 
@@ -158,7 +160,7 @@ fn Gist.read_terms(edit self, edit reader: Reader, flats: [Flat]) -> Rule {
 
 fn Gist.read_rate(edit self, edit reader: Reader, flats: [Flat]) -> Measure? {
   is_each = reader.accept("each")
-  if not is_each and not reader.accept(per) { return none }
+  if not is_each and not reader.accept(per) and not reader.accept("/") { return none }
   @total = none
 
   // In "per rented flat", the last two words are left to say who pays.

@@ -15,6 +15,7 @@ test "one expense can be put in many ways" {
     "Lift repairs of Rs. 48,500/- to be split between B wing flats above ground floor.",
     "Lift repairs 48500 shared equally by wing B above the ground floor",
     "Lift repairs shared equally among wing B above the ground floor: ₹48,500",
+    "Lift repairs (₹48,500) equally shared among wing B (above the ground floor)",
     "₹48,500 for Lift repairs, shared by wing B above the ground floor equally",
   )
   expect read_back(line)
@@ -30,7 +31,8 @@ test "a total can be shared by area, or by anything that flats are listed with" 
 }
 
 test "a rate is for each flat, square foot or feature" {
-  expect read_back("Fund ₹0.75 per sq. ft.") == "Fund|0.75 rate sq ft|all flats"
+  expect read_back(each("Fund ₹0.75 per sq. ft.", "Fund ₹0.75/sqft"))
+    == "Fund|0.75 rate sq ft|all flats"
   expect read_back("Parking at 300 per parking slot")
     == "Parking|300.00 rate parking space|all flats"
   expect read_back(
@@ -44,7 +46,8 @@ test "one flat can be charged by name" {
 }
 
 test "a name may have numbers, and the sentence's own words" {
-  title = each("Split AC for lift 2", "Diwali 2026", "Painting as per AGM", "पाणी बिल")
+  title =
+    each("Split AC for lift 2", "Diwali (2026)", "Diwali 2026", "Painting as per AGM", "पाणी बिल")
   expect read_back("{title} ₹10 shared equally") == "{title}|10.00 shared flat|all flats"
 }
 
