@@ -45,3 +45,12 @@ test "the letterhead is on the bill" {
   expect tab.texts(css(".masthead, .bill footer"))
     == ["Mogra CHS Mahim Maintenance bill", "Due by Friday Pay by UPI."]
 }
+
+test "the browser's undo takes back an edit, and its charges" {
+  tab = open_sheet()
+  tab.press_in(expenses_field, "ctrl+a")
+  tab.press("backspace")
+  expect tab.is_visible("Nothing is billed yet.")
+  tab.press("ctrl+z")
+  expect tab.texts(css(".margin")) == ["₹8,00,000.00", "₹1,000.00", "₹1,200.00"]
+}

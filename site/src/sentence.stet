@@ -22,7 +22,7 @@ const verbs = "shared|split|divided"
 const per = "per|for each|for every"
 const among = "among|amongst|between|across|for|from|to|paid by|charged to"
 const areas = "area|carpet area|floor area|size"
-const links = ":|(|,|=|-|–|—|of|at|is|are|to be|cost|costs|charged"
+const links = ":|(|,|=|-|–|—|of|at|is|are|to be|charged"
 
 pub fn read_sentence(line: Str, flats: [Flat], edit gist: Gist) -> Rule fails Problem {
   var reader = Reader(line.replace("\t", " "))

@@ -46,8 +46,14 @@ test "one flat can be charged by name" {
 }
 
 test "a name may have numbers, and the sentence's own words" {
-  title =
-    each("Split AC for lift 2", "Diwali (2026)", "Diwali 2026", "Painting as per AGM", "पाणी बिल")
+  title = each(
+    "Split AC for lift 2",
+    "Diwali (2026)",
+    "Diwali 2026",
+    "Legal costs",
+    "Painting as per AGM",
+    "पाणी बिल",
+  )
   expect read_back("{title} ₹10 shared equally") == "{title}|10.00 shared flat|all flats"
 }
 
