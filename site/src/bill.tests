@@ -66,6 +66,7 @@ test "the bill follows the cursor in the list of flats, even as they're all dele
   tab = open_sheet()
   tab.click(css(".home", showing: "B-301"))
   tab.click(role(:tab, "Flats"))
+  expect tab.texts(css(".current .words")) == ["B-301 Nair, 1,000 sq ft, rented"]
   tab.type(flats_field, "B-101, 100 sq ft, 1 parking\nB-102, 300 sq ft")
   expect tab.texts(css(".door-plate, .figures strong")) == ["B-102", "₹6,00,500.00"]
   tab.type(flats_field, "")

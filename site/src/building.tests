@@ -14,6 +14,9 @@ test "the rule under the cursor shades the flats that pay it" {
   expect tab.texts(css(".lit")) == ["A-101 ₹300.00", "B-201 ₹600.00", "B-101 ₹300.00"]
   expect tab.texts(css(".caption"))
     == ["Parking: ₹300.00 per parking space for all flats. 3 flats pay ₹1,200.00 in all."]
+  expect tab.attribute("A-101 Kulkarni pays ₹300.00", "style")?.contains("50%") == true
+  expect tab.attribute("B-201 Joshi pays ₹600.00", "style")?.contains("100%") == true
+  expect tab.texts(css(".current .words")) == ["Parking ₹300 per parking space"]
 
   // The key is still down, as it is when someone runs through the list.
   tab.key_down("up")

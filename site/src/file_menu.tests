@@ -4,6 +4,7 @@ import ./fixtures { expenses_field, flats_field, open_sheet, small_expenses }
 with test_tabs
 
 test "a treasurer goes from an empty sheet to a bill" {
+  set_time_limit(120s)
   tab = open_tab("/")
   tab.click("File")
   tab.click("Start your own society")

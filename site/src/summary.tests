@@ -45,6 +45,7 @@ test "a flat that's listed twice is flagged, and billed once" {
   expect tab.texts(css(".flags li"))
     == ["Line 7 of the flats Flat B-301 is already listed, on line 6."]
   expect tab.texts(css(".by-household .figures")) == ["Total of 6 bills ₹8,02,200.00"]
+  expect tab.texts(css(".badge")) == ["1 flagged"]
   tab.click("Fix Line 7 of the flats")
   expect tab.is_focused(flats_field) and tab.has_text(css(".caption"), "already listed")
 }
