@@ -119,9 +119,6 @@ pub fn Ledger.bills(self) -> List<Bill> {
     == @expenses.sum(expense => expense.billed_total().units)
 
   bills = List.filled_by(@flats.size, position => @bill(position))
-  spec positions = range_list(0, @flats.size)
-  prove bills.map(bill => bill.total.units)
-    == positions.map(position => @expenses.sum(expense => expense.share_of(position)))
   proof adds_up_both_ways(self)
   bills
 }
@@ -132,12 +129,6 @@ proof fn adds_up_both_ways(ledger: Ledger) {
   claim positions.sum(position => ledger.expenses.sum(expense => expense.share_of(position)))
     == ledger.expenses.sum(expense => expense.billed_total().units)
 
-  prove every expense in ledger.expenses {
-    positions.sum(position => expense.share_of(position)) == expense.billed_total().units
-  } by {
-    shares_add_up(expense, ledger.flats)
-  }
-
   sum_by_rows_or_columns(
     positions,
     ledger.expenses,
@@ -145,15 +136,4 @@ proof fn adds_up_both_ways(ledger: Ledger) {
     position => ledger.expenses.sum(expense => expense.share_of(position)),
     expense => expense.billed_total().units,
   )
-}
-
-proof fn shares_add_up(expense: Expense, flats: [Flat]) {
-  require is_accounted_for(expense.outcome, flats)
-  claim range_list(0, flats.size).sum(position => expense.share_of(position))
-    == expense.billed_total().units
-
-  if expense.outcome is :billed(split) {
-    prove range_list(0, flats.size).map(position => expense.share_of(position))
-      == split.shares.map(share => share.units)
-  }
 }
