@@ -25,6 +25,7 @@ pub fn Ledger.new(take flats: List<Flat>, lines: [Text]) -> Ledger {
   // No line is dropped or counted twice, whatever it says.
   claim result.expenses.map(expense => expense.sentence)
     == lines.filter(text => not is_remark(text))
+  claim every expense in result.expenses { lines.get(expense.line) == expense.sentence }
   claim identical(result.flats, flats)
 
   var expenses = List<Expense>()
