@@ -12,9 +12,10 @@ pub data Problem { message: Text, span: Span }
 pub type Role = title | amount | method | payers | mistake
 pub data Mark { role: Role, span: Span }
 
-pub data Reader { line: Text, tokens: List<Token>, at: Int = 0 }
+// To look ahead, copy the reader. Its tokens are frozen so that the copies share them.
+pub data Reader { line: Text, tokens: Frozen<List<Token>>, at: Int = 0 }
 
-pub fn Reader.new(line: Str) -> Reader { Reader { line, tokens: tokenize(line) } }
+pub fn Reader.new(line: Str) -> Reader { Reader { line, tokens: Frozen.of(tokenize(line)) } }
 
 pub fn Reader.is_done(self) -> Bool { @at >= @tokens.size }
 
@@ -46,10 +47,14 @@ fn Reader.phrase_size(self, phrases: Str) -> Int {
   0
 }
 
+pub fn Reader.cut_off(edit self, end: Int) {
+  kept: List<Token> = @tokens[..end]
+  @tokens = Frozen.of(kept)
+}
+
 pub fn Reader.drop_brackets_ahead(edit self) {
   ahead = @tokens[@at..].filter(token => token.text is not ("(" | ")"))
-  @tokens.truncate(@at)
-  @tokens.append(ahead)
+  @tokens = Frozen.of(@tokens[..@at] + ahead)
 }
 
 // The part of the line that has been read since the token at `first`.

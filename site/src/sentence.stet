@@ -126,7 +126,7 @@ fn Gist.take_amount_from_end(edit self, edit reader: Reader) -> Amount? {
     fail ahead.problem("Put the amount after the name, or at the very end.")
   }
 
-  reader.tokens.truncate(end)
+  reader.cut_off(end)
   amount
 }
 
