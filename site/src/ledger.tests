@@ -1,4 +1,7 @@
+import ./example { example_sheet }
 import ./fixtures { six_flats }
+import ./register { read_register }
+import ./sheet { lines_of }
 
 const month: List<Text> = [
   "# January",
@@ -48,4 +51,39 @@ test "no jumble of the language's own words makes it panic, or point outside the
 
     for mark in expense.gist.marks { expect line[mark.span.start..mark.span.end] != "" }
   }
+}
+
+fn ledger_of(line: Str, flats: Str) -> Ledger {
+  Ledger(read_register(lines_of(flats)).flats, [Text(line)])
+}
+
+// What the line puts on each flat's bill. A flat that it doesn't charge is left out.
+fn charges(line: Str, flats: Str = example_sheet.flats) -> Map<Text, Rupees> {
+  charged = ledger_of(line, flats).bills().filter(bill => not bill.charges.is_empty())
+  Map.of(charged, bill => (bill.flat.name, bill.total))
+}
+
+// The words that the line's flag points out in the example society, and then its message.
+fn flag(line: Str) -> Text {
+  :flagged(problem) = ledger_of(line, example_sheet.flats).expenses[0].outcome else return "billed"
+  "[{line[problem.span.start..problem.span.end]}] {problem.message}"
+}
+
+test "an expense that's named after a wing is flagged until it says which wing pays" {
+  (name, who) = each(
+    ("Lift repairs for wing B", "among flats above the ground floor"),
+    ("Wing B lift repairs", "except the ground floor"),
+    ("B wing lift", "above the ground floor"),
+  )
+  expect flag("{name} ₹48,500 shared equally {who}")
+    .starts_with("[{who.trim_prefix("among ")}] The name mentions a wing, so say which wing pays")
+}
+
+test "a wing's expense can be billed to that wing, or to all flats" {
+  lift = charges("Wing B lift repairs ₹48,500 shared equally among wing B above the ground floor")
+  expect lift.size == 12 and not lift.has("A-101")
+  expect lift.get("B-101") == 4041.67 and lift.get("B-403") == 4041.66
+
+  terrace = charges("Wing B terrace ₹27,000 shared equally among all flats")
+  expect terrace.size == 27 and terrace.all((_, amount) => amount == 1000)
 }
