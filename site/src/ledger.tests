@@ -87,3 +87,51 @@ test "a wing's expense can be billed to that wing, or to all flats" {
   terrace = charges("Wing B terrace ₹27,000 shared equally among all flats")
   expect terrace.size == 27 and terrace.all((_, amount) => amount == 1000)
 }
+
+// Words for who pays, and whether they ask for A-101 outright.
+const asks_for_a101: List<(Text, Bool)> = [
+  ("", false),
+  ("above the ground floor", false),
+  ("for all flats on floor 1", false),
+  ("for flats over 500 sq ft", false),
+  ("for flats with parking", false),
+  ("for shops plus the first floor", false),
+  ("except B-101", false),
+  ("for all flats except shops", false),
+  ("for everyone other than wing B", false),
+  ("for floor 1 of wing B", false),
+  ("for all flats", true),
+  ("for everyone", true),
+  ("for all the members", true),
+  ("for wings A and B except shops", true),
+  ("for floor 1 of A wing", true),
+  ("for shops plus A-101", true),
+]
+
+test "however wing B's expense is put, a flat in wing A pays only if it's asked for outright" {
+  name = each(
+    "Wing B lift",
+    "Lift for wing b",
+    "Lift (B-Wing)",
+    "WingB lift",
+    "B wing’s lift",
+    "‘Wing B’ lift",
+    "Lifts of B and C wings",
+  )
+  for (who, is_asked) in asks_for_a101 {
+    lines: List<Text> = [
+      "{name} ₹900 shared equally {who}",
+      "{name} ₹900 shared {who} by area",
+      "{name} ₹900 per flat {who}",
+      "{name} shared by taps {who}: ₹900",
+      "₹900 for {name} shared equally {who}",
+    ]
+    for line in lines {
+      expect (line, charges(line).has("A-101")) == (line, is_asked)
+    }
+  }
+
+  for rate in ["each", "each flat", "for every flat", "per rented flat"] {
+    expect charges("{name} ₹900 {rate}").is_empty()
+  }
+}
