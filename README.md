@@ -57,6 +57,9 @@ you've agreed.
   wing, flat or word, an exception that takes no flat away, and "wing B, first floor". Bills are
   marked as drafts while anything is flagged. The strip under the building says how a sentence was
   understood, and is worth a glance, since not every misreading can be caught.
+- **A name that mentions a wing** is flagged unless the words for who pays name a wing or a flat
+  before any "except", or are just "all flats", "everyone" or the like. "Per flat" and "each flat"
+  don't say who pays. It takes the word "wing" to mention one, so "Tower B lift" doesn't.
 - **"Wing A and wing B above the ground floor"** leaves out both ground floors. Write "plus" in
   place of "and" to take all of wing A.
 - **A number just before "shared" or "per"** is the amount even without ₹, if it's the line's first.

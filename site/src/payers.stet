@@ -33,6 +33,11 @@ pub fn Payers.has_idle_exception(self, flats: [Flat]) -> Bool {
   not included.is_empty() and @excepted.any(group => not included.any(flat => group.covers(flat)))
 }
 
+// Whether a wing or a flat is named before any "except".
+pub fn Payers.names_wing_or_flat(self) -> Bool {
+  @included.any(group => group.conditions.any(condition => condition is :in_wings(_) | :named(_)))
+}
+
 fn Group.covers(self, flat: Flat) -> Bool {
   @conditions.all(condition => condition.is_met_by(flat))
 }

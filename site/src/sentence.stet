@@ -202,8 +202,27 @@ fn Gist.read_who(edit self, edit reader: Reader, flats: [Flat]) -> Payers {
   }
 
   @mark(:payers, reader, first)
+
+  // In "₹500 each flat", the last word belongs to the rate, and doesn't say that all flats pay.
+  is_unsaid = reader.at == first or (not has_preposition and reader.peek(-2) == "each")
+  says_everyone = payers == Payers {} and not is_unsaid
+  if mentions_wing(@title, flats) and not payers.names_wing_or_flat() and not says_everyone {
+    message = "The name mentions a wing, so say which wing pays, as in “among wing B”, or write just “among all flats”."
+    fail if is_unsaid { reader.problem(message) } else { reader.problem_from(first, message) }
+  }
+
   @payers = payers
   payers
+}
+
+// Tokens won't do here, since they keep "wing’s" and "WingB" in one piece.
+fn mentions_wing(title: Str, flats: [Flat]) -> Bool {
+  plain =
+    title.lower_ascii().bytes.map(byte => if byte is 'a'..='z' | '0'..='9' { byte } else { ' ' })
+  plain.utf8_lossy().words().list().any(word => {
+    (before, some(after)) = word.cut_text("wing") else return false
+    word is "wing" | "wings" or flats.any(flat => flat.wing.equals_no_case_ascii(before + after))
+  })
 }
 
 fn names_some_flats(title: Str, flats: [Flat]) -> Bool {

@@ -57,6 +57,12 @@ test "a name may have numbers, and the sentence's own words" {
   expect read_back("{title} ₹10 shared equally") == "{title}|10.00 shared flat|all flats"
 }
 
+test "a word that only has “wing” in it doesn't mention a wing" {
+  title = each("Swing repairs", "Lawn mowing", "Winged termites")
+  expect read_back("{title} ₹10 shared equally above the ground floor")
+    == "{title}|10.00 shared flat|flats above the ground floor"
+}
+
 test "a sentence that's in doubt is refused, and the place is pointed out" {
   (line, problem) = each(
     ("Lift repairs", "[repairs] Give the amount"),
