@@ -135,3 +135,24 @@ test "however wing B's expense is put, a flat in wing A pays only if it's asked 
     expect charges("{name} ₹900 {rate}").is_empty()
   }
 }
+
+test "a percentage of the amount, or a multiple of it, is flagged" {
+  (line, sum) = each(
+    ("Non-occupancy 10% of ₹2,000 per rented flat", "10% of ₹2,000"),
+    ("GST 18% on ₹54,000 shared equally", "18% on ₹54,000"),
+    ("Tankers 3 x ₹1,800 shared equally", "3 x ₹1,800"),
+    ("Interest 21% p.a. on arrears of ₹12,000 charged to B-202", "21% p.a. on arrears of ₹12,000"),
+    ("Tankers 3x ₹1,800 shared equally", "3x ₹1,800"),
+    ("Water tankers 3 @ ₹1,800 shared equally", "3 @ ₹1,800"),
+  )
+  expect flag(line).starts_with("[{sum}] Give the worked-out amount")
+}
+
+test "a name's other numbers and signs don't change what's billed" {
+  (line, share) = each(
+    ("Security with 18% GST ₹63,720 shared equally", Rupees(2360)),
+    ("Audit fee for 2026 ₹13,500 shared equally", Rupees(500)),
+  )
+  expect charges(line).values() == List.filled(27, share)
+  expect charges("Sinking fund @ ₹0.75 per sq ft").values().sum() == 13_920
+}
