@@ -156,3 +156,39 @@ test "a name's other numbers and signs don't change what's billed" {
   expect charges(line).values() == List.filled(27, share)
   expect charges("Sinking fund @ ₹0.75 per sq ft").values().sum() == 13_920
 }
+
+test "however a sum is written, it's not billed until it has been worked out" {
+  (space, currency) = (each("", " ", "\u{a0}"), each("₹", "Rs ", "Rs.", "INR "))
+  var sums = List<Text>()
+  for count in [" 3", " 2.5", " 1,200", "-3", ": 2x12", " A-101 3"] {
+    for sign in ["x", "X", "×", "*", "@"] { sums.push("{count}{space}{sign}{space}") }
+  }
+
+  for percent in ["%", "percent", "per cent", "Per-Cent"] {
+    for link in ["of", "on", "a year ON the dues,"] { sums.push(" 18{space}{percent} {link} ") }
+  }
+
+  sums.push(" 18%{space}x{space}")
+  for sum in sums {
+    lines: List<Text> = [
+      "Water{sum}{currency}1,800 shared equally",
+      "Water{sum}{currency}1,800 per rented flat",
+      "Water shared by area{sum}{currency}1,800",
+    ]
+    expect lines.filter(line => not flag(line).contains("Give the worked-out amount")) == []
+  }
+}
+
+test "a name that only looks like a sum is billed for the amount that's written" {
+  name = each(
+    "Tankers 3 x 900 =",
+    "Tax on rent at 18%",
+    "Security with 18 per cent GST",
+    "Banner 6x4",
+    "Lift 2 gearbox",
+    "Form X",
+    "Fund Q1 @",
+    "Fine for B-202 @",
+  )
+  expect charges("{name} ₹2,700 shared among flats on floor 1 of wing A").values().sum() == 2700
+}
