@@ -63,6 +63,11 @@ you've agreed.
 - **"Wing A and wing B above the ground floor"** leaves out both ground floors. Write "plus" in
   place of "and" to take all of wing A.
 - **A number just before "shared" or "per"** is the amount even without ₹, if it's the line's first.
+- **The page doesn't do sums in a sentence.** It asks for the worked-out amount when a percentage
+  ("%", "percent" or "per cent") has "of" or "on" after it and before the amount, or when the amount
+  comes straight after a number and "x", "×", "\*" or "@". That covers "18% x", but not a label such
+  as "Q1 @" or "B-202 @". **Any other number in a name is just part of the name,** so "3 tankers @
+  ₹1,800 shared equally" raises ₹1,800.
 - **A flat's number gives its floor:** 1203 is on the 12th, and 001 and G1 are on the ground. A
   shorter number needs its floor written out. A flagged flat is left out, so the others share its
   part until it's fixed.

@@ -35,7 +35,7 @@ test "an expense that matches no flat is flagged with its amount, and so is one 
 const vocabulary = """
   ₹ 500 0.75 3 1st lakh shared equally by area among per each flat flats wing A B C above below the
   ground floor floors to from and or , - except with without parking taps shops A-101 sq ft पाणी plus
-  ( ) /
+  ( ) / % cent of on x × @ 3x
   """
 
 test "no jumble of the language's own words makes it panic, or point outside the line" (

@@ -1,4 +1,5 @@
 // Reads an expense, such as "Lift repairs ₹48,500 shared equally among wing B".
+import ./arithmetic { refuse_sum }
 import ./flat { Flat, Measure }
 import ./money { Amount, Rupees }
 import ./payers { Payers }
@@ -76,7 +77,7 @@ fn is_at_amount(reader: Reader) -> Bool {
   var next = Reader { ..reader, at: reader.at + 1 }
   while next.accept(lakhs) or next.accept(crores) or next.accept("/ -|rupees|,") {}
 
-  is_at_verb(next) or next.sees(per) or next.sees("each")
+  is_at_verb(next) or (next.sees(per) and not next.sees("per cent")) or next.sees("each")
 }
 
 fn Gist.read_amount(edit self, edit reader: Reader) -> Amount? {
@@ -102,6 +103,7 @@ fn Gist.read_amount(edit self, edit reader: Reader) -> Amount? {
   amount = Amount.of(Rupees.units(paise.checked_mul(scale) else fail too_large)) else fail too_large
   @mark(:amount, reader, first)
   @total = amount
+  refuse_sum(reader.line, reader.span_from(first))
   amount
 }
 

@@ -5,6 +5,11 @@ pub type Kind = word | number | sign
 // The text is in lower case, and `start` and `end` are byte offsets into the line.
 pub data Token { kind: Kind, text: Text, start: Int, end: Int }
 
+// The "b" of "B-202".
+pub fn Token.leading_letters(self) -> Text {
+  @text[..(@text.bytes.find_where(byte => byte is not 'a'..='z') else @text.size)]
+}
+
 // Spaces and full stops are left out, so "Rs. 5 per sq. ft." reads as "rs 5 per sq ft".
 pub fn tokenize(line: Str) -> List<Token> {
   var tokens = List<Token>(), start = 0
@@ -60,6 +65,7 @@ fn word_size(text: [u8]) -> Int {
 
 // "A-101" and "two-wheeler" are one word each, while "Rs500" and "B-wing" are two.
 fn continues_word(word: [u8], rest: [u8]) -> Bool {
+  if is_between_times_and_currency(word, rest) { return false }
   if is_letter(rest[0]) { return not wide_signs.any(sign => rest.starts_with(sign)) }
   if word.is_empty() or word.equals_no_case_ascii("rs") or word.equals_no_case_ascii("wing") {
     return false
@@ -69,6 +75,13 @@ fn continues_word(word: [u8], rest: [u8]) -> Bool {
   next = rest[1..min(rest.size, 6)].lower_ascii()
   if next.is_empty() or next.starts_with("wing") or next.starts_with("floor") { return false }
   next[0] is 'a'..='z' | '0'..='9'
+}
+
+// As in "3xRs500".
+fn is_between_times_and_currency(word: [u8], rest: [u8]) -> Bool {
+  if not (word.ends_with("x") or word.ends_with("X") or word.ends_with("×")) { return false }
+  next = rest[..min(rest.size, 3)].lower_ascii()
+  next.starts_with("rs") or next.starts_with("inr")
 }
 
 fn is_letter(byte: u8) -> Bool { byte >= 128 or byte is 'a'..='z' | 'A'..='Z' }
