@@ -192,3 +192,20 @@ test "a name that only looks like a sum is billed for the amount that's written"
   )
   expect charges("{name} ₹2,700 shared among flats on floor 1 of wing A").values().sum() == 2700
 }
+
+test "sharing among things that a flat can have several of is flagged, with both wordings" {
+  expect flag("Garage repairs ₹20,000 shared equally among parking spaces")
+    == "[parking spaces] Some flats have more than one. Write “shared by parking” to count them all, or “among flats with parking” to count each flat once. For a rate, write “per parking space”."
+  expect flag("Water ₹18,640 shared among all taps")
+    == "[taps] Some flats have more than one. Write “shared by taps” to count them all, or “among flats with taps” to count each flat once. For a rate, write “per tap”."
+}
+
+test "an expense can go by parking spaces, by flats with parking, or by shops" {
+  garage = charges("Garage repairs ₹20,000 shared by parking")
+  expect garage.get("B-103") == 2000 and garage.get("A-101") == 1000
+  expect charges("Gate ₹17,000 shared equally among flats with parking").values()
+    == List.filled(17, Rupees(1000))
+
+  signboard = charges("Signboard ₹3,000 shared equally among shops")
+  expect signboard.keys() == ["A-001", "A-002"] and signboard.values() == [1500, 1500]
+}
