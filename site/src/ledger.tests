@@ -209,3 +209,33 @@ test "an expense can go by parking spaces, by flats with parking, or by shops" {
   signboard = charges("Signboard ₹3,000 shared equally among shops")
   expect signboard.keys() == ["A-001", "A-002"] and signboard.values() == [1500, 1500]
 }
+
+test "when things are the payers, each one pays the same or the line is flagged" {
+  things = each("parking", "parking spaces", "car parking slots", "taps", "balconies")
+  (first, second) = (each(1..=3), each(0..=2))
+  flats = "A-101, 500 sq ft, {first} {things}\nA-102, 500 sq ft, {second} {things}"
+  total = "₹{100 * (first + second)}"
+  lines: List<Text> = [
+    "Repairs {total} shared equally among {things}",
+    "Repairs {total} shared among all the {things} in wing A",
+    "Repairs {total} shared equally by {things}",
+    "Repairs {total} split between first floor {things} equally",
+    "Repairs {total} shared among A-101 plus {things}",
+    "Repairs ₹100 each for {things}",
+  ]
+  for line in lines {
+    expect charges(line, flats).values()
+      == List.filled(if max(first, second) > 1 { 0 } else { first + second }, Rupees(100))
+  }
+}
+
+test "when flats are the payers, it doesn't matter how many things they have" {
+  flats = "A-101, 500 sq ft, 1 parking\nA-102, 500 sq ft, {each(1..=3)} parking\nA-103, 500 sq ft"
+  for who in ["flats with parking", "flats that have parking spaces", "parking flats"] {
+    expect charges("Gate ₹200 shared equally among {who}", flats).values() == [100, 100]
+  }
+
+  for who in ["parking spaces", "A-101 plus parking"] {
+    expect charges("Gate ₹200 shared equally except {who}", flats).keys() == ["A-103"]
+  }
+}
