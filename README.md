@@ -60,6 +60,8 @@ you've agreed.
 - **A name that mentions a wing** is flagged unless the words for who pays name a wing or a flat
   before any "except", or are just "all flats", "everyone" or the like. "Per flat" and "each flat"
   don't say who pays. It takes the word "wing" to mention one, so "Tower B lift" doesn't.
+- **"Among parking spaces"** or "among all taps" is flagged if any flat in the list has more than
+  one. Write "shared by parking" or "among flats with parking". After "except", it means the flats.
 - **"Wing A and wing B above the ground floor"** leaves out both ground floors. Write "plus" in
   place of "and" to take all of wing A.
 - **A number just before "shared" or "per"** is the amount even without ₹, if it's the line's first.

@@ -1,5 +1,5 @@
 // Reads the end of a sentence, which says who pays: "wing B above the ground floor except B-201".
-import ./flat { Flat, Floor, parking }
+import ./flat { Flat, Floor, Measure, parking }
 import ./flat_line { read_number }
 import ./payers { Comparison, Condition, Group, Payers }
 import ./reader { Problem, Reader, square_feet }
@@ -15,6 +15,9 @@ const fillers = "the|every|each|in|on|of|that|which|are|-"
 const having = "with a|with an|with|having|have"
 const lacking = "without a|without an|without|with no|have no|not"
 
+// Whether the words come before "except" or after it.
+type Side = included | excepted
+
 table wordings(comparison: Comparison) -> Str {
   :more     => "above|over|higher than|larger than|bigger than|more than"
   :less     => "below|under|lower than|smaller than|less than"
@@ -25,9 +28,9 @@ table wordings(comparison: Comparison) -> Str {
 // Every wing, flat and feature has to be in the list, or "except shpos" would except nobody.
 pub fn read_payers(edit reader: Reader, flats: [Flat]) -> Payers fails Problem {
   var payers = Payers {}
-  if not reader.sees(except) { payers.included = read_groups(edit reader, flats) }
+  if not reader.sees(except) { payers.included = read_groups(edit reader, flats, :included) }
   first = reader.at
-  if reader.accept(except) { payers.excepted = read_groups(edit reader, flats) }
+  if reader.accept(except) { payers.excepted = read_groups(edit reader, flats, :excepted) }
   if reader.sees(except) {
     fail reader.problem("Use “except” once, and join the rest with “and”.")
   }
@@ -43,8 +46,8 @@ pub fn read_payers(edit reader: Reader, flats: [Flat]) -> Payers fails Problem {
   payers
 }
 
-fn read_groups(edit reader: Reader, flats: [Flat]) -> List<Group> {
-  var groups: List<Group> = [read_group(edit reader, flats)]
+fn read_groups(edit reader: Reader, flats: [Flat], side: Side) -> List<Group> {
+  var groups: List<Group> = [read_group(edit reader, flats, side)]
 
   // "Wing B, first floor" could be one group or two, so a list has to end with "and" or "plus".
   var last_comma: Problem? = none
@@ -52,21 +55,21 @@ fn read_groups(edit reader: Reader, flats: [Flat]) -> List<Group> {
     joiner = reader.problem("Write “and” here to add these flats, or drop the comma to need both.")
     if not reader.accept(group_joiners) or reader.sees(except) { break }
     last_comma = if reader.peek(-1) == "," { joiner } else { none }
-    groups.push(read_group(edit reader, flats))
+    groups.push(read_group(edit reader, flats, side))
   }
 
   if last_comma is some(problem) { fail problem }
   groups
 }
 
-fn read_group(edit reader: Reader, flats: [Flat]) -> Group {
+fn read_group(edit reader: Reader, flats: [Flat], side: Side) -> Group {
   var group = Group {}, is_complete = false
   while not is_past_groups(reader) {
     if reader.sees(group_joiners) and not accept_narrowing(edit reader) { break }
     if reader.accept("only") { continue }
     is_complete = not reader.accept(fillers)
     if is_complete and not reader.accept(everyone) {
-      group.conditions.push(read_condition(edit reader, flats))
+      group.conditions.push(read_condition(edit reader, flats, side))
     }
   }
 
@@ -98,7 +101,7 @@ fn accept_narrowing(edit reader: Reader) -> Bool {
   goes_on
 }
 
-fn read_condition(edit reader: Reader, flats: [Flat]) -> Condition {
+fn read_condition(edit reader: Reader, flats: [Flat], side: Side) -> Condition {
   for comparison in Comparison.all {
     if reader.accept(wordings(comparison)) { return read_limit(edit reader, comparison) }
   }
@@ -108,7 +111,27 @@ fn read_condition(edit reader: Reader, flats: [Flat]) -> Condition {
   if read_wings(edit reader, flats) is some(wings) { return :in_wings(wings) }
   if read_floors(edit reader) is some(condition) { return condition }
   if read_number(reader.peek()) is not none { return :named(read_names(edit reader, flats)) }
-  :having(read_feature(edit reader, flats))
+  :having(read_kind_of_flat(edit reader, flats, side))
+}
+
+// Reads "shops", or the start of "rented flats". "Parking spaces" can't stand for the flats that
+// pay if one of them has two, since it may be meant to pay twice.
+fn read_kind_of_flat(edit reader: Reader, flats: [Flat], side: Side) -> Text {
+  first = reader.at
+  feature = read_feature(edit reader, flats)
+  if side == :included
+      and not reader.sees(everyone)
+      and flats.any(flat => flat.count(feature) > 1) {
+    things: Text = if feature == parking { parking } else { reader.peek(-1) }
+    fail reader.problem_from(
+      first,
+      "Some flats have more than one. Write “shared by {things}” to count them all, "
+        + "or “among flats with {things}” to count each flat once. "
+        + "For a rate, write “per {Measure.feature(feature).unit()}”.",
+    )
+  }
+
+  feature
 }
 
 fn read_limit(edit reader: Reader, comparison: Comparison) -> Condition {
