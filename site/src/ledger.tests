@@ -239,3 +239,18 @@ test "when flats are the payers, it doesn't matter how many things they have" {
     expect charges("Gate ₹200 shared equally except {who}", flats).keys() == ["A-103"]
   }
 }
+
+test "a pasted parking column is billed, and a slot's number in it is flagged" {
+  rows = """
+    A-201|Iyer|650|Yes
+    A-202|Rao|650|No
+    A-203|Shah|650|2
+    A-204|Sen|650|-
+    B-101|Nair|700|P-12
+    """
+  flats = rows.replace("|", "\t")
+  parking = charges("Parking ₹400 per parking space", flats)
+  expect parking.keys() == ["A-201", "A-203"] and parking.values() == [400, 800]
+  expect read_register(lines_of(flats)).entries.map(entry => entry.outcome is :flagged(_))
+    == [false, false, false, false, true]
+}
