@@ -31,6 +31,50 @@ test "rows can be pasted from a spreadsheet" {
     .starts_with("[A-101] Flat A-101 needs a comma and then an area")
 }
 
+const cell_words: List<Text> = [
+  "", "Yes", "y", "NO", "n", "Nil", "-", "0", "2", "parking", "spaces", "P-12", "N/A", "two",
+  "cars", "floor", "?", "हो",
+]
+
+// All the parking cells that those words can make, and what the flat is then listed with.
+table listed_parking(cell: Str) -> Str? {
+  ""                                       => ""
+  "yes" or "y"                             => " parking=1"
+  "no" or "n" or "nil" or "-"              => " parking=0"
+  "no parking" or "no parking spaces"      => " parking=0"
+  "0" or "0 parking" or "0 parking spaces" => " parking=0"
+  "2" or "2 parking" or "2 parking spaces" => " parking=2"
+  else                                     => none
+}
+
+test "whatever is in a row's fourth cell, it gives the parking or the row is flagged" {
+  (row_end, other_details) = each(("", ""), ("\r", ""), ("\trented", " rented=1"))
+  first = cell_words[each(0..cell_words.size)]
+  for second in cell_words {
+    for third in cell_words {
+      cell = "{first} {second} {third}".words().list().join(" ")
+      expected = match listed_parking(cell.lower_ascii()) {
+        some(spaces) => "A-101 (Shah) wing=A floor=1 area=650.00{spaces}{other_details}"
+        none => "[{cell}] Give the number of parking spaces here, such as 0, 1 or 2."
+      }
+
+      expect read_back("A-101\tShah\t650\t{cell}{row_end}") == expected
+    }
+  }
+}
+
+test "only tabs count towards the fourth cell" {
+  expect read_back("A-101\tShah\t650, rented\tYes").ends_with(" rented=1 parking=1")
+  expect read_back("A-101\t\t1,050\tY").ends_with(" area=1050.00 parking=1")
+  expect read_back("A-101, Shah, 650, rented{each("", "\t")}").ends_with(" area=650.00 rented=1")
+  expect read_back("A-101, Shah, 650, 2").ends_with(" area=650.00 parking=2")
+}
+
+test "details can be typed after a pasted number of spaces, but “Yes” has to be the whole cell" {
+  expect read_back("A-101\tShah\t650\t2, rented").ends_with(" parking=2 rented=1")
+  expect read_back("A-101\tShah\t650\tYes, two").starts_with("[Yes, two] Give the number")
+}
+
 test "a line that's in doubt is refused, and the place is pointed out" {
   (line, problem) = each(
     ("Shah, 650 sq ft", "[Shah] Begin with the flat's number"),
