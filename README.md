@@ -73,6 +73,10 @@ you've agreed.
 - **A flat's number gives its floor:** 1203 is on the 12th, and 001 and G1 are on the ground. A
   shorter number needs its floor written out. A flagged flat is left out, so the others share its
   part until it's fixed.
+- **A pasted row's fourth cell is its parking,** counting by tabs. "Yes" or "Y" is one space, and
+  "No", "N", "Nil", "-" or nothing is none, in either case. A number, "2 parking" or "no parking"
+  will do too, and after those you can type more details, as in ", rented". Anything else flags the
+  row.
 - **A remark** begins with `#` and a space.
 - **Limits:** an expense is from ₹0 to ₹100 crore, an area or a count is at most 1,00,000, and the
   top floor is the 99th. There are no credits, arrears or payments.

@@ -74,6 +74,11 @@ const parking_column = 3
 
 fn is_at_end_of_detail(reader: Reader) -> Bool { reader.peek() is "" | "," | "\t" }
 
+fn is_at_parking_cell(reader: Reader) -> Bool {
+  reader.peek(-1) == "\t"
+    and reader.tokens[..reader.at].count(token => token.text == "\t") == parking_column
+}
+
 fn read_details(edit reader: Reader, edit marks: List<Mark>) -> Details {
   var details = Details { household: read_household(edit reader) }, column = 0
   while not reader.is_done() {
@@ -118,6 +123,13 @@ fn read_household(edit reader: Reader) -> Text {
 
 fn Details.read_next(edit self, edit reader: Reader, column: Int) -> Role {
   first = reader.at
+  if is_at_parking_cell(reader) {
+    spaces = read_parking_cell(edit reader)
+    if @features.has(parking) { fail repeated(reader, first) }
+    @features[parking] = spaces
+    return :method
+  }
+
   if reader.floor() is some(floor) {
     if replace(edit @floor, floor) is not none { fail repeated(reader, first) }
     return :payers
@@ -161,6 +173,25 @@ fn Details.read_next(edit self, edit reader: Reader, column: Int) -> Role {
   if @features.has(feature) { fail repeated(reader, first) }
   @features[feature] = count
   :method
+}
+
+// Anywhere else, an unknown word is a feature of its own. Here that would lose the flat's parking.
+fn read_parking_cell(edit reader: Reader) -> Extent {
+  first = reader.at
+  if reader.peek(1) is "" | "\t" {
+    if reader.accept("yes|y") { return 1 }
+    if reader.accept("no|n|nil|-") { return 0 }
+  }
+
+  if reader.is_at(:number) or reader.sees("no") {
+    spaces: Extent = if reader.accept("no") { 0 } else { reader.extent() }
+    is_parking = is_at_end_of_detail(reader) or reader.feature() == parking
+    if is_parking and is_at_end_of_detail(reader) { return spaces }
+  }
+
+  while reader.peek() is not ("" | "\t") { reader.at += 1 }
+
+  fail reader.problem_from(first, "Give the number of parking spaces here, such as 0, 1 or 2.")
 }
 
 fn repeated(reader: Reader, first: Int) -> Problem {
