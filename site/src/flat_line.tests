@@ -75,6 +75,18 @@ test "details can be typed after a pasted number of spaces, but “Yes” has to
   expect read_back("A-101\tShah\t650\tYes, two").starts_with("[Yes, two] Give the number")
 }
 
+const joined_message = "This joins two flats. List it under one number, or on two lines."
+
+test "a joined flat is flagged" {
+  number = each("A-101/102", "A-101 & 102", "101/102")
+  expect read_back("{number} Shah, 1,300 sq ft") == "[{number}] {joined_message}"
+}
+
+test "a wing and a door aren't a joined flat" {
+  expect read_back("A/101 Shah, 650 sq ft") == "A-101 (Shah) wing=A floor=1 area=650.00"
+  expect read_back("A1-101 Shah, 650 sq ft") == "A1-101 (Shah) wing=A1 floor=1 area=650.00"
+}
+
 test "a line that's in doubt is refused, and the place is pointed out" {
   (line, problem) = each(
     ("Shah, 650 sq ft", "[Shah] Begin with the flat's number"),
