@@ -87,11 +87,37 @@ test "a wing and a door aren't a joined flat" {
   expect read_back("A1-101 Shah, 650 sq ft") == "A1-101 (Shah) wing=A1 floor=1 area=650.00"
 }
 
+type Door = Int where 1 <= it <= 9999
+
+const wings: List<Text> = ["", "A", "A-", "b/", "C1-", "Tulsi-"]
+
+test "two doors never make one flat, however they're joined" (one: Door, other: Door) {
+  for wing in wings {
+    for sign in ["/", "-", "–", "&", "+"] {
+      for joiner in ["{sign}", " {sign} ", "{sign} ", "A{sign}", "{sign}{wing}", " {sign} {wing}"] {
+        number = "{wing}{one.zero_pad(3)}{joiner}{other.zero_pad(3)}"
+        expect read_back("{number} Shah, 650 sq ft") == "[{number}] {joined_message}"
+        expect read_back("{number}\tShah\t650\t1") == "[{number}] {joined_message}"
+      }
+    }
+  }
+}
+
+test "one door is one flat, whatever digits follow it" (door: Door) {
+  for wing in wings {
+    name = "{wing.upper_ascii().trim_chars(ascii_set("-/"))}-{door.zero_pad(3)}".trim_prefix("-")
+    for rest in [" - Shah & Sons", " - 24 Seven", " - Cafe247", " 108 Ambulance", "\tK108 Stores"] {
+      expect read_back("{wing}{door.zero_pad(3)}{rest}, 650 sq ft").starts_with("{name} (")
+    }
+  }
+}
+
 test "a line that's in doubt is refused, and the place is pointed out" {
   (line, problem) = each(
     ("Shah, 650 sq ft", "[Shah] Begin with the flat's number"),
     ("A-7 Shah, 650 sq ft", "[A-7] Flat A-7 needs a comma and then a floor"),
     ("A-101 Shah 1 parking, 650 sq ft", "[parking] Put a comma between"),
+    ("A-101 - 650 sq ft", "[sq] Put a comma between"),
     ("A-101, 650 sq ft 1 parking", "[1] Put a comma before this"),
     ("A-101, 650 sq ft, 700 sq ft", "[700 sq ft] This line has already"),
     ("A-101, 650 sq ft, no parking, 1 parking", "[1 parking] This line has already"),
