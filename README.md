@@ -73,6 +73,9 @@ you've agreed.
 - **A flat's number gives its floor:** 1203 is on the 12th, and 001 and G1 are on the ground. A
   shorter number needs its floor written out. A flagged flat is left out, so the others share its
   part until it's fixed.
+- **A joined flat,** such as A-101/102, is flagged until it's listed under one number or on two
+  lines. That's two doors of three or more digits each, joined by "/", a dash, "&" or "+". Shorter
+  doors, as in A-G1/G2, aren't noticed.
 - **A pasted row's fourth cell is its parking,** counting by tabs. "Yes" or "Y" is one space, and
   "No", "N", "Nil", "-" or nothing is none, in either case. A number, "2 parking" or "no parking"
   will do too, and after those you can type more details, as in ", rented". Anything else flags the

@@ -40,6 +40,7 @@ pub fn read_flat(line: Str, edit marks: List<Mark>) -> Flat fails Problem {
   var reader = Reader(line)
   written = read_number(reader.peek())
     else fail reader.problem("Begin with the flat's number, such as A-101.")
+  refuse_joined_number(reader)
   reader.at += 1
   number_span = reader.span_from(0)
   marks.push(Mark { role: :title, span: number_span })
@@ -62,6 +63,36 @@ pub fn read_flat(line: Str, edit marks: List<Mark>) -> Flat fails Problem {
     household: details.household,
     features: details.features,
   }
+}
+
+// Whether "A-101/102" is one flat or two is for the society to say.
+fn refuse_joined_number(reader: Reader) {
+  var ahead = Reader { ..reader, at: 1 }
+  if count_doors(reader.peek()) == 1 { accept_second_door(edit ahead) }
+  if ahead.tokens[..ahead.at].sum(token => count_doors(token.text)) > 1 {
+    fail ahead.problem_from(0, "This joins two flats. List it under one number, or on two lines.")
+  }
+}
+
+// Steps over "& 102" or "/ A-102".
+fn accept_second_door(edit reader: Reader) {
+  first = reader.tokens[reader.at - 1]
+  has_joiner = reader.accept("/|-|–|&|+")
+  second = reader.tokens.get(reader.at) else return
+
+  // "101A/102" is cut after its 101, so the joiner is inside the second token.
+  is_joined = has_joiner or second.start == first.end
+
+  // A dash can also lead to a name or an area, as in "A-001 - Cafe247" or "A-101 - 650 sq ft".
+  wing = second.leading_letters()
+  is_name = wing.size > 2 and wing != first.leading_letters()
+  is_area = Reader { ..reader, at: reader.at + 1 }.sees(square_feet)
+  if is_joined and not is_name and not is_area { reader.at += 1 }
+}
+
+// A door has three digits or more, so there's one in "A1-101" and there are two in "A-101/102".
+fn count_doors(word: Str) -> Int {
+  word.split_in(ascii_set("-/")).count(part => part.bytes.count(byte => byte.is_digit()) >= 3)
 }
 
 fn lacks(name: Str, what: Str, span: Span) -> Problem {
