@@ -33,6 +33,9 @@ These hold for any flats and any rule, once the sentence has been read. The clai
   leaves out pays nothing.
 - Every line of the expenses, apart from blanks and remarks, is either billed or flagged, once. One
   that matches no flat is flagged.
+- An expense whose name is found to mention a wing is billed only if its rule names a wing or a flat
+  before any "except", or covers every flat. Finding the mention is only tested, and so is that "all
+  flats" has to be written out.
 - Every flat has a bill. Each charge on it is that flat's share of the line that it names, the total
   is the sum of the charges, and all the bills add up to all the billed expenses.
 

@@ -2,7 +2,7 @@
 import ./flat { Flat }
 import ./money { Rupees }
 import ./reader { Problem, Span, is_remark }
-import ./sentence { Gist, read_sentence }
+import ./sentence { Gist, mentions_wing, read_sentence }
 import ./sharing { Split, follows_rule, is_fair, share }
 
 pub type Outcome = billed(Split) | flagged(Problem)
@@ -21,12 +21,26 @@ spec fn is_accounted_for(outcome: Outcome, flats: [Flat]) -> Bool {
     and any flat in flats { split.rule.payers.covers(flat) }
 }
 
+// A wing's expense is only billed by a rule that names a wing or a flat, or that covers every flat.
+spec fn says_which_wing(title: Str, outcome: Outcome, flats: [Flat]) -> Bool {
+  :billed(split) = outcome else return true
+  payers = split.rule.payers
+  not mentions_wing(title, flats)
+    or payers.names_wing_or_flat()
+    or every flat in flats { payers.covers(flat) }
+}
+
 pub fn Ledger.new(take flats: List<Flat>, lines: [Text]) -> Ledger {
   // No line is dropped or counted twice, whatever it says.
   claim result.expenses.map(expense => expense.sentence)
     == lines.filter(text => not is_remark(text))
   claim every expense in result.expenses { lines.get(expense.line) == expense.sentence }
   claim identical(result.flats, flats)
+
+  // No flat pays for another wing's expense unless the sentence asks for that.
+  claim every expense in result.expenses {
+    says_which_wing(expense.gist.title, expense.outcome, flats)
+  }
 
   var expenses = List<Expense>()
   for line, sentence in lines {
@@ -41,6 +55,7 @@ pub fn Ledger.new(take flats: List<Flat>, lines: [Text]) -> Ledger {
 
 fn settle(sentence: Str, flats: [Flat], edit gist: Gist) -> Outcome {
   claim is_accounted_for(result, flats)
+  claim says_which_wing(gist.title, result, flats)
 
   rule = read_sentence(sentence, flats, edit gist) catch problem { return :flagged(problem) }
   message: Text = match share(rule, flats) {

@@ -218,7 +218,7 @@ fn Gist.read_who(edit self, edit reader: Reader, flats: [Flat]) -> Payers {
 }
 
 // Tokens won't do here, since they keep "wing’s" and "WingB" in one piece.
-fn mentions_wing(title: Str, flats: [Flat]) -> Bool {
+pub fn mentions_wing(title: Str, flats: [Flat]) -> Bool {
   plain =
     title.lower_ascii().bytes.map(byte => if byte is 'a'..='z' | '0'..='9' { byte } else { ' ' })
   plain.utf8_lossy().words().list().any(word => {
