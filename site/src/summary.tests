@@ -1,4 +1,5 @@
 import test_tabs { css, role }
+import ./example { example_sheet }
 import ./fixtures { expenses_field, flats_field, open_sheet, small_expenses, small_flats }
 
 with test_tabs
@@ -54,4 +55,48 @@ test "with no flats, every expense is flagged" {
   tab = open_sheet(flats: "")
   expect tab.texts(css(".flags h3")) == ["3 lines are not in the bills"]
   expect tab.is_visible("Nothing is billed yet.") and tab.is_visible("No flats are listed yet.")
+}
+
+test "lifts that don't say which wing pays are flagged, bill nobody and leave the bills as drafts" {
+  lifts = """
+    Lift repairs for wing B ₹48,500 shared equally among flats above the ground floor
+    Wing B lift repairs ₹48,500 shared equally except the ground floor
+    B wing lift ₹48,500 shared equally above the ground floor
+    """
+  tab = open_sheet(lifts, example_sheet.flats)
+  expect tab.texts(css(".flags button"))
+    == ["Lift repairs for wing B", "Wing B lift repairs", "B wing lift"]
+  expect tab.is_visible("Nothing is billed yet.")
+  tab.click("Print bills")
+  expect tab.count(css("dialog .draft")) == 27
+}
+
+test "sums, counted things, slot numbers and joined flats are flagged like any other line" {
+  expenses = """
+    Tankers 3 x ₹1,800 shared equally
+    Garage ₹2,000 shared equally among parking spaces
+    Parking ₹400 per parking space
+    """
+  flats = """
+    A-201\tIyer\t650\tYes
+    A-203\tShah\t650\t2
+    B-101\tNair\t700\tP-12
+    A-101/102 Shah, 1,300 sq ft
+    A-101 & 102 Shah, 1,300 sq ft
+    101/102 Shah, 1,300 sq ft
+    """
+  tab = open_sheet(expenses, flats)
+  expect tab.texts(css(".flags button")) == [
+    "Tankers 3 x",
+    "Garage",
+    "Line 3 of the flats",
+    "Line 4 of the flats",
+    "Line 5 of the flats",
+    "Line 6 of the flats",
+  ]
+  expect tab.texts(css(".tower")) == ["Wing A 2 A-201 A-203 1 G"]
+  expect tab.texts(css(".by-household tbody tr:has(.wrap)"))
+    == ["A-201 Iyer ₹400.00", "A-203 Shah ₹800.00"]
+  tab.click("Bills")
+  expect tab.texts(css(".draft")) == ["Draft: 6 flagged lines are not yet in the bills."]
 }
