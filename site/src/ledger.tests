@@ -195,9 +195,9 @@ test "a name that only looks like a sum is billed for the amount that's written"
 
 test "sharing among things that a flat can have several of is flagged, with both wordings" {
   expect flag("Garage repairs ₹20,000 shared equally among parking spaces")
-    == "[parking spaces] Some flats have more than one. Write “shared by parking” to count them all, or “among flats with parking” to count each flat once. For a rate, write “per parking space”."
+    == "[parking spaces] To count every parking space, write “shared by parking”. To count each flat once, write “among flats with parking”."
   expect flag("Water ₹18,640 shared among all taps")
-    == "[taps] Some flats have more than one. Write “shared by taps” to count them all, or “among flats with taps” to count each flat once. For a rate, write “per tap”."
+    == "[taps] To count every tap, write “shared by taps”. To count each flat once, write “among flats with taps”."
 }
 
 test "an expense can go by parking spaces, by flats with parking, or by shops" {

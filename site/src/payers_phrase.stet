@@ -125,9 +125,8 @@ fn read_kind_of_flat(edit reader: Reader, flats: [Flat], side: Side) -> Text {
     things: Text = if feature == parking { parking } else { reader.peek(-1) }
     fail reader.problem_from(
       first,
-      "Some flats have more than one. Write “shared by {things}” to count them all, "
-        + "or “among flats with {things}” to count each flat once. "
-        + "For a rate, write “per {Measure.feature(feature).unit()}”.",
+      "To count every {Measure.feature(feature).unit()}, write “shared by {things}”. "
+        + "To count each flat once, write “among flats with {things}”.",
     )
   }
 
