@@ -24,7 +24,7 @@ fn find_percentage_of(before: Str) -> Int? {
 }
 
 fn find_multiplier(before: Str) -> Int? {
-  last = try tokenize(before).last()
+  last = try tokenize(before).last_where(token => token.text != "(")
   sign = try times_signs.first_where(sign => last.text.ends_with(sign))
 
   // "3x" is one token, so the line is cut up again without its sign.

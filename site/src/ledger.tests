@@ -143,6 +143,7 @@ test "a percentage of the amount, or a multiple of it, is flagged" {
     ("Tankers 3 x ₹1,800 shared equally", "3 x ₹1,800"),
     ("Interest 21% p.a. on arrears of ₹12,000 charged to B-202", "21% p.a. on arrears of ₹12,000"),
     ("Tankers 3x ₹1,800 shared equally", "3x ₹1,800"),
+    ("Tankers 3 x (₹1,800) shared equally", "3 x (₹1,800"),
     ("Water tankers 3 @ ₹1,800 shared equally", "3 @ ₹1,800"),
   )
   expect flag(line).starts_with("[{sum}] Give the worked-out amount")
