@@ -74,10 +74,15 @@ fn refuse_joined_number(reader: Reader) {
   }
 }
 
-// Steps over "& 102" or "/ A-102".
+// Steps over "& 102", "/ A-102" or "+ A 102".
 fn accept_second_door(edit reader: Reader) {
   first = reader.tokens[reader.at - 1]
-  has_joiner = reader.accept("/|-|–|&|+")
+  var has_joiner = false
+  while reader.accept("/|-|–|&|+") {
+    has_joiner = true
+    if reader.is_at(:word) and reader.peek().size == 1 { reader.at += 1 }
+  }
+
   second = reader.tokens.get(reader.at) else return
 
   // "101A/102" is cut after its 101, so the joiner is inside the second token.

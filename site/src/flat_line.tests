@@ -78,7 +78,7 @@ test "details can be typed after a pasted number of spaces, but “Yes” has to
 const joined_message = "This joins two flats. List it under one number, or on two lines."
 
 test "a joined flat is flagged" {
-  number = each("A-101/102", "A-101 & 102", "101/102")
+  number = each("A-101/102", "A-101 & 102", "101/102", "A-101 & A 102", "101-A + 102")
   expect read_back("{number} Shah, 1,300 sq ft") == "[{number}] {joined_message}"
 }
 
