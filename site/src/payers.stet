@@ -23,7 +23,43 @@ pub data Group { conditions: List<Condition> = [] }
 // The flats that are in some included group, and in no excepted one.
 pub data Payers { included: List<Group> = [Group {}], excepted: List<Group> = [] }
 
+// What each condition means. This shares no code with `covers`, which is checked against it.
+pub spec fn meets(flat: Flat, condition: Condition) -> Bool {
+  match condition {
+    :named(names) => any name in names { flat.name == name }
+    :in_wings(wings) => any wing in wings { flat.wing == wing }
+    :on_floors(floors) => any floor in floors { flat.floor == floor }
+    :floor(:more, floor) => flat.floor > floor
+    :floor(:less, floor) => flat.floor < floor
+    :floor(:at_least, floor) => flat.floor >= floor
+    :floor(:at_most, floor) => flat.floor <= floor
+    :area(:more, area) => flat.area > area
+    :area(:less, area) => flat.area < area
+    :area(:at_least, area) => flat.area >= area
+    :area(:at_most, area) => flat.area <= area
+    :having(feature) => flat.features.get(feature) is some(count) and count != 0
+    :lacking(feature) => flat.features.get(feature) is none or flat.features.get(feature) == 0
+  }
+}
+
+pub spec fn belongs(flat: Flat, group: Group) -> Bool {
+  every condition in group.conditions { meets(flat, condition) }
+}
+
+pub spec fn Payers.includes(self, flat: Flat) -> Bool {
+  any group in @included { belongs(flat, group) }
+}
+
+pub spec fn Payers.excepts(self, flat: Flat) -> Bool {
+  any group in @excepted { belongs(flat, group) }
+}
+
 pub fn Payers.covers(self, flat: Flat) -> Bool {
+  claim result == (@includes(flat) and not @excepts(flat))
+
+  // A rule that names nobody covers everybody.
+  claim if self == (Payers {}) { result }
+
   @included.any(group => group.covers(flat)) and not @excepted.any(group => group.covers(flat))
 }
 

@@ -26,3 +26,23 @@ test "groups add flats, and exceptions take them away" {
     == "flats in wing B above the ground floor, plus flats listed with “shop”, "
       + "except flats on the 1st or 3rd floor"
 }
+
+test "an exception wins, even over a flat that's included by name" {
+  by_name = Group { conditions: [:named(["A-101", "B-101"])] }
+  expect covered(Payers { included: [by_name], excepted: [upstairs_in_b] }) == "A-101"
+}
+
+test "a condition is said back as what it does" {
+  (condition, words, flats) = each(
+    (Condition.area(:more, 700), "over 700 sq ft", "B-201 B-301"),
+    (Condition.area(:at_least, 700), "of at least 700 sq ft", "B-101 B-201 B-301"),
+    (Condition.area(:less, 500), "under 500 sq ft", "A-001"),
+    (Condition.area(:at_most, 500), "of at most 500 sq ft", "A-001 A-101 B-001"),
+    (Condition.floor(:at_least, 2), "on or above the 2nd floor", "B-201 B-301"),
+    (Condition.floor(:less, 1), "below the 1st floor", "A-001 B-001"),
+    (Condition.floor(:at_most, 1), "on or below the 1st floor", "A-001 A-101 B-001 B-101"),
+    (Condition.lacking("parking"), "listed without “parking”", "A-001 B-001 B-301"),
+  )
+  payers = Payers { included: [Group { conditions: [condition] }] }
+  expect (payers.describe(), covered(payers)) == ("flats {words}", flats)
+}

@@ -20,6 +20,17 @@ pub type Sharing =
 
 // How much a flat counts for under this rule.
 pub fn Rule.weight(self, flat: Flat) -> Extent {
+  claim result
+    == if @payers.includes(flat) and not @payers.excepts(flat) {
+      match @measure {
+        :flats => 1
+        :area => flat.area
+        :feature(name) => flat.features.get(name) else 0
+      }
+    } else {
+      0
+    }
+
   if @payers.covers(flat) { flat.measure(@measure) } else { 0 }
 }
 
@@ -64,6 +75,13 @@ pub fn share(rule: Rule, flats: [Flat]) -> Sharing {
     :matches_no_flat | :nothing_to_measure => every flat in flats { rule.weight(flat) == 0 }
     :too_large => rule.method is :rate
       and flats.sum(flat => at_rate(rule.amount, rule.weight(flat)).units) > max_amount.units
+  }
+
+  // An excepted flat pays nothing, however it's included, and nor does one that isn't included.
+  claim if result is :split(split) {
+    every i, flat in flats {
+      if rule.payers.excepts(flat) or not rule.payers.includes(flat) { split.shares.get(i) == 0 }
+    }
   }
 
   if not flats.any(flat => rule.payers.covers(flat)) { return :matches_no_flat }
