@@ -141,6 +141,11 @@ pub fn Reader.floor(edit self) -> Floor? {
 
 // A blank line or a heading. The space is needed, so that "#2 lift ₹900" isn't passed over.
 pub fn is_remark(line: Str) -> Bool {
+  // Nothing else is passed over: a remark is all spaces, or begins with a "#" that stands alone.
+  claim if result and line.bytes.find_where(byte => not byte.is_space()) is some(first) {
+    line[first] == '#' and (first + 1 == line.size or line[first + 1].is_space())
+  }
+
   trimmed = line.trim()
   trimmed == "" or trimmed == "#" or trimmed.starts_with("# ")
 }

@@ -31,3 +31,13 @@ test "a feature is kept under its singular" {
   for expected in ["tap", "balcony", "gas", "parking"] { expect reader.feature() == expected }
   expect reader.is_done()
 }
+
+test "only a blank line or a heading is a remark" {
+  for line in ["", " \t\r", "#", "# Wing A", "  # Lift ₹900 shared equally"] {
+    expect is_remark(line)
+  }
+
+  for line in ["#2 lift ₹900", "## Wing A", "Lift # 2", "// Lift", "-"] {
+    expect not is_remark(line)
+  }
+}
