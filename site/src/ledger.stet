@@ -3,7 +3,7 @@ import ./flat { Flat }
 import ./money { Rupees }
 import ./reader { Problem, Span, is_remark }
 import ./sentence { Gist, mentions_wing, read_sentence }
-import ./sharing { Split, follows_rule, is_fair, share }
+import ./sharing { Rule, Split, can_be_billed, follows_rule, is_fair, share }
 
 pub type Outcome = billed(Split) | flagged(Problem)
 
@@ -11,12 +11,22 @@ pub type Outcome = billed(Split) | flagged(Problem)
 pub data Expense { key line: Int, sentence: Text, gist: Gist, outcome: Outcome }
 
 pub type Ledger { pub readonly flats: List<Flat>, pub readonly expenses: List<Expense> }
-  claim every expense in @expenses { is_accounted_for(expense.outcome, @flats) }
+  claim every expense in @expenses { is_accounted_for(expense.sentence, expense.outcome, @flats) }
 
-// An expense is either flagged, or else some flat pays it and it's shared out fairly.
-spec fn is_accounted_for(outcome: Outcome, flats: [Flat]) -> Bool {
-  :billed(split) = outcome else return true
-  is_fair(split, flats)
+// The rule that a sentence states, if it can be read. It's for claims, which can't edit a Gist.
+fn rule_in(sentence: Str, flats: [Flat]) -> Rule? {
+  var gist = Gist {}
+  read_sentence(sentence, flats, edit gist) catch _ { return none }
+}
+
+// An expense is flagged only if its sentence can't be read, or its rule can't be billed. Otherwise
+// some flat pays it, and it's shared out fairly by the very rule that was read.
+spec fn is_accounted_for(sentence: Str, outcome: Outcome, flats: [Flat]) -> Bool {
+  rule = rule_in(sentence, flats) else return outcome is :flagged(_)
+  :billed(split) = outcome else return not can_be_billed(rule, flats)
+  split.rule == rule
+    and can_be_billed(rule, flats)
+    and is_fair(split, flats)
     and follows_rule(split, flats)
     and any flat in flats { split.rule.payers.covers(flat) }
 }
@@ -54,7 +64,8 @@ pub fn Ledger.new(take flats: List<Flat>, lines: [Text]) -> Ledger {
 }
 
 fn settle(sentence: Str, flats: [Flat], edit gist: Gist) -> Outcome {
-  claim is_accounted_for(result, flats)
+  proved require gist == Gist {}
+  claim is_accounted_for(sentence, result, flats)
   claim says_which_wing(gist.title, result, flats)
 
   rule = read_sentence(sentence, flats, edit gist) catch problem { return :flagged(problem) }

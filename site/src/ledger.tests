@@ -69,6 +69,16 @@ fn flag(line: Str) -> Text {
   "[{line[problem.span.start..problem.span.end]}] {problem.message}"
 }
 
+test "a sentence that can be read is billed, right up to each limit" {
+  expect flag("Tower ₹100 crore shared equally") == "billed"
+  expect flag("Waived fee ₹0 shared by area") == "billed"
+  expect flag("Deposit ₹50 crore per shop") == "billed"
+  expect flag("Deposit ₹50,00,00,000.01 per shop")
+    .ends_with("] At this rate it comes to more than ₹100 crore.")
+  expect flag("Garage ₹900 shared by parking among shops")
+    == "[shops] None of these flats has any parking spaces, so nobody is billed."
+}
+
 test "an expense that's named after a wing is flagged until it says which wing pays" {
   (name, who) = each(
     ("Lift repairs for wing B", "among flats above the ground floor"),

@@ -68,7 +68,15 @@ pub spec fn follows_rule(split: Split, flats: [Flat]) -> Bool {
   }
 }
 
+// Some flat counts for something under the rule, and a rate doesn't come to over ₹100 crore.
+pub spec fn can_be_billed(rule: Rule, flats: [Flat]) -> Bool {
+  (any flat in flats { rule.weight(flat) > 0 })
+    and (rule.method is :shared
+      or flats.sum(flat => at_rate(rule.amount, rule.weight(flat)).units) <= max_amount.units)
+}
+
 pub fn share(rule: Rule, flats: [Flat]) -> Sharing {
+  claim (result is :split(_)) == can_be_billed(rule, flats)
   claim (result is :matches_no_flat) == every flat in flats { not rule.payers.covers(flat) }
   claim match result {
     :split(split) => split.rule == rule and is_fair(split, flats) and follows_rule(split, flats)
@@ -103,6 +111,8 @@ pub fn share(rule: Rule, flats: [Flat]) -> Sharing {
 
 // This rounds to the nearest paisa, and rounds a half up.
 fn at_rate(rate: Amount, quantity: Extent) -> Rupees {
+  claim -50 < result.units * 100 - rate.units * quantity.units <= 50
+
   Rupees.units((rate.units * quantity.units + 50) / 100)
 }
 
