@@ -12,6 +12,10 @@ pub data Expense { key line: Int, sentence: Text, gist: Gist, outcome: Outcome }
 
 pub type Ledger { pub readonly flats: List<Flat>, pub readonly expenses: List<Expense> }
   claim every expense in @expenses { is_accounted_for(expense.sentence, expense.outcome, @flats) }
+  // A line's number points to just one expense.
+  claim every later, expense in @expenses {
+    every earlier in 0..later { @expenses[earlier].line < expense.line }
+  }
 
 // The rule that a sentence states, if it can be read. It's for claims, which can't edit a Gist.
 fn rule_in(sentence: Str, flats: [Flat]) -> Rule? {
@@ -97,13 +101,30 @@ spec fn Expense.share_of(self, position: Int) -> Int {
   }
 }
 
-pub fn Ledger.billed_total(self) -> Rupees { @expenses.sum(expense => expense.billed_total()) }
+spec fn Expense.is_paid_by(self, flat: Flat) -> Bool {
+  @outcome is :billed(split) and split.rule.weight(flat) > 0
+}
+
+pub fn Ledger.billed_total(self) -> Rupees {
+  claim result.units == @expenses.sum(expense => expense.billed_total().units)
+
+  @expenses.sum(expense => expense.billed_total())
+}
 
 pub fn Ledger.expense_on(self, line: Int) -> Expense? {
+  claim every expense in @expenses {
+    if expense.line == line { result == expense }
+  }
+
+  claim (result is none) == every expense in @expenses { expense.line != line }
+
   @expenses.first_where(expense => expense.line == line)
 }
 
 pub fn Ledger.flagged(self) -> List<Expense> {
+  // Whatever isn't billed is among these.
+  claim result == @expenses.filter(expense => expense.outcome is not :billed(_))
+
   @expenses.filter(expense => expense.outcome is :flagged(_))
 }
 
@@ -120,6 +141,19 @@ pub fn Ledger.bill(self, position: Size) -> Bill {
   claim every charge in result.charges {
     any expense in @expenses {
       expense.line == charge.line and expense.share_of(position) == charge.amount.units
+    }
+  }
+
+  // There's one charge for each expense that the flat pays, and no other.
+  claim result.charges.map(charge => charge.line)
+    == @expenses
+      .filter(expense => expense.is_paid_by(@flats[position]))
+      .map(expense => expense.line)
+
+  // A line that excepts the flat never appears on its bill.
+  claim every expense in @expenses {
+    if expense.outcome is :billed(split) and split.rule.payers.excepts(@flats[position]) {
+      every charge in result.charges { charge.line != expense.line }
     }
   }
 
@@ -144,6 +178,9 @@ pub fn Ledger.bills(self) -> List<Bill> {
   claim every position, flat in @flats { identical(result[position].flat, flat) }
   claim result.sum(bill => bill.total.units)
     == @expenses.sum(expense => expense.billed_total().units)
+
+  // All that `bill` claims is true of each of these.
+  claim every position in 0..@flats.size { result[position] == @bill(position) }
 
   bills = List.filled_by(@flats.size, position => @bill(position))
   proof adds_up_both_ways(self)

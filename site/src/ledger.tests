@@ -25,6 +25,12 @@ test "a bill has just the charges that its flat pays, each with its rule's line"
   expect ledger.billed_total() == 10_200
 }
 
+test "two lines that say the same are both billed, and each charge leads to its own" {
+  ledger = Ledger(six_flats(), ["Gate ₹60 shared equally", "", "Gate ₹60 shared equally"])
+  expect ledger.bill(0).charges.map(charge => (charge.line, charge.amount)) == [(0, 10), (2, 10)]
+  expect ledger.expense_on(2)?.line == 2 and ledger.expense_on(1) is none
+}
+
 test "an expense that matches no flat is flagged with its amount, and so is one that can't be read" {
   [terrace, pump] = Ledger(six_flats(), month).flagged() else panic("two are flagged")
   expect (terrace.title(), terrace.gist.total) == ("Terrace", 500)
