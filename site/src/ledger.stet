@@ -3,7 +3,7 @@ import ./flat { Flat }
 import ./money { Rupees }
 import ./reader { Problem, Span, is_remark }
 import ./sentence { Gist, mentions_wing, read_sentence }
-import ./sharing { Rule, Split, can_be_billed, follows_rule, is_fair, share }
+import ./sharing { Rule, Split, can_be_billed, follows_rule, is_fair, places_leftovers, share }
 
 pub type Outcome = billed(Split) | flagged(Problem)
 
@@ -32,6 +32,7 @@ spec fn is_accounted_for(sentence: Str, outcome: Outcome, flats: [Flat]) -> Bool
     and can_be_billed(rule, flats)
     and is_fair(split, flats)
     and follows_rule(split, flats)
+    and places_leftovers(split, flats)
     and any flat in flats { split.rule.payers.covers(flat) }
 }
 

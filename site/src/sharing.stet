@@ -1,4 +1,5 @@
 // Shares one expense among the flats. The page's promises about money are proved here.
+import ./apportion { apportion, hands_out_leftovers }
 import ./flat { Extent, Flat, Measure }
 import ./money { Amount, Rupees, max_amount }
 import ./payers { Payers }
@@ -68,6 +69,13 @@ pub spec fn follows_rule(split: Split, flats: [Flat]) -> Bool {
   }
 }
 
+// When a total is shared, the leftover paise go to the right flats.
+pub spec fn places_leftovers(split: Split, flats: [Flat]) -> Bool {
+  rule = split.rule
+  rule.method is :rate
+    or hands_out_leftovers(rule.amount, flats.map(flat => rule.weight(flat).units), split.shares)
+}
+
 // Some flat counts for something under the rule, and a rate doesn't come to over ₹100 crore.
 pub spec fn can_be_billed(rule: Rule, flats: [Flat]) -> Bool {
   (any flat in flats { rule.weight(flat) > 0 })
@@ -85,6 +93,8 @@ pub fn share(rule: Rule, flats: [Flat]) -> Sharing {
       and flats.sum(flat => at_rate(rule.amount, rule.weight(flat)).units) > max_amount.units
   }
 
+  claim if result is :split(split) { places_leftovers(split, flats) }
+
   // An excepted flat pays nothing, however it's included, and nor does one that isn't included.
   claim if result is :split(split) {
     every i, flat in flats {
@@ -97,8 +107,7 @@ pub fn share(rule: Rule, flats: [Flat]) -> Sharing {
 
   match rule.method {
     :shared => {
-      shares = rule.amount.split_by_weights(flats.map(flat => rule.weight(flat).units))
-        else panic("some weight is positive, and none is negative")
+      shares = apportion(rule.amount, flats.map(flat => rule.weight(flat).units))
       :split(Split { rule, total: rule.amount, shares })
     }
     :rate => {
