@@ -7,21 +7,62 @@ pub const max_amount: Rupees = 1_000_000_000
 
 pub type Amount = Rupees where 0 <= it <= max_amount
 
-// Puts a comma before the last three digits of a number's whole part, and then before every two.
+// The text is these digits, with commas as its 4th, 7th, 10th… characters from the right and
+// nowhere else, as in "1,23,45,678". It doesn't begin with one.
+pub spec fn is_grouped(text: [u8], digits: [u8]) -> Bool {
+  text.filter(byte => byte != ',') == digits
+    and text.first() != ','
+    and every at, byte in text { (byte == ',') == is_comma_place(text.size - at) }
+}
+
+spec fn is_comma_place(from_right: Int) -> Bool { from_right >= 4 and from_right % 3 == 1 }
+
+// Groups a number's whole part, and leaves its fraction alone.
 pub fn with_indian_commas(number: Str) -> Text {
   (whole, fraction) = number.cut('.')
+  grouped = group_digits(whole)
+  if fraction is some(digits) { "{grouped}.{digits}" } else { grouped }
+}
+
+// Puts a comma before the last three digits, and then before every two.
+fn group_digits(digits: Str) -> Text {
+  claim if not digits.has(',') { is_grouped(result, digits) }
+
   var grouped = ""
-  for at in 0..whole.size {
-    remaining = whole.size - at
+  for at in 0..digits.size {
+    invariant if not digits.has(',') {
+      grouped.bytes.filter(byte => byte != ',') == digits.bytes[..at]
+        and (grouped.size == 0) == (at == 0)
+        and grouped.bytes.first() != ','
+        and every done, byte in grouped.bytes {
+          (byte == ',') == is_comma_place(grouped.size - done + width_of_last(digits.size - at))
+        }
+    }
+
+    remaining = digits.size - at
     if at > 0 and remaining >= 3 and remaining % 2 == 1 { grouped.push(',') }
-    grouped.add(whole[at..at + 1])
+    grouped.add(digits[at..at + 1])
   }
 
-  if fraction is some(digits) { "{grouped}.{digits}" } else { grouped }
+  grouped
+}
+
+// The characters that the last digits of a longer number take up, with the commas before them.
+spec fn width_of_last(count: Int) -> Int { count + max(count - 1, 0) / 2 }
+
+// The text is "₹", the whole rupees in Indian grouping, a point, and two digits of paise.
+pub spec fn shows_amount(text: [u8], paise: Int) -> Bool {
+  (start, point) = ("₹".size, text.size - 3)
+  paise >= 0
+    and start < point
+    and text[..start] == "₹"
+    and is_grouped(text[start..point], decimal(paise / 100))
+    and text[point..] == "." + zero_padded(paise % 100, 2)
 }
 
 pub fn in_figures(amount: Rupees) -> Text {
   require amount >= 0
+  claim shows_amount(result, amount.units)
 
   "₹{with_indian_commas(amount.text())}"
 }

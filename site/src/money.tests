@@ -8,6 +8,10 @@ test "figures are grouped in thousands, lakhs and crores" {
   expect in_figures(max_amount) == "₹1,00,00,00,000.00"
 }
 
+test "a total can be larger than any one expense" {
+  expect in_figures(Rupees.units(Int.max_value())) == "₹92,23,37,20,36,85,47,758.07"
+}
+
 test "grouping changes no digit" (amount: Amount) {
   expect Rupees.read(in_figures(amount).replace("₹", "").replace(",", "")) == amount
 }
