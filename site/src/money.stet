@@ -1,4 +1,5 @@
 // Sums of money, and how they're written in India.
+import ./cheque { adds_on, read_cheque, read_number, read_paise, read_rupees, read_under_hundred }
 
 pub type Rupees = Decimal(2)
 
@@ -70,13 +71,26 @@ pub fn in_figures(amount: Rupees) -> Text {
 // Spells out an amount, as on a cheque.
 pub fn in_words(amount: Rupees) -> Text {
   require amount >= 0
+  claim read_cheque(result) == amount.units
 
   (rupees, paise) = (amount.units / 100, amount.units % 100)
-  rupee_words = "{if rupees == 1 { "Rupee" } else { "Rupees" }} {spell(rupees)}"
-  paise_words = "{spell(paise)} {if paise == 1 { "Paisa" } else { "Paise" }}"
-  if paise == 0 { return "{rupee_words} Only" }
-  if rupees == 0 { return "{paise_words} Only" }
-  "{rupee_words} and {paise_words} Only"
+  if paise == 0 { return beside(spell_rupees(rupees), "Only") }
+  if rupees == 0 { return beside(spell_paise(paise), "Only") }
+  beside(beside(spell_rupees(rupees), "and"), beside(spell_paise(paise), "Only"))
+}
+
+fn spell_rupees(rupees: Int) -> Text {
+  require rupees >= 0
+  claim read_rupees(result.parts(' ')) == rupees
+
+  beside(if rupees == 1 { "Rupee" } else { "Rupees" }, spell(rupees))
+}
+
+fn spell_paise(paise: Int) -> Text {
+  require 0 <= paise < 100
+  claim read_paise(result.parts(' ')) == paise
+
+  beside(spell_under_hundred(paise), if paise == 1 { "Paisa" } else { "Paise" })
 }
 
 const under_twenty: List<Text> = [
@@ -96,12 +110,37 @@ table Scale | size: Int  | word: Str {
 }
 
 fn spell(number: Int) -> Text {
+  require number >= 0
+  claim read_number(result.parts(' ')) == number
+  claim if number < 10_000_000 { not result.parts(' ').has("Crore") }
+  claim if number < 100 { not result.has(' ') and read_under_hundred(result) == number }
+
   if Scale.all.first_where(scale => number >= scale.size) is some(scale) {
-    (head, rest) = ("{spell(number / scale.size)} {scale.word}", number % scale.size)
-    return if rest == 0 { head } else { "{head} {spell(rest)}" }
+    (count, rest) = (spell(number / scale.size), number % scale.size)
+    head = beside(count, scale.word)
+    prove read_number(head.parts(' ')) == number - rest by { cases scale }
+    if rest == 0 { return head }
+
+    tail = spell(rest)
+    proof adds_on(head.parts(' '), tail.parts(' '))
+    return beside(head, tail)
   }
+
+  spell_under_hundred(number)
+}
+
+fn spell_under_hundred(number: Int) -> Text {
+  require 0 <= number < 100
+  claim read_under_hundred(result) == number and not result.has(' ')
 
   if number < 20 { return under_twenty[number] }
   ten = tens[number / 10 - 2]
   if number % 10 == 0 { ten } else { "{ten}-{under_twenty[number % 10]}" }
+}
+
+fn beside(left: Str, right: Str) -> Text {
+  claim result.parts(' ') == left.parts(' ') + right.parts(' ')
+
+  proof parts_join(left, ' ', right)
+  "{left} {right}"
 }

@@ -31,6 +31,29 @@ test "amounts are spelled as on a cheque" {
   expect in_words(3_640_000_087) == "Rupees Three Hundred Sixty-Four Crore Eighty-Seven Only"
 }
 
+type UnderHundred = Int where 0 <= it <= 99
+
+// "Twelve Hundred" would read back as the right amount too, so the proof doesn't cover this.
+test "crores, lakhs, thousands and hundreds are each named once, in order" (count: UnderHundred) {
+  groups: List<(Int, Int, Text)> = [
+    (count, 10_000_000, " Crore"),
+    (99 - count, 100_000, " Lakh"),
+    (count, 1000, " Thousand"),
+    (count % 10, 100, " Hundred"),
+    (99 - count, 1, ""),
+  ]
+  for chosen in 1..32 {
+    var rupees = 0, words = ""
+    for at, (number, size, name) in groups {
+      if ((chosen >> at) & 1) == 0 or number == 0 { continue }
+      rupees += number * size
+      words.add(" {spell_under_hundred(number)}{name}")
+    }
+
+    if rupees > 1 { expect in_words(Rupees(rupees)) == "Rupees{words} Only" }
+  }
+}
+
 test "different amounts are never spelled alike" (first: Amount, second: Amount) {
   expect (in_words(first) == in_words(second)) == (first == second)
 }
