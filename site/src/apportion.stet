@@ -35,6 +35,14 @@ pub spec fn hands_out_leftovers(amount: Amount, weights: [Int], shares: [Rupees]
     }
 }
 
+// Of two shares that have the same weight, the later is never the larger.
+pub proof fn ties_go_first(amount: Amount, weights: [Int], shares: [Rupees]) {
+  require hands_out_leftovers(amount, weights, shares)
+  claim every later, weight in weights {
+    every earlier in 0..later { weights[earlier] != weight or shares[earlier] >= shares[later] }
+  }
+}
+
 pub fn apportion(amount: Amount, weights: [Int]) -> List<Rupees> {
   proved require weights.sum() > 0 and every weight in weights { weight >= 0 }
   claim result.sum(share => share.units) == amount.units

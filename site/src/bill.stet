@@ -39,14 +39,14 @@ pub view PrintedBill(bill: Bill, position: Size) {
   <BillPaper bill={bill}>
     for charge in bill.charges {
       expense = books.ledger.expense_on(charge.line) else continue
-      :billed(split) = expense.outcome else continue
+      explanation = explain(books.ledger, charge.line, position) else continue
       <li class="printed">
         <p class="charge">
           <span class="title">{charge.title}</span>
           <span class="number">{in_figures(charge.amount)}</span>
         </p>
         <small>{expense.sentence}</small>
-        <small>{explain(split, books.ledger.flats, position).working}</small>
+        <small>{explanation.working}</small>
       </li>
     }
   </BillPaper>
@@ -78,8 +78,7 @@ view BillPaper(bill: Bill, children: view()) {
 
 view Working(charge: Charge, position: Size) {
   expense = books.ledger.expense_on(charge.line) else return
-  :billed(split) = expense.outcome else return
-  explanation = explain(split, books.ledger.flats, position)
+  explanation = explain(books.ledger, charge.line, position) else return
 
   <div class="explanation">
     <blockquote>

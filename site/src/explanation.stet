@@ -1,18 +1,108 @@
 // Shows a household how its portion of an expense was worked out, in steps that it can check on a
 // calculator.
+import ./apportion { ties_go_first }
 import ./flat { Flat, Quantity }
-import ./money { Rupees, in_figures }
-import ./sharing { Rule, Split }
+import ./ledger { Ledger }
+import ./money { Rupees, in_figures, shows_amount }
+import ./sharing { Rule, Split, is_sound }
 
 pub data Explanation { who: Text, working: Text, rounding: Text, check: Text }
 
-pub fn explain(split: Split, flats: [Flat], position: Size) -> Explanation {
-  (rule, flat) = (split.rule, flats[position])
-  weights = flats.map(other => Quantity(rule.weight(other)))
-  whole: Quantity = if rule.method == :shared { weights.sum(weight => weight) } else { 1 }
-  exact =
-    weights.map(weight => Fraction { paise: rule.amount.units * weight.units, over: whole.units })
-  payer_count = rule.payer_count(flats)
+// The numbers that an explanation quotes. The amount × `own` ÷ `whole` is `exact`.
+type Reckoning {
+  own: Quantity,
+  whole: Quantity,
+  exact: Fraction,
+  share: Rupees,
+  payer_count: Int,
+  // The paise that rounding every share down would leave, and whether this flat takes one.
+  left_over: Int,
+  takes_one: Bool,
+}
+
+fn reckon(split: Split, flats: [Flat], position: Size) -> Reckoning {
+  spec amount = split.rule.amount.units
+  spec own = split.rule.weight(flats[position]).units
+  spec whole = result.whole.units
+  spec share = split.shares[position].units
+  proved require position < flats.size and is_sound(split, flats)
+
+  // The working multiplies by this flat's measure, and a shared total is divided by everyone's.
+  claim result.own.units == own and result.share.units == share
+  claim whole > 0
+    and whole == match split.rule.method {
+      :shared => flats.sum(flat => split.rule.weight(flat).units)
+      :rate => 100
+    }
+
+  claim result.exact.paise == amount * own and result.exact.over == whole
+  claim result.payer_count == flats.count(flat => split.rule.weight(flat) > 0)
+
+  // What comes out even isn't rounded. The flat pays a paisa more just if it's said to take one.
+  claim if result.exact.is_whole() { share * whole == amount * own }
+  claim share == amount * own / whole + Int(result.takes_one)
+
+  // As many flats take a paisa as there are said to be left over.
+  claim result.left_over == range_list(0, flats.size)
+    .count(at => split.shares[at].units > amount * split.rule.weight(flats[at]).units / whole)
+
+  // An equal share is just divided by the number that pay, and the first of them take the paise.
+  claim if split.rule.method is :shared and split.rule.measure is :flats and own > 0 {
+    own == 100 and whole == 100 * result.payer_count and every earlier in 0..position {
+      split.rule.weight(flats[earlier]) == 0 or split.shares[earlier].units >= share
+    }
+  }
+
+  rule = split.rule
+  weights = flats.map(flat => Quantity(rule.weight(flat)))
+  total_weight: Quantity = if rule.method == :shared { weights.sum(weight => weight) } else { 1 }
+  exact = weights.map(weight => Fraction {
+    paise: rule.amount.units * weight.units,
+    over: total_weight.units,
+  })
+
+  spec floors = exact.map(fraction => fraction.paise / total_weight.units)
+  prove every at in 0..flats.size {
+    floors[at] == amount * rule.weight(flats[at]).units / total_weight.units
+  }
+
+  prove every at in 0..flats.size { 0 <= split.shares[at].units - floors[at] <= 1 }
+  proof extras_are_counted(split.shares, floors)
+  proof if rule.method is :shared {
+    ties_go_first(rule.amount, flats.map(flat => rule.weight(flat).units), split.shares)
+  }
+
+  Reckoning {
+    own: weights[position],
+    whole: total_weight,
+    exact: exact[position],
+    share: split.shares[position],
+    payer_count: rule.payer_count(flats),
+    left_over: (split.total - exact.sum(fraction => fraction.rounded_down())).units,
+    takes_one: split.shares[position] > exact[position].rounded_down(),
+  }
+}
+
+// If each share has at most one paisa extra, there are as many extra paise as shares that have one.
+proof fn extras_are_counted(shares: [Rupees], floors: [Int]) {
+  require shares.size == floors.size
+  require every at in 0..shares.size { 0 <= shares[at].units - floors[at] <= 1 }
+  claim shares.sum(share => share.units) - floors.sum()
+    == range_list(0, shares.size).count(at => shares[at].units > floors[at])
+
+  prove every end in 0..=shares.size {
+    shares[..end].sum(share => share.units) - floors[..end].sum()
+      == range_list(0, end).count(at => shares[at].units > floors[at])
+  }
+}
+
+// Returns none if nothing is billed on that line.
+pub fn explain(ledger: Ledger, line: Int, position: Size) -> Explanation? {
+  expense = try ledger.expense_on(line)
+  :billed(split) = expense.outcome else return none
+  (rule, flat) = (split.rule, ledger.flats[position])
+  reckoning = reckon(split, ledger.flats, position)
+  payer_count = reckoning.payer_count
   total = in_figures(split.total)
 
   Explanation {
@@ -21,8 +111,8 @@ pub fn explain(split: Split, flats: [Flat], position: Size) -> Explanation {
     } else {
       "The rule covers {rule.payers.describe()}. {flat.name} is one of {payer_count} that pay."
     },
-    working: "{calculation(rule, weights[position], whole)} = {exact[position].text()}",
-    rounding: explain_rounding(split, exact, position),
+    working: "{calculation(rule, reckoning.own, reckoning.whole)} = {reckoning.exact.text()}",
+    rounding: explain_rounding(rule, reckoning),
     check: if payer_count == 1 {
       "That's the whole {total}."
     } else {
@@ -38,25 +128,24 @@ fn calculation(rule: Rule, own: Quantity, whole: Quantity) -> Text {
   "{amount} × {measure.describe(own)} ÷ {measure.describe(whole)}"
 }
 
-fn explain_rounding(split: Split, exact: [Fraction], position: Size) -> Text {
-  share = split.shares[position]
-  if exact[position].is_whole() { return "It comes out even, so nothing is rounded." }
-  if split.rule.method == :rate { return "To the nearest paisa, that's {in_figures(share)}." }
+fn explain_rounding(rule: Rule, reckoning: Reckoning) -> Text {
+  (share, left_over) = (reckoning.share, reckoning.left_over)
+  if reckoning.exact.is_whole() { return "It comes out even, so nothing is rounded." }
+  if rule.method == :rate { return "To the nearest paisa, that's {in_figures(share)}." }
 
-  left_over = (split.total - exact.sum(fraction => fraction.rounded_down())).units
   handed_out = if left_over == 1 {
     "1 paisa. It goes to the flat"
   } else {
     "{left_over} paise. They go one each to the flats"
   }
 
-  chosen = if split.rule.measure == :flats {
+  chosen = if rule.measure == :flats {
     "listed first"
   } else {
     "that lost most in rounding, or else came first in the list"
   }
 
-  gets = if share > exact[position].rounded_down() { "takes one" } else { "takes none" }
+  gets = if reckoning.takes_one { "takes one" } else { "takes none" }
   "Rounding every share down leaves {handed_out} {chosen}. This flat {gets}, and pays {in_figures(share)}."
 }
 
@@ -69,8 +158,22 @@ fn Fraction.rounded_down(self) -> Rupees { Rupees.units(@paise / @over) }
 
 // This has two more decimal places if it needs them, and then "…" if it still goes on.
 fn Fraction.text(self) -> Text {
+  spec ending = if @paise % @over == 0 {
+    []
+  } else {
+    zero_padded(100 * @paise / @over % 100, 2) + (if 100 * @paise % @over == 0 { "" } else { "…" })
+  }
+
+  spec cut = result.size - ending.size
+  proved require @paise >= 0 and @over > 0
+  claim cut >= 0
+    and result.bytes[cut..] == ending
+    and shows_amount(result.bytes[..cut], @paise / @over)
+
   figures = in_figures(@rounded_down())
   if @is_whole() { return figures }
   rest = @paise % @over * 100
+  prove 100 * @paise / @over == 100 * (@paise / @over) + rest / @over and 0 <= rest / @over < 100
+  prove 100 * @paise / @over % 100 == rest / @over and 100 * @paise % @over == rest % @over
   "{figures}{(rest / @over).zero_pad(2)}{if rest % @over == 0 { "" } else { "…" }}"
 }

@@ -1,9 +1,9 @@
 import ./fixtures { six_flats }
-import ./ledger { Ledger }
+import ./flat { Extent }
+import ./money { Amount }
 
 fn explained(sentence: Str, position: Size, flats: List<Flat> = six_flats()) -> Explanation {
-  :billed(split) = Ledger(flats, [sentence]).expenses[0].outcome else panic("it should be billed")
-  explain(split, flats, position)
+  explain(Ledger(flats, [sentence]), 0, position) else panic("it should be billed")
 }
 
 test "an equal share says who takes the leftover paisa" {
@@ -43,4 +43,86 @@ test "a rate on an odd area is rounded" {
     rounding: "To the nearest paisa, that's ₹484.36.",
     check: "That's the whole ₹484.36.",
   }
+}
+
+test "the largest amount is explained exactly, on the largest flat and the smallest" {
+  areas: List<Extent> = [100_000, 0.01]
+  flats = areas.map(area => Flat { name: "{area}", wing: "", floor: 0, area })
+  tower = "Tower ₹100 crore shared by area"
+  expect explained(tower, 0, flats).working
+    == "₹1,00,00,00,000.00 × 1,00,000 sq ft ÷ 1,00,000.01 sq ft = ₹99,99,99,900.0000…"
+  expect explained(tower, 1, flats).working.ends_with("= ₹99.9999…")
+  expect explained(tower, 1, flats).rounding.ends_with("This flat takes one, and pays ₹100.00.")
+}
+
+test "a line that isn't billed has no explanation" {
+  ledger = Ledger(six_flats(), ["# March", "Gate ₹90 shared among floor 9"])
+  expect explain(ledger, each(0, 1, 2), 0) is none
+}
+
+// The numbers in a sentence, in ten-thousandths.
+fn numbers_in(sentence: Str) -> List<i128> {
+  var numbers = List<i128>()
+  for word in sentence.replace("₹", "").replace(",", "").replace("…", "").words() {
+    if Precise.read(word.trim_suffix(".")) is some(number) { numbers.push(number.units) }
+  }
+
+  numbers
+}
+
+type Precise = Decimal(4)
+type Homes = List<(Extent, Bool)> where 1 <= it.size <= 8
+
+test "a household with a calculator gets what its explanation says" (amount: Amount, homes: Homes) {
+  flats =
+    homes.map(((area, is_upstairs)) => Flat { name: "X", wing: "", floor: Int(is_upstairs), area })
+  ledger = Ledger(flats, [
+    "Guard ₹{amount} shared equally",
+    "Lift ₹{amount} shared equally above the ground floor",
+    "Tax ₹{amount} shared by area",
+    "Paint ₹{amount} shared by area above the ground floor",
+    "Fund ₹{amount % 100} per sq ft",
+    "Fee ₹{amount} per flat above the ground floor",
+  ])
+  bills = ledger.bills()
+  for expense in ledger.expenses {
+    charges =
+      bills.filter_map(bill => bill.charges.first_where(charge => charge.line == expense.line))
+    var said_left_over = List<i128>(), takers = 0
+    for position, bill in bills {
+      charge = bill.charges.first_where(charge => charge.line == expense.line) else continue
+      said = explain(ledger, charge.line, position) else panic("a charge has an explanation")
+      (rounded_down, is_even) = check_working(said.working)
+      expect said.rounding.starts_with("It comes out even") == is_even
+      pays = if is_even { rounded_down * 100 } else { numbers_in(said.rounding).last() }
+      expect pays == charge.amount.units * 100
+
+      if said.rounding.starts_with("Rounding every share down") {
+        takes_one = said.rounding.contains("takes one")
+        expect charge.amount.units == rounded_down + Int(takes_one)
+        expect said.rounding.contains("listed first") == expense.sentence.contains("equally")
+        takers += Int(takes_one)
+        said_left_over.push(numbers_in(said.rounding)[0])
+      }
+
+      counted: List<i128> = if charges.size == 1 { [] } else { [i128(charges.size) * 10_000] }
+      expect numbers_in(said.who) == counted
+      expect numbers_in(said.check)
+        == counted + [i128(charges.sum(paid => paid.amount.units)) * 100]
+    }
+
+    expect said_left_over.all(paise => paise == takers * 10_000)
+  }
+}
+
+// Does the sum as it's written. Returns the answer's whole paise, and whether that's all of it.
+fn check_working(working: Str) -> (i128, Bool) {
+  (sum, some(answer)) = working.cut_text(" = ") else panic("a working has an answer")
+  (product, divisor) = sum.cut_text(" ÷ ")
+  factors = numbers_in(product)
+  top = factors[0] * if product.contains(" × ") { factors[1] } else { 10_000 }
+  bottom = numbers_in(divisor else "1")[0]
+  expect numbers_in(answer) == [top / bottom]
+  expect answer.ends_with("…") == (top % bottom != 0)
+  (top / bottom / 100, top % (bottom * 100) == 0)
 }

@@ -3,7 +3,7 @@ import ./flat { Flat }
 import ./money { Rupees }
 import ./reader { Problem, Span, is_remark }
 import ./sentence { Gist, mentions_wing, read_sentence }
-import ./sharing { Rule, Split, can_be_billed, follows_rule, is_fair, places_leftovers, share }
+import ./sharing { Rule, Split, can_be_billed, is_sound, share }
 
 pub type Outcome = billed(Split) | flagged(Problem)
 
@@ -30,9 +30,7 @@ spec fn is_accounted_for(sentence: Str, outcome: Outcome, flats: [Flat]) -> Bool
   :billed(split) = outcome else return not can_be_billed(rule, flats)
   split.rule == rule
     and can_be_billed(rule, flats)
-    and is_fair(split, flats)
-    and follows_rule(split, flats)
-    and places_leftovers(split, flats)
+    and is_sound(split, flats)
     and any flat in flats { split.rule.payers.covers(flat) }
 }
 

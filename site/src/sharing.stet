@@ -76,6 +76,10 @@ pub spec fn places_leftovers(split: Split, flats: [Flat]) -> Bool {
     or hands_out_leftovers(rule.amount, flats.map(flat => rule.weight(flat).units), split.shares)
 }
 
+pub spec fn is_sound(split: Split, flats: [Flat]) -> Bool {
+  is_fair(split, flats) and follows_rule(split, flats) and places_leftovers(split, flats)
+}
+
 // Some flat counts for something under the rule, and a rate doesn't come to over ₹100 crore.
 pub spec fn can_be_billed(rule: Rule, flats: [Flat]) -> Bool {
   (any flat in flats { rule.weight(flat) > 0 })
