@@ -39,7 +39,9 @@ pub spec fn hands_out_leftovers(amount: Amount, weights: [Int], shares: [Rupees]
 pub proof fn ties_go_first(amount: Amount, weights: [Int], shares: [Rupees]) {
   require hands_out_leftovers(amount, weights, shares)
   claim every later, weight in weights {
-    every earlier in 0..later { weights[earlier] != weight or shares[earlier] >= shares[later] }
+    every earlier in 0..later {
+      weights[earlier] != weight or shares[earlier] >= shares[later]
+    }
   }
 }
 

@@ -29,6 +29,7 @@ spec fn is_accounted_for(sentence: Str, outcome: Outcome, flats: [Flat]) -> Bool
   rule = rule_in(sentence, flats) else return outcome is :flagged(_)
   :billed(split) = outcome else return not can_be_billed(rule, flats)
   split.rule == rule
+    and rule.payers.fits(flats)
     and can_be_billed(rule, flats)
     and is_sound(split, flats)
     and any flat in flats { split.rule.payers.covers(flat) }

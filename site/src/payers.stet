@@ -1,5 +1,5 @@
 // Which flats a rule covers.
-import ./flat { Extent, Flat, Floor, Measure, floor_name }
+import ./flat { Extent, Flat, Floor, Measure, floor_name, parking }
 
 pub table Comparison | for_floors: Str | for_areas: Str {
   more               | "above"         | "over"
@@ -63,9 +63,49 @@ pub fn Payers.covers(self, flat: Flat) -> Bool {
   @included.any(group => group.covers(flat)) and not @excepted.any(group => group.covers(flat))
 }
 
+// Each wing, flat and feature that a group names is in the list. Parking needn't be.
+pub spec fn Group.is_known(self, flats: [Flat]) -> Bool {
+  every condition in @conditions { condition.is_known(flats) }
+}
+
+pub spec fn Condition.is_known(self, flats: [Flat]) -> Bool {
+  match self {
+    :named(names) => every name in names {
+      any flat in flats { flat.name == name }
+    }
+    :in_wings(wings) => every wing in wings {
+      any flat in flats { flat.wing == wing }
+    }
+    :having(feature) | :lacking(feature) => feature == parking
+      or any flat in flats { flat.features.has(feature) }
+    :on_floors(_) | :floor(_, _) | :area(_, _) => true
+  }
+}
+
+// Nothing unknown is named, and if any flat is included, each exception takes one of those away.
+pub spec fn Payers.fits(self, flats: [Flat]) -> Bool {
+  (every group in @included { group.is_known(flats) })
+    and (every group in @excepted { group.is_known(flats) })
+    and @uses_each_exception(flats)
+}
+
+spec fn Payers.uses_each_exception(self, flats: [Flat]) -> Bool {
+  (every flat in flats { not @includes(flat) }) or every group in @excepted {
+    any flat in flats { @includes(flat) and belongs(flat, group) }
+  }
+}
+
 // Whether some flats are included, and yet one of the exceptions takes none of them away.
 pub fn Payers.has_idle_exception(self, flats: [Flat]) -> Bool {
+  claim result == not @uses_each_exception(flats)
+
   included = flats.filter(flat => @included.any(group => group.covers(flat)))
+  prove included == flats.filter(flat => @includes(flat))
+  prove every group in @excepted {
+    included.any(flat => group.covers(flat))
+      == any flat in flats { @includes(flat) and belongs(flat, group) }
+  }
+
   not included.is_empty() and @excepted.any(group => not included.any(flat => group.covers(flat)))
 }
 
@@ -75,6 +115,8 @@ pub fn Payers.names_wing_or_flat(self) -> Bool {
 }
 
 fn Group.covers(self, flat: Flat) -> Bool {
+  claim result == belongs(flat, self)
+
   @conditions.all(condition => condition.is_met_by(flat))
 }
 

@@ -27,6 +27,8 @@ table wordings(comparison: Comparison) -> Str {
 
 // Every wing, flat and feature has to be in the list, or "except shpos" would except nobody.
 pub fn read_payers(edit reader: Reader, flats: [Flat]) -> Payers fails Problem {
+  claim if succeeds { result.fits(flats) }
+
   var payers = Payers {}
   if not reader.sees(except) { payers.included = read_groups(edit reader, flats, :included) }
   first = reader.at
@@ -47,6 +49,10 @@ pub fn read_payers(edit reader: Reader, flats: [Flat]) -> Payers fails Problem {
 }
 
 fn read_groups(edit reader: Reader, flats: [Flat], side: Side) -> List<Group> {
+  claim if succeeds {
+    every group in result { group.is_known(flats) }
+  }
+
   var groups: List<Group> = [read_group(edit reader, flats, side)]
 
   // "Wing B, first floor" could be one group or two, so a list has to end with "and" or "plus".
@@ -63,6 +69,8 @@ fn read_groups(edit reader: Reader, flats: [Flat], side: Side) -> List<Group> {
 }
 
 fn read_group(edit reader: Reader, flats: [Flat], side: Side) -> Group {
+  claim if succeeds { result.is_known(flats) }
+
   var group = Group {}, is_complete = false
   while not is_past_groups(reader) {
     if reader.sees(group_joiners) and not accept_narrowing(edit reader) { break }
@@ -102,6 +110,8 @@ fn accept_narrowing(edit reader: Reader) -> Bool {
 }
 
 fn read_condition(edit reader: Reader, flats: [Flat], side: Side) -> Condition {
+  claim if succeeds { result.is_known(flats) }
+
   for comparison in Comparison.all {
     if reader.accept(wordings(comparison)) { return read_limit(edit reader, comparison) }
   }

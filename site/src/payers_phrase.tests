@@ -83,3 +83,8 @@ test "a list of floors ends where it stops saying “floor”" {
   expect who("ground floor and 2 parking").starts_with("[2] ")
   expect who("all except flats on the ground floor and on the first floor") == "B-201 B-301"
 }
+
+test "a second “except” is refused, since it could take flats away or put them back" {
+  expect who("all flats except wing B {each("except", "but not")} B-101")
+    .contains("] Use “except” once")
+}

@@ -25,7 +25,16 @@ const among = "among|amongst|between|across|for|from|to|paid by|charged to"
 const areas = "area|carpet area|floor area|size"
 const links = ":|(|,|=|-|–|—|of|at|is|are|to be|charged"
 
+// If the title mentions a wing, the payers name a wing or a flat, or are everyone.
+spec fn suits_title(payers: Payers, title: Str, flats: [Flat]) -> Bool {
+  not mentions_wing(title, flats) or payers.names_wing_or_flat() or payers == Payers {}
+}
+
 pub fn read_sentence(line: Str, flats: [Flat], edit gist: Gist) -> Rule fails Problem {
+  // A misspelt name can't leave a flat paying that was meant to be excepted.
+  claim if succeeds { result.payers.fits(flats) }
+  claim if succeeds { suits_title(result.payers, gist.title, flats) }
+
   var reader = Reader(line.replace("\t", " "))
   gist.read_title(edit reader)
   var amount = gist.read_amount(edit reader)
@@ -134,6 +143,10 @@ fn Gist.take_amount_from_end(edit self, edit reader: Reader) -> Amount? {
 
 // Reads how it's shared and who pays, in either order. The rule's amount is left at zero.
 fn Gist.read_terms(edit self, edit reader: Reader, flats: [Flat]) -> Rule {
+  claim if succeeds {
+    result.payers.fits(flats) and suits_title(result.payers, @title, flats)
+  }
+
   reader.drop_brackets_ahead()
   while reader.accept("to be") or (not reader.sees(among) and reader.accept(links)) {}
 
@@ -188,6 +201,8 @@ fn read_basis(edit reader: Reader, flats: [Flat]) -> Measure? {
 }
 
 fn Gist.read_who(edit self, edit reader: Reader, flats: [Flat]) -> Payers {
+  claim if succeeds { result.fits(flats) and suits_title(result, @title, flats) }
+
   reader.accept(",")
   if reader.is_done() and names_some_flats(@title, flats) {
     fail reader.problem(

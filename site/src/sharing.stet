@@ -43,9 +43,9 @@ pub spec fn is_fair(split: Split, flats: [Flat]) -> Bool {
   shares.size == flats.size
     // The shares add up to the expense exactly.
     and shares.sum(share => share.units) == split.total.units
-    // Nobody is paid, and a flat that the rule leaves out pays nothing.
+    // Nobody is paid, and a flat pays nothing if it's left out, or has none of what's measured.
     and every i, flat in flats {
-      shares[i] >= 0 and (rule.payers.covers(flat) or shares[i] == 0)
+      shares[i] >= 0 and ((rule.payers.covers(flat) and rule.weight(flat) > 0) or shares[i] == 0)
     }
     // Flats that the rule treats alike differ by at most one paisa.
     and every i, one in flats {
