@@ -60,6 +60,9 @@ you've agreed.
   wing, flat or word, an exception that takes no flat away, and "wing B, first floor". Bills are
   marked as drafts while anything is flagged. The strip under the building says how a sentence was
   understood, and is worth a glance, since not every misreading can be caught.
+- **Each flat that's named after "except"** has to be one of those included before it. So "wing B
+  except B-101 and A-102" is flagged, since A-102 may be a slip for B-102. In a list of floors or
+  wings, it's enough that one of them takes a flat away.
 - **A name that mentions a wing** is flagged unless the words for who pays name a wing or a flat
   before any "except", or are just "all flats", "everyone" or the like. "Per flat" and "each flat"
   don't say who pays. It takes the word "wing" to mention one, so "Tower B lift" doesn't.

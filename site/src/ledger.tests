@@ -85,6 +85,18 @@ test "a sentence that can be read is billed, right up to each limit" {
     == "[shops] None of these flats has any parking spaces, so nobody is billed."
 }
 
+test "each flat that's excepted by name has to be one that would have paid" {
+  // A-102 may be a slip for B-102, which mustn't then be billed.
+  joiner = each(" and ", ", ", " & ", " or ", " plus ", " and flat ")
+  for names in ["B-101{joiner}A-102", "A-102{joiner}B-101"] {
+    expect flag("Lift ₹1,300 shared equally among wing B except {names}")
+      .starts_with("[except {names}] Part of this excepts no flat.")
+  }
+
+  lift = charges("Lift ₹1,300 shared equally among wing B except B-101 and B-102")
+  expect lift.size == 13 and not lift.has("B-101") and not lift.has("B-102")
+}
+
 test "an expense that's named after a wing is flagged until it says which wing pays" {
   (name, who) = each(
     ("Lift repairs for wing B", "among flats above the ground floor"),

@@ -90,9 +90,18 @@ pub spec fn Payers.fits(self, flats: [Flat]) -> Bool {
 }
 
 spec fn Payers.uses_each_exception(self, flats: [Flat]) -> Bool {
-  (every flat in flats { not @includes(flat) }) or every group in @excepted {
-    any flat in flats { @includes(flat) and belongs(flat, group) }
-  }
+  included = flats.filter(flat => @includes(flat))
+  included.is_empty() or every group in @excepted { takes_from(included, group) }
+}
+
+// Each flat that an exception names counts as an exception of its own.
+spec fn takes_from(included: [Flat], exception: Group) -> Bool {
+  (any flat in included { belongs(flat, exception) })
+    and every condition in exception.conditions {
+      if condition is :named(names) {
+        every name in names { any flat in included { flat.name == name } }
+      }
+    }
 }
 
 // Whether some flats are included, and yet one of the exceptions takes none of them away.
@@ -100,13 +109,17 @@ pub fn Payers.has_idle_exception(self, flats: [Flat]) -> Bool {
   claim result == not @uses_each_exception(flats)
 
   included = flats.filter(flat => @included.any(group => group.covers(flat)))
-  prove included == flats.filter(flat => @includes(flat))
-  prove every group in @excepted {
-    included.any(flat => group.covers(flat))
-      == any flat in flats { @includes(flat) and belongs(flat, group) }
-  }
+  prove identical(included, flats.filter(flat => @includes(flat)))
+  not included.is_empty() and @excepted.any(group => group.is_idle(included))
+}
 
-  not included.is_empty() and @excepted.any(group => not included.any(flat => group.covers(flat)))
+fn Group.is_idle(self, included: [Flat]) -> Bool {
+  claim result == not takes_from(included, self)
+
+  not included.any(flat => @covers(flat))
+    or @conditions.any(condition => {
+      condition is :named(names) and names.any(name => included.all(flat => flat.name != name))
+    })
 }
 
 // Whether a wing or a flat is named before any "except".
