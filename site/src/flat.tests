@@ -3,6 +3,7 @@ test "a quantity is written with its unit" {
   expect Measure.area.describe(600) == "600 sq ft"
   expect Measure.flats.describe(1) == "1 flat"
   expect Measure.feature("parking").describe(2) == "2 parking spaces"
+  expect Measure.feature("balcony").describe(2) == "2 balconies"
 }
 
 test "floors have their usual names" {

@@ -24,6 +24,11 @@ test "the wing and the floor come from the number, unless they're given" {
   expect read_back("101, ground floor, 300 sq ft") == "101 () wing= floor=0 area=300.00"
 }
 
+test "a flat can reach each limit" {
+  expect read_back("A-9901, 1,00,000 sq ft, 1,00,000 taps")
+    == "A-9901 () wing=A floor=99 area=100000.00 tap=100000"
+}
+
 test "rows can be pasted from a spreadsheet" {
   expect read_back("A-101\tShah\t650\t1") == "A-101 (Shah) wing=A floor=1 area=650.00 parking=1"
   expect read_back("A-101\t\t650\t") == "A-101 () wing=A floor=1 area=650.00"
@@ -121,6 +126,12 @@ test "a line that's in doubt is refused, and the place is pointed out" {
     ("A-101, 650 sq ft 1 parking", "[1] Put a comma before this"),
     ("A-101, 650 sq ft, 700 sq ft", "[700 sq ft] This line has already"),
     ("A-101, 650 sq ft, no parking, 1 parking", "[1 parking] This line has already"),
+    ("A-101, 650 sq ft, 1st floor, floor 2", "[floor 2] This line has already"),
+    ("101, wing A, wing B, 650 sq ft", "[wing B] This line has already"),
+    ("A-101\tShah\t650, 1 parking\t2", "[2] This line has already"),
+    ("101, wing, 650 sq ft", "[wing] Say which wing"),
+    ("A-10001, 650 sq ft", "[A-10001] Flat A-10001 needs a comma and then a floor"),
+    ("A-101, 1,00,000.01 sq ft", "[1,00,000.01] An area or a count"),
     ("A-101, 0 sq ft", "[0 sq ft] A flat's area"),
     ("A-101, -650 sq ft", "[-] Say what this is"),
     ("A-101, 9,99,999 sq ft", "[9,99,999] An area or a count"),

@@ -38,6 +38,11 @@ test "an expense that matches no flat is flagged with its amount, and so is one 
   expect (pump.line, pump.gist.total) == (6, none)
 }
 
+test "a flagged line that has no name goes by its number" {
+  ledger = Ledger(six_flats(), ["# March", "₹500 shared equally"])
+  expect ledger.flagged().map(expense => expense.title()) == ["Line 2"]
+}
+
 const vocabulary = """
   ₹ 500 0.75 3 1st lakh shared equally by area among per each flat flats wing A B C above below the
   ground floor floors to from and or , - except with without parking taps shops A-101 sq ft पाणी plus

@@ -96,12 +96,13 @@ spec fn Payers.uses_each_exception(self, flats: [Flat]) -> Bool {
 
 // Each flat that an exception names counts as an exception of its own.
 spec fn takes_from(included: [Flat], exception: Group) -> Bool {
-  (any flat in included { belongs(flat, exception) })
-    and every condition in exception.conditions {
-      if condition is :named(names) {
-        every name in names { any flat in included { flat.name == name } }
+  (any flat in included { belongs(flat, exception) }) and every condition in exception.conditions {
+    if condition is :named(names) {
+      every name in names {
+        any flat in included { flat.name == name }
       }
     }
+  }
 }
 
 // Whether some flats are included, and yet one of the exceptions takes none of them away.
@@ -116,10 +117,9 @@ pub fn Payers.has_idle_exception(self, flats: [Flat]) -> Bool {
 fn Group.is_idle(self, included: [Flat]) -> Bool {
   claim result == not takes_from(included, self)
 
-  not included.any(flat => @covers(flat))
-    or @conditions.any(condition => {
-      condition is :named(names) and names.any(name => included.all(flat => flat.name != name))
-    })
+  not included.any(flat => @covers(flat)) or @conditions.any(condition => {
+    condition is :named(names) and names.any(name => included.all(flat => flat.name != name))
+  })
 }
 
 // Whether a wing or a flat is named before any "except".

@@ -40,6 +40,16 @@ test "a rate is for each flat, square foot or feature" {
   ) == "Fee|250.00 rate flat|flats listed with “rented”"
 }
 
+test "“by parking flats” says who pays, and not how they're measured" {
+  expect read_back("Gate ₹900 shared by parking flats")
+    == "Gate|900.00 shared flat|flats listed with “parking”"
+}
+
+test "an “except” in a name describes the work, once the sentence says who pays" {
+  expect read_back("Painting except the ground floor ₹900 shared equally among all flats")
+    == "Painting except the ground floor|900.00 shared flat|all flats"
+}
+
 test "one flat can be charged by name" {
   expect read_back("Late fee ₹100 charged to B-101")
     == "Late fee|100.00 shared flat|flats numbered B-101"
@@ -71,6 +81,8 @@ test "a sentence that's in doubt is refused, and the place is pointed out" {
     ("Lift ₹500 + ₹90 shared equally", "[+] Say how it's shared"),
     ("Lift ₹500 shared equally among", "[among] Say which flats"),
     ("Lift ₹500 shared equally among wing B by area", "[by] The sentence should end"),
+    ("Lift shared equally: ₹500 except shops", "[except] Put the amount after the name"),
+    ("Lift except A-101 ₹500 shared equally", "[equally] The name points to some of the flats"),
     ("Lift ₹500 per month", "[month] “month” isn't understood here"),
     ("Fee ₹250 charged to rented flats", "[charged] Say how it's shared"),
     ("Wing B lift ₹500 shared equally", "[equally] The name points to some of the flats"),
