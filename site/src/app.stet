@@ -12,6 +12,14 @@ import ./print_run { PrintRun }
 // A whole sheet is only replaced once the treasurer has agreed to it.
 claim before books.replace_sheet(_) { dialog.confirm returned true }
 
+// Apart from that, it's only changed by way of the three parts that can be typed in.
+claim never uses Storage.set except [
+  books.replace_sheet,
+  books.write_expenses,
+  books.write_flats,
+  books.write_letterhead,
+]
+
 const sides = [
   Pane { label: "Sheet", least: 420 },
   Pane { label: "Preview", size: 560, least: 420 },

@@ -15,6 +15,9 @@ import ./sheet { Sheet }
 var files_read = 0
 
 pub view FileMenu() {
+  // It can't get around the question by writing to the sheet in some other way.
+  claim never uses Storage.set except [books.replace_sheet]
+
   <Menu class="ghost">
     view label() { "File" <Icon name={icons.chevron_down}/> }
     <MenuItem on.click={start_with(Sheet { expenses: "", flats: "" }, "an empty sheet")}>

@@ -124,6 +124,10 @@ fn Group.is_idle(self, included: [Flat]) -> Bool {
 
 // Whether a wing or a flat is named before any "except".
 pub fn Payers.names_wing_or_flat(self) -> Bool {
+  claim result == any group in @included {
+    any condition in group.conditions { condition is :in_wings(_) or condition is :named(_) }
+  }
+
   @included.any(group => group.conditions.any(condition => condition is :in_wings(_) | :named(_)))
 }
 
