@@ -86,6 +86,8 @@ you've agreed.
   "No", "N", "Nil", "-" or nothing is none, in either case. A number, "2 parking" or "no parking"
   will do too, and after those you can type more details, as in ", rented". Anything else flags the
   row.
+- **A dash that touches the amount is a minus sign** if it follows a space, "(" or "=", or begins the
+  line, so "Refund (-₹500)" is flagged. "Lift - ₹500", "Lift-₹500" and "Lift:-₹500" are billed.
 - **A remark** begins with `#` and a space.
 - **Limits:** an expense is from ₹0 to ₹100 crore, an area or a count is at most 1,00,000, and the
   top floor is the 99th. There are no credits, arrears or payments.

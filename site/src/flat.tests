@@ -7,6 +7,6 @@ test "a quantity is written with its unit" {
 }
 
 test "floors have their usual names" {
-  floors: List<Floor> = [0, 1, 2, 3, 4, 11, 13, 21, 22]
-  expect floors.map(floor_name).join(" ") == "ground 1st 2nd 3rd 4th 11th 13th 21st 22nd"
+  floors: List<Floor> = [0, 1, 2, 3, 4, 11, 12, 13, 21, 22]
+  expect floors.map(floor_name).join(" ") == "ground 1st 2nd 3rd 4th 11th 12th 13th 21st 22nd"
 }

@@ -17,6 +17,7 @@ test "a flat has a wing, a floor, an area and whatever else is listed" {
 
 test "the wing and the floor come from the number, unless they're given" {
   expect read_back("G2, 300 sq ft") == "G2 () wing= floor=0 area=300.00"
+  expect read_back("G12, 300 sq ft") == "G12 () wing= floor=0 area=300.00"
   expect read_back("G201, 300 sq ft") == "G-201 () wing=G floor=2 area=300.00"
   expect read_back("C1-G2, 300 sq ft") == "C1-G2 () wing=C1 floor=0 area=300.00"
   expect read_back("301A, 300 sq ft") == "301A () wing= floor=3 area=300.00"

@@ -38,6 +38,21 @@ test "areas" {
   expect who("flats up to 500 sq. ft.") == "A-001 A-101 B-001"
 }
 
+test "each word for a comparison points the right way" {
+  (phrases, flats) = each(
+    ("above|over|higher than|larger than|bigger than|more than", "B-201 B-301"),
+    ("below|under|lower than|smaller than|less than", "A-001 A-101 B-001"),
+    ("at most|up to|upto", "A-001 A-101 B-001 B-101"),
+  )
+  for words in phrases.split('|') { expect who("flats {words} 700 sq ft") == flats }
+}
+
+test "each word for a run of floors takes in the floor that it starts from" {
+  ending =
+    each("and above", "or above", "and up", "upwards", "onwards", "through 3", "upto 3", "– 3")
+  expect who("floor 1 {ending}") == "A-101 B-101 B-201 B-301"
+}
+
 test "features and flats by name" {
   expect who("flats with parking") == "A-101 B-101 B-201"
   expect who(each("flats without parking", "flats with no parking")) == "A-001 B-001 B-301"

@@ -26,6 +26,11 @@ test "a floor can be written in several ways" {
   expect count.floor() is none and count.at == 0
 }
 
+test "each floor's word gives its number" {
+  var reader = Reader("ground first second third fourth fifth sixth seventh eighth ninth tenth")
+  for floor in 0..=10 { expect reader.floor_number() == floor }
+}
+
 test "a feature is kept under its singular" {
   var reader = Reader("Taps balconies gas parking slots")
   for expected in ["tap", "balcony", "gas", "parking"] { expect reader.feature() == expected }

@@ -94,7 +94,7 @@ fn Gist.read_amount(edit self, edit reader: Reader) -> Amount? {
   first = reader.at
   is_negative = follows_minus(reader)
   reader.accept(currency)
-  if is_negative or reader.sees("-|−") {
+  if is_negative or reader.sees("-|−|–") {
     fail reader.problem("An expense can't be less than zero.")
   }
 
@@ -116,10 +116,13 @@ fn Gist.read_amount(edit self, edit reader: Reader) -> Amount? {
   amount
 }
 
-// The dash in "Lift - ₹500" or "Lift-₹500" is only punctuation.
+const before_minus: List<Text> = [" ", "\u{a0}", "\u{202f}", "(", "="]
+
+// The dash in "Lift - ₹500", "Lift-₹500" or "Lift:-₹500" is only punctuation.
 fn follows_minus(reader: Reader) -> Bool {
   before = reader.line[..reader.tokens[reader.at].start]
-  before.ends_with(" -") or before.ends_with("−") or before == "-"
+  rest = before.strip_suffix("-") else (before.strip_suffix("–") else return before.ends_with("−"))
+  rest == "" or before_minus.any(ending => rest.ends_with(ending))
 }
 
 // Reads the amount in "… among wing B: ₹48,500", and cuts it off the line.

@@ -50,6 +50,63 @@ test "an “except” in a name describes the work, once the sentence says who p
     == "Painting except the ground floor|900.00 shared flat|all flats"
 }
 
+test "each word for a lakh or a crore multiplies by the right number" {
+  currency = each("₹", "")
+  for word in ["lakh", "Lakhs", "lac", "lacs"] {
+    expect read_back("Tax {currency}2.5 {word} shared equally").starts_with("Tax|250000.00 ")
+  }
+
+  for word in ["crore", "crores", "Cr."] {
+    expect read_back("Tax {currency}2.5 {word} shared equally").starts_with("Tax|25000000.00 ")
+  }
+}
+
+test "each word for how it's shared, or for among whom, means the same" {
+  link = each("by", "according to", "in proportion to", "as per")
+  for area in ["area", "their carpet area", "floor area", "size", "sft", "sq feet"] {
+    expect read_back("Tax ₹9 shared {link} {area}") == "Tax|9.00 shared sq ft|all flats"
+  }
+
+  for word in ["among", "amongst", "between", "across", "for", "from", "to", "charged to"] {
+    expect read_back("Tax ₹9 shared {word} wing B {link} area")
+      == "Tax|9.00 shared sq ft|flats in wing B"
+  }
+}
+
+test "a credit is never billed as a charge, wherever its minus sign is" {
+  minus = each("-", "−", "–")
+  lines: List<Text> = [
+    "Refund {minus}₹500 shared equally",
+    "Refund ₹{minus}500 shared equally",
+    "Refund {minus}500 shared equally",
+    "{minus}₹500 for refund shared equally",
+    "Refund shared equally: {minus}Rs 500",
+    "Refund ({minus}₹500) shared equally",
+    "Refund={minus}₹500 shared equally",
+    "Refund\u{a0}{minus}₹500 shared equally",
+    "Refund\u{202f}{minus}₹500 shared equally",
+  ]
+  expect lines.filter(line => not read_back(line).ends_with("can't be less than zero.")) == []
+}
+
+test "a dash between a name and its amount isn't a minus sign" {
+  expect read_back("Lift{each(" - ", "-", ":-", ":- ", " – ", " (2026)-")}₹500 shared equally")
+    .ends_with("|500.00 shared flat|all flats")
+}
+
+test "a name that points to some flats is never billed to everyone unasked" {
+  title = each("Fine for B-101", "Top floor leak", "Upper floors", "Rented flats", "Both wings")
+  expect read_back("{title} ₹500 {each("shared equally", "per flat")}")
+    .contains("The name points to some of the flats")
+}
+
+test "a flagged rate's amount isn't shown as the expense's total" {
+  (how, total) = each(("shared equally", Amount.of(500)), ("per flat", none))
+  var gist = Gist {}
+  expect read_sentence("Gate ₹500 {how} for wing C", six_flats(), edit gist) fails Problem { .. }
+  expect gist.total == total
+}
+
 test "one flat can be charged by name" {
   expect read_back("Late fee ₹100 charged to B-101")
     == "Late fee|100.00 shared flat|flats numbered B-101"
