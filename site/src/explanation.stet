@@ -89,11 +89,6 @@ proof fn extras_are_counted(shares: [Rupees], floors: [Int]) {
   require every at in 0..shares.size { 0 <= shares[at].units - floors[at] <= 1 }
   claim shares.sum(share => share.units) - floors.sum()
     == range_list(0, shares.size).count(at => shares[at].units > floors[at])
-
-  prove every end in 0..=shares.size {
-    shares[..end].sum(share => share.units) - floors[..end].sum()
-      == range_list(0, end).count(at => shares[at].units > floors[at])
-  }
 }
 
 // Returns none if nothing is billed on that line.
@@ -174,6 +169,5 @@ fn Fraction.text(self) -> Text {
   if @is_whole() { return figures }
   rest = @paise % @over * 100
   prove 100 * @paise / @over == 100 * (@paise / @over) + rest / @over and 0 <= rest / @over < 100
-  prove 100 * @paise / @over % 100 == rest / @over and 100 * @paise % @over == rest % @over
   "{figures}{(rest / @over).zero_pad(2)}{if rest % @over == 0 { "" } else { "…" }}"
 }

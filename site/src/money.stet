@@ -141,6 +141,5 @@ fn spell_under_hundred(number: Int) -> Text {
 fn beside(left: Str, right: Str) -> Text {
   claim result.parts(' ') == left.parts(' ') + right.parts(' ')
 
-  proof parts_join(left, ' ', right)
   "{left} {right}"
 }

@@ -55,10 +55,6 @@ pub fn read_register(lines: [Text]) -> Register {
 
   var register = Register {}
   for line, text in lines {
-    invariant every entry in register.entries {
-      0 <= entry.line < line and register.accounts_for(lines[entry.line], entry)
-    }
-
     invariant every _, earlier in register.line_of_name { earlier < line }
 
     if not is_remark(text) { register.enter(line, text) }
