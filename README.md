@@ -24,31 +24,73 @@ It's written in Stet, whose pages are experimental, and has only been tried in C
 
 ## What's proved
 
-These hold for any flats and any rule, once the sentence has been read. The claims are in
-[sharing.stet](site/src/sharing.stet) and [ledger.stet](site/src/ledger.stet).
+The proofs don't know what your words mean. They begin with the flat or the rule that was read from
+a line, and end before anything is drawn.
 
-- The shares of each expense add up to it exactly, to the paisa.
-- Flats that a rule treats alike differ by at most one paisa on that expense.
-- Each share is less than a paisa from its exact value. None is negative, and a flat that the rule
-  leaves out pays nothing.
-- Every line of the expenses, apart from blanks and remarks, is either billed or flagged, once. One
-  that matches no flat is flagged.
+**The flats,** in [register.stet](site/src/register.stet):
+
+- Every line, apart from blanks and remarks, is either listed or flagged, once. It's flagged only if
+  it can't be read, or an earlier line has listed that flat.
+- Each listed flat is the one that was read from its line, and no two have the same number. Leading
+  zeros count, so A-1 and A-001 are two flats.
+
+**The expenses,** in [ledger.stet](site/src/ledger.stet):
+
+- Every line, apart from blanks and remarks, is either billed or flagged, once. In either list, a
+  line is passed over only if it's blank or begins with a "#" that stands alone.
+- A sentence that can be read is billed, by the very rule that was read from it. There are just
+  three exceptions, which are always flagged: it matches no flat, none of its flats has what it goes
+  by, or it's a rate that comes to over ₹100 crore.
+- A billed rule names no wing, flat or feature that isn't in the list, apart from parking. Each of
+  its exceptions matches an included flat, and each flat that it excepts by name is an included one.
 - An expense whose name is found to mention a wing is billed only if its rule names a wing or a flat
   before any "except", or covers every flat. Finding the mention is only tested, and so is that "all
   flats" has to be written out.
-- Every flat has a bill. Each charge on it is that flat's share of the line that it names, the total
-  is the sum of the charges, and all the bills add up to all the billed expenses.
+
+**The shares,** in [payers.stet](site/src/payers.stet), [sharing.stet](site/src/sharing.stet) and
+[apportion.stet](site/src/apportion.stet):
+
+- A rule covers just the flats that meet every condition of some group that it includes, and aren't
+  excepted. Any other flat pays nothing, so an excepted flat never pays.
+- The shares of each expense add up to it exactly, to the paisa.
+- Flats that a rule treats alike differ by at most one paisa on that expense.
+- Each share is less than a paisa from its exact value, which goes by the flat's listed area or
+  count, or is equal. A rate is rounded to the nearest paisa. No share is negative.
+- The leftover paise of a shared total go one each to the flats that lost most in rounding down, and
+  on a tie to those listed first.
+
+**The bills,** in [ledger.stet](site/src/ledger.stet) and [money.stet](site/src/money.stet):
+
+- Every flat has a bill, with one charge for each expense that it pays and no other. Each charge is
+  that flat's share of the line that it names, the total is the sum of the charges, and all the
+  bills add up to all the billed expenses.
+- An amount in figures has that amount's digits, in Indian grouping, with two places of paise.
+- An amount in words reads back as that amount, by the separate reader in
+  [cheque.stet](site/src/cheque.stet). That it's the usual wording is only tested.
+
+**What's shown,** in [explanation.stet](site/src/explanation.stet) and
+[elevation.stet](site/src/elevation.stet):
+
+- The numbers worked out for an explanation agree with the flat's share: its measure, the divisor,
+  the exact answer, how many flats pay, how many paise are left over, and whether it takes one. The
+  answer's digits and its "…" are right too. Putting those into sentences is only tested.
+- A flat is picked to be lit just if it pays the expense, and with its own share.
 
 It's also proved, in [app.stet](site/src/app.stet), that **File** replaces your sheet only after
-you've agreed.
+you've agreed, and changes it in no other way. That assumes Stet's experimental model of a page.
+
+The proofs cover calls that return. That no line makes the page panic or hang is only tested. The
+limits on an amount, an area and a floor are checked at run time, as each is read.
 
 ## What's only tested
 
-- Reading the sentences and the flats: which lines are remarks, what a sentence means, which flats
-  it covers and how they're measured, and that a flat listed twice is flagged.
-- Which flats take the leftover paise.
-- Digit grouping, amounts in words and the explanations.
-- All that the page draws, prints, saves or exports, including the flags and the shading.
+- Reading a line: that a well-written one can be read at all, and which flat or rule it gives.
+  Besides the examples, [whole_sheet.tests](site/src/whole_sheet.tests) makes up societies and
+  sentences, and compares their bills with a plain model's.
+- The wording of the flags, the strip and the explanations, including how areas and counts are
+  written.
+- All that the page draws, prints, saves or exports. That includes which expense the cursor is on,
+  where each window is, and marking bills as drafts.
 
 ## Where the brief was silent
 
@@ -63,6 +105,8 @@ you've agreed.
 - **Each flat that's named after "except"** has to be one of those included before it. So "wing B
   except B-101 and A-102" is flagged, since A-102 may be a slip for B-102. In a list of floors or
   wings, it's enough that one of them takes a flat away.
+- **An "except" in the name excepts nobody.** "Painting except the ground floor ₹900 shared equally
+  among all flats" bills the ground floor too. It's flagged if the sentence doesn't say who pays.
 - **A name that mentions a wing** is flagged unless the words for who pays name a wing or a flat
   before any "except", or are just "all flats", "everyone" or the like. "Per flat" and "each flat"
   don't say who pays. It takes the word "wing" to mention one, so "Tower B lift" doesn't.
