@@ -1,7 +1,11 @@
 import json
 import test_tabs { BrowserTab, open_blank_tab }
-import ./sheet { Letterhead, Sheet }
+import ./example { example_sheet }
 import ./flat { Extent, Flat, Floor }
+import ./ledger { Ledger }
+import ./money { Rupees }
+import ./register { read_register }
+import ./sheet { Letterhead, Sheet, lines_of }
 
 fn listed(name: Str, floor: Floor, area: Extent, features: [(Text, Extent)]) -> Flat {
   Flat { name, wing: name[..1], floor, area, features: Map.of(features, pair => pair) }
@@ -17,6 +21,22 @@ pub fn six_flats() -> List<Flat> {
     listed("B-201", 2, 1000, [("parking", 2)]),
     listed("B-301", 3, 1000, [("rented", 1)]),
   ]
+}
+
+fn ledger_of(line: Str, flats: Str) -> Ledger {
+  Ledger(read_register(lines_of(flats)).flats, [Text(line)])
+}
+
+// What the line puts on each flat's bill. A flat that it doesn't charge is left out.
+pub fn charges(line: Str, flats: Str = example_sheet.flats) -> Map<Text, Rupees> {
+  charged = ledger_of(line, flats).bills().filter(bill => not bill.charges.is_empty())
+  Map.of(charged, bill => (bill.flat.name, bill.total))
+}
+
+// The words that the line's flag points out, and then its message.
+pub fn flag(line: Str, flats: Str = example_sheet.flats) -> Text {
+  :flagged(problem) = ledger_of(line, flats).expenses[0].outcome else return "billed"
+  "[{line[problem.span.start..problem.span.end]}] {problem.message}"
 }
 
 pub const expenses_field = "Expenses, one to a line"

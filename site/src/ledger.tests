@@ -1,5 +1,4 @@
-import ./example { example_sheet }
-import ./fixtures { six_flats }
+import ./fixtures { charges, flag, six_flats }
 import ./register { read_register }
 import ./sheet { lines_of }
 
@@ -62,22 +61,6 @@ test "no jumble of the language's own words makes it panic, or point outside the
 
     for mark in expense.gist.marks { expect line[mark.span.start..mark.span.end] != "" }
   }
-}
-
-fn ledger_of(line: Str, flats: Str) -> Ledger {
-  Ledger(read_register(lines_of(flats)).flats, [Text(line)])
-}
-
-// What the line puts on each flat's bill. A flat that it doesn't charge is left out.
-fn charges(line: Str, flats: Str = example_sheet.flats) -> Map<Text, Rupees> {
-  charged = ledger_of(line, flats).bills().filter(bill => not bill.charges.is_empty())
-  Map.of(charged, bill => (bill.flat.name, bill.total))
-}
-
-// The words that the line's flag points out in the example society, and then its message.
-fn flag(line: Str) -> Text {
-  :flagged(problem) = ledger_of(line, example_sheet.flats).expenses[0].outcome else return "billed"
-  "[{line[problem.span.start..problem.span.end]}] {problem.message}"
 }
 
 test "a sentence that can be read is billed, right up to each limit" {
