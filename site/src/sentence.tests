@@ -1,4 +1,4 @@
-import ./fixtures { six_flats }
+import ./fixtures { flag, six_flats }
 
 fn read_back(line: Str) -> Text {
   var gist = Gist {}
@@ -160,4 +160,13 @@ test "a sentence with no amount still says who would pay" {
     edit gist,
   ) fails Problem { .. }
   expect gist.payers?.describe() == "flats in wing B"
+}
+
+test "an amount that's stuck to a word isn't billed by its last digits" {
+  line = each(
+    "Lift repairs-48,500 shared equally",
+    "Lift INR48,500 shared equally",
+    "Sinking fund Re0.75 per sq ft",
+  )
+  expect flag(line).contains("] Give the amount")
 }
