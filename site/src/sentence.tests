@@ -1,4 +1,5 @@
 import ./fixtures { flag, six_flats }
+import ./money { with_indian_commas }
 
 fn read_back(line: Str) -> Text {
   var gist = Gist {}
@@ -169,4 +170,26 @@ test "an amount that's stuck to a word isn't billed by its last digits" {
     "Sinking fund Re0.75 per sq ft",
   )
   expect flag(line).contains("] Give the amount")
+}
+
+fn amount_in(line: Str) -> Amount? {
+  var gist = Gist {}
+  rule = read_sentence(line, six_flats(), edit gist) catch _ { return none }
+  rule.amount
+}
+
+const usual_leads: List<Text> = [" ", ": ", " - ", " ₹", "-₹", " Rs", " Rs.", " Rs. ", " INR "]
+const odd_leads: List<Text> = ["", "-", "/", ".", "-Rs", " INR", " Re", " Re.", " ₨", " रु", " Q1 "]
+
+test "whatever leads up to an amount, all of it is billed or none" (amount: Amount) {
+  for digits in [amount.text(), amount.text().without_trailing_zeros()] {
+    for figures in [digits, with_indian_commas(digits), digits.with_commas()] {
+      for lead in usual_leads + odd_leads {
+        line = "Lift{lead}{figures} shared equally"
+        if usual_leads.has(lead) or amount_in(line) is not none {
+          expect (line, amount_in(line)) == (line, some(amount))
+        }
+      }
+    }
+  }
 }
