@@ -64,6 +64,9 @@ pub fn Reader.span_from(self, first: Int) -> Span {
 
 pub fn Reader.text_of(self, span: Span) -> Text { @line[span.start..span.end] }
 
+// The line up to the next token.
+pub fn Reader.text_before(self) -> Str { @line[..@tokens[@at].start] }
+
 // Blames the next token, or the last one if there are no more.
 pub fn Reader.problem(self, message: Str) -> Problem {
   token = @tokens.get(min(@at, @tokens.size - 1))

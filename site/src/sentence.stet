@@ -83,10 +83,18 @@ fn is_at_verb(reader: Reader) -> Bool {
 fn is_at_amount(reader: Reader) -> Bool {
   if not reader.is_at(:number) { return reader.sees(currency) }
   if reader.tokens[..reader.at].any(token => token.kind == :number) { return false }
+  if continues_figures(reader) { return false }
   var next = Reader { ..reader, at: reader.at + 1 }
   while next.accept(lakhs) or next.accept(crores) or next.accept("/ -|rupees|,") {}
 
   is_at_verb(next) or (next.sees(per) and not next.sees("per cent")) or next.sees("each")
+}
+
+// "INR48,500" is cut after the word "INR48", so its 500 is only the end of a number.
+fn continues_figures(reader: Reader) -> Bool {
+  before = reader.text_before()
+  (before.ends_with(",") or before.ends_with("."))
+    and before.words().list().last()?.bytes.any(byte => byte.is_digit()) == true
 }
 
 fn Gist.read_amount(edit self, edit reader: Reader) -> Amount? {
@@ -120,7 +128,7 @@ const before_minus: List<Text> = [" ", "\u{a0}", "\u{202f}", "(", "="]
 
 // The dash in "Lift - ₹500", "Lift-₹500" or "Lift:-₹500" is only punctuation.
 fn follows_minus(reader: Reader) -> Bool {
-  before = reader.line[..reader.tokens[reader.at].start]
+  before = reader.text_before()
   rest = before.strip_suffix("-") else (before.strip_suffix("–") else return before.ends_with("−"))
   rest == "" or before_minus.any(ending => rest.ends_with(ending))
 }
