@@ -193,3 +193,8 @@ test "whatever leads up to an amount, all of it is billed or none" (amount: Amou
     }
   }
 }
+
+test "a point that can't be the decimal point doesn't shrink the amount" {
+  amount = each("₹48.500", "₹.500", "₹.50/-", ".....500")
+  expect flag("Lift repairs {amount} shared equally") != "billed"
+}
