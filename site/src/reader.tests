@@ -12,6 +12,20 @@ test "a number that may be a slip is refused" {
     is none
 }
 
+test "a point is a decimal point just if it has digits before it, and one or two after" {
+  (whole, places) = (each("", "0", "7", "48"), each(1..=3))
+  for fraction in 0..10.pow(places) {
+    text = "{whole}.{fraction.zero_pad(places)}"
+    expected = if whole.to_int() is some(ones) and places <= 2 {
+      some(100 * ones + fraction * 10.pow(2 - places))
+    } else {
+      none
+    }
+
+    expect (text, number_in(text)) == (text, expected)
+  }
+}
+
 test "a phrase is accepted whole, or not at all" {
   var reader = Reader("Other flats")
   expect not reader.accept("other than|others") and reader.at == 0
