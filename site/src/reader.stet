@@ -88,9 +88,14 @@ pub fn Reader.hundredths(edit self) -> Int {
     fail @problem("Check the commas in {text}.")
   }
 
-  number = Quantity.read(digits) else fail @problem(
-    "{text} can't be read. Write it like 0.75 or 1,250.50, with two decimals at most."
-  )
+  // "₹.50" is often written for ₹50, and "48.500" may be a slip for 48,500.
+  unreadable =
+    @problem("{text} can't be read. Write it like 0.75 or 1,250.50, with two decimals at most.")
+  if digits.cut('.') is (whole, some(decimals)) and (whole == "" or decimals.size > 2) {
+    fail unreadable
+  }
+
+  number = Quantity.read(digits) else fail unreadable
   @at += 1
   number.units
 }
