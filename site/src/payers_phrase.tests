@@ -1,4 +1,4 @@
-import ./fixtures { six_flats }
+import ./fixtures { flag, six_flats }
 
 fn who(phrase: Str) -> Text {
   var reader = Reader(phrase)
@@ -102,4 +102,13 @@ test "a list of floors ends where it stops saying “floor”" {
 test "a second “except” is refused, since it could take flats away or put them back" {
   expect who("all flats except wing B {each("except", "but not")} B-101")
     .contains("] Use “except” once")
+}
+
+test "words after a list of flats can't quietly take one off it" {
+  (phrase, name) = each(
+    ("wing B except B-101 and B-202 (rented)", "B-101"),
+    ("A-101 and A-001 on the ground floor", "A-101"),
+    ("wing B plus A-101 - A-103", "A-101"),
+  )
+  expect flag("Leak ₹900 shared equally among {phrase}").contains("] {name} is named, but")
 }
