@@ -157,6 +157,14 @@ pub fn Ledger.bill(self, position: Size) -> Bill {
     }
   }
 
+  // Nor does one that has its number after "except", whatever other words go with that.
+  claim every expense in @expenses {
+    if expense.outcome is :billed(split)
+        and (any group in split.rule.payers.excepted { group.names(@flats[position]) }) {
+      every charge in result.charges { charge.line != expense.line }
+    }
+  }
+
   flat = @flats[position]
   var charges = List<Charge>()
   for expense in @expenses {

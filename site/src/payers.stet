@@ -82,10 +82,19 @@ pub spec fn Condition.is_known(self, flats: [Flat]) -> Bool {
   }
 }
 
-// Nothing unknown is named, and if any flat is included, each exception takes one of those away.
+pub spec fn Group.names(self, flat: Flat) -> Bool {
+  any condition in @conditions { condition is :named(_) and meets(flat, condition) }
+}
+
+// A group names nothing unknown, and has in it each flat that it names by number.
+pub spec fn Group.fits(self, flats: [Flat]) -> Bool {
+  @is_known(flats) and every flat in flats { belongs(flat, self) or not @names(flat) }
+}
+
+// Each group fits, and if any flat is included, each exception takes one of those away.
 pub spec fn Payers.fits(self, flats: [Flat]) -> Bool {
-  (every group in @included { group.is_known(flats) })
-    and (every group in @excepted { group.is_known(flats) })
+  (every group in @included { group.fits(flats) })
+    and (every group in @excepted { group.fits(flats) })
     and @uses_each_exception(flats)
 }
 

@@ -50,7 +50,7 @@ pub fn read_payers(edit reader: Reader, flats: [Flat]) -> Payers fails Problem {
 
 fn read_groups(edit reader: Reader, flats: [Flat], side: Side) -> List<Group> {
   claim if succeeds {
-    every group in result { group.is_known(flats) }
+    every group in result { group.fits(flats) }
   }
 
   var groups: List<Group> = [read_group(edit reader, flats, side)]
@@ -69,7 +69,7 @@ fn read_groups(edit reader: Reader, flats: [Flat], side: Side) -> List<Group> {
 }
 
 fn read_group(edit reader: Reader, flats: [Flat], side: Side) -> Group {
-  claim if succeeds { result.is_known(flats) }
+  claim if succeeds { result.fits(flats) }
 
   var group = Group {}, is_complete = false
   while not is_past_groups(reader) {
