@@ -131,6 +131,16 @@ fn Group.is_idle(self, included: [Flat]) -> Bool {
   })
 }
 
+// A flat that the group names by number, and that its other conditions then leave out.
+pub fn Group.stray_flat(self, flats: [Flat]) -> Flat? {
+  claim (result is none) == every flat in flats { belongs(flat, self) or not @names(flat) }
+
+  flats.first_where(flat => {
+    @conditions.any(condition => condition is :named(_) and condition.is_met_by(flat))
+      and not @covers(flat)
+  })
+}
+
 // Whether a wing or a flat is named before any "except".
 pub fn Payers.names_wing_or_flat(self) -> Bool {
   claim result == any group in @included {

@@ -71,6 +71,7 @@ fn read_groups(edit reader: Reader, flats: [Flat], side: Side) -> List<Group> {
 fn read_group(edit reader: Reader, flats: [Flat], side: Side) -> Group {
   claim if succeeds { result.fits(flats) }
 
+  first = reader.at
   var group = Group {}, is_complete = false
   while not is_past_groups(reader) {
     if reader.sees(group_joiners) and not accept_narrowing(edit reader) { break }
@@ -83,6 +84,14 @@ fn read_group(edit reader: Reader, flats: [Flat], side: Side) -> Group {
 
   if not is_complete {
     fail reader.problem("Say which flats, such as “all flats” or “wing B”.")
+  }
+
+  // In "B-101 and B-202 (rented)", the last word may be meant for just the second flat.
+  if group.stray_flat(flats) is some(stray) {
+    fail reader.problem_from(
+      first,
+      "{stray.name} is named, but the rest of this leaves it out. List flats by their numbers alone, with “and”.",
+    )
   }
 
   group
