@@ -1,4 +1,4 @@
-import ./fixtures { flag, six_flats }
+import ./fixtures { charges, flag, six_flats }
 
 fn who(phrase: Str) -> Text {
   var reader = Reader(phrase)
@@ -111,4 +111,14 @@ test "words after a list of flats can't quietly take one off it" {
     ("wing B plus A-101 - A-103", "A-101"),
   )
   expect flag("Leak ₹900 shared equally among {phrase}").contains("] {name} is named, but")
+}
+
+test "what follows an exception that's set apart isn't taken for more of it" {
+  aside = each(" (except the ground floor)", ", except the ground floor,")
+  expect not charges("Lift ₹900 shared equally among all flats{aside} in wing B").has("A-101")
+}
+
+test "words aren't joined across a bracket" {
+  expect not charges("Paint ₹900 shared among wing A (shops and rented flats)").has("B-202")
+  expect charges("Water ₹50 per tap (flat B-103)").values() == [300]
 }
