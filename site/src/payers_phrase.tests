@@ -1,4 +1,4 @@
-import ./fixtures { charges, flag, six_flats }
+import ./fixtures { charges, flag, six_flats, small_flats }
 
 fn who(phrase: Str) -> Text {
   var reader = Reader(phrase)
@@ -121,4 +121,42 @@ test "what follows an exception that's set apart isn't taken for more of it" {
 test "words aren't joined across a bracket" {
   expect not charges("Paint ₹900 shared among wing A (shops and rented flats)").has("B-202")
   expect charges("Water ₹50 per tap (flat B-103)").values() == [300]
+}
+
+fn paying(phrase: Str) -> List<Text> {
+  charges("Paint ₹900 shared equally among {phrase}", small_flats).keys()
+}
+
+const parts: List<Text> = ["wing A", "wing B", "ground floor", "first floor", "rented flats"]
+
+test "words that are set apart are billed as they're grouped, or else flagged" {
+  (a, b) = (parts[each(0..parts.size)], parts[each(0..parts.size)])
+  c = parts[each(0..parts.size)]
+  for flat in six_flats() {
+    [in_a, in_b, in_c] = [a, b, c].map(part => paying(part).has(flat.name)) else panic("three")
+    readings: List<(Text, Bool)> = [
+      ("{a} (except {b}) in {c}", in_a and not in_b and in_c),
+      ("{a}, except {b}, in {c}", in_a and not in_b and in_c),
+      ("{a} (except {b}) and {c}", (in_a and not in_b) or in_c),
+      ("({a} except {b}) plus {c}", (in_a and not in_b) or in_c),
+      ("{a} plus ({b} except {c})", in_a or (in_b and not in_c)),
+      ("{a} ({b} and {c})", in_a and (in_b or in_c)),
+      ("({a} and {b}) in {c}", (in_a or in_b) and in_c),
+      ("{a} and ({b} in {c})", in_a or (in_b and in_c)),
+      ("{a} ({b}) and {c}", (in_a and in_b) or in_c),
+    ]
+    for (phrase, is_meant) in readings {
+      billed = paying(phrase)
+      if not billed.is_empty() { expect (phrase, billed.has(flat.name)) == (phrase, is_meant) }
+    }
+  }
+
+  expect paying("{a} ({b}) (except {c})") == paying("{a} in {b} except {c}")
+  expect paying("({a} in {b}) plus ({c})") == paying("{a} in {b} plus {c}")
+}
+
+test "who pays can go in brackets, without changing how it's shared" {
+  how = each("shared by taps", "shared by area", "per tap", "per parking", "per sqft")
+  who = each("flat B-103", "flats in wing B", "flats over 600 sq. ft.")
+  expect charges("Water ₹50 {how} ({who})") == charges("Water ₹50 {how} for {who}")
 }
