@@ -15,6 +15,8 @@ const fillers = "the|every|each|in|on|of|that|which|are|-"
 const having = "with a|with an|with|having|have"
 const lacking = "without a|without an|without|with no|have no|not"
 
+const unclear_brackets = "These brackets can't be followed. Write it without them, with “plus” between separate groups of flats, and any “except” last."
+
 // Whether the words come before "except" or after it.
 type Side = included | excepted
 
@@ -33,6 +35,7 @@ pub fn read_payers(edit reader: Reader, flats: [Flat]) -> Payers fails Problem {
   if not reader.sees(except) { payers.included = read_groups(edit reader, flats, :included) }
   first = reader.at
   if reader.accept(except) { payers.excepted = read_groups(edit reader, flats, :excepted) }
+  refuse_closing_comma(reader, first)
   if reader.sees(except) {
     fail reader.problem("Use “except” once, and join the rest with “and”.")
   }
@@ -53,6 +56,7 @@ fn read_groups(edit reader: Reader, flats: [Flat], side: Side) -> List<Group> {
     every group in result { group.fits(flats) }
   }
 
+  first = reader.at
   var groups: List<Group> = [read_group(edit reader, flats, side)]
 
   // "Wing B, first floor" could be one group or two, so a list has to end with "and" or "plus".
@@ -65,6 +69,7 @@ fn read_groups(edit reader: Reader, flats: [Flat], side: Side) -> List<Group> {
   }
 
   if last_comma is some(problem) { fail problem }
+  if reader.straddles_bracket(first) { fail reader.problem_from(first, unclear_brackets) }
   groups
 }
 
@@ -78,13 +83,17 @@ fn read_group(edit reader: Reader, flats: [Flat], side: Side) -> Group {
     if reader.accept("only") { continue }
     is_complete = not reader.accept(fillers)
     if is_complete and not reader.accept(everyone) {
+      start = reader.at
       group.conditions.push(read_condition(edit reader, flats, side))
+      refuse_broken_condition(reader, start)
     }
   }
 
   if not is_complete {
     fail reader.problem("Say which flats, such as “all flats” or “wing B”.")
   }
+
+  if reader.straddles_bracket(first) { fail reader.problem_from(first, unclear_brackets) }
 
   // In "B-101 and B-202 (rented)", the last word may be meant for just the second flat.
   if group.stray_flat(flats) is some(stray) {
@@ -97,6 +106,13 @@ fn read_group(edit reader: Reader, flats: [Flat], side: Side) -> Group {
   group
 }
 
+// The two wings in "shops (wing A) and wing B" aren't one list.
+fn refuse_broken_condition(reader: Reader, first: Int) {
+  if reader.text_of(reader.span_from(first)).has(')') or reader.straddles_bracket(first) {
+    fail reader.problem_from(first, unclear_brackets)
+  }
+}
+
 fn is_past_groups(reader: Reader) -> Bool {
   reader.is_done() or reader.sees(except) or reader.sees(equally) or reader.sees(in_proportion)
 }
@@ -106,16 +122,33 @@ fn is_past_groups(reader: Reader) -> Bool {
 fn accept_narrowing(edit reader: Reader) -> Bool {
   first = reader.at
   is_and = reader.accept(", and|and|&") or (not reader.accept(", or|or") and reader.accept(","))
-  goes_on = reader.sees("in|on|of")
-    or reader.sees(having)
-    or reader.sees(lacking)
-    or Comparison.all.any(comparison => reader.sees(wordings(comparison)))
+  goes_on = is_at_description(reader)
   if goes_on and not is_and {
     fail reader.problem_from(first, "Name the flats again after “or”.")
   }
 
   if not goes_on { reader.at = first }
   goes_on
+}
+
+fn is_at_description(reader: Reader) -> Bool {
+  reader.sees("in|on|of")
+    or reader.sees(having)
+    or reader.sees(lacking)
+    or Comparison.all.any(comparison => reader.sees(wordings(comparison)))
+}
+
+// In "all flats, except shops, in wing B", the second comma may end the exception.
+fn refuse_closing_comma(reader: Reader, first: Int) {
+  for at in first..reader.at {
+    var ahead = Reader { ..reader, at }
+    if ahead.accept(", and|,") and is_at_description(ahead) {
+      fail ahead.problem_from(
+        at,
+        "Drop this comma if the exception goes on, or else put what follows it before “except”.",
+      )
+    }
+  }
 }
 
 fn read_condition(edit reader: Reader, flats: [Flat], side: Side) -> Condition {

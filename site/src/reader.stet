@@ -57,6 +57,23 @@ pub fn Reader.drop_brackets_ahead(edit self) {
   @tokens = Frozen.of(@tokens[..@at] + ahead)
 }
 
+// Whether that bracket was dropped from just before the token at `at`.
+pub fn Reader.had_bracket(self, bracket: u8, at: Int) -> Bool {
+  (start, end) = (@tokens.get(at - 1)?.end else 0, @tokens.get(at)?.start else @line.size)
+  @line[start..end].has(bracket)
+}
+
+// Whether the words since `first` take in part of what's in a pair of brackets, and more besides.
+pub fn Reader.straddles_bracket(self, first: Int) -> Bool {
+  var depth = 0, lowest = 0
+  for byte in @text_of(@span_from(first)).bytes {
+    depth += Int(byte == '(') - Int(byte == ')')
+    lowest = min(lowest, depth)
+  }
+
+  (lowest < 0 and not @had_bracket('(', first)) or (depth > lowest and not @had_bracket(')', @at))
+}
+
 // The part of the line that has been read since the token at `first`.
 pub fn Reader.span_from(self, first: Int) -> Span {
   Span { start: @tokens[first].start, end: @tokens[@at - 1].end }

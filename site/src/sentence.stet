@@ -190,7 +190,8 @@ fn Gist.read_rate(edit self, edit reader: Reader, flats: [Flat]) -> Measure? {
   @total = none
 
   // In "per rented flat", the last two words are left to say who pays.
-  if is_each or reader.accept("flat|household") or reader.peek(1) == "flat" { return :flats }
+  is_kind_of_flat = reader.peek(1) == "flat" and not reader.had_bracket('(', reader.at + 1)
+  if is_each or reader.accept("flat|household") or is_kind_of_flat { return :flats }
   if reader.accept(square_feet) { :area } else { :feature(read_feature(edit reader, flats)) }
 }
 
@@ -206,7 +207,7 @@ fn read_basis(edit reader: Reader, flats: [Flat]) -> Measure? {
     :feature(read_feature(edit ahead, flats) catch _ { return none })
   }
 
-  if ahead.sees("flats") { return none }
+  if ahead.sees("flats") and not ahead.had_bracket('(', ahead.at) { return none }
   reader.at = ahead.at
   measure
 }
