@@ -160,3 +160,10 @@ test "who pays can go in brackets, without changing how it's shared" {
   who = each("flat B-103", "flats in wing B", "flats over 600 sq. ft.")
   expect charges("Water ₹50 {how} ({who})") == charges("Water ₹50 {how} for {who}")
 }
+
+test "a run of floors isn't billed as a single floor" {
+  expect flag("Lift ₹900 shared equally from the first floor").contains("] Write “on”")
+  expect flag("Lift ₹900 shared equally except ground floor and above third floor") != "billed"
+  expect flag("Lift ₹900 shared equally among wing B above the ground and first floors")
+    .contains("] Give just one floor")
+}
