@@ -167,3 +167,32 @@ test "a run of floors isn't billed as a single floor" {
   expect flag("Lift ₹900 shared equally among wing B above the ground and first floors")
     .contains("] Give just one floor")
 }
+
+fn ways_to_say(floor: Int) -> List<Text> {
+  (word, short) = (["first", "second", "third"][floor - 1], ["1st", "2nd", "3rd"][floor - 1])
+  ["floor {floor}", "{word} floor", "the {word} floor", "{short} floor", "the {short} floor"]
+}
+
+test "however a floor is written, a run that starts from it is billed whole or flagged" {
+  (limit, floor) = (each(1..=3), each(0..=4))
+  for said in ways_to_say(limit) {
+    readings: List<(Text, Bool)> = [
+      ("from {said}", floor >= limit),
+      ("from {said} of wing B", floor >= limit),
+      ("above the ground and {said}", floor > limit),
+      ("among ground floor and above {said}", floor == 0 or floor > limit),
+      ("among 4th floor or below {said}", floor == 4 or floor < limit),
+      ("except ground floor and above {said}", 0 < floor <= limit),
+    ]
+    for (phrase, is_meant) in readings {
+      billed = charges("Lift ₹900 shared equally {phrase}")
+      if not billed.is_empty() {
+        expect (phrase, billed.has("B-{floor}01")) == (phrase, is_meant)
+      }
+    }
+
+    for phrase in ["among flats from {said}", "from {said} upwards", "from {said} to floor 4"] {
+      expect charges("Lift ₹900 shared equally {phrase}").has("B-{floor}01") == (floor >= limit)
+    }
+  }
+}
