@@ -187,7 +187,19 @@ fn read_kind_of_flat(edit reader: Reader, flats: [Flat], side: Side) -> Text {
 
 fn read_limit(edit reader: Reader, comparison: Comparison) -> Condition {
   reader.accept("the")
-  if reader.floor() is some(floor) { return :floor(comparison, floor) }
+  first = reader.at
+  if reader.floor() is some(floor) {
+    // In "above the ground and first floors", the first floor isn't a group of its own.
+    var ahead = copy reader
+    if reader.peek(-1) == "ground"
+        and ahead.accept(joiners)
+        and read_floor_list(edit ahead) is not none {
+      fail ahead.problem_from(first, "Give just one floor here, as in “above the 1st floor”.")
+    }
+
+    return :floor(comparison, floor)
+  }
+
   if reader.is_at(:number) {
     area = reader.extent()
     if reader.accept(square_feet) { return :area(comparison, area) }
@@ -270,6 +282,7 @@ fn accept_ending(edit reader: Reader, phrases: Str) -> Bool {
   ahead.accept(phrases)
     and not ahead.is_at(:number)
     and not ahead.sees("the|floor")
+    and ahead.floor() is none
     and reader.accept(phrases)
 }
 

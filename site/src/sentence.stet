@@ -231,6 +231,7 @@ fn Gist.read_who(edit self, edit reader: Reader, flats: [Flat]) -> Payers {
   }
 
   @mark(:payers, reader, first)
+  refuse_unclear_from(Reader { ..reader, at: first }, payers)
 
   // In "₹500 each flat", the last word belongs to the rate, and doesn't say that all flats pay.
   is_unsaid = reader.at == first or (not has_preposition and reader.peek(-2) == "each")
@@ -242,6 +243,20 @@ fn Gist.read_who(edit self, edit reader: Reader, flats: [Flat]) -> Payers {
 
   @payers = payers
   payers
+}
+
+// In "shared from the 1st floor", the money may come from that floor, or from there upwards.
+fn refuse_unclear_from(take reader: Reader, payers: Payers) {
+  if reader.peek(-1) != "from" { return }
+  first = reader.at - 1
+  reader.accept("the")
+  if reader.floor() is some(1..=99)
+      and payers.included.first()?.conditions.first() is some(:on_floors([_])) {
+    fail reader.problem_from(
+      first,
+      "Write “on” for just this floor, or add “upwards” for those above it too.",
+    )
+  }
 }
 
 // Tokens won't do here, since they keep "wing’s" and "WingB" in one piece.
