@@ -196,3 +196,13 @@ test "however a floor is written, a run that starts from it is billed whole or f
     }
   }
 }
+
+// An old building, whose flats are numbered straight up it, two to a floor.
+fn numbered_flats(digits: Int) -> Text {
+  List.filled_by(8, at => "{(at + 1).zero_pad(digits)}, floor {at / 2}, 500 sq ft").join("\n")
+}
+
+test "a flat's number isn't taken for a floor" {
+  expect flag("Lift ₹900 shared equally except flat 3 and the ground floor", numbered_flats(1))
+    .starts_with("[3] 3 could be a flat or a floor.")
+}
