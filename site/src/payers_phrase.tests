@@ -206,3 +206,30 @@ test "a flat's number isn't taken for a floor" {
   expect flag("Lift ₹900 shared equally except flat 3 and the ground floor", numbered_flats(1))
     .starts_with("[3] 3 could be a flat or a floor.")
 }
+
+test "a flat and a floor that are listed together both pay, and no others, or it's flagged" {
+  (digits, number, floor) = (each(1, 3), each(1..=8), each(1..=3))
+  (flats, name) = (numbered_flats(digits), number.zero_pad(digits))
+  meant = List
+    .filled_by(8, at => at)
+    .filter(at => at + 1 == number or at / 2 == floor)
+    .map(at => (at + 1).zero_pad(digits))
+  for said in ways_to_say(floor) {
+    for who in ["flat {name} plus {said}", "{said} and flat {name}"] {
+      expect charges("Paint ₹900 shared among {who}", flats).keys() == meant
+    }
+
+    var unclear: List<Text> = ["flat {name} and {said}", "{name} & {said}"]
+
+    // "Floor 1 and 3" is two floors, but no floor is written as 003.
+    if digits == 3 { unclear.push("{said} and {name}") }
+    for who in unclear {
+      billed = charges("Paint ₹900 shared among {who}", flats).keys()
+      if not billed.is_empty() { expect (who, billed) == (who, meant) }
+    }
+  }
+
+  for who in ["floors 1 and 3", "1st and 3rd floors"] {
+    expect charges("Paint ₹900 shared among {who}", flats).size == 4
+  }
+}
