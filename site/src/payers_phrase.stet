@@ -155,13 +155,13 @@ fn read_condition(edit reader: Reader, flats: [Flat], side: Side) -> Condition {
   claim if succeeds { result.is_known(flats) }
 
   for comparison in Comparison.all {
-    if reader.accept(wordings(comparison)) { return read_limit(edit reader, comparison) }
+    if reader.accept(wordings(comparison)) { return read_limit(edit reader, flats, comparison) }
   }
 
   if reader.accept(lacking) { return :lacking(read_lone_feature(edit reader, flats)) }
   if reader.accept(having) { return :having(read_lone_feature(edit reader, flats)) }
   if read_wings(edit reader, flats) is some(wings) { return :in_wings(wings) }
-  if read_floors(edit reader) is some(condition) { return condition }
+  if read_floors(edit reader, flats) is some(condition) { return condition }
   if read_number(reader.peek()) is not none { return :named(read_names(edit reader, flats)) }
   :having(read_kind_of_flat(edit reader, flats, side))
 }
@@ -185,7 +185,7 @@ fn read_kind_of_flat(edit reader: Reader, flats: [Flat], side: Side) -> Text {
   feature
 }
 
-fn read_limit(edit reader: Reader, comparison: Comparison) -> Condition {
+fn read_limit(edit reader: Reader, flats: [Flat], comparison: Comparison) -> Condition {
   reader.accept("the")
   first = reader.at
   if reader.floor() is some(floor) {
@@ -193,7 +193,7 @@ fn read_limit(edit reader: Reader, comparison: Comparison) -> Condition {
     var ahead = copy reader
     if reader.peek(-1) == "ground"
         and ahead.accept(joiners)
-        and read_floor_list(edit ahead) is not none {
+        and read_floor_list(edit ahead, flats) is not none {
       fail ahead.problem_from(first, "Give just one floor here, as in “above the 1st floor”.")
     }
 
@@ -261,9 +261,9 @@ fn read_wings(edit reader: Reader, flats: [Flat]) -> List<Text>? {
 }
 
 // Reads a list of floors, or else "from the 2nd floor" or "2nd floor and above".
-fn read_floors(edit reader: Reader) -> Condition? {
+fn read_floors(edit reader: Reader, flats: [Flat]) -> Condition? {
   is_start = reader.sees("from")
-  floors = try read_floor_list(edit reader)
+  floors = try read_floor_list(edit reader, flats)
   [floor] = floors else return :on_floors(floors)
   if accept_ending(edit reader, "and above|or above|and up|upwards|onwards") or is_start {
     return :floor(:at_least, floor)
@@ -287,15 +287,16 @@ fn accept_ending(edit reader: Reader, phrases: Str) -> Bool {
 }
 
 // Reads "ground floor", "floors 1, 3 and 5" or "1st to 3rd floors".
-fn read_floor_list(edit reader: Reader) -> List<Floor>? {
+fn read_floor_list(edit reader: Reader, flats: [Flat]) -> List<Floor>? {
   var ahead = copy reader, floors = List<Floor>(), range_start: Floor? = none
-  var certain: List<Floor>? = none, follows_floor = false
+  var certain: List<Floor>? = none, follows_floor = false, doubt: Problem? = none
   ahead.accept("from")
   loop {
     ahead.accept("the")
     if ahead.accept("floor|floors") { follows_floor = true }
     is_ground = ahead.sees("ground")
     floor = ahead.floor_number() else break
+    if doubt is none { doubt = doubt_floor(ahead, flats, follows_floor) }
     start = range_start else floor
     for between in min(start, floor)..=max(start, floor) {
       if not floors.has(between) { floors.push(between) }
@@ -303,6 +304,7 @@ fn read_floor_list(edit reader: Reader) -> List<Floor>? {
 
     // The 2 in "ground floor and 2 BHK flats" isn't a floor, so a number waits for that word.
     if ahead.accept("- floor|floor|floors") or follows_floor or is_ground {
+      if doubt is some(problem) { fail problem }
       (certain, reader.at) = (some(floors), ahead.at)
     }
 
@@ -311,6 +313,16 @@ fn read_floor_list(edit reader: Reader) -> List<Floor>? {
   }
 
   certain
+}
+
+// The number that has just been read as a floor may be a flat, as in "flat 3 and the ground floor".
+fn doubt_floor(reader: Reader, flats: [Flat], follows_floor: Bool) -> Problem? {
+  number = reader.peek(-1)
+  if (follows_floor and number.size < 3) or flats.all(flat => flat.name != number) { return none }
+  reader.problem_from(
+    reader.at - 1,
+    "{number} could be a flat or a floor. Put “plus” between flats and floors, and write floors like “2nd”.",
+  )
 }
 
 fn read_names(edit reader: Reader, flats: [Flat]) -> List<Text> {
