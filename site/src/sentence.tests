@@ -1,4 +1,4 @@
-import ./fixtures { flag, six_flats }
+import ./fixtures { charges, flag, six_flats }
 import ./money { with_indian_commas }
 
 fn read_back(line: Str) -> Text {
@@ -197,4 +197,9 @@ test "whatever leads up to an amount, all of it is billed or none" (amount: Amou
 test "a point that can't be the decimal point doesn't shrink the amount" {
   amount = each("₹48.500", "₹.500", "₹.50/-", ".....500")
   expect flag("Lift repairs {amount} shared equally") != "billed"
+}
+
+test "a list of payers that begins with shops isn't billed to the shops alone" {
+  expect flag("Gate ₹900 shared by shops, the ground floor and wing B")
+    .starts_with("[by shops,] Write “among”")
 }
