@@ -203,3 +203,12 @@ test "a list of payers that begins with shops isn't billed to the shops alone" {
   expect flag("Gate ₹900 shared by shops, the ground floor and wing B")
     .starts_with("[by shops,] Write “among”")
 }
+
+test "payers who are listed after “by” pay as they would after “among”, or it's flagged" {
+  first = each("shops", "rented", "rented flat", "rented households", "parking members", "wing B")
+  rest = each("", " and wing A", " plus wing A", ", wing A and B-101", ", except B-202")
+  billed = charges("Gate ₹900 shared by {first}{rest}")
+  if rest == "" or not billed.is_empty() {
+    expect billed == charges("Gate ₹900 shared among {first}{rest}")
+  }
+}
