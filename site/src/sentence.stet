@@ -1,6 +1,7 @@
 // Reads an expense, such as "Lift repairs ₹48,500 shared equally among wing B".
 import ./arithmetic { refuse_sum }
 import ./flat { Flat, Measure }
+import ./flat_line { read_number }
 import ./money { Amount, Rupees }
 import ./payers { Payers }
 import ./payers_phrase { equally, except, in_proportion, read_feature, read_payers }
@@ -190,7 +191,8 @@ fn Gist.read_rate(edit self, edit reader: Reader, flats: [Flat]) -> Measure? {
   @total = none
 
   // In "per rented flat", the last two words are left to say who pays.
-  is_kind_of_flat = reader.peek(1) == "flat" and not reader.had_bracket('(', reader.at + 1)
+  is_kind_of_flat =
+    reader.peek(1) == "flat" and ends_kind_of_flat(Reader { ..reader, at: reader.at + 1 })
   if is_each or reader.accept("flat|household") or is_kind_of_flat { return :flats }
   if reader.accept(square_feet) { :area } else { :feature(read_feature(edit reader, flats)) }
 }
@@ -207,9 +209,29 @@ fn read_basis(edit reader: Reader, flats: [Flat]) -> Measure? {
     :feature(read_feature(edit ahead, flats) catch _ { return none })
   }
 
-  if ahead.sees("flats") and not ahead.had_bracket('(', ahead.at) { return none }
+  if ends_kind_of_flat(ahead) { return none }
+
+  // "By shops, wing A and B-101" may be a list of who pays. Nobody would say that of taps.
+  next = Reader { ..ahead, at: ahead.at + 1 }
+  if measure is :feature(feature)
+      and flats.all(flat => flat.count(feature) <= 1)
+      and ahead.sees(",")
+      and not (next.is_done() or next.sees(among) or next.sees(except) or next.sees("in|on")) {
+    fail next.problem_from(
+      reader.at,
+      "Write “among” in place of “by” if this is a list of who pays, or else in place of the comma.",
+    )
+  }
+
   reader.at = ahead.at
   measure
+}
+
+// Whether the next word is the "flats" of "rented flats", and not the start of something new.
+fn ends_kind_of_flat(reader: Reader) -> Bool {
+  not reader.had_bracket('(', reader.at)
+    and (reader.sees("flats|households|members")
+      or (reader.sees("flat") and read_number(reader.peek(1)) is none))
 }
 
 fn Gist.read_who(edit self, edit reader: Reader, flats: [Flat]) -> Payers {

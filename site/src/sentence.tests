@@ -206,7 +206,7 @@ test "a list of payers that begins with shops isn't billed to the shops alone" {
 
 test "payers who are listed after “by” pay as they would after “among”, or it's flagged" {
   first = each("shops", "rented", "rented flat", "rented households", "parking members", "wing B")
-  rest = each("", " and wing A", " plus wing A", ", wing A and B-101", ", except B-202")
+  rest = each("", " and wing A", " plus wing A", ", wing A and B-101", ", except wing A")
   billed = charges("Gate ₹900 shared by {first}{rest}")
   if rest == "" or not billed.is_empty() {
     expect billed == charges("Gate ₹900 shared among {first}{rest}")
