@@ -212,3 +212,8 @@ test "payers who are listed after “by” pay as they would after “among”, 
     expect billed == charges("Gate ₹900 shared among {first}{rest}")
   }
 }
+
+test "one flat's fee, or the rented flats', isn't put on every bill" {
+  line = each("Late fee for B202 ₹100 each", "Non-occupancy for rented flats ₹200 each flat")
+  expect flag(line).contains("] The name points to some of the flats")
+}
