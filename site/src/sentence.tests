@@ -96,9 +96,21 @@ test "a dash between a name and its amount isn't a minus sign" {
 }
 
 test "a name that points to some flats is never billed to everyone unasked" {
-  title = each("Fine for B-101", "Top floor leak", "Upper floors", "Rented flats", "Both wings")
-  expect read_back("{title} ₹500 {each("shared equally", "per flat")}")
-    .contains("The name points to some of the flats")
+  var titles: List<Text> = ["Top floor leak", "Upper floors", "Rented flats", "Both wings"]
+  for number in ["B-101", "b101", "B/101"] {
+    titles.extend(["Fine for {number}", "{number}'s leak", "{number}’s leak", "Leak in ‘{number}’"])
+  }
+
+  for word in ["except", "excluding", "other than", "but not"] {
+    titles.push("Paint {word} rented")
+  }
+
+  how = each("shared equally", "by area", "per flat", "each", "each flat", "each household")
+  for title in titles {
+    expect read_back("{title} ₹500 {how}").contains("The name points to some of the flats")
+    expect read_back("{title} ₹500 shared among all flats")
+      == "{title}|500.00 shared flat|all flats"
+  }
 }
 
 test "a flagged rate's amount isn't shown as the expense's total" {
