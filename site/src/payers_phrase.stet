@@ -7,10 +7,10 @@ import ./reader { Problem, Reader, square_feet }
 pub const except = "except for|except|excluding|other than|but not"
 pub const equally = "equally|evenly"
 pub const in_proportion = "by|according to|in proportion to|as per"
+pub const everyone = "all|everyone|everybody|flats|flat|households|household|members"
 
 const joiners = ", and|, or|,|and|&|or"
 const group_joiners = ", plus|plus|, and|, or|,|and|&|or"
-const everyone = "all|everyone|everybody|flats|flat|households|household|members"
 const fillers = "the|every|each|in|on|of|that|which|are|-"
 const having = "with a|with an|with|having|have"
 const lacking = "without a|without an|without|with no|have no|not"

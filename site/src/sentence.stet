@@ -4,7 +4,7 @@ import ./flat { Flat, Measure }
 import ./flat_line { read_number }
 import ./money { Amount, Rupees }
 import ./payers { Payers }
-import ./payers_phrase { equally, except, in_proportion, read_feature, read_payers }
+import ./payers_phrase { equally, everyone, except, in_proportion, read_feature, read_payers }
 import ./reader { Mark, Problem, Reader, Role, square_feet }
 import ./sharing { Method, Rule }
 
@@ -238,7 +238,11 @@ fn Gist.read_who(edit self, edit reader: Reader, flats: [Flat]) -> Payers {
   claim if succeeds { result.fits(flats) and suits_title(result, @title, flats) }
 
   reader.accept(",")
-  if reader.is_done() and names_some_flats(@title, flats) {
+
+  // In "₹500 each flat", the last word belongs to the rate, and doesn't say that all flats pay.
+  is_unsaid = reader.is_done()
+    or (reader.peek(-1) == "each" and reader.sees(everyone) and reader.peek(1) == "")
+  if is_unsaid and names_some_flats(@title, flats) {
     fail reader.problem(
       "The name points to some of the flats, so add who pays, as in “among wing B” or “among all flats”."
     )
@@ -255,8 +259,6 @@ fn Gist.read_who(edit self, edit reader: Reader, flats: [Flat]) -> Payers {
   @mark(:payers, reader, first)
   refuse_unclear_from(Reader { ..reader, at: first }, payers)
 
-  // In "₹500 each flat", the last word belongs to the rate, and doesn't say that all flats pay.
-  is_unsaid = reader.at == first or (not has_preposition and reader.peek(-2) == "each")
   says_everyone = payers == Payers {} and not is_unsaid
   if mentions_wing(@title, flats) and not payers.names_wing_or_flat() and not says_everyone {
     message = "The name mentions a wing, so say which wing pays, as in “among wing B”, or write just “among all flats”."
@@ -281,7 +283,7 @@ fn refuse_unclear_from(take reader: Reader, payers: Payers) {
   }
 }
 
-// Tokens won't do here, since they keep "wing’s" and "WingB" in one piece.
+// Tokens won't do here, since they keep "WingB" in one piece.
 pub fn mentions_wing(title: Str, flats: [Flat]) -> Bool {
   plain =
     title.lower_ascii().bytes.map(byte => if byte is 'a'..='z' | '0'..='9' { byte } else { ' ' })
@@ -292,8 +294,17 @@ pub fn mentions_wing(title: Str, flats: [Flat]) -> Bool {
 }
 
 fn names_some_flats(title: Str, flats: [Flat]) -> Bool {
-  Reader(title).tokens.any(token => {
-    token.text is "wing" | "wings" | "floor" | "floors" | "flats" | "shops" | "except"
-      or flats.any(flat => flat.name.equals_no_case_ascii(token.text))
-  })
+  var reader = Reader(title)
+  while not reader.is_done() {
+    name = read_number(reader.peek())?.name()
+    if reader.sees("wing|wings|floor|floors|flats|shops")
+        or reader.sees(except)
+        or flats.any(flat => flat.name == name) {
+      return true
+    }
+
+    reader.at += 1
+  }
+
+  false
 }

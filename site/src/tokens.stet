@@ -28,7 +28,7 @@ pub fn tokenize(line: Str) -> List<Token> {
 }
 
 // Any other character outside ASCII is taken for a letter, so that names can be in any script.
-const wide_signs: List<Text> = ["₹", "–", "—", "−", "“", "”", "\u{a0}", "\u{202f}"]
+const wide_signs: List<Text> = ["₹", "–", "—", "−", "‘", "’", "“", "”", "\u{a0}", "\u{202f}"]
 
 // Returns the kind and the size of the token that `text` starts with.
 fn scan(text: Str, follows_word: Bool) -> (Kind, Int) {
