@@ -186,9 +186,7 @@ test "however a floor is written, a run that starts from it is billed whole or f
     ]
     for (phrase, is_meant) in readings {
       billed = charges("Lift ₹900 shared equally {phrase}")
-      if not billed.is_empty() {
-        expect (phrase, billed.has("B-{floor}01")) == (phrase, is_meant)
-      }
+      expect billed.is_empty() or billed.has("B-{floor}01") == is_meant
     }
 
     for phrase in ["among flats from {said}", "from {said} upwards", "from {said} to floor 4"] {
