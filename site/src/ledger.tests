@@ -271,3 +271,8 @@ test "a pasted parking column is billed, and a slot's number in it is flagged" {
   expect read_register(lines_of(flats)).entries.map(entry => entry.outcome is :flagged(_))
     == [false, false, false, false, true]
 }
+
+test "a flat with two ACs pays for both" {
+  flats = "A-101, 500 sq ft, 1 AC\nA-102, 500 sq ft, 2 ACs"
+  expect charges("Power ₹300 per AC", flats).values() == [300, 600]
+}
