@@ -1,5 +1,6 @@
 // A flat, and the things about it that a rule can measure.
 import ./money
+import ./nouns { plural }
 
 pub type Quantity = Decimal(2)
 
@@ -47,13 +48,7 @@ pub fn Measure.unit(self) -> Text {
 }
 
 pub fn Measure.units(self) -> Text {
-  unit = @unit()
-  if self is :area { return unit }
-  if unit.ends_with("ny") or unit.ends_with("ry") {
-    "{unit[..unit.size - 1]}ies"
-  } else {
-    "{unit}s"
-  }
+  if self is :area { @unit() } else { plural(@unit()) }
 }
 
 // Writes a quantity with its unit, as in "1,050.5 sq ft" or "2 parking spaces".

@@ -1,6 +1,7 @@
 // Steps through the tokens of a line, and reads the pieces that flats and expenses have in common.
 import ./flat { Extent, Floor, Quantity, parking }
 import ./money
+import ./nouns { singular }
 import ./tokens { Token, tokenize }
 
 // A part of a line, in bytes.
@@ -134,12 +135,6 @@ pub fn Reader.feature(edit self) -> Text? {
   if not @is_at(:word) { return none }
   @at += 1
   singular(@peek(-1))
-}
-
-fn singular(word: Str) -> Text {
-  if word.size <= 3 or word.ends_with("ss") { return word }
-  if word.strip_suffix("ies") is some(stem) { return "{stem}y" }
-  word.strip_suffix("s") else word
 }
 
 const floor_words: List<Text> = [
