@@ -144,3 +144,8 @@ test "a line that's in doubt is refused, and the place is pointed out" {
 test "no line makes it panic" (start: Text, rest: Text) {
   expect read_back("{start}{each("", "A-101 ", "7, 650 sq ft, ")}{rest}") != ""
 }
+
+test "a flat isn't listed outside the wing that its line gives" {
+  line = each("A-G1/G2 Shah", "A-101/A Shah, 1st floor", "101, B wing", "101-B Shah")
+  expect read_back("{line}, 600 sq ft").ends_with("as in A-101, A-101A or A-G1.")
+}
