@@ -149,3 +149,25 @@ test "a flat isn't listed outside the wing that its line gives" {
   line = each("A-G1/G2 Shah", "A-101/A Shah, 1st floor", "101, B wing", "101-B Shah")
   expect read_back("{line}, 600 sq ft").ends_with("as in A-101, A-101A or A-G1.")
 }
+
+test "however a line gives its wing, the flat is in that wing or is flagged" {
+  (wing, door) = (each("B", "C1", "B-1"), each("101", "1203", "G1"))
+  plain: List<Text> = [
+    "{wing}-{door}",
+    "{wing}/{door}",
+    "{door}, wing {wing}",
+    "{wing}-{door} Wing Chan",
+  ]
+  var odd: List<Text> = ["{door}, {wing} wing", "{door} wing {wing}", "{door} Shah ({wing}-Wing)"]
+  for sign in ["/", "-"] {
+    for part in ["2", "A", "G2", "Guy"] { odd.push("{wing}-{door}{sign}{part}") }
+
+    if door != "G1" { odd.push("{door}{sign}{wing} Shah") }
+  }
+
+  odd.push("{wing}-G-1")
+  for start in plain + odd {
+    listed = read_back("{start}, ground floor, 600 sq ft")
+    if plain.has(start) or not listed.starts_with("[") { expect listed.contains(" wing={wing} ") }
+  }
+}
