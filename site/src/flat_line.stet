@@ -51,6 +51,13 @@ pub fn read_flat(line: Str, edit marks: List<Mark>) -> Flat fails Problem {
     fail Problem { message: "{written.name()} can't be in wing {number.wing}.", span: number_span }
   }
 
+  if has_door(number.wing) or (number.wing == "" and hints_at_wing(reader)) {
+    fail Problem {
+      message: "Write the wing and then one door, as in A-101, A-101A or A-G1.",
+      span: number_span,
+    }
+  }
+
   name = number.name()
   area = details.area else fail lacks(name, "an area, such as “650 sq ft”", number_span)
   floor = details.floor
@@ -63,6 +70,19 @@ pub fn read_flat(line: Str, edit marks: List<Mark>) -> Flat fails Problem {
     household: details.household,
     features: details.features,
   }
+}
+
+// All that comes before a number's last dash is read as its wing. "B-1" may be one, but "A-101",
+// "A-G1" and "A-G" can't be.
+fn has_door(wing: Str) -> Bool {
+  count_doors(wing) > 0 or (wing.cut_last('-') is (_, some(last)) and is_ground_door(last))
+}
+
+// In "101-B Shah" or "101, B wing", the wing would pass for part of the household's name.
+fn hints_at_wing(reader: Reader) -> Bool {
+  if reader.tokens.any(token => token.text == "wing") { return true }
+  [door, sign, next, ..] = reader.tokens[..] else return false
+  sign.text is "-" | "/" and next.start == door.end + 1 and next.leading_letters().size == 1
 }
 
 // Whether "A-101/102" is one flat or two is for the society to say.
