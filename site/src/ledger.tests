@@ -276,3 +276,9 @@ test "a flat with two ACs pays for both" {
   flats = "A-101, 500 sq ft, 1 AC\nA-102, 500 sq ft, 2 ACs"
   expect charges("Power ₹300 per AC", flats).values() == [300, 600]
 }
+
+test "a flat that's pasted with an unseen mark still pays with its wing" {
+  flats = "\u{200e}A-101, 500 sq ft, 1 parking\u{200b}\nA-102, 500 sq ft, 1 parking"
+  expect charges("Lift ₹900 shared equally among wing A", flats).values() == [450, 450]
+  expect charges("Parking ₹400 per parking space", flats).values() == [400, 400]
+}
