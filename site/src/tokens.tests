@@ -1,3 +1,5 @@
+import unicode
+
 fn cut(line: Str) -> Text { tokenize(line).map(token => token.text).join("|") }
 
 test "amounts are cut from their signs, however they're written" {
@@ -19,4 +21,17 @@ test "each token is where it says that it is" (line: Text) {
     expect line[token.start..token.end].lower_ascii() == token.text
     reached = token.end
   }
+}
+
+test "nothing that Unicode calls a space or leaves unseen changes how a line is cut" {
+  for code in 0x80..=0xffff {
+    char = Char.of(code) else continue
+    if unicode.trim("{char}") != "" and not unicode.is_default_ignorable(char) { continue }
+    expect (code, cut("{char}A-101{char}, 1{char} {char}parking{char}"))
+      == (code, "a-101|,|1|parking")
+  }
+}
+
+test "a joiner inside a Marathi word is part of it" {
+  expect cut("पायर्\u{200d}या") == "पायर्\u{200d}या"
 }
