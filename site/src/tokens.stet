@@ -1,4 +1,5 @@
 // Cuts a line into words, numbers and signs.
+import unicode
 
 pub type Kind = word | number | sign
 
@@ -17,7 +18,7 @@ pub fn tokenize(line: Str) -> List<Token> {
     follows_word = tokens.last() is some(last) and last.kind == :word and last.end == start
     (kind, size) = scan(line[start..], follows_word)
     text = line[start..start + size].lower_ascii()
-    if not (text is " " | "." | "\r" | "\u{a0}" | "\u{202f}") {
+    if not (text is " " | "." | "\r") and gap_size(text) == 0 {
       tokens.push(Token { kind, text, start, end: start + size })
     }
 
@@ -27,8 +28,18 @@ pub fn tokenize(line: Str) -> List<Token> {
   tokens
 }
 
-// Any other character outside ASCII is taken for a letter, so that names can be in any script.
-const wide_signs: List<Text> = ["₹", "–", "—", "−", "‘", "’", "“", "”", "\u{a0}", "\u{202f}"]
+// Apart from these and gaps, all that's outside ASCII is taken for letters, so that names can be in
+// any script.
+const wide_signs: List<Text> = ["₹", "–", "—", "−", "‘", "’", "“", "”"]
+
+// The size of the wide space or the unseen mark that `text` starts with, if it has one. Text that's
+// copied from a chat or a PDF often does.
+fn gap_size(text: [u8]) -> Int {
+  if text[0] < 128 { return 0 }
+  first = text[..min(text.size, 4)].utf8_lossy().first_chars(1)
+  is_gap = unicode.trim(first) == "" or first.chars.any(unicode.is_default_ignorable)
+  if is_gap { first.size } else { 0 }
+}
 
 // Returns the kind and the size of the token that `text` starts with.
 fn scan(text: Str, follows_word: Bool) -> (Kind, Int) {
@@ -36,6 +47,7 @@ fn scan(text: Str, follows_word: Bool) -> (Kind, Int) {
     return (:sign, sign.size)
   }
 
+  if gap_size(text) > 0 { return (:sign, gap_size(text)) }
   if is_letter(text[0]) { return (:word, word_size(text)) }
 
   // The point in "₹.75" has to stay with its digits, or they'd be read as 75 rupees.
@@ -66,6 +78,7 @@ fn word_size(text: [u8]) -> Int {
 // "A-101" and "two-wheeler" are one word each, while "Rs500" and "B-wing" are two.
 fn continues_word(word: [u8], rest: [u8]) -> Bool {
   if is_between_times_and_currency(word, rest) { return false }
+  if gap_size(rest) > 0 { return joins_letters(word, rest) }
   if is_letter(rest[0]) { return not wide_signs.any(sign => rest.starts_with(sign)) }
   if word.is_empty() or word.equals_no_case_ascii("rs") or word.equals_no_case_ascii("wing") {
     return false
@@ -75,6 +88,11 @@ fn continues_word(word: [u8], rest: [u8]) -> Bool {
   next = rest[1..min(rest.size, 6)].lower_ascii()
   if next.is_empty() or next.starts_with("wing") or next.starts_with("floor") { return false }
   next[0] is 'a'..='z' | '0'..='9'
+}
+
+// Marathi spells some words with an unseen joiner in them.
+fn joins_letters(word: [u8], rest: [u8]) -> Bool {
+  word.last() is some(128..=255) and (rest.starts_with("\u{200c}") or rest.starts_with("\u{200d}"))
 }
 
 // As in "3xRs500".
