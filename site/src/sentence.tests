@@ -86,6 +86,8 @@ test "a credit is never billed as a charge, wherever its minus sign is" {
     "Refund={minus}₹500 shared equally",
     "Refund\u{a0}{minus}₹500 shared equally",
     "Refund\u{202f}{minus}₹500 shared equally",
+    "Rebate @{minus}₹500 per flat",
+    "Refund,{minus}₹500 shared equally",
   ]
   expect lines.filter(line => not read_back(line).ends_with("can't be less than zero.")) == []
 }
