@@ -92,6 +92,18 @@ test "a credit is never billed as a charge, wherever its minus sign is" {
   expect lines.filter(line => not read_back(line).ends_with("can't be less than zero.")) == []
 }
 
+test "a dash that touches the amount is only punctuation if it's joined to the name" {
+  var leads: List<Text> = ["\u{2009}", "\u{3000}", " \u{200e}", "“"]
+  for byte in ' '..='~' { leads.push("{Char(byte)}") }
+
+  dash = each("-", "–", "—", "\u{2010}", "\u{2011}", "-\u{200e}")
+  for lead in leads {
+    is_joined = lead[0] is 'a'..='z' | 'A'..='Z' | '0'..='9' | ':' | ')' | '.' | '-'
+    line = "Lift{lead}{dash}₹500 shared equally"
+    expect (line, amount_in(line)) == (line, if is_joined { Amount.of(500) } else { none })
+  }
+}
+
 test "a dash between a name and its amount isn't a minus sign" {
   expect read_back("Lift{each(" - ", "-", ":-", ":- ", " – ", " (2026)-")}₹500 shared equally")
     .ends_with("|500.00 shared flat|all flats")
