@@ -1,4 +1,5 @@
 // Reads an expense, such as "Lift repairs ₹48,500 shared equally among wing B".
+import unicode
 import ./arithmetic { refuse_sum }
 import ./flat { Flat, Measure }
 import ./flat_line { read_number }
@@ -125,13 +126,17 @@ fn Gist.read_amount(edit self, edit reader: Reader) -> Amount? {
   amount
 }
 
-const before_minus: List<Text> = [" ", "\u{a0}", "\u{202f}", "(", "="]
+const dashes: List<Text> = ["-", "–", "—", "\u{2010}", "\u{2011}"]
 
 // The dash in "Lift - ₹500", "Lift-₹500" or "Lift:-₹500" is only punctuation.
 fn follows_minus(reader: Reader) -> Bool {
-  before = reader.text_before()
-  rest = before.strip_suffix("-") else (before.strip_suffix("–") else return before.ends_with("−"))
-  rest == "" or before_minus.any(ending => rest.ends_with(ending))
+  (before, _) = unicode.split_suffix_where(reader.text_before(), unicode.is_default_ignorable)
+  dash = dashes.first_where(dash => before.ends_with(dash)) else return before.ends_with("−")
+  last = before[..before.size - dash.size].chars.next_back() else return true
+  not (unicode.is_letter(last)
+    or unicode.mark_category(last) is not none
+    or unicode.is_digit(last)
+    or last is ':' | ')' | '.' | '-')
 }
 
 // Reads the amount in "… among wing B: ₹48,500", and cuts it off the line.

@@ -105,8 +105,9 @@ test "a dash that touches the amount is only punctuation if it's joined to the n
 }
 
 test "a dash between a name and its amount isn't a minus sign" {
-  expect read_back("Lift{each(" - ", "-", ":-", ":- ", " – ", " (2026)-")}₹500 shared equally")
-    .ends_with("|500.00 shared flat|all flats")
+  expect read_back(
+    "Lift{each(" - ", "-", ":-", ":- ", " – ", " (2026)-", " दुरुस्ती-")}₹500 shared equally"
+  ).ends_with("|500.00 shared flat|all flats")
 }
 
 test "a name that points to some flats is never billed to everyone unasked" {
