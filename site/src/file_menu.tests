@@ -51,3 +51,14 @@ test "some other file is turned away" {
   expect tab.is_visible("That file isn't a saved charge sheet.")
   expect tab.value(expenses_field) == small_expenses
 }
+
+test "undo doesn't bring pieces of a replaced sheet into the new one" {
+  tab = open_sheet()
+  tab.press_in(expenses_field, "ctrl+a")
+  tab.press("backspace")
+  tab.click("File")
+  tab.click("Load the example")
+  tab.click("Replace")
+  tab.press("ctrl+z")
+  expect tab.value(expenses_field) == example_sheet.expenses
+}
