@@ -1,5 +1,5 @@
-import test_tabs { css, open_tab }
-import ./fixtures { expenses_field, open_sheet }
+import test_tabs { css, open_tab, role }
+import ./fixtures { expenses_field, flats_field, open_sheet }
 
 with test_tabs
 
@@ -26,6 +26,27 @@ test "two tabs that edit different parts keep each other's work" {
   for tab in [first, second] {
     expect tab.texts(css(".masthead h2, .by-expense .figures"))
       == ["Mogra CHS", "Total billed ₹60.00"]
+  }
+}
+
+test "in any field, undo leaves alone what another tab has written since" {
+  set_time_limit(120s)
+  first = open_sheet()
+  second = open_tab("/")
+  fields: List<(Text, Text)> = [
+    ("Expenses", expenses_field),
+    ("Flats", flats_field),
+    ("Letterhead", "Society"),
+    ("Letterhead", "Due by"),
+  ]
+  for (section, field) in fields {
+    for tab in [first, second] { tab.click(role(:tab, section)) }
+
+    first.press_in(field, "ctrl+a")
+    first.press("backspace")
+    second.type(field, "Newer")
+    first.press_in(field, "ctrl+z")
+    expect (first.value(field), second.value(field)) == ("Newer", "Newer")
   }
 }
 
