@@ -5,7 +5,10 @@ import ./ledger { Ledger }
 import ./register { read_register }
 import ./sheet { Letterhead, Sheet, lines_of }
 
-live saved = storage.slot("sheet", example_sheet)
+// This goes up whenever the sheet changes other than by typing in this tab.
+pub var edition = 0
+
+live saved = storage.slot("sheet", example_sheet, on.outside_change: @edition += 1)
 
 pub live sheet = @saved.value
 pub live expenses_text = @sheet.expenses
@@ -25,4 +28,7 @@ pub fn write_letterhead(change: pure fn(edit Letterhead)) {
   @saved.change(sheet => change(edit sheet.letterhead))
 }
 
-pub fn replace_sheet(replacement: Sheet) { @saved.set(replacement) }
+pub fn replace_sheet(replacement: Sheet) {
+  @saved.set(replacement)
+  @edition += 1
+}

@@ -30,7 +30,8 @@ pub view Desk() {
         <Icon name={icons.book_open}/>"How to write"
       </button>
     </div>
-    <tabs.Panel id="sections" class="writing">
+    // A new key replaces the fields, or their undo would splice the old text into the new.
+    <tabs.Panel id="sections" class="writing" key={books.edition}>
       match attention.section {
         :expenses => <ExpensesEditor/>
         :flats => <FlatsEditor/>
