@@ -82,7 +82,11 @@ fn has_door(wing: Str) -> Bool {
 fn hints_at_wing(reader: Reader) -> Bool {
   if reader.tokens.any(token => token.text == "wing") { return true }
   [door, sign, next, ..] = reader.tokens[..] else return false
-  sign.text is "-" | "/" and next.start == door.end + 1 and next.leading_letters().size == 1
+  is_initial = reader.line[next.end..].first_chars(1) is "." | "'" | "’"
+  sign.text is "-" | "/"
+    and next.start == door.end + 1
+    and next.leading_letters().size == 1
+    and not is_initial
 }
 
 // Whether "A-101/102" is one flat or two is for the society to say.

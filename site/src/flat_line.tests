@@ -171,3 +171,8 @@ test "however a line gives its wing, the flat is in that wing or is flagged" {
     if plain.has(start) or not listed.starts_with("[") { expect listed.contains(" wing={wing} ") }
   }
 }
+
+test "the first letter of a name isn't a wing" {
+  name = each("D'Souza", "D’Souza", "A. Shah", "Shah")
+  expect read_back("101-{name}, 600 sq ft") == "101 ({name}) wing= floor=1 area=600.00"
+}

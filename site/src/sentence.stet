@@ -196,8 +196,7 @@ fn Gist.read_rate(edit self, edit reader: Reader, flats: [Flat]) -> Measure? {
   @total = none
 
   // In "per rented flat", the last two words are left to say who pays.
-  is_kind_of_flat =
-    reader.peek(1) == "flat" and ends_kind_of_flat(Reader { ..reader, at: reader.at + 1 })
+  is_kind_of_flat = reader.peek(1) == "flat" and not reader.had_bracket('(', reader.at + 1)
   if is_each or reader.accept("flat|household") or is_kind_of_flat { return :flats }
   if reader.accept(square_feet) { :area } else { :feature(read_feature(edit reader, flats)) }
 }
@@ -280,6 +279,7 @@ fn refuse_unclear_from(take reader: Reader, payers: Payers) {
   first = reader.at - 1
   reader.accept("the")
   if reader.floor() is some(1..=99)
+      and not reader.sees("flats|only")
       and payers.included.first()?.conditions.first() is some(:on_floors([_])) {
     fail reader.problem_from(
       first,
@@ -302,9 +302,9 @@ fn names_some_flats(title: Str, flats: [Flat]) -> Bool {
   var reader = Reader(title)
   while not reader.is_done() {
     name = read_number(reader.peek())?.name()
-    if reader.sees("wing|wings|floor|floors|flats|shops")
-        or reader.sees(except)
-        or flats.any(flat => flat.name == name) {
+    if reader.sees("wing|wings|floor|floors|flats|shops|except")
+        or flats.any(flat => flat.name == name)
+        or excepts_feature(reader, flats) {
       return true
     }
 
@@ -312,4 +312,11 @@ fn names_some_flats(title: Str, flats: [Flat]) -> Bool {
   }
 
   false
+}
+
+// "Excluding rented" does, but "excluding GST" doesn't.
+fn excepts_feature(take reader: Reader, flats: [Flat]) -> Bool {
+  if not reader.accept(except) { return false }
+  reader.accept("the")
+  reader.feature() is some(feature) and flats.any(flat => flat.features.has(feature))
 }

@@ -244,3 +244,10 @@ test "one flat's fee, or the rented flats', isn't put on every bill" {
   line = each("Late fee for B202 ₹100 each", "Non-occupancy for rented flats ₹200 each flat")
   expect flag(line).contains("] The name points to some of the flats")
 }
+
+test "a sentence that only looks as if it's in doubt is billed" {
+  expect read_back("Paint (excluding GST) ₹500 shared equally").ends_with("shared flat|all flats")
+  expect read_back("Fee ₹100 per rented flat B-101").starts_with("Fee|100.00 rate flat|")
+  expect read_back("Fee ₹100 each from the first floor {each("flats", "only")}")
+    == "Fee|100.00 rate flat|flats on the 1st floor"
+}
