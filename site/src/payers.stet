@@ -168,7 +168,7 @@ fn Condition.is_met_by(self, flat: Flat) -> Bool {
   }
 }
 
-fn Comparison.holds(self, value: Int, limit: Int) -> Bool {
+pub fn Comparison.holds(self, value: Int, limit: Int) -> Bool {
   match self {
     :more => value > limit
     :less => value < limit

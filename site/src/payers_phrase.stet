@@ -191,10 +191,11 @@ fn read_limit(edit reader: Reader, flats: [Flat], comparison: Comparison) -> Con
   if reader.floor() is some(floor) {
     // In "above the ground and first floors", the first floor isn't a group of its own.
     var ahead = copy reader
-    if reader.peek(-1) == "ground"
-        and ahead.accept(joiners)
-        and read_floor_list(edit ahead, flats) is not none {
-      fail ahead.problem_from(first, "Give just one floor here, as in “above the 1st floor”.")
+    if ahead.accept(joiners) and read_floor_list(edit ahead, flats) is some(others) {
+      adds_nothing = is_past_groups(ahead) and others.all(other => comparison.holds(other, floor))
+      if adds_nothing or reader.peek(-1) == "ground" {
+        fail ahead.problem_from(first, "Give just one floor here, as in “above the 1st floor”.")
+      }
     }
 
     return :floor(comparison, floor)

@@ -161,6 +161,11 @@ test "who pays can go in brackets, without changing how it's shared" {
   expect charges("Water ₹50 {how} ({who})") == charges("Water ₹50 {how} for {who}")
 }
 
+test "a floor after a limit is another group, if it adds something or goes on" {
+  expect who("flats above the 2nd floor and the ground floor") == "A-001 B-001 B-301"
+  expect who("wing A above the ground floor and the 2nd floor of wing B") == "A-101 B-201"
+}
+
 test "a run of floors isn't billed as a single floor" {
   expect flag("Lift ₹900 shared equally from the first floor").contains("] Write “on”")
   expect flag("Lift ₹900 shared equally except ground floor and above third floor") != "billed"
@@ -180,6 +185,7 @@ test "however a floor is written, a run that starts from it is billed whole or f
       ("from {said}", floor >= limit),
       ("from {said} of wing B", floor >= limit),
       ("above the ground and {said}", floor > limit),
+      ("above the ground floor and {said}", floor > limit),
       ("among ground floor and above {said}", floor == 0 or floor > limit),
       ("among 4th floor or below {said}", floor == 4 or floor < limit),
       ("except ground floor and above {said}", 0 < floor <= limit),
