@@ -1,4 +1,5 @@
 // Reads one line of the list of flats, such as "A-101 Kulkarni, 650 sq ft, 1 parking, rented".
+import unicode
 import ./flat { Extent, Flat, Floor, parking }
 import ./reader { Mark, Problem, Reader, Role, Span, square_feet }
 
@@ -51,7 +52,7 @@ pub fn read_flat(line: Str, edit marks: List<Mark>) -> Flat fails Problem {
     fail Problem { message: "{written.name()} can't be in wing {number.wing}.", span: number_span }
   }
 
-  if has_door(number.wing) or (number.wing == "" and hints_at_wing(reader)) {
+  if number.is_odd() or (number.wing == "" and hints_at_wing(reader)) {
     fail Problem {
       message: "Write the wing and then one door, as in A-101, A-101A or A-G1.",
       span: number_span,
@@ -73,9 +74,11 @@ pub fn read_flat(line: Str, edit marks: List<Mark>) -> Flat fails Problem {
 }
 
 // All that comes before a number's last dash is read as its wing. "B-1" may be one, but "A-101",
-// "A-G1" and "A-G" can't be.
-fn has_door(wing: Str) -> Bool {
-  count_doors(wing) > 0 or (wing.cut_last('-') is (_, some(last)) and is_ground_door(last))
+// "A-G1", "A-G" and "•A" can't be.
+fn FlatNumber.is_odd(self) -> Bool {
+  count_doors(@wing) > 0
+    or (@wing.cut_last('-') is (_, some(last)) and is_ground_door(last))
+    or @name().chars.any(char => char != '-' and unicode.is_punctuation_or_symbol(char))
 }
 
 // In "101-B Shah" or "101, B wing", the wing would pass for part of the household's name.

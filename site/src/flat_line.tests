@@ -165,7 +165,7 @@ test "however a line gives its wing, the flat is in that wing or is flagged" {
     if door != "G1" { odd.push("{door}{sign}{wing} Shah") }
   }
 
-  odd.push("{wing}-G-1")
+  odd.extend(["{wing}-G-1", "{wing}\u{2011}{door}", "•{wing}-{door}"])
   for start in plain + odd {
     listed = read_back("{start}, ground floor, 600 sq ft")
     if plain.has(start) or not listed.starts_with("[") { expect listed.contains(" wing={wing} ") }

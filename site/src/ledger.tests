@@ -147,7 +147,7 @@ test "however wing B's expense is put, a flat in wing A pays only if it's asked 
     }
   }
 
-  for rate in ["each", "each flat", "for every flat", "per rented flat"] {
+  for rate in ["each", "each flat", "each flat only", "for every flat", "per rented flat"] {
     expect charges("{name} ₹900 {rate}").is_empty()
   }
 }

@@ -245,7 +245,7 @@ fn Gist.read_who(edit self, edit reader: Reader, flats: [Flat]) -> Payers {
 
   // In "₹500 each flat", the last word belongs to the rate, and doesn't say that all flats pay.
   is_unsaid = reader.is_done()
-    or (reader.peek(-1) == "each" and reader.sees(everyone) and reader.peek(1) == "")
+    or (reader.peek(-1) == "each" and reader.sees(everyone) and reader.peek(1) is "" | "only")
   if is_unsaid and names_some_flats(@title, flats) {
     fail reader.problem(
       "The name points to some of the flats, so add who pays, as in “among wing B” or “among all flats”."
@@ -314,7 +314,7 @@ fn names_some_flats(title: Str, flats: [Flat]) -> Bool {
   false
 }
 
-// "Excluding rented" does, but "excluding GST" doesn't.
+// "Excluding rented" points to some flats, but "excluding GST" doesn't.
 fn excepts_feature(take reader: Reader, flats: [Flat]) -> Bool {
   if not reader.accept(except) { return false }
   reader.accept("the")
