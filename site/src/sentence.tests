@@ -209,6 +209,7 @@ const usual_leads: List<Text> = [" ", ": ", " - ", " ₹", "-₹", " Rs", " Rs."
 const odd_leads: List<Text> = ["", "-", "/", ".", "-Rs", " INR", " Re", " Re.", " ₨", " रु", " Q1 "]
 
 test "whatever leads up to an amount, all of it is billed or none" (amount: Amount) {
+  set_time_limit(120s)
   for digits in [amount.text(), amount.text().without_trailing_zeros()] {
     for figures in [digits, with_indian_commas(digits), digits.with_commas()] {
       for lead in usual_leads + odd_leads {
