@@ -15,7 +15,7 @@ const fillers = "the|every|each|in|on|of|that|which|are|-"
 const having = "with a|with an|with|having|have"
 const lacking = "without a|without an|without|with no|have no|not"
 
-const unclear_brackets = "These brackets can't be followed. Write it without them, with “plus” between separate groups of flats, and any “except” last."
+const unclear_brackets = "These brackets can't be followed. Put “plus” between separate groups of flats, and all who pay before any “except”."
 
 // Whether the words come before "except" or after it.
 type Side = included | excepted
