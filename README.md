@@ -22,6 +22,36 @@ It's written in Stet, whose pages are experimental, and has only been tried in C
     stet prove          # proves the claims
     stet release        # writes the site to site/dist
 
+## Open questions for the owner
+
+Each of these is billed today with no flag, and can give a wrong bill. Should it be flagged? That
+would also stop some lines that are right. The figures are for the example's flats.
+
+1. **An "except" in the name.** "Lift (except ground floor) ₹900 shared among wing B" bills the
+   ground floor, under that name. Those words may describe the work, as they would for painting.
+2. **A name that says more than the rest does.** "Tower B lift ₹900 shared equally" and "Wing B lift
+   ₹900 shared among wing A" bill wing A. "Fee for rented flats ₹200 per flat except shops" bills 25
+   flats. "Paint per flat ₹500 shared equally" raises ₹500, and "3 tankers @ ₹1,800" raises ₹1,800.
+3. **An amount with no ₹.** "Diwali 2026 shared equally" raises ₹2,026, and "Leak in flat 101 shared
+   equally" raises ₹101. The page could insist on ₹ or Rs.
+4. **How far a wing or an "except" reaches.** "Wing B and first floor" takes in wing A's first
+   floor. "Wing B except the ground floor plus rented flats" excepts the rented flats.
+5. **"Between the 1st and 4th floors"** is those two floors, and not the ones in between.
+6. **A part that does nothing.** "Except floors 1 and 22" bills the 2nd floor, though there's no
+   22nd. Nor is one of several included groups flagged if it's empty, or an excepted flat that has
+   no parking under a rule that goes by parking.
+7. **Slips in the list of flats.** A-1 and A-001 get a bill each. "1 parkng" is a word of your own,
+   so that flat pays for no parking. In "A-001, shop, 300 sq ft", the shop is the household's name.
+   A-11/12 is door 12 in a wing A-11, and G1/G2 is in a wing G1.
+
+And should the page do more to keep a sheet? Until it does, save a copy now and then.
+
+8. **A deletion is saved at once,** and can't be undone after you go to another part of the sheet.
+9. **A browser that's killed** can lose the last minute's typing. Stet has safer storage, but sheets
+   would have to be moved there, and an older version of the page wouldn't find them.
+10. **A kept sheet that can't be read** gives way to the example, with no message. Its text stays in
+    the browser's storage, but the page has no way to get it back.
+
 ## What's proved
 
 The proofs don't know what your words mean. They begin with the flat or the rule that was read from
@@ -43,6 +73,8 @@ a line, and end before anything is drawn.
   by, or it's a rate that comes to over ₹100 crore.
 - A billed rule names no wing, flat or feature that isn't in the list, apart from parking. Each of
   its exceptions matches an included flat, and each flat that it excepts by name is an included one.
+- A flat that a billed rule names by number meets all the conditions that go with that number. So
+  one whose number was read after "except" never has that charge on its bill.
 - An expense whose name is found to mention a wing is billed only if its rule names a wing or a flat
   before any "except", or covers every flat. Finding the mention is only tested, and so is that "all
   flats" has to be written out.
@@ -90,7 +122,7 @@ limits on an amount, an area and a floor are checked at run time, as each is rea
 - The wording of the flags, the strip and the explanations, including how areas and counts are
   written.
 - All that the page draws, prints, saves or exports. That includes which expense the cursor is on,
-  where each window is, and marking bills as drafts.
+  where each window is, marking bills as drafts, and undo.
 
 ## Where the brief was silent
 
@@ -105,8 +137,16 @@ limits on an amount, an area and a floor are checked at run time, as each is rea
 - **Each flat that's named after "except"** has to be one of those included before it. So "wing B
   except B-101 and A-102" is flagged, since A-102 may be a slip for B-102. In a list of floors or
   wings, it's enough that one of them takes a flat away.
+- **Words beside a list of flats** have to be true of each one, so "except B-101 and B-202 (rented)"
+  is flagged unless both are rented.
+- **Brackets around who pays** are flagged if ignoring them could change the meaning, as in "wing A
+  (shops and rented flats)" or "all flats (except shops) in wing B". So is the last with commas.
+- **A floor that's in doubt** is flagged: "shared from the 1st floor", "above the ground and first
+  floors", or "flat 3 and the ground floor" where there's a flat 3.
+- **"Shared by shops, wing A and B-101"** is flagged, since the shops may be payers or the measure.
 - **An "except" in the name excepts nobody.** "Painting except the ground floor ₹900 shared equally
   among all flats" bills the ground floor too. It's flagged if the sentence doesn't say who pays.
+- **A name that has a flat's number,** or "floor", "flats" or "shops", is flagged in the same way.
 - **A name that mentions a wing** is flagged unless the words for who pays name a wing or a flat
   before any "except", or are just "all flats", "everyone" or the like. "Per flat" and "each flat"
   don't say who pays. It takes the word "wing" to mention one, so "Tower B lift" doesn't.
@@ -115,6 +155,8 @@ limits on an amount, an area and a floor are checked at run time, as each is rea
 - **"Wing A and wing B above the ground floor"** leaves out both ground floors. Write "plus" in
   place of "and" to take all of wing A.
 - **A number just before "shared" or "per"** is the amount even without ₹, if it's the line's first.
+  One that's stuck to a word, as in "Lift-48,500" or "INR48,500", is flagged.
+- **A decimal point** needs a digit before it, and one or two after: not "₹.75" or "₹48.500".
 - **The page doesn't do sums in a sentence.** It asks for the worked-out amount when a percentage
   ("%", "percent" or "per cent") has "of" or "on" after it and before the amount, or when the amount
   comes straight after a number and "x", "×", "\*" or "@". That covers "18% x", but not a label such
@@ -124,14 +166,21 @@ limits on an amount, an area and a floor are checked at run time, as each is rea
   shorter number needs its floor written out. A flagged flat is left out, so the others share its
   part until it's fixed.
 - **A joined flat,** such as A-101/102, is flagged until it's listed under one number or on two
-  lines. That's two doors of three or more digits each, joined by "/", a dash, "&" or "+". Shorter
-  doors, as in A-G1/G2, aren't noticed.
+  lines. That's two doors of three or more digits each, joined by "/", a dash, "&" or "+". A-G1/G2
+  and A-101/2 are flagged too, but "A-G1 & G2" is listed as A-G1.
+- **A wing comes first in a flat's number,** or is given as ", wing B". "101-B" and "101, B wing"
+  are flagged, as is any line that has the word "wing" and gives none. A wing's name can't have
+  three digits, or any sign but a dash.
+- **A plural counts with its singular,** as with "1 AC" and "2 ACs". That goes by English spelling,
+  and the few irregular words in [nouns.stet](site/src/nouns.stet).
 - **A pasted row's fourth cell is its parking,** counting by tabs. "Yes" or "Y" is one space, and
   "No", "N", "Nil", "-" or nothing is none, in either case. A number, "2 parking" or "no parking"
   will do too, and after those you can type more details, as in ", rented". Anything else flags the
-  row.
-- **A dash that touches the amount is a minus sign** if it follows a space, "(" or "=", or begins the
-  line, so "Refund (-₹500)" is flagged. "Lift - ₹500", "Lift-₹500" and "Lift:-₹500" are billed.
+  row. A comma ends the household's name, even inside its cell.
+- **A dash that touches the amount is a minus sign,** unless it comes straight after a letter, a
+  digit, ":", ")", "." or "-". So "Refund (-₹500)" is flagged, while "Lift - ₹500", "Lift-₹500" and
+  "Lift:-₹500" are billed.
+- **Undo starts afresh** when **File** replaces the sheet, or another tab changes it.
 - **A remark** begins with `#` and a space.
 - **Limits:** an expense is from ₹0 to ₹100 crore, an area or a count is at most 1,00,000, and the
   top floor is the 99th. There are no credits, arrears or payments.
