@@ -252,3 +252,26 @@ test "a sentence that only looks as if it's in doubt is billed" {
   expect read_back("Fee ₹100 each from the first floor {each("flats", "only")}")
     == "Fee|100.00 rate flat|flats on the 1st floor"
 }
+
+test "a year, a flat's number or bare figures aren't billed as the amount" {
+  line = each(
+    "Water bill January 2027 shared by area",
+    "Leak in flat 101 shared equally",
+    "Security 54,000 shared equally",
+    "Painting 2.7 lakh shared equally",
+    "Parking 400 per parking space",
+  )
+  expect flag(line).contains("₹ or Rs")
+}
+
+test "an amount can be marked as rupees before it or after it" {
+  (line, share) = each(
+    ("Security Rs. 54000 shared equally", Rupees(2000)),
+    ("Security INR 54000 shared equally", Rupees(2000)),
+    ("Security 54000/- shared equally", Rupees(2000)),
+    ("Security 54000 rupees shared equally", Rupees(2000)),
+    ("Painting 2.7 lakh rupees shared equally", Rupees(10_000)),
+    ("Diwali 2026 ₹27,000 shared equally", Rupees(1000)),
+  )
+  expect charges(line).values() == List.filled(27, share)
+}
