@@ -275,3 +275,34 @@ test "an amount can be marked as rupees before it or after it" {
   )
   expect charges(line).values() == List.filled(27, share)
 }
+
+const not_before: List<Text> = [
+  "", "January ", "for flat ", "no. ", "@ ", "(", "$", "Rupees ", "hrs ",
+]
+
+const not_after: List<Text> = ["", ",", ")", "/", "-", " only", " paise"]
+
+test "a number is billed just if it's marked as rupees" (number: u16) {
+  set_time_limit(120s)
+  hows: List<Text> = [" shared equally", " split by area", " per flat", " each", " for every tap"]
+  for how in hows {
+    for (scale, times) in [("", 1), (" lakh", 100_000)] {
+      figures = "{number % 1000}{scale}"
+      meant = Amount.of(Rupees.units(Int(number % 1000) * times * 100))
+      for marked in [
+        "₹{figures}",
+        "rs.{figures}",
+        "INR {figures}",
+        "{figures}/-",
+        "{figures} Rupees",
+      ] {
+        expect (marked, amount_in("Water {marked}{how}")) == (marked, meant)
+      }
+
+      unmarked = not_before.map(before => "Water {before}{figures}{how}")
+        + not_after.map(after => "Water {figures}{after}{how}")
+        + ["{figures} for water{how}", "Water{how}: {figures}"]
+      expect unmarked.filter(line => not read_back(line).contains("₹ or Rs")) == []
+    }
+  }
+}
