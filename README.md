@@ -32,8 +32,6 @@ would also stop some lines that are right. The figures are for the example's fla
 2. **A name that says more than the rest does.** "Tower B lift ₹900 shared equally" and "Wing B lift
    ₹900 shared among wing A" bill wing A. "Fee for rented flats ₹200 per flat except shops" bills 25
    flats. "Paint per flat ₹500 shared equally" raises ₹500, and "3 tankers @ ₹1,800" raises ₹1,800.
-3. **An amount with no ₹.** "Diwali 2026 shared equally" raises ₹2,026, and "Leak in flat 101 shared
-   equally" raises ₹101. The page could insist on ₹ or Rs.
 4. **How far a wing or an "except" reaches.** "Wing B and first floor" takes in wing A's first
    floor. "Wing B except the ground floor plus rented flats" excepts the rented flats.
 5. **"Between the 1st and 4th floors"** is those two floors, and not the ones in between.
@@ -154,8 +152,10 @@ limits on an amount, an area and a floor are checked at run time, as each is rea
   one. Write "shared by parking" or "among flats with parking". After "except", it means the flats.
 - **"Wing A and wing B above the ground floor"** leaves out both ground floors. Write "plus" in
   place of "and" to take all of wing A.
-- **A number just before "shared" or "per"** is the amount even without ₹, if it's the line's first.
-  One that's stuck to a word, as in "Lift-48,500" or "INR48,500", is flagged.
+- **An amount has to be marked as rupees,** with ₹, Rs or INR before it, or "rupees" or "/-" after
+  it. A line without one is flagged, even in a sheet that was saved earlier. If its only mark comes
+  after it, it has to be the line's first number, and just before "shared", "per" or the like. One
+  that's stuck to a word, as in "Lift-48,500/-" or "INR48,500", is flagged.
 - **A decimal point** needs a digit before it, and one or two after: not "₹.75" or "₹48.500".
 - **The page doesn't do sums in a sentence.** It asks for the worked-out amount when a percentage
   ("%", "percent" or "per cent") has "of" or "on" after it and before the amount, or when the amount

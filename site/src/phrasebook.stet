@@ -6,7 +6,7 @@ data Phrase { key text: Text, meaning: Text = "" }
 const expense_phrases: List<Phrase> = [
   Phrase {
     text: "Security ₹54,000 shared equally",
-    meaning: "Rs 54,000 will do, and so will 54000.",
+    meaning: "An amount needs ₹, Rs or INR before it, or “rupees” or “/-” after it.",
   },
   Phrase { text: "Painting ₹4.5 lakh shared by area", meaning: "Larger flats pay more." },
   Phrase {

@@ -19,6 +19,7 @@ pub data Gist {
 }
 
 const currency = "₹|rs|inr"
+const currency_after = "/ -|rupees"
 const lakhs = "lakh|lakhs|lac|lacs"
 const crores = "crore|crores|cr"
 const verbs = "shared|split|divided"
@@ -47,7 +48,8 @@ pub fn read_sentence(line: Str, flats: [Flat], edit gist: Gist) -> Rule fails Pr
   }
 
   // The rest is read even without an amount, so that its flats can already be shaded.
-  no_amount = reader.problem("Give the amount after the name, as in “₹12,500” or “Rs 12,500”.")
+  no_amount =
+    reader.problem("Give the amount after the name, with ₹ or Rs before it, as in “Rs 12,500”.")
   rule = gist.read_terms(edit reader, flats) catch problem {
     fail if amount is none { no_amount } else { problem }
   }
@@ -81,13 +83,16 @@ fn is_at_verb(reader: Reader) -> Bool {
   next.is_done() or next.sees(equally) or next.sees(in_proportion) or next.sees(among)
 }
 
-// A number needs no "₹" if it's followed by the verb or the rate, and no number comes before it.
+// An amount is marked as rupees, since a bare number may be a year or a flat. If the mark comes
+// after it, the verb or the rate has to follow, and no other number can come before it.
 fn is_at_amount(reader: Reader) -> Bool {
   if not reader.is_at(:number) { return reader.sees(currency) }
   if reader.tokens[..reader.at].any(token => token.kind == :number) { return false }
   if continues_figures(reader) { return false }
   var next = Reader { ..reader, at: reader.at + 1 }
-  while next.accept(lakhs) or next.accept(crores) or next.accept("/ -|rupees|,") {}
+  if not next.accept(lakhs) { next.accept(crores) }
+  if not next.accept(currency_after) { return false }
+  while next.accept(currency_after) or next.accept(",") {}
 
   is_at_verb(next) or (next.sees(per) and not next.sees("per cent")) or next.sees("each")
 }
@@ -117,7 +122,7 @@ fn Gist.read_amount(edit self, edit reader: Reader) -> Amount? {
     1
   }
 
-  reader.accept("/ -|rupees")
+  reader.accept(currency_after)
   too_large = reader.problem_from(first, "An expense can't be more than ₹100 crore.")
   amount = Amount.of(Rupees.units(paise.checked_mul(scale) else fail too_large)) else fail too_large
   @mark(:amount, reader, first)

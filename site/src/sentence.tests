@@ -14,7 +14,7 @@ test "one expense can be put in many ways" {
   line = each(
     "Lift repairs ₹48,500 shared equally among wing B above the ground floor",
     "Lift repairs of Rs. 48,500/- to be split between B wing flats above ground floor.",
-    "Lift repairs 48500 shared equally by wing B above the ground floor",
+    "Lift repairs 48500/- shared equally by wing B above the ground floor",
     "Lift repairs shared equally among wing B above the ground floor: ₹48,500",
     "Lift repairs (₹48,500) equally shared among wing B (above the ground floor)",
     "₹48,500 for Lift repairs, shared by wing B above the ground floor equally",
@@ -34,7 +34,7 @@ test "a total can be shared by area, or by anything that flats are listed with" 
 test "a rate is for each flat, square foot or feature" {
   expect read_back(each("Fund ₹0.75 per sq. ft.", "Fund ₹0.75/sqft"))
     == "Fund|0.75 rate sq ft|all flats"
-  expect read_back("Parking at 300 per parking slot")
+  expect read_back("Parking at ₹300 per parking slot")
     == "Parking|300.00 rate parking space|all flats"
   expect read_back(
     "Fee ₹250 {each("per flat for rented flats", "each from rented flats", "per rented flat")}"
@@ -52,13 +52,13 @@ test "an “except” in a name describes the work, once the sentence says who p
 }
 
 test "each word for a lakh or a crore multiplies by the right number" {
-  currency = each("₹", "")
+  (before, after) = each(("₹", ""), ("", " rupees"))
   for word in ["lakh", "Lakhs", "lac", "lacs"] {
-    expect read_back("Tax {currency}2.5 {word} shared equally").starts_with("Tax|250000.00 ")
+    expect read_back("Tax {before}2.5 {word}{after} shared equally").starts_with("Tax|250000.00 ")
   }
 
   for word in ["crore", "crores", "Cr."] {
-    expect read_back("Tax {currency}2.5 {word} shared equally").starts_with("Tax|25000000.00 ")
+    expect read_back("Tax {before}2.5 {word}{after} shared equally").starts_with("Tax|25000000.00 ")
   }
 }
 
@@ -79,7 +79,7 @@ test "a credit is never billed as a charge, wherever its minus sign is" {
   lines: List<Text> = [
     "Refund {minus}₹500 shared equally",
     "Refund ₹{minus}500 shared equally",
-    "Refund {minus}500 shared equally",
+    "Refund {minus}500/- shared equally",
     "{minus}₹500 for refund shared equally",
     "Refund shared equally: {minus}Rs 500",
     "Refund ({minus}₹500) shared equally",
@@ -162,6 +162,8 @@ test "a sentence that's in doubt is refused, and the place is pointed out" {
   (line, problem) = each(
     ("Lift repairs", "[repairs] Give the amount"),
     ("Lift 48 500 shared equally", "[shared] Give the amount"),
+    ("Lift 48 500/- shared equally", "[shared] Give the amount"),
+    ("Refund -500 shared equally", "[shared] Give the amount"),
     ("Lift ₹48 500 shared equally", "[500] Say how it's shared"),
     ("Lift ₹500 + ₹90 shared equally", "[+] Say how it's shared"),
     ("Lift ₹500 shared equally among", "[among] Say which flats"),
@@ -193,7 +195,9 @@ test "a sentence with no amount still says who would pay" {
 test "an amount that's stuck to a word isn't billed by its last digits" {
   line = each(
     "Lift repairs-48,500 shared equally",
+    "Lift repairs-48,500/- shared equally",
     "Lift INR48,500 shared equally",
+    "Lift INR48,500/- shared equally",
     "Sinking fund Re0.75 per sq ft",
   )
   expect flag(line).contains("] Give the amount")
@@ -205,17 +209,21 @@ fn amount_in(line: Str) -> Amount? {
   rule.amount
 }
 
-const usual_leads: List<Text> = [" ", ": ", " - ", " ₹", "-₹", " Rs", " Rs.", " Rs. ", " INR "]
+const plain_leads: List<Text> = [" ", ": ", " - "]
+const marked_leads: List<Text> = [" ₹", "-₹", " Rs", " Rs.", " Rs. ", " INR "]
 const odd_leads: List<Text> = ["", "-", "/", ".", "-Rs", " INR", " Re", " Re.", " ₨", " रु", " Q1 "]
 
 test "whatever leads up to an amount, all of it is billed or none" (amount: Amount) {
   set_time_limit(120s)
   for digits in [amount.text(), amount.text().without_trailing_zeros()] {
     for figures in [digits, with_indian_commas(digits), digits.with_commas()] {
-      for lead in usual_leads + odd_leads {
-        line = "Lift{lead}{figures} shared equally"
-        if usual_leads.has(lead) or amount_in(line) is not none {
-          expect (line, amount_in(line)) == (line, some(amount))
+      for lead in plain_leads + marked_leads + odd_leads {
+        for mark in ["", "/-"] {
+          line = "Lift{lead}{figures}{mark} shared equally"
+          is_clear = marked_leads.has(lead) or (plain_leads.has(lead) and mark != "")
+          if is_clear or amount_in(line) is not none {
+            expect (line, amount_in(line)) == (line, some(amount))
+          }
         }
       }
     }
@@ -223,7 +231,7 @@ test "whatever leads up to an amount, all of it is billed or none" (amount: Amou
 }
 
 test "a point that can't be the decimal point doesn't shrink the amount" {
-  amount = each("₹48.500", "₹.500", "₹.50/-", ".....500")
+  amount = each("₹48.500", "₹.500", "₹.50/-", ".....500", ".....500/-")
   expect flag("Lift repairs {amount} shared equally") != "billed"
 }
 
