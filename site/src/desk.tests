@@ -1,4 +1,5 @@
-import test_tabs { css, role }
+import test_tabs { css, open_tab, role }
+import ./example { example_sheet }
 import ./fixtures { expenses_field, flats_field, open_sheet }
 
 with test_tabs
@@ -53,4 +54,26 @@ test "the browser's undo takes back an edit, and its charges" {
   expect tab.is_visible("Nothing is billed yet.")
   tab.press("ctrl+z")
   expect tab.texts(css(".margin")) == ["₹8,00,000.00", "₹1,000.00", "₹1,200.00"]
+}
+
+test "a deleted list of flats can be undone after a visit to the other parts" {
+  set_time_limit(120s)
+  tab = open_tab("/")
+  tab.click(role(:tab, "Flats"))
+  tab.press_in(flats_field, "ctrl+a")
+  tab.press("backspace")
+  tab.click(role(:tab, "Expenses"))
+  tab.press_in(expenses_field, "ctrl+end")
+  tab.paste(expenses_field, "\nPaint ₹2,700 shared equally")
+  tab.click(role(:tab, "Letterhead"))
+  tab.click(role(:tab, "Flats"))
+  for _ in 0..=10 {
+    tab.press("ctrl+z")
+    expect tab.value(flats_field) == example_sheet.flats
+    expect tab.texts(css(".by-expense .figures")) == ["Total billed ₹2,58,900.00"]
+  }
+
+  tab.reload()
+  expect tab.texts(css(".by-expense .figures")) == ["Total billed ₹2,58,900.00"]
+  expect tab.value(expenses_field) == "{example_sheet.expenses}\nPaint ₹2,700 shared equally"
 }
