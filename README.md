@@ -44,7 +44,6 @@ would also stop some lines that are right. The figures are for the example's fla
 
 And should the page do more to keep a sheet? Until it does, save a copy now and then.
 
-8. **A deletion is saved at once,** and can't be undone after you go to another part of the sheet.
 9. **A browser that's killed** can lose the last minute's typing. Stet has safer storage, but sheets
    would have to be moved there, and an older version of the page wouldn't find them.
 10. **A kept sheet that can't be read** gives way to the example, with no message. Its text stays in
@@ -107,7 +106,9 @@ a line, and end before anything is drawn.
 - A flat is picked to be lit just if it pays the expense, and with its own share.
 
 It's also proved, in [app.stet](site/src/app.stet), that **File** replaces your sheet only after
-you've agreed, and changes it in no other way. That assumes Stet's experimental model of a page.
+you've agreed, and changes it in no other way. That assumes Stet's experimental model of a page. An
+undo in Expenses or Flats saves only by writing one part, and in [sheet.stet](site/src/sheet.stet),
+writing one part leaves the others as they were.
 
 The proofs cover calls that return. That no line makes the page panic or hang is only tested. The
 limits on an amount, an area and a floor are checked at run time, as each is read.
@@ -120,7 +121,9 @@ limits on an amount, an area and a floor are checked at run time, as each is rea
 - The wording of the flags, the strip and the explanations, including how areas and counts are
   written.
 - All that the page draws, prints, saves or exports. That includes which expense the cursor is on,
-  where each window is, marking bills as drafts, and undo.
+  where each window is, and marking bills as drafts.
+- Which part an undo goes to, which text it brings back, and when it starts afresh.
+  [books.tests](site/src/books.tests) compares made-up sessions with a plain model.
 
 ## Where the brief was silent
 
@@ -180,15 +183,19 @@ limits on an amount, an area and a floor are checked at run time, as each is rea
 - **A dash that touches the amount is a minus sign,** unless it comes straight after a letter, a
   digit, ":", ")", "." or "-". So "Refund (-₹500)" is flagged, while "Lift - ₹500", "Lift-₹500" and
   "Lift:-₹500" are billed.
-- **Undo starts afresh** when **File** replaces the sheet, or another tab changes it.
+- **Expenses and Flats each have their own undo,** of up to 1,000 steps, which outlasts a visit to
+  another part. Ctrl+Z undoes, and Ctrl+Shift+Z or Ctrl+Y redoes, in just the part that's open, and
+  the result is saved. A run of typing is one step. Undo starts afresh on a reload, when **File**
+  replaces the sheet, or when another tab changes it, so it never brings back a replaced sheet's
+  text. Use the keys, since the browser's own menus may show Undo and Redo greyed out.
 - **A remark** begins with `#` and a space.
 - **Limits:** an expense is from ₹0 to ₹100 crore, an area or a count is at most 1,00,000, and the
   top floor is the 99th. There are no credits, arrears or payments.
 
 ## Stet's parts
 
-The page uses the look, data_table, panes, tabs, menus, dialog, toasts, tooltips and icons. It
-leaves these out:
+The page uses the look, data_table, panes, tabs, menus, dialog, toasts, tooltips, shortcuts, undo
+and icons. It leaves these out:
 
 - code_view's `CodeField` doesn't wrap lines, can't color the parts of a sentence, and has no margin
   for totals. [editor.stet](site/src/editor.stet) is used instead.

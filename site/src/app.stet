@@ -1,11 +1,14 @@
 import icons { Icon }
 import extra/panes { Pane, Panes }
 import widgets/dialog
+import widgets/shortcuts
 import widgets/toasts
 import widgets/tooltips
+import ./attention
 import ./books
 import ./desk { Desk }
 import ./file_menu { FileMenu }
+import ./history { Way }
 import ./preview { Preview }
 import ./print_run { PrintRun }
 
@@ -13,12 +16,7 @@ import ./print_run { PrintRun }
 claim before books.replace_sheet(_) { dialog.confirm returned true }
 
 // Apart from that, it's only changed by way of the three parts that can be typed in.
-claim never uses Storage.set except [
-  books.replace_sheet,
-  books.write_expenses,
-  books.write_flats,
-  books.write_letterhead,
-]
+claim never uses Storage.set except [books.replace_sheet, books.write_part, books.write_letterhead]
 
 const sides = [
   Pane { label: "Sheet", least: 420 },
@@ -37,10 +35,22 @@ task follow_window_size {
   }
 }
 
+// The whole page listens, since the focus is on a part's tab when that part has just been opened.
+fn undo_by_key(key: KeyEvent) {
+  way: Way = match shortcuts.keys_of(key) else "" {
+    "mod+z" => :back
+    "mod+shift+z" => :forward
+    "mod+y" if key.ctrl => :forward
+    else => return
+  }
+
+  if attention.retrace(way) { key.prevent_default() }
+}
+
 view Page() {
   var is_printing = false
 
-  <div class="app">
+  <div class="app" on.keydown={undo_by_key(event)}>
     <TopBar on.print={@is_printing = true}/>
     <main>
       if @is_narrow {

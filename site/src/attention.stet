@@ -1,6 +1,7 @@
 // What the treasurer is looking at. The editor, the building and the preview all follow it.
 import ./books
-import ./sheet { lines_of }
+import ./history { Way }
+import ./sheet { Part, lines_of }
 
 pub table Section | label: Str {
   expenses        | "Expenses"
@@ -87,6 +88,18 @@ pub fn edit_flat(line: Int) {
   put_cursor_after("flats", books.flats_text, line)
 }
 
+// Undoes or redoes a step in the part that's open, and shows where. It returns false in the
+// letterhead, whose undo is the browser's.
+pub fn retrace(way: Way) -> Bool {
+  if @section == :letterhead { return false }
+  part: Part = if @section == :flats { :flats } else { :expenses }
+  draft = books.retrace(part, way) else return true
+  line = lines_of(draft.before).size - 1
+  if part == :flats { point_at_flat(line) } else { point_at_expense(line) }
+  put_cursor(part.name, draft.before, line)
+  true
+}
+
 // A sheet that has no flats yet opens where they're listed.
 pub fn start_over() {
   (@document, @expense_line, @flat_line, @is_explaining) = (Document.summary, 0, 0, false)
@@ -94,7 +107,11 @@ pub fn start_over() {
 }
 
 fn put_cursor_after(editor_id: Str, text: Str, line: Int) {
+  put_cursor(editor_id, lines_of(text)[..line + 1].join("\n"), line)
+}
+
+fn put_cursor(editor_id: Str, text_before: Str, line: Int) {
   Window.focus(editor_id)
-  Window.place_caret(editor_id, lines_of(text)[..line + 1].join("\n"))
+  Window.place_caret(editor_id, text_before)
   Window.scroll_into_view("line-{line}")
 }

@@ -1,14 +1,18 @@
 // The sheet that's open, and all that's worked out from it.
 import storage
 import ./example { example_sheet }
+import ./history { Draft, Edit, History, Way }
 import ./ledger { Ledger }
 import ./register { read_register }
-import ./sheet { Letterhead, Sheet, lines_of }
+import ./sheet { Letterhead, Part, Sheet, lines_of }
 
 // This goes up whenever the sheet changes other than by typing in this tab.
 pub var edition = 0
 
-live saved = storage.slot("sheet", example_sheet, on.outside_change: @edition += 1)
+// The browser's undo won't do. It has one history for all the fields, and forgets one that's gone.
+var histories = Map<Part, History>()
+
+live saved = storage.slot("sheet", example_sheet, on.outside_change: start_afresh())
 
 pub live sheet = @saved.value
 pub live expenses_text = @sheet.expenses
@@ -20,9 +24,7 @@ pub live ledger = Ledger(@register.flats, lines_of(@expenses_text))
 pub live bills = @ledger.bills()
 pub live flagged_count = @ledger.flagged().size + @register.flagged_count()
 
-pub fn write_expenses(text: Str) { @saved.change(sheet => sheet.expenses = text) }
-
-pub fn write_flats(text: Str) { @saved.change(sheet => sheet.flats = text) }
+pub fn write_part(part: Part, text: Str) { @saved.change(sheet => sheet.write(part, text)) }
 
 pub fn write_letterhead(change: pure fn(edit Letterhead)) {
   @saved.change(sheet => change(edit sheet.letterhead))
@@ -30,5 +32,29 @@ pub fn write_letterhead(change: pure fn(edit Letterhead)) {
 
 pub fn replace_sheet(replacement: Sheet) {
   @saved.set(replacement)
+  start_afresh()
+}
+
+fn start_afresh() {
   @edition += 1
+  @histories.clear()
+}
+
+pub fn type_in(part: Part, change: Edit) {
+  text_before = Text(@sheet.text_of(part))
+  @histories.get_or_insert(part, History()).record(text_before, change)
+  write_part(part, change.draft.text())
+}
+
+pub fn end_run(part: Part) { @histories.get_or_insert(part, History()).end_run() }
+
+// Undoes or redoes a step in one part, and returns what that part then holds.
+pub fn retrace(part: Part, way: Way) -> Draft? {
+  claim never uses Storage.set except [write_part]
+
+  // A tab that was asleep may not have heard that the sheet has changed.
+  @saved.read_again()
+  draft = try @histories.get_or_insert(part, History()).retrace(way)
+  write_part(part, draft.text())
+  draft
 }

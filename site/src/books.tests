@@ -3,7 +3,7 @@ import json
 import random
 import test_tabs { BrowserTab, role }
 import ./attention { Section }
-import ./fixtures { expenses_field, flats_field, open_sheet }
+import ./fixtures { expenses_field, flats_field, open_sheet, small_expenses }
 
 with test_tabs
 
@@ -94,4 +94,32 @@ test "undo goes back through the open part's own texts, and touches nothing else
     if open < 2 { expect tab.value(fields[open]) == meant[open] }
     if open < 2 and step is :undo | :redo { expect kept.letterhead == head }
   }
+}
+
+test "a tab that hasn't heard that the sheet was replaced doesn't undo into the new one" {
+  tab = open_sheet()
+  tab.press_in(expenses_field, "ctrl+a")
+  tab.press("backspace")
+  tab.store(:local, "sheet", json.encode(example_sheet), is_heard: false)
+  tab.press("ctrl+z")
+  expect kept_sheet(tab) == example_sheet
+}
+
+test "nor does it once it has typed there" {
+  tab = open_sheet()
+  tab.store(:local, "sheet", json.encode(example_sheet), is_heard: false)
+  tab.press_in(expenses_field, "ctrl+a")
+  tab.press("backspace")
+  tab.press("ctrl+z")
+  expect kept_sheet(tab).expenses == ""
+}
+
+test "undo still works when the browser can't save" {
+  tab = open_sheet()
+  tab.set_storage_full(true)
+  tab.press_in(expenses_field, "ctrl+end")
+  for line in ["\n# One", "\n# Two"] { tab.paste(expenses_field, line) }
+
+  tab.press("ctrl+z")
+  expect tab.value(expenses_field) == "{small_expenses}\n# One"
 }

@@ -30,7 +30,7 @@ pub view Desk() {
         <Icon name={icons.book_open}/>"How to write"
       </button>
     </div>
-    // A new key replaces the fields, or their undo would splice the old text into the new.
+    // A new key replaces the fields, or the browser's undo would splice the old text into the new.
     <tabs.Panel id="sections" class="writing" key={books.edition}>
       match attention.section {
         :expenses => <ExpensesEditor/>
@@ -50,7 +50,9 @@ view ExpensesEditor() {
     text={books.expenses_text}
     lines={color_expenses(books.expenses_text, books.ledger)}
     cursor_line={attention.expense_line}
-    on.write={books.write_expenses(value)}
+    on.write={books.type_in(:expenses, value)}
+    on.blur={books.end_run(:expenses)}
+    on.retrace={_ = attention.retrace(value)}
     on.move={attention.point_at_expense(value)}
   />
 }
@@ -63,7 +65,9 @@ view FlatsEditor() {
     text={books.flats_text}
     lines={color_flats(books.flats_text, books.register)}
     cursor_line={attention.flat_line}
-    on.write={books.write_flats(value)}
+    on.write={books.type_in(:flats, value)}
+    on.blur={books.end_run(:flats)}
+    on.retrace={_ = attention.retrace(value)}
     on.move={attention.point_at_flat(value)}
   />
 }

@@ -77,3 +77,43 @@ test "a deleted list of flats can be undone after a visit to the other parts" {
   expect tab.texts(css(".by-expense .figures")) == ["Total billed ₹2,58,900.00"]
   expect tab.value(expenses_field) == "{example_sheet.expenses}\nPaint ₹2,700 shared equally"
 }
+
+test "undo takes back a run of typing, and puts the cursor where that began" {
+  tab = open_sheet("पाणी ₹50 per tap\nGate ₹60 each")
+  tab.press_in(expenses_field, "ctrl+home")
+  for key in ["end", "1", "enter", "2"] { tab.press(key) }
+
+  for section in ["Flats", "Expenses"] { tab.click(role(:tab, section)) }
+
+  tab.press("ctrl+z")
+  expect tab.texts(css(".current .words")) == ["पाणी ₹50 per tap"]
+  tab.press("s")
+  expect tab.value(expenses_field) == "पाणी ₹50 per taps\nGate ₹60 each"
+}
+
+test "the letterhead has its own undo" {
+  tab = open_sheet()
+  tab.type(expenses_field, "Paint")
+  tab.click("Letterhead")
+  tab.press_in("Society", "ctrl+a")
+  tab.press("backspace")
+  for _ in 0..3 { tab.press("ctrl+z") }
+
+  expect tab.value("Society") == "Tulsi CHS"
+  tab.click(role(:tab, "Expenses"))
+  expect tab.value(expenses_field) == "Paint"
+}
+
+test "an undo that the browser begins is a step of the same history" {
+  tab = open_sheet("Paint")
+  tab.press_in(expenses_field, "ctrl+a")
+  tab.press("backspace")
+
+  // The page doesn't hear keys in a dialog, so this one arrives as a menu's Undo would.
+  tab.click("How to write")
+  tab.press("ctrl+z")
+  tab.press("escape")
+  expect tab.value(expenses_field) == "Paint"
+  tab.press("meta+shift+z")
+  expect tab.value(expenses_field) == ""
+}

@@ -1,16 +1,37 @@
-// A textarea whose text is clear, over a colored copy. So typing, undo and input methods are all
-// the browser's own.
+// A textarea whose text is clear, over a colored copy. So typing and input methods are the
+// browser's own.
 import browser
 import ./coloring { ColoredLine, Piece }
+import ./history { Draft, Edit, Stroke, Way }
+
+table stroke_of(input_type: Str) -> Stroke {
+  "insertText" or "insertLineBreak" or "insertCompositionText" => :typed
+  "deleteContentBackward" or "deleteContentForward" => :erased
+  else => :other
+}
 
 pub view Editor(
   text: Text,
   lines: [ColoredLine],
   cursor_line: Int,
-  on.write: Text,
+  on.write: Edit,
+  on.retrace: Way,
   on.move: Int,
   ...textarea,
 ) {
+  fn report_edit(written: Str, input: TextEvent) {
+    cursor = input.selection.map(ends => ends.1) else written.size
+    draft = Draft { before: written[..cursor], after: written[cursor..] }
+    on.write(Edit { stroke: stroke_of(input.input_type), draft })
+  }
+
+  // The browser's menus have an Undo too, which mustn't use the browser's history.
+  fn take_over_undo(input: TextEvent) {
+    if input.input_type is not ("historyUndo" | "historyRedo") { return }
+    input.prevent_default()
+    on.retrace(if input.input_type == "historyUndo" { :back } else { :forward })
+  }
+
   fn report_cursor(field: HTMLTextAreaElement) {
     if not field.matches(":focus") { return }
     is_backward = field.selection_direction == :backward
@@ -50,7 +71,8 @@ pub view Editor(
         spellcheck="false"
         autocapitalize="off"
         value={text}
-        on.input={on.write(value)}
+        on.beforeinput={take_over_undo(event)}
+        on.input={report_edit(value, event)}
         on.mount={follow_cursor(element)}
         ...
       ></textarea>

@@ -22,5 +22,22 @@ pub fn Letterhead.heading(self, kind: Str) -> Text {
 pub data Sheet { expenses: Text, flats: Text, letterhead: Letterhead = Letterhead {} }
 pub Sheet is Json
 
+// The parts that are written a line at a time.
+pub type Part = expenses | flats
+
+pub fn Sheet.write(edit self, part: Part, text: Str) {
+  // The other parts stay as they were.
+  claim part == :expenses or @expenses == old @expenses
+  claim part == :flats or @flats == old @flats
+  claim @letterhead == old @letterhead
+  claim @text_of(part) == text
+
+  if part == :expenses { @expenses = text } else { @flats = text }
+}
+
+pub fn Sheet.text_of(self, part: Part) -> Str {
+  if part == :expenses { @expenses } else { @flats }
+}
+
 // Unlike `Str.lines`, this keeps an empty last line, where the cursor can be.
 pub fn lines_of(text: Str) -> List<Text> { text.split('\n').list().map(line => Text(line)) }
