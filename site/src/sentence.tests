@@ -314,3 +314,19 @@ test "a number is billed just if it's marked as rupees" (number: u16) {
     }
   }
 }
+
+const move_exception = "Put the exception after who pays"
+
+test "the ground floor doesn't pay for “Lift (except ground floor)”" {
+  expect flag("Lift (except ground floor) ₹12,000 shared equally among wing B")
+    .contains(move_exception)
+  expect flag("Water (excluding shops) ₹2,500 shared equally among all flats")
+    .contains(move_exception)
+
+  lift = charges(
+    "Lift (except ground floor) ₹12,000 shared equally among wing B except the ground floor"
+  )
+  expect lift.values() == List.filled(12, Rupees(1000)) and not lift.has("B-001")
+  expect charges("Security (excluding GST) ₹54,000 shared equally").values()
+    == List.filled(27, Rupees(2000))
+}
