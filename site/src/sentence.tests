@@ -330,3 +330,41 @@ test "the ground floor doesn't pay for “Lift (except ground floor)”" {
   expect charges("Security (excluding GST) ₹54,000 shared equally").values()
     == List.filled(27, Rupees(2000))
 }
+
+const some_flats: List<Text> = [
+  "ground floor", "the upper Floors", "1st-floor", "floor-1", "Floor1", "wing A", "A-wing", "WingA",
+  "two wings", "one flat", "vacant flats", "Flat101", "A-101", "a101", "A/101's", "A-101/A-102",
+  "shop", "the SHOPS", "shops/offices", "rented", "parking", "taps", "GST and shops",
+]
+
+test "a name that lets some flats off is billed only if its rule has an exception too" {
+  set_time_limit(120s)
+  word = each("except", "Except for", "EXCLUDING", "other than", "but not", "other-than")
+  for flats in some_flats {
+    for name in ["Lift ({word} {flats})", "Lift, {word}: {flats}", "Lift-{word} {flats}"] {
+      lines: List<Text> = [
+        "{name} ₹900 shared equally",
+        "{name} ₹900 each flat",
+        "{name} ₹900 per flat for wing B",
+        "{name} shared by area among all flats: ₹900",
+        "₹900 for {name} shared among wing B above the ground floor",
+      ]
+      expect lines.filter(line => not read_back(line).contains(move_exception)) == []
+      expect amount_in("{name} ₹900 shared among wing B but not B-001") == Amount.of(900)
+    }
+  }
+}
+
+test "a name whose exception isn't of flats is billed" {
+  name = each(
+    "Security (excluding GST)",
+    "Repairs other than flooring",
+    "Garden but not the swings",
+    "Shop signs, excluding fitting",
+    "Ground floor paint except doors",
+    "Exceptional floor repairs",
+    "Leaks (except C-909)",
+    "Lights other than offices",
+  )
+  expect read_back("{name} ₹900 shared among all flats") == "{name}|900.00 shared flat|all flats"
+}
