@@ -27,8 +27,6 @@ It's written in Stet, whose pages are experimental, and has only been tried in C
 Each of these is billed today with no flag, and can give a wrong bill. Should it be flagged? That
 would also stop some lines that are right. The figures are for the example's flats.
 
-1. **An "except" in the name.** "Lift (except ground floor) ₹900 shared among wing B" bills the
-   ground floor, under that name. Those words may describe the work, as they would for painting.
 2. **A name that says more than the rest does.** "Tower B lift ₹900 shared equally" and "Wing B lift
    ₹900 shared among wing A" bill wing A. "Fee for rented flats ₹200 per flat except shops" bills 25
    flats. "Paint per flat ₹500 shared equally" raises ₹500, and "3 tankers @ ₹1,800" raises ₹1,800.
@@ -75,6 +73,8 @@ a line, and end before anything is drawn.
 - An expense whose name is found to mention a wing is billed only if its rule names a wing or a flat
   before any "except", or covers every flat. Finding the mention is only tested, and so is that "all
   flats" has to be written out.
+- An expense whose name is found to except some flats is billed only if its rule lets off a flat
+  that it includes. That needn't be one that the name meant. Finding the exception is only tested.
 
 **The shares,** in [payers.stet](site/src/payers.stet), [sharing.stet](site/src/sharing.stet) and
 [apportion.stet](site/src/apportion.stet):
@@ -145,9 +145,12 @@ limits on an amount, an area and a floor are checked at run time, as each is rea
 - **A floor that's in doubt** is flagged: "shared from the 1st floor", "above the ground and first
   floors", or "flat 3 and the ground floor" where there's a flat 3.
 - **"Shared by shops, wing A and B-101"** is flagged, since the shops may be payers or the measure.
-- **An "except" in the name excepts nobody.** "Painting except the ground floor ₹900 shared equally
-  among all flats" bills the ground floor too. It's flagged if the sentence doesn't say who pays.
-- **A name that has a flat's number,** or "floor", "flats" or "shops", is flagged in the same way.
+- **An exception in the name lets nobody off,** so "Lift (except ground floor)" is flagged unless
+  the words for who pays have an exception too. The two aren't compared. That's any name with
+  "except", "excluding", "other than" or "but not", and later "floor", "wing", "flat", a listed
+  flat's number or a word that flats are listed with, or a plural of one. "Excluding GST" passes.
+- **A name that has a flat's number,** or "floor", "flats", "shops" or "except", is flagged if the
+  sentence doesn't say who pays.
 - **A name that mentions a wing** is flagged unless the words for who pays name a wing or a flat
   before any "except", or are just "all flats", "everyone" or the like. "Per flat" and "each flat"
   don't say who pays. It takes the word "wing" to mention one, so "Tower B lift" doesn't.

@@ -1,8 +1,9 @@
 // Turns the sentences into expenses, and the expenses into a bill for every flat.
 import ./flat { Flat }
 import ./money { Rupees }
+import ./payers { lets_a_flat_off }
 import ./reader { Problem, Span, is_remark }
-import ./sentence { Gist, mentions_wing, read_sentence }
+import ./sentence { Gist, excepts_flats, mentions_wing, read_sentence }
 import ./sharing { Rule, Split, can_be_billed, is_sound, share }
 
 pub type Outcome = billed(Split) | flagged(Problem)
@@ -44,6 +45,14 @@ spec fn says_which_wing(title: Str, outcome: Outcome, flats: [Flat]) -> Bool {
     or every flat in flats { payers.covers(flat) }
 }
 
+// An expense whose name lets some flats off is only billed by a rule that does let a flat off.
+spec fn makes_its_exception(title: Str, outcome: Outcome, flats: [Flat]) -> Bool {
+  :billed(split) = outcome else return true
+  payers = split.rule.payers
+  not excepts_flats(title, flats)
+    or any flat in flats { payers.includes(flat) and payers.excepts(flat) }
+}
+
 pub fn Ledger.new(take flats: List<Flat>, lines: [Text]) -> Ledger {
   // No line is dropped or counted twice, whatever it says.
   claim result.expenses.map(expense => expense.sentence)
@@ -54,6 +63,10 @@ pub fn Ledger.new(take flats: List<Flat>, lines: [Text]) -> Ledger {
   // No flat pays for another wing's expense unless the sentence asks for that.
   claim every expense in result.expenses {
     says_which_wing(expense.gist.title, expense.outcome, flats)
+  }
+
+  claim every expense in result.expenses {
+    makes_its_exception(expense.gist.title, expense.outcome, flats)
   }
 
   var expenses = List<Expense>()
@@ -71,8 +84,10 @@ fn settle(sentence: Str, flats: [Flat], edit gist: Gist) -> Outcome {
   proved require gist == Gist {}
   claim is_accounted_for(sentence, result, flats)
   claim says_which_wing(gist.title, result, flats)
+  claim makes_its_exception(gist.title, result, flats)
 
   rule = read_sentence(sentence, flats, edit gist) catch problem { return :flagged(problem) }
+  proof lets_a_flat_off(rule.payers, flats)
   message: Text = match share(rule, flats) {
     :split(split) => return :billed(split)
     :matches_no_flat => "No flat matches this, so nobody is billed for it."

@@ -98,6 +98,22 @@ pub spec fn Payers.fits(self, flats: [Flat]) -> Bool {
     and @uses_each_exception(flats)
 }
 
+// So payers that fit, and have an exception, do let some flat off.
+pub proof fn lets_a_flat_off(payers: Payers, flats: [Flat]) {
+  claim if payers.fits(flats)
+      and not payers.excepted.is_empty()
+      and (any flat in flats { payers.includes(flat) }) {
+    any flat in flats { payers.includes(flat) and payers.excepts(flat) }
+  }
+
+  if not payers.excepted.is_empty() {
+    included = flats.filter(flat => payers.includes(flat))
+    prove if payers.fits(flats) and not included.is_empty() {
+      takes_from(included, payers.excepted[0])
+    }
+  }
+}
+
 spec fn Payers.uses_each_exception(self, flats: [Flat]) -> Bool {
   included = flats.filter(flat => @includes(flat))
   included.is_empty() or every group in @excepted { takes_from(included, group) }

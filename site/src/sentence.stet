@@ -4,10 +4,12 @@ import ./arithmetic { refuse_sum }
 import ./flat { Flat, Measure }
 import ./flat_line { read_number }
 import ./money { Amount, Rupees }
+import ./nouns { singular }
 import ./payers { Payers }
 import ./payers_phrase { equally, everyone, except, in_proportion, read_feature, read_payers }
 import ./reader { Mark, Problem, Reader, Role, square_feet }
 import ./sharing { Method, Rule }
+import ./tokens { tokenize }
 
 // What has been understood so far, which is worth showing even if the rest can't be read.
 pub data Gist {
@@ -28,9 +30,11 @@ const among = "among|amongst|between|across|for|from|to|paid by|charged to"
 const areas = "area|carpet area|floor area|size"
 const links = ":|(|,|=|-|–|—|of|at|is|are|to be|charged"
 
-// If the title mentions a wing, the payers name a wing or a flat, or are everyone.
+// If the title mentions a wing, the payers name a wing or a flat, or are everyone. If it excepts
+// some flats, so do they.
 spec fn suits_title(payers: Payers, title: Str, flats: [Flat]) -> Bool {
-  not mentions_wing(title, flats) or payers.names_wing_or_flat() or payers == Payers {}
+  (not mentions_wing(title, flats) or payers.names_wing_or_flat() or payers == Payers {})
+    and (not excepts_flats(title, flats) or not payers.excepted.is_empty())
 }
 
 pub fn read_sentence(line: Str, flats: [Flat], edit gist: Gist) -> Rule fails Problem {
@@ -59,6 +63,11 @@ pub fn read_sentence(line: Str, flats: [Flat], edit gist: Gist) -> Rule fails Pr
 
 fn Gist.mark(edit self, role: Role, reader: Reader, first: Int) {
   if reader.at > first { @marks.push(Mark { role, span: reader.span_from(first) }) }
+}
+
+fn Gist.title_problem(self, message: Str) -> Problem {
+  title = @marks.first_where(mark => mark.role == :title) else panic("the title has been read")
+  Problem { message, span: title.span }
 }
 
 fn Gist.read_title(edit self, edit reader: Reader) {
@@ -251,7 +260,8 @@ fn Gist.read_who(edit self, edit reader: Reader, flats: [Flat]) -> Payers {
   // In "₹500 each flat", the last word belongs to the rate, and doesn't say that all flats pay.
   is_unsaid = reader.is_done()
     or (reader.peek(-1) == "each" and reader.sees(everyone) and reader.peek(1) is "" | "only")
-  if is_unsaid and names_some_flats(@title, flats) {
+  needs_exception = excepts_flats(@title, flats)
+  if is_unsaid and not needs_exception and names_some_flats(@title, flats) {
     fail reader.problem(
       "The name points to some of the flats, so add who pays, as in “among wing B” or “among all flats”."
     )
@@ -267,6 +277,12 @@ fn Gist.read_who(edit self, edit reader: Reader, flats: [Flat]) -> Payers {
 
   @mark(:payers, reader, first)
   refuse_unclear_from(Reader { ..reader, at: first }, payers)
+
+  if needs_exception and payers.excepted.is_empty() {
+    fail @title_problem(
+      "An exception in the name lets no flat off. Put the exception after who pays, as in “among all flats except shops”, or reword the name."
+    )
+  }
 
   says_everyone = payers == Payers {} and not is_unsaid
   if mentions_wing(@title, flats) and not payers.names_wing_or_flat() and not says_everyone {
@@ -304,24 +320,35 @@ pub fn mentions_wing(title: Str, flats: [Flat]) -> Bool {
 }
 
 fn names_some_flats(title: Str, flats: [Flat]) -> Bool {
-  var reader = Reader(title)
-  while not reader.is_done() {
-    name = read_number(reader.peek())?.name()
-    if reader.sees("wing|wings|floor|floors|flats|shops|except")
-        or flats.any(flat => flat.name == name)
-        or excepts_feature(reader, flats) {
-      return true
-    }
+  tokenize(title).any(token => {
+    token.text is "wing" | "wings" | "floor" | "floors" | "flats" | "shops" | "except"
+      or is_listed(token.text, flats)
+  })
+}
 
+fn is_listed(number: Str, flats: [Flat]) -> Bool {
+  name = read_number(number)?.name()
+  flats.any(flat => flat.name == name)
+}
+
+// "Excluding rented" is about some flats, but "excluding GST" isn't.
+pub fn excepts_flats(title: Str, flats: [Flat]) -> Bool {
+  var reader = Reader(unjoined(title))
+  while not reader.accept(except) {
+    if reader.is_done() { return false }
     reader.at += 1
   }
 
-  false
+  // A dash or a slash may be inside a flat's number, or between two of them.
+  rest = title[reader.tokens[reader.at - 1].end..]
+  mentions_wing(rest, flats)
+    or tokenize("{rest} {rest.replace("/", " ")} {unjoined(rest)}").any(token => {
+      word = singular(token.text)
+      singular(token.leading_letters()) is "floor" | "flat"
+        or is_listed(token.text, flats)
+        or flats.any(flat => flat.features.has(word))
+    })
 }
 
-// "Excluding rented" points to some flats, but "excluding GST" doesn't.
-fn excepts_feature(take reader: Reader, flats: [Flat]) -> Bool {
-  if not reader.accept(except) { return false }
-  reader.accept("the")
-  reader.feature() is some(feature) and flats.any(flat => flat.features.has(feature))
-}
+// Parts the words of "Lift-except" or "shops/offices", and leaves each where it was.
+fn unjoined(words: Str) -> Text { words.replace("-", " ").replace("/", " ") }

@@ -46,9 +46,9 @@ test "“by parking flats” says who pays, and not how they're measured" {
     == "Gate|900.00 shared flat|flats listed with “parking”"
 }
 
-test "an “except” in a name describes the work, once the sentence says who pays" {
+test "an exception in a name is flagged even if it may describe the work" {
   expect read_back("Painting except the ground floor ₹900 shared equally among all flats")
-    == "Painting except the ground floor|900.00 shared flat|all flats"
+    == "[Painting except the ground floor] An exception in the name lets no flat off. Put the exception after who pays, as in “among all flats except shops”, or reword the name."
 }
 
 test "each word for a lakh or a crore multiplies by the right number" {
@@ -112,12 +112,9 @@ test "a dash between a name and its amount isn't a minus sign" {
 
 test "a name that points to some flats is never billed to everyone unasked" {
   var titles: List<Text> = ["Top floor leak", "Upper floors", "Rented flats", "Both wings"]
+  titles.push("Guards except Sundays")
   for number in ["B-101", "b101", "B/101"] {
     titles.extend(["Fine for {number}", "{number}'s leak", "{number}’s leak", "Leak in ‘{number}’"])
-  }
-
-  for word in ["except", "excluding", "other than", "but not"] {
-    titles.push("Paint {word} rented")
   }
 
   how = each("shared equally", "by area", "per flat", "each", "each flat", "each household")
@@ -125,6 +122,10 @@ test "a name that points to some flats is never billed to everyone unasked" {
     expect read_back("{title} ₹500 {how}").contains("The name points to some of the flats")
     expect read_back("{title} ₹500 shared among all flats")
       == "{title}|500.00 shared flat|all flats"
+  }
+
+  for word in ["except", "excluding", "other than", "but not"] {
+    expect read_back("Paint {word} rented ₹500 {how}").contains(move_exception)
   }
 }
 
@@ -169,7 +170,7 @@ test "a sentence that's in doubt is refused, and the place is pointed out" {
     ("Lift ₹500 shared equally among", "[among] Say which flats"),
     ("Lift ₹500 shared equally among wing B by area", "[by] The sentence should end"),
     ("Lift shared equally: ₹500 except shops", "[except] Put the amount after the name"),
-    ("Lift except A-101 ₹500 shared equally", "[equally] The name points to some of the flats"),
+    ("Lift except A-101 ₹500 shared equally", "[Lift except A-101] An exception in the name"),
     ("Lift ₹500 per month", "[month] “month” isn't understood here"),
     ("Fee ₹250 charged to rented flats", "[charged] Say how it's shared"),
     ("Wing B lift ₹500 shared equally", "[equally] The name points to some of the flats"),
