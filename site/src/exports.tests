@@ -1,5 +1,5 @@
-import test_tabs
-import ./fixtures { open_sheet, small_expenses, small_flats }
+import test_tabs { css, role }
+import ./fixtures { flats_field, open_sheet, small_expenses, small_flats }
 
 with test_tabs
 
@@ -42,4 +42,32 @@ test "a bill can be copied as a message" {
     Due by 15 March
     Draft: 1 flagged line is not yet in the bills.
     """
+}
+
+test "joint owners can be pasted, and their name is whole wherever it goes" {
+  set_time_limit(120s)
+  tab = open_sheet(
+    "Parking ₹400 per parking space\nNon-occupancy ₹200 per flat for rented flats",
+    "",
+  )
+  tab.click(role(:tab, "Flats"))
+  tab.paste(
+    flats_field,
+    "B-101\tAnil Shah, Meena Shah\t700\t1\nB-102\tRao, Vikram\t700 sq ft\t2, rented",
+  )
+  expect tab.texts(css(".by-household td"))
+    == ["B-101", "Anil Shah, Meena Shah", "₹400.00", "B-102", "Rao, Vikram", "₹1,000.00"]
+
+  tab.click("File")
+  tab.click("Download a spreadsheet")
+  expect tab.downloads()[0].text().lines()[1..] == [
+    `B-101,"Anil Shah, Meena Shah",400.00,400.00,0.00`,
+    `B-102,"Rao, Vikram",1000.00,800.00,200.00`,
+    "Total,,1400.00,1200.00,200.00",
+  ]
+
+  tab.click("Open the bill for B-102")
+  expect tab.texts(css(".addressee strong")) == ["Rao, Vikram"]
+  tab.click("Copy as a message")
+  expect tab.copied()?.lines().get(2) == "Flat B-102 Rao, Vikram"
 }
