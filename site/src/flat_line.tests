@@ -176,3 +176,31 @@ test "the first letter of a name isn't a wing" {
   name = each("D'Souza", "D’Souza", "A. Shah", "Shah")
   expect read_back("101-{name}, 600 sq ft") == "101 ({name}) wing= floor=1 area=600.00"
 }
+
+const name_parts: List<Text> = [
+  "Shah", "Meena Shah", "A. K. Rao", "जोशी", "D'Souza (HUF)", "Noor", "2",
+]
+
+test "whatever commas a pasted name has, it's kept whole and changes nothing else" (
+  picks: List<(u8, Bool)>,
+) {
+  var name = "Anil"
+  for (pick, has_space) in picks {
+    name.add("{if has_space { ", " } else { "," }}{name_parts[Int(pick) % name_parts.size]}")
+  }
+
+  for rest in ["650", "650\t1", "1,050 sq ft\t2, rented", "650, 3 taps\tYes\tshop", "650\t"] {
+    plain = read_back("A-101\tAnil\t{rest}")
+    expect plain.starts_with("A-101 (Anil) ")
+    expect read_back("A-101\t{name}\t{rest}") == plain.replace("Anil", name)
+  }
+}
+
+test "outside a pasted name's cell, a comma still ends the name" {
+  line = each(
+    "A-101\tShah, 650 sq ft, rented",
+    "A-101, Shah, rented\t650 sq ft\t",
+    "A-101 Shah, rented, 650 sq ft\t\t",
+  )
+  expect read_back(line) == "A-101 (Shah) wing=A floor=1 area=650.00 rented=1"
+}
