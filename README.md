@@ -182,7 +182,9 @@ limits on an amount, an area and a floor are checked at run time, as each is rea
 - **A pasted row's fourth cell is its parking,** counting by tabs. "Yes" or "Y" is one space, and
   "No", "N", "Nil", "-" or nothing is none, in either case. A number, "2 parking" or "no parking"
   will do too, and after those you can type more details, as in ", rented". Anything else flags the
-  row. A comma ends the household's name, even inside its cell.
+  row.
+- **A pasted row's second cell is its name,** commas and all, if the row has two or more tabs. So
+  "Shah, 4 taps" there is just a name. Anywhere else, a comma ends the name.
 - **A dash that touches the amount is a minus sign,** unless it comes straight after a letter, a
   digit, ":", ")", "." or "-". So "Refund (-₹500)" is flagged, while "Lift - ₹500", "Lift-₹500" and
   "Lift:-₹500" are billed.

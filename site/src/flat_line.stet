@@ -171,11 +171,19 @@ fn is_at_household(reader: Reader) -> Bool {
 }
 
 fn read_household(edit reader: Reader) -> Text {
+  // In a pasted row the name has a cell of its own, and a comma there is part of it.
+  is_cell = reader.peek(-1) == "\t" and reader.tokens.count(token => token.text == "\t") >= 2
   reader.accept(":|-|–")
   first = reader.at
-  while not is_at_end_of_detail(reader) {
+  while not is_at_end_of_detail(reader) or (is_cell and reader.peek() == ",") {
     if reader.sees("parking|floor") or reader.sees(square_feet) {
-      fail reader.problem("Put a comma between the household's name and this.")
+      fail reader.problem(
+        if is_cell {
+          "Move this detail out of the name's cell."
+        } else {
+          "Put a comma between the household's name and this."
+        }
+      )
     }
 
     reader.at += 1

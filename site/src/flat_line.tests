@@ -123,6 +123,7 @@ test "a line that's in doubt is refused, and the place is pointed out" {
     ("Shah, 650 sq ft", "[Shah] Begin with the flat's number"),
     ("A-7 Shah, 650 sq ft", "[A-7] Flat A-7 needs a comma and then a floor"),
     ("A-101 Shah 1 parking, 650 sq ft", "[parking] Put a comma between"),
+    ("A-101\tShah, 1 parking\t650", "[parking] Move this detail out of the name's cell"),
     ("A-101 - 650 sq ft", "[sq] Put a comma between"),
     ("A-101, 650 sq ft 1 parking", "[1] Put a comma before this"),
     ("A-101, 650 sq ft, 700 sq ft", "[700 sq ft] This line has already"),
