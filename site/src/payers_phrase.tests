@@ -1,4 +1,5 @@
 import ./fixtures { charges, flag, six_flats, small_flats }
+import ./money { Rupees }
 
 fn who(phrase: Str) -> Text {
   var reader = Reader(phrase)
@@ -235,5 +236,25 @@ test "a flat and a floor that are listed together both pay, and no others, or it
 
   for who in ["floors 1 and 3", "1st and 3rd floors"] {
     expect charges("Paint ₹900 shared among {who}", flats).size == 4
+  }
+}
+
+test "“between the 1st and 4th floors” doesn't skip the 2nd and 3rd" {
+  for floors in [
+    "the 1st and 4th floors",
+    "floors 1 and 4",
+    "the first floor and the fourth floor",
+  ] {
+    problem = flag("Lift ₹2,100 shared equally between {floors}")
+    expect problem.contains("“among floors 1 to 4”") and problem.contains("“among floors 1 and 4”")
+  }
+
+  billed: List<(Text, Int)> = [
+    ("₹2,100 shared equally among floors 1 to 4", 21),
+    ("₹900 shared equally among floors 1 and 4", 9),
+    ("₹2,700 shared equally between wing A and wing B", 27),
+  ]
+  for (terms, count) in billed {
+    expect charges("Lift {terms}").values() == List.filled(count, Rupees(100))
   }
 }
