@@ -258,3 +258,48 @@ test "“between the 1st and 4th floors” doesn't skip the 2nd and 3rd" {
     expect charges("Lift {terms}").values() == List.filled(count, Rupees(100))
   }
 }
+
+test "however two floors follow “between”, it's flagged, and each way out bills what it says" {
+  set_time_limit(120s)
+  (low, high) = each((0, 1), (0, 3), (1, 3), (3, 2))
+  pairs = ["floors {low} and {high}", "Floor {low} & {high}", "({low} and {high}th floors)"]
+    + ways_to_say(high).flat_map(second => {
+      firsts: List<Text> = if low == 0 { ["ground", "the ground-floor"] } else { ways_to_say(low) }
+      firsts.flat_map(first => ["{first} and {second}", "{first}, and on {second}"])
+    })
+
+  (run, ends) = ("among floors {low} to {high}", "among floors {low} and {high}")
+  for pair in pairs {
+    lines: List<Text> = [
+      "Lift ₹900 shared equally between {pair}",
+      "Lift ₹900 split BETWEEN {pair} of wing B by area",
+      "Lift ₹900 per flat between {pair}, except A-101",
+      "Lift shared among flats between {pair}: ₹900",
+    ]
+    for line in lines {
+      problem = flag(line, small_flats)
+      expect problem.contains("“{run}”") and problem.contains("“{ends}”")
+    }
+  }
+
+  for floor in 0..=4 {
+    expect charges("Lift ₹900 shared {run}").has("B-{floor}01")
+      == (min(low, high) <= floor <= max(low, high))
+    expect charges("Lift ₹900 shared {ends}").has("B-{floor}01") == (floor == low or floor == high)
+  }
+}
+
+test "before anything but two floors, “between” is “among”" {
+  who = each(
+    "floors 1 to 3",
+    "floors 1, 2 and 4",
+    "the ground floor and wing B",
+    "the 2nd floor and above",
+    "flats on floors 1 and 3",
+    "A-101 and B-401",
+  )
+  billed = charges("Lift ₹900 shared between {who}")
+  expect not billed.is_empty() and billed == charges("Lift ₹900 shared among {who}")
+  expect charges("Pipe ₹900 shared between 1 and 4", numbered_flats(1)).keys() == ["1", "4"]
+  expect charges("Pipe between floors 1 and 4 ₹900 shared among wing B").size == 15
+}
