@@ -32,7 +32,6 @@ would also stop some lines that are right. The figures are for the example's fla
    flats. "Paint per flat ₹500 shared equally" raises ₹500, and "3 tankers @ ₹1,800" raises ₹1,800.
 4. **How far a wing or an "except" reaches.** "Wing B and first floor" takes in wing A's first
    floor. "Wing B except the ground floor plus rented flats" excepts the rented flats.
-5. **"Between the 1st and 4th floors"** is those two floors, and not the ones in between.
 6. **A part that does nothing.** "Except floors 1 and 22" bills the 2nd floor, though there's no
    22nd. Nor is one of several included groups flagged if it's empty, or an excepted flat that has
    no parking under a rule that goes by parking.
@@ -143,7 +142,8 @@ limits on an amount, an area and a floor are checked at run time, as each is rea
 - **Brackets around who pays** are flagged if ignoring them could change the meaning, as in "wing A
   (shops and rented flats)" or "all flats (except shops) in wing B". So is the last with commas.
 - **A floor that's in doubt** is flagged: "shared from the 1st floor", "above the ground and first
-  floors", or "flat 3 and the ground floor" where there's a flat 3.
+  floors", "between the 1st and 4th floors", or "flat 3 and the ground floor" where there's a flat 3.
+  Write "among floors 1 to 4" or "among floors 1 and 4". In a name, "between" is just a word.
 - **"Shared by shops, wing A and B-101"** is flagged, since the shops may be payers or the measure.
 - **An exception in the name lets nobody off,** so "Lift (except ground floor)" is flagged unless
   the words for who pays have an exception too. The two aren't compared. That's any name with

@@ -316,6 +316,32 @@ fn read_floor_list(edit reader: Reader, flats: [Flat]) -> List<Floor>? {
   certain
 }
 
+// "Between the 1st and 4th floors" may be just those two, or all from one to the other.
+pub fn refuse_between_floors(reader: Reader) fails Problem {
+  for at in reader.at..reader.tokens.size {
+    if reader.tokens[at].text != "between" { continue }
+    var ahead = Reader { ..reader, at: at + 1 }
+    ahead.accept("the")
+    follows_floor = ahead.accept("floor|floors")
+    one = ahead.floor_number() else continue
+    ahead.accept("- floor|floor|floors")
+    if not ahead.accept(", and|and|&") { continue }
+    ahead.accept("on the|on|the")
+    says_floor = ahead.accept("floor|floors") or follows_floor
+    other = ahead.floor_number() else continue
+    ahead.accept("- floor|floor|floors")
+
+    // Bare numbers, as in "between 1 and 4", are flats.
+    if says_floor or ahead.peek(-1).to_int() is none {
+      fail ahead.problem_from(
+        at,
+        "Write “among floors {one} to {other}” to take in the floors between them, "
+          + "or “among floors {one} and {other}” for just those two.",
+      )
+    }
+  }
+}
+
 // The number that has just been read as a floor may be a flat, as in "flat 3 and the ground floor".
 fn doubt_floor(reader: Reader, flats: [Flat], follows_floor: Bool) -> Problem? {
   number = reader.peek(-1)

@@ -6,7 +6,7 @@ import ./flat_line { read_number }
 import ./money { Amount, Rupees }
 import ./nouns { singular }
 import ./payers { Payers }
-import ./payers_phrase { equally, everyone, except, in_proportion, read_feature, read_payers }
+import ./payers_phrase { equally, everyone, except, in_proportion, read_feature, read_payers, refuse_between_floors }
 import ./reader { Mark, Problem, Reader, Role, square_feet }
 import ./sharing { Method, Rule }
 import ./tokens { tokenize }
@@ -267,6 +267,7 @@ fn Gist.read_who(edit self, edit reader: Reader, flats: [Flat]) -> Payers {
     )
   }
 
+  refuse_between_floors(reader)
   has_preposition = reader.accept(among) or reader.accept("by")
   first = reader.at
   payers = if reader.is_done() and not has_preposition {
