@@ -205,3 +205,20 @@ test "outside a pasted name's cell, a comma still ends the name" {
   )
   expect read_back(line) == "A-101 (Shah) wing=A floor=1 area=650.00 rented=1"
 }
+
+test "a shop isn't listed as a household named “shop”" {
+  (line, word) = each(
+    ("A-001, shop, 300 sq ft", "shop"),
+    ("A-001 Shop, 300 sq ft", "Shop"),
+    ("A-101, rented, 650 sq ft", "rented"),
+    ("B-101\tShah, rented\t700 sq ft\t1", "rented"),
+  )
+  expect read_back(line).starts_with("[{word}] Put “{word.lower_ascii()}” at the end of the line")
+}
+
+test "a shop can still be named for what it is" {
+  expect read_back("A-001, 300 sq ft, shop") == "A-001 () wing=A floor=0 area=300.00 shop=1"
+  expect read_back("A-001 Shop, 300 sq ft, shop")
+    == "A-001 (Shop) wing=A floor=0 area=300.00 shop=1"
+  expect read_back("A-001 Cake Shop, 300 sq ft") == "A-001 (Cake Shop) wing=A floor=0 area=300.00"
+}
