@@ -282,3 +282,28 @@ test "a flat that's pasted with an unseen mark still pays with its wing" {
   expect charges("Lift ₹900 shared equally among wing A", flats).values() == [450, 450]
   expect charges("Parking ₹400 per parking space", flats).values() == [400, 400]
 }
+
+test "a flat with “shop” or “rented” in its name's place never pays a rule that excepts those" {
+  (word, other) = each(("shop", "rented"), ("rented", "shop"))
+  for said in [word, word.upper_ascii(), "{word}.", "\u{200e}{word}\u{a0}"] {
+    rows: List<Text> = [
+      "A-001 {said}, 300 sq ft",
+      "A-001 - {said}, 300 sq ft, 1 parking",
+      "A-001, {said}, 300 sq ft, {other}",
+      "A-001\t{said}, 300 sq ft",
+      "A-001\t{said}\t300\t0",
+      "A-001\t{said}, Shah\t300",
+      "A-001\tShah,{said},Rao\t300\t1",
+      "A-001\tShah, {said}\t300\t1",
+    ]
+    line = "Water ₹90 shared equally except {word}"
+    rest = "A-101, 500 sq ft\nA-102, 500 sq ft, {word}"
+    for row in rows {
+      expect (row, charges(line, "{row}\n{rest}").keys()) == (row, ["A-101"])
+
+      // Doing as the flag says lists it.
+      mended = "{row}, {word}\n{rest}"
+      expect charges("Sign ₹90 shared among {word}", mended).keys() == ["A-001", "A-102"]
+    }
+  }
+}
