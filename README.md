@@ -36,7 +36,7 @@ would also stop some lines that are right. The figures are for the example's fla
    22nd. Nor is one of several included groups flagged if it's empty, or an excepted flat that has
    no parking under a rule that goes by parking.
 7. **Slips in the list of flats.** A-1 and A-001 get a bill each. "1 parkng" is a word of your own,
-   so that flat pays for no parking. In "A-001, shop, 300 sq ft", the shop is the household's name.
+   so that flat pays for no parking.
    A-11/12 is door 12 in a wing A-11, and G1/G2 is in a wing G1.
 
 And should the page do more to keep a sheet? Until it does, save a copy now and then.
@@ -185,6 +185,9 @@ limits on an amount, an area and a floor are checked at run time, as each is rea
   row.
 - **A pasted row's second cell is its name,** commas and all, if the row has two or more tabs. So
   "Shah, 4 taps" there is just a name. Anywhere else, a comma ends the name.
+- **A household that's named just "shop" or "rented"** is flagged, and so is a pasted "Shah,
+  rented", unless the line also gives that word as a detail. Other words aren't caught, so in "A-001,
+  office, 300 sq ft" the office is the household's name.
 - **A dash that touches the amount is a minus sign,** unless it comes straight after a letter, a
   digit, ":", ")", "." or "-". So "Refund (-₹500)" is flagged, while "Lift - ₹500", "Lift-₹500" and
   "Lift:-₹500" are billed.

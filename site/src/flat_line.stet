@@ -2,6 +2,7 @@
 import unicode
 import ./flat { Extent, Flat, Floor, parking }
 import ./reader { Mark, Problem, Reader, Role, Span, square_feet }
+import ./tokens { Token }
 
 pub data FlatNumber { wing: Text, door: Text }
 
@@ -31,6 +32,8 @@ fn FlatNumber.floor(self) -> Floor? {
 // What the line has said so far, after the flat's number.
 type Details {
   household: Text = "",
+  // Each word that's the whole of the household's name, or of a part of it between commas.
+  lone_words: List<Token> = [],
   wing: Text? = none,
   floor: Floor? = none,
   area: Extent? = none,
@@ -63,6 +66,7 @@ pub fn read_flat(line: Str, edit marks: List<Mark>) -> Flat fails Problem {
   area = details.area else fail lacks(name, "an area, such as “650 sq ft”", number_span)
   floor = details.floor
     else (number.floor() else fail lacks(name, "a floor, such as “2nd floor”", number_span))
+  details.refuse_detail_as_name()
   Flat {
     name,
     wing: number.wing,
@@ -143,7 +147,8 @@ fn is_at_parking_cell(reader: Reader) -> Bool {
 }
 
 fn read_details(edit reader: Reader, edit marks: List<Mark>) -> Details {
-  var details = Details { household: read_household(edit reader) }, column = 0
+  var details = Details {}, column = 0
+  details.read_household(edit reader)
   while not reader.is_done() {
     if not is_at_end_of_detail(reader) {
       fail reader.problem("Put a comma before this. Each detail is like “2 parking” or “rented”.")
@@ -153,7 +158,7 @@ fn read_details(edit reader: Reader, edit marks: List<Mark>) -> Details {
     column += 1
     if is_at_end_of_detail(reader) { continue }
     if column == 1 and details.household == "" and is_at_household(reader) {
-      details.household = read_household(edit reader)
+      details.read_household(edit reader)
       continue
     }
 
@@ -170,7 +175,7 @@ fn is_at_household(reader: Reader) -> Bool {
   reader.is_at(:word) and not reader.sees("wing|no|parking") and ahead.floor() is none
 }
 
-fn read_household(edit reader: Reader) -> Text {
+fn Details.read_household(edit self, edit reader: Reader) {
   // In a pasted row the name has a cell of its own, and a comma there is part of it.
   is_cell = reader.peek(-1) == "\t" and reader.tokens.count(token => token.text == "\t") >= 2
   reader.accept(":|-|–")
@@ -186,10 +191,24 @@ fn read_household(edit reader: Reader) -> Text {
       )
     }
 
+    begins_part = reader.at == first or reader.peek(-1) == ","
     reader.at += 1
+    if begins_part and is_at_end_of_detail(reader) { @lone_words.push(reader.tokens[reader.at - 1]) }
   }
 
-  if reader.at == first { "" } else { reader.text_of(reader.span_from(first)) }
+  if reader.at > first { @household = reader.text_of(reader.span_from(first)) }
+}
+
+// A flat that's only named "shop" would still pay under "except shops".
+fn Details.refuse_detail_as_name(self) {
+  for word in @lone_words {
+    if word.text is "shop" | "rented" and not @features.has(word.text) {
+      fail Problem {
+        message: "Put “{word.text}” at the end of the line, after a comma. Here it's read as the household's name.",
+        span: Span { start: word.start, end: word.end },
+      }
+    }
+  }
 }
 
 fn Details.read_next(edit self, edit reader: Reader, column: Int) -> Role {
