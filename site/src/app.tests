@@ -1,4 +1,6 @@
-import test_tabs { css, open_tab, role }
+import json
+import test_tabs { BrowserTab, css, open_blank_tab, open_tab, role }
+import ./example { example_sheet }
 import ./fixtures { expenses_field, flats_field, open_sheet }
 
 with test_tabs
@@ -71,4 +73,39 @@ test "nothing is cut off on a phone" {
 test "clicking and typing at random never breaks the page" {
   set_time_limit(120s)
   open_sheet().run_random_steps(40)
+}
+
+const unreadable_notice = "The sheet that was kept in this browser couldn't be read."
+
+fn open_kept(text: Str) -> BrowserTab {
+  tab = open_blank_tab()
+  tab.store(:local, "sheet", text)
+  tab.visit("/")
+  tab
+}
+
+fn download_unreadable(tab: BrowserTab) -> List<u8> {
+  tab.click("Download its text")
+  tab.downloads().last()?.body else panic("a file is saved")
+}
+
+test "a kept sheet that's cut off is owned up to, and can be downloaded" {
+  set_time_limit(120s)
+  whole = json.encode(example_sheet)
+  half = whole.first_bytes(whole.size / 2)
+  tab = open_kept(half)
+  expect tab.is_visible(unreadable_notice)
+  tab.type(expenses_field, "Paint ₹60 each")
+  expect tab.is_visible(unreadable_notice)
+  expect download_unreadable(tab) == half.bytes
+}
+
+test "there's no such notice on a first visit, or for a sheet that can be read" {
+  expect not open_tab("/", browser: "new").is_visible(unreadable_notice)
+
+  // An earlier version of the page may have saved this sheet over one that it couldn't read.
+  tab = open_sheet()
+  tab.store(:local, "sheet.unread", "\{")
+  tab.reload()
+  expect not tab.is_visible(unreadable_notice)
 }
