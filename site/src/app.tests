@@ -1,5 +1,5 @@
 import json
-import test_tabs { BrowserTab, css, open_blank_tab, open_tab, role }
+import test_tabs { BrowserTab, css, open_blank_tab, open_tab, role, wait }
 import ./example { example_sheet }
 import ./fixtures { expenses_field, flats_field, open_sheet }
 
@@ -108,4 +108,56 @@ test "there's no such notice on a first visit, or for a sheet that can be read" 
   tab.store(:local, "sheet.unread", "\{")
   tab.reload()
   expect not tab.is_visible(unreadable_notice)
+}
+
+test "whatever can't be read, and whatever is saved over it, it's on offer until it's dismissed" {
+  set_time_limit(120s)
+  (text, next) = each(
+    ("", "reload"),
+    ("null", "type"),
+    (`{"expenses":["Lift ₹900"],"flats":""}`, "replace"),
+    ("\u{feff} \{\"flats\":\"A-101 जोशी\r\n\t\\n\" \n", "other tab"),
+  )
+  tab = open_kept(text)
+  match next {
+    "type" => tab.type(expenses_field, "")
+    "replace" => for label in ["File", "Start your own society", "Replace"] { tab.click(label) }
+    "other tab" => tab.store(:local, "sheet", json.encode(example_sheet))
+    else => tab.reload()
+  }
+
+  wait(1m)
+  expect download_unreadable(tab) == text.bytes
+  tab.reload()
+  expect download_unreadable(tab) == text.bytes
+  tab.click("Letterhead")
+  tab.type("Society", "A")
+  tab.click("Dismiss")
+  expect not tab.is_visible(unreadable_notice)
+  tab.reload()
+  expect not tab.is_visible(unreadable_notice)
+}
+
+test "a sheet that's damaged while the page is open gets a notice, beside any earlier one" {
+  set_time_limit(120s)
+  tab = open_kept("first")
+  tab.type(expenses_field, "")
+  tab.store(:local, "sheet", "second")
+  expect tab.count("Download its text") == 2
+  for text in ["first", "second"] {
+    tab.click(css(".unreadable:first-of-type button", text: "Download its text"))
+    expect tab.downloads().last()?.text() == text
+    tab.click(css(".unreadable:first-of-type button", text: "Dismiss"))
+  }
+
+  expect not tab.is_visible(unreadable_notice)
+}
+
+test "the unreadable text is on offer even if the browser can't save" {
+  tab = open_blank_tab()
+  tab.store(:local, "sheet", "\{")
+  tab.set_storage_full(true)
+  tab.visit("/")
+  tab.type(expenses_field, "")
+  expect download_unreadable(tab) == "\{".bytes
 }
