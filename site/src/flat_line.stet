@@ -193,7 +193,9 @@ fn Details.read_household(edit self, edit reader: Reader) {
 
     begins_part = reader.at == first or reader.peek(-1) == ","
     reader.at += 1
-    if begins_part and is_at_end_of_detail(reader) { @lone_words.push(reader.tokens[reader.at - 1]) }
+    if begins_part and is_at_end_of_detail(reader) {
+      @lone_words.push(reader.tokens[reader.at - 1])
+    }
   }
 
   if reader.at > first { @household = reader.text_of(reader.span_from(first)) }

@@ -6,7 +6,9 @@ import ./flat_line { read_number }
 import ./money { Amount, Rupees }
 import ./nouns { singular }
 import ./payers { Payers }
-import ./payers_phrase { equally, everyone, except, in_proportion, read_feature, read_payers, refuse_between_floors }
+import ./payers_phrase {
+  equally, everyone, except, in_proportion, read_feature, read_payers, refuse_between_floors,
+}
 import ./reader { Mark, Problem, Reader, Role, square_feet }
 import ./sharing { Method, Rule }
 import ./tokens { tokenize }
