@@ -43,8 +43,6 @@ And should the page do more to keep a sheet? Until it does, save a copy now and 
 
 9. **A browser that's killed** can lose the last minute's typing. Stet has safer storage, but sheets
    would have to be moved there, and an older version of the page wouldn't find them.
-10. **A kept sheet that can't be read** gives way to the example, with no message. Its text stays in
-    the browser's storage, but the page has no way to get it back.
 
 ## What's proved
 
@@ -196,6 +194,9 @@ limits on an amount, an area and a floor are checked at run time, as each is rea
   the result is saved. A run of typing is one step. Undo starts afresh on a reload, when **File**
   replaces the sheet, or when another tab changes it, so it never brings back a replaced sheet's
   text. Use the keys, since the browser's own menus may show Undo and Redo greyed out.
+- **A kept sheet that can't be read** gives way to the example, with a notice that offers its text
+  to download, exactly as it was. The notice outlasts edits and reloads until it's dismissed. If
+  nothing has been saved over that text, it comes back the next time that the page opens.
 - **A remark** begins with `#` and a space.
 - **Limits:** an expense is from ₹0 to ₹100 crore, an area or a count is at most 1,00,000, and the
   top floor is the 99th. There are no credits, arrears or payments.
@@ -208,4 +209,5 @@ and icons. It leaves these out:
 - code_view's `CodeField` doesn't wrap lines, can't color the parts of a sentence, and has no margin
   for totals. [editor.stet](site/src/editor.stet) is used instead.
 - data_table draws the summary, but not a bill's charges, which are a list whose items open.
+- A toast goes once its button is pressed, so the notice of an unreadable sheet is the look's alert.
 - uploads is a queue for sending files. Opening a saved copy only reads one, from a menu item.

@@ -21,7 +21,7 @@ h1 {
 .actions { position: relative; display: flex; gap: 0.5rem; margin-inline-start: auto; }
 
 @media screen and (width > 56rem) {
-  .app { display: grid; grid-template: auto minmax(0, 1fr) / minmax(0, 1fr); height: 100dvh; }
+  .app { display: grid; grid-template: auto auto minmax(0, 1fr) / minmax(0, 1fr); height: 100dvh; }
 }
 
 @media print {

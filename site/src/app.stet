@@ -11,12 +11,20 @@ import ./file_menu { FileMenu }
 import ./history { Way }
 import ./preview { Preview }
 import ./print_run { PrintRun }
+import ./unreadable { UnreadableNotices }
 
 // A whole sheet is only replaced once the treasurer has agreed to it.
 claim before books.replace_sheet(_) { dialog.confirm returned true }
 
-// Apart from that, it's only changed by way of the three parts that can be typed in.
-claim never uses Storage.set except [books.replace_sheet, books.write_part, books.write_letterhead]
+// Apart from that, it's only changed by way of the three parts that can be typed in. The last two
+// here save to another slot.
+claim never uses Storage.set except [
+  books.replace_sheet,
+  books.write_part,
+  books.write_letterhead,
+  unreadable.keep,
+  unreadable.dismiss,
+]
 
 const sides = [
   Pane { label: "Sheet", least: 420 },
@@ -52,6 +60,7 @@ view Page() {
 
   <div class="app" on.keydown={undo_by_key(event)}>
     <TopBar on.print={@is_printing = true}/>
+    <div><UnreadableNotices/></div>
     <main>
       if @is_narrow {
         <Desk/>

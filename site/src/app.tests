@@ -138,11 +138,21 @@ test "whatever can't be read, and whatever is saved over it, it's on offer until
   expect not tab.is_visible(unreadable_notice)
 }
 
-test "a sheet that's damaged while the page is open gets a notice, beside any earlier one" {
+test "a page that's already open keeps its sheet if what's kept is damaged" {
+  tab = open_sheet()
+  tab.store(:local, "sheet", "damaged")
+  tab.type(expenses_field, "Paint ₹60 each")
+  tab.reload()
+  expect tab.texts(css(".masthead h2, .by-household .figures"))
+    == ["Tulsi CHS", "Total of 6 bills ₹360.00"]
+}
+
+test "a second unreadable sheet gets a notice beside the first" {
   set_time_limit(120s)
   tab = open_kept("first")
   tab.type(expenses_field, "")
   tab.store(:local, "sheet", "second")
+  tab.reload()
   expect tab.count("Download its text") == 2
   for text in ["first", "second"] {
     tab.click(css(".unreadable:first-of-type button", text: "Download its text"))

@@ -5,6 +5,7 @@ import ./history { Draft, Edit, History, Way }
 import ./ledger { Ledger }
 import ./register { read_register }
 import ./sheet { Letterhead, Part, Sheet, lines_of }
+import ./unreadable
 
 // This goes up whenever the sheet changes other than by typing in this tab.
 pub var edition = 0
@@ -12,7 +13,13 @@ pub var edition = 0
 // The browser's undo won't do. It has one history for all the fields, and forgets one that's gone.
 var histories = Map<Part, History>()
 
-live saved = storage.slot("sheet", example_sheet, on.outside_change: start_afresh())
+const sheet_key = "sheet"
+
+live saved = storage.slot(sheet_key, example_sheet, on.outside_change: start_afresh())
+
+task report_unreadable_sheet {
+  if @saved.is_unreadable and Storage.get(:local, sheet_key) is some(text) { unreadable.keep(text) }
+}
 
 pub live sheet = @saved.value
 pub live expenses_text = @sheet.expenses
