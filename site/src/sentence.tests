@@ -369,3 +369,11 @@ test "a name whose exception isn't of flats is billed" {
   )
   expect read_back("{name} ₹900 shared among all flats") == "{name}|900.00 shared flat|all flats"
 }
+
+const move_rate = "Put “per …” after the amount"
+
+test "a rate that's in the name is told to go after the amount" {
+  expect flag(each("Maintenance per sq ft ₹3.50", "Paint per flat: ₹500")).contains(move_rate)
+  expect charges("Maintenance ₹3.50 per sq ft").get("A-101") == 2275
+  expect flag("Paint ₹500").contains("] Say how it's shared")
+}
