@@ -377,3 +377,29 @@ test "a rate that's in the name is told to go after the amount" {
   expect charges("Maintenance ₹3.50 per sq ft").get("A-101") == 2275
   expect flag("Paint ₹500").contains("] Say how it's shared")
 }
+
+test "a line with no way of sharing is told to move “per” just if its name has that word" {
+  (name, has_per) = each(
+    ("Fund per sq. ft.", true),
+    ("Per flat fee", true),
+    ("Water (PER tap)", true),
+    ("Paint per-flat", true),
+    ("Paint-per flat", true),
+    ("Paper", false),
+    ("Copper pipes, permit", false),
+  )
+  lines: List<Text> = [
+    "{name} ₹500",
+    "{name}: Rs 500/-",
+    "₹500 for {name}",
+    "{name} ₹500 charged to rented flats",
+    "{name} ₹500 monthly",
+  ]
+  for line in lines {
+    problem = read_back(line)
+    expect (problem.contains(move_rate), problem.contains("Say how it's shared"))
+      == (has_per, not has_per)
+  }
+
+  expect amount_in("{name} ₹500 {each("per flat", "shared equally")}") == Amount.of(500)
+}
