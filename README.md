@@ -160,6 +160,7 @@ limits on an amount, an area and a floor are checked at run time, as each is rea
   it. A line without one is flagged, even in a sheet that was saved earlier. If its only mark comes
   after it, it has to be the line's first number, and just before "shared", "per" or the like. One
   that's stuck to a word, as in "Lift-48,500/-" or "INR48,500", is flagged.
+- **A rate goes after its amount.** "Maintenance per sq ft ₹3.50" is flagged, and told to move it.
 - **A decimal point** needs a digit before it, and one or two after: not "₹.75" or "₹48.500".
 - **The page doesn't do sums in a sentence.** It asks for the worked-out amount when a percentage
   ("%", "percent" or "per cent") has "of" or "on" after it and before the amount, or when the amount

@@ -183,8 +183,7 @@ fn Gist.read_terms(edit self, edit reader: Reader, flats: [Flat]) -> Rule {
   reader.drop_brackets_ahead()
   while reader.accept("to be") or (not reader.sees(among) and reader.accept(links)) {}
 
-  no_method =
-    reader.problem("Say how it's shared: “shared equally”, “shared by area” or “per flat”.")
+  no_method = @ask_for_method(reader)
   first = reader.at
   has_verb = reader.accept(verbs)
   rate = if has_verb { none } else { @read_rate(edit reader, flats) }
@@ -204,6 +203,17 @@ fn Gist.read_terms(edit self, edit reader: Reader, flats: [Flat]) -> Rule {
   if not has_verb and measure is none and not names_one_flat { fail no_method }
   method: Method = if rate is none { :shared } else { :rate }
   Rule { amount: 0, method, measure: measure else :flats, payers }
+}
+
+fn Gist.ask_for_method(self, reader: Reader) -> Problem {
+  if tokenize(unjoined(@title)).all(token => token.text != "per") {
+    return reader.problem("Say how it's shared: “shared equally”, “shared by area” or “per flat”.")
+  }
+
+  // The name's "per" may not be a rate, as in "Painting as per AGM".
+  @title_problem(
+    "Put “per …” after the amount, as in “₹3.50 per sq ft” or “₹500 per flat”. If the amount is a total, add “shared equally” or the like."
+  )
 }
 
 fn Gist.read_rate(edit self, edit reader: Reader, flats: [Flat]) -> Measure? {
