@@ -22,27 +22,25 @@ It's written in Stet, whose pages are experimental, and has only been tried in C
     stet prove          # proves the claims
     stet release        # writes the site to site/dist
 
-## Open questions for the owner
+## Limits
 
-Each of these is billed today with no flag, and can give a wrong bill. Should it be flagged? That
-would also stop some lines that are right. The figures are for the example's flats.
+These get no flag, so glance at the strip under the building. The figures are for the example's
+flats.
 
-2. **A name that says more than the rest does.** "Tower B lift ₹900 shared equally" and "Wing B lift
-   ₹900 shared among wing A" bill wing A. "Fee for rented flats ₹200 per flat except shops" bills 25
-   flats. "Paint per flat ₹500 shared equally" raises ₹500, and "3 tankers @ ₹1,800" raises ₹1,800.
-4. **How far a wing or an "except" reaches.** "Wing B and first floor" takes in wing A's first
-   floor. "Wing B except the ground floor plus rented flats" excepts the rented flats.
-6. **A part that does nothing.** "Except floors 1 and 22" bills the 2nd floor, though there's no
-   22nd. Nor is one of several included groups flagged if it's empty, or an excepted flat that has
-   no parking under a rule that goes by parking.
-7. **Slips in the list of flats.** A-1 and A-001 get a bill each. "1 parkng" is a word of your own,
-   so that flat pays for no parking.
-   A-11/12 is door 12 in a wing A-11, and G1/G2 is in a wing G1.
-
-And should the page do more to keep a sheet? Until it does, save a copy now and then.
-
-9. **A browser that's killed** can lose the last minute's typing. Stet has safer storage, but sheets
-   would have to be moved there, and an older version of the page wouldn't find them.
+- **A name can say more than its rule does, and the rule is what's billed.** "Tower B lift ₹900
+  shared equally" and "Wing B lift ₹900 shared among wing A" bill wing A. "Fee for rented flats ₹200
+  per flat except shops" bills 25 flats. "Paint per flat ₹500 shared equally" raises ₹500.
+- **"Wing B and first floor"** takes in wing A's first floor. "Wing B except the ground floor plus
+  rented flats" excepts the rented flats.
+- **A part of a rule may do nothing.** "Except floors 1 and 22" passes, though there's no 22nd. So
+  does an empty group among several included ones, or excepting a flat that has none of what the
+  rule goes by.
+- **A-1 and A-001 are two flats,** since shop 1 and flat 001 can both exist. A-11/12 is door 12 in a
+  wing A-11, and G1/G2 is in a wing G1.
+- **"1 parkng" is a word of your own,** so that flat pays for no parking.
+- **Only "shop" and "rented" are caught in the name's place.** In "A-001, office, 300 sq ft", the
+  office is the household's name.
+- **A browser that's killed** can lose the last minute's typing, so save a copy now and then.
 
 ## What's proved
 
@@ -112,9 +110,10 @@ limits on an amount, an area and a floor are checked at run time, as each is rea
 
 ## What's only tested
 
-- Reading a line: that a well-written one can be read at all, and which flat or rule it gives.
-  Besides the examples, [whole_sheet.tests](site/src/whole_sheet.tests) makes up societies and
-  sentences, and compares their bills with a plain model's.
+- Reading a line: that a well-written one can be read at all, which flat or rule it gives, and that
+  no number is billed unless it's marked as rupees. Besides the examples,
+  [whole_sheet.tests](site/src/whole_sheet.tests) makes up societies and sentences, and compares
+  their bills with a plain model's.
 - The wording of the flags, the strip and the explanations, including how areas and counts are
   written.
 - All that the page draws, prints, saves or exports. That includes which expense the cursor is on,
@@ -140,8 +139,8 @@ limits on an amount, an area and a floor are checked at run time, as each is rea
 - **Brackets around who pays** are flagged if ignoring them could change the meaning, as in "wing A
   (shops and rented flats)" or "all flats (except shops) in wing B". So is the last with commas.
 - **A floor that's in doubt** is flagged: "shared from the 1st floor", "above the ground and first
-  floors", "between the 1st and 4th floors", or "flat 3 and the ground floor" where there's a flat 3.
-  Write "among floors 1 to 4" or "among floors 1 and 4". In a name, "between" is just a word.
+  floors", "between the 1st and 4th floors", or "flat 3 and the ground floor" where there's a flat
+  3. Write "among floors 1 to 4" or "among floors 1 and 4". In a name, "between" is just a word.
 - **"Shared by shops, wing A and B-101"** is flagged, since the shops may be payers or the measure.
 - **An exception in the name lets nobody off,** so "Lift (except ground floor)" is flagged unless
   the words for who pays have an exception too. The two aren't compared. That's any name with
@@ -151,7 +150,8 @@ limits on an amount, an area and a floor are checked at run time, as each is rea
   sentence doesn't say who pays.
 - **A name that mentions a wing** is flagged unless the words for who pays name a wing or a flat
   before any "except", or are just "all flats", "everyone" or the like. "Per flat" and "each flat"
-  don't say who pays. It takes the word "wing" to mention one, so "Tower B lift" doesn't.
+  don't say who pays. It takes the word "wing" to mention one, so "Tower B lift" doesn't. This holds
+  for "Lift (except wing A)" too, even "among all flats except wing A", so reword such a name.
 - **"Among parking spaces"** or "among all taps" is flagged if any flat in the list has more than
   one. Write "shared by parking" or "among flats with parking". After "except", it means the flats.
 - **"Wing A and wing B above the ground floor"** leaves out both ground floors. Write "plus" in
@@ -185,8 +185,7 @@ limits on an amount, an area and a floor are checked at run time, as each is rea
 - **A pasted row's second cell is its name,** commas and all, if the row has two or more tabs. So
   "Shah, 4 taps" there is just a name. Anywhere else, a comma ends the name.
 - **A household that's named just "shop" or "rented"** is flagged, and so is a pasted "Shah,
-  rented", unless the line also gives that word as a detail. Other words aren't caught, so in "A-001,
-  office, 300 sq ft" the office is the household's name.
+  rented", unless the line also gives that word as a detail.
 - **A dash that touches the amount is a minus sign,** unless it comes straight after a letter, a
   digit, ":", ")", "." or "-". So "Refund (-₹500)" is flagged, while "Lift - ₹500", "Lift-₹500" and
   "Lift:-₹500" are billed.
@@ -199,7 +198,7 @@ limits on an amount, an area and a floor are checked at run time, as each is rea
   to download, exactly as it was. The notice outlasts edits and reloads until it's dismissed. If
   nothing has been saved over that text, it comes back the next time that the page opens.
 - **A remark** begins with `#` and a space.
-- **Limits:** an expense is from ₹0 to ₹100 crore, an area or a count is at most 1,00,000, and the
+- **Sizes:** an expense is from ₹0 to ₹100 crore, an area or a count is at most 1,00,000, and the
   top floor is the 99th. There are no credits, arrears or payments.
 
 ## Stet's parts
