@@ -32,6 +32,8 @@ const among = "among|amongst|between|across|for|from|to|paid by|charged to"
 const areas = "area|carpet area|floor area|size"
 const links = ":|(|,|=|-|–|—|of|at|is|are|to be|charged"
 
+const ask_for_amount = "Give the amount after the name, with ₹ or Rs before it, as in “Rs 12,500”."
+
 // If the title mentions a wing, the payers name a wing or a flat, or are everyone. If it excepts
 // some flats, so do they.
 spec fn suits_title(payers: Payers, title: Str, flats: [Flat]) -> Bool {
@@ -54,8 +56,7 @@ pub fn read_sentence(line: Str, flats: [Flat], edit gist: Gist) -> Rule fails Pr
   }
 
   // The rest is read even without an amount, so that its flats can already be shaded.
-  no_amount =
-    reader.problem("Give the amount after the name, with ₹ or Rs before it, as in “Rs 12,500”.")
+  no_amount = reader.problem(ask_for_amount)
   rule = gist.read_terms(edit reader, flats) catch problem {
     fail if amount is none { no_amount } else { problem }
   }
@@ -124,6 +125,7 @@ fn Gist.read_amount(edit self, edit reader: Reader) -> Amount? {
     fail reader.problem("An expense can't be less than zero.")
   }
 
+  if not reader.is_at(:number) { fail reader.problem(ask_for_amount) }
   paise = reader.hundredths()
   scale = if reader.accept(lakhs) {
     100_000

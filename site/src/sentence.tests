@@ -289,7 +289,7 @@ const not_before: List<Text> = [
   "", "January ", "for flat ", "no. ", "@ ", "(", "$", "Rupees ", "hrs ",
 ]
 
-const not_after: List<Text> = ["", ",", ")", "/", "-", " only", " paise"]
+const not_after: List<Text> = ["", ",", ")", "/", "-", " only", " paise", " Rs", "₹"]
 
 test "a number is billed just if it's marked as rupees" (number: u16) {
   set_time_limit(120s)
