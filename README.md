@@ -139,8 +139,9 @@ limits on an amount, an area and a floor are checked at run time, as each is rea
 - **Brackets around who pays** are flagged if ignoring them could change the meaning, as in "wing A
   (shops and rented flats)" or "all flats (except shops) in wing B". So is the last with commas.
 - **A floor that's in doubt** is flagged: "shared from the 1st floor", "above the ground and first
-  floors", "between the 1st and 4th floors", or "flat 3 and the ground floor" where there's a flat
-  3. Write "among floors 1 to 4" or "among floors 1 and 4". In a name, "between" is just a word.
+  floors", or "flat 3 and the ground floor" where there's a flat 3.
+- **"Between the 1st and 4th floors"** is flagged, unless it's in the name. Write "among floors 1 to
+  4" or "among floors 1 and 4".
 - **"Shared by shops, wing A and B-101"** is flagged, since the shops may be payers or the measure.
 - **An exception in the name lets nobody off,** so "Lift (except ground floor)" is flagged unless
   the words for who pays have an exception too. The two aren't compared. That's any name with
@@ -196,7 +197,7 @@ limits on an amount, an area and a floor are checked at run time, as each is rea
   text. Use the keys, since the browser's own menus may show Undo and Redo greyed out.
 - **A kept sheet that can't be read** gives way to the example, with a notice that offers its text
   to download, exactly as it was. The notice outlasts edits and reloads until it's dismissed. If
-  nothing has been saved over that text, it comes back the next time that the page opens.
+  nothing has been saved over that text by then, the notice is back when the page next opens.
 - **A remark** begins with `#` and a space.
 - **Sizes:** an expense is from ₹0 to ₹100 crore, an area or a count is at most 1,00,000, and the
   top floor is the 99th. There are no credits, arrears or payments.

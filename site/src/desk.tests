@@ -47,7 +47,7 @@ test "the letterhead is on the bill" {
     == ["Mogra CHS Mahim Maintenance bill", "Due by Friday Pay by UPI."]
 }
 
-test "the browser's undo takes back an edit, and its charges" {
+test "undo takes back an edit, and its charges" {
   tab = open_sheet()
   tab.press_in(expenses_field, "ctrl+a")
   tab.press("backspace")
