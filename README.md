@@ -15,12 +15,50 @@ charge for how it was worked out. **How to write** shows what a sentence can say
 printed, copied as a message or downloaded as a spreadsheet. There's no server: the sheet is kept in
 your browser, and **File** saves a copy or starts your own society.
 
+**Accounts** keeps what each flat owes and has paid, and **File** starts the next period from it.
+
 It's written in Stet, whose pages are experimental, and has only been tried in Chromium.
 
     stet run --watch    # serves the page
     stet test           # runs the tests, which need Chromium
     stet prove          # proves the claims
     stet release        # writes the site to site/dist
+
+## Accounts
+
+    A-101 owes ₹5,000
+    A-101 owes ₹100 interest
+    B-101 has ₹1,000 in advance
+    A-102 paid ₹1,500, cheque 104233
+    B-101 credited ₹500, bought the pump's belt
+    Interest 21% a year for 1 month
+
+The first three are brought forward from earlier periods. Each of the first five names one listed
+flat, and may end with a comma and a note for its bill. A flat's lines add up, in any order. Any
+other line is flagged and counts for nothing, as is any interest line after the first.
+
+- **Interest** is simple, at 0 to 100% with up to two decimals, for 1 to 12 whole months. It's
+  charged on the arrears brought forward, less any advance brought forward, and rounded to the
+  nearest paisa, halves up. Old interest and this period's charges bear none, and this period's
+  payments and credits don't lessen it.
+- **A bill** has its charges and their subtotal, its account's lines, any new interest, and the
+  balance as "Total payable". A flat that's ahead has ₹0.00 payable, and is told its advance.
+- **The summary** adds each flat's balance, and the totals due and in advance. The spreadsheet adds
+  Brought forward, Interest, Paid, Credited and Balance, with an advance as a negative number.
+- **Start the next period** refuses while any line is flagged, or if it would carry an amount over
+  ₹100 crore. Otherwise it asks, downloads a copy of the closing sheet, and clears "Bills are for"
+  and "Due by". Accounts becomes the interest line, and each flat's arrears, unpaid interest or
+  advance. Advances, payments and credits settle interest first. Unpaid charges join the arrears,
+  and unpaid interest stays interest.
+- **An expense is flagged, and pointed to Accounts,** if its name has only the words refund,
+  payment, paid, received, credit, discount, advance and arrears, singular or plural.
+
+These must always hold:
+
+- Starting the next period neither loses nor makes a paisa: each flat's balance brought forward is
+  exactly its closing balance.
+- Interest is never charged on interest, however many periods pass.
+- A flat's account line never changes any share of an expense, or another flat's balance.
 
 ## Limits
 
@@ -30,6 +68,10 @@ flats.
 - **A name can say more than its rule does, and the rule is what's billed.** "Tower B lift ₹900
   shared equally" and "Wing B lift ₹900 shared among wing A" bill wing A. "Fee for rented flats ₹200
   per flat except shops" bills 25 flats. "Paint per flat ₹500 shared equally" raises ₹500.
+- **A payment or a refund under any other name is billed as a charge.** "Cheque received ₹5,000 from
+  A-101" and "Refund of deposit ₹500 to A-101" both bill A-101.
+- **A note in Accounts is only shown.** "A-101 paid ₹500, and ₹200" counts ₹500, and "A-101 owes
+  ₹100, interest" is arrears, which bear interest.
 - **"Wing B and first floor"** takes in wing A's first floor. "Wing B except the ground floor plus
   rented flats" excepts the rented flats.
 - **A part of a rule may do nothing.** "Except floors 1 and 22" passes, though there's no 22nd. So
@@ -190,17 +232,25 @@ limits on an amount, an area and a floor are checked at run time, as each is rea
 - **A dash that touches the amount is a minus sign,** unless it comes straight after a letter, a
   digit, ":", ")", "." or "-". So "Refund (-₹500)" is flagged, while "Lift - ₹500", "Lift-₹500" and
   "Lift:-₹500" are billed.
-- **Expenses and Flats each have their own undo,** of up to 1,000 steps, which outlasts a visit to
-  another part. Ctrl+Z undoes, and Ctrl+Shift+Z or Ctrl+Y redoes, in just the part that's open, and
-  the result is saved. A run of typing is one step. Undo starts afresh on a reload, when **File**
-  replaces the sheet, or when another tab changes it, so it never brings back a replaced sheet's
-  text. Use the keys, since the browser's own menus may show Undo and Redo greyed out.
+- **A line in Accounts begins with just the flat's number,** and no name. A flat that's listed twice
+  keeps its account, as it keeps its bill. An interest line that can't be read isn't the first one.
+- **"A-101 paid ₹1, 500"** is flagged, since its note may be the rest of its amount.
+- **A flat with no line in Accounts** has no subtotal on its bill. Accounts counts as empty if it
+  has only blanks and remarks.
+- **The next period's Accounts has no remarks or notes,** which stay in the downloaded copy. If
+  another tab changes the sheet while you're being asked, the period isn't started.
+- **Expenses, Flats and Accounts each have their own undo,** of up to 1,000 steps, which outlasts a
+  visit to another part. Ctrl+Z undoes, and Ctrl+Shift+Z or Ctrl+Y redoes, in just the part that's
+  open, and the result is saved. A run of typing is one step. Undo starts afresh on a reload, when
+  **File** replaces the sheet or starts the next period, or when another tab changes it, so it never
+  brings back a replaced sheet's text. Use the keys, since the browser's own menus may show Undo and
+  Redo greyed out.
 - **A kept sheet that can't be read** gives way to the example, with a notice that offers its text
   to download, exactly as it was. The notice outlasts edits and reloads until it's dismissed. If
   nothing has been saved over that text by then, the notice is back when the page next opens.
 - **A remark** begins with `#` and a space.
-- **Sizes:** an expense is from ₹0 to ₹100 crore, an area or a count is at most 1,00,000, and the
-  top floor is the 99th. There are no credits, arrears or payments.
+- **Sizes:** an expense, or a line in Accounts, is from ₹0 to ₹100 crore. An area or a count is at
+  most 1,00,000, and the top floor is the 99th.
 
 ## Stet's parts
 
