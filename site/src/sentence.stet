@@ -3,13 +3,15 @@ import unicode
 import ./arithmetic { refuse_sum }
 import ./flat { Flat, Measure }
 import ./flat_line { read_number }
-import ./money { Amount, Rupees }
+import ./money { Amount }
 import ./nouns { singular }
 import ./payers { Payers }
 import ./payers_phrase {
   equally, everyone, except, in_proportion, read_feature, read_payers, refuse_between_floors,
 }
-import ./reader { Mark, Problem, Reader, Role, square_feet }
+import ./reader {
+  Mark, Problem, Reader, Role, crores, currency, currency_after, lakhs, square_feet,
+}
 import ./sharing { Method, Rule }
 import ./tokens { tokenize }
 
@@ -22,10 +24,6 @@ pub data Gist {
   marks: List<Mark> = [],
 }
 
-const currency = "₹|rs|inr"
-const currency_after = "/ -|rupees"
-const lakhs = "lakh|lakhs|lac|lacs"
-const crores = "crore|crores|cr"
 const verbs = "shared|split|divided"
 const per = "per|for each|for every"
 const among = "among|amongst|between|across|for|from|to|paid by|charged to"
@@ -126,18 +124,7 @@ fn Gist.read_amount(edit self, edit reader: Reader) -> Amount? {
   }
 
   if not reader.is_at(:number) { fail reader.problem(ask_for_amount) }
-  paise = reader.hundredths()
-  scale = if reader.accept(lakhs) {
-    100_000
-  } else if reader.accept(crores) {
-    10_000_000
-  } else {
-    1
-  }
-
-  reader.accept(currency_after)
-  too_large = reader.problem_from(first, "An expense can't be more than ₹100 crore.")
-  amount = Amount.of(Rupees.units(paise.checked_mul(scale) else fail too_large)) else fail too_large
+  amount = reader.amount(first, "An expense")
   @mark(:amount, reader, first)
   @total = amount
   refuse_sum(reader.line, reader.span_from(first))

@@ -1,5 +1,5 @@
 import ./fixtures { charges, flag, six_flats }
-import ./money { with_indian_commas }
+import ./money { Rupees, with_indian_commas }
 
 fn read_back(line: Str) -> Text {
   var gist = Gist {}
