@@ -58,6 +58,13 @@ pub const small_expenses = """
   Parking ₹300 per parking space
   """
 
+// These have three, two and five tenths of the area.
+pub const three_flats = """
+  A-101 Kulkarni, 600 sq ft
+  A-102 Shah, 400 sq ft
+  B-101 Desai, 1,000 sq ft
+  """
+
 // Opens the page on a sheet that was saved earlier.
 pub fn open_sheet(expenses: Str = small_expenses, flats: Str = small_flats) -> BrowserTab {
   letterhead = Letterhead { society: "Tulsi CHS", period: "March 2027", due: "15 March" }
