@@ -16,7 +16,7 @@ import ./unreadable { UnreadableNotices }
 // A whole sheet is only replaced once the treasurer has agreed to it.
 claim before books.replace_sheet(_) { dialog.confirm returned true }
 
-// Apart from that, it's only changed by way of the three parts that can be typed in. The last two
+// Apart from that, it's only changed by way of the four parts that can be typed in. The last two
 // here save to another slot.
 claim never uses Storage.set except [
   books.replace_sheet,

@@ -1,7 +1,7 @@
 import json
 import test_tabs { BrowserTab, css, open_blank_tab, open_tab, role, wait }
 import ./example { example_sheet }
-import ./fixtures { expenses_field, flats_field, open_sheet }
+import ./fixtures { accounts_field, expenses_field, flats_field, open_sheet }
 
 with test_tabs
 
@@ -38,6 +38,7 @@ test "in any field, undo leaves alone what another tab has written since" {
   fields: List<(Text, Text)> = [
     ("Expenses", expenses_field),
     ("Flats", flats_field),
+    ("Accounts", accounts_field),
     ("Letterhead", "Society"),
     ("Letterhead", "Due by"),
   ]

@@ -3,10 +3,11 @@ import ./books
 import ./history { Way }
 import ./sheet { Part, lines_of }
 
-pub table Section | label: Str {
-  expenses        | "Expenses"
-  flats           | "Flats"
-  letterhead      | "Letterhead"
+pub table Section | label: Str | part: Part? {
+  expenses        | "Expenses" | :expenses
+  flats           | "Flats" | :flats
+  accounts        | "Accounts" | :accounts
+  letterhead      | "Letterhead" | none
 }
 
 pub table Document | label: Str {
@@ -20,6 +21,7 @@ pub var document = Document.summary
 // The line of each text that the cursor is on. The page opens on the example's lift repairs.
 pub var expense_line = 1
 pub var flat_line = 0
+pub var account_line = 0
 
 // This is a name and not a position, so that the same bill stays open as flats are added above it.
 var chosen_flat = ""
@@ -27,7 +29,7 @@ var chosen_flat = ""
 // While this is true, the bill explains the charge of whichever expense the cursor is on.
 pub var is_explaining = false
 
-pub live expense = if @section == :flats { none } else { books.ledger.expense_on(@expense_line) }
+pub live expense = if @section is :flats | :accounts { none } else { books.ledger.expense_on(@expense_line) }
 pub live entry = if @section == :flats { books.register.entry_on(@flat_line) } else { none }
 
 pub live listed_flat = match @entry?.outcome {
@@ -63,6 +65,8 @@ pub fn point_at_flat(line: Int) {
   if @listed_flat is some(flat) { @chosen_flat = flat.name }
 }
 
+pub fn point_at_account(line: Int) { @account_line = line }
+
 pub fn choose_flat(name: Str) {
   @chosen_flat = name
   @flat_line = books.register.line_of_name.get(name) else return
@@ -88,21 +92,31 @@ pub fn edit_flat(line: Int) {
   put_cursor_after("flats", books.flats_text, line)
 }
 
+pub fn edit_account(line: Int) {
+  (@section, @account_line) = (Section.accounts, line)
+  put_cursor_after("accounts", books.accounts_text, line)
+}
+
 // Undoes or redoes a step in the part that's open, and shows where. It returns false in the
 // letterhead, whose undo is the browser's.
 pub fn retrace(way: Way) -> Bool {
-  if @section == :letterhead { return false }
-  part: Part = if @section == :flats { :flats } else { :expenses }
+  part = @section.part else return false
   draft = books.retrace(part, way) else return true
   line = lines_of(draft.before).size - 1
-  if part == :flats { point_at_flat(line) } else { point_at_expense(line) }
+  match part {
+    :expenses => point_at_expense(line)
+    :flats => point_at_flat(line)
+    :accounts => point_at_account(line)
+  }
+
   put_cursor(part.name, draft.before, line)
   true
 }
 
 // A sheet that has no flats yet opens where they're listed.
 pub fn start_over() {
-  (@document, @expense_line, @flat_line, @is_explaining) = (Document.summary, 0, 0, false)
+  (@document, @is_explaining) = (Document.summary, false)
+  (@expense_line, @flat_line, @account_line) = (0, 0, 0)
   if books.flats_text.is_blank() { edit_flat(0) } else { edit_expense(0) }
 }
 

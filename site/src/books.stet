@@ -1,5 +1,6 @@
 // The sheet that's open, and all that's worked out from it.
 import storage
+import ./accounts { Accounts }
 import ./example { example_sheet }
 import ./history { Draft, Edit, History, Way }
 import ./ledger { Ledger }
@@ -24,12 +25,16 @@ task report_unreadable_sheet {
 pub live sheet = @saved.value
 pub live expenses_text = @sheet.expenses
 pub live flats_text = @sheet.flats
+pub live accounts_text = @sheet.accounts
 pub live letterhead = @sheet.letterhead
 
 pub live register = read_register(lines_of(@flats_text))
 pub live ledger = Ledger(@register.flats, lines_of(@expenses_text))
 pub live bills = @ledger.bills()
-pub live flagged_count = @ledger.flagged().size + @register.flagged_count()
+pub live accounts = Accounts(@register, lines_of(@accounts_text))
+
+pub live flagged_count =
+  @ledger.flagged().size + @register.flagged_count() + @accounts.flagged_count()
 
 pub fn write_part(part: Part, text: Str) { @saved.change(sheet => sheet.write(part, text)) }
 

@@ -3,7 +3,7 @@ import json
 import random
 import test_tabs { BrowserTab, role }
 import ./attention { Section }
-import ./fixtures { expenses_field, flats_field, open_sheet, small_expenses }
+import ./fixtures { accounts_field, expenses_field, flats_field, open_sheet, small_expenses }
 
 with test_tabs
 
@@ -20,14 +20,14 @@ fn Versions.write(edit self, text: Str) {
 }
 
 fn afresh(kept: Sheet) -> List<Versions> {
-  [Versions { texts: [kept.expenses] }, Versions { texts: [kept.flats] }]
+  [kept.expenses, kept.flats, kept.accounts].map(text => Versions { texts: [text] })
 }
 
 fn kept_sheet(tab: BrowserTab) -> Sheet {
   json.try_decode<Sheet>(tab.stored(:local, "sheet") else "") else panic("a sheet is kept")
 }
 
-const fields: List<Text> = [expenses_field, flats_field, "Society"]
+const fields: List<Text> = [expenses_field, flats_field, accounts_field, "Society"]
 
 test "undo goes back through the open part's own texts, and touches nothing else" {
   set_time_limit(180s)
@@ -48,7 +48,12 @@ test "undo goes back through the open part's own texts, and touches nothing else
   var parts = afresh(kept_sheet(tab)), open = 0
   for number, step in steps {
     head = kept_sheet(tab).letterhead
-    other = Sheet { expenses: "# Expenses {number}", flats: "# Flats {number}" }
+    other = Sheet {
+      expenses: "# Expenses {number}",
+      flats: "# Flats {number}",
+      accounts: "# Accounts {number}",
+    }
+
     match step {
       :add_line => {
         tab.press_in(fields[open], "ctrl+end")
@@ -69,7 +74,7 @@ test "undo goes back through the open part's own texts, and touches nothing else
         if edit parts.get(open) is some(part) and part.at + 1 < part.texts.size { part.at += 1 }
       }
       :visit => {
-        open = (open + 1 + dice.below(2)) % 3
+        open = (open + 1 + dice.below(3)) % 4
         tab.click(role(:tab, Section.all[open].label))
       }
       :reload => {
@@ -90,9 +95,10 @@ test "undo goes back through the open part's own texts, and touches nothing else
 
     kept = kept_sheet(tab)
     meant = parts.map(part => part.texts[part.at])
-    expect (number, step, kept.expenses, kept.flats) == (number, step, meant[0], meant[1])
-    if open < 2 { expect tab.value(fields[open]) == meant[open] }
-    if open < 2 and step is :undo | :redo { expect kept.letterhead == head }
+    expect (number, step, kept.expenses, kept.flats, kept.accounts)
+      == (number, step, meant[0], meant[1], meant[2])
+    if open < 3 { expect tab.value(fields[open]) == meant[open] }
+    if open < 3 and step is :undo | :redo { expect kept.letterhead == head }
   }
 }
 

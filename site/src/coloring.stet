@@ -1,10 +1,12 @@
 // What the editor shows of each line: its colored pieces, and a note in the margin.
+import ./accounts { Accounts }
 import ./flat { floor_name }
 import ./ledger { Ledger }
 import ./money { in_figures }
 import ./reader { Mark, Problem, Role }
 import ./register { Register }
 import ./sheet { lines_of }
+import ./wording { describe_rate }
 
 pub data Piece { text: Text, role: Role? = none }
 
@@ -39,15 +41,29 @@ pub fn color_flats(text: Str, register: Register) -> List<ColoredLine> {
   colored
 }
 
+pub fn color_accounts(text: Str, accounts: Accounts) -> List<ColoredLine> {
+  var colored = lines_of(text).map(line => as_remark(line))
+  for entry in accounts.lines {
+    (line, marks) = (entry.sentence, entry.marks)
+    colored[entry.line] = match entry.outcome {
+      :counted(:posting(posting)) => as_understood(line, marks, in_figures(posting.amount))
+      :counted(:terms(terms)) => as_understood(line, marks, describe_rate(terms))
+      :flagged(problem) => as_flagged(line, marks, problem, note: "Not counted")
+    }
+  }
+
+  colored
+}
+
 fn as_remark(line: Str) -> ColoredLine { ColoredLine { pieces: [Piece { text: line }] } }
 
 fn as_understood(line: Str, marks: [Mark], note: Str) -> ColoredLine {
   ColoredLine { pieces: cut_up(line, marks), status: :understood, note }
 }
 
-fn as_flagged(line: Str, take marks: List<Mark>, problem: Problem) -> ColoredLine {
+fn as_flagged(line: Str, take marks: List<Mark>, problem: Problem, note: Str = "Not billed") -> ColoredLine {
   marks.push(Mark { role: :mistake, span: problem.span })
-  ColoredLine { pieces: cut_up(line, marks), status: :flagged, note: "Not billed" }
+  ColoredLine { pieces: cut_up(line, marks), status: :flagged, note }
 }
 
 // Where marks overlap, the later one wins.

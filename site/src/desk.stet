@@ -5,7 +5,7 @@ import ./attention { Section }
 import ./books
 import ./building { Building }
 import ./caption { Caption }
-import ./coloring { color_expenses, color_flats }
+import ./coloring { color_accounts, color_expenses, color_flats }
 import ./editor { Editor }
 import ./letterhead_form { LetterheadForm }
 import ./phrasebook { Phrasebook }
@@ -35,6 +35,7 @@ pub view Desk() {
       match attention.section {
         :expenses => <ExpensesEditor/>
         :flats => <FlatsEditor/>
+        :accounts => <AccountsEditor/>
         :letterhead => <LetterheadForm/>
       }
     </tabs.Panel>
@@ -69,5 +70,20 @@ view FlatsEditor() {
     on.blur={books.end_run(:flats)}
     on.retrace={_ = attention.retrace(value)}
     on.move={attention.point_at_flat(value)}
+  />
+}
+
+view AccountsEditor() {
+  <Editor
+    id="accounts"
+    aria-label="Accounts, one entry to a line"
+    placeholder="Write what a flat owes or has paid, such as\nA-101 owes Rs 5,000\nA-102 paid Rs 1,500, cheque 104233"
+    text={books.accounts_text}
+    lines={color_accounts(books.accounts_text, books.accounts)}
+    cursor_line={attention.account_line}
+    on.write={books.type_in(:accounts, value)}
+    on.blur={books.end_run(:accounts)}
+    on.retrace={_ = attention.retrace(value)}
+    on.move={attention.point_at_account(value)}
   />
 }

@@ -68,7 +68,7 @@ action open_file(file: File) {
 fn ask_to_replace(sheet: Sheet, description: Str) {
   is_sure = await dialog.confirm(
     "Replace this sheet with {description}?",
-    detail: "Its flats, expenses and letterhead will be lost, unless you've saved a copy.",
+    detail: "Its flats, expenses, accounts and letterhead will be lost, unless you've saved a copy.",
     accept: "Replace",
     is_destructive: true,
   )

@@ -41,6 +41,7 @@ pub fn flag(line: Str, flats: Str = example_sheet.flats) -> Text {
 
 pub const expenses_field = "Expenses, one to a line"
 pub const flats_field = "Flats, one to a line"
+pub const accounts_field = "Accounts, one entry to a line"
 
 // The same six flats, as they'd be typed.
 pub const small_flats = """
@@ -58,18 +59,35 @@ pub const small_expenses = """
   Parking ₹300 per parking space
   """
 
-// These have three, two and five tenths of the area.
+pub const maintenance = "Maintenance ₹10,000 shared by area"
+
+// Their shares of that are ₹3,000, ₹2,000 and ₹5,000.
 pub const three_flats = """
   A-101 Kulkarni, 600 sq ft
   A-102 Shah, 400 sq ft
   B-101 Desai, 1,000 sq ft
   """
 
+pub const march_accounts = """
+  Interest 21% a year for 1 month
+  A-101 owes ₹5,000
+  A-101 owes ₹100 interest
+  A-101 paid ₹150, cheque 104233
+  A-102 paid Rs 1,500
+  A-102 paid ₹1,000, UPI 12 Jan
+  B-101 has ₹1,000 in advance
+  B-101 credited ₹500, bought the pump's belt
+  """
+
+pub fn open_accounts(accounts: Str = march_accounts) -> BrowserTab {
+  open_sheet(maintenance, three_flats, accounts)
+}
+
 // Opens the page on a sheet that was saved earlier.
-pub fn open_sheet(expenses: Str = small_expenses, flats: Str = small_flats) -> BrowserTab {
+pub fn open_sheet(expenses: Str = small_expenses, flats: Str = small_flats, accounts: Str = "") -> BrowserTab {
   letterhead = Letterhead { society: "Tulsi CHS", period: "March 2027", due: "15 March" }
   tab = open_blank_tab()
-  tab.store(:local, "sheet", json.encode(Sheet { expenses, flats, letterhead }))
+  tab.store(:local, "sheet", json.encode(Sheet { expenses, flats, accounts, letterhead }))
   tab.visit("/")
   tab
 }

@@ -30,6 +30,14 @@ pub view Flags() {
           on.open={attention.edit_flat(entry.line)}
         />
       }
+      for entry in books.accounts.lines {
+        :flagged(problem) = entry.outcome else continue
+        <Flag
+          title="Line {entry.line + 1} of the accounts"
+          reason={problem.message}
+          on.open={attention.edit_account(entry.line)}
+        />
+      }
     </ul>
   </section>
 }

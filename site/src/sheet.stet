@@ -19,24 +19,39 @@ pub fn Letterhead.heading(self, kind: Str) -> Text {
   if @period.is_blank() { kind } else { "{kind} for {@period}" }
 }
 
-pub data Sheet { expenses: Text, flats: Text, letterhead: Letterhead = Letterhead {} }
+pub data Sheet {
+  expenses: Text,
+  flats: Text,
+  accounts: Text = "",
+  letterhead: Letterhead = Letterhead {},
+}
+
 pub Sheet is Json
 
 // The parts that are written a line at a time.
-pub type Part = expenses | flats
+pub type Part = expenses | flats | accounts
 
 pub fn Sheet.write(edit self, part: Part, text: Str) {
   // The other parts stay as they were.
   claim part == :expenses or @expenses == old @expenses
   claim part == :flats or @flats == old @flats
+  claim part == :accounts or @accounts == old @accounts
   claim @letterhead == old @letterhead
   claim @text_of(part) == text
 
-  if part == :expenses { @expenses = text } else { @flats = text }
+  match part {
+    :expenses => @expenses = text
+    :flats => @flats = text
+    :accounts => @accounts = text
+  }
 }
 
 pub fn Sheet.text_of(self, part: Part) -> Str {
-  if part == :expenses { @expenses } else { @flats }
+  match part {
+    :expenses => @expenses
+    :flats => @flats
+    :accounts => @accounts
+  }
 }
 
 // Unlike `Str.lines`, this keeps an empty last line, where the cursor can be.

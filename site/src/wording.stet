@@ -1,4 +1,5 @@
-// Puts flats and rules into sentences.
+// Puts flats, rules and accounts into sentences.
+import ./account_line { Terms }
 import ./flat { Flat, Measure, Quantity, floor_name, parking }
 import ./money { in_figures }
 import ./sharing { Rule, Split }
@@ -45,6 +46,8 @@ fn basis(measure: Measure) -> Text {
     :feature(_) => "by {measure.units()}"
   }
 }
+
+pub fn describe_rate(terms: Terms) -> Text { "{terms.rate.text().without_trailing_zeros()}% a year" }
 
 pub fn draft_notice(flagged_count: Int) -> Text {
   "Draft: {flagged_count.with_noun("flagged line is", "flagged lines are")} not yet in the bills."
