@@ -31,6 +31,7 @@ pub var is_explaining = false
 
 pub live expense = if @section is :flats | :accounts { none } else { books.ledger.expense_on(@expense_line) }
 pub live entry = if @section == :flats { books.register.entry_on(@flat_line) } else { none }
+pub live account_entry = if @section == :accounts { books.accounts.entry_on(@account_line) } else { none }
 
 pub live listed_flat = match @entry?.outcome {
   some(:listed(position)) => books.register.flats.get(position)
@@ -65,7 +66,10 @@ pub fn point_at_flat(line: Int) {
   if @listed_flat is some(flat) { @chosen_flat = flat.name }
 }
 
-pub fn point_at_account(line: Int) { @account_line = line }
+pub fn point_at_account(line: Int) {
+  @account_line = line
+  if @account_entry?.posting() is some(posting) { choose_flat(posting.flat) }
+}
 
 pub fn choose_flat(name: Str) {
   @chosen_flat = name

@@ -1,13 +1,18 @@
-// The building at dusk, with a light on in each flat that pays the rule under the cursor.
+// The building at dusk, with a light on in each flat that pays the rule under the cursor, or in
+// the one whose account it's on.
 import ./attention
 import ./books
-import ./elevation { Light, Storey, lights, towers }
+import ./elevation { Light, Storey, light_one, lights, towers }
 import ./flat { Flat }
 import ./money { in_figures }
 
 pub view Building() {
   live wings = towers(books.ledger.flats)
-  live lit = lights(attention.expense, books.ledger.flats)
+  live lit = if attention.account_entry?.posting() is some(posting) {
+    light_one(posting.flat, books.ledger.flats)
+  } else {
+    lights(attention.expense, books.ledger.flats)
+  }
 
   <div
     class="scene"
@@ -49,13 +54,18 @@ view Row(storey: Storey, lit: [Light]) {
 view Home(flat: Flat, light: Light) {
   pays = if light is :paying(share, _) { " pays {in_figures(share)}" } else { "" }
   label = "{flat.label()}{pays}"
+  glow = match light {
+    :paying(_, percent) => percent
+    :named => 100
+    :off | :unpriced => 0
+  }
 
   <button
     type="button"
     class="plain home"
-    class.lit={light is :paying(_, _)}
+    class.lit={light is :paying(_, _) | :named}
     class.unpriced={light is :unpriced}
-    style.--glow="{if light is :paying(_, percent) { percent } else { 0 }}%"
+    style.--glow="{glow}%"
     aria-current={attention.marked_flat == flat.name}
     aria-label={label}
     data-tip={label}

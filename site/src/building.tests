@@ -1,5 +1,5 @@
 import test_tabs { css, role }
-import ./fixtures { expenses_field, flats_field, open_sheet }
+import ./fixtures { accounts_field, expenses_field, flats_field, open_accounts, open_sheet }
 
 with test_tabs
 
@@ -55,6 +55,25 @@ test "the flat under the cursor is outlined and described" {
   expect tab.texts(css(".caption")) == ["Flat B-301: Wing B, 3rd floor, 1,000 sq ft, rented"]
   tab.type(flats_field, "")
   expect tab.is_visible("The building rises here as you list its flats.")
+}
+
+test "a line of the accounts lights its flat and opens its bill, and any other line lights none" {
+  set_time_limit(120s)
+  tab = open_accounts(
+    "\nInterest 9.5% a year for 3 months\nA-101 paid 5\nB-101 paid ₹500, by UPI\nA-102 owes ₹90"
+  )
+  tab.click("Bills")
+  tab.click(role(:tab, "Accounts"))
+  tab.press_in(accounts_field, "ctrl+end")
+  expect tab.texts(css(".lit, .door-plate")) == ["A-102", "A-102"]
+  expect tab.texts(css(".caption")) == ["Flat A-102: Arrears brought forward, ₹90.00."]
+  tab.press("up")
+  expect tab.texts(css(".lit, .door-plate")) == ["B-101", "B-101"]
+  expect tab.texts(css(".caption")) == ["Flat B-101: Paid (by UPI), ₹500.00."]
+  for words in ["isn't counted. Give the amount", "9.5% a year for 3 months", "Write what a flat"] {
+    tab.press("up")
+    expect tab.count(css(".lit")) == 0 and tab.has_text(css(".caption"), words)
+  }
 }
 
 test "four towers of 22 floors are all in sight" {

@@ -30,6 +30,7 @@ test "the phrasebook opens and closes" {
   tab = open_sheet()
   tab.click("How to write")
   expect tab.is_visible("Who pays")
+  expect tab.has_text(css(".phrasebook"), "A-101 owes ₹100 interest")
   tab.press("escape")
   expect not tab.is_visible("Who pays")
 }

@@ -25,6 +25,7 @@ pub fn towers(flats: [Flat]) -> List<Tower> {
 pub type Light =
   | off
   | unpriced  // The sentence names this flat, but is flagged.
+  | named  // A line of the accounts is this flat's.
   | paying(share: Rupees, percent_of_largest: Int)
 
 // Returns a light for each flat.
@@ -53,4 +54,8 @@ pub fn lights(expense: Expense?, flats: [Flat]) -> List<Light> {
       Light.paying(split.shares[at], weights[at] * 100 / largest)
     }
   })
+}
+
+pub fn light_one(name: Str, flats: [Flat]) -> List<Light> {
+  flats.map(flat => if flat.name == name { Light.named } else { Light.off })
 }

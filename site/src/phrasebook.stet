@@ -52,6 +52,21 @@ const flat_phrases: List<Phrase> = [
   },
 ]
 
+const account_phrases: List<Phrase> = [
+  Phrase { text: "A-101 owes ₹5,000", meaning: "Arrears, brought forward from earlier periods." },
+  Phrase { text: "A-101 owes ₹100 interest", meaning: "Old interest, which bears none." },
+  Phrase { text: "B-101 has ₹1,000 in advance", meaning: "This is brought forward too." },
+  Phrase {
+    text: "A-102 paid ₹1,500, cheque 104233",
+    meaning: "Any flat's line can end with a comma and a note, which its bill shows.",
+  },
+  Phrase { text: "B-101 credited ₹500, bought the pump's belt" },
+  Phrase {
+    text: "Interest 21% a year for 1 month",
+    meaning: "Simple interest, on each flat's arrears less any advance. Write it just once.",
+  },
+]
+
 pub view Phrasebook(on.close) {
   <dialog.Sheet side={:right} aria-label="How to write" on.close={on.close()}>
     <div class="phrasebook">
@@ -68,6 +83,9 @@ pub view Phrasebook(on.close) {
       <h3>"A flat"</h3>
       <p>"Type a line for each, or paste a spreadsheet's columns: flat, name, area and parking."</p>
       <Phrases phrases={flat_phrases}/>
+      <h3>"Accounts"</h3>
+      <p>"Write a line for each thing that a flat owes or has paid, in any order."</p>
+      <Phrases phrases={account_phrases}/>
       <p>"A line that begins with # and a space is a note to yourself, and isn't billed."</p>
     </div>
   </dialog.Sheet>

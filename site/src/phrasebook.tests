@@ -1,3 +1,4 @@
+import ./accounts { Accounts }
 import ./example { example_sheet }
 import ./ledger { Ledger }
 import ./register { read_register }
@@ -10,4 +11,9 @@ test "every phrase in the phrasebook is understood" {
     + payer_phrases.map(phrase => "Lift ₹100 per flat for {phrase.text}")
   expect Ledger(flats, sentences).flagged().map(expense => expense.sentence) == []
   expect read_register(flat_phrases.map(phrase => phrase.text)).flagged_count() == 0
+}
+
+test "so is every line that it shows for Accounts" {
+  register = read_register(lines_of(example_sheet.flats))
+  expect Accounts(register, account_phrases.map(phrase => phrase.text)).flagged_count() == 0
 }

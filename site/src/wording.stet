@@ -1,5 +1,5 @@
 // Puts flats, rules and accounts into sentences.
-import ./account_line { Terms }
+import ./account_line { Posting, Terms }
 import ./flat { Flat, Measure, Quantity, floor_name, parking }
 import ./money { in_figures }
 import ./sharing { Rule, Split }
@@ -45,6 +45,18 @@ fn basis(measure: Measure) -> Text {
     :area => "by area"
     :feature(_) => "by {measure.units()}"
   }
+}
+
+pub fn describe_posting(posting: Posting) -> Text {
+  "{name_posting(posting)}, {in_figures(posting.amount)}."
+}
+
+pub fn name_posting(posting: Posting) -> Text {
+  if posting.note == "" { posting.kind.label } else { "{posting.kind.label} ({posting.note})" }
+}
+
+pub fn describe_terms(terms: Terms) -> Text {
+  "{describe_rate(terms)} for {terms.months.with_noun("month", "months")}"
 }
 
 pub fn describe_rate(terms: Terms) -> Text { "{terms.rate.text().without_trailing_zeros()}% a year" }
