@@ -1,11 +1,13 @@
 import json
 import test_tabs { BrowserTab, open_blank_tab }
+import ./accounts { Accounts }
 import ./example { example_sheet }
 import ./flat { Extent, Flat, Floor }
 import ./ledger { Ledger }
 import ./money { Rupees }
 import ./register { read_register }
 import ./sheet { Letterhead, Sheet, lines_of }
+import ./statement { Statement, draw_up }
 
 fn listed(name: Str, floor: Floor, area: Extent, features: [(Text, Extent)]) -> Flat {
   Flat { name, wing: name[..1], floor, area, features: Map.of(features, pair => pair) }
@@ -78,6 +80,16 @@ pub const march_accounts = """
   B-101 has ₹1,000 in advance
   B-101 credited ₹500, bought the pump's belt
   """
+
+pub fn statements_of(sheet: Sheet) -> List<Statement> {
+  register = read_register(lines_of(sheet.flats))
+  bills = Ledger(register.flats, lines_of(sheet.expenses)).bills()
+  draw_up(bills, Accounts(register, lines_of(sheet.accounts)))
+}
+
+pub fn with_accounts(accounts: Str) -> Sheet {
+  Sheet { expenses: maintenance, flats: three_flats, accounts }
+}
 
 pub fn open_accounts(accounts: Str = march_accounts) -> BrowserTab {
   open_sheet(maintenance, three_flats, accounts)
