@@ -26,7 +26,7 @@ pub var account_line = 0
 // This is a name and not a position, so that the same bill stays open as flats are added above it.
 var chosen_flat = ""
 
-// While this is true, the bill explains the charge of whichever expense the cursor is on.
+// While this is true, the bill explains the charge or the interest whose line the cursor is on.
 pub var is_explaining = false
 
 pub live expense = if @section is :flats | :accounts { none } else { books.ledger.expense_on(@expense_line) }
@@ -84,6 +84,10 @@ pub fn open_bill(name: Str, explains: Bool = false) {
 
 pub fn explain_charge(line: Int, is_open: Bool) {
   (@section, @expense_line, @is_explaining) = (Section.expenses, line, is_open)
+}
+
+pub fn explain_interest(line: Int, is_open: Bool) {
+  (@section, @account_line, @is_explaining) = (Section.accounts, line, is_open)
 }
 
 pub fn edit_expense(line: Int) {

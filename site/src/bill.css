@@ -12,8 +12,11 @@ small { display: block; color: var(--muted-foreground); }
   white-space: nowrap;
 }
 
-.charges { margin: 0 0 -1rem; padding: 0; list-style: none; }
-.charges li { margin: 0; border-top: 1px solid var(--border); }
+.charges, .account { margin: 0 0 -1rem; padding: 0; list-style: none; }
+:is(.charges, .account) li { margin: 0; border-top: 1px solid var(--border); }
+
+/* An account begins with the subtotal. */
+.account li:first-child { border-top-color: var(--foreground); font-weight: 600; }
 
 .charge {
   display: flex;
@@ -54,5 +57,6 @@ blockquote {
 .check button { font-size: inherit; }
 
 footer { display: grid; gap: 0.2rem; font-size: 0.8125rem; }
+.advance { color: var(--ink-amount); font-size: 0.9375rem; font-weight: 600; }
 .note { white-space: pre-line; overflow-wrap: anywhere; }
 .draft { color: var(--ink-mistake); }

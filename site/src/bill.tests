@@ -1,5 +1,8 @@
 import test_tabs { css, role }
-import ./fixtures { expenses_field, flats_field, open_sheet, small_expenses, small_flats }
+import ./fixtures {
+  accounts_field, expenses_field, flats_field, open_accounts, open_sheet, small_expenses,
+  small_flats,
+}
 
 with test_tabs
 
@@ -71,4 +74,68 @@ test "the bill follows the cursor in the list of flats, even as they're all dele
   expect tab.texts(css(".door-plate, .figures strong")) == ["B-102", "₹6,00,500.00"]
   tab.type(flats_field, "")
   expect tab.is_visible("There will be a bill here for each flat that you list.")
+}
+
+test "a bill goes on from its charges to its account, its new interest and its balance" {
+  set_time_limit(120s)
+  tab = open_accounts()
+  tab.click("Open the bill for A-101")
+  expect tab.texts(css(".charge, .total p, .advance")) == [
+    "Maintenance ₹3,000.00",
+    "Subtotal of charges ₹3,000.00",
+    "Arrears brought forward ₹5,000.00",
+    "Interest brought forward ₹100.00",
+    "Paid (cheque 104233) −₹150.00",
+    "New interest on arrears ₹87.50",
+    "Total payable ₹8,037.50",
+    "Rupees Eight Thousand Thirty-Seven and Fifty Paise Only",
+  ]
+  tab.click("Next bill")
+  expect tab.texts(css(".account li, .total p, .advance")) == [
+    "Subtotal of charges ₹2,000.00",
+    "Paid −₹1,500.00",
+    "Paid (UPI 12 Jan) −₹1,000.00",
+    "Total payable ₹0.00",
+    "Rupees Zero Only",
+    "₹500.00 is in advance, and goes towards the next bill.",
+  ]
+  tab.click("Next bill")
+  expect tab.texts(css(".account li, .figures, .advance")) == [
+    "Subtotal of charges ₹5,000.00",
+    "Advance brought forward −₹1,000.00",
+    "Credited (bought the pump's belt) −₹500.00",
+    "Total payable ₹3,500.00",
+  ]
+}
+
+test "clicking the interest shows its working, which leads to its line" {
+  set_time_limit(120s)
+  tab = open_accounts()
+  tab.click("Open the bill for A-101")
+  tab.click(css(".charge", showing: "New interest"))
+  expect tab.texts(css(".working")) == ["₹5,000.00 × 21% a year × 1 month ÷ 12 = ₹87.50"]
+  tab.click("Edit line 1")
+  expect tab.is_focused(accounts_field)
+  tab.type(
+    accounts_field,
+    "A-101 owes ₹1,000\nA-101 has ₹400 in advance\nInterest 12% a year for 3 months",
+  )
+  expect tab.texts(css(".explanation :is(blockquote, p)")) == [
+    "Interest 12% a year for 3 months",
+    "It's charged on the ₹1,000.00 of arrears brought forward, less the ₹400.00 advance, and is rounded to the nearest paisa.",
+    "₹600.00 × 12% a year × 3 months ÷ 12 = ₹18.00",
+    "Old interest and this period's charges bear none.",
+  ]
+  tab.click(css(".charge", showing: "New interest"))
+  expect tab.count(css(".explanation")) == 0
+}
+
+test "a flagged line in Accounts leaves a bill as a draft, for just its charges" {
+  tab = open_accounts("A-101 paid ₹500 and ₹200")
+  tab.click("Open the bill for A-101")
+  expect tab.texts(css(".charge, .figures, .draft")) == [
+    "Maintenance ₹3,000.00",
+    "Total payable ₹3,000.00",
+    "Draft: 1 flagged line is not yet in the bills.",
+  ]
 }

@@ -6,6 +6,7 @@ import ./history { Draft, Edit, History, Way }
 import ./ledger { Ledger }
 import ./register { read_register }
 import ./sheet { Letterhead, Part, Sheet, lines_of }
+import ./statement { draw_up }
 import ./unreadable
 
 // This goes up whenever the sheet changes other than by typing in this tab.
@@ -33,6 +34,7 @@ pub live ledger = Ledger(@register.flats, lines_of(@expenses_text))
 pub live bills = @ledger.bills()
 pub live accounts = Accounts(@register, lines_of(@accounts_text))
 
+pub live statements = draw_up(@bills, @accounts)
 pub live flagged_count =
   @ledger.flagged().size + @register.flagged_count() + @accounts.flagged_count()
 

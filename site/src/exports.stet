@@ -5,7 +5,8 @@ import ./ledger { Bill, Ledger }
 import ./money { in_figures, in_words }
 import ./register { Register }
 import ./sheet { Letterhead }
-import ./wording { draft_notice }
+import ./statement { Statement }
+import ./wording { account_rows, advance_notice, draft_notice, new_interest }
 
 // There's a row for each flat and a column for each expense. Flagged lines are listed underneath.
 pub fn as_spreadsheet(ledger: Ledger, register: Register) -> Text {
@@ -46,7 +47,12 @@ fn flagged_rows(ledger: Ledger, register: Register) -> List<List<Text>> {
   rows
 }
 
-pub fn as_message(bill: Bill, letterhead: Letterhead, flagged_count: Int) -> Text {
+pub fn as_message(
+  bill: Bill,
+  statement: Statement,
+  letterhead: Letterhead,
+  flagged_count: Int,
+) -> Text {
   var lines: List<Text> = [
     letterhead.society_name(),
     letterhead.heading("Maintenance bill"),
@@ -55,7 +61,15 @@ pub fn as_message(bill: Bill, letterhead: Letterhead, flagged_count: Int) -> Tex
   ]
   for charge in bill.charges { lines.push("{charge.title}: {in_figures(charge.amount)}") }
 
-  lines.extend(["", "Total payable: {in_figures(bill.total)}", in_words(bill.total)])
+  for row in account_rows(statement) { lines.push("{row.title}: {row.amount}") }
+
+  if statement.interest() > 0 {
+    lines.push("{new_interest}: {in_figures(statement.interest())}")
+  }
+
+  payable = statement.payable()
+  lines.extend(["", "Total payable: {in_figures(payable)}", in_words(payable)])
+  if statement.in_advance() > 0 { lines.push(advance_notice(statement)) }
   if not letterhead.due.is_blank() { lines.push("Due by {letterhead.due}") }
   if not letterhead.note.is_blank() { lines.push(letterhead.note) }
   if flagged_count > 0 { lines.push(draft_notice(flagged_count)) }

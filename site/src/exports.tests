@@ -1,5 +1,5 @@
 import test_tabs { css, role }
-import ./fixtures { flats_field, open_sheet, small_expenses, small_flats }
+import ./fixtures { flats_field, open_accounts, open_sheet, small_expenses, small_flats }
 
 with test_tabs
 
@@ -42,6 +42,38 @@ test "a bill can be copied as a message" {
     Due by 15 March
     Draft: 1 flagged line is not yet in the bills.
     """
+}
+
+test "a copied bill has its account, its interest and any advance" {
+  tab = open_accounts()
+  tab.click("Open the bill for A-101")
+  tab.click("Copy as a message")
+  expect tab.copied() == """
+    Tulsi CHS
+    Maintenance bill for March 2027
+    Flat A-101 Kulkarni
+
+    Maintenance: ₹3,000.00
+    Subtotal of charges: ₹3,000.00
+    Arrears brought forward: ₹5,000.00
+    Interest brought forward: ₹100.00
+    Paid (cheque 104233): −₹150.00
+    New interest on arrears: ₹87.50
+
+    Total payable: ₹8,037.50
+    Rupees Eight Thousand Thirty-Seven and Fifty Paise Only
+    Due by 15 March
+    """
+  tab.click("Next bill")
+  tab.click("Copy as a message")
+  expect (tab.copied() else "").lines()[7..] == [
+    "Paid (UPI 12 Jan): −₹1,000.00",
+    "",
+    "Total payable: ₹0.00",
+    "Rupees Zero Only",
+    "₹500.00 is in advance, and goes towards the next bill.",
+    "Due by 15 March",
+  ]
 }
 
 test "joint owners can be pasted, and their name is whole wherever it goes" {

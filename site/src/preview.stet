@@ -50,7 +50,8 @@ pub view Preview() {
 action copy_bill(position: Size) {
   skip if running
 
-  message = as_message(books.bills[position], books.letterhead, books.flagged_count)
+  (bill, statement) = (books.bills[position], books.statements[position])
+  message = as_message(bill, statement, books.letterhead, books.flagged_count)
   if await Clipboard.write(message) {
     toasts.show("The bill is copied, and ready to paste.", kind: :success)
   } else {

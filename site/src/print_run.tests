@@ -1,5 +1,5 @@
 import test_tabs { css }
-import ./fixtures { expenses_field, open_sheet }
+import ./fixtures { expenses_field, open_accounts, open_sheet }
 
 with test_tabs
 
@@ -20,4 +20,23 @@ test "printing the page itself gives just the preview" {
   tab.set_printing(true)
   expect tab.is_visible("Total of 6 bills")
   expect not tab.is_visible(expenses_field) and not tab.is_visible("Print bills")
+}
+
+test "a printed bill has its account, and the working under its interest" {
+  tab = open_accounts()
+  tab.click("Print bills")
+  tab.set_printing(true)
+  expect tab.texts(css("[aria-label='Bill for A-101'] .account li")) == [
+    "Subtotal of charges ₹3,000.00",
+    "Arrears brought forward ₹5,000.00",
+    "Interest brought forward ₹100.00",
+    "Paid (cheque 104233) −₹150.00",
+    "New interest on arrears ₹87.50 It's charged on the ₹5,000.00 of arrears brought forward, and is rounded to the nearest paisa. ₹5,000.00 × 21% a year × 1 month ÷ 12 = ₹87.50",
+  ]
+  expect tab.texts(css(".bill :is(.figures, .advance)")) == [
+    "Total payable ₹8,037.50",
+    "Total payable ₹0.00",
+    "₹500.00 is in advance, and goes towards the next bill.",
+    "Total payable ₹3,500.00",
+  ]
 }

@@ -3,6 +3,7 @@ import ./account_line { Posting, Terms }
 import ./flat { Flat, Measure, Quantity, floor_name, parking }
 import ./money { in_figures }
 import ./sharing { Rule, Split }
+import ./statement { Statement }
 
 pub fn describe_flat(flat: Flat) -> Text {
   var parts: List<Text> = ["{floor_name(flat.floor)} floor", Measure.area.describe(flat.area)]
@@ -51,7 +52,7 @@ pub fn describe_posting(posting: Posting) -> Text {
   "{name_posting(posting)}, {in_figures(posting.amount)}."
 }
 
-pub fn name_posting(posting: Posting) -> Text {
+fn name_posting(posting: Posting) -> Text {
   if posting.note == "" { posting.kind.label } else { "{posting.kind.label} ({posting.note})" }
 }
 
@@ -60,6 +61,37 @@ pub fn describe_terms(terms: Terms) -> Text {
 }
 
 pub fn describe_rate(terms: Terms) -> Text { "{terms.rate.text().without_trailing_zeros()}% a year" }
+
+pub data BillRow { title: Text, amount: Text }
+
+// What a bill has between its charges and its new interest. With no account, there's nothing.
+pub fn account_rows(statement: Statement) -> List<BillRow> {
+  if statement.postings.is_empty() { return [] }
+  var rows: List<BillRow> = [BillRow { title: "Subtotal of charges", amount: in_figures(statement.charges) }]
+  for posting in statement.postings {
+    sign = if posting.kind.is_owed { "" } else { "−" }
+    rows.push(BillRow { title: name_posting(posting), amount: "{sign}{in_figures(posting.amount)}" })
+  }
+
+  rows
+}
+
+pub const new_interest = "New interest on arrears"
+
+pub fn interest_basis(statement: Statement) -> Text {
+  (arrears, advance) = (statement.total(:arrears), statement.total(:advance))
+  less = if advance > 0 { ", less the {in_figures(advance)} advance" } else { "" }
+  "It's charged on the {in_figures(arrears)} of arrears brought forward{less}, and is rounded to the nearest paisa."
+}
+
+pub fn interest_working(statement: Statement, terms: Terms) -> Text {
+  (principal, interest) = (in_figures(statement.bearing_interest()), in_figures(statement.interest()))
+  "{principal} × {describe_rate(terms)} × {terms.months.with_noun("month", "months")} ÷ 12 = {interest}"
+}
+
+pub fn advance_notice(statement: Statement) -> Text {
+  "{in_figures(statement.in_advance())} is in advance, and goes towards the next bill."
+}
 
 pub fn draft_notice(flagged_count: Int) -> Text {
   "Draft: {flagged_count.with_noun("flagged line is", "flagged lines are")} not yet in the bills."
