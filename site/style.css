@@ -46,6 +46,14 @@ h1, h2, h3, p { margin: 0; }
 .paper :is(th, td):last-child { padding-inline-end: 0; }
 .paper td { height: 2.125rem; padding-block: 0.2rem; }
 
+/* Each column is as wide as its figures, and the households' names take what's left. */
+.paper .with-balances table { table-layout: auto; }
+.paper .with-balances :is(th, td):not(:first-child) { padding-inline: 0.4rem 0; }
+.paper .with-balances :is(th, td):first-child { padding-inline-end: 0; }
+.paper .with-balances td.wrap { min-width: 0; overflow-wrap: anywhere; }
+.paper .with-balances td .link { white-space: nowrap; }
+.paper .with-balances td small { display: block; }
+
 .paper td .link {
   margin-inline-end: 0.25rem;
   text-align: start;

@@ -1,7 +1,7 @@
 import json
 import test_tabs { BrowserTab, css, open_blank_tab, open_tab, role, wait }
 import ./example { example_sheet }
-import ./fixtures { accounts_field, expenses_field, flats_field, open_sheet }
+import ./fixtures { accounts_field, expenses_field, flats_field, open_accounts, open_sheet }
 
 with test_tabs
 
@@ -69,6 +69,12 @@ test "nothing is cut off on a phone" {
   tab.click(css(".home", showing: "B-201"))
   expect not tab.overflows_horizontally(css("html, .tray"))
   expect tab.bounding_box(css(".working")).y < 800.0
+}
+
+test "nor are the balances" {
+  tab = open_accounts("A-101 owes ₹12,34,567\nA-102 paid ₹1,50,000")
+  tab.resize(390, 800)
+  expect not tab.overflows_horizontally(css("html, .on-paper, .by-household td"))
 }
 
 test "clicking and typing at random never breaks the page" {

@@ -1,19 +1,22 @@
 // The bills as text to take elsewhere: a spreadsheet for the auditor, and a message for a
 // household.
 import csv
+import ./accounts { Accounts }
 import ./ledger { Bill, Ledger }
-import ./money { in_figures, in_words }
+import ./money { Rupees, in_figures, in_words }
 import ./register { Register }
 import ./sheet { Letterhead }
-import ./statement { Statement }
+import ./statement { Statement, draw_up }
 import ./wording { account_rows, advance_notice, draft_notice, new_interest }
 
-// There's a row for each flat and a column for each expense. Flagged lines are listed underneath.
-pub fn as_spreadsheet(ledger: Ledger, register: Register) -> Text {
+// There's a row for each flat and a column for each expense, and then columns for any accounts.
+// Flagged lines are listed underneath.
+pub fn as_spreadsheet(ledger: Ledger, register: Register, accounts: Accounts) -> Text {
   var headings: List<Text> = ["Flat", "Household", "Total"]
   var totals: List<Text> = ["Total", "", ledger.billed_total().text()]
   var rows = List<List<Text>>()
-  for bill in ledger.bills() {
+  bills = ledger.bills()
+  for bill in bills {
     rows.push([bill.flat.name, bill.flat.household, bill.total.text()])
   }
 
@@ -24,15 +27,43 @@ pub fn as_spreadsheet(ledger: Ledger, register: Register) -> Text {
     for position, share in split.shares { rows[position].push(share.text()) }
   }
 
+  if not accounts.is_empty() {
+    statements = draw_up(bills, accounts)
+    for column in AccountColumn.all {
+      amounts = statements.map(statement => column.amount(statement))
+      headings.push(column.heading)
+      totals.push(amounts.sum().text())
+      for position, amount in amounts { rows[position].push(amount.text()) }
+    }
+  }
+
   var writer = csv.Writer.for_people(',')
   writer.write_row(headings)
-  for row in rows + [totals] + flagged_rows(ledger, register) { writer.write_row(row) }
+  for row in rows + [totals] + flagged_rows(ledger, register, accounts) { writer.write_row(row) }
 
   // Excel only reads "₹" and Marathi names properly after a byte order mark.
   "\u{feff}{writer.take_text()}"
 }
 
-fn flagged_rows(ledger: Ledger, register: Register) -> List<List<Text>> {
+table AccountColumn | heading: Str {
+  brought_forward   | "Brought forward"
+  interest          | "Interest"
+  paid              | "Paid"
+  credited          | "Credited"
+  balance           | "Balance"
+}
+
+fn AccountColumn.amount(self, statement: Statement) -> Rupees {
+  match self {
+    :brought_forward => statement.brought_forward()
+    :interest => statement.interest()
+    :paid => statement.total(:payment)
+    :credited => statement.total(:credit)
+    :balance => statement.balance()
+  }
+}
+
+fn flagged_rows(ledger: Ledger, register: Register, accounts: Accounts) -> List<List<Text>> {
   var rows = List<List<Text>>()
   for expense in ledger.expenses {
     :flagged(problem) = expense.outcome else continue
@@ -42,6 +73,11 @@ fn flagged_rows(ledger: Ledger, register: Register) -> List<List<Text>> {
   for entry in register.entries {
     :flagged(problem) = entry.outcome else continue
     rows.push(["Not billed", "Line {entry.line + 1} of the flats", problem.message])
+  }
+
+  for entry in accounts.lines {
+    :flagged(problem) = entry.outcome else continue
+    rows.push(["Not counted", entry.sentence, problem.message])
   }
 
   rows

@@ -1,5 +1,7 @@
 import test_tabs { css, role }
-import ./fixtures { flats_field, open_accounts, open_sheet, small_expenses, small_flats }
+import ./fixtures {
+  flats_field, march_accounts, open_accounts, open_sheet, small_expenses, small_flats,
+}
 
 with test_tabs
 
@@ -22,6 +24,21 @@ test "the spreadsheet has every share, and whatever was left out" {
     "Total,,802200.00,800000.00,1000.00,1200.00",
     "Not billed,Gate ₹90 shared among wing C,No flat is in wing C.",
     `Not billed,Line 7 of the flats,"Flat B-301 is already listed, on line 6."`,
+  ]
+}
+
+test "with accounts, the spreadsheet ends with five more columns" {
+  tab = open_accounts("{march_accounts}\nA-101 paid -₹5")
+  tab.click("File")
+  tab.click("Download a spreadsheet")
+  expect tab.downloads()[0].text().lines() == [
+    "Flat,Household,Total,Maintenance,Brought forward,Interest,Paid,Credited,Balance",
+    "A-101,Kulkarni,3000.00,3000.00,5100.00,87.50,150.00,0.00,8037.50",
+    // The csv library quotes a row that has a cell with a sign, which changes nothing for a reader.
+    `"A-102","Shah","2000.00","2000.00","0.00","0.00","2500.00","0.00","-500.00"`,
+    `"B-101","Desai","5000.00","5000.00","-1000.00","0.00","0.00","500.00","3500.00"`,
+    "Total,,10000.00,10000.00,4100.00,87.50,2650.00,500.00,11037.50",
+    `"Not counted","A-101 paid -₹5","An amount can't be less than zero."`,
   ]
 }
 

@@ -27,7 +27,7 @@ pub view FileMenu() {
     <hr/>
     <MenuItem on.click={Window.click_match("#sheet-file", 0)}>"Open a saved copy"</MenuItem>
     <MenuItem on.click={download(json.encode(books.sheet), "json")}>"Save a copy"</MenuItem>
-    <MenuItem on.click={download(as_spreadsheet(books.ledger, books.register), "csv")}>
+    <MenuItem on.click={download(as_spreadsheet(books.ledger, books.register, books.accounts), "csv")}>
       "Download a spreadsheet"
     </MenuItem>
   </Menu>

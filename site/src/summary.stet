@@ -69,24 +69,38 @@ view ExpenseName(row: ExpenseRow) {
   <small class="muted">{row.method}</small>
 }
 
-pub data HouseholdRow { flat: Text, household: Text, total: Rupees }
+pub data HouseholdRow { flat: Text, household: Text, total: Rupees, balance: Rupees }
 pub HouseholdRow is fields.Fields
 
 view ByHousehold() {
-  live columns = [
-    data_table.column("flat", "Flat", width: 80),
-    data_table.column("household", "Household", cell_class: "wrap"),
-    data_table.column("total", "Bill", width: 136),
-  ]
-  live rows = books.bills.map(bill => HouseholdRow {
-    flat: bill.flat.name,
-    household: bill.flat.household,
-    total: bill.total,
+  live has_accounts = not books.accounts.is_empty()
+
+  // With a fourth column, there's no room for set widths on a phone.
+  live columns: List<data_table.Column> = if @has_accounts {
+    [
+      data_table.column("flat", "Flat"),
+      data_table.column("household", "Household", cell_class: "wrap"),
+      data_table.column("total", "Bill"),
+      data_table.column("balance", "Balance"),
+    ]
+  } else {
+    [
+      data_table.column("flat", "Flat", width: 80),
+      data_table.column("household", "Household", cell_class: "wrap"),
+      data_table.column("total", "Bill", width: 136),
+    ]
+  }
+
+  live rows = List.filled_by(books.bills.size, at => HouseholdRow {
+    flat: books.bills[at].flat.name,
+    household: books.bills[at].flat.household,
+    total: books.bills[at].total,
+    balance: books.statements[at].balance(),
   })
 
   live table = data_table.table(@rows, row => row.flat, @columns, is_paged: false)
 
-  <section class="by-household">
+  <section class="by-household" class.with-balances={@has_accounts}>
     <data_table.Table
       table={@table}
       label="Households"
@@ -97,6 +111,7 @@ view ByHousehold() {
       view cell(row, field) {
         match field {
           "flat" => <BillLink name={row.flat}/>
+          "balance" => <Balance amount={row.balance}/>
           "total" => "{in_figures(row.total)}"
           else => "{@table.cell_text(row, field)}"
         }
@@ -107,6 +122,18 @@ view ByHousehold() {
       amount={@rows.sum(row => row.total)}
     />
   </section>
+  if @has_accounts {
+    <Total label="Total due" amount={books.statements.sum(statement => statement.payable())}/>
+    <Total
+      label="Total in advance"
+      amount={books.statements.sum(statement => statement.in_advance())}
+    />
+  }
+}
+
+view Balance(amount: Rupees) {
+  {in_figures(amount.abs())}
+  if amount < 0 { " " <small class="muted">"in advance"</small> }
 }
 
 view BillLink(name: Str) {

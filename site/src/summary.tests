@@ -1,6 +1,9 @@
-import test_tabs { css, role }
+import test_tabs { css, open_tab, role }
 import ./example { example_sheet }
-import ./fixtures { expenses_field, flats_field, open_sheet, small_expenses, small_flats }
+import ./fixtures {
+  accounts_field, expenses_field, flats_field, open_accounts, open_sheet, small_expenses,
+  small_flats,
+}
 
 with test_tabs
 
@@ -99,4 +102,52 @@ test "sums, counted things, slot numbers and joined flats are flagged like any o
     == ["A-201 Iyer ₹400.00", "A-203 Shah ₹800.00"]
   tab.click("Bills")
   expect tab.texts(css(".draft")) == ["Draft: 6 flagged lines are not yet in the bills."]
+}
+
+test "with accounts, each flat has a balance to sort by, and what's due is totaled apart from advances" {
+  set_time_limit(120s)
+  tab = open_accounts()
+  households = css(".by-household tbody tr:has(.wrap)")
+  expect tab.texts(css(".figures")) == [
+    "Total billed ₹10,000.00",
+    "Total of 3 bills ₹10,000.00",
+    "Total due ₹11,537.50",
+    "Total in advance ₹500.00",
+  ]
+  tab.click("Balance")
+  expect tab.texts(households) == [
+    "A-102 Shah ₹2,000.00 ₹500.00 in advance",
+    "B-101 Desai ₹5,000.00 ₹3,500.00",
+    "A-101 Kulkarni ₹3,000.00 ₹8,037.50",
+  ]
+
+  // A large advance sorts below a small debt.
+  tab.click(role(:tab, "Accounts"))
+  tab.type(accounts_field, "B-101 paid ₹50,000")
+  expect tab.texts(css(".by-household td .link")) == ["B-101", "A-102", "A-101"]
+
+  tab.type(accounts_field, "# Nothing yet")
+  expect tab.texts(households)
+    == ["A-101 Kulkarni ₹3,000.00", "A-102 Shah ₹2,000.00", "B-101 Desai ₹5,000.00"]
+  expect tab.texts(css(".figures")) == ["Total billed ₹10,000.00", "Total of 3 bills ₹10,000.00"]
+}
+
+test "in the example, one flat's payment leaves every other bill as it was" {
+  set_time_limit(120s)
+  tab = open_tab("/")
+  tab.click("Print bills")
+  before = tab.texts(css(".bill"))
+  expect tab.texts(css(".bill .figures"))[3] == "Total payable ₹7,560.04"
+  tab.click("Close")
+
+  tab.click(role(:tab, "Accounts"))
+  expect tab.value(accounts_field) == ""
+  tab.type(accounts_field, "A-101 paid ₹7,560.04")
+  expect tab.texts(css(".figures strong"))
+    == ["₹2,56,200.00", "₹2,56,200.00", "₹2,48,639.96", "₹0.00"]
+  tab.click("Print bills")
+  expect tab.texts(css(".bill .figures"))[3] == "Total payable ₹0.00"
+  expect tab.count(css(".advance")) == 0
+  after = tab.texts(css(".bill"))
+  expect after[..3] == before[..3] and after[4..] == before[4..]
 }
