@@ -49,6 +49,12 @@ pub fn replace_sheet(replacement: Sheet) {
   start_afresh()
 }
 
+// This looks again, since a tab that was asleep may not have heard of a change.
+pub fn has_changed_from(earlier: Sheet) -> Bool {
+  @saved.read_again()
+  @sheet != earlier
+}
+
 fn start_afresh() {
   @edition += 1
   @histories.clear()

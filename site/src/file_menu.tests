@@ -1,5 +1,9 @@
-import test_tabs { css, open_tab }
-import ./fixtures { expenses_field, flats_field, open_sheet, small_expenses }
+import test_tabs { BrowserTab, css, open_tab, role }
+import ./fixtures {
+  accounts_field, expenses_field, flats_field, march_accounts, open_accounts, open_sheet,
+  three_flats, with_accounts, small_expenses,
+}
+import ./sheet { lines_of }
 
 with test_tabs
 
@@ -61,4 +65,104 @@ test "undo doesn't bring pieces of a replaced sheet into the new one" {
   tab.click("Replace")
   tab.press("ctrl+z")
   expect tab.value(expenses_field) == example_sheet.expenses
+}
+
+fn choose_next_period(tab: BrowserTab) {
+  tab.click("File")
+  tab.click("Start the next period")
+}
+
+fn balances(tab: BrowserTab) -> List<Text> { tab.texts(css(".by-household td:nth-child(4)")) }
+
+const march_balances: List<Text> = ["₹8,037.50", "₹500.00 in advance", "₹3,500.00"]
+const april_balances: List<Text> = ["₹11,177.50", "₹1,500.00", "₹8,561.25"]
+
+test "the next period starts once it's agreed to, and the closing sheet is downloaded" {
+  set_time_limit(180s)
+  tab = open_accounts("")
+  tab.click(role(:tab, "Accounts"))
+  tab.type(accounts_field, march_accounts)
+  march = tab.stored(:local, "sheet")
+  choose_next_period(tab)
+  expect tab.has_text(css("dialog"), "delete the one-off expenses")
+  tab.click("Cancel")
+  expect tab.stored(:local, "sheet") == march and tab.downloads().is_empty()
+
+  choose_next_period(tab)
+  tab.click("Start")
+  tab.click(role(:tab, "Accounts"))
+  tab.press_in(accounts_field, "ctrl+z")
+  expect tab.texts(css(".margin")) == ["21% a year", "₹8,000.00", "₹37.50", "₹500.00", "₹3,500.00"]
+  expect balances(tab) == april_balances
+  tab.reload()
+  expect balances(tab) == april_balances
+  tab.click("Letterhead")
+  expect ["Society", "Bills are for", "Due by"].map(field => tab.value(field))
+    == ["Tulsi CHS", "", ""]
+
+  [file] = tab.downloads() else panic("one file is saved")
+  expect file.name == "Charge sheet for March 2027.json"
+  tab.add_file(file.name, "application/json", file.body)
+  tab.type("Saved copy", file.name)
+  tab.click("Replace")
+  expect tab.stored(:local, "sheet") == march and balances(tab) == march_balances
+}
+
+test "it says why it refuses, and changes nothing" {
+  set_time_limit(120s)
+  (flats, accounts, reason) = each(
+    (
+      lines_of(three_flats)[..2].join("\n"),
+      Text(march_accounts),
+      "2 lines are flagged, so the bills are still drafts.",
+    ),
+    (
+      Text(three_flats),
+      Text("A-102 owes ₹100 crore"),
+      "Flat A-102 would bring forward an amount over the limit of ₹100 crore.",
+    ),
+  )
+  tab = open_sheet("Paint ₹60 each", flats, accounts)
+  kept = tab.stored(:local, "sheet")
+  choose_next_period(tab)
+  expect tab.is_visible("The next period can't start. {reason}")
+  expect not tab.is_visible("Start the next period?")
+  expect tab.stored(:local, "sheet") == kept and tab.downloads().is_empty()
+}
+
+const changed_notice =
+  "The sheet was changed in another tab. Look it over before you start the next period."
+
+test "two tabs that both agree start just one period" {
+  set_time_limit(120s)
+  first = open_accounts()
+  second = open_tab("/")
+  for tab in [first, second] { choose_next_period(tab) }
+
+  for tab in [first, second] { tab.click("Start") }
+
+  expect second.is_visible(changed_notice) and not first.is_visible(changed_notice)
+  expect balances(first) == april_balances and balances(second) == april_balances
+}
+
+test "a payment that another tab enters during the question isn't lost, even if it isn't heard of" {
+  set_time_limit(120s)
+  tab = open_accounts()
+  choose_next_period(tab)
+  newer = json.encode(with_accounts("{march_accounts}\nB-101 paid ₹3,500"))
+  tab.store(:local, "sheet", newer, is_heard: each(true, false))
+  tab.click("Start")
+  expect tab.is_visible(changed_notice)
+  expect tab.stored(:local, "sheet") == newer and balances(tab)[2] == "₹0.00"
+}
+
+test "the next period starts from what's on the page, even if the browser can't save" {
+  set_time_limit(120s)
+  tab = open_accounts("")
+  tab.set_storage_full(true)
+  tab.click(role(:tab, "Accounts"))
+  tab.type(accounts_field, march_accounts)
+  choose_next_period(tab)
+  tab.click("Start")
+  expect balances(tab) == april_balances
 }
