@@ -3,7 +3,7 @@ import ./flat { Flat }
 import ./money { Rupees }
 import ./payers { lets_a_flat_off }
 import ./reader { Problem, Span, is_remark }
-import ./sentence { Gist, excepts_flats, mentions_wing, read_sentence }
+import ./sentence { Gist, belongs_in_accounts, excepts_flats, mentions_wing, read_sentence }
 import ./sharing { Rule, Split, can_be_billed, is_sound, share }
 
 pub type Outcome = billed(Split) | flagged(Problem)
@@ -69,6 +69,11 @@ pub fn Ledger.new(take flats: List<Flat>, lines: [Text]) -> Ledger {
     makes_its_exception(expense.gist.title, expense.outcome, flats)
   }
 
+  // A payment or a refund that's named as just that is never billed as a charge.
+  claim every expense in result.expenses {
+    expense.outcome is :flagged(_) or not belongs_in_accounts(expense.gist.title)
+  }
+
   var expenses = List<Expense>()
   for line, sentence in lines {
     if is_remark(sentence) { continue }
@@ -85,6 +90,7 @@ fn settle(sentence: Str, flats: [Flat], edit gist: Gist) -> Outcome {
   claim is_accounted_for(sentence, result, flats)
   claim says_which_wing(gist.title, result, flats)
   claim makes_its_exception(gist.title, result, flats)
+  claim result is :flagged(_) or not belongs_in_accounts(gist.title)
 
   rule = read_sentence(sentence, flats, edit gist) catch problem { return :flagged(problem) }
   proof lets_a_flat_off(rule.payers, flats)

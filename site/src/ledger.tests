@@ -1,4 +1,4 @@
-import ./fixtures { charges, flag, six_flats }
+import ./fixtures { charges, flag, six_flats, three_flats }
 import ./register { read_register }
 import ./sheet { lines_of }
 
@@ -305,5 +305,36 @@ test "a flat with “shop” or “rented” in its name's place never pays a ru
       mended = "{row}, {word}\n{rest}"
       expect charges("Sign ₹90 shared among {word}", mended).keys() == ["A-001", "A-102"]
     }
+  }
+}
+
+test "a line that's only named as a payment, a credit or arrears is pointed to Accounts" {
+  cases: List<(Text, Text)> = [
+    ("Refund ₹500 to B-101", "Refund"),
+    ("Payment received ₹5,000 from A-101", "Payment received"),
+    ("ARREARS ₹5,000 for A-101", "ARREARS"),
+    ("Discounts ₹100 per flat", "Discounts"),
+    ("Arrear: ₹5,000 for A-101", "Arrear"),
+    ("Advances paid ₹100 each", "Advances paid"),
+    ("Credit/refund ₹500 to B-101", "Credit/refund"),
+    ("Payment (advance) ₹500 from A-101", "Payment (advance)"),
+    ("Payment of Rs 500 from A-101", "Payment"),
+    ("₹300 for credits shared equally", "credits"),
+    // These have other problems too.
+    ("Refund ₹500", "Refund"),
+    ("Refund -₹500 to B-101", "Refund"),
+    ("Paid ₹5,00 by C-101", "Paid"),
+  ]
+  for (line, name) in cases {
+    start = "[{name}] Payments, credits and arrears go in Accounts"
+    expect flag(line, three_flats).first_bytes(start.size) == start
+  }
+}
+
+test "a name that has any other word is billed" {
+  expect charges("Payment to plumber ₹900 shared equally", three_flats).values() == [300, 300, 300]
+  for name in ["Late payment fee", "Arrears 2026", "Refundable advance", "?"] {
+    expect charges("{name} ₹100 for A-101", three_flats).map((flat, charge) => "{flat} {charge}")
+      == ["A-101 100.00"]
   }
 }

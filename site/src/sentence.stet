@@ -43,6 +43,22 @@ pub fn read_sentence(line: Str, flats: [Flat], edit gist: Gist) -> Rule fails Pr
   // A misspelt name can't leave a flat paying that was meant to be excepted.
   claim if succeeds { result.payers.fits(flats) }
   claim if succeeds { suits_title(result.payers, gist.title, flats) }
+  claim if succeeds { not belongs_in_accounts(gist.title) }
+
+  // Such a name comes before any other problem, since mending that wouldn't help.
+  rule = read_rule(line, flats, edit gist) catch problem {
+    gist.refuse_account_name()
+    fail problem
+  }
+
+  gist.refuse_account_name()
+  rule
+}
+
+fn read_rule(line: Str, flats: [Flat], edit gist: Gist) -> Rule fails Problem {
+  claim if succeeds {
+    result.payers.fits(flats) and suits_title(result.payers, gist.title, flats)
+  }
 
   var reader = Reader(line.replace("\t", " "))
   gist.read_title(edit reader)
@@ -69,6 +85,23 @@ fn Gist.mark(edit self, role: Role, reader: Reader, first: Int) {
 fn Gist.title_problem(self, message: Str) -> Problem {
   title = @marks.first_where(mark => mark.role == :title) else panic("the title has been read")
   Problem { message, span: title.span }
+}
+
+fn Gist.refuse_account_name(self) {
+  if belongs_in_accounts(@title) {
+    fail @title_problem(
+      "Payments, credits and arrears go in Accounts, as in “A-101 paid ₹500”. If this is a charge, say in its name what it's for."
+    )
+  }
+}
+
+// "Payment received" isn't an expense, but "Payment to plumber" is.
+pub fn belongs_in_accounts(title: Str) -> Bool {
+  words = tokenize(unjoined(title)).filter(token => token.kind != :sign)
+  not words.is_empty() and words.all(word => {
+    singular(word.text) is "refund" | "payment" | "paid" | "received" | "credit" | "discount"
+      | "advance" | "arrear"
+  })
 }
 
 fn Gist.read_title(edit self, edit reader: Reader) {

@@ -77,17 +77,17 @@ test "each word for how it's shared, or for among whom, means the same" {
 test "a credit is never billed as a charge, wherever its minus sign is" {
   minus = each("-", "−", "–")
   lines: List<Text> = [
-    "Refund {minus}₹500 shared equally",
-    "Refund ₹{minus}500 shared equally",
-    "Refund {minus}500/- shared equally",
+    "Rebate {minus}₹500 shared equally",
+    "Rebate ₹{minus}500 shared equally",
+    "Rebate {minus}500/- shared equally",
     "{minus}₹500 for refund shared equally",
-    "Refund shared equally: {minus}Rs 500",
-    "Refund ({minus}₹500) shared equally",
-    "Refund={minus}₹500 shared equally",
-    "Refund\u{a0}{minus}₹500 shared equally",
-    "Refund\u{202f}{minus}₹500 shared equally",
+    "Rebate shared equally: {minus}Rs 500",
+    "Rebate ({minus}₹500) shared equally",
+    "Rebate={minus}₹500 shared equally",
+    "Rebate\u{a0}{minus}₹500 shared equally",
+    "Rebate\u{202f}{minus}₹500 shared equally",
     "Rebate @{minus}₹500 per flat",
-    "Refund,{minus}₹500 shared equally",
+    "Rebate,{minus}₹500 shared equally",
   ]
   expect lines.filter(line => not read_back(line).ends_with("can't be less than zero.")) == []
 }
@@ -176,7 +176,7 @@ test "a sentence that's in doubt is refused, and the place is pointed out" {
     ("Wing B lift ₹500 shared equally", "[equally] The name points to some of the flats"),
     ("Paint for shops ₹500 shared equally", "[equally] The name points to some of the flats"),
     ("₹500 shared equally", "[shared] Begin with what the expense is for"),
-    ("Refund -₹500 shared equally", "[500] An expense can't be less than zero"),
+    ("Rebate -₹500 shared equally", "[500] An expense can't be less than zero"),
     ("Tower ₹101 crore shared equally", "[₹101 crore] An expense can't be more"),
     ("Tower ₹9999999999999999 crore shared", "[₹9999999999999999 crore] An expense can't be more"),
   )
