@@ -3,10 +3,10 @@ import ./books
 import ./history { Way }
 import ./sheet { Part, lines_of }
 
-pub table Section | label: Str | part: Part? {
-  expenses        | "Expenses" | :expenses
-  flats           | "Flats" | :flats
-  accounts        | "Accounts" | :accounts
+pub table Section | label: Str   | part: Part? {
+  expenses        | "Expenses"   | :expenses
+  flats           | "Flats"      | :flats
+  accounts        | "Accounts"   | :accounts
   letterhead      | "Letterhead" | none
 }
 
@@ -29,9 +29,19 @@ var chosen_flat = ""
 // While this is true, the bill explains the charge or the interest whose line the cursor is on.
 pub var is_explaining = false
 
-pub live expense = if @section is :flats | :accounts { none } else { books.ledger.expense_on(@expense_line) }
+pub live expense = if @section is :flats | :accounts {
+  none
+} else {
+  books.ledger.expense_on(@expense_line)
+}
+
 pub live entry = if @section == :flats { books.register.entry_on(@flat_line) } else { none }
-pub live account_entry = if @section == :accounts { books.accounts.entry_on(@account_line) } else { none }
+
+pub live account_entry = if @section == :accounts {
+  books.accounts.entry_on(@account_line)
+} else {
+  none
+}
 
 pub live listed_flat = match @entry?.outcome {
   some(:listed(position)) => books.register.flats.get(position)

@@ -35,6 +35,7 @@ pub live bills = @ledger.bills()
 pub live accounts = Accounts(@register, lines_of(@accounts_text))
 
 pub live statements = draw_up(@bills, @accounts)
+
 pub live flagged_count =
   @ledger.flagged().size + @register.flagged_count() + @accounts.flagged_count()
 

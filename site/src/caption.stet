@@ -20,12 +20,20 @@ pub view Caption() {
       <Said title="Flat {flat.name}" text={describe_flat(flat)}/>
     } else if attention.account_entry is some(entry) {
       match entry.outcome {
-        :counted(:posting(posting)) => <Said title="Flat {posting.flat}" text={describe_posting(posting)}/>
-        :counted(:terms(terms)) => <Said title="Interest" text="{describe_terms(terms)}, on each flat's arrears less any advance."/>
+        :counted(:posting(posting)) => <Said
+          title="Flat {posting.flat}"
+          text={describe_posting(posting)}
+        />
+        :counted(:terms(terms)) => <Said
+          title="Interest"
+          text="{describe_terms(terms)}, on each flat's arrears less any advance."
+        />
         :flagged(problem) => <Flag title="This line isn't counted." text={problem.message}/>
       }
     } else if attention.section == :accounts {
-      <p class="muted">"Write what a flat owes or has paid, as in “A-101 paid ₹1,500, cheque 104233”."</p>
+      <p class="muted">
+        "Write what a flat owes or has paid, as in “A-101 paid ₹1,500, cheque 104233”."
+      </p>
     } else if attention.section == :flats {
       <p class="muted">
         "List one flat to a line, as in “A-101 Anil Kulkarni, 650 sq ft, 1 parking”."

@@ -61,7 +61,12 @@ fn as_understood(line: Str, marks: [Mark], note: Str) -> ColoredLine {
   ColoredLine { pieces: cut_up(line, marks), status: :understood, note }
 }
 
-fn as_flagged(line: Str, take marks: List<Mark>, problem: Problem, note: Str = "Not billed") -> ColoredLine {
+fn as_flagged(
+  line: Str,
+  take marks: List<Mark>,
+  problem: Problem,
+  note: Str = "Not billed",
+) -> ColoredLine {
   marks.push(Mark { role: :mistake, span: problem.span })
   ColoredLine { pieces: cut_up(line, marks), status: :flagged, note }
 }

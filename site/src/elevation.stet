@@ -25,7 +25,7 @@ pub fn towers(flats: [Flat]) -> List<Tower> {
 pub type Light =
   | off
   | unpriced  // The sentence names this flat, but is flagged.
-  | named  // A line of the accounts is this flat's.
+  | named     // A line of the accounts is this flat's.
   | paying(share: Rupees, percent_of_largest: Int)
 
 // Returns a light for each flat.

@@ -96,7 +96,11 @@ pub fn open_accounts(accounts: Str = march_accounts) -> BrowserTab {
 }
 
 // Opens the page on a sheet that was saved earlier.
-pub fn open_sheet(expenses: Str = small_expenses, flats: Str = small_flats, accounts: Str = "") -> BrowserTab {
+pub fn open_sheet(
+  expenses: Str = small_expenses,
+  flats: Str = small_flats,
+  accounts: Str = "",
+) -> BrowserTab {
   letterhead = Letterhead { society: "Tulsi CHS", period: "March 2027", due: "15 March" }
   tab = open_blank_tab()
   tab.store(:local, "sheet", json.encode(Sheet { expenses, flats, accounts, letterhead }))

@@ -126,13 +126,7 @@ pub const crores = "crore|crores|cr"
 // Reads "48,500/-" or "4.5 lakh". With any "₹" before it, the amount began at `first`.
 pub fn Reader.amount(edit self, first: Int, subject: Str) -> Amount {
   paise = @hundredths()
-  scale = if @accept(lakhs) {
-    100_000
-  } else if @accept(crores) {
-    10_000_000
-  } else {
-    1
-  }
+  scale = if @accept(lakhs) { 100_000 } else if @accept(crores) { 10_000_000 } else { 1 }
 
   @accept(currency_after)
   too_large = @problem_from(first, "{subject} can't be more than ₹100 crore.")

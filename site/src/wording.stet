@@ -60,17 +60,24 @@ pub fn describe_terms(terms: Terms) -> Text {
   "{describe_rate(terms)} for {terms.months.with_noun("month", "months")}"
 }
 
-pub fn describe_rate(terms: Terms) -> Text { "{terms.rate.text().without_trailing_zeros()}% a year" }
+pub fn describe_rate(terms: Terms) -> Text {
+  "{terms.rate.text().without_trailing_zeros()}% a year"
+}
 
 pub data BillRow { title: Text, amount: Text }
 
 // What a bill has between its charges and its new interest. With no account, there's nothing.
 pub fn account_rows(statement: Statement) -> List<BillRow> {
   if statement.postings.is_empty() { return [] }
-  var rows: List<BillRow> = [BillRow { title: "Subtotal of charges", amount: in_figures(statement.charges) }]
+  var rows: List<BillRow> = [
+    BillRow { title: "Subtotal of charges", amount: in_figures(statement.charges) },
+  ]
   for posting in statement.postings {
     sign = if posting.kind.is_owed { "" } else { "−" }
-    rows.push(BillRow { title: name_posting(posting), amount: "{sign}{in_figures(posting.amount)}" })
+    rows.push(BillRow {
+      title: name_posting(posting),
+      amount: "{sign}{in_figures(posting.amount)}",
+    })
   }
 
   rows
@@ -85,7 +92,8 @@ pub fn interest_basis(statement: Statement) -> Text {
 }
 
 pub fn interest_working(statement: Statement, terms: Terms) -> Text {
-  (principal, interest) = (in_figures(statement.bearing_interest()), in_figures(statement.interest()))
+  (principal, interest) =
+    (in_figures(statement.bearing_interest()), in_figures(statement.interest()))
   "{principal} × {describe_rate(terms)} × {terms.months.with_noun("month", "months")} ÷ 12 = {interest}"
 }
 
