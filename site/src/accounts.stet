@@ -56,6 +56,9 @@ pub fn Accounts.new(register: Register, lines: [Text]) -> Accounts {
 
   var entries = List<AccountLine>(), interest_line: AccountLine? = none
   for line, sentence in lines {
+    invariant every entry in entries { is_accounted_for(entry, interest_line, register) }
+    invariant if interest_line is some(first) { first.line < line }
+
     if is_remark(sentence) { continue }
     entry = read_entry(line, sentence, interest_line, register)
     if entry.terms() is not none { interest_line = entry }
@@ -89,6 +92,19 @@ fn read_entry(
 }
 
 pub fn Accounts.is_empty(self) -> Bool { @lines.is_empty() }
+
+pub fn Accounts.postings(self) -> List<Posting> {
+  // No line that's counted for a flat is left out.
+  claim every entry in @lines {
+    if entry.outcome is :counted(:posting(posting)) { result.has(posting) }
+  }
+
+  claim result.size == @lines.count(entry => entry.outcome is :counted(:posting(_)))
+
+  @lines.filter_map(entry => entry.posting())
+}
+
+pub fn Accounts.terms(self) -> Terms? { @interest_line?.terms() }
 
 pub fn Accounts.flagged_count(self) -> Int { @lines.count(entry => entry.outcome is :flagged(_)) }
 

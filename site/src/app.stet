@@ -16,8 +16,13 @@ import ./unreadable { UnreadableNotices }
 // A whole sheet is only replaced once the treasurer has agreed to it.
 claim before books.replace_sheet(_) { dialog.confirm returned true }
 
-// Apart from that, it's only changed by way of the four parts that can be typed in. The last two
-// here save to another slot.
+// A period is only closed once its copy has been offered, and if no tab has changed it meanwhile.
+claim before file_menu.open_period(_) {
+  file_menu.save_copy called and books.has_changed_from returned false
+}
+
+// Apart from being replaced, it's only changed by way of the four parts that can be typed in.
+// The last two here save to another slot.
 claim never uses Storage.set except [
   books.replace_sheet,
   books.write_part,

@@ -52,7 +52,7 @@ fn download(text: Str, ending: Str) {
   Files.download(File([text], "{books.letterhead.heading("Charge sheet")}.{ending}"))
 }
 
-fn save_copy() { download(json.encode(books.sheet), "json") }
+pub fn save_copy() { download(json.encode(books.sheet), "json") }
 
 action start_next_period() {
   skip if running
@@ -61,9 +61,6 @@ action start_next_period() {
 }
 
 fn ask_to_close_period(closing: Sheet) {
-  // A period is only closed once its copy has been offered, and if no tab has changed it meanwhile.
-  claim before books.replace_sheet(_) { save_copy called and books.has_changed_from returned false }
-
   next = next_period(closing) catch refusal {
     toasts.show("The next period can't start. {reason_for(refusal)}", kind: :error)
     return
@@ -85,6 +82,11 @@ fn ask_to_close_period(closing: Sheet) {
   }
 
   save_copy()
+  open_period(next)
+}
+
+// A claim in app.stet says what has to come before this.
+pub fn open_period(next: Sheet) {
   books.replace_sheet(next)
   attention.start_over()
 }

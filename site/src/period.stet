@@ -36,6 +36,8 @@ fn carry(closing: Statement) -> Carried {
 
 // No line can have more than an expense can.
 fn Carried.is_over_limit(self) -> Bool {
+  claim result == (max(@arrears, max(@interest, @advance)) > 1_000_000_000)
+
   @arrears > max_amount or @interest > max_amount or @advance > max_amount
 }
 
@@ -61,6 +63,20 @@ fn reckon(sheet: Sheet) -> Reckoning {
   }
 }
 
+// The flat brings forward exactly its closing balance, and none of its interest has turned into
+// arrears.
+spec fn is_brought_forward(opened: Statement, closed: Statement) -> Bool {
+  opened.flat == closed.flat
+    and opened.brought_forward() == closed.balance()
+    and opened.total(:old_interest) == carry(closed).interest
+    and opened.total(:arrears).units <= closed.total(:arrears).units + closed.charges.units
+}
+
+spec fn are_brought_forward(opening: [Statement], closing: [Statement]) -> Bool {
+  opening.size == closing.size
+    and every at, closed in closing { is_brought_forward(opening[at], closed) }
+}
+
 pub type Refusal = flagged(count: Int) | over_limit(flat: Text)
 
 pub fn next_period(sheet: Sheet) -> Sheet fails Refusal {
@@ -69,15 +85,8 @@ pub fn next_period(sheet: Sheet) -> Sheet fails Refusal {
     == (closing.flagged_count > 0
       or any statement in closing.statements { carry(statement).is_over_limit() })
 
-  // When the new sheet is read, each flat brings forward exactly its closing balance, and none of
-  // its interest has turned into arrears.
   claim if succeeds {
-    opening = reckon(result).statements
-    opening.size == closing.statements.size and every at, closed in closing.statements {
-      opening[at].flat == closed.flat
-        and opening[at].brought_forward() == closed.balance()
-        and opening[at].total(:arrears).units <= closed.total(:arrears).units + closed.charges.units
-    }
+    are_brought_forward(reckon(result).statements, closing.statements)
   }
 
   claim if succeeds {
@@ -109,8 +118,12 @@ pub fn next_period(sheet: Sheet) -> Sheet fails Refusal {
 }
 
 fn follows_on(opening: [Statement], closing: [Statement]) -> Bool {
+  claim if result { are_brought_forward(opening, closing) }
+
   if opening.size != closing.size { return false }
   for at, closed in closing {
+    invariant every done in 0..at { is_brought_forward(opening[done], closing[done]) }
+
     opened = opening[at]
     brought = Carried {
       arrears: opened.total(:arrears),
@@ -119,6 +132,7 @@ fn follows_on(opening: [Statement], closing: [Statement]) -> Bool {
     }
 
     if opened.flat != closed.flat or brought != carry(closed) { return false }
+    if opened.brought_forward() != closed.balance() { return false }
   }
 
   true

@@ -10,26 +10,39 @@ pub type Sum = Rupees where it >= 0
 // All that one flat's balance depends on.
 pub data Statement { flat: Text, charges: Sum, postings: List<Posting> = [], terms: Terms? = none }
 
-// Returns a statement for each bill.
-pub fn draw_up(bills: [Bill], accounts: Accounts) -> List<Statement> {
-  // Each has its own bill's charges as they are, and all of its own flat's lines and no others.
-  claim result.size == bills.size
-  claim every at, bill in bills {
-    result[at].flat == bill.flat.name
-      and result[at].charges == bill.total
-      and result[at].postings
-        == postings_of(bill.flat.name, accounts.lines.filter_map(entry => entry.posting()))
-      and result[at].terms == accounts.interest_line?.terms()
+// There's a statement for each bill. It has that bill's charges as they are, and all of its own
+// flat's lines and no others.
+spec fn are_drawn_up(statements: [Statement], bills: [Bill], accounts: Accounts) -> Bool {
+  statements.size == bills.size and every at, bill in bills {
+    statements[at].flat == bill.flat.name
+      and statements[at].charges == bill.total
+      and statements[at].postings == postings_of(bill.flat.name, accounts.postings())
+      and statements[at].terms == accounts.terms()
   }
+}
 
-  by_flat = group_by_flat(accounts.lines.filter_map(entry => entry.posting()))
-  terms = accounts.interest_line?.terms()
+pub fn draw_up(bills: [Bill], accounts: Accounts) -> List<Statement> {
+  claim are_drawn_up(result, bills, accounts)
+
+  by_flat = group_by_flat(accounts.postings())
+  terms = accounts.terms()
   bills.map(bill => Statement {
     flat: bill.flat.name,
     charges: bill.total,
     postings: by_flat.get(bill.flat.name) else [],
     terms,
   })
+}
+
+// Wherever a flat's line is added, every other flat's statement has just the lines that it had.
+pub proof fn keeps_to_its_own_flat(
+  above: [Posting],
+  added: Posting,
+  below: [Posting],
+  other: Text,
+) {
+  require other != added.flat
+  claim postings_of(other, above + [added] + below) == postings_of(other, above + below)
 }
 
 spec fn postings_of(flat: Text, postings: [Posting]) -> [Posting] {
@@ -46,11 +59,21 @@ fn group_by_flat(postings: [Posting]) -> Map<Text, List<Posting>> {
 }
 
 pub fn Statement.total(self, kind: Kind) -> Sum {
+  claim result.units
+    == @postings.filter(posting => posting.kind == kind).sum(posting => posting.amount.units)
+
   @postings.sum(posting => if posting.kind == kind { posting.amount } else { 0 })
 }
 
 // This is negative for an advance.
 pub fn Statement.brought_forward(self) -> Rupees {
+  // It's the balance without this period's charges, interest, payments and credits.
+  claim result.units == @postings.sum(posting => match posting.kind {
+    :arrears | :old_interest => posting.amount.units
+    :advance => -posting.amount.units
+    :payment | :credit => 0
+  })
+
   @total(:arrears) + @total(:old_interest) - @total(:advance)
 }
 
