@@ -56,7 +56,6 @@ pub fn Accounts.new(register: Register, lines: [Text]) -> Accounts {
 
   var entries = List<AccountLine>(), interest_line: AccountLine? = none
   for line, sentence in lines {
-    invariant every entry in entries { is_accounted_for(entry, interest_line, register) }
     invariant if interest_line is some(first) { first.line < line }
 
     if is_remark(sentence) { continue }

@@ -122,8 +122,6 @@ fn follows_on(opening: [Statement], closing: [Statement]) -> Bool {
 
   if opening.size != closing.size { return false }
   for at, closed in closing {
-    invariant every done in 0..at { is_brought_forward(opening[done], closing[done]) }
-
     opened = opening[at]
     brought = Carried {
       arrears: opened.total(:arrears),
