@@ -24,7 +24,16 @@ test "each kind of line is read, with or without a note" {
     ("paid ₹5,000", Kind.payment),
     ("CREDITED\t₹5,000", Kind.credit),
   )
-  note = each("", "cheque 104233", "12 Jan", "104233", "Mr. Shah's ₹200, in advance.", "रोख")
+  note = each(
+    "",
+    "cheque 104233",
+    "12 Jan",
+    "104233",
+    "and ₹200",
+    "interest",
+    "Mr. Shah's ₹200, in advance.",
+    "रोख",
+  )
   line = if note == "" { "A-102 {words}" } else { "A-102 {words}, {note} " }
   expect meaning(line) == :posting(Posting { flat: "A-102", kind, amount: 5000, note })
 }

@@ -333,8 +333,10 @@ test "a line that's only named as a payment, a credit or arrears is pointed to A
 
 test "a name that has any other word is billed" {
   expect charges("Payment to plumber ₹900 shared equally", three_flats).values() == [300, 300, 300]
-  for name in ["Late payment fee", "Arrears 2026", "Refundable advance", "?"] {
+  for name in ["Late payment fee", "Arrears 2026", "Cheque received", "Refund of deposit", "?"] {
     expect charges("{name} ₹100 for A-101", three_flats).map((flat, charge) => "{flat} {charge}")
       == ["A-101 100.00"]
   }
+
+  expect charges("Refundable advance ₹100 for A-101", three_flats).values() == [100]
 }
