@@ -82,12 +82,14 @@ flats.
 - **"1 parkng" is a word of your own,** so that flat pays for no parking.
 - **Only "shop" and "rented" are caught in the name's place.** In "A-001, office, 300 sq ft", the
   office is the household's name.
+- **A tab that's still open on an older version of the page** drops Accounts when it saves, so
+  reload it first.
 - **A browser that's killed** can lose the last minute's typing, so save a copy now and then.
 
 ## What's proved
 
-The proofs don't know what your words mean. They begin with the flat or the rule that was read from
-a line, and end before anything is drawn.
+The proofs don't know what your words mean. They begin with the flat, the rule or the entry that was
+read from a line, and end before anything is drawn.
 
 **The flats,** in [register.stet](site/src/register.stet):
 
@@ -112,6 +114,8 @@ a line, and end before anything is drawn.
   flats" has to be written out.
 - An expense whose name is found to except some flats is billed only if its rule lets off a flat
   that it includes. That needn't be one that the name meant. Finding the exception is only tested.
+- An expense whose name is found to be just a payment, a credit or arrears is never billed. Finding
+  such a name is only tested.
 
 **The shares,** in [payers.stet](site/src/payers.stet), [sharing.stet](site/src/sharing.stet) and
 [apportion.stet](site/src/apportion.stet):
@@ -134,6 +138,29 @@ a line, and end before anything is drawn.
 - An amount in words reads back as that amount, by the separate reader in
   [cheque.stet](site/src/cheque.stet). That it's the usual wording is only tested.
 
+**The accounts,** in [accounts.stet](site/src/accounts.stet) and
+[statement.stet](site/src/statement.stet):
+
+- Every line, apart from blanks and remarks, is either counted or flagged, once. It's flagged only
+  if it can't be read, or an earlier line has given the interest. Otherwise it counts for just what
+  was read from it, and its flat is a listed one.
+- A flat's balance is its bill's charges, its own lines and its new interest, and nothing else. So
+  one flat's line changes no charge, and no other flat's balance. What's payable is the balance if
+  that's above zero, and the advance is the rest.
+- New interest is worked out on the arrears less any advance, and on nothing else, to the nearest
+  paisa with halves up. With no interest line, there's none.
+
+**The next period,** in [period.stet](site/src/period.stet):
+
+- What's carried for a flat comes to exactly its closing balance. Money settles interest first, and
+  the interest that's left is carried as interest. The arrears never grow by more than the period's
+  charges, so interest never comes to bear interest.
+- That the new lines of Accounts say just those amounts is checked on every call, by reading them
+  back before the sheet is replaced. Their order, and that the interest line is kept, are only
+  tested.
+- It's refused just if a line is flagged, or an amount to carry is over ₹100 crore. The expenses,
+  the flats and the letterhead stay, apart from "Bills are for" and "Due by".
+
 **What's shown,** in [explanation.stet](site/src/explanation.stet) and
 [elevation.stet](site/src/elevation.stet):
 
@@ -143,23 +170,27 @@ a line, and end before anything is drawn.
 - A flat is picked to be lit just if it pays the expense, and with its own share.
 
 It's also proved, in [app.stet](site/src/app.stet), that **File** replaces your sheet only after
-you've agreed, and changes it in no other way. That assumes Stet's experimental model of a page. An
-undo in Expenses or Flats saves only by writing one part, and in [sheet.stet](site/src/sheet.stet),
-writing one part leaves the others as they were.
+you've agreed, and changes it in no other way. It opens the next period only after it has begun the
+download of a copy, and has looked for another tab's change and found none. What's in that copy, and
+how a change is found, are only tested. Those proofs assume Stet's experimental model of a page. An
+undo in Expenses, Flats or Accounts saves only by writing one part, and in
+[sheet.stet](site/src/sheet.stet), writing one part leaves the others as they were.
 
 The proofs cover calls that return. That no line makes the page panic or hang is only tested. The
-limits on an amount, an area and a floor are checked at run time, as each is read.
+limits on an amount, an area, a floor and the interest are checked at run time, as each is read.
 
 ## What's only tested
 
 - Reading a line: that a well-written one can be read at all, which flat or rule it gives, and that
   no number is billed unless it's marked as rupees. Besides the examples,
   [whole_sheet.tests](site/src/whole_sheet.tests) makes up societies and sentences, and compares
-  their bills with a plain model's.
+  their bills with a plain model's. [whole_accounts.tests](site/src/whole_accounts.tests) does the
+  same for accounts, over eight periods.
 - The wording of the flags, the strip and the explanations, including how areas and counts are
   written.
 - All that the page draws, prints, saves or exports. That includes which expense the cursor is on,
-  where each window is, and marking bills as drafts.
+  where each window is, marking bills as drafts, the interest's working, and the totals of the
+  balances.
 - Which part an undo goes to, which text it brings back, and when it starts afresh.
   [books.tests](site/src/books.tests) compares made-up sessions with a plain model.
 
@@ -235,6 +266,7 @@ limits on an amount, an area and a floor are checked at run time, as each is rea
 - **A line in Accounts begins with just the flat's number,** and no name. A flat that's listed twice
   keeps its account, as it keeps its bill. An interest line that can't be read isn't the first one.
 - **"A-101 paid ₹1, 500"** is flagged, since its note may be the rest of its amount.
+- **The summary's "Bill" and the spreadsheet's "Total"** are this period's charges alone.
 - **A flat with no line in Accounts** has no subtotal on its bill. Accounts counts as empty if it
   has only blanks and remarks.
 - **The next period's Accounts has no remarks or notes,** which stay in the downloaded copy. If
