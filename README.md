@@ -145,8 +145,8 @@ read from a line, and end before anything is drawn.
   if it can't be read, or an earlier line has given the interest. Otherwise it counts for just what
   was read from it, and its flat is a listed one.
 - A flat's balance is its bill's charges, its own lines and its new interest, and nothing else. So
-  one flat's line changes no charge, and no other flat's balance. What's payable is the balance if
-  that's above zero, and the advance is the rest.
+  one flat's line changes no charge, and no other flat's balance. A balance above zero is payable,
+  and one below zero is in advance.
 - New interest is worked out on the arrears less any advance, and on nothing else, to the nearest
   paisa with halves up. With no interest line, there's none.
 
