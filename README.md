@@ -24,6 +24,42 @@ It's written in Stet, whose pages are experimental, and has only been tried in C
     stet prove          # proves the claims
     stet release        # writes the site to site/dist
 
+## Open question
+
+**Who pays what a cap takes off a shared total?** The request for caps didn't say, and the brief
+says that an expense's shares add up to it exactly. So the line's other flats do, and they pay more
+than they would with no cap. If they can't, the line is flagged. Should the society bear the
+difference instead, the brief's rule would have to change.
+
+## Caps
+
+    Repair fund ₹2 per sq ft, at most ₹1,500 a flat
+    Painting ₹10,000 shared by area among wing A, at most ₹8,000 a flat
+
+Any expense can end with a cap, after who pays and any exception. Its comma is optional, "per flat"
+will do for "a flat", and its amount is written and limited like any other. It's for that line
+alone, and for the whole flat, however many parking spaces or taps it has.
+
+- **A flat whose charge would be over the cap pays exactly the cap.** That goes by the rounded
+  charge, and one that comes to just the cap isn't capped.
+- **A rate** raises that much less, and no other flat's charge changes.
+- **A shared total** is still raised in full. What the capped flats don't pay is shared among the
+  line's other flats by the same rule, and any that then go over are capped in turn. So ₹10,000 on
+  600, 400 and 1,000 sq ft, at most ₹4,000 a flat, is ₹3,600, ₹2,400 and ₹4,000.
+- **A total that's more than its flats can pay** under the cap is flagged, and none of it is billed.
+- **A capped charge's working** shows what it would have been, and the cap, on screen and in print.
+  The strip gives the cap, and how many flats are capped. All else uses the charge as it's billed.
+- **A line is flagged** if it has two caps or more words after its cap, or if the cap is negative,
+  isn't marked as rupees, or lacks "a flat". "Flats of at most 600 sq ft" still says who pays.
+- **A cap is never taken for the line's amount or its name,** so "Repairs, at most ₹500 per flat" is
+  flagged. With no rupees in it, "Stickers (at most 2 per flat)" is just a name.
+
+These must always hold:
+
+- No flat is ever charged more on a line than that line's cap.
+- The shares of a capped line add up to it exactly, as any other's do.
+- A line with no cap is billed as if there were no such thing.
+
 ## Accounts
 
     A-101 owes ₹5,000
