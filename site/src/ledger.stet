@@ -1,6 +1,6 @@
 // Turns the sentences into expenses, and the expenses into a bill for every flat.
 import ./flat { Flat }
-import ./money { Rupees }
+import ./money { Rupees, in_figures }
 import ./payers { lets_a_flat_off }
 import ./reader { Problem, Span, is_remark }
 import ./sentence { Gist, belongs_in_accounts, excepts_flats, mentions_wing, read_sentence }
@@ -100,10 +100,17 @@ fn settle(sentence: Str, flats: [Flat], edit gist: Gist) -> Outcome {
     :nothing_to_measure =>
       "None of these flats has any {rule.measure.units()}, so nobody is billed."
     :too_large => "At this rate it comes to more than ₹100 crore."
+    :cap_too_low => cap_too_low(rule, flats)
   }
 
   who = gist.marks.first_where(mark => mark.role == :payers)
   :flagged(Problem { message, span: who?.span else Span { start: 0, end: sentence.size } })
+}
+
+fn cap_too_low(rule: Rule, flats: [Flat]) -> Text {
+  cap = rule.cap else panic("only a cap can be too low")
+  count = rule.payer_count(flats)
+  "At this cap, {count.with_noun("flat", "flats")} can pay only {in_figures(Rupees(cap) * count)} of the {in_figures(rule.amount)}. Raise the cap, or lower the amount."
 }
 
 pub fn Expense.title(self) -> Text {

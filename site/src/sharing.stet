@@ -1,5 +1,6 @@
 // Shares one expense among the flats. The page's promises about money are proved here.
-import ./apportion { apportion, hands_out_leftovers }
+import ./apportion { hands_out_leftovers }
+import ./capping { Round, apportion_under, can_raise, is_over }
 import ./flat { Extent, Flat, Measure }
 import ./money { Amount, Rupees, max_amount }
 import ./payers { Payers }
@@ -8,16 +9,24 @@ pub type Method =
   | shared  // The amount is a total, which is divided in proportion to the measure.
   | rate    // The amount is charged for each unit of the measure.
 
-pub data Rule { amount: Amount, method: Method, measure: Measure, payers: Payers = Payers {} }
+pub data Rule {
+  amount: Amount,
+  method: Method,
+  measure: Measure,
+  payers: Payers = Payers {},
+  // The most that one flat pays.
+  cap: Amount? = none,
+}
 
-// There's a share for every flat, in the order of the flats.
-pub data Split { rule: Rule, total: Amount, shares: List<Rupees> }
+// There's a share for every flat, in the order of the flats. A rate takes just one round.
+pub data Split { rule: Rule, total: Amount, shares: List<Rupees>, rounds: List<Round> }
 
 pub type Sharing =
   | split(Split)
   | matches_no_flat
   | nothing_to_measure  // It goes by parking, say, and none of its flats has any.
   | too_large
+  | cap_too_low  // The total is more than its flats can pay.
 
 // How much a flat counts for under this rule.
 pub fn Rule.weight(self, flat: Flat) -> Extent {
@@ -36,6 +45,14 @@ pub fn Rule.weight(self, flat: Flat) -> Extent {
 }
 
 pub fn Rule.payer_count(self, flats: [Flat]) -> Int { flats.count(flat => @weight(flat) > 0) }
+
+pub fn Split.is_capped(self, position: Size) -> Bool {
+  @rounds.any(round => is_over(round.charges[position], @rule.cap))
+}
+
+pub fn Split.capped_count(self) -> Int {
+  List.filled_by(@shares.size, at => at).count(at => @is_capped(at))
+}
 
 // What a household can rely on, whatever the rule says.
 pub spec fn is_fair(split: Split, flats: [Flat]) -> Bool {
@@ -92,6 +109,7 @@ pub fn share(rule: Rule, flats: [Flat]) -> Sharing {
   claim (result is :matches_no_flat) == every flat in flats { not rule.payers.covers(flat) }
   claim match result {
     :split(split) => split.rule == rule and is_fair(split, flats) and follows_rule(split, flats)
+    :cap_too_low => rule.method is :shared and rule.cap is not none
     :matches_no_flat | :nothing_to_measure => every flat in flats { rule.weight(flat) == 0 }
     :too_large => rule.method is :rate
       and flats.sum(flat => at_rate(rule.amount, rule.weight(flat)).units) > max_amount.units
@@ -109,15 +127,23 @@ pub fn share(rule: Rule, flats: [Flat]) -> Sharing {
   if not flats.any(flat => rule.payers.covers(flat)) { return :matches_no_flat }
   if flats.all(flat => rule.weight(flat) == 0) { return :nothing_to_measure }
 
+  weights = flats.map(flat => rule.weight(flat).units)
   match rule.method {
     :shared => {
-      shares = apportion(rule.amount, flats.map(flat => rule.weight(flat).units))
-      :split(Split { rule, total: rule.amount, shares })
+      if not can_raise(rule.amount, weights, rule.cap) { return :cap_too_low }
+      (shares, rounds) = apportion_under(rule.cap, rule.amount, weights)
+      :split(Split { rule, total: rule.amount, shares, rounds })
     }
     :rate => {
-      shares = flats.map(flat => at_rate(rule.amount, rule.weight(flat)))
+      charges = flats.map(flat => at_rate(rule.amount, rule.weight(flat)))
+      shares = charges.map(charge => held_to(rule.cap, charge))
       total = add_up(shares) else return :too_large
-      :split(Split { rule, total, shares })
+      :split(Split {
+        rule,
+        total,
+        shares,
+        rounds: [Round { amount: rule.amount, weights, charges }],
+      })
     }
   }
 }
@@ -127,6 +153,10 @@ fn at_rate(rate: Amount, quantity: Extent) -> Rupees {
   claim -50 < result.units * 100 - rate.units * quantity.units <= 50
 
   Rupees.units((rate.units * quantity.units + 50) / 100)
+}
+
+fn held_to(cap: Amount?, charge: Rupees) -> Rupees {
+  if cap is some(most) and charge > most { most } else { charge }
 }
 
 // Returns none if the total is more than an expense may be.

@@ -53,3 +53,25 @@ test "the largest amount on the largest flats doesn't overflow" {
   expect share(Rule { ..rule, method: :shared }, flats) is :split(split)
     and split.shares.all(share => share == 500_000)
 }
+
+test "a capped rate raises less, and a flat that comes to just the cap isn't capped" {
+  rule = Rule { amount: 1, method: :rate, measure: :area, cap: 700 }
+  expect shares_of(rule, six_flats())
+    == "300.00 + 500.00 + 500.00 + 700.00 + 700.00 + 700.00 = 3400.00"
+  expect share(rule, six_flats()) is :split(split) and split.capped_count() == 2
+}
+
+test "a capped total is raised in full, or else isn't shared" {
+  rule = Rule { amount: 4000, method: :shared, measure: :area, cap: 750 }
+  expect shares_of(rule, six_flats())
+    == "403.84 + 673.08 + 673.08 + 750.00 + 750.00 + 750.00 = 4000.00"
+  expect share(rule, six_flats()) is :split(split) and split.capped_count() == 3
+  expect share(Rule { ..rule, cap: 666.66 }, six_flats()) is :cap_too_low
+}
+
+test "the limit on what a rate comes to goes by its capped charges" {
+  flats = List.filled(2000, Flat { name: "1", wing: "", floor: 0, area: 100_000 })
+  rule = Rule { amount: max_amount, method: :rate, measure: :area, cap: 500_000 }
+  expect share(rule, flats) is :split(split) and split.total == max_amount
+  expect share(Rule { ..rule, cap: 500_000.01 }, flats) is :too_large
+}
