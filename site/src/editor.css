@@ -65,7 +65,7 @@ textarea::selection { background: #5b8def44; }
 .is-remark { color: var(--muted-foreground); }
 .is-flagged .margin { color: var(--ink-mistake); font-weight: 600; }
 
-.as-amount { color: var(--ink-amount); }
+.as-amount, .as-cap { color: var(--ink-amount); }
 .as-method { color: var(--ink-method); }
 .as-payers { color: var(--ink-payers); }
 

@@ -2,7 +2,7 @@
 import ./flat { Flat }
 import ./money { Rupees, in_figures }
 import ./payers { lets_a_flat_off }
-import ./reader { Problem, Span, is_remark }
+import ./reader { Problem, Role, Span, is_remark }
 import ./sentence { Gist, belongs_in_accounts, excepts_flats, mentions_wing, read_sentence }
 import ./sharing { Rule, Split, can_be_billed, is_sound, share }
 
@@ -94,7 +94,9 @@ fn settle(sentence: Str, flats: [Flat], edit gist: Gist) -> Outcome {
 
   rule = read_sentence(sentence, flats, edit gist) catch problem { return :flagged(problem) }
   proof lets_a_flat_off(rule.payers, flats)
-  message: Text = match share(rule, flats) {
+  sharing = share(rule, flats)
+  at_fault: Role = if sharing is :cap_too_low { :cap } else { :payers }
+  message: Text = match take sharing {
     :split(split) => return :billed(split)
     :matches_no_flat => "No flat matches this, so nobody is billed for it."
     :nothing_to_measure =>
@@ -103,8 +105,8 @@ fn settle(sentence: Str, flats: [Flat], edit gist: Gist) -> Outcome {
     :cap_too_low => cap_too_low(rule, flats)
   }
 
-  who = gist.marks.first_where(mark => mark.role == :payers)
-  :flagged(Problem { message, span: who?.span else Span { start: 0, end: sentence.size } })
+  blamed = gist.marks.first_where(mark => mark.role == at_fault)
+  :flagged(Problem { message, span: blamed?.span else Span { start: 0, end: sentence.size } })
 }
 
 fn cap_too_low(rule: Rule, flats: [Flat]) -> Text {

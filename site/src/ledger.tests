@@ -48,11 +48,20 @@ const vocabulary = """
   ( ) / % cent of on x × @ 3x between excluding rupees /-
   """
 
+const cap_pieces = "at most|at most ₹2|a flat|per flat"
+
 test "no jumble of the language's own words makes it panic, or point outside the line" (
   picks: List<u8>,
 ) {
-  words = vocabulary.words().list()
-  start = each("", "Lift ", "Lift ₹10 ", "Lift ₹10 shared among ", "Lift shared among wing B ")
+  words = vocabulary.words().list() + cap_pieces.split('|').list()
+  start = each(
+    "",
+    "Lift ",
+    "Lift ₹10 ",
+    "Lift ₹10 shared among ",
+    "Lift shared among wing B ",
+    "Lift ₹10 each at most ",
+  )
   line = start + picks.map(pick => Text(words[Int(pick) % words.size])).join(" ")
   for expense in Ledger(six_flats(), [line]).expenses {
     if expense.outcome is :flagged(problem) {

@@ -10,7 +10,7 @@ pub data Span { start: Int, end: Int }
 pub data Problem { message: Text, span: Span }
 
 // What a part of a line was understood to be, which the editor shows by color.
-pub type Role = title | amount | method | payers | mistake
+pub type Role = title | amount | method | payers | cap | mistake
 pub data Mark { role: Role, span: Span }
 
 // To look ahead, copy the reader. Its tokens are frozen so that the copies share them.

@@ -1,6 +1,7 @@
 // Reads an expense, such as "Lift repairs ₹48,500 shared equally among wing B".
 import unicode
 import ./arithmetic { refuse_sum }
+import ./cap_phrase { cut_off_cap, read_cap, refuse_early_cap }
 import ./flat { Flat, Measure }
 import ./flat_line { read_number }
 import ./money { Amount }
@@ -64,6 +65,8 @@ fn read_rule(line: Str, flats: [Flat], edit gist: Gist) -> Rule fails Problem {
   gist.read_title(edit reader)
   var amount = gist.read_amount(edit reader)
   if gist.title == "" and reader.accept("for|on") { gist.read_title(edit reader) }
+  refuse_early_cap(reader)
+  cap_words = cut_off_cap(edit reader)
   if amount is none { amount = gist.take_amount_from_end(edit reader) }
   if gist.title == "" {
     fail reader.problem("Begin with what the expense is for, as in “Lift repairs”.")
@@ -75,7 +78,9 @@ fn read_rule(line: Str, flats: [Flat], edit gist: Gist) -> Rule fails Problem {
     fail if amount is none { no_amount } else { problem }
   }
 
-  Rule { ..rule, amount: amount else fail no_amount }
+  stated = amount else fail no_amount
+  cap = if cap_words is some(words) { read_cap(words, edit gist.marks) } else { none }
+  Rule { ..rule, amount: stated, cap }
 }
 
 fn Gist.mark(edit self, role: Role, reader: Reader, first: Int) {
