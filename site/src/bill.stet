@@ -141,6 +141,7 @@ view Working(charge: Charge, position: Size) {
       <Pieces pieces={cut_up(expense.sentence, expense.gist.marks)}/>
     </blockquote>
     <p>{explanation.who}</p>
+    if explanation.others_capped != "" { <p>{explanation.others_capped}</p> }
     <p class="working">{explanation.working}</p>
     <p>{explanation.rounding}</p>
     <div class="check">

@@ -1,7 +1,7 @@
 import test_tabs { css, role }
 import ./fixtures {
-  accounts_field, expenses_field, flats_field, open_accounts, open_sheet, small_expenses,
-  small_flats,
+  accounts_field, capped_fund, expenses_field, flats_field, maintenance, open_accounts, open_sheet,
+  small_expenses, small_flats, three_flats,
 }
 
 with test_tabs
@@ -34,6 +34,27 @@ test "clicking a charge explains it and shades its flats, and clicking again clo
   expect tab.count(css(".lit")) == 6
   tab.click(css(".charge", showing: "Tax"))
   expect tab.count(css(".explanation")) == 0
+}
+
+test "clicking a capped charge shows what it would have been, and the cap" {
+  tab = open_sheet("{capped_fund}\n{maintenance}, at most ₹4,000 a flat", three_flats)
+  tab.click("Open the bill for B-101")
+  expect tab.texts(css(".charge")) == ["Repair fund ₹1,500.00", "Maintenance ₹4,000.00"]
+  tab.click(css(".charge", showing: "Repair fund"))
+  expect tab.texts(css(".explanation :is(blockquote, p)")) == [
+    capped_fund,
+    "The rule covers all flats. B-101 is one of 3 that pay.",
+    "₹2.00 × 1,000 sq ft = ₹2,000.00, capped at ₹1,500.00",
+    "It would have been ₹2,000.00, so this flat pays the cap of ₹1,500.00.",
+    "The 3 shares add up to exactly ₹3,500.00.",
+  ]
+
+  tab.click("Previous bill")
+  tab.click(css(".charge", showing: "Maintenance"))
+  expect tab.texts(css(".explanation p"))[1..3] == [
+    "With no cap, this flat would pay ₹2,000.00. But 1 other flat is capped, which leaves ₹6,000.00 for the rest to share.",
+    "(₹10,000.00 − ₹4,000.00 × 1 capped flat) × 400 sq ft ÷ 1,000 sq ft = ₹2,400.00",
+  ]
 }
 
 test "an explanation leads to its rule, and follows as that's edited" {

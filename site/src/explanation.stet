@@ -3,16 +3,28 @@
 import ./apportion { ties_go_first }
 import ./flat { Flat, Quantity }
 import ./ledger { Ledger }
-import ./money { Rupees, in_figures, shows_amount }
+import ./money { Amount, Rupees, in_figures, shows_amount }
 import ./sharing { Rule, Split, is_sound }
 
-pub data Explanation { who: Text, working: Text, rounding: Text, check: Text }
+// `others_capped` is empty unless other flats' caps have added to this one's part.
+pub data Explanation {
+  who: Text,
+  others_capped: Text = "",
+  working: Text,
+  rounding: Text,
+  check: Text,
+}
 
-// The numbers that an explanation quotes. The amount × `own` ÷ `whole` is `exact`.
+// The numbers that an explanation quotes. `amount` × `own` ÷ `whole` is `exact`, which is rounded
+// to `charge`. The flat's `share` is that, or else the cap.
 type Reckoning {
+  // This is less what's paid by the flats that were capped before this one's part was worked out.
+  amount: Amount,
+  capped_before: Int,
   own: Quantity,
   whole: Quantity,
   exact: Fraction,
+  charge: Rupees,
   share: Rupees,
   payer_count: Int,
   // The paise that rounding every share down would leave, and whether this flat takes one.
@@ -54,10 +66,11 @@ fn reckon(split: Split, flats: [Flat], position: Size) -> Reckoning {
   }
 
   rule = split.rule
-  weights = flats.map(flat => Quantity(rule.weight(flat)))
+  round = split.round_of(position)
+  weights = round.weights.map(weight => Quantity.units(weight))
   total_weight: Quantity = if rule.method == :shared { weights.sum(weight => weight) } else { 1 }
   exact = weights.map(weight => Fraction {
-    paise: rule.amount.units * weight.units,
+    paise: round.amount.units * weight.units,
     over: total_weight.units,
   })
 
@@ -72,14 +85,18 @@ fn reckon(split: Split, flats: [Flat], position: Size) -> Reckoning {
     ties_go_first(rule.amount, flats.map(flat => rule.weight(flat).units), split.shares)
   }
 
+  payer_count = rule.payer_count(flats)
   Reckoning {
+    amount: round.amount,
+    capped_before: payer_count - round.weights.count(weight => weight > 0),
     own: weights[position],
     whole: total_weight,
     exact: exact[position],
+    charge: round.charges[position],
     share: split.shares[position],
-    payer_count: rule.payer_count(flats),
-    left_over: (split.total - exact.sum(fraction => fraction.rounded_down())).units,
-    takes_one: split.shares[position] > exact[position].rounded_down(),
+    payer_count,
+    left_over: (round.charges.sum() - exact.sum(fraction => fraction.rounded_down())).units,
+    takes_one: round.charges[position] > exact[position].rounded_down(),
   }
 }
 
@@ -106,7 +123,8 @@ pub fn explain(ledger: Ledger, line: Int, position: Size) -> Explanation? {
     } else {
       "The rule covers {rule.payers.describe()}. {flat.name} is one of {payer_count} that pay."
     },
-    working: "{calculation(rule, reckoning.own, reckoning.whole)} = {reckoning.exact.text()}",
+    others_capped: explain_others(split, reckoning, position),
+    working: "{calculation(rule, reckoning)} = {answer(reckoning)}",
     rounding: explain_rounding(rule, reckoning),
     check: if payer_count == 1 {
       "That's the whole {total}."
@@ -116,15 +134,47 @@ pub fn explain(ledger: Ledger, line: Int, position: Size) -> Explanation? {
   }
 }
 
-fn calculation(rule: Rule, own: Quantity, whole: Quantity) -> Text {
-  (amount, measure) = (in_figures(rule.amount), rule.measure)
+fn explain_others(split: Split, reckoning: Reckoning, position: Size) -> Text {
+  if reckoning.capped_before == 0 { return "" }
+  capped = reckoning.capped_before.with_noun("other flat is", "other flats are")
+  with_no_cap = in_figures(split.rounds[0].charges[position])
+  "With no cap, this flat would pay {with_no_cap}. But {capped} capped, which leaves {in_figures(reckoning.amount)} for the rest to share."
+}
+
+fn calculation(rule: Rule, reckoning: Reckoning) -> Text {
+  (own, whole, measure) = (reckoning.own, reckoning.whole, rule.measure)
+  var amount = in_figures(rule.amount)
+  if reckoning.capped_before > 0 and rule.cap is some(cap) {
+    capped = reckoning.capped_before.with_noun("capped flat", "capped flats")
+    amount = "({amount} − {in_figures(cap)} × {capped})"
+  }
+
   if rule.method == :rate { return "{amount} × {measure.describe(own)}" }
   if measure == :flats { return "{amount} ÷ {measure.describe(whole)}" }
   "{amount} × {measure.describe(own)} ÷ {measure.describe(whole)}"
 }
 
+fn Reckoning.is_capped(self) -> Bool { @charge > @share }
+
+// A printed bill has only the working, so that has to tell of the cap too.
+fn answer(reckoning: Reckoning) -> Text {
+  exact = reckoning.exact.text()
+  if not reckoning.is_capped() { return exact }
+  rounded = if reckoning.exact.is_whole() {
+    ""
+  } else {
+    ", rounded to {in_figures(reckoning.charge)}"
+  }
+
+  "{exact}{rounded}, capped at {in_figures(reckoning.share)}"
+}
+
 fn explain_rounding(rule: Rule, reckoning: Reckoning) -> Text {
   (share, left_over) = (reckoning.share, reckoning.left_over)
+  if reckoning.is_capped() {
+    return "It would have been {in_figures(reckoning.charge)}, so this flat pays the cap of {in_figures(share)}."
+  }
+
   if reckoning.exact.is_whole() { return "It comes out even, so nothing is rounded." }
   if rule.method == :rate { return "To the nearest paisa, that's {in_figures(share)}." }
 

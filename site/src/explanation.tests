@@ -55,6 +55,46 @@ test "the largest amount is explained exactly, on the largest flat and the small
   expect explained(tower, 1, flats).rounding.ends_with("This flat takes one, and pays ₹100.00.")
 }
 
+test "a capped charge says what it would have been, and the others read as with no cap" {
+  fund = "Fund ₹2 per sq ft, at most ₹1,400 a flat"
+  expect explained(fund, 4) == Explanation {
+    who: "The rule covers all flats. B-201 is one of 6 that pay.",
+    working: "₹2.00 × 1,000 sq ft = ₹2,000.00, capped at ₹1,400.00",
+    rounding: "It would have been ₹2,000.00, so this flat pays the cap of ₹1,400.00.",
+    check: "The 6 shares add up to exactly ₹6,800.00.",
+  }
+
+  expect explained(fund, 3).working == "₹2.00 × 700 sq ft = ₹1,400.00"
+  expect explained(fund, 3).rounding == "It comes out even, so nothing is rounded."
+}
+
+test "it's the rounded charge that's held against the cap" {
+  flat = Flat { name: "101", wing: "", floor: 1, area: 645.83 }
+  expect explained("Fund ₹0.75 per sq ft, at most ₹484.36 a flat", 0, flats: [flat]).working
+    == "₹0.75 × 645.83 sq ft = ₹484.3725, rounded to ₹484.37, capped at ₹484.36"
+  expect explained("Fund ₹0.75 per sq ft, at most ₹484.37 a flat", 0, flats: [flat]).rounding
+    == "To the nearest paisa, that's ₹484.37."
+}
+
+test "a flat that pays more for the others' caps is told so, even if it's then capped too" {
+  tax = "Tax ₹4,000 shared by area, at most ₹750 a flat"
+  expect explained(tax, 5).working
+    == "₹4,000.00 × 1,000 sq ft ÷ 4,000 sq ft = ₹1,000.00, capped at ₹750.00"
+  expect explained(tax, 5).others_capped == ""
+  expect explained(tax, 3) == Explanation {
+    who: "The rule covers all flats. B-101 is one of 6 that pay.",
+    others_capped: "With no cap, this flat would pay ₹700.00. But 2 other flats are capped, which leaves ₹2,500.00 for the rest to share.",
+    working: "(₹4,000.00 − ₹750.00 × 2 capped flats) × 700 sq ft ÷ 2,000 sq ft = ₹875.00, capped at ₹750.00",
+    rounding: "It would have been ₹875.00, so this flat pays the cap of ₹750.00.",
+    check: "The 6 shares add up to exactly ₹4,000.00.",
+  }
+
+  expect explained(tax, 0).working
+    == "(₹4,000.00 − ₹750.00 × 3 capped flats) × 300 sq ft ÷ 1,300 sq ft = ₹403.8461…"
+  expect explained(tax, 0).rounding.contains("leaves 2 paise.")
+  expect explained(tax, 0).rounding.ends_with("This flat takes none, and pays ₹403.84.")
+}
+
 test "a line that isn't billed has no explanation" {
   ledger = Ledger(six_flats(), ["# March", "Gate ₹90 shared among floor 9"])
   expect explain(ledger, each(0, 1, 2), 0) is none

@@ -70,6 +70,8 @@ pub const three_flats = """
   B-101 Desai, 1,000 sq ft
   """
 
+pub const capped_fund = "Repair fund ₹2 per sq ft, at most ₹1,500 a flat"
+
 pub const march_accounts = """
   Interest 21% a year for 1 month
   A-101 owes ₹5,000

@@ -1,5 +1,5 @@
 import test_tabs { css }
-import ./fixtures { expenses_field, open_accounts, open_sheet }
+import ./fixtures { capped_fund, expenses_field, open_accounts, open_sheet, three_flats }
 
 with test_tabs
 
@@ -13,6 +13,17 @@ test "every bill is printed, with the rule and the working under each charge" {
     "Lift ₹333.33 Lift ₹1,000 shared equally among wing B above the ground floor ₹1,000.00 ÷ 3 flats = ₹333.3333…",
   ]
   expect not tab.is_visible(expenses_field) and not tab.is_visible("Close")
+}
+
+test "a capped charge is printed with what it would have been, and the cap" {
+  tab = open_sheet(capped_fund, three_flats)
+  tab.click("Print bills")
+  tab.set_printing(true)
+  expect tab.texts(css(".printed")) == [
+    "Repair fund ₹1,200.00 {capped_fund} ₹2.00 × 600 sq ft = ₹1,200.00",
+    "Repair fund ₹800.00 {capped_fund} ₹2.00 × 400 sq ft = ₹800.00",
+    "Repair fund ₹1,500.00 {capped_fund} ₹2.00 × 1,000 sq ft = ₹2,000.00, capped at ₹1,500.00",
+  ]
 }
 
 test "printing the page itself gives just the preview" {

@@ -54,6 +54,12 @@ pub fn Split.capped_count(self) -> Int {
   List.filled_by(@shares.size, at => at).count(at => @is_capped(at))
 }
 
+// The round that decided a flat's charge: the one in which it was capped, or else the last.
+pub fn Split.round_of(self, position: Size) -> read Round {
+  at = @rounds.find_where(round => is_over(round.charges[position], @rule.cap))
+  @rounds[at else (@rounds.size - 1)]
+}
+
 // What a household can rely on, whatever the rule says.
 pub spec fn is_fair(split: Split, flats: [Flat]) -> Bool {
   (rule, shares) = (split.rule, split.shares)
