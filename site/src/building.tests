@@ -1,5 +1,8 @@
 import test_tabs { css, role }
-import ./fixtures { accounts_field, expenses_field, flats_field, open_accounts, open_sheet }
+import ./fixtures {
+  accounts_field, capped_fund, expenses_field, flats_field, maintenance, open_accounts, open_sheet,
+  three_flats,
+}
 
 with test_tabs
 
@@ -29,6 +32,37 @@ test "the rule under the cursor shades the flats that pay it" {
   tab.pointer_down()
   tab.pointer_up()
   expect tab.count(css(".lit")) == 6 and tab.has_text(css(".caption"), "Tax:")
+}
+
+test "the strip gives a line's cap, and how many flats are capped" {
+  set_time_limit(120s)
+  tab = open_sheet("", three_flats)
+  tab.type(expenses_field, capped_fund)
+  expect tab.texts(css(".lit")) == ["A-101 ₹1,200.00", "A-102 ₹800.00", "B-101 ₹1,500.00"]
+  expect tab.texts(css(".as-cap")) == ["at most ₹1,500 a flat"]
+  expect tab.texts(css(".caption")) == [
+    "Repair fund: ₹2.00 per sq ft for all flats. 3 flats pay ₹3,500.00 in all. 1 flat is capped at ₹1,500.00.",
+  ]
+
+  endings: List<(Text, Text)> = [
+    (capped_fund.replace("1,500", "1,200"), "₹3,200.00 in all. 1 flat is capped at ₹1,200.00."),
+    (
+      capped_fund.replace("1,500", "1,199.99"),
+      "₹3,199.98 in all. 2 flats are capped at ₹1,199.99.",
+    ),
+    (
+      "Painting ₹10,000 shared by area among wing A, at most ₹8,000 a flat",
+      "2 flats pay. No flat is capped at ₹8,000.00.",
+    ),
+    (
+      "{maintenance}, at most ₹3,500 a flat",
+      "3 flats pay. 2 flats are capped at ₹3,500.00, and the others share the rest.",
+    ),
+  ]
+  for (line, ending) in endings {
+    tab.type(expenses_field, line)
+    expect tab.texts(css(".caption"))[0].ends_with(ending)
+  }
 }
 
 test "a blank line shades nothing, and deleting it goes back to the rule above" {

@@ -31,6 +31,7 @@ test "the phrasebook opens and closes" {
   tab.click("How to write")
   expect tab.is_visible("Who pays")
   expect tab.has_text(css(".phrasebook"), "A-101 owes ₹100 interest")
+  expect tab.has_text(css(".phrasebook"), "Repair fund ₹2 per sq ft, at most ₹1,500 a flat")
   tab.press("escape")
   expect not tab.is_visible("Who pays")
 }

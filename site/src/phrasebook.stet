@@ -37,6 +37,17 @@ const payer_phrases: List<Phrase> = [
   },
 ]
 
+const cap_phrases: List<Phrase> = [
+  Phrase {
+    text: "Repair fund ₹2 per sq ft, at most ₹1,500 a flat",
+    meaning: "A flat that would be over the cap pays just the cap.",
+  },
+  Phrase {
+    text: "Painting ₹90,000 shared by area among wing A, at most ₹8,000 a flat",
+    meaning: "A total is still raised in full, so the other flats share the rest.",
+  },
+]
+
 const flat_phrases: List<Phrase> = [
   Phrase {
     text: "A-101 Anil Kulkarni, 650 sq ft, 1 parking",
@@ -80,6 +91,9 @@ pub view Phrasebook(on.close) {
       <h3>"Who pays"</h3>
       <p>"Every flat does, unless you go on with “among” or “for”."</p>
       <Phrases phrases={payer_phrases}/>
+      <h3>"A cap"</h3>
+      <p>"End an expense with the most that one flat pays for it."</p>
+      <Phrases phrases={cap_phrases}/>
       <h3>"A flat"</h3>
       <p>"Type a line for each, or paste a spreadsheet's columns: flat, name, area and parking."</p>
       <Phrases phrases={flat_phrases}/>

@@ -6,7 +6,7 @@ import ./sheet { lines_of }
 
 test "every phrase in the phrasebook is understood" {
   flats = read_register(lines_of(example_sheet.flats)).flats
-  sentences = expense_phrases.map(phrase => phrase.text)
+  sentences = (expense_phrases + cap_phrases).map(phrase => phrase.text)
     + payer_phrases.map(phrase => "Lift ₹100 shared equally among {phrase.text}")
     + payer_phrases.map(phrase => "Lift ₹100 per flat for {phrase.text}")
   expect Ledger(flats, sentences).flagged().map(expense => expense.sentence) == []

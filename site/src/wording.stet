@@ -1,7 +1,7 @@
 // Puts flats, rules and accounts into sentences.
 import ./account_line { Posting, Terms }
 import ./flat { Flat, Measure, Quantity, floor_name, parking }
-import ./money { in_figures }
+import ./money { Amount, in_figures }
 import ./sharing { Rule, Split }
 import ./statement { Statement }
 
@@ -27,10 +27,19 @@ pub fn describe_split(split: Split, flats: [Flat]) -> Text {
   rule = split.rule
   (how, who) = (describe_method(rule), rule.payers.describe())
   paying = rule.payer_count(flats).with_noun("flat pays", "flats pay")
-  match rule.method {
+  sharing = match rule.method {
     :shared => "{in_figures(split.total)} shared {how} among {who}. {paying}."
     :rate => "{how} for {who}. {paying} {in_figures(split.total)} in all."
   }
+
+  if rule.cap is some(cap) { "{sharing} {describe_cap(split, cap)}" } else { sharing }
+}
+
+fn describe_cap(split: Split, cap: Amount) -> Text {
+  count = split.capped_count()
+  if count == 0 { return "No flat is capped at {in_figures(cap)}." }
+  rest = if split.rule.method == :shared { ", and the others share the rest" } else { "" }
+  "{count.with_noun("flat is", "flats are")} capped at {in_figures(cap)}{rest}."
 }
 
 pub fn describe_method(rule: Rule) -> Text {
