@@ -1,5 +1,7 @@
-import ./fixtures { charges, flag, three_flats }
+import ./example { example_sheet }
+import ./fixtures { charges, flag, statements_of, three_flats }
 import ./money { Rupees }
+import ./sheet { Sheet }
 
 const fund = "Repair fund ₹2 per sq ft"
 
@@ -31,6 +33,22 @@ test "a cap comes after who pays and any exception, and “at most” can still 
   expect charges("{fund} except A-102, at most 1,500/- a flat", three_flats)
       .map((flat, paid) => "{flat} {paid}")
     == ["A-101 1200.00", "B-101 1500.00"]
+}
+
+test "a cap is for the whole flat, and for its own line alone" {
+  parking = "Parking ₹400 per parking space"
+  capped = "{parking} at most Rs 600 per flat"
+  paid = charges(capped)
+  expect paid.keys().filter(flat => paid.get(flat) == 600) == ["B-103", "B-203", "B-403"]
+  expect paid.values().sum() == 7400
+
+  statements = statements_of(Sheet {
+    ..example_sheet,
+    expenses: example_sheet.expenses.replace(parking, capped),
+  })
+
+  expect statements.sum(statement => statement.charges) == 255_600
+  expect statements[3].payable() == 7560.04  // That's A-101.
 }
 
 test "a shared total can have a cap, wherever its amount is" {

@@ -1,6 +1,7 @@
 import test_tabs { css, role }
 import ./fixtures {
-  flats_field, march_accounts, open_accounts, open_sheet, small_expenses, small_flats,
+  capped_fund, flats_field, march_accounts, open_accounts, open_sheet, small_expenses, small_flats,
+  three_flats,
 }
 
 with test_tabs
@@ -91,6 +92,26 @@ test "a copied bill has its account, its interest and any advance" {
     "₹500.00 is in advance, and goes towards the next bill.",
     "Due by 15 March",
   ]
+}
+
+test "the summary, the spreadsheet and a copied bill have a capped charge as it's billed" {
+  tab = open_sheet(capped_fund, three_flats)
+  expect tab.texts(css(".by-expense tbody tr:has(.wrap)"))
+    == ["Repair fund ₹2.00 per sq ft 3 ₹3,500.00"]
+  tab.click("File")
+  tab.click("Download a spreadsheet")
+  expect tab.downloads()[0].text().lines() == [
+    "Flat,Household,Total,Repair fund",
+    "A-101,Kulkarni,1200.00,1200.00",
+    "A-102,Shah,800.00,800.00",
+    "B-101,Desai,1500.00,1500.00",
+    "Total,,3500.00,3500.00",
+  ]
+
+  tab.click("Open the bill for B-101")
+  tab.click("Copy as a message")
+  expect (tab.copied() else "").lines()[4..7]
+    == ["Repair fund: ₹1,500.00", "", "Total payable: ₹1,500.00"]
 }
 
 test "joint owners can be pasted, and their name is whole wherever it goes" {

@@ -1,5 +1,7 @@
 import ./example { example_sheet }
-import ./fixtures { march_accounts, statements_of, three_flats, with_accounts }
+import ./fixtures {
+  capped_fund, maintenance, march_accounts, statements_of, three_flats, with_accounts,
+}
 
 fn carried(accounts: Str) -> List<Text> { lines_of(next_period(with_accounts(accounts)).accounts) }
 
@@ -27,6 +29,16 @@ test "balances are carried through two periods" {
     B-101 owes ₹61.25 interest
     """
   expect dues(may) == [(0, 3000), (26.25, 3526.25), (148.75, 13_710)]
+}
+
+test "a capped charge is carried as it was billed, and its line keeps its cap" {
+  march = Sheet { ..with_accounts("B-101 paid ₹6,000"), expenses: "{maintenance}\n{capped_fund}" }
+  expect statements_of(march)[2].charges == 6500 and dues(march)[2] == (0, 500)
+
+  april = next_period(march)
+  expect lines_of(april.accounts)
+    == ["A-101 owes ₹4,200.00", "A-102 owes ₹2,800.00", "B-101 owes ₹500.00"]
+  expect april.expenses == march.expenses and dues(april)[2] == (0, 7000)
 }
 
 test "the interest line comes first and the flats in the list's order, with no remarks or notes" {
