@@ -1,6 +1,6 @@
 import ./fixtures { six_flats }
 import ./flat { Extent }
-import ./money { Amount }
+import ./money { max_amount }
 
 fn explained(sentence: Str, position: Size, flats: List<Flat> = six_flats()) -> Explanation {
   explain(Ledger(flats, [sentence]), 0, position) else panic("it should be billed")
@@ -153,6 +153,43 @@ test "a household with a calculator gets what its explanation says" (amount: Amo
 
     expect said_left_over.all(paise => paise == takers * 10_000)
   }
+}
+
+test "so does one on a line that has a cap" (amount: Amount, homes: Homes, slack: u8) {
+  flats = homes.map(((area, _)) => Flat { name: "X", wing: "", floor: 0, area })
+
+  // It's from the average share to about twice that, so that it's often reached.
+  cap = min(Rupees.units(amount.units * (256 + Int(slack)) / 256 / homes.size + 1), max_amount)
+  ledger = Ledger(flats, [
+    "Tax ₹{amount} shared by area, at most ₹{cap} a flat",
+    "Fund ₹{amount % 100} per sq ft, at most ₹{cap} a flat",
+  ])
+  for position, bill in ledger.bills() {
+    for charge in bill.charges {
+      said = explain(ledger, charge.line, position) else panic("a charge has an explanation")
+      (uncapped, capped_at) = said.working.cut_text(", capped at ")
+      (sum, rounded) = uncapped.cut_text(", rounded to ")
+      (rounded_down, is_even) = check_working(without_bracket(sum))
+      pays = i128(charge.amount.units) * 100
+      if capped_at is some(most) {
+        would_be = numbers_in(said.rounding)[0]
+        expect charge.amount == cap and numbers_in(most) == [pays] and would_be > pays
+        expect would_be == rounded_down * 100
+          or (not is_even and would_be == rounded_down * 100 + 100)
+        expect rounded.map(text => numbers_in(text)[0]) == if is_even { none } else { would_be }
+      } else {
+        expect charge.amount <= cap
+        expect pays == if is_even { rounded_down * 100 } else { numbers_in(said.rounding).last() }
+      }
+    }
+  }
+}
+
+// Works out the "(total − cap × capped flats)" that a working may begin with.
+fn without_bracket(working: Str) -> Text {
+  (bracket, some(rest)) = working.cut(')') else return working
+  [total, cap, count] = numbers_in(bracket[1..]) else panic("a bracket has three numbers")
+  "{Precise.units(Int(total - cap * count / 10_000))}{rest}"
 }
 
 // Does the sum as it's written. Returns the answer's whole paise, and whether that's all of it.

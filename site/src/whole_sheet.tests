@@ -128,7 +128,7 @@ fn Author.who_pays(edit self) -> Phrase {
 }
 
 // Returns a sentence, and each home's charge in paise, or none where it has no charge.
-fn Author.write_expense(edit self) -> (Text, List<Int?>) {
+fn Author.write_expense(edit self, has_cap: Bool) -> (Text, List<Int?>) {
   paise = @dice.below([10, 1000, 1_000_000][@dice.below(3)])
   (is_rate, basis) = (@dice.below(3) == 0, @dice.below(3))
   rates = ["per flat|each", "per sq ft|per square foot", "per parking space"]
@@ -137,7 +137,7 @@ fn Author.write_expense(edit self) -> (Text, List<Int?>) {
   who = @who_pays()
   amount = "{@pick("₹|Rs. |INR ")}{with_point(paise)}"
   terms = "{how} {@pick("among|for|paid by")} {who.words}"
-  sentence = @pick("Paint {amount} {terms}|{amount} for paint {terms}|Paint {terms}: {amount}")
+  var sentence = @pick("Paint {amount} {terms}|{amount} for paint {terms}|Paint {terms}: {amount}")
 
   weights = List.filled_by(@homes.size, at => {
     if who.means[at] { [100, @homes[at].area, 100 * @homes[at].parking][basis] } else { 0 }
@@ -147,13 +147,44 @@ fn Author.write_expense(edit self) -> (Text, List<Int?>) {
   is_misplaced = is_rate and not sentence.contains("{amount} {how}")
   if is_misplaced or weights.sum() == 0 { return (sentence, weights.map(_ => none)) }
 
-  shares = if is_rate {
+  var shares = if is_rate {
     weights.map(weight => (paise * weight + 50) / 100)
   } else {
     divide(paise, weights)
   }
 
+  if has_cap {
+    cap = @choose_cap(shares.filter(share => share > 0))
+    sentence.add("{@pick(",|")} at most {@pick("₹|Rs ")}{with_point(cap)} {@pick("a|per")} flat")
+    shares = if is_rate {
+      shares.map(share => min(share, cap))
+    } else {
+      divide_under(cap, paise, weights)
+    }
+
+    if not is_rate and shares.sum() != paise { return (sentence, weights.map(_ => none)) }
+  }
+
   (sentence, List.filled_by(weights.size, at => if weights[at] > 0 { shares[at] } else { none }))
+}
+
+// It's within a paisa of someone's share or of the average, or else anywhere up to the largest.
+fn Author.choose_cap(edit self, shares: [Int]) -> Int {
+  largest = shares.max() else return @dice.below(2)
+  choices = [shares[@dice.below(shares.size)], shares.sum() / shares.size, 1 + @dice.below(largest)]
+  choices[@dice.below(3)] + @dice.below(3) - 1
+}
+
+// Those who'd be over the cap pay it, and the others divide the rest in the same way. If there are
+// no others, the shares come to too little.
+fn divide_under(cap: Int, paise: Int, weights: [Int]) -> List<Int> {
+  if weights.sum() == 0 { return weights }
+  shares = divide(paise, weights)
+  over = shares.count(share => share > cap)
+  if over == 0 { return shares }
+  others = List.filled_by(weights.size, at => if shares[at] > cap { 0 } else { weights[at] })
+  rest = divide_under(cap, paise - over * cap, others)
+  List.filled_by(weights.size, at => if shares[at] > cap { cap } else { rest[at] })
 }
 
 // Hands out the leftover paise one at a time, each to the first of those who've lost most.
@@ -177,8 +208,8 @@ test "a made-up sheet is billed just as it's meant, and flagged only where it ha
 
   flats = read_register(lines_of(listing)).flats
   expect flats.map(flat => flat.name) == author.homes.map(home => home.name)
-  for _ in 0..20 {
-    (sentence, expected) = author.write_expense()
+  for written in 0..40 {
+    (sentence, expected) = author.write_expense(written >= 20)
     ledger = Ledger(flats, [sentence])
     charged = ledger.bills().map(bill => bill.charges.first()?.amount.units)
     if charged != expected {
