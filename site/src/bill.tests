@@ -52,7 +52,7 @@ test "clicking a capped charge shows what it would have been, and the cap" {
   tab.click("Previous bill")
   tab.click(css(".charge", showing: "Maintenance"))
   expect tab.texts(css(".explanation p"))[1..3] == [
-    "With no cap, this flat would pay ₹2,000.00. But 1 other flat is capped, which leaves ₹6,000.00 for the rest to share.",
+    "With no cap, this flat would pay ₹2,000.00. But capping 1 other flat leaves ₹6,000.00 for the rest to share.",
     "(₹10,000.00 − ₹4,000.00 × 1 capped flat) × 400 sq ft ÷ 1,000 sq ft = ₹2,400.00",
   ]
 }

@@ -136,9 +136,9 @@ pub fn explain(ledger: Ledger, line: Int, position: Size) -> Explanation? {
 
 fn explain_others(split: Split, reckoning: Reckoning, position: Size) -> Text {
   if reckoning.capped_before == 0 { return "" }
-  capped = reckoning.capped_before.with_noun("other flat is", "other flats are")
+  capped = reckoning.capped_before.with_noun("other flat", "other flats")
   with_no_cap = in_figures(split.rounds[0].charges[position])
-  "With no cap, this flat would pay {with_no_cap}. But {capped} capped, which leaves {in_figures(reckoning.amount)} for the rest to share."
+  "With no cap, this flat would pay {with_no_cap}. But capping {capped} leaves {in_figures(reckoning.amount)} for the rest to share."
 }
 
 fn calculation(rule: Rule, reckoning: Reckoning) -> Text {

@@ -83,7 +83,7 @@ test "a flat that pays more for the others' caps is told so, even if it's then c
   expect explained(tax, 5).others_capped == ""
   expect explained(tax, 3) == Explanation {
     who: "The rule covers all flats. B-101 is one of 6 that pay.",
-    others_capped: "With no cap, this flat would pay ₹700.00. But 2 other flats are capped, which leaves ₹2,500.00 for the rest to share.",
+    others_capped: "With no cap, this flat would pay ₹700.00. But capping 2 other flats leaves ₹2,500.00 for the rest to share.",
     working: "(₹4,000.00 − ₹750.00 × 2 capped flats) × 700 sq ft ÷ 2,000 sq ft = ₹875.00, capped at ₹750.00",
     rounding: "It would have been ₹875.00, so this flat pays the cap of ₹750.00.",
     check: "The 6 shares add up to exactly ₹4,000.00.",
