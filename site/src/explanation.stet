@@ -1,10 +1,11 @@
 // Shows a household how its portion of an expense was worked out, in steps that it can check on a
 // calculator.
 import ./apportion { ties_go_first }
+import ./capping { is_capped_in, paying }
 import ./flat { Flat, Quantity }
 import ./ledger { Ledger }
 import ./money { Amount, Rupees, in_figures, shows_amount }
-import ./sharing { Rule, Split, is_sound }
+import ./sharing { Rule, Split, can_be_billed, is_sound, round_decides, takes_one_round }
 
 // `others_capped` is empty unless other flats' caps have added to this one's part.
 pub data Explanation {
@@ -33,30 +34,50 @@ type Reckoning {
 }
 
 fn reckon(split: Split, flats: [Flat], position: Size) -> Reckoning {
-  spec amount = split.rule.amount.units
+  spec decider = split.round_of(position)
+  spec amount = result.amount.units
   spec own = split.rule.weight(flats[position]).units
   spec whole = result.whole.units
   spec share = split.shares[position].units
-  proved require position < flats.size and is_sound(split, flats)
+  spec charge = result.charge.units
+  proved require position < flats.size
+    and is_sound(split, flats)
+    and can_be_billed(split.rule, flats)
 
-  // The working multiplies by this flat's measure, and a shared total is divided by everyone's.
+  // The numbers are from the round that decided this flat's share. With no cap, that's the rule's
+  // own amount, everyone's measure and everyone's share.
+  claim result.amount == decider.amount and result.charge == decider.charges[position]
+  claim if split.rule.cap is none {
+    result.amount == split.rule.amount
+      and decider.weights == flats.map(flat => split.rule.weight(flat).units)
+      and decider.charges == split.shares
+  }
+
+  // What's shared is less the cap from each flat that's said to be capped. This flat is said to be
+  // capped just if it is, and then it pays the cap.
+  claim amount == split.rule.amount.units - (split.rule.cap?.units else 0) * result.capped_before
+  claim result.capped_before == result.payer_count - paying(decider.weights)
+  claim result.is_capped() == is_capped_in(split.rounds, split.rule.cap, position)
+  claim if result.is_capped() { split.rule.cap?.units == share } else { charge == share }
+
+  // The working multiplies by this flat's measure, and a total is divided by all who share it.
   claim result.own.units == own and result.share.units == share
   claim whole > 0
     and whole == match split.rule.method {
-      :shared => flats.sum(flat => split.rule.weight(flat).units)
+      :shared => decider.weights.sum()
       :rate => 100
     }
 
   claim result.exact.paise == amount * own and result.exact.over == whole
   claim result.payer_count == flats.count(flat => split.rule.weight(flat) > 0)
 
-  // What comes out even isn't rounded. The flat pays a paisa more just if it's said to take one.
-  claim if result.exact.is_whole() { share * whole == amount * own }
-  claim share == amount * own / whole + Int(result.takes_one)
+  // What comes out even isn't rounded. The charge is a paisa more just if it's said to take one.
+  claim if result.exact.is_whole() { charge * whole == amount * own }
+  claim charge == amount * own / whole + Int(result.takes_one)
 
   // As many flats take a paisa as there are said to be left over.
   claim result.left_over == range_list(0, flats.size)
-    .count(at => split.shares[at].units > amount * split.rule.weight(flats[at]).units / whole)
+    .count(at => decider.charges[at].units > amount * decider.weights[at] / whole)
 
   // An equal share is just divided by the number that pay, and the first of them take the paise.
   claim if split.rule.method is :shared and split.rule.measure is :flats and own > 0 {
@@ -67,6 +88,8 @@ fn reckon(split: Split, flats: [Flat], position: Size) -> Reckoning {
 
   rule = split.rule
   round = split.round_of(position)
+  proof round_decides(split, flats, position)
+  proof takes_one_round(split, flats)
   weights = round.weights.map(weight => Quantity.units(weight))
   total_weight: Quantity = if rule.method == :shared { weights.sum(weight => weight) } else { 1 }
   exact = weights.map(weight => Fraction {
@@ -76,14 +99,12 @@ fn reckon(split: Split, flats: [Flat], position: Size) -> Reckoning {
 
   spec floors = exact.map(fraction => fraction.paise / total_weight.units)
   prove every at in 0..flats.size {
-    floors[at] == amount * rule.weight(flats[at]).units / total_weight.units
+    floors[at] == round.amount.units * round.weights[at] / total_weight.units
   }
 
-  prove every at in 0..flats.size { 0 <= split.shares[at].units - floors[at] <= 1 }
-  proof extras_are_counted(split.shares, floors)
-  proof if rule.method is :shared {
-    ties_go_first(rule.amount, flats.map(flat => rule.weight(flat).units), split.shares)
-  }
+  prove every at in 0..flats.size { 0 <= round.charges[at].units - floors[at] <= 1 }
+  proof extras_are_counted(round.charges, floors)
+  proof if rule.method is :shared { ties_go_first(round.amount, round.weights, round.charges) }
 
   payer_count = rule.payer_count(flats)
   Reckoning {
@@ -158,6 +179,8 @@ fn Reckoning.is_capped(self) -> Bool { @charge > @share }
 
 // A printed bill has only the working, so that has to tell of the cap too.
 fn answer(reckoning: Reckoning) -> Text {
+  proved require reckoning.exact.paise >= 0 and reckoning.exact.over > 0
+
   exact = reckoning.exact.text()
   if not reckoning.is_capped() { return exact }
   rounded = if reckoning.exact.is_whole() {

@@ -180,6 +180,15 @@ pub fn Ledger.bill(self, position: Size) -> Bill {
       .filter(expense => expense.is_paid_by(@flats[position]))
       .map(expense => expense.line)
 
+  // No charge is over the cap of its line.
+  claim every charge in result.charges {
+    every expense in @expenses {
+      if expense.line == charge.line and rule_in(expense.sentence, @flats)?.cap is some(cap) {
+        charge.amount <= cap
+      }
+    }
+  }
+
   // A line that excepts the flat never appears on its bill.
   claim every expense in @expenses {
     if expense.outcome is :billed(split) and split.rule.payers.excepts(@flats[position]) {
