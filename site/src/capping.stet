@@ -100,7 +100,6 @@ pub fn apportion_under(
   var round = Round { amount, weights, charges: apportion(amount, weights) }
   most = cap else return (round.charges, [round])
 
-  spec first_round = round
   var earlier = List<Round>()
   while round.charges.any(charge => charge > most) {
     invariant round.follows(earlier, cap, amount, weights)
@@ -109,7 +108,7 @@ pub fn apportion_under(
         and done.charges.any(charge => is_over(charge, cap))
     }
 
-    invariant (earlier.first() else round) == first_round
+    // Those who are left can always pay the rest, so they're never all capped.
     invariant can_raise(round.amount, round.weights, cap)
     invariant every at, weight in weights {
       if is_capped_in(earlier, cap, at) { weight > 0 and round.reaches(most, weight) }
@@ -198,8 +197,8 @@ fn Round.without_those_over(self, cap: Amount) -> Round {
   }
 
   proof what_leaves(@charges, @weights, weights, cap, @amount.units, whole)
-  prove amount.units > 0 and amount.units <= cap.units * paying(weights)
-  prove paying(weights) > 0
+
+  // So the amount for each unit of weight doesn't fall.
   prove amount.units * whole >= @amount.units * weights.sum()
   prove every weight: Int {
     if weight > 0 and @reaches(cap, weight) { amount.units * weight >= cap.units * weights.sum() }

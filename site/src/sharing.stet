@@ -190,7 +190,6 @@ pub proof fn round_decides(split: Split, flats: [Flat], position: Size) {
   prove identical(split.round_of(position), rounds[turn])
   if rule.method is :shared {
     prove rounds[turn].follows(rounds[..turn], rule.cap, rule.amount, rounds[0].weights)
-    prove not is_capped_in(rounds[..turn], rule.cap, position)
     prove every at in 0..flats.size {
       if is_capped_in(rounds[..turn], rule.cap, at) { is_capped_in(rounds, rule.cap, at) }
     }
@@ -209,11 +208,8 @@ pub proof fn takes_one_round(split: Split, flats: [Flat]) {
   if rule.method is :shared and rule.measure is :flats and rule.cap is some(cap) {
     count = flats.count(flat => rule.weight(flat) > 0)
     prove flats.sum(flat => rule.weight(flat).units) == 100 * count
-    prove rule.amount.units <= cap.units * count
     prove every charge in first.charges { charge <= cap }
   }
-
-  prove if rule.cap is none { not first.charges.any(charge => is_over(charge, rule.cap)) }
 }
 
 pub fn share(rule: Rule, flats: [Flat]) -> Sharing {
