@@ -58,7 +58,7 @@ These must always hold:
 
 - No flat is ever charged more on a line than that line's cap.
 - The shares of a capped line add up to it exactly, as any other's do.
-- A line with no cap is billed as if there were no such thing.
+- A line with no cap is billed by its rule alone, just as it was before there were caps.
 
 ## Accounts
 
@@ -104,6 +104,8 @@ flats.
 - **A name can say more than its rule does, and the rule is what's billed.** "Tower B lift ₹900
   shared equally" and "Wing B lift ₹900 shared among wing A" bill wing A. "Fee for rented flats ₹200
   per flat except shops" bills 25 flats. "Paint per flat ₹500 shared equally" raises ₹500.
+- **A cap in the name that isn't in rupees does nothing.** "Fund (at most 1,500 a flat) ₹2 per sq
+  ft" bills B-103 ₹2,100.
 - **A payment or a refund under any other name is billed as a charge.** "Cheque received ₹5,000 from
   A-101" and "Refund of deposit ₹500 to A-101" both bill A-101.
 - **A note in Accounts is only shown.** "A-101 paid ₹500, and ₹200" counts ₹500, and "A-101 owes
@@ -139,8 +141,9 @@ read from a line, and end before anything is drawn.
 - Every line, apart from blanks and remarks, is either billed or flagged, once. In either list, a
   line is passed over only if it's blank or begins with a "#" that stands alone.
 - A sentence that can be read is billed, by the very rule that was read from it. There are just
-  three exceptions, which are always flagged: it matches no flat, none of its flats has what it goes
-  by, or it's a rate that comes to over ₹100 crore.
+  four exceptions, which are always flagged: it matches no flat, none of its flats has what it goes
+  by, it's a rate whose charges come to over ₹100 crore after any cap, or it's a total that's more
+  than the cap from each flat that pays.
 - A billed rule names no wing, flat or feature that isn't in the list, apart from parking. Each of
   its exceptions matches an included flat, and each flat that it excepts by name is an included one.
 - A flat that a billed rule names by number meets all the conditions that go with that number. So
@@ -153,23 +156,27 @@ read from a line, and end before anything is drawn.
 - An expense whose name is found to be just a payment, a credit or arrears is never billed. Finding
   such a name is only tested.
 
-**The shares,** in [payers.stet](site/src/payers.stet), [sharing.stet](site/src/sharing.stet) and
-[apportion.stet](site/src/apportion.stet):
+**The shares,** in [payers.stet](site/src/payers.stet), [sharing.stet](site/src/sharing.stet),
+[apportion.stet](site/src/apportion.stet) and [capping.stet](site/src/capping.stet):
 
 - A rule covers just the flats that meet every condition of some group that it includes, and aren't
   excepted. Any other flat pays nothing, so an excepted flat never pays.
 - The shares of each expense add up to it exactly, to the paisa.
 - Flats that a rule treats alike differ by at most one paisa on that expense.
-- Each share is less than a paisa from its exact value, which goes by the flat's listed area or
-  count, or is equal. A rate is rounded to the nearest paisa. No share is negative.
-- The leftover paise of a shared total go one each to the flats that lost most in rounding down, and
-  on a tie to those listed first.
+- No share is negative, or over its line's cap. Finding the cap in the line is only tested.
+- Where there's no cap, or no flat goes over it, each share is less than a paisa from its exact
+  value, which goes by the flat's listed area or count, or is equal. A rate is rounded to the
+  nearest paisa. The leftover paise of a shared total go one each to the flats that lost most in
+  rounding down, and on a tie to those listed first.
+- A flat whose share would be over the cap that way pays exactly the cap. On a rate, the other
+  flats' shares stay as they were. On a total, the other flats share all the rest in that same way,
+  and again if any of them is then over. No other flat is counted as capped.
 
 **The bills,** in [ledger.stet](site/src/ledger.stet) and [money.stet](site/src/money.stet):
 
 - Every flat has a bill, with one charge for each expense that it pays and no other. Each charge is
   that flat's share of the line that it names, the total is the sum of the charges, and all the
-  bills add up to all the billed expenses.
+  bills add up to all the billed expenses. No charge is over the cap that was read from its line.
 - An amount in figures has that amount's digits, in Indian grouping, with two places of paise.
 - An amount in words reads back as that amount, by the separate reader in
   [cheque.stet](site/src/cheque.stet). That it's the usual wording is only tested.
@@ -201,8 +208,9 @@ read from a line, and end before anything is drawn.
 [elevation.stet](site/src/elevation.stet):
 
 - The numbers worked out for an explanation agree with the flat's share: its measure, the divisor,
-  the exact answer, how many flats pay, how many paise are left over, and whether it takes one. The
-  answer's digits and its "…" are right too. Putting those into sentences is only tested.
+  the exact answer, how many flats pay, how many paise are left over, and whether it takes one. So
+  do whether it's capped, what it would have been, and what other flats' caps have left to share.
+  The answer's digits and its "…" are right too. Putting those into sentences is only tested.
 - A flat is picked to be lit just if it pays the expense, and with its own share.
 
 It's also proved, in [app.stet](site/src/app.stet), that **File** replaces your sheet only after
@@ -219,9 +227,10 @@ limits on an amount, an area, a floor and the interest are checked at run time, 
 
 - Reading a line: that a well-written one can be read at all, which flat or rule it gives, and that
   no number is billed unless it's marked as rupees. Besides the examples,
-  [whole_sheet.tests](site/src/whole_sheet.tests) makes up societies and sentences, and compares
-  their bills with a plain model's. [whole_accounts.tests](site/src/whole_accounts.tests) does the
-  same for accounts, over eight periods.
+  [whole_sheet.tests](site/src/whole_sheet.tests) makes up societies and sentences, with and without
+  caps, and compares their bills with a plain model's.
+  [whole_accounts.tests](site/src/whole_accounts.tests) does the same for accounts, over eight
+  periods.
 - The wording of the flags, the strip and the explanations, including how areas and counts are
   written.
 - All that the page draws, prints, saves or exports. That includes which expense the cursor is on,
@@ -317,8 +326,8 @@ limits on an amount, an area, a floor and the interest are checked at run time, 
   to download, exactly as it was. The notice outlasts edits and reloads until it's dismissed. If
   nothing has been saved over that text by then, the notice is back when the page next opens.
 - **A remark** begins with `#` and a space.
-- **Sizes:** an expense, or a line in Accounts, is from ₹0 to ₹100 crore. An area or a count is at
-  most 1,00,000, and the top floor is the 99th.
+- **Sizes:** an expense, a cap or a line in Accounts is from ₹0 to ₹100 crore. An area or a count is
+  at most 1,00,000, and the top floor is the 99th.
 
 ## Stet's parts
 

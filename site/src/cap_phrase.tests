@@ -96,6 +96,7 @@ test "a cap that's badly written is flagged, and none of its line is billed" {
 test "a cap is never taken for the amount, or passed over as part of the name" {
   line = each(
     "Repair fund 2 per sq ft, at most ₹1,500 per flat",
+    "Repairs, at most ₹500 per flat",
     "Repair fund, at most 1,500/- per flat",
     "Repair fund (at most 1,500/- a flat) ₹2 per sq ft",
     "Repair fund, at most ₹1,500 a flat, ₹2 per sq ft",
@@ -107,6 +108,7 @@ test "a cap is never taken for the amount, or passed over as part of the name" {
 
 test "an “at most” that isn't a cap means what it did" {
   expect billed("Stickers (at most 2 per flat) ₹100 per flat") == [100, 100, 100]
+  expect charges("Fund (at most 1,500 a flat) ₹2 per sq ft").get("B-103") == 2100
   expect billed("₹900 for tankers (at most 3) shared equally") == [300, 300, 300]
   expect billed("Repairs at most ₹900 shared equally") == [300, 300, 300]
   expect billed("{fund} for flats at most the 1st floor, at most 400 sq ft") == [800]
