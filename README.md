@@ -126,8 +126,9 @@ flats.
 
 ## What's proved
 
-The proofs don't know what your words mean. They begin with the flat, the rule or the entry that was
-read from a line, and end before anything is drawn.
+The proofs don't know what your words mean. They begin with the flat, the rule, the cap or the entry
+that was read from a line, and end before anything is drawn. So a sentence that's misread is still
+billed, exactly as it was read. [REVIEWS.md](REVIEWS.md) has some examples.
 
 **The flats,** in [register.stet](site/src/register.stet):
 
@@ -140,21 +141,23 @@ read from a line, and end before anything is drawn.
 
 - Every line, apart from blanks and remarks, is either billed or flagged, once. In either list, a
   line is passed over only if it's blank or begins with a "#" that stands alone.
-- A sentence that can be read is billed, by the very rule that was read from it. There are just
-  four exceptions, which are always flagged: it matches no flat, none of its flats has what it goes
-  by, it's a rate whose charges come to over ₹100 crore after any cap, or it's a total that's more
-  than the cap from each flat that pays.
+- A sentence that can be read is billed by the rule that was read from it, except in these four
+  cases, which are always flagged:
+  - It matches no flat.
+  - None of its flats has what it goes by, such as parking.
+  - It's a rate whose charges come to over ₹100 crore, after any cap.
+  - It's a total that its flats can't raise, even if each pays the cap.
 - A billed rule names no wing, flat or feature that isn't in the list, apart from parking. Each of
   its exceptions matches an included flat, and each flat that it excepts by name is an included one.
 - A flat that a billed rule names by number meets all the conditions that go with that number. So
   one whose number was read after "except" never has that charge on its bill.
-- An expense whose name is found to mention a wing is billed only if its rule names a wing or a flat
-  before any "except", or covers every flat. Finding the mention is only tested, and so is that "all
-  flats" has to be written out.
-- An expense whose name is found to except some flats is billed only if its rule lets off a flat
-  that it includes. That needn't be one that the name meant. Finding the exception is only tested.
-- An expense whose name is found to be just a payment, a credit or arrears is never billed. Finding
-  such a name is only tested.
+- These three hold once the page has noticed such words in an expense's name. Noticing them is only
+  tested.
+  - If the name mentions a wing, it's billed only if its rule names a wing or a flat before any
+    "except", or covers every flat. That "all flats" has to be written out is only tested.
+  - If the name excepts some flats, it's billed only if its rule lets a flat off. That needn't be
+    one that the name meant.
+  - If the name is just a payment, a credit or arrears, it's never billed.
 
 **The shares,** in [payers.stet](site/src/payers.stet), [sharing.stet](site/src/sharing.stet),
 [apportion.stet](site/src/apportion.stet) and [capping.stet](site/src/capping.stet):
@@ -163,14 +166,14 @@ read from a line, and end before anything is drawn.
   excepted. Any other flat pays nothing, so an excepted flat never pays.
 - The shares of each expense add up to it exactly, to the paisa.
 - Flats that a rule treats alike differ by at most one paisa on that expense.
-- No share is negative, or over its line's cap. Finding the cap in the line is only tested.
-- Where there's no cap, or no flat goes over it, each share is less than a paisa from its exact
-  value, which goes by the flat's listed area or count, or is equal. A rate is rounded to the
-  nearest paisa. The leftover paise of a shared total go one each to the flats that lost most in
-  rounding down, and on a tie to those listed first.
-- A flat whose share would be over the cap that way pays exactly the cap. On a rate, the other
-  flats' shares stay as they were. On a total, the other flats share all the rest in that same way,
-  and again if any of them is then over. No other flat is counted as capped.
+- No share is negative, or over its line's cap.
+- Where no flat is capped, each share is less than a paisa from its exact value, which goes by the
+  flat's listed area or count, or is equal.
+- A rate is rounded to the nearest paisa. The leftover paise of a shared total go one each to the
+  flats that lost most in rounding down, and on a tie to those listed first.
+- A flat whose rounded share would be over the cap pays exactly the cap, and only such a flat counts
+  as capped. On a rate, no other share changes. On a total, the other flats share all the rest by
+  the same rule, and any that then go over are capped in turn.
 
 **The bills,** in [ledger.stet](site/src/ledger.stet) and [money.stet](site/src/money.stet):
 
@@ -191,34 +194,41 @@ read from a line, and end before anything is drawn.
   one flat's line changes no charge, and no other flat's balance. A balance above zero is payable,
   and one below zero is in advance.
 - New interest is worked out on the arrears less any advance, and on nothing else, to the nearest
-  paisa with halves up. With no interest line, there's none.
+  paisa with halves up. That it uses the interest line's rate and months, and that there's none
+  without that line, are only tested.
 
 **The next period,** in [period.stet](site/src/period.stet):
 
 - What's carried for a flat comes to exactly its closing balance. Money settles interest first, and
   the interest that's left is carried as interest. The arrears never grow by more than the period's
-  charges, so interest never comes to bear interest.
+  charges, so interest never comes to bear interest. The closing balances are worked out afresh from
+  the sheet, and that they're the ones on the bills is only tested.
 - That the new lines of Accounts say just those amounts is checked on every call, by reading them
   back before the sheet is replaced. Their order, and that the interest line is kept, are only
   tested.
-- It's refused just if a line is flagged, or an amount to carry is over ₹100 crore. The expenses,
-  the flats and the letterhead stay, apart from "Bills are for" and "Due by".
+- It's refused if a line is flagged or an amount to carry is over ₹100 crore, and for no other
+  reason. Counting the flagged lines is only tested.
+- The expenses, the flats and the letterhead stay, apart from "Bills are for" and "Due by".
 
 **What's shown,** in [explanation.stet](site/src/explanation.stet) and
 [elevation.stet](site/src/elevation.stet):
 
-- The numbers worked out for an explanation agree with the flat's share: its measure, the divisor,
-  the exact answer, how many flats pay, how many paise are left over, and whether it takes one. So
-  do whether it's capped, what it would have been, and what other flats' caps have left to share.
-  The answer's digits and its "…" are right too. Putting those into sentences is only tested.
+- The numbers in a charge's working agree with the flat's share: its area or count, the divisor, the
+  exact answer with its digits and "…", how many flats pay, how many paise are left over, and
+  whether this flat takes one.
+- So do the numbers for a cap: whether the flat is capped, what it would have paid once earlier
+  flats were capped, and how much those flats left to share. The figure after "With no cap, this
+  flat would pay" is only tested, as is putting any of these numbers into sentences.
 - A flat is picked to be lit just if it pays the expense, and with its own share.
 
-It's also proved, in [app.stet](site/src/app.stet), that **File** replaces your sheet only after
-you've agreed, and changes it in no other way. It opens the next period only after it has begun the
-download of a copy, and has looked for another tab's change and found none. What's in that copy, and
-how a change is found, are only tested. Those proofs assume Stet's experimental model of a page. An
-undo in Expenses, Flats or Accounts saves only by writing one part, and in
-[sheet.stet](site/src/sheet.stet), writing one part leaves the others as they were.
+**Your sheet,** in [app.stet](site/src/app.stet), [books.stet](site/src/books.stet) and
+[sheet.stet](site/src/sheet.stet). These assume Stet's experimental model of a page.
+
+- **File** replaces your sheet only after you've agreed, and changes it in no other way.
+- It opens the next period only after it has begun to download a copy, and has found no change from
+  another tab. What's in that copy, and how a change is found, are only tested.
+- An undo in Expenses, Flats or Accounts saves only by writing one part, and writing one part leaves
+  the others as they were.
 
 The proofs cover calls that return. That no line makes the page panic or hang is only tested. The
 limits on an amount, an area, a floor and the interest are checked at run time, as each is read.
