@@ -93,3 +93,83 @@ I tried each of these, and none is flagged. All but the last are in README.
   fund ₹2 per sq ft, at most 800 sq ft" charges B-101 nothing, where ₹1,600 may have been meant.
 
 I didn't try README's limits on a killed browser, or on a tab that has an older version of the page.
+
+## 8 January 2027, a second look at the same code (578f276)
+
+I looked where the first review didn't, all on the built page in Chromium. I printed the bills and
+the summary to PDF, sorted the summary, read the spreadsheet's text, and typed with 1,000 flats
+listed (under 0.15 s a key). I undid and redid 12 random sessions of editing, with Marathi, emoji
+and an input method. I took 8 made-up societies through 5 periods each, and checked the interest and
+balances in the spreadsheet and the totals of the printed and copied bills against my own sums. I
+also tried about 250 lines written by hand, a killed browser, a tab on an older version, and a
+blocked download. All was right but what follows. The first review's three bugs are still open.
+
+### Bugs
+
+**1. A bill that's printed to PDF has other households' balances hidden in its page.**
+
+With the three flats, "Maintenance ₹10,000 shared by area" in Expenses, and these in Accounts:
+
+    A-102 owes ₹75,000
+    B-101 paid ₹500, cheque 104233
+
+Click **Print bills**, and save just page 1, which is A-101's bill, as a PDF. Open it in Chromium,
+select all, and copy.
+
+- **Right:** only A-101's bill. Each bill has a page of its own so that it can go to that household,
+  and the treasurer can't see that anything else is going with it.
+- **Seen:** the page looks right, but its text has the whole summary too, including "A-102 Shah
+  ₹2,000.00 ₹77,000.00" and "B-101 Desai ₹5,000.00 ₹4,500.00". If A-102's bill was open in the
+  preview, A-101's page has that bill instead, with its ₹75,000 of arrears. With the example as it
+  opens, all 27 households' names and amounts are in the pages of A-001 and A-002.
+
+I made the PDFs with headless Chromium's print command, and not through its print dialog.
+
+**2. "Wing A shops and flats" bills the whole society.**
+
+With the example's flats, and no flag:
+
+| Line | Right, unless it's flagged | Seen |
+|-|-|-|
+| Water tank ₹27,000 shared equally among wing A shops and flats | Wing A's 12 pay ₹2,250 each | All 27 pay ₹1,000 |
+| Water tank ₹27,000 shared equally among the flats and shops in wing A | The same | All 27 pay ₹1,000 |
+| Pest control ₹300 per flat for ground floor shops and flats | 6 pay, ₹1,800 in all | All 27 pay, ₹8,100 in all |
+
+Nobody would name a wing or a floor and mean every flat, and README says that a sentence in doubt is
+flagged. "Wing A flats and shops" and "ground floor flats and shops" do bill the right 12 and 6. The
+second line passes even when it's named "Wing A water tank".
+
+**3. When one group ends with a wing and the next begins with one, some of the flats are left out.**
+
+With the example's flats, and no flag:
+
+    Lift ₹42,000 shared equally among floors 1 to 3 of wing A and wing B floors 1 to 4
+
+- **Right:** a flag, or ₹2,000 from each of 21 flats, as it is with "plus" in place of "and". The
+  sentence names wing B's 4th floor, so no reading of it leaves that floor out.
+- **Seen:** 18 flats pay about ₹2,333 each, and B-401, B-402 and B-403 pay nothing.
+
+Likewise, "Drain ₹5,000 shared equally among shops in wing A and wing B ground floor flats" should
+be ₹1,000 each from the two shops and B-001 to B-003. The shops pay ₹2,500 each, and wing B nothing.
+
+### For the owner to decide
+
+The first two are in README, and the first review hadn't tried them.
+
+- **A tab on an older version wipes Accounts.** One space typed in a tab from before there were
+  accounts (25bbf7d) erased every balance, and the newer tab gave no notice.
+- **A killed browser loses recent typing.** A payment that was typed 10 s before was gone.
+- **The next period starts even if its copy isn't saved.** With downloads blocked, the closing
+  sheet's payments and notes were gone for good, and the page said nothing. The balances were right.
+- **"Shop" or "rented" beside a name does nothing,** and isn't flagged. "A-001 Gala (shop), 300 sq
+  ft" pays under "except shops", and "A-101 Rao (rented), 600 sq ft" misses a fee for rented flats.
+- **Two payments on a line count as one.** "A-101 paid ₹500, A-102 paid ₹700" gives A-102 nothing,
+  since the rest is A-101's note.
+- **"Paid by" and "rebate" make charges.** "Maintenance ₹5,000 paid by B-101" adds ₹5,000 to that
+  bill, and "Rebate (₹100) per flat" adds ₹100 to every bill.
+- **"Each" always means each flat.** "Lift AMC ₹12,000 each for wings A and B" raises ₹3,24,000,
+  where ₹24,000 may have been meant. "Among flats only" takes in the shops.
+- **Ctrl+Z works behind Print bills and How to write.** It took out the payment that I'd just typed,
+  and Ctrl+Y wouldn't bring it back until the dialog was closed.
+- **A long bill's second page doesn't say whose it is.** With 20 charges on A4, that page has the
+  total payable, but no flat's number or name.
