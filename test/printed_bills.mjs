@@ -56,9 +56,67 @@ async function exampleHasOneFlatToAPage(tab) {
   assert.equal(new Set(flats.flat()).size, 27);
 }
 
+// Each household's name, arrears, balance and note have its door's number in them, so they show
+// whose they are wherever they turn up.
+function society(flatCount, expenseCount) {
+  const doors = Array.from({ length: flatCount }, (_, at) => 101 + at);
+  return {
+    expenses: Array(expenseCount).fill("Lift ₹1,000 per flat").join("\n"),
+    flats: doors.map((door) => `A-${door} Family${door}, 500 sq ft`).join("\n"),
+    accounts: doors.map((door) => `A-${door} owes ₹77,${door}, note${door}`).join("\n"),
+  };
+}
+
+function doorsOn(page) {
+  return [...new Set(page.match(/(?<=A-|Family|\d,|note)1\d\d/g))];
+}
+
+// A PDF has its text in the order that it's painted, which needn't be the order that it's read in.
+function characters(text) {
+  return [...text.replace(/\s/g, "")].sort().join("");
+}
+
+// The pages have the bills in turn, each from its masthead on, and nothing besides.
+async function pagesHoldJustTheirBills(tab, { flatCount, expenseCount, width, openFlat }) {
+  const screen = { width, height: 900, deviceScaleFactor: 1, mobile: false };
+  await tab.send("Emulation.setDeviceMetricsOverride", screen);
+  await tab.open(society(flatCount, expenseCount));
+  if (openFlat) {
+    await openBill(tab, openFlat);
+    assert.deepEqual(doorsOn((await printed(tab)).join(" ")), [openFlat.slice(2)]);
+  }
+
+  const pages = await printBills(tab);
+  const bills = await tab.run(`[...document.querySelectorAll(".leaf .bill")]
+    .map((bill) => bill.innerText)`);
+  const printedBills = [];
+  for (const page of pages) {
+    const isNext = page.includes("Maintenance bill");
+    printedBills.push(isNext ? page : `${printedBills.pop()} ${page}`);
+  }
+
+  assert.equal(printedBills.length, flatCount);
+  printedBills.forEach((text, at) => {
+    assert.deepEqual(doorsOn(text), [`${101 + at}`]);
+    assert.equal(characters(text), characters(bills[at]));
+  });
+}
+
 await withTab(process.env.SITE, async (tab) => {
   await firstBillIsAlone(tab);
   await firstBillIsAlone(tab, "A-102");
   await summaryStillPrints(tab);
   await exampleHasOneFlatToAPage(tab);
+
+  // With 60 flats the summary runs over several pages, and with 30 expenses each bill does.
+  for (const [flatCount, expenseCount] of [[2, 1], [60, 1], [3, 30]]) {
+    for (const width of [1400, 390]) {
+      for (const openFlat of [null, "A-102"]) {
+        const session = { flatCount, expenseCount, width, openFlat };
+        await pagesHoldJustTheirBills(tab, session).catch((cause) => {
+          throw new Error(`A bill isn't printed alone with ${JSON.stringify(session)}`, { cause });
+        });
+      }
+    }
+  }
 });
