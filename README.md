@@ -19,10 +19,10 @@ your browser, and **File** saves a copy or starts your own society.
 
 It's written in Stet, whose pages are experimental, and has only been tried in Chromium.
 
-    stet run --watch    # serves the page
-    stet test           # runs the tests, which need Chromium
-    stet prove          # proves the claims
-    stet release        # writes the site to site/dist
+    stet run --watch       # serves the page
+    stet test --scripts    # runs the tests, which need Chromium
+    stet prove             # proves the claims
+    stet release           # writes the site to site/dist
 
 ## Open question
 
@@ -30,6 +30,13 @@ It's written in Stet, whose pages are experimental, and has only been tried in C
 says that an expense's shares add up to it exactly. So the line's other flats do, and they pay more
 than they would with no cap. If they can't, the line is flagged. Should the society bear the
 difference instead, the brief's rule would have to change.
+
+## Printing
+
+**Print bills** starts each flat's bill on a page of its own. A charge quotes its sentence, along
+with any flat or name that you wrote in it. Apart from that, this must always hold:
+
+- A flat's printed bill never holds another household's name, charges or balance, seen or unseen.
 
 ## Caps
 
@@ -246,6 +253,9 @@ limits on an amount, an area, a floor and the interest are checked at run time, 
 - All that the page draws, prints, saves or exports. That includes which expense the cursor is on,
   where each window is, marking bills as drafts, the interest's working, and the totals of the
   balances.
+- That a printed bill holds nothing of another household's.
+  [printed_bills.mjs](test/printed_bills.mjs) prints to PDF, and reads all of each page's text. It
+  uses Chromium's print command, and not its print dialog.
 - Which part an undo goes to, which text it brings back, and when it starts afresh.
   [books.tests](site/src/books.tests) compares made-up sessions with a plain model.
 

@@ -26,4 +26,7 @@ h1 {
 
 @media print {
   .top-bar { display: none; }
+
+  /* A dialog only covers the page, and a PDF keeps the text that's covered. */
+  .behind-bills { display: none; }
 }

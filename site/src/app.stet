@@ -66,7 +66,7 @@ view Page() {
   <div class="app" on.keydown={undo_by_key(event)}>
     <TopBar on.print={@is_printing = true}/>
     <div><UnreadableNotices/></div>
-    <main>
+    <main class.behind-bills={@is_printing}>
       if @is_narrow {
         <Desk/>
         <Preview/>

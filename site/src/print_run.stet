@@ -1,4 +1,4 @@
-// Every bill, one to a page. An open dialog is printed in place of the page behind it.
+// Every bill, one to a page. While this is open, app.css keeps the page behind it out of print.
 import widgets/dialog
 import ./bill { PrintedBill }
 import ./books
