@@ -303,3 +303,46 @@ test "before anything but two floors, “between” is “among”" {
   expect charges("Pipe ₹900 shared between 1 and 4", numbered_flats(1)).keys() == ["1", "4"]
   expect charges("Pipe between floors 1 and 4 ₹900 shared among wing B").size == 15
 }
+
+test "a count of floors isn't billed to one floor" {
+  lift = "Lift ₹9,000 shared equally"
+  expect flag("{lift} among all 4 floors of wing B").starts_with("[4] {count_or_one}")
+  expect flag("{lift} across 3 floors of wing A").starts_with("[3] {count_or_one}")
+  for who in ["the 4th floor of wing B", "floor 4 flats in wing B"] {
+    expect charges("{lift} among {who}").map((flat, paid) => "{flat} {paid}")
+      == ["B-401 3000.00", "B-402 3000.00", "B-403 3000.00"]
+  }
+
+  for who in ["floors 1 to 3 of wing A", "1 to 3 floors of wing A"] {
+    expect charges("{lift} among {who}").values() == List.filled(9, Rupees(1000))
+  }
+}
+
+const count_or_one = "This number may be a count."
+
+const flats_one_to_six = """
+  1 Gala, ground floor, 300 sq ft, shop
+  2 Rao, ground floor, 400 sq ft, shop
+  3 Shah, 1st floor, 600 sq ft, 2 BHK
+  4 Iyer, 1st floor, 450 sq ft, 1 BHK
+  5 Nair, 2nd floor, 600 sq ft, 2 BHK
+  6 Desai, 2nd floor, 900 sq ft, 3 BHK
+  """
+
+test "a count of flats isn't billed to one flat" {
+  security = "Security ₹6,000 shared equally"
+  for who in [
+    "among all 6 flats",
+    "among the 6 members",
+    "except the 2 shops",
+    "among 3 BHK flats",
+  ] {
+    expect flag("{security} {who}", flats_one_to_six).contains(count_or_one)
+  }
+
+  expect charges("{security} among flats 3 and 4", flats_one_to_six)
+      .map((flat, paid) => "{flat} {paid}")
+    == ["3 3000.00", "4 3000.00"]
+  others = charges("{security} except shop 2", flats_one_to_six)
+  expect others.values() == List.filled(5, Rupees(1200)) and not others.has("2")
+}
