@@ -346,3 +346,67 @@ test "a count of flats isn't billed to one flat" {
   others = charges("{security} except shop 2", flats_one_to_six)
   expect others.values() == List.filled(5, Rupees(1200)) and not others.has("2")
 }
+
+// Every number from 1 to 4 is both a flat and a floor here, and any flat fits any of the words.
+fn look_alike_flats() -> Text {
+  details = "500 sq ft, shop, rented, 1 parking, 1 BHK"
+  List.filled_by(4, at => "{at + 1}, floor {at + 1}, {details}\nA-{at + 1}01, {details}").join("\n")
+}
+
+const counted_things: List<Text> = [
+  " floors", " Floors of wing A", " floors and above", " flats", " flat", " households", " MEMBERS",
+  " shops", " shop", " rented flats", " parking spaces", " car parking flats", " BHK flats", "BHK",
+  "-BHK flats",
+]
+
+test "a number that could be a count is flagged, whatever it counts and wherever it is" {
+  set_time_limit(120s)
+  (count, lead) = (each(1..=4), each("", "all ", "the ", "all the ", "from ", "wing A "))
+  for things in counted_things {
+    who = "{lead}{count}{things}"
+    lines: List<Text> = [
+      "Paint ₹900 shared equally among {who}",
+      "Paint ₹900 shared by area except {who}",
+      "Paint shared by {who} equally: ₹900",
+      "Paint ₹900 per flat ({who}), at most ₹800 a flat",
+      "Paint ₹900 shared among the ground floor plus {who}",
+      "Paint ₹900 shared among shops and {who}, except A-101",
+      "Paint ₹900 shared among flats on the 2nd floor ({who})",
+    ]
+    for flats in [look_alike_flats(), small_flats] {
+      expect lines.filter(line => flag(line, flats) == "billed") == []
+    }
+  }
+}
+
+test "a number that names a flat, a floor or a wing is billed, whatever comes after it" {
+  (who, meant) = each(
+    ("flat 2", "2"),
+    ("shop 2", "2"),
+    ("flat - 2", "2"),
+    ("flat (2)", "2"),
+    ("2, 3 and 4", "2 3 4"),
+    ("flats 2 & 4", "2 4"),
+    ("A-101 and 3", "A-101 3"),
+    ("A-101", "A-101"),
+    ("floor 2", "2 A-201"),
+    ("the 2nd floor", "2 A-201"),
+    ("floors 2 to 3", "2 A-201 3 A-301"),
+    ("floors 2-3", "2 A-201 3 A-301"),
+    ("floors 1 and 4", "1 A-101 4 A-401"),
+    ("flats above floor 3", "4 A-401"),
+    ("wing 2", "2-901"),
+  )
+  flats = look_alike_flats()
+    + (if who == "wing 2" { "\n901, wing 2, 500 sq ft, shop, rented, 1 BHK" } else { "" })
+  for things in ["", " flats", " members", " shops", " rented flats", " BHK"] {
+    line = "Paint ₹900 shared among {who}{things}"
+    expect (line, charges(line, flats).keys().join(" ")) == (line, meant)
+  }
+}
+
+test "a number isn't a count of what's set apart from it, or of “floor”" {
+  aside = each("(shop)", "- rented")
+  expect charges("Paint ₹900 shared among 2 {aside}", look_alike_flats()).keys() == ["2"]
+  expect paying("2 floor") == ["B-201"] and paying("1, 2 and 3 floors of wing A") == ["A-101"]
+}
