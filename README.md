@@ -119,6 +119,8 @@ flats.
   ₹100, interest" is arrears, which bear interest.
 - **"Wing B and first floor"** takes in wing A's first floor. "Wing B except the ground floor plus
   rented flats" excepts the rented flats.
+- **A count that isn't lone is taken for a floor or a flat.** "B wing 4 floors" is just the 4th, as
+  is "all 4 floor of wing B", and "the ground floor and 3 floors" leaves out the 1st and 2nd.
 - **A part of a rule may do nothing.** "Except floors 1 and 22" passes, though there's no 22nd. So
   does an empty group among several included ones, or excepting a flat that has none of what the
   rule goes by.
@@ -278,6 +280,11 @@ limits on an amount, an area, a floor and the interest are checked at run time, 
   (shops and rented flats)" or "all flats (except shops) in wing B". So is the last with commas.
 - **A floor that's in doubt** is flagged: "shared from the 1st floor", "above the ground and first
   floors", or "flat 3 and the ground floor" where there's a flat 3.
+- **A number that may be a count** is flagged in who pays or is excepted, as in "all 4 floors", "the
+  2 shops" or "3 BHK flats". That's a lone number in bare digits, just before "floors", "flats",
+  "households", "members", "flat", "household" or a word that flats are listed with. It isn't lone
+  if it ends a list or a range, or follows "flat", "shop", "floor" or "wing". An opening bracket
+  parts two words, so "per flat (3 BHK)" is flagged, and "except 2 (shop)" isn't.
 - **"Between the 1st and 4th floors"** is flagged, unless it's in the name. Write "among floors 1 to
   4" or "among floors 1 and 4".
 - **"Shared by shops, wing A and B-101"** is flagged, since the shops may be payers or the measure.

@@ -154,6 +154,7 @@ fn refuse_closing_comma(reader: Reader, first: Int) {
 fn read_condition(edit reader: Reader, flats: [Flat], side: Side) -> Condition {
   claim if succeeds { result.is_known(flats) }
 
+  refuse_count(reader, flats)
   for comparison in Comparison.all {
     if reader.accept(wordings(comparison)) { return read_limit(edit reader, flats, comparison) }
   }
@@ -164,6 +165,34 @@ fn read_condition(edit reader: Reader, flats: [Flat], side: Side) -> Condition {
   if read_floors(edit reader, flats) is some(condition) { return condition }
   if read_number(reader.peek()) is not none { return :named(read_names(edit reader, flats)) }
   :having(read_kind_of_flat(edit reader, flats, side))
+}
+
+// The 4 in "all 4 floors" isn't the 4th. This looks at the start of a condition, so it never meets
+// the number that ends a list or a range.
+fn refuse_count(take reader: Reader, flats: [Flat]) {
+  while reader.accept("from|the|floors") {}
+
+  if reader.is_at(:number) and not follows_label(reader) and precedes_things(reader, flats) {
+    fail reader.problem(
+      "This number may be a count. Leave it out, as in “all flats” or “wing B”, or say which you mean, as in “flat 3” or “floors 1 to 4”."
+    )
+  }
+}
+
+// As in "shop 2", "wing-2" or "flat (2)", but not "per flat (2 BHK)".
+fn follows_label(reader: Reader) -> Bool {
+  label = reader.peek(if reader.peek(-1) == "-" { -2 } else { -1 })
+  begins_aside = reader.had_bracket('(', reader.at) and not reader.had_bracket(')', reader.at + 1)
+  label is "flat" | "shop" | "floor" | "wing" and not begins_aside
+}
+
+// As in "2 shops" or "2-BHK", but not "2 (shop)" or "2 - shop".
+fn precedes_things(reader: Reader, flats: [Flat]) -> Bool {
+  var ahead = Reader { ..reader, at: reader.at + 1 }
+  if reader.line[reader.tokens[reader.at].end..].starts_with("-") { ahead.accept("-") }
+  if ahead.had_bracket('(', ahead.at) { return false }
+  ahead.sees("floors|flats|flat|households|household|members")
+    or (ahead.feature() is some(feature) and flats.any(flat => flat.features.has(feature)))
 }
 
 // Reads "shops", or the start of "rented flats". "Parking spaces" can't stand for the flats that
