@@ -114,3 +114,27 @@ test "an “at most” that isn't a cap means what it did" {
   expect billed("{fund} for flats at most the 1st floor, at most 400 sq ft") == [800]
   expect flag("{fund} for flats of at most 600").contains("Give a floor or an area here")
 }
+
+fn shows_a_cap(line: Str) -> Bool { flag(line, three_flats).contains("at most ₹1,500 a flat”") }
+
+test "a cap in other words, or with another ending, isn't billed as the amount or ignored" {
+  expect shows_a_cap(
+    each(
+      "Repair fund 2 per sq ft, max ₹1,500 per flat",
+      "Repair fund 2 per sq ft, max. ₹1,500 per flat",
+      "Repair fund 50 paise per sq ft, at most ₹400 for each flat",
+      "Repair fund 2 per sq ft, at most ₹1,500/flat",
+      "Repairs, at most ₹500 each",
+      "Painting 10,000 by area, up to ₹1,500 per flat",
+      "Repair fund 2 per sq ft, capped at Rs 1,500 per flat",
+      "Repair fund (at most 1,500/-) ₹2 per sq ft",
+      "Repair fund ₹2 per sq ft, max ₹1,500 a flat",
+    )
+  )
+}
+
+test "a cap's words mean what they did, if rupees don't come straight after them" {
+  expect billed("Dues up to March ₹500 per flat") == [500, 500, 500]
+  expect billed("Max Life premium ₹500 per flat") == [500, 500, 500]
+  expect billed("Fund ₹2 per sq ft for flats of up to 600 sq ft") == [1200, 800]
+}
