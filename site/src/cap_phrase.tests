@@ -138,3 +138,50 @@ test "a cap's words mean what they did, if rupees don't come straight after them
   expect billed("Max Life premium ₹500 per flat") == [500, 500, 500]
   expect billed("Fund ₹2 per sq ft for flats of up to 600 sq ft") == [1200, 800]
 }
+
+const cap_wordings: List<Text> = [
+  "at most", "max", "Max.", "MAXIMUM", "up to", "upto", "up-to", "capped at", "not more than",
+  "max:", "max -", "maximum of", "up to a maximum of",
+]
+
+test "however a cap is worded and wherever it is, it's kept as a cap or the line is flagged" {
+  set_time_limit(120s)
+  words = cap_wordings[each(0..cap_wordings.size)]
+  for rupees in ["₹900", "Rs.900", "INR 900", "900/-", "900 rupees", "Rupees 900/-", "₹1 lakh"] {
+    for ending in ["", " a flat", " per flat", " each", " for each flat", "/flat", " per sq ft"] {
+      cap = "{words} {rupees}{ending}"
+      misplaced: List<Text> = [
+        "Fund, {cap}",
+        "Fund-{cap}",
+        "Fund two per sq ft, {cap}",
+        "Fund {cap} shared equally",
+        "Fund ({cap}) ₹2 per sq ft",
+        "{cap} for the fund, shared by area",
+        "₹2,000 for the fund ({cap}) shared by area",
+        "Fund ₹2 per sq ft, {cap}, for wing A",
+        "Fund ({cap}) ₹2 per sq ft, at most ₹950 a flat",
+      ]
+      expect misplaced.filter(line => not shows_a_cap(line)) == []
+
+      no_amount = "Fund shared by area among wing A, {cap}"
+      is_well_written =
+        words == "at most" and ending is " a flat" | " per flat" and rupees != "Rupees 900/-"
+      line = "{fund}, {cap}"
+      if is_well_written {
+        expect billed(line) == if rupees == "₹1 lakh" { [1200, 800, 2000] } else { [900, 800, 900] }
+        expect flag(no_amount).contains("Give the amount")
+      } else {
+        expect [line, no_amount].filter(written => not shows_a_cap(written)) == []
+      }
+    }
+  }
+}
+
+test "a name can have a cap's words, so long as they don't lead to rupees" {
+  words = cap_wordings[each(0..cap_wordings.size)]
+  for name in ["Dues {words} March", "Dues {words} 2027", "Guests ({words} 3)", "Dues ({words})"] {
+    expect billed("{name} ₹500 per flat") == [500, 500, 500]
+  }
+
+  expect billed("{each("Imax", "Maxwell", "Gift for Max,")} ₹500 per flat") == [500, 500, 500]
+}
