@@ -58,12 +58,16 @@ alone, and for the whole flat, however many parking spaces or taps it has.
   The strip gives the cap, and how many flats are capped. All else uses the charge as it's billed.
 - **A line is flagged** if it has two caps or more words after its cap, or if the cap is negative,
   isn't marked as rupees, or lacks "a flat". "Flats of at most 600 sq ft" still says who pays.
-- **A cap is never taken for the line's amount or its name,** so "Repairs, at most ₹500 per flat" is
-  flagged. With no rupees in it, "Stickers (at most 2 per flat)" is just a name.
+- **Any other rupees straight after a cap's words are flagged,** wherever they are in the line, and
+  the flag shows how to write a cap. The words are "at most", "max", "maximum", "up to", "upto",
+  "capped at" and "not more than". A colon, a dash, "=", "@", "(", "of", "is" or "rupees" may come
+  between, as in "maximum of ₹500". So "Repairs, at most ₹500 each" is flagged, while "Dues up to
+  March" and "Stickers (at most 2 per flat)" are just names.
 
 These must always hold:
 
 - No flat is ever charged more on a line than that line's cap.
+- A cap written in any of those words is never billed as the line's amount.
 - The shares of a capped line add up to it exactly, as any other's do.
 - A line with no cap is billed by its rule alone, just as it was before there were caps.
 
@@ -113,6 +117,8 @@ flats.
   per flat except shops" bills 25 flats. "Paint per flat ₹500 shared equally" raises ₹500.
 - **A cap in the name that isn't in rupees does nothing.** "Fund (at most 1,500 a flat) ₹2 per sq
   ft" bills B-103 ₹2,100.
+- **A cap in still other words can be billed as the amount.** "Repairs, no more than ₹500 per flat"
+  and "Repairs (max) ₹500 per flat" charge every flat ₹500.
 - **A payment or a refund under any other name is billed as a charge.** "Cheque received ₹5,000 from
   A-101" and "Refund of deposit ₹500 to A-101" both bill A-101.
 - **A note in Accounts is only shown.** "A-101 paid ₹500, and ₹200" counts ₹500, and "A-101 owes

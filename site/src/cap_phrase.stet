@@ -1,37 +1,54 @@
 // Reads the cap that may end an expense, as in ", at most ₹1,500 a flat".
 import ./money { Amount }
 import ./reader { Mark, Problem, Reader, crores, currency, currency_after, lakhs }
+import ./tokens { unjoined }
 
 const at_most = "at most"
 const each_flat = "a flat|per flat"
 const minus = "-|−|–|—"
+const for_example = "as in “₹2 per sq ft, at most ₹1,500 a flat”"
 
-// What comes after an "at most", if that's a number or a sum of money.
+// Rupees that come after any of these words are meant as a cap, as in "max: ₹500" too.
+const cap_words = "at most|max|maximum|up to|upto|capped at|not more than"
+const lead_ins = ":|=|@|(|–|—|of|is|rupees"
+
+// What comes after a cap's words, if that's a number or a sum of money.
 type Limit { is_money: Bool, is_for_each_flat: Bool, ends_line: Bool }
 
 fn limit_at(reader: Reader, at: Int) -> Limit? {
   if reader.tokens[at].text != "at" { return none }
   var ahead = Reader { ..reader, at }
-  if not ahead.accept(at_most) { return none }
-  ahead.accept(minus)
-  has_currency = ahead.accept(currency)
-  ahead.accept(minus)
-  if ahead.is_at(:number) { ahead.at += 1 } else if not has_currency { return none }
-  if not ahead.accept(lakhs) { ahead.accept(crores) }
-  is_money = ahead.accept(currency_after) or has_currency
-  Limit { is_money, is_for_each_flat: ahead.sees(each_flat), ends_line: ahead.is_done() }
+  if ahead.accept(at_most) { read_limit(edit ahead) } else { none }
 }
 
-// This looks at what has been read as the name and the amount. In "Fund 2 per sq ft, at most ₹1,500
-// per flat", the only rupees are the cap's, and they mustn't be billed as a rate.
-pub fn refuse_early_cap(reader: Reader) fails Problem {
-  for at in 0..reader.at {
-    if limit_at(reader, at) is some(limit) and limit.is_money and limit.is_for_each_flat {
-      fail Reader { ..reader, at: at + 2 }.problem_from(
-        at,
-        "A cap comes last, after an amount of its own, as in “₹2 per sq ft, at most ₹1,500 a flat”.",
-      )
+fn read_limit(edit reader: Reader) -> Limit? {
+  reader.accept(minus)
+  has_currency = reader.accept(currency)
+  reader.accept(minus)
+  if reader.is_at(:number) { reader.at += 1 } else if not has_currency { return none }
+  if not reader.accept(lakhs) { reader.accept(crores) }
+  is_money = reader.accept(currency_after) or has_currency
+  Limit { is_money, is_for_each_flat: reader.sees(each_flat), ends_line: reader.is_done() }
+}
+
+// This takes the line up to any cap that ends it. In "Fund 2 per sq ft, max ₹1,500 per flat", the
+// only rupees are a cap's, and they mustn't be billed as a rate.
+pub fn refuse_stray_cap(line: Str) fails Problem {
+  var reader = Reader(line.split_text("/-").list().map(part => unjoined(part)).join("/-"))
+  while not reader.is_done() {
+    first = reader.at
+    if not reader.accept(cap_words) {
+      reader.at += 1
+      continue
     }
+
+    stray = reader.problem_from(
+      first,
+      "A cap comes last, after an amount of its own, {for_example}. No other wording is read as a cap.",
+    )
+    while reader.accept(lead_ins) {}
+
+    if read_limit(edit reader)?.is_money == true { fail stray }
   }
 }
 
@@ -67,7 +84,7 @@ pub fn read_cap(take reader: Reader, edit marks: List<Mark>) -> Amount fails Pro
   cap = reader.amount(start, "A cap")
   if not has_currency and reader.peek(-1) is not ("-" | "rupees") { fail unmarked }
   if not reader.accept(each_flat) {
-    fail reader.problem("Put “a flat” or “per flat” after the cap.")
+    fail reader.problem("Put “a flat” or “per flat” after the cap. Write it {for_example}.")
   }
 
   marks.push(Mark { role: :cap, span: reader.span_from(first) })
@@ -77,7 +94,9 @@ pub fn read_cap(take reader: Reader, edit marks: List<Mark>) -> Amount fails Pro
   }
 
   if not reader.is_done() {
-    fail reader.problem("The cap comes last, so put who pays and any exception before it.")
+    fail reader.problem(
+      "The cap comes last, so put who pays and any exception before it. Write it {for_example}."
+    )
   }
 
   cap

@@ -73,12 +73,13 @@ test "a total that's more than its flats can pay is flagged" {
 
 test "a cap that's badly written is flagged, and none of its line is billed" {
   unmarked = "[1,500] Give the cap with ₹ or Rs before it, as in “at most Rs 1,500 a flat”."
-  comes_last = "The cap comes last, so put who pays and any exception before it."
+  example = "Write it as in “₹2 per sq ft, at most ₹1,500 a flat”."
+  comes_last = "The cap comes last, so put who pays and any exception before it. {example}"
   (ending, said) = each(
     ("1,500 a flat", unmarked),
     ("1,500", unmarked),
-    ("₹1,500", "[1,500] Put “a flat” or “per flat” after the cap."),
-    ("₹3 per sq ft", "[per] Put “a flat” or “per flat” after the cap."),
+    ("₹1,500", "[1,500] Put “a flat” or “per flat” after the cap. {example}"),
+    ("₹3 per sq ft", "[per] Put “a flat” or “per flat” after the cap. {example}"),
     ("-₹1,500 a flat", "[-] A cap can't be less than zero."),
     ("₹−1,500 a flat", "[−] A cap can't be less than zero."),
     ("-1,500/- a flat", "[-] A cap can't be less than zero."),
@@ -97,6 +98,7 @@ test "a cap is never taken for the amount, or passed over as part of the name" {
   line = each(
     "Repair fund 2 per sq ft, at most ₹1,500 per flat",
     "Repairs, at most ₹500 per flat",
+    "Repairs at most ₹900 shared equally",
     "Repair fund, at most 1,500/- per flat",
     "Repair fund (at most 1,500/- a flat) ₹2 per sq ft",
     "Repair fund, at most ₹1,500 a flat, ₹2 per sq ft",
@@ -110,7 +112,6 @@ test "an “at most” that isn't a cap means what it did" {
   expect billed("Stickers (at most 2 per flat) ₹100 per flat") == [100, 100, 100]
   expect charges("Fund (at most 1,500 a flat) ₹2 per sq ft").get("B-103") == 2100
   expect billed("₹900 for tankers (at most 3) shared equally") == [300, 300, 300]
-  expect billed("Repairs at most ₹900 shared equally") == [300, 300, 300]
   expect billed("{fund} for flats at most the 1st floor, at most 400 sq ft") == [800]
   expect flag("{fund} for flats of at most 600").contains("Give a floor or an area here")
 }

@@ -45,7 +45,7 @@ test "a flagged line that has no name goes by its number" {
 const vocabulary = """
   ₹ 500 0.75 3 1st lakh shared equally by area among per each flat flats wing A B C above below the
   ground floor floors to from and or , - except with without parking taps shops A-101 sq ft पाणी plus
-  ( ) / % cent of on x × @ 3x between excluding rupees /-
+  ( ) / % cent of on x × @ 3x between excluding rupees /- max upto members
   """
 
 const cap_pieces = "at most|at most ₹2|a flat|per flat"

@@ -1,7 +1,7 @@
 // Reads an expense, such as "Lift repairs ₹48,500 shared equally among wing B".
 import unicode
 import ./arithmetic { refuse_sum }
-import ./cap_phrase { cut_off_cap, read_cap, refuse_early_cap }
+import ./cap_phrase { cut_off_cap, read_cap, refuse_stray_cap }
 import ./flat { Flat, Measure }
 import ./flat_line { read_number }
 import ./money { Amount }
@@ -14,7 +14,7 @@ import ./reader {
   Mark, Problem, Reader, Role, crores, currency, currency_after, lakhs, square_feet,
 }
 import ./sharing { Method, Rule }
-import ./tokens { tokenize }
+import ./tokens { tokenize, unjoined }
 
 // What has been understood so far, which is worth showing even if the rest can't be read.
 pub data Gist {
@@ -65,8 +65,12 @@ fn read_rule(line: Str, flats: [Flat], edit gist: Gist) -> Rule fails Problem {
   gist.read_title(edit reader)
   var amount = gist.read_amount(edit reader)
   if gist.title == "" and reader.accept("for|on") { gist.read_title(edit reader) }
-  refuse_early_cap(reader)
   cap_words = cut_off_cap(edit reader)
+  refuse_stray_cap(cap_words?.text_before() else reader.line) catch problem {
+    gist.total = none  // What was read as the amount may be that cap, or a rate.
+    fail problem
+  }
+
   if amount is none { amount = gist.take_amount_from_end(edit reader) }
   if gist.title == "" {
     fail reader.problem("Begin with what the expense is for, as in “Lift repairs”.")
@@ -78,8 +82,8 @@ fn read_rule(line: Str, flats: [Flat], edit gist: Gist) -> Rule fails Problem {
     fail if amount is none { no_amount } else { problem }
   }
 
-  stated = amount else fail no_amount
   cap = if cap_words is some(words) { read_cap(words, edit gist.marks) } else { none }
+  stated = amount else fail no_amount
   Rule { ..rule, amount: stated, cap }
 }
 
@@ -389,6 +393,3 @@ pub fn excepts_flats(title: Str, flats: [Flat]) -> Bool {
         or flats.any(flat => flat.features.has(word))
     })
 }
-
-// Parts the words of "Lift-except" or "shops/offices", and leaves each where it was.
-fn unjoined(words: Str) -> Text { words.replace("-", " ").replace("/", " ") }

@@ -136,6 +136,13 @@ test "a flagged rate's amount isn't shown as the expense's total" {
   expect gist.total == total
 }
 
+test "nor is a cap that's out of place, or the rate before it" {
+  var gist = Gist {}
+  line = "Fund {each("2", "₹2")} per sq ft, max ₹1,500 per flat"
+  expect read_sentence(line, six_flats(), edit gist) fails Problem { .. }
+  expect gist.total == none
+}
+
 test "one flat can be charged by name" {
   expect read_back("Late fee ₹100 charged to B-101")
     == "Late fee|100.00 shared flat|flats numbered B-101"

@@ -28,6 +28,9 @@ pub fn tokenize(line: Str) -> List<Token> {
   tokens
 }
 
+// Parts the words of "Lift-except" or "shops/offices", and leaves each where it was.
+pub fn unjoined(words: Str) -> Text { words.replace("-", " ").replace("/", " ") }
+
 // Apart from these and gaps, all that's outside ASCII is taken for letters, so that names can be in
 // any script.
 const wide_signs: List<Text> = ["₹", "–", "—", "−", "‘", "’", "“", "”"]
