@@ -410,3 +410,24 @@ test "a number isn't a count of what's set apart from it, or of “floor”" {
   expect charges("Paint ₹900 shared among 2 {aside}", look_alike_flats()).keys() == ["2"]
   expect paying("2 floor") == ["B-201"] and paying("1, 2 and 3 floors of wing A") == ["A-101"]
 }
+
+const just_the_place = "Write just the wing or the floor"
+
+test "“wing A shops and flats” doesn't bill the whole society" {
+  tank = "Water tank ₹27,000 shared equally among"
+  for who in [
+    "wing A shops and flats",
+    "the flats and shops in wing A",
+    "ground floor shops and flats",
+  ] {
+    expect flag("{tank} {who}").starts_with("[{who}] ")
+      and flag("{tank} {who}").contains(just_the_place)
+  }
+
+  expect charges("{tank} wing A flats and shops") == charges("{tank} wing A")
+  expect charges("{tank} wing A").values() == List.filled(12, Rupees(2250))
+  expect charges("{tank} shops and flats").values() == List.filled(27, Rupees(1000))
+  expect charges("Water tank ₹23,000 shared equally among shops and flats above the ground floor")
+      .values()
+    == List.filled(23, Rupees(1000))
+}
