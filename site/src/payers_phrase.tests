@@ -431,3 +431,41 @@ test "“wing A shops and flats” doesn't bill the whole society" {
       .values()
     == List.filled(23, Rupees(1000))
 }
+
+const bare_words: List<Text> = [
+  "flats", "the flats", "all flats", "Members", "households", "everyone",
+]
+
+test "words that are joined by “and” to a wing or a floor never reach beyond it" {
+  set_time_limit(120s)
+  place = each("wing B", "the B-wing", "the 1st floor", "floors 1 to 2", "flats above floor 2")
+  bare = bare_words[each(0..bare_words.size)]
+  for placed in [place, "rented flats in {place}", "{place} rented flats"] {
+    for joiner in [" and ", " & ", ", and "] {
+      phrases: List<Text> = [
+        "{placed}{joiner}{bare}",
+        "{bare}{joiner}{placed}",
+        "{placed}, shops{joiner}{bare}",
+        "{bare}, shops{joiner}{placed}",
+        "A-101 plus {placed}{joiner}{bare} except B-301",
+        "all flats except {bare}{joiner}{placed}",
+      ]
+      expect phrases.filter(phrase => not who(phrase).contains(just_the_place)) == []
+    }
+  }
+}
+
+test "a bare “flats” is every flat, if no “and” joins it to a wing or a floor" {
+  bare = bare_words[each(0..bare_words.size)]
+  phrases: List<Text> = [
+    "shops and {bare}",
+    "{bare} and flats over 600 sq ft",
+    "A-101 and {bare}",
+    "wing A plus {bare}",
+    "wing A or {bare}",
+    "wing A plus shops and {bare}",
+    "{bare} and shops plus the 1st floor",
+  ]
+  expect phrases.filter(phrase => who(phrase) != who("all flats")) == []
+  expect who("shops and {bare} except wing B") == "A-001 A-101"
+}
