@@ -125,6 +125,7 @@ flats.
   ₹100, interest" is arrears, which bear interest.
 - **"Wing B and first floor"** takes in wing A's first floor. "Wing B except the ground floor plus
   rented flats" excepts the rented flats.
+- **"Wing A flats and shops"** takes in every wing's shops, and "wing A shops or flats" every flat.
 - **A count that isn't lone is taken for a floor or a flat.** "B wing 4 floors" is just the 4th, as
   is "all 4 floor of wing B", and "the ground floor and 3 floors" leaves out the 1st and 2nd.
 - **A part of a rule may do nothing.** "Except floors 1 and 22" passes, though there's no 22nd. So
@@ -306,6 +307,9 @@ limits on an amount, an area, a floor and the interest are checked at run time, 
   for "Lift (except wing A)" too, even "among all flats except wing A", so reword such a name.
 - **"Among parking spaces"** or "among all taps" is flagged if any flat in the list has more than
   one. Write "shared by parking" or "among flats with parking". After "except", it means the flats.
+- **"Wing A shops and flats"** is flagged, since its "flats" would be every flat. That's "flats", "all
+  flats", "members" or the like, in a list with "and" or "&" that also names a wing or a floor, in
+  any order. Write just "wing A".
 - **"Wing A and wing B above the ground floor"** leaves out both ground floors. Write "plus" in
   place of "and" to take all of wing A.
 - **An amount has to be marked as rupees,** with ₹, Rs or INR before it, or "rupees" or "/-" after

@@ -61,16 +61,36 @@ fn read_groups(edit reader: Reader, flats: [Flat], side: Side) -> List<Group> {
 
   // "Wing B, first floor" could be one group or two, so a list has to end with "and" or "plus".
   var last_comma: Problem? = none
+
+  // The group and the token at which the latest list begins. "Plus" or "or" begins another.
+  var list_start = 0, list_first = first
   loop {
     joiner = reader.problem("Write “and” here to add these flats, or drop the comma to need both.")
     if not reader.accept(group_joiners) or reader.sees(except) { break }
-    last_comma = if reader.peek(-1) == "," { joiner } else { none }
+    word = reader.peek(-1)
+    last_comma = if word == "," { joiner } else { none }
+    if word is "plus" | "or" { (list_start, list_first) = (groups.size, reader.at) }
     groups.push(read_group(edit reader, flats, side))
+    if word is "and" | "&" { refuse_bare_flats(groups[list_start..], reader, list_first) }
   }
 
   if last_comma is some(problem) { fail problem }
   if reader.straddles_bracket(first) { fail reader.problem_from(first, unclear_brackets) }
   groups
+}
+
+// Nobody who writes "wing A shops and flats" means every flat, as its last word would by itself.
+fn refuse_bare_flats(list: [Group], reader: Reader, first: Int) {
+  names_place = list.any(group => {
+    group.conditions.any(condition => condition is :in_wings(_) | :on_floors(_) | :floor(_, _))
+  })
+
+  if names_place and list.any(group => group.conditions.is_empty()) {
+    fail reader.problem_from(
+      first,
+      "This takes in every flat of the society. Write just the wing or the floor, as in “wing A” or “the ground floor”, to mean all that's there.",
+    )
+  }
 }
 
 fn read_group(edit reader: Reader, flats: [Flat], side: Side) -> Group {
