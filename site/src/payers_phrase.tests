@@ -469,3 +469,25 @@ test "a bare “flats” is every flat, if no “and” joins it to a wing or a 
   expect phrases.filter(phrase => who(phrase) != who("all flats")) == []
   expect who("shops and {bare} except wing B") == "A-001 A-101"
 }
+
+const write_plus = "[wing A and wing B] Write “plus”"
+
+test "floors that are named after a second wing aren't left out" {
+  lift = "Lift ₹42,000 shared equally"
+  unclear: List<Text> = [
+    "among floors 1 to 3 of wing A and wing B floors 1 to 4",
+    "among shops in wing A and wing B ground floor flats",
+    "except shops in wing A and wing B ground floor flats",
+  ]
+  for who in unclear { expect flag("{lift} {who}").starts_with(write_plus) }
+
+  clear: List<Text> = [
+    "floors 1 to 3 of wing A plus wing B floors 1 to 4",
+    "wing A floors 1 to 3 and wing B floors 1 to 4",
+    "flats in wing A and wing B above the ground floor",
+  ]
+  for who in clear {
+    billed = charges("{lift} among {who}")
+    expect billed.values() == List.filled(21, Rupees(2000)) and billed.has("B-401")
+  }
+}
