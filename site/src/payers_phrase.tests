@@ -491,3 +491,48 @@ test "floors that are named after a second wing aren't left out" {
     expect billed.values() == List.filled(21, Rupees(2000)) and billed.has("B-401")
   }
 }
+
+const narrowings: List<Text> = [
+  "floors 1 to 2", "ground floor", "flats above the 1st floor", "shops", "rented flats",
+  "flats with parking", "flats without parking",
+]
+
+fn narrowing_pairs() -> List<(Text, Text)> {
+  narrowings.flat_map(first => narrowings.map(second => (first, second)))
+}
+
+test "two wings that each have words of their own are told to use “plus”" {
+  set_time_limit(120s)
+  (one, other) = each(("wing A", "wing B"), ("A wing", "B-wing"), ("wing B", "in wing A"))
+  how = each("equally among", "equally except", "by")
+  for (before, after) in narrowing_pairs() {
+    (start, end) = ("Lift ₹900 shared {how} {before} in {one}", "{other} {after}")
+    for joiner in ["and", "&"] {
+      line = "{start} {joiner} {end}"
+      expect (line, flag(line, small_flats).contains("] Write “plus”")) == (line, true)
+    }
+
+    expect not flag("{start} plus {end}", small_flats).contains("] Write “plus”")
+  }
+}
+
+test "wings that are narrowed on just one side, or share the word “wing”, are one list" {
+  set_time_limit(120s)
+  wings = each("wings A and B", "A and B wings", "wing A and B", "wing A or wing B")
+  for (before, after) in narrowing_pairs() {
+    in_both = who(before).words().list().filter(name => who(after).contains(name))
+    expect who("{before} in {wings} {after}") == in_both.join(" ")
+  }
+
+  for words in narrowings {
+    for phrase in ["{words} in wing A and wing B", "flats in wing A and wing B {words}"] {
+      expect who(phrase) == who(words)
+    }
+  }
+
+  expect who("flats over 600 sq ft in wing A and wing B above floor 1") == "B-201 B-301"
+  expect charges(
+    "Water ₹700 shared by taps in wing A and wing B above the ground floor",
+    small_flats,
+  ).values() == [300, 400]
+}
