@@ -126,6 +126,9 @@ flats.
 - **"Wing B and first floor"** takes in wing A's first floor. "Wing B except the ground floor plus
   rented flats" excepts the rented flats.
 - **"Wing A flats and shops"** takes in every wing's shops, and "wing A shops or flats" every flat.
+- **Wings can still be one list where two groups were meant,** if they're joined by "or" or just a
+  comma, share one "wing", or have only an area on one side. "Floors 1 to 3 of wing A and B floors 1
+  to 4" leaves out wing B's 4th floor.
 - **A count that isn't lone is taken for a floor or a flat.** "B wing 4 floors" is just the 4th, as
   is "all 4 floor of wing B", and "the ground floor and 3 floors" leaves out the 1st and 2nd.
 - **A part of a rule may do nothing.** "Except floors 1 and 22" passes, though there's no 22nd. So
@@ -312,6 +315,9 @@ limits on an amount, an area, a floor and the interest are checked at run time, 
   any order. Write just "wing A".
 - **"Wing A and wing B above the ground floor"** leaves out both ground floors. Write "plus" in
   place of "and" to take all of wing A.
+- **"Shops in wing A and wing B ground floor flats"** is flagged, after "except" too, and told to use
+  "plus". That's two wings that each have the word "wing", joined by "and" or "&", with a floor or a
+  word that flats are listed with both before and after them. "Wings A and B" is always one list.
 - **An amount has to be marked as rupees,** with ₹, Rs or INR before it, or "rupees" or "/-" after
   it. A line without one is flagged, even in a sheet that was saved earlier. If its only mark comes
   after it, it has to be the line's first number, and just before "shared", "per" or the like. One

@@ -1,6 +1,7 @@
 // Reads the end of a sentence, which says who pays: "wing B above the ground floor except B-201".
 import ./flat { Flat, Floor, Measure, parking }
 import ./flat_line { read_number }
+import ./nouns { singular }
 import ./payers { Comparison, Condition, Group, Payers }
 import ./reader { Problem, Reader, square_feet }
 
@@ -98,14 +99,24 @@ fn read_group(edit reader: Reader, flats: [Flat], side: Side) -> Group {
 
   first = reader.at
   var group = Group {}, is_complete = false
+  var is_narrowed = follows_kind_of_flat(reader, flats), two_wings: Problem? = none
   while not is_past_groups(reader) {
     if reader.sees(group_joiners) and not accept_narrowing(edit reader) { break }
     if reader.accept("only") { continue }
     is_complete = not reader.accept(fillers)
     if is_complete and not reader.accept(everyone) {
       start = reader.at
-      group.conditions.push(read_condition(edit reader, flats, side))
+      condition = read_condition(edit reader, flats, side)
       refuse_broken_condition(reader, start)
+
+      // In "shops in wing A and wing B ground floor flats", each wing may have words of its own.
+      if condition is :in_wings(_) and is_narrowed { two_wings = doubt_wings(reader, start) }
+      if condition is :on_floors(_) | :floor(_, _) | :having(_) | :lacking(_) {
+        if two_wings is some(problem) { fail problem }
+        is_narrowed = true
+      }
+
+      group.conditions.push(condition)
     }
   }
 
@@ -124,6 +135,25 @@ fn read_group(edit reader: Reader, flats: [Flat], side: Side) -> Group {
   }
 
   group
+}
+
+// The "shops" of "shared by shops in wing A" has been read as the measure, but says who pays too.
+fn follows_kind_of_flat(reader: Reader, flats: [Flat]) -> Bool {
+  feature = singular(reader.peek(-1))
+  reader.peek(-2) == "by"
+    and feature != parking
+    and flats.map(flat => flat.count(feature)).max() == 1
+}
+
+// Unlike "wings A and B", "wing A and wing B" may be where one group ends and the next begins.
+fn doubt_wings(reader: Reader, first: Int) -> Problem? {
+  words = reader.tokens[first..reader.at].map(token => singular(token.text))
+  between = words[(try words.find("wing"))..(try words.find_last_where(word => word == "wing"))]
+  if not between.any(word => word is "and" | "&") { return none }
+  reader.problem_from(
+    first,
+    "Write “plus” between these wings if each has its own floors or flats. If all of it is meant for both, put it like “wings A and B”.",
+  )
 }
 
 // The two wings in "shops (wing A) and wing B" aren't one list.
