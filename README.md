@@ -24,13 +24,6 @@ It's written in Stet, whose pages are experimental, and has only been tried in C
     stet prove             # proves the claims
     stet release           # writes the site to site/dist
 
-## Open question
-
-**Who pays what a cap takes off a shared total?** The request for caps didn't say, and the brief
-says that an expense's shares add up to it exactly. So the line's other flats do, and they pay more
-than they would with no cap. If they can't, the line is flagged. Should the society bear the
-difference instead, the brief's rule would have to change.
-
 ## Printing
 
 **Print bills** starts each flat's bill on a page of its own. A charge quotes its sentence, along
@@ -52,7 +45,8 @@ alone, and for the whole flat, however many parking spaces or taps it has.
 - **A rate** raises that much less, and no other flat's charge changes.
 - **A shared total** is still raised in full. What the capped flats don't pay is shared among the
   line's other flats by the same rule, and any that then go over are capped in turn. So ₹10,000 on
-  600, 400 and 1,000 sq ft, at most ₹4,000 a flat, is ₹3,600, ₹2,400 and ₹4,000.
+  600, 400 and 1,000 sq ft, at most ₹4,000 a flat, is ₹3,600, ₹2,400 and ₹4,000, and the first two
+  pay more than they would with no cap.
 - **A total that's more than its flats can pay** under the cap is flagged, and none of it is billed.
 - **A capped charge's working** shows what it would have been, and the cap, on screen and in print.
   The strip gives the cap, and how many flats are capped. All else uses the charge as it's billed.
@@ -114,15 +108,25 @@ flats.
 
 - **A name can say more than its rule does, and the rule is what's billed.** "Tower B lift ₹900
   shared equally" and "Wing B lift ₹900 shared among wing A" bill wing A. "Fee for rented flats ₹200
-  per flat except shops" bills 25 flats. "Paint per flat ₹500 shared equally" raises ₹500.
+  per flat except shops" bills 25 flats. "Paint per flat ₹500 shared equally" raises ₹500, and "3
+  tankers @ ₹1,800 shared equally" ₹1,800. "Lift (except ground floor) ₹900 shared equally except
+  shops" bills the ground floor's homes.
 - **A cap in the name that isn't in rupees does nothing.** "Fund (at most 1,500 a flat) ₹2 per sq
   ft" bills B-103 ₹2,100.
 - **A cap in still other words can be billed as the amount.** "Repairs, no more than ₹500 per flat"
   and "Repairs (max) ₹500 per flat" charge every flat ₹500.
+- **A cap in brackets for some of the flats takes the charge off the others.** "Fund ₹2 per sq ft
+  among all flats (shops at most ₹500 a flat)" bills only the two shops.
+- **A limit on area says who pays, even where it's put like a cap.** "Fund ₹2 per sq ft, at most 800
+  sq ft" charges a larger flat nothing.
 - **A payment or a refund under any other name is billed as a charge.** "Cheque received ₹5,000 from
-  A-101" and "Refund of deposit ₹500 to A-101" both bill A-101.
-- **A note in Accounts is only shown.** "A-101 paid ₹500, and ₹200" counts ₹500, and "A-101 owes
-  ₹100, interest" is arrears, which bear interest.
+  A-101" and "Refund of deposit ₹500 to A-101" both bill A-101. "Maintenance ₹5,000 paid by B-101"
+  bills B-101, and "Rebate (₹100) per flat" adds ₹100 to every bill.
+- **A note in Accounts is only shown.** "A-101 paid ₹500, and ₹200" counts ₹500, "A-101 paid ₹150,
+  000" counts ₹150, and "A-101 paid ₹500, A-102 paid ₹700" gives A-102 nothing. "A-101 owes ₹100,
+  interest" is arrears, which bear interest.
+- **"Each" always means each flat, and a shop is a flat.** "Lift AMC ₹12,000 each for wings A and B"
+  raises ₹3,24,000, and "among flats only" takes in the shops.
 - **"Wing B and first floor"** takes in wing A's first floor. "Wing B except the ground floor plus
   rented flats" excepts the rented flats.
 - **"Wing A flats and shops"** takes in every wing's shops, and "wing A shops or flats" every flat.
@@ -136,18 +140,25 @@ flats.
   rule goes by.
 - **A-1 and A-001 are two flats,** since shop 1 and flat 001 can both exist. A-11/12 is door 12 in a
   wing A-11, and G1/G2 is in a wing G1.
-- **"1 parkng" is a word of your own,** so that flat pays for no parking.
+- **"1 parkng" or "1 car-parking" is a word of your own,** so that flat pays for no parking.
 - **Only "shop" and "rented" are caught in the name's place.** In "A-001, office, 300 sq ft", the
   office is the household's name.
-- **A tab that's still open on an older version of the page** drops Accounts when it saves, so
-  reload it first.
+- **"Shop" or "rented" beside a name does nothing.** "A-001 Gala (shop), 300 sq ft" pays under
+  "except shops", and "A-101 Rao (rented), 600 sq ft" misses a fee for rented flats.
+- **A long bill's second page doesn't say whose it is.** With 20 charges on A4, it has the total
+  payable, but no flat's number or name.
+- **Ctrl+Z works behind Print bills and How to write,** and Ctrl+Y may not until they're closed.
+- **The next period starts even if the browser blocks its copy's download.** The balances are
+  carried, but the closing sheet's payments and notes are then lost.
+- **A tab that's still open on an older version of the page** drops Accounts when it saves, with no
+  notice in any tab, so reload it first.
 - **A browser that's killed** can lose the last minute's typing, so save a copy now and then.
 
 ## What's proved
 
 The proofs don't know what your words mean. They begin with the flat, the rule, the cap or the entry
 that was read from a line, and end before anything is drawn. So a sentence that's misread is still
-billed, exactly as it was read. [REVIEWS.md](REVIEWS.md) has some examples.
+billed, exactly as it was read. [Limits](#limits) has some examples.
 
 **The flats,** in [register.stet](site/src/register.stet):
 
@@ -260,6 +271,9 @@ limits on an amount, an area, a floor and the interest are checked at run time, 
   caps, and compares their bills with a plain model's.
   [whole_accounts.tests](site/src/whole_accounts.tests) does the same for accounts, over eight
   periods.
+- That a misworded cap, a count, "wing A shops and flats" and the like are flagged.
+  [cap_phrase.tests](site/src/cap_phrase.tests) and
+  [payers_phrase.tests](site/src/payers_phrase.tests) cross the ways to write each.
 - The wording of the flags, the strip and the explanations, including how areas and counts are
   written.
 - All that the page draws, prints, saves or exports. That includes which expense the cursor is on,

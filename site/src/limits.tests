@@ -1,0 +1,43 @@
+// Lines that README.md gives as limits. Each is billed with no flag, and may not be what was meant.
+import ./fixtures { charges, statements_of, three_flats, with_accounts }
+import ./money { Rupees }
+
+test "these lines are billed to this many of the example's flats, and raise this much" {
+  limits: List<(Text, Int, Rupees)> = [
+    ("Fund ₹2 per sq ft among all flats (shops at most ₹500 a flat)", 2, 1000),
+    ("Repairs, no more than ₹500 per flat", 27, 13_500),
+    ("Repairs (max) ₹500 per flat", 27, 13_500),
+    ("Lift (except ground floor) ₹900 shared equally except shops", 25, 900),
+    ("3 tankers @ ₹1,800 shared equally", 27, 1800),
+    ("Maintenance ₹5,000 paid by B-101", 1, 5000),
+    ("Rebate (₹100) per flat", 27, 2700),
+    ("Lift AMC ₹12,000 each for wings A and B", 27, 324_000),
+    ("Lift ₹900 shared among flats only", 27, 900),
+    ("Lift ₹900 shared among wing B flats and shops", 17, 900),
+    ("Lift ₹900 shared among wing A shops or flats", 27, 900),
+    ("Lift ₹900 shared among B wing 4 floors", 3, 900),
+    ("Lift ₹900 shared among all 4 floor of wing B", 3, 900),
+    ("Lift ₹900 shared among the ground floor and 3 floors", 12, 900),
+    ("Lift ₹900 shared among floors 1 to 3 of wing A and B floors 1 to 4", 18, 900),
+    ("Lift ₹900 shared among floors 1 to 3 of wing A, wing B floors 1 to 4", 18, 900),
+  ]
+  for (line, count, total) in limits {
+    expect (line, charges(line).size, charges(line).values().sum()) == (line, count, total)
+  }
+}
+
+test "a limit on area says who pays, even where it's put like a cap" {
+  expect charges("Fund ₹2 per sq ft, at most 800 sq ft", three_flats).keys() == ["A-101", "A-102"]
+}
+
+test "a word beside a household's name, or joined to “parking”, does nothing" {
+  flats = "A-001 Gala (shop), 300 sq ft, 1 car-parking\nA-002 Rao, 300 sq ft, 1 parking, shop"
+  expect charges("Water ₹100 per flat except shops", flats).keys() == ["A-001"]
+  expect charges("Parking ₹100 per parking space", flats).keys() == ["A-002"]
+}
+
+test "figures in an account's note aren't counted" {
+  line = each("A-101 paid ₹150, 000", "A-101 paid ₹150, A-102 paid ₹700")
+  expect statements_of(with_accounts(line)).map(statement => statement.payable())
+    == [2850, 2000, 5000]
+}
