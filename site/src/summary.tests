@@ -44,6 +44,23 @@ test "an expense that matches no flat is flagged, and its flag leads to the line
   expect tab.texts(css(".by-expense .figures")) == ["Total billed ₹8,07,200.00"]
 }
 
+test "sentences that could be misread are listed with what to write, and bill nobody" {
+  lines = """
+    Lift ₹900 shared equally among all 3 floors of wing B
+    Fund 2 per sq ft, max ₹1,500 per flat
+    Tank ₹600 shared equally among wing A shops and flats
+    Drain ₹500 shared equally among shops in wing A and wing B ground floor flats
+    """
+  tab = open_sheet(lines)
+  expect tab.texts(css(".flags li")) == [
+    "Lift ₹900.00 This number may be a count. Leave it out, as in “all flats” or “wing B”, or say which you mean, as in “flat 3” or “floors 1 to 4”.",
+    "Fund 2 per sq ft, max A cap comes last, after an amount of its own, as in “₹2 per sq ft, at most ₹1,500 a flat”. No other wording is read as a cap.",
+    "Tank ₹600.00 This takes in every flat of the society. Write just the wing or the floor, as in “wing A” or “the ground floor”, to mean all that's there.",
+    "Drain ₹500.00 Write “plus” between these wings if each has its own floors or flats. If all of it is meant for both, put it like “wings A and B”.",
+  ]
+  expect tab.texts(css(".by-expense .figures")) == ["Total billed ₹0.00"]
+}
+
 test "a flat that's listed twice is flagged, and billed once" {
   tab = open_sheet(flats: "{small_flats}\nB-301 Rao, 900 sq ft")
   expect tab.texts(css(".flags li"))
