@@ -324,14 +324,14 @@ limits on an amount, an area, a floor and the interest are checked at run time, 
   for "Lift (except wing A)" too, even "among all flats except wing A", so reword such a name.
 - **"Among parking spaces"** or "among all taps" is flagged if any flat in the list has more than
   one. Write "shared by parking" or "among flats with parking". After "except", it means the flats.
-- **"Wing A shops and flats"** is flagged, since its "flats" would be every flat. That's "flats", "all
-  flats", "members" or the like, in a list with "and" or "&" that also names a wing or a floor, in
-  any order. Write just "wing A".
+- **"Wing A shops and flats"** is flagged, since its "flats" would be every flat. That's "flats",
+  "all flats", "members" or the like, in a list with "and" or "&" that also names a wing or a floor,
+  in any order. Write just "wing A".
 - **"Wing A and wing B above the ground floor"** leaves out both ground floors. Write "plus" in
   place of "and" to take all of wing A.
-- **"Shops in wing A and wing B ground floor flats"** is flagged, after "except" too, and told to use
-  "plus". That's two wings that each have the word "wing", joined by "and" or "&", with a floor or a
-  word that flats are listed with both before and after them. "Wings A and B" is always one list.
+- **"Shops in wing A and wing B ground floor flats"** is flagged, after "except" too, and told to
+  use "plus". That's two wings that each have the word "wing", joined by "and" or "&", with a floor
+  or a word that flats are listed with both before and after them. "Wings A and B" is one list.
 - **An amount has to be marked as rupees,** with ₹, Rs or INR before it, or "rupees" or "/-" after
   it. A line without one is flagged, even in a sheet that was saved earlier. If its only mark comes
   after it, it has to be the line's first number, and just before "shared", "per" or the like. One

@@ -9,7 +9,7 @@ const minus = "-|−|–|—"
 const for_example = "as in “₹2 per sq ft, at most ₹1,500 a flat”"
 
 // Rupees that come after any of these words are meant as a cap, as in "max: ₹500" too.
-const cap_words = "at most|max|maximum|up to|upto|capped at|not more than"
+const ways_to_cap = "at most|max|maximum|up to|upto|capped at|not more than"
 const lead_ins = ":|=|@|(|–|—|of|is|rupees"
 
 // What comes after a cap's words, if that's a number or a sum of money.
@@ -34,10 +34,11 @@ fn read_limit(edit reader: Reader) -> Limit? {
 // This takes the line up to any cap that ends it. In "Fund 2 per sq ft, max ₹1,500 per flat", the
 // only rupees are a cap's, and they mustn't be billed as a rate.
 pub fn refuse_stray_cap(line: Str) fails Problem {
+  // This parts the words of "Fund-max", and keeps the "/-" that marks rupees.
   var reader = Reader(line.split_text("/-").list().map(part => unjoined(part)).join("/-"))
   while not reader.is_done() {
     first = reader.at
-    if not reader.accept(cap_words) {
+    if not reader.accept(ways_to_cap) {
       reader.at += 1
       continue
     }
