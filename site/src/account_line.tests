@@ -86,6 +86,8 @@ test "any other line is flagged where it goes wrong" {
     ("A-101 paid INR48,500", "[INR48] Give the amount"),
     ("A-101 paid -₹500", "[-] An amount can't be less than zero"),
     ("A-101 paid ₹−500", "[−] An amount can't be less than zero"),
+    ("A-101 paid ₹–500", "[–] An amount can't be less than zero"),
+    ("A-101 paid ₹—500", "[₹] Give the amount"),
     ("A-101 paid ₹1,00,00,00,000.01", "[₹1,00,00,00,000.01] An amount can't be more than"),
     ("A-101 paid ₹150,104233", "[150,104233] Check the commas"),
     ("A-101 paid ₹1.500", "[1.500] 1.500 can't be read"),

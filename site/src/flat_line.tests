@@ -76,6 +76,14 @@ test "only tabs count towards the fourth cell" {
   expect read_back("A-101, Shah, 650, 2").ends_with(" area=650.00 parking=2")
 }
 
+test "a bare number goes by its place among commas and tabs, but “Yes” is parking only in a cell" {
+  expect read_back("A-101 Shah, rented, 650, 2")
+    == "A-101 (Shah) wing=A floor=1 area=650.00 rented=1 parking=2"
+  expect read_back("A-101 Shah, 650, 2").starts_with("[,] Say what this is")
+  expect read_back("A-101, Shah, 650, Yes") == "A-101 (Shah) wing=A floor=1 area=650.00 yes=1"
+  expect read_back("A-101\tShah\t650\tYes") == "A-101 (Shah) wing=A floor=1 area=650.00 parking=1"
+}
+
 test "details can be typed after a pasted number of spaces, but “Yes” has to be the whole cell" {
   expect read_back("A-101\tShah\t650\t2, rented").ends_with(" parking=2 rented=1")
   expect read_back("A-101\tShah\t650\tYes, two").starts_with("[Yes, two] Give the number")

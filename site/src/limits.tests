@@ -1,6 +1,7 @@
 // Lines that README.md gives as limits. Each is billed with no flag, and may not be what was meant.
 import ./fixtures { charges, statements_of, three_flats, with_accounts }
 import ./money { Rupees }
+import ./register { read_register }
 
 test "these lines are billed to this many of the example's flats, and raise this much" {
   limits: List<(Text, Int, Rupees)> = [
@@ -26,6 +27,15 @@ test "these lines are billed to this many of the example's flats, and raise this
   }
 }
 
+test "these lines charge ₹100 each to this many of the example's flats" {
+  (line, count) = each(
+    ("Lift ₹1,800 shared equally among wing B and first floor", 18),
+    ("Lift ₹2,100 shared equally except floors 1 and 22", 21),
+    ("Lift ₹1,000 shared equally among wing B except the ground floor plus rented flats", 10),
+  )
+  expect charges(line).values() == List.filled(count, Rupees(100))
+}
+
 test "a limit on area says who pays, even where it's put like a cap" {
   expect charges("Fund ₹2 per sq ft, at most 800 sq ft", three_flats).keys() == ["A-101", "A-102"]
 }
@@ -36,8 +46,24 @@ test "a word beside a household's name, or joined to “parking”, does nothing
   expect charges("Parking ₹100 per parking space", flats).keys() == ["A-002"]
 }
 
+test "a household's name that comes after a detail is a word of your own" {
+  flats = read_register(["101, wing A, Kulkarni, 650 sq ft"]).flats
+  expect flats.map(flat => (flat.name, flat.household, flat.features.keys()))
+    == [("A-101", "", ["kulkarni"])]
+}
+
+test "a second door after “and” is part of the household's name" {
+  flats = read_register(["A-101 and 102 Shah, 1,300 sq ft"]).flats
+  expect flats.map(flat => (flat.name, flat.household)) == [("A-101", "and 102 Shah")]
+}
+
 test "figures in an account's note aren't counted" {
   line = each("A-101 paid ₹150, 000", "A-101 paid ₹150, A-102 paid ₹700")
   expect statements_of(with_accounts(line)).map(statement => statement.payable())
     == [2850, 2000, 5000]
+}
+
+test "an amount with a space after each of its commas can be cut short at the first" {
+  postings = statements_of(with_accounts("A-101 paid ₹1, 12, 340"))[0].postings
+  expect postings.map(posting => (posting.amount, posting.note)) == [(1, "12, 340")]
 }

@@ -516,6 +516,14 @@ test "two wings that each have words of their own are told to use “plus”" {
   }
 }
 
+test "a measure counts as a wing's own words only if it's a kind of flat, straight after “by”" {
+  wings = "in wing A and wing B above the ground floor"
+  expect flag("Lift ₹900 shared by rented {wings}", small_flats).starts_with(write_plus)
+  for how in ["as per rented", "by the number of rented", "by rented for flats", "by parking"] {
+    expect flag("Lift ₹900 shared {how} {wings}", small_flats) == "billed"
+  }
+}
+
 test "wings that are narrowed on just one side, or share the word “wing”, are one list" {
   set_time_limit(120s)
   wings = each("wings A and B", "A and B wings", "wing A and B", "wing A or wing B")

@@ -110,6 +110,12 @@ test "a dash between a name and its amount isn't a minus sign" {
   ).ends_with("|500.00 shared flat|all flats")
 }
 
+test "an en dash after “₹” is a minus sign, but an em dash is one only in a cap" {
+  expect flag("Lift ₹–500 shared equally") == "[–] An expense can't be less than zero."
+  expect flag("Lift ₹—500 shared equally").starts_with("[—] Give the amount")
+  expect flag("Fund ₹2 per sq ft, at most ₹—500 a flat") == "[—] A cap can't be less than zero."
+}
+
 test "a name that points to some flats is never billed to everyone unasked" {
   var titles: List<Text> = ["Top floor leak", "Upper floors", "Rented flats", "Both wings"]
   titles.push("Guards except Sundays")
@@ -127,6 +133,18 @@ test "a name that points to some flats is never billed to everyone unasked" {
   for word in ["except", "excluding", "other than", "but not"] {
     expect read_back("Paint {word} rented ₹500 {how}").contains(move_exception)
   }
+}
+
+test "a name points to some flats by “shops”, “floor” or a wing, but not by “shop” or “flat”" {
+  for name in ["Shop signs", "Flat painting", "Tower B lift"] {
+    expect charges("{name} ₹2,700 shared equally").values() == List.filled(27, Rupees(100))
+  }
+
+  for name in ["Signs for shops", "Floor polish"] {
+    expect flag("{name} ₹2,700 shared equally").contains("] The name points to some of the flats")
+  }
+
+  expect flag("WingB lift ₹2,700 shared equally").contains("] The name mentions a wing")
 }
 
 test "a flagged rate's amount isn't shown as the expense's total" {
@@ -188,6 +206,22 @@ test "a sentence that's in doubt is refused, and the place is pointed out" {
     ("Tower ₹9999999999999999 crore shared", "[₹9999999999999999 crore] An expense can't be more"),
   )
   expect read_back(line).starts_with(problem)
+}
+
+test "a line that has two faults gets the flag of just one" {
+  (line, message) = each(
+    ("Lift shared equally among wing C", "Give the amount"),
+    ("Lift ₹900 shared equally among wing C, at most 500 a flat", "No flat is in wing C."),
+    ("Lift ₹900 shared equally among wing C shops and flats", "No flat is in wing C."),
+    ("Lift ₹900 shared equally among wing C, max ₹500 a flat", "A cap comes last"),
+    ("Lift shared equally among wing A, at most 500 a flat", "Give the cap with ₹ or Rs before it"),
+    ("Lift ₹900 shared equally among all 4 floors of wing C", "This number may be a count."),
+    (
+      "Wing B lift (except shops) ₹900 shared equally above the ground floor",
+      "An exception in the name lets no flat off.",
+    ),
+  )
+  expect flag(line).contains("] {message}")
 }
 
 test "a sentence with no amount still says who would pay" {
@@ -290,6 +324,11 @@ test "an amount can be marked as rupees before it or after it" {
     ("Diwali 2026 ₹27,000 shared equally", Rupees(1000)),
   )
   expect charges(line).values() == List.filled(27, share)
+}
+
+test "an amount that's only marked after it has to be followed by how it's shared" {
+  expect charges("Lift ₹500 for A-101").map((flat, paid) => "{flat} {paid}") == ["A-101 500.00"]
+  expect flag("Lift 500/- for A-101").contains("] Give the amount")
 }
 
 const not_before: List<Text> = [
