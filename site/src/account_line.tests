@@ -1,4 +1,4 @@
-import ./fixtures { three_flats }
+import ./fixtures { as_flag, three_flats }
 import ./register { read_register }
 import ./sheet { lines_of }
 
@@ -7,11 +7,8 @@ fn meaning(line: Str, flats: Str = three_flats) -> Meaning {
   read_account_line(line, read_register(lines_of(flats)), edit marks)
 }
 
-// The words that the line's flag points out, and then its message.
 fn flag(line: Str) -> Text {
-  _ = meaning(line) catch problem {
-    return "[{line[problem.span.start..problem.span.end]}] {problem.message}"
-  }
+  _ = meaning(line) catch problem { return as_flag(line, problem) }
 
   "counted"
 }

@@ -1,5 +1,5 @@
 import test_tabs { css, open_blank_tab, role }
-import ./fixtures { accounts_field, flats_field, march_accounts, open_accounts, three_flats }
+import ./fixtures { accounts_field, flats_field, open_accounts, three_flats }
 import ./register { read_register }
 import ./sheet { lines_of }
 

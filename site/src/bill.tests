@@ -1,7 +1,7 @@
 import test_tabs { css, role }
 import ./fixtures {
   accounts_field, capped_fund, expenses_field, flats_field, maintenance, open_accounts, open_sheet,
-  small_expenses, small_flats, three_flats,
+  three_flats,
 }
 
 with test_tabs

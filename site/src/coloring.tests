@@ -1,4 +1,4 @@
-import ./fixtures { six_flats }
+import ./fixtures { small_building }
 import ./register { read_register }
 
 fn text_of(lines: [ColoredLine]) -> Text {
@@ -7,7 +7,7 @@ fn text_of(lines: [ColoredLine]) -> Text {
 
 test "the margin has each expense's total, or says that it isn't billed" {
   text = "# March\nGate ₹300 per parking space\nLift ₹90 shared among floor 9\n"
-  lines = color_expenses(text, Ledger(six_flats(), lines_of(text)))
+  lines = color_expenses(text, Ledger(small_building, lines_of(text)))
   expect lines.map(line => line.note) == ["", "₹1,200.00", "Not billed", ""]
   expect lines.map(line => line.status) == [:remark, :understood, :flagged, :remark]
   expect lines[2].pieces.last() == Piece { text: "floor 9", role: :mistake }

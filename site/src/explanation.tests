@@ -1,8 +1,8 @@
-import ./fixtures { six_flats }
+import ./fixtures { small_building }
 import ./flat { Extent }
 import ./money { max_amount }
 
-fn explained(sentence: Str, position: Size, flats: List<Flat> = six_flats()) -> Explanation {
+fn explained(sentence: Str, position: Size, flats: List<Flat> = small_building) -> Explanation {
   explain(Ledger(flats, [sentence]), 0, position) else panic("it should be billed")
 }
 
@@ -96,7 +96,7 @@ test "a flat that pays more for the others' caps is told so, even if it's then c
 }
 
 test "a line that isn't billed has no explanation" {
-  ledger = Ledger(six_flats(), ["# March", "Gate ₹90 shared among floor 9"])
+  ledger = Ledger(small_building, ["# March", "Gate ₹90 shared among floor 9"])
   expect explain(ledger, each(0, 1, 2), 0) is none
 }
 

@@ -2,50 +2,17 @@ import json
 import test_tabs { BrowserTab, open_blank_tab }
 import ./accounts { Accounts }
 import ./example { example_sheet }
-import ./flat { Extent, Flat, Floor }
+import ./flat { Flat }
 import ./ledger { Ledger }
 import ./money { Rupees }
+import ./reader { Problem }
 import ./register { read_register }
 import ./sheet { Letterhead, Sheet, lines_of }
 import ./statement { Statement, draw_up }
 
-fn listed(name: Str, floor: Floor, area: Extent, features: [(Text, Extent)]) -> Flat {
-  Flat { name, wing: name[..1], floor, area, features: Map.of(features, pair => pair) }
-}
+pub fn listed(flats: Str) -> List<Flat> { read_register(lines_of(flats)).flats }
 
 // A building that's small enough to work out by hand.
-pub fn six_flats() -> List<Flat> {
-  [
-    listed("A-001", 0, 300, [("shop", 1)]),
-    listed("A-101", 1, 500, [("parking", 1), ("tap", 3)]),
-    listed("B-001", 0, 500, [("parking", 0), ("tap", 3)]),
-    listed("B-101", 1, 700, [("parking", 1), ("rented", 1), ("tap", 4)]),
-    listed("B-201", 2, 1000, [("parking", 2)]),
-    listed("B-301", 3, 1000, [("rented", 1)]),
-  ]
-}
-
-fn ledger_of(line: Str, flats: Str) -> Ledger {
-  Ledger(read_register(lines_of(flats)).flats, [Text(line)])
-}
-
-// What the line puts on each flat's bill. A flat that it doesn't charge is left out.
-pub fn charges(line: Str, flats: Str = example_sheet.flats) -> Map<Text, Rupees> {
-  charged = ledger_of(line, flats).bills().filter(bill => not bill.charges.is_empty())
-  Map.of(charged, bill => (bill.flat.name, bill.total))
-}
-
-// The words that the line's flag points out, and then its message.
-pub fn flag(line: Str, flats: Str = example_sheet.flats) -> Text {
-  :flagged(problem) = ledger_of(line, flats).expenses[0].outcome else return "billed"
-  "[{line[problem.span.start..problem.span.end]}] {problem.message}"
-}
-
-pub const expenses_field = "Expenses, one to a line"
-pub const flats_field = "Flats, one to a line"
-pub const accounts_field = "Accounts, one entry to a line"
-
-// The same six flats, as they'd be typed.
 pub const small_flats = """
   A-001 Gala Stores, 300 sq ft, shop
   A-101 Kulkarni, 500 sq ft, 1 parking, 3 taps
@@ -54,6 +21,30 @@ pub const small_flats = """
   B-201 Joshi, 1,000 sq ft, 2 parking
   B-301 Nair, 1,000 sq ft, rented
   """
+
+pub const small_building = listed(small_flats)
+
+fn ledger_of(line: Str, flats: Str) -> Ledger { Ledger(listed(flats), [Text(line)]) }
+
+// What the line puts on each flat's bill. A flat that it doesn't charge is left out.
+pub fn charges(line: Str, flats: Str = example_sheet.flats) -> Map<Text, Rupees> {
+  charged = ledger_of(line, flats).bills().filter(bill => not bill.charges.is_empty())
+  Map.of(charged, bill => (bill.flat.name, bill.total))
+}
+
+// The words that a flag points out, in brackets, and then its message.
+pub fn as_flag(line: Str, problem: Problem) -> Text {
+  "[{line[problem.span.start..problem.span.end]}] {problem.message}"
+}
+
+pub fn flag(line: Str, flats: Str = example_sheet.flats) -> Text {
+  :flagged(problem) = ledger_of(line, flats).expenses[0].outcome else return "billed"
+  as_flag(line, problem)
+}
+
+pub const expenses_field = "Expenses, one to a line"
+pub const flats_field = "Flats, one to a line"
+pub const accounts_field = "Accounts, one entry to a line"
 
 pub const small_expenses = """
   Tax ₹8,00,000 shared by area

@@ -1,8 +1,8 @@
+import ./fixtures { as_flag }
+
 fn read_back(line: Str) -> Text {
   var marks = List<Mark>()
-  flat = read_flat(line, edit marks) catch problem {
-    return "[{line[problem.span.start..problem.span.end]}] {problem.message}"
-  }
+  flat = read_flat(line, edit marks) catch problem { return as_flag(line, problem) }
 
   features = flat.features.map((name, count) => " {name}={count.to_int(:down)}").join("")
   "{flat.name} ({flat.household}) wing={flat.wing} floor={flat.floor} area={flat.area}{features}"

@@ -1,4 +1,4 @@
-import ./fixtures { charges, flag, six_flats, three_flats }
+import ./fixtures { charges, flag, small_building, three_flats }
 import ./register { read_register }
 import ./sheet { lines_of }
 
@@ -13,7 +13,7 @@ const month: List<Text> = [
 ]
 
 test "a bill has just the charges that its flat pays, each with its rule's line" {
-  ledger = Ledger(six_flats(), month)
+  ledger = Ledger(small_building, month)
   expect ledger.bill(3).charges == [
     Charge { line: 1, title: "Lift repairs", amount: 333.34 },
     Charge { line: 3, title: "Tax", amount: 1400 },
@@ -25,20 +25,20 @@ test "a bill has just the charges that its flat pays, each with its rule's line"
 }
 
 test "two lines that say the same are both billed, and each charge leads to its own" {
-  ledger = Ledger(six_flats(), ["Gate ₹60 shared equally", "", "Gate ₹60 shared equally"])
+  ledger = Ledger(small_building, ["Gate ₹60 shared equally", "", "Gate ₹60 shared equally"])
   expect ledger.bill(0).charges.map(charge => (charge.line, charge.amount)) == [(0, 10), (2, 10)]
   expect ledger.expense_on(2)?.line == 2 and ledger.expense_on(1) is none
 }
 
 test "an expense that matches no flat is flagged with its amount, and so is one that can't be read" {
-  [terrace, pump] = Ledger(six_flats(), month).flagged() else panic("two are flagged")
+  [terrace, pump] = Ledger(small_building, month).flagged() else panic("two are flagged")
   expect (terrace.title(), terrace.gist.total) == ("Terrace", 500)
   expect terrace.outcome is :flagged(problem) and problem.message.starts_with("No flat matches")
   expect (pump.line, pump.gist.total) == (6, none)
 }
 
 test "a flagged line that has no name goes by its number" {
-  ledger = Ledger(six_flats(), ["# March", "₹500 shared equally"])
+  ledger = Ledger(small_building, ["# March", "₹500 shared equally"])
   expect ledger.flagged().map(expense => expense.title()) == ["Line 2"]
 }
 
@@ -63,7 +63,7 @@ test "no jumble of the language's own words makes it panic, or point outside the
     "Lift ₹10 each at most ",
   )
   line = start + picks.map(pick => Text(words[Int(pick) % words.size])).join(" ")
-  for expense in Ledger(six_flats(), [line]).expenses {
+  for expense in Ledger(small_building, [line]).expenses {
     if expense.outcome is :flagged(problem) {
       expect line[problem.span.start..problem.span.end] != ""
     }

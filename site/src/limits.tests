@@ -1,7 +1,6 @@
 // Lines that README.md gives as limits. Each is billed with no flag, and may not be what was meant.
-import ./fixtures { charges, statements_of, three_flats, with_accounts }
+import ./fixtures { charges, listed, statements_of, three_flats, with_accounts }
 import ./money { Rupees }
-import ./register { read_register }
 
 test "these lines are billed to this many of the example's flats, and raise this much" {
   limits: List<(Text, Int, Rupees)> = [
@@ -47,13 +46,13 @@ test "a word beside a household's name, or joined to “parking”, does nothing
 }
 
 test "a household's name that comes after a detail is a word of your own" {
-  flats = read_register(["101, wing A, Kulkarni, 650 sq ft"]).flats
+  flats = listed("101, wing A, Kulkarni, 650 sq ft")
   expect flats.map(flat => (flat.name, flat.household, flat.features.keys()))
     == [("A-101", "", ["kulkarni"])]
 }
 
 test "a second door after “and” is part of the household's name" {
-  flats = read_register(["A-101 and 102 Shah, 1,300 sq ft"]).flats
+  flats = listed("A-101 and 102 Shah, 1,300 sq ft")
   expect flats.map(flat => (flat.name, flat.household)) == [("A-101", "and 102 Shah")]
 }
 

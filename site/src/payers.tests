@@ -1,7 +1,7 @@
-import ./fixtures { six_flats }
+import ./fixtures { small_building }
 
 fn covered(payers: Payers) -> Text {
-  six_flats().filter(flat => payers.covers(flat)).map(flat => flat.name).join(" ")
+  small_building.filter(flat => payers.covers(flat)).map(flat => flat.name).join(" ")
 }
 
 const upstairs_in_b = Group { conditions: [:in_wings(["B"]), :floor(:more, 0)] }

@@ -1,13 +1,13 @@
-import ./fixtures { charges, flag, six_flats, small_flats }
+import ./fixtures { as_flag, charges, flag, small_building, small_flats }
 import ./money { Rupees }
 
 fn who(phrase: Str) -> Text {
   var reader = Reader(phrase)
-  payers = read_payers(edit reader, six_flats()) catch problem {
-    return "[{reader.text_of(problem.span)}] {problem.message}"
+  payers = read_payers(edit reader, small_building) catch problem {
+    return as_flag(phrase, problem)
   }
 
-  six_flats().filter(flat => payers.covers(flat)).map(flat => flat.name).join(" ")
+  small_building.filter(flat => payers.covers(flat)).map(flat => flat.name).join(" ")
 }
 
 test "wings" {
@@ -133,7 +133,7 @@ const parts: List<Text> = ["wing A", "wing B", "ground floor", "first floor", "r
 test "words that are set apart are billed as they're grouped, or else flagged" {
   (a, b) = (parts[each(0..parts.size)], parts[each(0..parts.size)])
   c = parts[each(0..parts.size)]
-  for flat in six_flats() {
+  for flat in small_building {
     [in_a, in_b, in_c] = [a, b, c].map(part => paying(part).has(flat.name)) else panic("three")
     readings: List<(Text, Bool)> = [
       ("{a} (except {b}) in {c}", in_a and not in_b and in_c),

@@ -1,10 +1,10 @@
-import ./fixtures { charges, flag, six_flats }
+import ./fixtures { as_flag, charges, flag, small_building }
 import ./money { Rupees, with_indian_commas }
 
 fn read_back(line: Str) -> Text {
   var gist = Gist {}
-  rule = read_sentence(line, six_flats(), edit gist) catch problem {
-    return "[{line[problem.span.start..problem.span.end]}] {problem.message}"
+  rule = read_sentence(line, small_building, edit gist) catch problem {
+    return as_flag(line, problem)
   }
 
   "{gist.title}|{rule.amount} {rule.method.name} {rule.measure.unit()}|{rule.payers.describe()}"
@@ -150,14 +150,14 @@ test "a name points to some flats by “shops”, “floor” or a wing, but not
 test "a flagged rate's amount isn't shown as the expense's total" {
   (how, total) = each(("shared equally", Amount.of(500)), ("per flat", none))
   var gist = Gist {}
-  expect read_sentence("Gate ₹500 {how} for wing C", six_flats(), edit gist) fails Problem { .. }
+  expect read_sentence("Gate ₹500 {how} for wing C", small_building, edit gist) fails Problem { .. }
   expect gist.total == total
 }
 
 test "nor is a cap that's out of place, or the rate before it" {
   var gist = Gist {}
   line = "Fund {each("2", "₹2")} per sq ft, max ₹1,500 per flat"
-  expect read_sentence(line, six_flats(), edit gist) fails Problem { .. }
+  expect read_sentence(line, small_building, edit gist) fails Problem { .. }
   expect gist.total == none
 }
 
@@ -228,7 +228,7 @@ test "a sentence with no amount still says who would pay" {
   var gist = Gist {}
   expect read_sentence(
     "lift repairs shared equally among wing B",
-    six_flats(),
+    small_building,
     edit gist,
   ) fails Problem { .. }
   expect gist.payers?.describe() == "flats in wing B"
@@ -247,7 +247,7 @@ test "an amount that's stuck to a word isn't billed by its last digits" {
 
 fn amount_in(line: Str) -> Amount? {
   var gist = Gist {}
-  rule = read_sentence(line, six_flats(), edit gist) catch _ { return none }
+  rule = read_sentence(line, small_building, edit gist) catch _ { return none }
   rule.amount
 }
 

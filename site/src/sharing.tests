@@ -1,4 +1,4 @@
-import ./fixtures { six_flats }
+import ./fixtures { small_building }
 import ./payers { Condition, Group }
 
 fn among(condition: Condition) -> Payers {
@@ -12,19 +12,20 @@ fn shares_of(rule: Rule, flats: [Flat]) -> Text {
 
 test "the paise left over from an equal split go to the flats that are listed first" {
   rule = Rule { amount: 100, method: :shared, measure: :flats }
-  expect shares_of(rule, six_flats()) == "16.67 + 16.67 + 16.67 + 16.67 + 16.66 + 16.66 = 100.00"
+  expect shares_of(rule, small_building) == "16.67 + 16.67 + 16.67 + 16.67 + 16.66 + 16.66 = 100.00"
 }
 
 test "by area, a leftover paisa goes to the flat that lost most in rounding" {
   // The exact shares are 25.9259…, 37.0370… and 37.0370….
   upstairs = among(:named(["B-101", "B-201", "B-301"]))
   rule = Rule { amount: 100, method: :shared, measure: :area, payers: upstairs }
-  expect shares_of(rule, six_flats()) == "0.00 + 0.00 + 0.00 + 25.92 + 37.04 + 37.04 = 100.00"
+  expect shares_of(rule, small_building) == "0.00 + 0.00 + 0.00 + 25.92 + 37.04 + 37.04 = 100.00"
 }
 
 test "a rate is charged for each unit" {
   rule = Rule { amount: 300, method: :rate, measure: :feature("parking") }
-  expect shares_of(rule, six_flats()) == "0.00 + 300.00 + 0.00 + 300.00 + 600.00 + 0.00 = 1200.00"
+  expect shares_of(rule, small_building)
+    == "0.00 + 300.00 + 0.00 + 300.00 + 600.00 + 0.00 = 1200.00"
 }
 
 test "a rate is rounded to the nearest paisa for each flat" {
@@ -42,8 +43,9 @@ test "an expense that nobody would pay isn't shared" {
   }
 
   expect share(rule, []) is :matches_no_flat
-  expect share(Rule { ..rule, payers: among(:floor(:more, 3)) }, six_flats()) is :matches_no_flat
-  expect share(Rule { ..rule, payers: among(:on_floors([0])) }, six_flats()) is :nothing_to_measure
+  expect share(Rule { ..rule, payers: among(:floor(:more, 3)) }, small_building) is :matches_no_flat
+  expect share(Rule { ..rule, payers: among(:on_floors([0])) }, small_building)
+    is :nothing_to_measure
 }
 
 test "the largest amount on the largest flats doesn't overflow" {
@@ -56,17 +58,17 @@ test "the largest amount on the largest flats doesn't overflow" {
 
 test "a capped rate raises less, and a flat that comes to just the cap isn't capped" {
   rule = Rule { amount: 1, method: :rate, measure: :area, cap: 700 }
-  expect shares_of(rule, six_flats())
+  expect shares_of(rule, small_building)
     == "300.00 + 500.00 + 500.00 + 700.00 + 700.00 + 700.00 = 3400.00"
-  expect share(rule, six_flats()) is :split(split) and split.capped_count() == 2
+  expect share(rule, small_building) is :split(split) and split.capped_count() == 2
 }
 
 test "a capped total is raised in full, or else isn't shared" {
   rule = Rule { amount: 4000, method: :shared, measure: :area, cap: 750 }
-  expect shares_of(rule, six_flats())
+  expect shares_of(rule, small_building)
     == "403.84 + 673.08 + 673.08 + 750.00 + 750.00 + 750.00 = 4000.00"
-  expect share(rule, six_flats()) is :split(split) and split.capped_count() == 3
-  expect share(Rule { ..rule, cap: 666.66 }, six_flats()) is :cap_too_low
+  expect share(rule, small_building) is :split(split) and split.capped_count() == 3
+  expect share(Rule { ..rule, cap: 666.66 }, small_building) is :cap_too_low
 }
 
 test "the limit on what a rate comes to goes by its capped charges" {

@@ -1,6 +1,6 @@
 // Puts flats, rules and accounts into sentences.
 import ./account_line { Posting, Terms }
-import ./flat { Flat, Measure, Quantity, floor_name, parking }
+import ./flat { Flat, Measure, floor_name, parking }
 import ./money { Amount, in_figures }
 import ./sharing { Rule, Split }
 import ./statement { Statement }
