@@ -1,8 +1,9 @@
 // Reads one line of the accounts, such as "A-102 paid ₹1,500, cheque 104233".
 import unicode
+import ./amount_phrase { read_amount }
 import ./flat_line { read_number }
 import ./money { Amount, with_indian_commas }
-import ./reader { Mark, Problem, Reader, Role, currency }
+import ./reader { Mark, Problem, Reader }
 import ./register { Register }
 
 pub table Kind | label: Str                 | is_owed: Bool {
@@ -38,18 +39,14 @@ pub fn read_account_line(line: Str, register: Register, edit marks: List<Mark>) 
   }
 }
 
-fn mark(edit marks: List<Mark>, role: Role, reader: Reader, first: Int) {
-  if reader.at > first { marks.push(Mark { role, span: reader.span_from(first) }) }
-}
-
 fn read_terms(edit reader: Reader, edit marks: List<Mark>) -> Terms {
   how = "Write the interest like “Interest 21% a year for 1 month”."
-  mark(edit marks, :title, reader, 0)
+  reader.mark(:title, 0, edit marks)
   if not reader.is_at(:number) { fail reader.problem(how) }
   rate = YearlyRate.of(Percent.units(reader.hundredths()))
     else fail reader.problem_from(1, "The rate can't be over 100%.")
   if not reader.accept("% a year") { fail reader.problem(how) }
-  mark(edit marks, :amount, reader, 1)
+  reader.mark(:amount, 1, edit marks)
 
   first = reader.at
   if not reader.accept("for") { fail reader.problem(how) }
@@ -57,7 +54,7 @@ fn read_terms(edit reader: Reader, edit marks: List<Mark>) -> Terms {
     else fail reader.problem("Interest is for 1 to 12 whole months.")
   reader.at += 1
   if not reader.accept("month|months") or not reader.is_done() { fail reader.problem(how) }
-  mark(edit marks, :method, reader, first)
+  reader.mark(:method, first, edit marks)
   Terms { rate, months }
 }
 
@@ -69,14 +66,18 @@ fn read_posting(edit reader: Reader, register: Register, edit marks: List<Mark>)
     fail reader.problem_from(0, "Flat {flat} isn't listed in Flats, or its line there is flagged.")
   }
 
-  mark(edit marks, :payers, reader, 0)
+  reader.mark(:payers, 0, edit marks)
   verb = reader.peek()
   if not reader.accept("owes|has|paid|credited") {
     fail reader.problem("After one flat's number, write “owes”, “has”, “paid” or “credited”.")
   }
 
-  mark(edit marks, :method, reader, reader.at - 1)
-  amount = read_amount(edit reader, edit marks)
+  reader.mark(:method, reader.at - 1, edit marks)
+  start = reader.at
+  amount = read_amount(edit reader, :posting)
+  refuse_spaced_figures(reader, start)
+  reader.mark(:amount, start, edit marks)
+
   first = reader.at
   kind: Kind = match verb {
     "paid" => :payment
@@ -91,7 +92,7 @@ fn read_posting(edit reader: Reader, register: Register, edit marks: List<Mark>)
     }
   }
 
-  mark(edit marks, :method, reader, first)
+  reader.mark(:method, first, edit marks)
   Posting { flat, kind, amount, note: read_note(reader) }
 }
 
@@ -110,16 +111,8 @@ fn read_flat_name(edit reader: Reader) -> Text {
   number.name()
 }
 
-fn read_amount(edit reader: Reader, edit marks: List<Mark>) -> Amount {
-  first = reader.at
-  unmarked = reader.problem("Give the amount here, with ₹ or Rs before it, as in “Rs 1,500”.")
-  has_currency = reader.accept(currency)
-  if reader.sees("-|−|–") { fail reader.problem("An amount can't be less than zero.") }
-  if not reader.is_at(:number) { fail unmarked }
-  amount = reader.amount(first, "An amount")
-  if not has_currency and reader.peek(-1) is not ("-" | "rupees") { fail unmarked }
-
-  // "₹1, 500" is more likely a slip for ₹1,500 than one rupee and a note.
+// "₹1, 500" is more likely a slip for ₹1,500 than one rupee and a note.
+fn refuse_spaced_figures(reader: Reader, first: Int) {
   figures = "{reader.peek(-1)},{reader.peek(1)}"
   if reader.sees(",")
       and figures.bytes.all(byte => byte.is_digit() or byte is ',' | '.')
@@ -129,9 +122,6 @@ fn read_amount(edit reader: Reader, edit marks: List<Mark>) -> Amount {
       "Take out the space if this is one amount, or else begin the note with a word.",
     )
   }
-
-  mark(edit marks, :amount, reader, first)
-  amount
 }
 
 fn read_note(reader: Reader) -> Text {

@@ -4,9 +4,10 @@ import ./accounts { Accounts }
 import ./example { example_sheet }
 import ./flat { Flat }
 import ./ledger { Ledger }
-import ./money { Rupees }
+import ./money { Amount, Rupees }
 import ./reader { Problem }
 import ./register { read_register }
+import ./sentence { Gist, read_sentence }
 import ./sheet { Letterhead, Sheet, lines_of }
 import ./statement { Statement, draw_up }
 
@@ -40,6 +41,22 @@ pub fn as_flag(line: Str, problem: Problem) -> Text {
 pub fn flag(line: Str, flats: Str = example_sheet.flats) -> Text {
   :flagged(problem) = ledger_of(line, flats).expenses[0].outcome else return "billed"
   as_flag(line, problem)
+}
+
+// The name, the rule and the payers that a sentence gives for the small building, or else its flag.
+pub fn read_expense(line: Str) -> Text {
+  var gist = Gist {}
+  rule = read_sentence(line, small_building, edit gist) catch problem {
+    return as_flag(line, problem)
+  }
+
+  "{gist.title}|{rule.amount} {rule.method.name} {rule.measure.unit()}|{rule.payers.describe()}"
+}
+
+pub fn amount_in(line: Str) -> Amount? {
+  var gist = Gist {}
+  rule = read_sentence(line, small_building, edit gist) catch _ { return none }
+  rule.amount
 }
 
 pub const expenses_field = "Expenses, one to a line"

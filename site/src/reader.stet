@@ -1,6 +1,6 @@
 // Steps through the tokens of a line, and reads the pieces that flats and expenses have in common.
 import ./flat { Extent, Floor, Quantity, parking }
-import ./money { Amount, Rupees }
+import ./money
 import ./nouns { singular }
 import ./tokens { Token, tokenize }
 
@@ -80,6 +80,11 @@ pub fn Reader.span_from(self, first: Int) -> Span {
   Span { start: @tokens[first].start, end: @tokens[@at - 1].end }
 }
 
+// Gives a role to what has been read since the token at `first`, if anything has.
+pub fn Reader.mark(self, role: Role, first: Int, edit marks: List<Mark>) {
+  if @at > first { marks.push(Mark { role, span: @span_from(first) }) }
+}
+
 pub fn Reader.text_of(self, span: Span) -> Text { @line[span.start..span.end] }
 
 // The line up to the next token.
@@ -116,21 +121,6 @@ pub fn Reader.hundredths(edit self) -> Int {
   number = Quantity.read(digits) else fail unreadable
   @at += 1
   number.units
-}
-
-pub const currency = "₹|rs|inr"
-pub const currency_after = "/ -|rupees"
-pub const lakhs = "lakh|lakhs|lac|lacs"
-pub const crores = "crore|crores|cr"
-
-// Reads "48,500/-" or "4.5 lakh". With any "₹" before it, the amount began at `first`.
-pub fn Reader.amount(edit self, first: Int, subject: Str) -> Amount {
-  paise = @hundredths()
-  scale = if @accept(lakhs) { 100_000 } else if @accept(crores) { 10_000_000 } else { 1 }
-
-  @accept(currency_after)
-  too_large = @problem_from(first, "{subject} can't be more than ₹100 crore.")
-  Amount.of(Rupees.units(paise.checked_mul(scale) else fail too_large)) else fail too_large
 }
 
 pub fn Reader.extent(edit self) -> Extent {

@@ -1,5 +1,5 @@
 // Reads an expense, such as "Lift repairs ₹48,500 shared equally among wing B".
-import unicode
+import ./amount_phrase { ask_for_rupees, currency, currency_after, read_amount, skim_amount }
 import ./arithmetic { refuse_sum }
 import ./cap_phrase { cut_off_cap, read_cap, refuse_stray_cap }
 import ./flat { Flat, Measure }
@@ -10,9 +10,7 @@ import ./payers { Payers }
 import ./payers_phrase {
   equally, everyone, except, in_proportion, read_feature, read_payers, refuse_between_floors,
 }
-import ./reader {
-  Mark, Problem, Reader, Role, crores, currency, currency_after, lakhs, square_feet,
-}
+import ./reader { Mark, Problem, Reader, square_feet }
 import ./sharing { Method, Rule }
 import ./tokens { tokenize, unjoined }
 
@@ -30,8 +28,6 @@ const per = "per|for each|for every"
 const among = "among|amongst|between|across|for|from|to|paid by|charged to"
 const areas = "area|carpet area|floor area|size"
 const links = ":|(|,|=|-|–|—|of|at|is|are|to be|charged"
-
-const ask_for_amount = "Give the amount after the name, with ₹ or Rs before it, as in “Rs 12,500”."
 
 // If the title mentions a wing, the payers name a wing or a flat, or are everyone. If it excepts
 // some flats, so do they.
@@ -63,7 +59,7 @@ fn read_rule(line: Str, flats: [Flat], edit gist: Gist) -> Rule fails Problem {
 
   var reader = Reader(line.replace("\t", " "))
   gist.read_title(edit reader)
-  var amount = gist.read_amount(edit reader)
+  var amount = gist.take_amount(edit reader)
   if gist.title == "" and reader.accept("for|on") { gist.read_title(edit reader) }
   cap_words = cut_off_cap(edit reader)
   refuse_stray_cap(cap_words?.text_before() else reader.line) catch problem {
@@ -77,7 +73,7 @@ fn read_rule(line: Str, flats: [Flat], edit gist: Gist) -> Rule fails Problem {
   }
 
   // The rest is read even without an amount, so that its flats can already be shaded.
-  no_amount = reader.problem(ask_for_amount)
+  no_amount = reader.problem(ask_for_rupees(:expense))
   rule = gist.read_terms(edit reader, flats) catch problem {
     fail if amount is none { no_amount } else { problem }
   }
@@ -85,10 +81,6 @@ fn read_rule(line: Str, flats: [Flat], edit gist: Gist) -> Rule fails Problem {
   cap = if cap_words is some(words) { read_cap(words, edit gist.marks) } else { none }
   stated = amount else fail no_amount
   Rule { ..rule, amount: stated, cap }
-}
-
-fn Gist.mark(edit self, role: Role, reader: Reader, first: Int) {
-  if reader.at > first { @marks.push(Mark { role, span: reader.span_from(first) }) }
 }
 
 fn Gist.title_problem(self, message: Str) -> Problem {
@@ -125,7 +117,7 @@ fn Gist.read_title(edit self, edit reader: Reader) {
   if end == first { return }
   named = Reader { ..reader, at: end }
   @title = named.text_of(named.span_from(first))
-  @mark(:title, named, first)
+  named.mark(:title, first, edit @marks)
 }
 
 // "Split AC repairs" is a name, so it's what comes next that makes a word the verb.
@@ -141,9 +133,8 @@ fn is_at_amount(reader: Reader) -> Bool {
   if not reader.is_at(:number) { return reader.sees(currency) }
   if reader.tokens[..reader.at].any(token => token.kind == :number) { return false }
   if continues_figures(reader) { return false }
-  var next = Reader { ..reader, at: reader.at + 1 }
-  if not next.accept(lakhs) { next.accept(crores) }
-  if not next.accept(currency_after) { return false }
+  var next = copy reader
+  if skim_amount(edit next) != :rupees { return false }
   while next.accept(currency_after) or next.accept(",") {}
 
   is_at_verb(next) or (next.sees(per) and not next.sees("per cent")) or next.sees("each")
@@ -156,34 +147,14 @@ fn continues_figures(reader: Reader) -> Bool {
     and before.words().list().last()?.bytes.any(byte => byte.is_digit()) == true
 }
 
-fn Gist.read_amount(edit self, edit reader: Reader) -> Amount? {
+fn Gist.take_amount(edit self, edit reader: Reader) -> Amount? {
   if not is_at_amount(reader) { return none }
   first = reader.at
-  is_negative = follows_minus(reader)
-  reader.accept(currency)
-  if is_negative or reader.sees("-|−|–") {
-    fail reader.problem("An expense can't be less than zero.")
-  }
-
-  if not reader.is_at(:number) { fail reader.problem(ask_for_amount) }
-  amount = reader.amount(first, "An expense")
-  @mark(:amount, reader, first)
+  amount = read_amount(edit reader, :expense)
+  reader.mark(:amount, first, edit @marks)
   @total = amount
   refuse_sum(reader.line, reader.span_from(first))
   amount
-}
-
-const dashes: List<Text> = ["-", "–", "—", "\u{2010}", "\u{2011}"]
-
-// The dash in "Lift - ₹500", "Lift-₹500" or "Lift:-₹500" is only punctuation.
-fn follows_minus(reader: Reader) -> Bool {
-  (before, _) = unicode.split_suffix_where(reader.text_before(), unicode.is_default_ignorable)
-  dash = dashes.first_where(dash => before.ends_with(dash)) else return before.ends_with("−")
-  last = before[..before.size - dash.size].chars.next_back() else return true
-  not (unicode.is_letter(last)
-    or unicode.mark_category(last) is not none
-    or unicode.is_digit(last)
-    or last is ':' | ')' | '.' | '-')
 }
 
 // Reads the amount in "… among wing B: ₹48,500", and cuts it off the line.
@@ -196,7 +167,7 @@ fn Gist.take_amount_from_end(edit self, edit reader: Reader) -> Amount? {
     end = ahead.at
   }
 
-  amount = @read_amount(edit ahead)
+  amount = @take_amount(edit ahead)
   if not ahead.is_done() {
     fail ahead.problem("Put the amount after the name, or at the very end.")
   }
@@ -220,13 +191,13 @@ fn Gist.read_terms(edit self, edit reader: Reader, flats: [Flat]) -> Rule {
   rate = if has_verb { none } else { @read_rate(edit reader, flats) }
   var measure = if rate is none { read_basis(edit reader, flats) } else { rate }
   if rate is none { reader.accept(verbs) }  // As in "equally shared".
-  @mark(:method, reader, first)
+  reader.mark(:method, first, edit @marks)
   if not has_verb and measure is none and not reader.sees(among) { fail no_method }
 
   payers = @read_who(edit reader, flats)
   last = reader.at
   if measure is none { measure = read_basis(edit reader, flats) }
-  @mark(:method, reader, last)
+  reader.mark(:method, last, edit @marks)
   if not reader.is_done() { fail reader.problem("The sentence should end before this.") }
 
   // "₹250 charged to rented flats" could mean each or altogether, unless it names just one flat.
@@ -319,7 +290,7 @@ fn Gist.read_who(edit self, edit reader: Reader, flats: [Flat]) -> Payers {
     read_payers(edit reader, flats)
   }
 
-  @mark(:payers, reader, first)
+  reader.mark(:payers, first, edit @marks)
   refuse_unclear_from(Reader { ..reader, at: first }, payers)
 
   if needs_exception and payers.excepted.is_empty() {

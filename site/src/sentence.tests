@@ -1,14 +1,5 @@
-import ./fixtures { as_flag, charges, flag, small_building }
+import ./fixtures { amount_in, charges, flag, read_expense, small_building }
 import ./money { Rupees, with_indian_commas }
-
-fn read_back(line: Str) -> Text {
-  var gist = Gist {}
-  rule = read_sentence(line, small_building, edit gist) catch problem {
-    return as_flag(line, problem)
-  }
-
-  "{gist.title}|{rule.amount} {rule.method.name} {rule.measure.unit()}|{rule.payers.describe()}"
-}
 
 test "one expense can be put in many ways" {
   line = each(
@@ -19,101 +10,48 @@ test "one expense can be put in many ways" {
     "Lift repairs (₹48,500) equally shared among wing B (above the ground floor)",
     "₹48,500 for Lift repairs, shared by wing B above the ground floor equally",
   )
-  expect read_back(line)
+  expect read_expense(line)
     == "Lift repairs|48500.00 shared flat|flats in wing B above the ground floor"
 }
 
 test "a total can be shared by area, or by anything that flats are listed with" {
-  expect read_back("Tax ₹1.25 lakh shared by area") == "Tax|125000.00 shared sq ft|all flats"
-  expect read_back("Tax Rs 2 crore shared among wing A in proportion to carpet area")
+  expect read_expense("Tax ₹1.25 lakh shared by area") == "Tax|125000.00 shared sq ft|all flats"
+  expect read_expense("Tax Rs 2 crore shared among wing A in proportion to carpet area")
     == "Tax|20000000.00 shared sq ft|flats in wing A"
-  expect read_back("Water ₹900 divided by the number of taps, except wing A")
+  expect read_expense("Water ₹900 divided by the number of taps, except wing A")
     == "Water|900.00 shared tap|all flats, except flats in wing A"
 }
 
 test "a rate is for each flat, square foot or feature" {
-  expect read_back(each("Fund ₹0.75 per sq. ft.", "Fund ₹0.75/sqft"))
+  expect read_expense(each("Fund ₹0.75 per sq. ft.", "Fund ₹0.75/sqft"))
     == "Fund|0.75 rate sq ft|all flats"
-  expect read_back("Parking at ₹300 per parking slot")
+  expect read_expense("Parking at ₹300 per parking slot")
     == "Parking|300.00 rate parking space|all flats"
-  expect read_back(
+  expect read_expense(
     "Fee ₹250 {each("per flat for rented flats", "each from rented flats", "per rented flat")}"
   ) == "Fee|250.00 rate flat|flats listed with “rented”"
 }
 
 test "“by parking flats” says who pays, and not how they're measured" {
-  expect read_back("Gate ₹900 shared by parking flats")
+  expect read_expense("Gate ₹900 shared by parking flats")
     == "Gate|900.00 shared flat|flats listed with “parking”"
 }
 
 test "an exception in a name is flagged even if it may describe the work" {
-  expect read_back("Painting except the ground floor ₹900 shared equally among all flats")
+  expect read_expense("Painting except the ground floor ₹900 shared equally among all flats")
     == "[Painting except the ground floor] An exception in the name lets no flat off. Put the exception after who pays, as in “among all flats except shops”, or reword the name."
-}
-
-test "each word for a lakh or a crore multiplies by the right number" {
-  (before, after) = each(("₹", ""), ("", " rupees"))
-  for word in ["lakh", "Lakhs", "lac", "lacs"] {
-    expect read_back("Tax {before}2.5 {word}{after} shared equally").starts_with("Tax|250000.00 ")
-  }
-
-  for word in ["crore", "crores", "Cr."] {
-    expect read_back("Tax {before}2.5 {word}{after} shared equally").starts_with("Tax|25000000.00 ")
-  }
 }
 
 test "each word for how it's shared, or for among whom, means the same" {
   link = each("by", "according to", "in proportion to", "as per")
   for area in ["area", "their carpet area", "floor area", "size", "sft", "sq feet"] {
-    expect read_back("Tax ₹9 shared {link} {area}") == "Tax|9.00 shared sq ft|all flats"
+    expect read_expense("Tax ₹9 shared {link} {area}") == "Tax|9.00 shared sq ft|all flats"
   }
 
   for word in ["among", "amongst", "between", "across", "for", "from", "to", "charged to"] {
-    expect read_back("Tax ₹9 shared {word} wing B {link} area")
+    expect read_expense("Tax ₹9 shared {word} wing B {link} area")
       == "Tax|9.00 shared sq ft|flats in wing B"
   }
-}
-
-test "a credit is never billed as a charge, wherever its minus sign is" {
-  minus = each("-", "−", "–")
-  lines: List<Text> = [
-    "Rebate {minus}₹500 shared equally",
-    "Rebate ₹{minus}500 shared equally",
-    "Rebate {minus}500/- shared equally",
-    "{minus}₹500 for refund shared equally",
-    "Rebate shared equally: {minus}Rs 500",
-    "Rebate ({minus}₹500) shared equally",
-    "Rebate={minus}₹500 shared equally",
-    "Rebate\u{a0}{minus}₹500 shared equally",
-    "Rebate\u{202f}{minus}₹500 shared equally",
-    "Rebate @{minus}₹500 per flat",
-    "Rebate,{minus}₹500 shared equally",
-  ]
-  expect lines.filter(line => not read_back(line).ends_with("can't be less than zero.")) == []
-}
-
-test "a dash that touches the amount is only punctuation if it's joined to the name" {
-  var leads: List<Text> = ["\u{2009}", "\u{3000}", " \u{200e}", "“"]
-  for byte in ' '..='~' { leads.push("{Char(byte)}") }
-
-  dash = each("-", "–", "—", "\u{2010}", "\u{2011}", "-\u{200e}")
-  for lead in leads {
-    is_joined = lead[0] is 'a'..='z' | 'A'..='Z' | '0'..='9' | ':' | ')' | '.' | '-'
-    line = "Lift{lead}{dash}₹500 shared equally"
-    expect (line, amount_in(line)) == (line, if is_joined { Amount.of(500) } else { none })
-  }
-}
-
-test "a dash between a name and its amount isn't a minus sign" {
-  expect read_back(
-    "Lift{each(" - ", "-", ":-", ":- ", " – ", " (2026)-", " दुरुस्ती-")}₹500 shared equally"
-  ).ends_with("|500.00 shared flat|all flats")
-}
-
-test "an en dash after “₹” is a minus sign, but an em dash is one only in a cap" {
-  expect flag("Lift ₹–500 shared equally") == "[–] An expense can't be less than zero."
-  expect flag("Lift ₹—500 shared equally").starts_with("[—] Give the amount")
-  expect flag("Fund ₹2 per sq ft, at most ₹—500 a flat") == "[—] A cap can't be less than zero."
 }
 
 test "a name that points to some flats is never billed to everyone unasked" {
@@ -125,13 +63,13 @@ test "a name that points to some flats is never billed to everyone unasked" {
 
   how = each("shared equally", "by area", "per flat", "each", "each flat", "each household")
   for title in titles {
-    expect read_back("{title} ₹500 {how}").contains("The name points to some of the flats")
-    expect read_back("{title} ₹500 shared among all flats")
+    expect read_expense("{title} ₹500 {how}").contains("The name points to some of the flats")
+    expect read_expense("{title} ₹500 shared among all flats")
       == "{title}|500.00 shared flat|all flats"
   }
 
   for word in ["except", "excluding", "other than", "but not"] {
-    expect read_back("Paint {word} rented ₹500 {how}").contains(move_exception)
+    expect read_expense("Paint {word} rented ₹500 {how}").contains(move_exception)
   }
 }
 
@@ -162,7 +100,7 @@ test "nor is a cap that's out of place, or the rate before it" {
 }
 
 test "one flat can be charged by name" {
-  expect read_back("Late fee ₹100 charged to B-101")
+  expect read_expense("Late fee ₹100 charged to B-101")
     == "Late fee|100.00 shared flat|flats numbered B-101"
 }
 
@@ -175,12 +113,12 @@ test "a name may have numbers, and the sentence's own words" {
     "Painting as per AGM",
     "पाणी बिल",
   )
-  expect read_back("{title} ₹10 shared equally") == "{title}|10.00 shared flat|all flats"
+  expect read_expense("{title} ₹10 shared equally") == "{title}|10.00 shared flat|all flats"
 }
 
 test "a word that only has “wing” in it doesn't mention a wing" {
   title = each("Swing repairs", "Lawn mowing", "Winged termites")
-  expect read_back("{title} ₹10 shared equally above the ground floor")
+  expect read_expense("{title} ₹10 shared equally above the ground floor")
     == "{title}|10.00 shared flat|flats above the ground floor"
 }
 
@@ -205,7 +143,7 @@ test "a sentence that's in doubt is refused, and the place is pointed out" {
     ("Tower ₹101 crore shared equally", "[₹101 crore] An expense can't be more"),
     ("Tower ₹9999999999999999 crore shared", "[₹9999999999999999 crore] An expense can't be more"),
   )
-  expect read_back(line).starts_with(problem)
+  expect read_expense(line).starts_with(problem)
 }
 
 test "a line that has two faults gets the flag of just one" {
@@ -245,12 +183,6 @@ test "an amount that's stuck to a word isn't billed by its last digits" {
   expect flag(line).contains("] Give the amount")
 }
 
-fn amount_in(line: Str) -> Amount? {
-  var gist = Gist {}
-  rule = read_sentence(line, small_building, edit gist) catch _ { return none }
-  rule.amount
-}
-
 const plain_leads: List<Text> = [" ", ": ", " - "]
 const marked_leads: List<Text> = [" ₹", "-₹", " Rs", " Rs.", " Rs. ", " INR "]
 const odd_leads: List<Text> = ["", "-", "/", ".", "-Rs", " INR", " Re", " Re.", " ₨", " रु", " Q1 "]
@@ -270,11 +202,6 @@ test "whatever leads up to an amount, all of it is billed or none" (amount: Amou
       }
     }
   }
-}
-
-test "a point that can't be the decimal point doesn't shrink the amount" {
-  amount = each("₹48.500", "₹.500", "₹.50/-", ".....500", ".....500/-")
-  expect flag("Lift repairs {amount} shared equally") != "billed"
 }
 
 test "a list of payers that begins with shops isn't billed to the shops alone" {
@@ -297,9 +224,10 @@ test "one flat's fee, or the rented flats', isn't put on every bill" {
 }
 
 test "a sentence that only looks as if it's in doubt is billed" {
-  expect read_back("Paint (excluding GST) ₹500 shared equally").ends_with("shared flat|all flats")
-  expect read_back("Fee ₹100 per rented flat B-101").starts_with("Fee|100.00 rate flat|")
-  expect read_back("Fee ₹100 each from the first floor {each("flats", "only")}")
+  expect read_expense("Paint (excluding GST) ₹500 shared equally")
+    .ends_with("shared flat|all flats")
+  expect read_expense("Fee ₹100 per rented flat B-101").starts_with("Fee|100.00 rate flat|")
+  expect read_expense("Fee ₹100 each from the first floor {each("flats", "only")}")
     == "Fee|100.00 rate flat|flats on the 1st floor"
 }
 
@@ -312,18 +240,6 @@ test "a year, a flat's number or bare figures aren't billed as the amount" {
     "Parking 400 per parking space",
   )
   expect flag(line).contains("₹ or Rs")
-}
-
-test "an amount can be marked as rupees before it or after it" {
-  (line, share) = each(
-    ("Security Rs. 54000 shared equally", Rupees(2000)),
-    ("Security INR 54000 shared equally", Rupees(2000)),
-    ("Security 54000/- shared equally", Rupees(2000)),
-    ("Security 54000 rupees shared equally", Rupees(2000)),
-    ("Painting 2.7 lakh rupees shared equally", Rupees(10_000)),
-    ("Diwali 2026 ₹27,000 shared equally", Rupees(1000)),
-  )
-  expect charges(line).values() == List.filled(27, share)
 }
 
 test "an amount that's only marked after it has to be followed by how it's shared" {
@@ -357,7 +273,7 @@ test "a number is billed just if it's marked as rupees" (number: u16) {
       unmarked = not_before.map(before => "Water {before}{figures}{how}")
         + not_after.map(after => "Water {figures}{after}{how}")
         + ["{figures} for water{how}", "Water{how}: {figures}"]
-      expect unmarked.filter(line => not read_back(line).contains("₹ or Rs")) == []
+      expect unmarked.filter(line => not read_expense(line).contains("₹ or Rs")) == []
     }
   }
 }
@@ -396,7 +312,7 @@ test "a name that lets some flats off is billed only if its rule has an exceptio
         "{name} shared by area among all flats: ₹900",
         "₹900 for {name} shared among wing B above the ground floor",
       ]
-      expect lines.filter(line => not read_back(line).contains(move_exception)) == []
+      expect lines.filter(line => not read_expense(line).contains(move_exception)) == []
       expect amount_in("{name} ₹900 shared among wing B but not B-001") == Amount.of(900)
     }
   }
@@ -413,7 +329,7 @@ test "a name whose exception isn't of flats is billed" {
     "Leaks (except C-909)",
     "Lights other than offices",
   )
-  expect read_back("{name} ₹900 shared among all flats") == "{name}|900.00 shared flat|all flats"
+  expect read_expense("{name} ₹900 shared among all flats") == "{name}|900.00 shared flat|all flats"
 }
 
 const move_rate = "Put “per …” after the amount"
@@ -442,7 +358,7 @@ test "a line with no way of sharing is told to move “per” just if its name h
     "{name} ₹500 monthly",
   ]
   for line in lines {
-    problem = read_back(line)
+    problem = read_expense(line)
     expect (problem.contains(move_rate), problem.contains("Say how it's shared"))
       == (has_per, not has_per)
   }
