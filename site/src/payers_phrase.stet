@@ -4,11 +4,7 @@ import ./flat_line { read_number }
 import ./nouns { singular }
 import ./payers { Comparison, Condition, Group, Payers }
 import ./reader { Problem, Reader, square_feet }
-
-pub const except = "except for|except|excluding|other than|but not"
-pub const equally = "equally|evenly"
-pub const in_proportion = "by|according to|in proportion to|as per"
-pub const everyone = "all|everyone|everybody|flats|flat|households|household|members"
+import ./words { equally, everyone, except, in_proportion, one_flat, several_flats }
 
 const joiners = ", and|, or|,|and|&|or"
 const group_joiners = ", plus|plus|, and|, or|,|and|&|or"
@@ -236,12 +232,16 @@ fn follows_label(reader: Reader) -> Bool {
   label is "flat" | "shop" | "floor" | "wing" and not begins_aside
 }
 
+// Only nouns can be counted, so this lacks the "all" and "everybody" of `everyone`. "2 floor" is
+// the 2nd floor.
+const countable = "floors|{several_flats}|{one_flat}"
+
 // As in "2 shops" or "2-BHK", but not "2 (shop)" or "2 - shop".
 fn precedes_things(reader: Reader, flats: [Flat]) -> Bool {
   var ahead = Reader { ..reader, at: reader.at + 1 }
   if reader.line[reader.tokens[reader.at].end..].starts_with("-") { ahead.accept("-") }
   if ahead.had_bracket('(', ahead.at) { return false }
-  ahead.sees("floors|flats|flat|households|household|members")
+  ahead.sees(countable)
     or (ahead.feature() is some(feature) and flats.any(flat => flat.features.has(feature)))
 }
 
@@ -369,22 +369,22 @@ fn accept_ending(edit reader: Reader, phrases: Str) -> Bool {
 // Reads "ground floor", "floors 1, 3 and 5" or "1st to 3rd floors".
 fn read_floor_list(edit reader: Reader, flats: [Flat]) -> List<Floor>? {
   var ahead = copy reader, floors = List<Floor>(), range_start: Floor? = none
-  var certain: List<Floor>? = none, follows_floor = false, doubt: Problem? = none
+  var follows_floor = false, waiting = List<FloorMention>(), certain: List<Floor>? = none
   ahead.accept("from")
-  loop {
-    ahead.accept("the")
-    if ahead.accept("floor|floors") { follows_floor = true }
-    is_ground = ahead.sees("ground")
-    floor = ahead.floor_number() else break
-    if doubt is none { doubt = doubt_floor(ahead, flats, follows_floor) }
+  while read_floor_mention(edit ahead, follows_floor) is some(mention) {
+    floor = mention.floor
+    follows_floor = mention.follows_floor
     start = range_start else floor
     for between in min(start, floor)..=max(start, floor) {
       if not floors.has(between) { floors.push(between) }
     }
 
     // The 2 in "ground floor and 2 BHK flats" isn't a floor, so a number waits for that word.
-    if ahead.accept("- floor|floor|floors") or follows_floor or is_ground {
-      if doubt is some(problem) { fail problem }
+    waiting.push(mention)
+    if mention.follows_floor or mention.precedes_floor or mention.is_ground {
+      for waited in waiting { refuse_flat_as_floor(waited, ahead, flats) }
+
+      waiting.clear()
       (certain, reader.at) = (some(floors), ahead.at)
     }
 
@@ -395,40 +395,59 @@ fn read_floor_list(edit reader: Reader, flats: [Flat]) -> List<Floor>? {
   certain
 }
 
+// One floor of a list, as it's written.
+pub data FloorMention {
+  floor: Floor,
+  // The last token of its number, which is the "rd" of "3rd".
+  number_at: Int,
+  is_ground: Bool,
+  // Whether the word "floor" comes anywhere before it in the list, and whether it comes just after.
+  follows_floor: Bool,
+  precedes_floor: Bool,
+}
+
+// Reads "the 3rd floor", "floors 3" or just "3".
+pub fn read_floor_mention(edit reader: Reader, has_said_floor: Bool) -> FloorMention? {
+  reader.accept("the")
+  follows_floor = reader.accept("floor|floors") or has_said_floor
+  is_ground = reader.sees("ground")
+  floor = try reader.floor_number()
+  number_at = reader.at - 1
+  precedes_floor = reader.accept("- floor|floor|floors")
+  FloorMention { floor, number_at, is_ground, follows_floor, precedes_floor }
+}
+
 // "Between the 1st and 4th floors" may be just those two, or all from one to the other.
 pub fn refuse_between_floors(reader: Reader) fails Problem {
   for at in reader.at..reader.tokens.size {
     if reader.tokens[at].text != "between" { continue }
     var ahead = Reader { ..reader, at: at + 1 }
-    ahead.accept("the")
-    follows_floor = ahead.accept("floor|floors")
-    one = ahead.floor_number() else continue
-    ahead.accept("- floor|floor|floors")
+    one = read_floor_mention(edit ahead, false) else continue
     if not ahead.accept(", and|and|&") { continue }
-    ahead.accept("on the|on|the")
-    says_floor = ahead.accept("floor|floors") or follows_floor
-    other = ahead.floor_number() else continue
-    ahead.accept("- floor|floor|floors")
+    ahead.accept("on")
+    other = read_floor_mention(edit ahead, one.follows_floor) else continue
 
     // Bare numbers, as in "between 1 and 4", are flats.
-    if says_floor or ahead.peek(-1).to_int() is none {
+    is_in_digits = ahead.tokens[other.number_at].text.to_int() is not none
+    if other.follows_floor or other.precedes_floor or not is_in_digits {
       fail ahead.problem_from(
         at,
-        "Write “among floors {one} to {other}” to take in the floors between them, "
-          + "or “among floors {one} and {other}” for just those two.",
+        "Write “among floors {one.floor} to {other.floor}” to take in the floors between them, "
+          + "or “among floors {one.floor} and {other.floor}” for just those two.",
       )
     }
   }
 }
 
-// The number that has just been read as a floor may be a flat, as in "flat 3 and the ground floor".
-fn doubt_floor(reader: Reader, flats: [Flat], follows_floor: Bool) -> Problem? {
-  number = reader.peek(-1)
-  if (follows_floor and number.size < 3) or flats.all(flat => flat.name != number) { return none }
-  reader.problem_from(
-    reader.at - 1,
-    "{number} could be a flat or a floor. Put “plus” between flats and floors, and write floors like “2nd”.",
-  )
+// A number that has been read as a floor may be a flat, as in "flat 3 and the ground floor".
+fn refuse_flat_as_floor(mention: FloorMention, reader: Reader, flats: [Flat]) {
+  number = reader.tokens[mention.number_at].text
+  if mention.follows_floor and number.size < 3 { return }
+  if flats.any(flat => flat.name == number) {
+    fail Reader { ..reader, at: mention.number_at }.problem(
+      "{number} could be a flat or a floor. Put “plus” between flats and floors, and write floors like “2nd”."
+    )
+  }
 }
 
 fn read_names(edit reader: Reader, flats: [Flat]) -> List<Text> {

@@ -7,12 +7,11 @@ import ./flat_line { read_number }
 import ./money { Amount }
 import ./nouns { singular }
 import ./payers { Payers }
-import ./payers_phrase {
-  equally, everyone, except, in_proportion, read_feature, read_payers, refuse_between_floors,
-}
+import ./payers_phrase { read_feature, read_payers, refuse_between_floors }
 import ./reader { Mark, Problem, Reader, square_feet }
 import ./sharing { Method, Rule }
 import ./tokens { tokenize, unjoined }
+import ./words { equally, everyone, except, in_proportion, one_flat, several_flats }
 
 // What has been understood so far, which is worth showing even if the rest can't be read.
 pub data Gist {
@@ -225,7 +224,7 @@ fn Gist.read_rate(edit self, edit reader: Reader, flats: [Flat]) -> Measure? {
 
   // In "per rented flat", the last two words are left to say who pays.
   is_kind_of_flat = reader.peek(1) == "flat" and not reader.had_bracket('(', reader.at + 1)
-  if is_each or reader.accept("flat|household") or is_kind_of_flat { return :flats }
+  if is_each or reader.accept(one_flat) or is_kind_of_flat { return :flats }
   if reader.accept(square_feet) { :area } else { :feature(read_feature(edit reader, flats)) }
 }
 
@@ -259,10 +258,12 @@ fn read_basis(edit reader: Reader, flats: [Flat]) -> Measure? {
   measure
 }
 
-// Whether the next word is the "flats" of "rented flats", and not the start of something new.
+// Whether the next word is the "flats" of "rented flats", and not the start of something new. A
+// singular can begin who pays, as in "by taps flat B-101", so "flat" counts only if no flat's
+// number follows it, and "household" never does.
 fn ends_kind_of_flat(reader: Reader) -> Bool {
   not reader.had_bracket('(', reader.at)
-    and (reader.sees("flats|households|members")
+    and (reader.sees(several_flats)
       or (reader.sees("flat") and read_number(reader.peek(1)) is none))
 }
 
