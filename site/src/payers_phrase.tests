@@ -3,7 +3,7 @@ import ./money { Rupees }
 
 fn who(phrase: Str) -> Text {
   var reader = Reader(phrase)
-  payers = read_payers(edit reader, small_building) catch problem {
+  payers = read_payers(edit reader, small_building, []) catch problem {
     return as_flag(phrase, problem)
   }
 

@@ -2,12 +2,13 @@
 import ./amount_phrase { ask_for_rupees, currency, currency_after, read_amount, skim_amount }
 import ./arithmetic { refuse_sum }
 import ./cap_phrase { cut_off_cap, read_cap, refuse_stray_cap }
-import ./flat { Flat, Measure }
+import ./flat { Flat, Measure, parking }
 import ./flat_line { read_number }
 import ./money { Amount }
 import ./nouns { singular }
 import ./payers { Payers }
-import ./payers_phrase { read_feature, read_payers, refuse_between_floors }
+import ./payers_doubts { refuse_between_floors, refuse_unclear_from }
+import ./payers_phrase { read_feature, read_payers }
 import ./reader { Mark, Problem, Reader, square_feet }
 import ./sharing { Method, Rule }
 import ./tokens { tokenize, unjoined }
@@ -267,6 +268,21 @@ fn ends_kind_of_flat(reader: Reader) -> Bool {
       or (reader.sees("flat") and read_number(reader.peek(1)) is none))
 }
 
+// Where each "by shops" or the like ends. Such a word is read as the measure, but no flat has more
+// than one, so it says who pays too.
+fn kind_ends(reader: Reader, flats: [Flat]) -> List<Int> {
+  var ends = List<Int>()
+  for at in 1..reader.tokens.size {
+    if reader.tokens[at - 1].text != "by" { continue }
+    feature = singular(reader.tokens[at].text)
+    if feature != parking and flats.map(flat => flat.count(feature)).max() == 1 {
+      ends.push(at + 1)
+    }
+  }
+
+  ends
+}
+
 fn Gist.read_who(edit self, edit reader: Reader, flats: [Flat]) -> Payers {
   claim if succeeds { result.fits(flats) and suits_title(result, @title, flats) }
 
@@ -288,7 +304,7 @@ fn Gist.read_who(edit self, edit reader: Reader, flats: [Flat]) -> Payers {
   payers = if reader.is_done() and not has_preposition {
     Payers {}
   } else {
-    read_payers(edit reader, flats)
+    read_payers(edit reader, flats, kind_ends(reader, flats))
   }
 
   reader.mark(:payers, first, edit @marks)
@@ -308,21 +324,6 @@ fn Gist.read_who(edit self, edit reader: Reader, flats: [Flat]) -> Payers {
 
   @payers = payers
   payers
-}
-
-// In "shared from the 1st floor", the money may come from that floor, or from there upwards.
-fn refuse_unclear_from(take reader: Reader, payers: Payers) {
-  if reader.peek(-1) != "from" { return }
-  first = reader.at - 1
-  reader.accept("the")
-  if reader.floor() is some(1..=99)
-      and not reader.sees("flats|only")
-      and payers.included.first()?.conditions.first() is some(:on_floors([_])) {
-    fail reader.problem_from(
-      first,
-      "Write “on” for just this floor, or add “upwards” for those above it too.",
-    )
-  }
 }
 
 // Tokens won't do here, since they keep "WingB" in one piece.
