@@ -1,6 +1,6 @@
 // Notices an amount that's only part of a sum, as in "10% of ₹2,000". The page doesn't do the sum.
 import ./reader { Problem, Reader, Span }
-import ./tokens { tokenize }
+import ./tokens { leading_letters, tokenize }
 
 const percent = "%|percent|per cent|per-cent"
 const times_signs: List<Text> = ["x", "×", "*", "@"]
@@ -32,6 +32,6 @@ fn find_multiplier(before: Str) -> Int? {
   is_number = count.text[count.text.size - 1].is_digit() or (count.text == "%" and sign != "@")
 
   // "Q1" and "B-202" don't count anything, but the end of "2x12" or "Tankers-3" does.
-  is_label = count.leading_letters().size is 1..=2 and count.leading_letters() != "x"
+  is_label = leading_letters(count.text).size is 1..=2 and leading_letters(count.text) != "x"
   if is_number and not is_label { count.start } else { none }
 }

@@ -50,7 +50,7 @@ pub fn read_expense(line: Str) -> Text {
     return as_flag(line, problem)
   }
 
-  "{gist.title}|{rule.amount} {rule.method.name} {rule.measure.unit()}|{rule.payers.describe()}"
+  "{gist.title.text}|{rule.amount} {rule.method.name} {rule.measure.unit()}|{rule.payers.describe()}"
 }
 
 pub fn amount_in(line: Str) -> Amount? {

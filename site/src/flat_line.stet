@@ -2,7 +2,7 @@
 import unicode
 import ./flat { Extent, Flat, Floor, parking }
 import ./reader { Mark, Problem, Reader, Role, Span, square_feet }
-import ./tokens { Token }
+import ./tokens { Token, leading_letters }
 
 pub data FlatNumber { wing: Text, door: Text }
 
@@ -92,7 +92,7 @@ fn hints_at_wing(reader: Reader) -> Bool {
   is_initial = reader.line[next.end..].first_chars(1) is "." | "'" | "’"
   sign.text is "-" | "/"
     and next.start == door.end + 1
-    and next.leading_letters().size == 1
+    and leading_letters(next.text).size == 1
     and not is_initial
 }
 
@@ -120,8 +120,8 @@ fn accept_second_door(edit reader: Reader) {
   is_joined = has_joiner or second.start == first.end
 
   // A dash can also lead to a name or an area, as in "A-001 - Cafe247" or "A-101 - 650 sq ft".
-  wing = second.leading_letters()
-  is_name = wing.size > 2 and wing != first.leading_letters()
+  wing = leading_letters(second.text)
+  is_name = wing.size > 2 and wing != leading_letters(first.text)
   is_area = Reader { ..reader, at: reader.at + 1 }.sees(square_feet)
   if is_joined and not is_name and not is_area { reader.at += 1 }
 }

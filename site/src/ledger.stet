@@ -3,8 +3,9 @@ import ./flat { Flat }
 import ./money { Rupees, in_figures }
 import ./payers { lets_a_flat_off }
 import ./reader { Problem, Role, Span, is_remark }
-import ./sentence { Gist, belongs_in_accounts, excepts_flats, mentions_wing, read_sentence }
+import ./sentence { Gist, read_sentence }
 import ./sharing { Rule, Split, can_be_billed, is_sound, share }
+import ./title { belongs_in_accounts, excepts_flats, mentions_wing }
 
 pub type Outcome = billed(Split) | flagged(Problem)
 
@@ -62,16 +63,16 @@ pub fn Ledger.new(take flats: List<Flat>, lines: [Text]) -> Ledger {
 
   // No flat pays for another wing's expense unless the sentence asks for that.
   claim every expense in result.expenses {
-    says_which_wing(expense.gist.title, expense.outcome, flats)
+    says_which_wing(expense.gist.title.text, expense.outcome, flats)
   }
 
   claim every expense in result.expenses {
-    makes_its_exception(expense.gist.title, expense.outcome, flats)
+    makes_its_exception(expense.gist.title.text, expense.outcome, flats)
   }
 
   // A payment or a refund that's named as just that is never billed as a charge.
   claim every expense in result.expenses {
-    expense.outcome is :flagged(_) or not belongs_in_accounts(expense.gist.title)
+    expense.outcome is :flagged(_) or not belongs_in_accounts(expense.gist.title.text)
   }
 
   var expenses = List<Expense>()
@@ -88,9 +89,9 @@ pub fn Ledger.new(take flats: List<Flat>, lines: [Text]) -> Ledger {
 fn settle(sentence: Str, flats: [Flat], edit gist: Gist) -> Outcome {
   proved require gist == Gist {}
   claim is_accounted_for(sentence, result, flats)
-  claim says_which_wing(gist.title, result, flats)
-  claim makes_its_exception(gist.title, result, flats)
-  claim result is :flagged(_) or not belongs_in_accounts(gist.title)
+  claim says_which_wing(gist.title.text, result, flats)
+  claim makes_its_exception(gist.title.text, result, flats)
+  claim result is :flagged(_) or not belongs_in_accounts(gist.title.text)
 
   rule = read_sentence(sentence, flats, edit gist) catch problem { return :flagged(problem) }
   proof lets_a_flat_off(rule.payers, flats)
@@ -116,7 +117,7 @@ fn cap_too_low(rule: Rule, flats: [Flat]) -> Text {
 }
 
 pub fn Expense.title(self) -> Text {
-  if @gist.title == "" { "Line {@line + 1}" } else { @gist.title }
+  if @gist.title.text == "" { "Line {@line + 1}" } else { @gist.title.text }
 }
 
 pub fn Expense.billed_total(self) -> Rupees {

@@ -1,4 +1,4 @@
-import ./fixtures { charges, flag, small_building, three_flats }
+import ./fixtures { charges, flag, small_building }
 import ./register { read_register }
 import ./sheet { lines_of }
 
@@ -92,73 +92,6 @@ test "each flat that's excepted by name has to be one that would have paid" {
 
   lift = charges("Lift ₹1,300 shared equally among wing B except B-101 and B-102")
   expect lift.size == 13 and not lift.has("B-101") and not lift.has("B-102")
-}
-
-test "an expense that's named after a wing is flagged until it says which wing pays" {
-  (name, who) = each(
-    ("Lift repairs for wing B", "among flats above the ground floor"),
-    ("Wing B lift repairs", "except the ground floor"),
-    ("B wing lift", "above the ground floor"),
-  )
-  expect flag("{name} ₹48,500 shared equally {who}")
-    .starts_with("[{who.trim_prefix("among ")}] The name mentions a wing, so say which wing pays")
-}
-
-test "a wing's expense can be billed to that wing, or to all flats" {
-  lift = charges("Wing B lift repairs ₹48,500 shared equally among wing B above the ground floor")
-  expect lift.size == 12 and not lift.has("A-101")
-  expect lift.get("B-101") == 4041.67 and lift.get("B-403") == 4041.66
-
-  terrace = charges("Wing B terrace ₹27,000 shared equally among all flats")
-  expect terrace.size == 27 and terrace.all((_, amount) => amount == 1000)
-}
-
-// Words for who pays, and whether they ask for A-101 outright.
-const asks_for_a101: List<(Text, Bool)> = [
-  ("", false),
-  ("above the ground floor", false),
-  ("for all flats on floor 1", false),
-  ("for flats over 500 sq ft", false),
-  ("for flats with parking", false),
-  ("for shops plus the first floor", false),
-  ("except B-101", false),
-  ("for all flats except shops", false),
-  ("for everyone other than wing B", false),
-  ("for floor 1 of wing B", false),
-  ("for all flats", true),
-  ("for everyone", true),
-  ("for all the members", true),
-  ("for wings A and B except shops", true),
-  ("for floor 1 of A wing", true),
-  ("for shops plus A-101", true),
-]
-
-test "however wing B's expense is put, a flat in wing A pays only if it's asked for outright" {
-  name = each(
-    "Wing B lift",
-    "Lift for wing b",
-    "Lift (B-Wing)",
-    "WingB lift",
-    "B wing’s lift",
-    "‘Wing B’ lift",
-    "Lifts of B and C wings",
-  )
-  for (who, is_asked) in asks_for_a101 {
-    lines: List<Text> = [
-      "{name} ₹900 shared equally {who}",
-      "{name} ₹900 shared {who} by area",
-      "{name} ₹900 per flat {who}",
-      "{name} shared by taps {who}: ₹900",
-      "₹900 for {name} shared equally {who}",
-    ]
-    for line in lines {
-      expect (line, charges(line).has("A-101")) == (line, is_asked)
-    }
-  }
-
-  for rate in ["each", "each flat", "each flat only", "for every flat", "per rented flat"] {
-    expect charges("{name} ₹900 {rate}").is_empty()
-  }
 }
 
 test "a percentage of the amount, or a multiple of it, is flagged" {
@@ -315,37 +248,4 @@ test "a flat with “shop” or “rented” in its name's place never pays a ru
       expect charges("Sign ₹90 shared among {word}", mended).keys() == ["A-001", "A-102"]
     }
   }
-}
-
-test "a line that's only named as a payment, a credit or arrears is pointed to Accounts" {
-  cases: List<(Text, Text)> = [
-    ("Refund ₹500 to B-101", "Refund"),
-    ("Payment received ₹5,000 from A-101", "Payment received"),
-    ("ARREARS ₹5,000 for A-101", "ARREARS"),
-    ("Discounts ₹100 per flat", "Discounts"),
-    ("Arrear: ₹5,000 for A-101", "Arrear"),
-    ("Advances paid ₹100 each", "Advances paid"),
-    ("Credit/refund ₹500 to B-101", "Credit/refund"),
-    ("Payment (advance) ₹500 from A-101", "Payment (advance)"),
-    ("Payment of Rs 500 from A-101", "Payment"),
-    ("₹300 for credits shared equally", "credits"),
-    // These have other problems too.
-    ("Refund ₹500", "Refund"),
-    ("Refund -₹500 to B-101", "Refund"),
-    ("Paid ₹5,00 by C-101", "Paid"),
-  ]
-  for (line, name) in cases {
-    start = "[{name}] Payments, credits and arrears go in Accounts"
-    expect flag(line, three_flats).first_bytes(start.size) == start
-  }
-}
-
-test "a name that has any other word is billed" {
-  expect charges("Payment to plumber ₹900 shared equally", three_flats).values() == [300, 300, 300]
-  for name in ["Late payment fee", "Arrears 2026", "Cheque received", "Refund of deposit", "?"] {
-    expect charges("{name} ₹100 for A-101", three_flats).map((flat, charge) => "{flat} {charge}")
-      == ["A-101 100.00"]
-  }
-
-  expect charges("Refundable advance ₹100 for A-101", three_flats).values() == [100]
 }

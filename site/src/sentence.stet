@@ -11,12 +11,12 @@ import ./payers_doubts { refuse_between_floors, refuse_unclear_from }
 import ./payers_phrase { read_feature, read_payers }
 import ./reader { Mark, Problem, Reader, square_feet }
 import ./sharing { Method, Rule }
-import ./tokens { tokenize, unjoined }
+import ./title { Title, belongs_in_accounts, suits_title }
 import ./words { equally, everyone, except, in_proportion, one_flat, several_flats }
 
 // What has been understood so far, which is worth showing even if the rest can't be read.
 pub data Gist {
-  title: Text = "",
+  title: Title = Title {},
   // This is none for a rate, whose total isn't in the sentence.
   total: Amount? = none,
   payers: Payers? = none,
@@ -29,38 +29,31 @@ const among = "among|amongst|between|across|for|from|to|paid by|charged to"
 const areas = "area|carpet area|floor area|size"
 const links = ":|(|,|=|-|–|—|of|at|is|are|to be|charged"
 
-// If the title mentions a wing, the payers name a wing or a flat, or are everyone. If it excepts
-// some flats, so do they.
-spec fn suits_title(payers: Payers, title: Str, flats: [Flat]) -> Bool {
-  (not mentions_wing(title, flats) or payers.names_wing_or_flat() or payers == Payers {})
-    and (not excepts_flats(title, flats) or not payers.excepted.is_empty())
-}
-
 pub fn read_sentence(line: Str, flats: [Flat], edit gist: Gist) -> Rule fails Problem {
   // A misspelt name can't leave a flat paying that was meant to be excepted.
   claim if succeeds { result.payers.fits(flats) }
-  claim if succeeds { suits_title(result.payers, gist.title, flats) }
-  claim if succeeds { not belongs_in_accounts(gist.title) }
+  claim if succeeds { suits_title(result.payers, gist.title.text, flats) }
+  claim if succeeds { not belongs_in_accounts(gist.title.text) }
 
   // Such a name comes before any other problem, since mending that wouldn't help.
   rule = read_rule(line, flats, edit gist) catch problem {
-    gist.refuse_account_name()
+    gist.title.refuse_account_name()
     fail problem
   }
 
-  gist.refuse_account_name()
+  gist.title.refuse_account_name()
   rule
 }
 
 fn read_rule(line: Str, flats: [Flat], edit gist: Gist) -> Rule fails Problem {
   claim if succeeds {
-    result.payers.fits(flats) and suits_title(result.payers, gist.title, flats)
+    result.payers.fits(flats) and suits_title(result.payers, gist.title.text, flats)
   }
 
   var reader = Reader(line.replace("\t", " "))
   gist.read_title(edit reader)
   var amount = gist.take_amount(edit reader)
-  if gist.title == "" and reader.accept("for|on") { gist.read_title(edit reader) }
+  if gist.title.text == "" and reader.accept("for|on") { gist.read_title(edit reader) }
   cap_words = cut_off_cap(edit reader)
   refuse_stray_cap(cap_words?.text_before() else reader.line) catch problem {
     gist.total = none  // What was read as the amount may be that cap, or a rate.
@@ -68,7 +61,7 @@ fn read_rule(line: Str, flats: [Flat], edit gist: Gist) -> Rule fails Problem {
   }
 
   if amount is none { amount = gist.take_amount_from_end(edit reader) }
-  if gist.title == "" {
+  if gist.title.text == "" {
     fail reader.problem("Begin with what the expense is for, as in “Lift repairs”.")
   }
 
@@ -83,28 +76,6 @@ fn read_rule(line: Str, flats: [Flat], edit gist: Gist) -> Rule fails Problem {
   Rule { ..rule, amount: stated, cap }
 }
 
-fn Gist.title_problem(self, message: Str) -> Problem {
-  title = @marks.first_where(mark => mark.role == :title) else panic("the title has been read")
-  Problem { message, span: title.span }
-}
-
-fn Gist.refuse_account_name(self) {
-  if belongs_in_accounts(@title) {
-    fail @title_problem(
-      "Payments, credits and arrears go in Accounts, as in “A-101 paid ₹500”. If this is a charge, say in its name what it's for."
-    )
-  }
-}
-
-// "Payment received" isn't an expense, but "Payment to plumber" is.
-pub fn belongs_in_accounts(title: Str) -> Bool {
-  words = tokenize(unjoined(title)).filter(token => token.kind != :sign)
-  not words.is_empty() and words.all(word => {
-    singular(word.text) is "refund" | "payment" | "paid" | "received" | "credit" | "discount"
-      | "advance" | "arrear"
-  })
-}
-
 fn Gist.read_title(edit self, edit reader: Reader) {
   first = reader.at
   var end = first
@@ -116,7 +87,8 @@ fn Gist.read_title(edit self, edit reader: Reader) {
 
   if end == first { return }
   named = Reader { ..reader, at: end }
-  @title = named.text_of(named.span_from(first))
+  span = named.span_from(first)
+  @title = Title { text: named.text_of(span), span }
   named.mark(:title, first, edit @marks)
 }
 
@@ -179,13 +151,13 @@ fn Gist.take_amount_from_end(edit self, edit reader: Reader) -> Amount? {
 // Reads how it's shared and who pays, in either order. The rule's amount is left at zero.
 fn Gist.read_terms(edit self, edit reader: Reader, flats: [Flat]) -> Rule {
   claim if succeeds {
-    result.payers.fits(flats) and suits_title(result.payers, @title, flats)
+    result.payers.fits(flats) and suits_title(result.payers, @title.text, flats)
   }
 
   reader.drop_brackets_ahead()
   while reader.accept("to be") or (not reader.sees(among) and reader.accept(links)) {}
 
-  no_method = @ask_for_method(reader)
+  no_method = @title.ask_for_method(reader)
   first = reader.at
   has_verb = reader.accept(verbs)
   rate = if has_verb { none } else { @read_rate(edit reader, flats) }
@@ -205,17 +177,6 @@ fn Gist.read_terms(edit self, edit reader: Reader, flats: [Flat]) -> Rule {
   if not has_verb and measure is none and not names_one_flat { fail no_method }
   method: Method = if rate is none { :shared } else { :rate }
   Rule { amount: 0, method, measure: measure else :flats, payers }
-}
-
-fn Gist.ask_for_method(self, reader: Reader) -> Problem {
-  if tokenize(unjoined(@title)).all(token => token.text != "per") {
-    return reader.problem("Say how it's shared: “shared equally”, “shared by area” or “per flat”.")
-  }
-
-  // The name's "per" may not be a rate, as in "Painting as per AGM".
-  @title_problem(
-    "Put “per …” after the amount, as in “₹3.50 per sq ft” or “₹500 per flat”. If the amount is a total, add “shared equally” or the like."
-  )
 }
 
 fn Gist.read_rate(edit self, edit reader: Reader, flats: [Flat]) -> Measure? {
@@ -284,20 +245,16 @@ fn kind_ends(reader: Reader, flats: [Flat]) -> List<Int> {
 }
 
 fn Gist.read_who(edit self, edit reader: Reader, flats: [Flat]) -> Payers {
-  claim if succeeds { result.fits(flats) and suits_title(result, @title, flats) }
+  claim if succeeds {
+    result.fits(flats) and suits_title(result, @title.text, flats)
+  }
 
   reader.accept(",")
 
   // In "₹500 each flat", the last word belongs to the rate, and doesn't say that all flats pay.
   is_unsaid = reader.is_done()
     or (reader.peek(-1) == "each" and reader.sees(everyone) and reader.peek(1) is "" | "only")
-  needs_exception = excepts_flats(@title, flats)
-  if is_unsaid and not needs_exception and names_some_flats(@title, flats) {
-    fail reader.problem(
-      "The name points to some of the flats, so add who pays, as in “among wing B” or “among all flats”."
-    )
-  }
-
+  if is_unsaid { @title.refuse_if_for_some(reader, flats) }
   refuse_between_floors(reader)
   has_preposition = reader.accept(among) or reader.accept("by")
   first = reader.at
@@ -309,60 +266,7 @@ fn Gist.read_who(edit self, edit reader: Reader, flats: [Flat]) -> Payers {
 
   reader.mark(:payers, first, edit @marks)
   refuse_unclear_from(Reader { ..reader, at: first }, payers)
-
-  if needs_exception and payers.excepted.is_empty() {
-    fail @title_problem(
-      "An exception in the name lets no flat off. Put the exception after who pays, as in “among all flats except shops”, or reword the name."
-    )
-  }
-
-  says_everyone = payers == Payers {} and not is_unsaid
-  if mentions_wing(@title, flats) and not payers.names_wing_or_flat() and not says_everyone {
-    message = "The name mentions a wing, so say which wing pays, as in “among wing B”, or write just “among all flats”."
-    fail if is_unsaid { reader.problem(message) } else { reader.problem_from(first, message) }
-  }
-
+  @title.refuse_unsuited(payers, reader, if is_unsaid { none } else { first }, flats)
   @payers = payers
   payers
-}
-
-// Tokens won't do here, since they keep "WingB" in one piece.
-pub fn mentions_wing(title: Str, flats: [Flat]) -> Bool {
-  plain =
-    title.lower_ascii().bytes.map(byte => if byte is 'a'..='z' | '0'..='9' { byte } else { ' ' })
-  plain.utf8_lossy().words().list().any(word => {
-    (before, some(after)) = word.cut_text("wing") else return false
-    word is "wing" | "wings" or flats.any(flat => flat.wing.equals_no_case_ascii(before + after))
-  })
-}
-
-fn names_some_flats(title: Str, flats: [Flat]) -> Bool {
-  tokenize(title).any(token => {
-    token.text is "wing" | "wings" | "floor" | "floors" | "flats" | "shops" | "except"
-      or is_listed(token.text, flats)
-  })
-}
-
-fn is_listed(number: Str, flats: [Flat]) -> Bool {
-  name = read_number(number)?.name()
-  flats.any(flat => flat.name == name)
-}
-
-// "Excluding rented" is about some flats, but "excluding GST" isn't.
-pub fn excepts_flats(title: Str, flats: [Flat]) -> Bool {
-  var reader = Reader(unjoined(title))
-  while not reader.accept(except) {
-    if reader.is_done() { return false }
-    reader.at += 1
-  }
-
-  // A dash or a slash may be inside a flat's number, or between two of them.
-  rest = title[reader.tokens[reader.at - 1].end..]
-  mentions_wing(rest, flats)
-    or tokenize("{rest} {rest.replace("/", " ")} {unjoined(rest)}").any(token => {
-      word = singular(token.text)
-      singular(token.leading_letters()) is "floor" | "flat"
-        or is_listed(token.text, flats)
-        or flats.any(flat => flat.features.has(word))
-    })
 }

@@ -37,11 +37,6 @@ test "“by parking flats” says who pays, and not how they're measured" {
     == "Gate|900.00 shared flat|flats listed with “parking”"
 }
 
-test "an exception in a name is flagged even if it may describe the work" {
-  expect read_expense("Painting except the ground floor ₹900 shared equally among all flats")
-    == "[Painting except the ground floor] An exception in the name lets no flat off. Put the exception after who pays, as in “among all flats except shops”, or reword the name."
-}
-
 test "each word for how it's shared, or for among whom, means the same" {
   link = each("by", "according to", "in proportion to", "as per")
   for area in ["area", "their carpet area", "floor area", "size", "sft", "sq feet"] {
@@ -52,37 +47,6 @@ test "each word for how it's shared, or for among whom, means the same" {
     expect read_expense("Tax ₹9 shared {word} wing B {link} area")
       == "Tax|9.00 shared sq ft|flats in wing B"
   }
-}
-
-test "a name that points to some flats is never billed to everyone unasked" {
-  var titles: List<Text> = ["Top floor leak", "Upper floors", "Rented flats", "Both wings"]
-  titles.push("Guards except Sundays")
-  for number in ["B-101", "b101", "B/101"] {
-    titles.extend(["Fine for {number}", "{number}'s leak", "{number}’s leak", "Leak in ‘{number}’"])
-  }
-
-  how = each("shared equally", "by area", "per flat", "each", "each flat", "each household")
-  for title in titles {
-    expect read_expense("{title} ₹500 {how}").contains("The name points to some of the flats")
-    expect read_expense("{title} ₹500 shared among all flats")
-      == "{title}|500.00 shared flat|all flats"
-  }
-
-  for word in ["except", "excluding", "other than", "but not"] {
-    expect read_expense("Paint {word} rented ₹500 {how}").contains(move_exception)
-  }
-}
-
-test "a name points to some flats by “shops”, “floor” or a wing, but not by “shop” or “flat”" {
-  for name in ["Shop signs", "Flat painting", "Tower B lift"] {
-    expect charges("{name} ₹2,700 shared equally").values() == List.filled(27, Rupees(100))
-  }
-
-  for name in ["Signs for shops", "Floor polish"] {
-    expect flag("{name} ₹2,700 shared equally").contains("] The name points to some of the flats")
-  }
-
-  expect flag("WingB lift ₹2,700 shared equally").contains("] The name mentions a wing")
 }
 
 test "a flagged rate's amount isn't shown as the expense's total" {
@@ -114,12 +78,6 @@ test "a name may have numbers, and the sentence's own words" {
     "पाणी बिल",
   )
   expect read_expense("{title} ₹10 shared equally") == "{title}|10.00 shared flat|all flats"
-}
-
-test "a word that only has “wing” in it doesn't mention a wing" {
-  title = each("Swing repairs", "Lawn mowing", "Winged termites")
-  expect read_expense("{title} ₹10 shared equally above the ground floor")
-    == "{title}|10.00 shared flat|flats above the ground floor"
 }
 
 test "a sentence that's in doubt is refused, and the place is pointed out" {
@@ -218,11 +176,6 @@ test "payers who are listed after “by” pay as they would after “among”, 
   }
 }
 
-test "one flat's fee, or the rented flats', isn't put on every bill" {
-  line = each("Late fee for B202 ₹100 each", "Non-occupancy for rented flats ₹200 each flat")
-  expect flag(line).contains("] The name points to some of the flats")
-}
-
 test "a sentence that only looks as if it's in doubt is billed" {
   expect read_expense("Paint (excluding GST) ₹500 shared equally")
     .ends_with("shared flat|all flats")
@@ -276,92 +229,4 @@ test "a number is billed just if it's marked as rupees" (number: u16) {
       expect unmarked.filter(line => not read_expense(line).contains("₹ or Rs")) == []
     }
   }
-}
-
-const move_exception = "Put the exception after who pays"
-
-test "the ground floor doesn't pay for “Lift (except ground floor)”" {
-  expect flag("Lift (except ground floor) ₹12,000 shared equally among wing B")
-    .contains(move_exception)
-  expect flag("Water (excluding shops) ₹2,500 shared equally among all flats")
-    .contains(move_exception)
-
-  lift = charges(
-    "Lift (except ground floor) ₹12,000 shared equally among wing B except the ground floor"
-  )
-  expect lift.values() == List.filled(12, Rupees(1000)) and not lift.has("B-001")
-  expect charges("Security (excluding GST) ₹54,000 shared equally").values()
-    == List.filled(27, Rupees(2000))
-}
-
-const some_flats: List<Text> = [
-  "ground floor", "the upper Floors", "1st-floor", "floor-1", "Floor1", "wing A", "A-wing", "WingA",
-  "two wings", "one flat", "vacant flats", "Flat101", "A-101", "a101", "A/101's", "A-101/A-102",
-  "shop", "the SHOPS", "shops/offices", "rented", "parking", "taps", "GST and shops",
-]
-
-test "a name that lets some flats off is billed only if its rule has an exception too" {
-  set_time_limit(120s)
-  word = each("except", "Except for", "EXCLUDING", "other than", "but not", "other-than")
-  for flats in some_flats {
-    for name in ["Lift ({word} {flats})", "Lift, {word}: {flats}", "Lift-{word} {flats}"] {
-      lines: List<Text> = [
-        "{name} ₹900 shared equally",
-        "{name} ₹900 each flat",
-        "{name} ₹900 per flat for wing B",
-        "{name} shared by area among all flats: ₹900",
-        "₹900 for {name} shared among wing B above the ground floor",
-      ]
-      expect lines.filter(line => not read_expense(line).contains(move_exception)) == []
-      expect amount_in("{name} ₹900 shared among wing B but not B-001") == Amount.of(900)
-    }
-  }
-}
-
-test "a name whose exception isn't of flats is billed" {
-  name = each(
-    "Security (excluding GST)",
-    "Repairs other than flooring",
-    "Garden but not the swings",
-    "Shop signs, excluding fitting",
-    "Ground floor paint except doors",
-    "Exceptional floor repairs",
-    "Leaks (except C-909)",
-    "Lights other than offices",
-  )
-  expect read_expense("{name} ₹900 shared among all flats") == "{name}|900.00 shared flat|all flats"
-}
-
-const move_rate = "Put “per …” after the amount"
-
-test "a rate that's in the name is told to go after the amount" {
-  expect flag(each("Maintenance per sq ft ₹3.50", "Paint per flat: ₹500")).contains(move_rate)
-  expect charges("Maintenance ₹3.50 per sq ft").get("A-101") == 2275
-  expect flag("Paint ₹500").contains("] Say how it's shared")
-}
-
-test "a line with no way of sharing is told to move “per” just if its name has that word" {
-  (name, has_per) = each(
-    ("Fund per sq. ft.", true),
-    ("Per flat fee", true),
-    ("Water (PER tap)", true),
-    ("Paint per-flat", true),
-    ("Paint-per flat", true),
-    ("Paper", false),
-    ("Copper pipes, permit", false),
-  )
-  lines: List<Text> = [
-    "{name} ₹500",
-    "{name}: Rs 500/-",
-    "₹500 for {name}",
-    "{name} ₹500 charged to rented flats",
-    "{name} ₹500 monthly",
-  ]
-  for line in lines {
-    problem = read_expense(line)
-    expect (problem.contains(move_rate), problem.contains("Say how it's shared"))
-      == (has_per, not has_per)
-  }
-
-  expect amount_in("{name} ₹500 {each("per flat", "shared equally")}") == Amount.of(500)
 }

@@ -6,9 +6,9 @@ pub type Kind = word | number | sign
 // The text is in lower case, and `start` and `end` are byte offsets into the line.
 pub data Token { kind: Kind, text: Text, start: Int, end: Int }
 
-// The "b" of "B-202".
-pub fn Token.leading_letters(self) -> Text {
-  @text[..(@text.bytes.find_where(byte => byte is not 'a'..='z') else @text.size)]
+// The "b" of "b-202".
+pub fn leading_letters(word: Str) -> Str {
+  word[..(word.bytes.find_where(byte => byte is not 'a'..='z') else word.size)]
 }
 
 // Spaces and full stops are left out, so "Rs. 5 per sq. ft." reads as "rs 5 per sq ft".
