@@ -138,7 +138,7 @@ view Working(charge: Charge, position: Size) {
 
   <div class="explanation">
     <blockquote>
-      <Pieces pieces={cut_up(expense.sentence, expense.gist.marks)}/>
+      <Pieces pieces={cut_up(expense.sentence, expense.marks)}/>
     </blockquote>
     <p>{explanation.who}</p>
     if explanation.others_capped != "" { <p>{explanation.others_capped}</p> }

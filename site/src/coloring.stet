@@ -18,8 +18,8 @@ pub fn color_expenses(text: Str, ledger: Ledger) -> List<ColoredLine> {
   var colored = lines_of(text).map(line => as_remark(line))
   for expense in ledger.expenses {
     colored[expense.line] = match expense.outcome {
-      :billed(split) => as_understood(expense.sentence, expense.gist.marks, in_figures(split.total))
-      :flagged(problem) => as_flagged(expense.sentence, expense.gist.marks, problem)
+      :billed(split) => as_understood(expense.sentence, expense.marks, in_figures(split.total))
+      :flagged(problem) => as_flagged(expense.sentence, expense.marks, problem)
     }
   }
 

@@ -5,7 +5,7 @@ import ./example { example_sheet }
 import ./flat { Flat }
 import ./ledger { Ledger }
 import ./money { Amount, Rupees }
-import ./reader { Problem }
+import ./reader { Mark, Problem }
 import ./register { read_register }
 import ./sentence { Gist, read_sentence }
 import ./sheet { Letterhead, Sheet, lines_of }
@@ -45,8 +45,8 @@ pub fn flag(line: Str, flats: Str = example_sheet.flats) -> Text {
 
 // The name, the rule and the payers that a sentence gives for the small building, or else its flag.
 pub fn read_expense(line: Str) -> Text {
-  var gist = Gist {}
-  rule = read_sentence(line, small_building, edit gist) catch problem {
+  var gist = Gist {}, marks = List<Mark>()
+  rule = read_sentence(line, small_building, edit gist, edit marks) catch problem {
     return as_flag(line, problem)
   }
 
@@ -54,8 +54,8 @@ pub fn read_expense(line: Str) -> Text {
 }
 
 pub fn amount_in(line: Str) -> Amount? {
-  var gist = Gist {}
-  rule = read_sentence(line, small_building, edit gist) catch _ { return none }
+  var gist = Gist {}, marks = List<Mark>()
+  rule = read_sentence(line, small_building, edit gist, edit marks) catch _ { return none }
   rule.amount
 }
 

@@ -2,7 +2,7 @@
 import ./flat { Flat }
 import ./money { Rupees, in_figures }
 import ./payers { lets_a_flat_off }
-import ./reader { Problem, Role, Span, is_remark }
+import ./reader { Mark, Problem, Role, Span, is_remark }
 import ./sentence { Gist, read_sentence }
 import ./sharing { Rule, Split, can_be_billed, is_sound, share }
 import ./title { belongs_in_accounts, excepts_flats, mentions_wing }
@@ -10,7 +10,7 @@ import ./title { belongs_in_accounts, excepts_flats, mentions_wing }
 pub type Outcome = billed(Split) | flagged(Problem)
 
 // Lines count from 0.
-pub data Expense { key line: Int, sentence: Text, gist: Gist, outcome: Outcome }
+pub data Expense { key line: Int, sentence: Text, marks: List<Mark>, gist: Gist, outcome: Outcome }
 
 pub type Ledger { pub readonly flats: List<Flat>, pub readonly expenses: List<Expense> }
   claim every expense in @expenses { is_accounted_for(expense.sentence, expense.outcome, @flats) }
@@ -21,8 +21,8 @@ pub type Ledger { pub readonly flats: List<Flat>, pub readonly expenses: List<Ex
 
 // The rule that a sentence states, if it can be read. It's for claims, which can't edit a Gist.
 fn rule_in(sentence: Str, flats: [Flat]) -> Rule? {
-  var gist = Gist {}
-  read_sentence(sentence, flats, edit gist) catch _ { return none }
+  var gist = Gist {}, marks = List<Mark>()
+  read_sentence(sentence, flats, edit gist, edit marks) catch _ { return none }
 }
 
 // An expense is flagged only if its sentence can't be read, or its rule can't be billed. Otherwise
@@ -78,22 +78,25 @@ pub fn Ledger.new(take flats: List<Flat>, lines: [Text]) -> Ledger {
   var expenses = List<Expense>()
   for line, sentence in lines {
     if is_remark(sentence) { continue }
-    var gist = Gist {}
-    outcome = settle(sentence, flats, edit gist)
-    expenses.push(Expense { line, sentence, gist, outcome })
+    var gist = Gist {}, marks = List<Mark>()
+    outcome = settle(sentence, flats, edit gist, edit marks)
+    expenses.push(Expense { line, sentence, marks, gist, outcome })
   }
 
   Ledger { flats, expenses }
 }
 
-fn settle(sentence: Str, flats: [Flat], edit gist: Gist) -> Outcome {
-  proved require gist == Gist {}
+fn settle(sentence: Str, flats: [Flat], edit gist: Gist, edit marks: List<Mark>) -> Outcome {
+  proved require gist == Gist {} and marks.is_empty()
   claim is_accounted_for(sentence, result, flats)
   claim says_which_wing(gist.title.text, result, flats)
   claim makes_its_exception(gist.title.text, result, flats)
   claim result is :flagged(_) or not belongs_in_accounts(gist.title.text)
 
-  rule = read_sentence(sentence, flats, edit gist) catch problem { return :flagged(problem) }
+  rule = read_sentence(sentence, flats, edit gist, edit marks) catch problem {
+    return :flagged(problem)
+  }
+
   proof lets_a_flat_off(rule.payers, flats)
   sharing = share(rule, flats)
   at_fault: Role = if sharing is :cap_too_low { :cap } else { :payers }
@@ -106,7 +109,7 @@ fn settle(sentence: Str, flats: [Flat], edit gist: Gist) -> Outcome {
     :cap_too_low => cap_too_low(rule, flats)
   }
 
-  blamed = gist.marks.first_where(mark => mark.role == at_fault)
+  blamed = marks.first_where(mark => mark.role == at_fault)
   :flagged(Problem { message, span: blamed?.span else Span { start: 0, end: sentence.size } })
 }
 
