@@ -135,36 +135,53 @@ fn lacks(name: Str, what: Str, span: Span) -> Problem {
   Problem { message: "Flat {name} needs a comma and then {what}.", span }
 }
 
-// Rows that are pasted from a spreadsheet have tabs between their cells, and may have no units.
-const area_column = 2
-const parking_column = 3
+// What a detail may be, going by where it is. The order is a spreadsheet's: flat, name, area and
+// parking.
+type Place =
+  | name          // Words here are the household's name, if it has none yet.
+  | area          // A number here needs no unit.
+  | parking       // Nor does one here.
+  | parking_cell  // Nothing but the parking can be here, so "Yes" will do.
+  | free
+
+// A pasted row has tabs between its cells, and a cell can hold several details with commas between
+// them. So the parking's cell is found by tabs alone, and any other place by counting details.
+table place_of(separator: Str, cell: Int, detail: Int) -> Place {
+  "\t" | 4 | _ => :parking_cell
+  _    | _ | 2 => :name
+  _    | _ | 3 => :area
+  _    | _ | 4 => :parking
+  _    | _ | _ => :free
+}
 
 fn is_at_end_of_detail(reader: Reader) -> Bool { reader.peek() is "" | "," | "\t" }
 
-fn is_at_parking_cell(reader: Reader) -> Bool {
-  reader.peek(-1) == "\t"
-    and reader.tokens[..reader.at].count(token => token.text == "\t") == parking_column
-}
-
 fn read_details(edit reader: Reader, edit marks: List<Mark>) -> Details {
-  var details = Details {}, column = 0
+  var details = Details {}, cell_number = 1, detail_number = 1
   details.read_household(edit reader)
   while not reader.is_done() {
     if not is_at_end_of_detail(reader) {
       fail reader.problem("Put a comma before this. Each detail is like “2 parking” or “rented”.")
     }
 
+    separator = reader.peek()
     reader.at += 1
-    column += 1
+    cell_number += Int(separator == "\t")
+    detail_number += 1
     if is_at_end_of_detail(reader) { continue }
-    if column == 1 and details.household == "" and is_at_household(reader) {
+    place = place_of(separator, cell_number, detail_number)
+    if place == :name and details.household == "" and is_at_household(reader) {
       details.read_household(edit reader)
       continue
     }
 
     first = reader.at
-    role = details.read_next(edit reader, column)
-    marks.push(Mark { role, span: reader.span_from(first) })
+    detail = read_detail(edit reader, place)
+    if not details.add(detail) {
+      fail reader.problem_from(first, "This line has already given that. Keep just one of them.")
+    }
+
+    reader.mark(detail.role(), first, edit marks)
   }
 
   details
@@ -213,58 +230,66 @@ fn Details.refuse_detail_as_name(self) {
   }
 }
 
-fn Details.read_next(edit self, edit reader: Reader, column: Int) -> Role {
-  first = reader.at
-  if is_at_parking_cell(reader) {
-    spaces = read_parking_cell(edit reader)
-    if @features.has(parking) { fail repeated(reader, first) }
-    @features[parking] = spaces
-    return :method
-  }
+type Detail = floor(Floor) | wing(Text) | area(Extent) | feature(name: Text, count: Extent)
 
-  if reader.floor() is some(floor) {
-    if replace(edit @floor, floor) is not none { fail repeated(reader, first) }
-    return :payers
+fn Detail.role(self) -> Role {
+  match self {
+    :floor(_) | :wing(_) => :payers
+    :area(_) => :amount
+    :feature(_, _) => :method
   }
+}
 
-  if reader.accept("wing") {
-    if is_at_end_of_detail(reader) { fail reader.problem_from(first, "Say which wing.") }
-    reader.at += 1
-    if replace(edit @wing, reader.peek(-1).upper_ascii()) is not none {
-      fail repeated(reader, first)
+// Returns false if the line has already given it.
+fn Details.add(edit self, detail: Detail) -> Bool {
+  match detail {
+    :floor(floor) => replace(edit @floor, floor) is none
+    :wing(wing) => replace(edit @wing, wing) is none
+    :area(area) => replace(edit @area, area) is none
+    :feature(name, count) => {
+      is_new = not @features.has(name)
+      @features[name] = count
+      is_new
     }
-
-    return :payers
   }
+}
 
-  count: Extent = if reader.is_at(:number) {
-    reader.extent()
-  } else if reader.accept("no") {
-    0
-  } else {
-    1
-  }
+fn read_detail(edit reader: Reader, place: Place) -> Detail {
+  if place == :parking_cell { return :feature(parking, read_parking_cell(edit reader)) }
+  if reader.floor() is some(floor) { return :floor(floor) }
+  if read_wing(edit reader) is some(wing) { return :wing(wing) }
 
-  has_number = reader.at > first
-  is_bare = has_number and is_at_end_of_detail(reader)
-  if (has_number and reader.accept(square_feet)) or (is_bare and column == area_column) {
+  first = reader.at
+  count = read_count(edit reader) else return :feature(read_feature_name(edit reader), 1)
+  is_bare = is_at_end_of_detail(reader)
+  if reader.accept(square_feet) or (is_bare and place == :area) {
     if count == 0 {
       fail reader.problem_from(first, "A flat's area has to be more than 0.")
     }
 
-    if replace(edit @area, count) is not none { fail repeated(reader, first) }
-    return :amount
+    return :area(count)
   }
 
-  feature: Text = if is_bare and column == parking_column {
-    parking
-  } else {
-    reader.feature() else fail reader.problem("Say what this is, as in “650 sq ft” or “2 parking”.")
-  }
+  if is_bare and place == :parking { return :feature(parking, count) }
+  :feature(read_feature_name(edit reader), count)
+}
 
-  if @features.has(feature) { fail repeated(reader, first) }
-  @features[feature] = count
-  :method
+fn read_wing(edit reader: Reader) -> Text? {
+  first = reader.at
+  if not reader.accept("wing") { return none }
+  if is_at_end_of_detail(reader) { fail reader.problem_from(first, "Say which wing.") }
+  reader.at += 1
+  reader.peek(-1).upper_ascii()
+}
+
+// Reads a number, or the "no" of "no parking".
+fn read_count(edit reader: Reader) -> Extent? {
+  if reader.accept("no") { return 0 }
+  if reader.is_at(:number) { reader.extent() } else { none }
+}
+
+fn read_feature_name(edit reader: Reader) -> Text {
+  reader.feature() else fail reader.problem("Say what this is, as in “650 sq ft” or “2 parking”.")
 }
 
 // Anywhere else, an unknown word is a feature of its own. Here that would lose the flat's parking.
@@ -275,8 +300,7 @@ fn read_parking_cell(edit reader: Reader) -> Extent {
     if reader.accept("no|n|nil|-") { return 0 }
   }
 
-  if reader.is_at(:number) or reader.sees("no") {
-    spaces: Extent = if reader.accept("no") { 0 } else { reader.extent() }
+  if read_count(edit reader) is some(spaces) {
     is_parking = is_at_end_of_detail(reader) or reader.feature() == parking
     if is_parking and is_at_end_of_detail(reader) { return spaces }
   }
@@ -284,8 +308,4 @@ fn read_parking_cell(edit reader: Reader) -> Extent {
   while reader.peek() is not ("" | "\t") { reader.at += 1 }
 
   fail reader.problem_from(first, "Give the number of parking spaces here, such as 0, 1 or 2.")
-}
-
-fn repeated(reader: Reader, first: Int) -> Problem {
-  reader.problem_from(first, "This line has already given that. Keep just one of them.")
 }

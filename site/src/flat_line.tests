@@ -1,4 +1,6 @@
-import ./fixtures { as_flag }
+import ./fixtures { as_flag, charges }
+import ./register { read_register }
+import ./sheet { lines_of }
 
 fn read_back(line: Str) -> Text {
   var marks = List<Mark>()
@@ -25,9 +27,47 @@ test "the wing and the floor come from the number, unless they're given" {
   expect read_back("101, ground floor, 300 sq ft") == "101 () wing= floor=0 area=300.00"
 }
 
+test "a flat isn't listed outside the wing that its line gives" {
+  line = each("A-G1/G2 Shah", "A-101/A Shah, 1st floor", "101, B wing", "101-B Shah")
+  expect read_back("{line}, 600 sq ft").ends_with("as in A-101, A-101A or A-G1.")
+}
+
+test "however a line gives its wing, the flat is in that wing or is flagged" {
+  (wing, door) = (each("B", "C1", "B-1"), each("101", "1203", "G1"))
+  plain: List<Text> = [
+    "{wing}-{door}",
+    "{wing}/{door}",
+    "{door}, wing {wing}",
+    "{wing}-{door} Wing Chan",
+  ]
+  var odd: List<Text> = ["{door}, {wing} wing", "{door} wing {wing}", "{door} Shah ({wing}-Wing)"]
+  for sign in ["/", "-"] {
+    for part in ["2", "A", "G2", "Guy"] { odd.push("{wing}-{door}{sign}{part}") }
+
+    if door != "G1" { odd.push("{door}{sign}{wing} Shah") }
+  }
+
+  odd.extend(["{wing}-G-1", "{wing}\u{2011}{door}", "•{wing}-{door}"])
+  for start in plain + odd {
+    listed = read_back("{start}, ground floor, 600 sq ft")
+    if plain.has(start) or not listed.starts_with("[") { expect listed.contains(" wing={wing} ") }
+  }
+}
+
+test "the first letter of a name isn't a wing" {
+  name = each("D'Souza", "D’Souza", "A. Shah", "Shah")
+  expect read_back("101-{name}, 600 sq ft") == "101 ({name}) wing= floor=1 area=600.00"
+}
+
 test "a flat can reach each limit" {
   expect read_back("A-9901, 1,00,000 sq ft, 1,00,000 taps")
     == "A-9901 () wing=A floor=99 area=100000.00 tap=100000"
+}
+
+test "a flat that's pasted with an unseen mark still pays with its wing" {
+  flats = "\u{200e}A-101, 500 sq ft, 1 parking\u{200b}\nA-102, 500 sq ft, 1 parking"
+  expect charges("Lift ₹900 shared equally among wing A", flats).values() == [450, 450]
+  expect charges("Parking ₹400 per parking space", flats).values() == [400, 400]
 }
 
 test "rows can be pasted from a spreadsheet" {
@@ -84,9 +124,52 @@ test "a bare number goes by its place among commas and tabs, but “Yes” is pa
   expect read_back("A-101\tShah\t650\tYes") == "A-101 (Shah) wing=A floor=1 area=650.00 parking=1"
 }
 
+const name_parts: List<Text> = [
+  "Shah", "Meena Shah", "A. K. Rao", "जोशी", "D'Souza (HUF)", "Noor", "2",
+]
+
+test "whatever commas a pasted name has, it's kept whole and changes nothing else" (
+  picks: List<(u8, Bool)>,
+) {
+  var name = "Anil"
+  for (pick, has_space) in picks {
+    name.add("{if has_space { ", " } else { "," }}{name_parts[Int(pick) % name_parts.size]}")
+  }
+
+  for rest in ["650", "650\t1", "1,050 sq ft\t2, rented", "650, 3 taps\tYes\tshop", "650\t"] {
+    plain = read_back("A-101\tAnil\t{rest}")
+    expect plain.starts_with("A-101 (Anil) ")
+    expect read_back("A-101\t{name}\t{rest}") == plain.replace("Anil", name)
+  }
+}
+
+test "outside a pasted name's cell, a comma still ends the name" {
+  line = each(
+    "A-101\tShah, 650 sq ft, rented",
+    "A-101, Shah, rented\t650 sq ft\t",
+    "A-101 Shah, rented, 650 sq ft\t\t",
+  )
+  expect read_back(line) == "A-101 (Shah) wing=A floor=1 area=650.00 rented=1"
+}
+
 test "details can be typed after a pasted number of spaces, but “Yes” has to be the whole cell" {
   expect read_back("A-101\tShah\t650\t2, rented").ends_with(" parking=2 rented=1")
   expect read_back("A-101\tShah\t650\tYes, two").starts_with("[Yes, two] Give the number")
+}
+
+test "a pasted parking column is billed, and a slot's number in it is flagged" {
+  rows = """
+    A-201|Iyer|650|Yes
+    A-202|Rao|650|No
+    A-203|Shah|650|2
+    A-204|Sen|650|-
+    B-101|Nair|700|P-12
+    """
+  flats = rows.replace("|", "\t")
+  paid = charges("Parking ₹400 per parking space", flats)
+  expect paid.keys() == ["A-201", "A-203"] and paid.values() == [400, 800]
+  expect read_register(lines_of(flats)).entries.map(entry => entry.outcome is :flagged(_))
+    == [false, false, false, false, true]
 }
 
 const joined_message = "This joins two flats. List it under one number, or on two lines."
@@ -126,6 +209,48 @@ test "one door is one flat, whatever digits follow it" (door: Door) {
   }
 }
 
+test "a shop isn't listed as a household named “shop”" {
+  (line, word) = each(
+    ("A-001, shop, 300 sq ft", "shop"),
+    ("A-001 Shop, 300 sq ft", "Shop"),
+    ("A-101, rented, 650 sq ft", "rented"),
+    ("B-101\tShah, rented\t700 sq ft\t1", "rented"),
+  )
+  expect read_back(line).starts_with("[{word}] Put “{word.lower_ascii()}” at the end of the line")
+}
+
+test "a shop can still be named for what it is" {
+  expect read_back("A-001, 300 sq ft, shop") == "A-001 () wing=A floor=0 area=300.00 shop=1"
+  expect read_back("A-001 Shop, 300 sq ft, shop")
+    == "A-001 (Shop) wing=A floor=0 area=300.00 shop=1"
+  expect read_back("A-001 Cake Shop, 300 sq ft") == "A-001 (Cake Shop) wing=A floor=0 area=300.00"
+}
+
+test "a flat with “shop” or “rented” in its name's place never pays a rule that excepts those" {
+  (word, other) = each(("shop", "rented"), ("rented", "shop"))
+  for said in [word, word.upper_ascii(), "{word}.", "\u{200e}{word}\u{a0}"] {
+    rows: List<Text> = [
+      "A-001 {said}, 300 sq ft",
+      "A-001 - {said}, 300 sq ft, 1 parking",
+      "A-001, {said}, 300 sq ft, {other}",
+      "A-001\t{said}, 300 sq ft",
+      "A-001\t{said}\t300\t0",
+      "A-001\t{said}, Shah\t300",
+      "A-001\tShah,{said},Rao\t300\t1",
+      "A-001\tShah, {said}\t300\t1",
+    ]
+    line = "Water ₹90 shared equally except {word}"
+    rest = "A-101, 500 sq ft\nA-102, 500 sq ft, {word}"
+    for row in rows {
+      expect (row, charges(line, "{row}\n{rest}").keys()) == (row, ["A-101"])
+
+      // Doing as the flag says lists it.
+      mended = "{row}, {word}\n{rest}"
+      expect charges("Sign ₹90 shared among {word}", mended).keys() == ["A-001", "A-102"]
+    }
+  }
+}
+
 test "a line that's in doubt is refused, and the place is pointed out" {
   (line, problem) = each(
     ("Shah, 650 sq ft", "[Shah] Begin with the flat's number"),
@@ -152,81 +277,4 @@ test "a line that's in doubt is refused, and the place is pointed out" {
 
 test "no line makes it panic" (start: Text, rest: Text) {
   expect read_back("{start}{each("", "A-101 ", "7, 650 sq ft, ")}{rest}") != ""
-}
-
-test "a flat isn't listed outside the wing that its line gives" {
-  line = each("A-G1/G2 Shah", "A-101/A Shah, 1st floor", "101, B wing", "101-B Shah")
-  expect read_back("{line}, 600 sq ft").ends_with("as in A-101, A-101A or A-G1.")
-}
-
-test "however a line gives its wing, the flat is in that wing or is flagged" {
-  (wing, door) = (each("B", "C1", "B-1"), each("101", "1203", "G1"))
-  plain: List<Text> = [
-    "{wing}-{door}",
-    "{wing}/{door}",
-    "{door}, wing {wing}",
-    "{wing}-{door} Wing Chan",
-  ]
-  var odd: List<Text> = ["{door}, {wing} wing", "{door} wing {wing}", "{door} Shah ({wing}-Wing)"]
-  for sign in ["/", "-"] {
-    for part in ["2", "A", "G2", "Guy"] { odd.push("{wing}-{door}{sign}{part}") }
-
-    if door != "G1" { odd.push("{door}{sign}{wing} Shah") }
-  }
-
-  odd.extend(["{wing}-G-1", "{wing}\u{2011}{door}", "•{wing}-{door}"])
-  for start in plain + odd {
-    listed = read_back("{start}, ground floor, 600 sq ft")
-    if plain.has(start) or not listed.starts_with("[") { expect listed.contains(" wing={wing} ") }
-  }
-}
-
-test "the first letter of a name isn't a wing" {
-  name = each("D'Souza", "D’Souza", "A. Shah", "Shah")
-  expect read_back("101-{name}, 600 sq ft") == "101 ({name}) wing= floor=1 area=600.00"
-}
-
-const name_parts: List<Text> = [
-  "Shah", "Meena Shah", "A. K. Rao", "जोशी", "D'Souza (HUF)", "Noor", "2",
-]
-
-test "whatever commas a pasted name has, it's kept whole and changes nothing else" (
-  picks: List<(u8, Bool)>,
-) {
-  var name = "Anil"
-  for (pick, has_space) in picks {
-    name.add("{if has_space { ", " } else { "," }}{name_parts[Int(pick) % name_parts.size]}")
-  }
-
-  for rest in ["650", "650\t1", "1,050 sq ft\t2, rented", "650, 3 taps\tYes\tshop", "650\t"] {
-    plain = read_back("A-101\tAnil\t{rest}")
-    expect plain.starts_with("A-101 (Anil) ")
-    expect read_back("A-101\t{name}\t{rest}") == plain.replace("Anil", name)
-  }
-}
-
-test "outside a pasted name's cell, a comma still ends the name" {
-  line = each(
-    "A-101\tShah, 650 sq ft, rented",
-    "A-101, Shah, rented\t650 sq ft\t",
-    "A-101 Shah, rented, 650 sq ft\t\t",
-  )
-  expect read_back(line) == "A-101 (Shah) wing=A floor=1 area=650.00 rented=1"
-}
-
-test "a shop isn't listed as a household named “shop”" {
-  (line, word) = each(
-    ("A-001, shop, 300 sq ft", "shop"),
-    ("A-001 Shop, 300 sq ft", "Shop"),
-    ("A-101, rented, 650 sq ft", "rented"),
-    ("B-101\tShah, rented\t700 sq ft\t1", "rented"),
-  )
-  expect read_back(line).starts_with("[{word}] Put “{word.lower_ascii()}” at the end of the line")
-}
-
-test "a shop can still be named for what it is" {
-  expect read_back("A-001, 300 sq ft, shop") == "A-001 () wing=A floor=0 area=300.00 shop=1"
-  expect read_back("A-001 Shop, 300 sq ft, shop")
-    == "A-001 (Shop) wing=A floor=0 area=300.00 shop=1"
-  expect read_back("A-001 Cake Shop, 300 sq ft") == "A-001 (Cake Shop) wing=A floor=0 area=300.00"
 }

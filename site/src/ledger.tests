@@ -1,6 +1,4 @@
 import ./fixtures { charges, flag, small_building }
-import ./register { read_register }
-import ./sheet { lines_of }
 
 const month: List<Text> = [
   "# January",
@@ -128,56 +126,5 @@ test "when flats are the payers, it doesn't matter how many things they have" {
 
   for who in ["parking spaces", "A-101 plus parking"] {
     expect charges("Gate ₹200 shared equally except {who}", flats).keys() == ["A-103"]
-  }
-}
-
-test "a pasted parking column is billed, and a slot's number in it is flagged" {
-  rows = """
-    A-201|Iyer|650|Yes
-    A-202|Rao|650|No
-    A-203|Shah|650|2
-    A-204|Sen|650|-
-    B-101|Nair|700|P-12
-    """
-  flats = rows.replace("|", "\t")
-  parking = charges("Parking ₹400 per parking space", flats)
-  expect parking.keys() == ["A-201", "A-203"] and parking.values() == [400, 800]
-  expect read_register(lines_of(flats)).entries.map(entry => entry.outcome is :flagged(_))
-    == [false, false, false, false, true]
-}
-
-test "a flat with two ACs pays for both" {
-  flats = "A-101, 500 sq ft, 1 AC\nA-102, 500 sq ft, 2 ACs"
-  expect charges("Power ₹300 per AC", flats).values() == [300, 600]
-}
-
-test "a flat that's pasted with an unseen mark still pays with its wing" {
-  flats = "\u{200e}A-101, 500 sq ft, 1 parking\u{200b}\nA-102, 500 sq ft, 1 parking"
-  expect charges("Lift ₹900 shared equally among wing A", flats).values() == [450, 450]
-  expect charges("Parking ₹400 per parking space", flats).values() == [400, 400]
-}
-
-test "a flat with “shop” or “rented” in its name's place never pays a rule that excepts those" {
-  (word, other) = each(("shop", "rented"), ("rented", "shop"))
-  for said in [word, word.upper_ascii(), "{word}.", "\u{200e}{word}\u{a0}"] {
-    rows: List<Text> = [
-      "A-001 {said}, 300 sq ft",
-      "A-001 - {said}, 300 sq ft, 1 parking",
-      "A-001, {said}, 300 sq ft, {other}",
-      "A-001\t{said}, 300 sq ft",
-      "A-001\t{said}\t300\t0",
-      "A-001\t{said}, Shah\t300",
-      "A-001\tShah,{said},Rao\t300\t1",
-      "A-001\tShah, {said}\t300\t1",
-    ]
-    line = "Water ₹90 shared equally except {word}"
-    rest = "A-101, 500 sq ft\nA-102, 500 sq ft, {word}"
-    for row in rows {
-      expect (row, charges(line, "{row}\n{rest}").keys()) == (row, ["A-101"])
-
-      // Doing as the flag says lists it.
-      mended = "{row}, {word}\n{rest}"
-      expect charges("Sign ₹90 shared among {word}", mended).keys() == ["A-001", "A-102"]
-    }
   }
 }

@@ -22,3 +22,8 @@ test "one of a thing and several of it are counted together, and written back as
     expect Measure.feature(one).describe(2) == "2 {several}"
   }
 }
+
+test "a flat with two ACs pays for both" {
+  flats = "A-101, 500 sq ft, 1 AC\nA-102, 500 sq ft, 2 ACs"
+  expect charges("Power ₹300 per AC", flats).values() == [300, 600]
+}
