@@ -8,7 +8,7 @@ fn read(text: Str, flats: Str = three_flats) -> Accounts {
 }
 
 fn flagged_lines(accounts: Accounts) -> List<Int> {
-  accounts.lines.filter(entry => entry.outcome is :flagged(_)).map(entry => entry.line)
+  accounts.lines.filter(line => line.outcome is :flagged(_)).map(line => line.number)
 }
 
 test "the first interest line that can be read is the only one that counts" {
@@ -16,7 +16,7 @@ test "the first interest line that can be read is the only one that counts" {
     "Interest 21%\n# Agreed at the AGM\nInterest 9% a year for 1 month\n\nInterest 9% a year for 1 month"
   )
   expect flagged_lines(accounts) == [0, 4]
-  expect accounts.interest_line?.line == 2
+  expect accounts.interest_line?.number == 2
 }
 
 test "a flat whose line is flagged has no account, but one that's listed twice keeps its own" {

@@ -1,4 +1,5 @@
 // What the treasurer is looking at. The editor, the building and the preview all follow it.
+import ./accounts { posting_on }
 import ./books
 import ./history { Way }
 import ./sheet { Part, lines_of }
@@ -35,16 +36,18 @@ pub live expense = if @section is :flats | :accounts {
   books.ledger.expense_on(@expense_line)
 }
 
-pub live entry = if @section == :flats { books.register.entry_on(@flat_line) } else { none }
+pub live entry = if @section == :flats { books.register.line(@flat_line) } else { none }
 
 pub live account_entry = if @section == :accounts {
-  books.accounts.entry_on(@account_line)
+  books.accounts.line(@account_line)
 } else {
   none
 }
 
+pub live posting = if @account_entry is some(line) { posting_on(line) } else { none }
+
 pub live listed_flat = match @entry?.outcome {
-  some(:listed(position)) => books.register.flats.get(position)
+  some(:accepted(position)) => books.register.flats.get(position)
   else => none
 }
 
@@ -78,7 +81,7 @@ pub fn point_at_flat(line: Int) {
 
 pub fn point_at_account(line: Int) {
   @account_line = line
-  if @account_entry?.posting() is some(posting) { choose_flat(posting.flat) }
+  if @posting is some(posting) { choose_flat(posting.flat) }
 }
 
 pub fn choose_flat(name: Str) {

@@ -1,6 +1,6 @@
 // A household's bill, in which each charge opens to show how it was worked out.
 import icons { Icon }
-import ./accounts { AccountLine }
+import ./accounts { AccountLine, terms_on }
 import ./attention
 import ./books
 import ./coloring { cut_up }
@@ -25,7 +25,7 @@ pub view OpenBill(position: Size) {
         <OpeningRow
           title={charge.title}
           amount={charge.amount}
-          is_current={charge.line == attention.expense?.line}
+          is_current={charge.line == attention.expense?.line.number}
           on.toggle={attention.explain_charge(charge.line, value)}
         >
           <Working charge={charge} position={position}/>
@@ -36,8 +36,8 @@ pub view OpenBill(position: Size) {
       <OpeningRow
         title={new_interest}
         amount={statement.interest()}
-        is_current={rule.line == attention.account_entry?.line}
-        on.toggle={attention.explain_interest(rule.line, value)}
+        is_current={rule.number == attention.account_entry?.number}
+        on.toggle={attention.explain_interest(rule.number, value)}
       >
         <InterestWorking statement={statement} rule={rule}/>
       </OpeningRow>
@@ -75,13 +75,13 @@ pub view PrintedBill(bill: Bill, position: Size) {
         explanation = explain(books.ledger, charge.line, position) else continue
         <li class="printed">
           <Row title={charge.title} amount={in_figures(charge.amount)}/>
-          <small>{expense.sentence}</small>
+          <small>{expense.line.text}</small>
           <small>{explanation.working}</small>
         </li>
       }
     }
     view interest(rule) {
-      terms = rule.terms() else return
+      terms = terms_on(rule) else return
       <li class="printed">
         <Row title={new_interest} amount={in_figures(statement.interest())}/>
         <small>{interest_basis(statement)}</small>
@@ -138,7 +138,7 @@ view Working(charge: Charge, position: Size) {
 
   <div class="explanation">
     <blockquote>
-      <Pieces pieces={cut_up(expense.sentence, expense.marks)}/>
+      <Pieces pieces={cut_up(expense.line.text, expense.line.marks)}/>
     </blockquote>
     <p>{explanation.who}</p>
     if explanation.others_capped != "" { <p>{explanation.others_capped}</p> }
@@ -154,16 +154,16 @@ view Working(charge: Charge, position: Size) {
 }
 
 view InterestWorking(statement: Statement, rule: AccountLine) {
-  terms = rule.terms() else return
+  terms = terms_on(rule) else return
 
   <div class="explanation">
-    <blockquote><Pieces pieces={cut_up(rule.sentence, rule.marks)}/></blockquote>
+    <blockquote><Pieces pieces={cut_up(rule.text, rule.marks)}/></blockquote>
     <p>{interest_basis(statement)}</p>
     <p class="working">{interest_working(statement, terms)}</p>
     <div class="check">
       <p><Icon name={icons.check}/>" Old interest and this period's charges bear none."</p>
-      <button type="button" class="link" on.click={attention.edit_account(rule.line)}>
-        "Edit line {rule.line + 1}"
+      <button type="button" class="link" on.click={attention.edit_account(rule.number)}>
+        "Edit line {rule.number + 1}"
       </button>
     </div>
   </div>

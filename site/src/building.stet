@@ -8,7 +8,7 @@ import ./money { in_figures }
 
 pub view Building() {
   live wings = towers(books.ledger.flats)
-  live lit = if attention.account_entry?.posting() is some(posting) {
+  live lit = if attention.posting is some(posting) {
     light_one(posting.flat, books.ledger.flats)
   } else {
     lights(attention.expense, books.ledger.flats)

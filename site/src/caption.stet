@@ -7,8 +7,8 @@ import ./wording { describe_flat, describe_posting, describe_split, describe_ter
 pub view Caption() {
   <div class="caption" role="status">
     if attention.expense is some(expense) {
-      match expense.outcome {
-        :billed(split) => <Said
+      match expense.line.outcome {
+        :accepted(split) => <Said
           title={expense.title()}
           text={describe_split(split, books.ledger.flats)}
         />
@@ -20,11 +20,11 @@ pub view Caption() {
       <Said title="Flat {flat.name}" text={describe_flat(flat)}/>
     } else if attention.account_entry is some(entry) {
       match entry.outcome {
-        :counted(:posting(posting)) => <Said
+        :accepted(:posting(posting)) => <Said
           title="Flat {posting.flat}"
           text={describe_posting(posting)}
         />
-        :counted(:terms(terms)) => <Said
+        :accepted(:terms(terms)) => <Said
           title="Interest"
           text="{describe_terms(terms)}, on each flat's arrears less any advance."
         />

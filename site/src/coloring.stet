@@ -2,10 +2,11 @@
 import ./accounts { Accounts }
 import ./flat { floor_name }
 import ./ledger { Ledger }
+import ./line { Line, verdict }
 import ./money { in_figures }
-import ./reader { Mark, Problem, Role }
+import ./reader { Mark, Role }
 import ./register { Register }
-import ./sheet { lines_of }
+import ./sheet { Part, lines_of }
 import ./wording { describe_rate }
 
 pub data Piece { text: Text, role: Role? = none }
@@ -15,60 +16,52 @@ pub type Status = remark | understood | flagged
 pub data ColoredLine { pieces: List<Piece>, status: Status = :remark, note: Text = "" }
 
 pub fn color_expenses(text: Str, ledger: Ledger) -> List<ColoredLine> {
-  var colored = lines_of(text).map(line => as_remark(line))
+  var colored = as_remarks(text)
   for expense in ledger.expenses {
-    colored[expense.line] = match expense.outcome {
-      :billed(split) => as_understood(expense.sentence, expense.marks, in_figures(split.total))
-      :flagged(problem) => as_flagged(expense.sentence, expense.marks, problem)
-    }
+    color(edit colored, :expenses, expense.line, split => in_figures(split.total))
   }
 
   colored
 }
 
 pub fn color_flats(text: Str, register: Register) -> List<ColoredLine> {
-  lines = lines_of(text)
-  var colored = lines.map(line => as_remark(line))
-  for entry in register.entries {
-    line = lines[entry.line]
-    colored[entry.line] = match entry.outcome {
-      :listed(at) =>
-        as_understood(line, entry.marks, "{floor_name(register.flats[at].floor)} floor")
-      :flagged(problem) => as_flagged(line, entry.marks, problem)
-    }
+  var colored = as_remarks(text)
+  for line in register.lines {
+    color(edit colored, :flats, line, at => "{floor_name(register.flats[at].floor)} floor")
   }
 
   colored
 }
 
 pub fn color_accounts(text: Str, accounts: Accounts) -> List<ColoredLine> {
-  var colored = lines_of(text).map(line => as_remark(line))
-  for entry in accounts.lines {
-    (line, marks) = (entry.sentence, entry.marks)
-    colored[entry.line] = match entry.outcome {
-      :counted(:posting(posting)) => as_understood(line, marks, in_figures(posting.amount))
-      :counted(:terms(terms)) => as_understood(line, marks, describe_rate(terms))
-      :flagged(problem) => as_flagged(line, marks, problem, note: "Not counted")
-    }
+  var colored = as_remarks(text)
+  for line in accounts.lines {
+    color(edit colored, :accounts, line, meaning => match meaning {
+      :posting(posting) => in_figures(posting.amount)
+      :terms(terms) => describe_rate(terms)
+    })
   }
 
   colored
 }
 
-fn as_remark(line: Str) -> ColoredLine { ColoredLine { pieces: [Piece { text: line }] } }
-
-fn as_understood(line: Str, marks: [Mark], note: Str) -> ColoredLine {
-  ColoredLine { pieces: cut_up(line, marks), status: :understood, note }
+fn as_remarks(text: Str) -> List<ColoredLine> {
+  lines_of(text).map(line => ColoredLine { pieces: [Piece { text: line }] })
 }
 
-fn as_flagged(
-  line: Str,
-  take marks: List<Mark>,
-  problem: Problem,
-  note: Str = "Not billed",
-) -> ColoredLine {
-  marks.push(Mark { role: :mistake, span: problem.span })
-  ColoredLine { pieces: cut_up(line, marks), status: :flagged, note }
+fn color<T>(edit colored: List<ColoredLine>, part: Part, line: Line<T>, note: fn(T) -> Text) {
+  colored[line.number] = match line.outcome {
+    :accepted(value) => ColoredLine {
+      pieces: cut_up(line.text, line.marks),
+      status: :understood,
+      note: note(value),
+    }
+    :flagged(problem) => ColoredLine {
+      pieces: cut_up(line.text, line.marks + [Mark { role: :mistake, span: problem.span }]),
+      status: :flagged,
+      note: verdict(part),
+    }
+  }
 }
 
 // Where marks overlap, the later one wins.

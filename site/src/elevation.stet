@@ -33,14 +33,14 @@ pub fn lights(expense: Expense?, flats: [Flat]) -> List<Light> {
   // A flat is lit just if it pays, and shows its own share.
   claim result.size == flats.size
   claim every at, flat in flats {
-    if expense?.outcome is some(:billed(split)) and split.rule.weight(flat) > 0 {
+    if expense?.line.outcome is some(:accepted(split)) and split.rule.weight(flat) > 0 {
       result[at] is :paying(share, _) and split.shares.get(at) == share
     } else {
       result[at] is not :paying(_, _)
     }
   }
 
-  some(:billed(split)) = expense?.outcome else {
+  some(:accepted(split)) = expense?.line.outcome else {
     payers = copy expense?.gist.payers
     return flats.map(flat => if payers?.covers(flat) == true { Light.unpriced } else { Light.off })
   }

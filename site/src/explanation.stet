@@ -132,7 +132,7 @@ proof fn extras_are_counted(shares: [Rupees], floors: [Int]) {
 // Returns none if nothing is billed on that line.
 pub fn explain(ledger: Ledger, line: Int, position: Size) -> Explanation? {
   expense = try ledger.expense_on(line)
-  :billed(split) = expense.outcome else return none
+  :accepted(split) = expense.line.outcome else return none
   (rule, flat) = (split.rule, ledger.flats[position])
   reckoning = reckon(split, ledger.flats, position)
   payer_count = reckoning.payer_count

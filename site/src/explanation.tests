@@ -126,11 +126,12 @@ test "a household with a calculator gets what its explanation says" (amount: Amo
   ])
   bills = ledger.bills()
   for expense in ledger.expenses {
-    charges =
-      bills.filter_map(bill => bill.charges.first_where(charge => charge.line == expense.line))
+    charges = bills.filter_map(
+      bill => bill.charges.first_where(charge => charge.line == expense.line.number)
+    )
     var said_left_over = List<i128>(), takers = 0
     for position, bill in bills {
-      charge = bill.charges.first_where(charge => charge.line == expense.line) else continue
+      charge = bill.charges.first_where(charge => charge.line == expense.line.number) else continue
       said = explain(ledger, charge.line, position) else panic("a charge has an explanation")
       (rounded_down, is_even) = check_working(said.working)
       expect said.rounding.starts_with("It comes out even") == is_even
@@ -140,7 +141,7 @@ test "a household with a calculator gets what its explanation says" (amount: Amo
       if said.rounding.starts_with("Rounding every share down") {
         takes_one = said.rounding.contains("takes one")
         expect charge.amount.units == rounded_down + Int(takes_one)
-        expect said.rounding.contains("listed first") == expense.sentence.contains("equally")
+        expect said.rounding.contains("listed first") == expense.line.text.contains("equally")
         takers += Int(takes_one)
         said_left_over.push(numbers_in(said.rounding)[0])
       }

@@ -21,7 +21,7 @@ pub fn as_spreadsheet(ledger: Ledger, register: Register, accounts: Accounts) ->
   }
 
   for expense in ledger.expenses {
-    :billed(split) = expense.outcome else continue
+    :accepted(split) = expense.line.outcome else continue
     headings.push(expense.title())
     totals.push(split.total.text())
     for position, share in split.shares { rows[position].push(share.text()) }
@@ -66,18 +66,18 @@ fn AccountColumn.amount(self, statement: Statement) -> Rupees {
 fn flagged_rows(ledger: Ledger, register: Register, accounts: Accounts) -> List<List<Text>> {
   var rows = List<List<Text>>()
   for expense in ledger.expenses {
-    :flagged(problem) = expense.outcome else continue
-    rows.push(["Not billed", expense.sentence, problem.message])
+    :flagged(problem) = expense.line.outcome else continue
+    rows.push(["Not billed", expense.line.text, problem.message])
   }
 
-  for entry in register.entries {
+  for entry in register.lines {
     :flagged(problem) = entry.outcome else continue
-    rows.push(["Not billed", "Line {entry.line + 1} of the flats", problem.message])
+    rows.push(["Not billed", "Line {entry.number + 1} of the flats", problem.message])
   }
 
   for entry in accounts.lines {
     :flagged(problem) = entry.outcome else continue
-    rows.push(["Not counted", entry.sentence, problem.message])
+    rows.push(["Not counted", entry.text, problem.message])
   }
 
   rows

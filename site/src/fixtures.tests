@@ -39,7 +39,7 @@ pub fn as_flag(line: Str, problem: Problem) -> Text {
 }
 
 pub fn flag(line: Str, flats: Str = example_sheet.flats) -> Text {
-  :flagged(problem) = ledger_of(line, flats).expenses[0].outcome else return "billed"
+  :flagged(problem) = ledger_of(line, flats).expenses[0].line.outcome else return "billed"
   as_flag(line, problem)
 }
 

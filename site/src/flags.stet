@@ -12,30 +12,30 @@ pub view Flags() {
       " {books.flagged_count.with_noun("line is", "lines are")} not in the bills"
     </h3>
     <ul>
-      for expense in books.ledger.expenses {
-        :flagged(problem) = expense.outcome else continue
+      for expense in books.ledger.expenses key expense.line.number {
+        :flagged(problem) = expense.line.outcome else continue
         amount = expense.gist.total.map(total => in_figures(total)) else ""
         <Flag
           title={expense.title()}
           amount={amount}
           reason={problem.message}
-          on.open={attention.edit_expense(expense.line)}
+          on.open={attention.edit_expense(expense.line.number)}
         />
       }
-      for entry in books.register.entries {
+      for entry in books.register.lines {
         :flagged(problem) = entry.outcome else continue
         <Flag
-          title="Line {entry.line + 1} of the flats"
+          title="Line {entry.number + 1} of the flats"
           reason={problem.message}
-          on.open={attention.edit_flat(entry.line)}
+          on.open={attention.edit_flat(entry.number)}
         />
       }
       for entry in books.accounts.lines {
         :flagged(problem) = entry.outcome else continue
         <Flag
-          title="Line {entry.line + 1} of the accounts"
+          title="Line {entry.number + 1} of the accounts"
           reason={problem.message}
-          on.open={attention.edit_account(entry.line)}
+          on.open={attention.edit_account(entry.number)}
         />
       }
     </ul>

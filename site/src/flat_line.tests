@@ -168,7 +168,7 @@ test "a pasted parking column is billed, and a slot's number in it is flagged" {
   flats = rows.replace("|", "\t")
   paid = charges("Parking ₹400 per parking space", flats)
   expect paid.keys() == ["A-201", "A-203"] and paid.values() == [400, 800]
-  expect read_register(lines_of(flats)).entries.map(entry => entry.outcome is :flagged(_))
+  expect read_register(lines_of(flats)).lines.map(line => line.outcome is :flagged(_))
     == [false, false, false, false, true]
 }
 

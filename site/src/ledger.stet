@@ -1,5 +1,6 @@
 // Turns the sentences into expenses, and the expenses into a bill for every flat.
 import ./flat { Flat }
+import ./line { Line, Outcome }
 import ./money { Rupees, in_figures }
 import ./payers { lets_a_flat_off }
 import ./reader { Mark, Problem, Role, Span, is_remark }
@@ -7,16 +8,15 @@ import ./sentence { Gist, read_sentence }
 import ./sharing { Rule, Split, can_be_billed, is_sound, share }
 import ./title { belongs_in_accounts, excepts_flats, mentions_wing }
 
-pub type Outcome = billed(Split) | flagged(Problem)
-
-// Lines count from 0.
-pub data Expense { key line: Int, sentence: Text, marks: List<Mark>, gist: Gist, outcome: Outcome }
+pub data Expense { line: Line<Split>, gist: Gist }
 
 pub type Ledger { pub readonly flats: List<Flat>, pub readonly expenses: List<Expense> }
-  claim every expense in @expenses { is_accounted_for(expense.sentence, expense.outcome, @flats) }
+  claim every expense in @expenses {
+    is_accounted_for(expense.line.text, expense.line.outcome, @flats)
+  }
   // A line's number points to just one expense.
   claim every later, expense in @expenses {
-    every earlier in 0..later { @expenses[earlier].line < expense.line }
+    every earlier in 0..later { @expenses[earlier].line.number < expense.line.number }
   }
 
 // The rule that a sentence states, if it can be read. It's for claims, which can't edit a Gist.
@@ -27,9 +27,9 @@ fn rule_in(sentence: Str, flats: [Flat]) -> Rule? {
 
 // An expense is flagged only if its sentence can't be read, or its rule can't be billed. Otherwise
 // some flat pays it, and it's shared out fairly by the very rule that was read.
-spec fn is_accounted_for(sentence: Str, outcome: Outcome, flats: [Flat]) -> Bool {
+spec fn is_accounted_for(sentence: Str, outcome: Outcome<Split>, flats: [Flat]) -> Bool {
   rule = rule_in(sentence, flats) else return outcome is :flagged(_)
-  :billed(split) = outcome else return not can_be_billed(rule, flats)
+  :accepted(split) = outcome else return not can_be_billed(rule, flats)
   split.rule == rule
     and rule.payers.fits(flats)
     and can_be_billed(rule, flats)
@@ -38,8 +38,8 @@ spec fn is_accounted_for(sentence: Str, outcome: Outcome, flats: [Flat]) -> Bool
 }
 
 // A wing's expense is only billed by a rule that names a wing or a flat, or that covers every flat.
-spec fn says_which_wing(title: Str, outcome: Outcome, flats: [Flat]) -> Bool {
-  :billed(split) = outcome else return true
+spec fn says_which_wing(title: Str, outcome: Outcome<Split>, flats: [Flat]) -> Bool {
+  :accepted(split) = outcome else return true
   payers = split.rule.payers
   not mentions_wing(title, flats)
     or payers.names_wing_or_flat()
@@ -47,8 +47,8 @@ spec fn says_which_wing(title: Str, outcome: Outcome, flats: [Flat]) -> Bool {
 }
 
 // An expense whose name lets some flats off is only billed by a rule that does let a flat off.
-spec fn makes_its_exception(title: Str, outcome: Outcome, flats: [Flat]) -> Bool {
-  :billed(split) = outcome else return true
+spec fn makes_its_exception(title: Str, outcome: Outcome<Split>, flats: [Flat]) -> Bool {
+  :accepted(split) = outcome else return true
   payers = split.rule.payers
   not excepts_flats(title, flats)
     or any flat in flats { payers.includes(flat) and payers.excepts(flat) }
@@ -56,37 +56,37 @@ spec fn makes_its_exception(title: Str, outcome: Outcome, flats: [Flat]) -> Bool
 
 pub fn Ledger.new(take flats: List<Flat>, lines: [Text]) -> Ledger {
   // No line is dropped or counted twice, whatever it says.
-  claim result.expenses.map(expense => expense.sentence)
+  claim result.expenses.map(expense => expense.line.text)
     == lines.filter(text => not is_remark(text))
-  claim every expense in result.expenses { lines.get(expense.line) == expense.sentence }
+  claim every expense in result.expenses { lines.get(expense.line.number) == expense.line.text }
   claim identical(result.flats, flats)
 
   // No flat pays for another wing's expense unless the sentence asks for that.
   claim every expense in result.expenses {
-    says_which_wing(expense.gist.title.text, expense.outcome, flats)
+    says_which_wing(expense.gist.title.text, expense.line.outcome, flats)
   }
 
   claim every expense in result.expenses {
-    makes_its_exception(expense.gist.title.text, expense.outcome, flats)
+    makes_its_exception(expense.gist.title.text, expense.line.outcome, flats)
   }
 
   // A payment or a refund that's named as just that is never billed as a charge.
   claim every expense in result.expenses {
-    expense.outcome is :flagged(_) or not belongs_in_accounts(expense.gist.title.text)
+    expense.line.outcome is :flagged(_) or not belongs_in_accounts(expense.gist.title.text)
   }
 
   var expenses = List<Expense>()
-  for line, sentence in lines {
+  for number, sentence in lines {
     if is_remark(sentence) { continue }
     var gist = Gist {}, marks = List<Mark>()
     outcome = settle(sentence, flats, edit gist, edit marks)
-    expenses.push(Expense { line, sentence, marks, gist, outcome })
+    expenses.push(Expense { line: Line { number, text: sentence, marks, outcome }, gist })
   }
 
   Ledger { flats, expenses }
 }
 
-fn settle(sentence: Str, flats: [Flat], edit gist: Gist, edit marks: List<Mark>) -> Outcome {
+fn settle(sentence: Str, flats: [Flat], edit gist: Gist, edit marks: List<Mark>) -> Outcome<Split> {
   proved require gist == Gist {} and marks.is_empty()
   claim is_accounted_for(sentence, result, flats)
   claim says_which_wing(gist.title.text, result, flats)
@@ -101,7 +101,7 @@ fn settle(sentence: Str, flats: [Flat], edit gist: Gist, edit marks: List<Mark>)
   sharing = share(rule, flats)
   at_fault: Role = if sharing is :cap_too_low { :cap } else { :payers }
   message: Text = match take sharing {
-    :split(split) => return :billed(split)
+    :split(split) => return :accepted(split)
     :matches_no_flat => "No flat matches this, so nobody is billed for it."
     :nothing_to_measure =>
       "None of these flats has any {rule.measure.units()}, so nobody is billed."
@@ -120,15 +120,15 @@ fn cap_too_low(rule: Rule, flats: [Flat]) -> Text {
 }
 
 pub fn Expense.title(self) -> Text {
-  if @gist.title.text == "" { "Line {@line + 1}" } else { @gist.title.text }
+  if @gist.title.text == "" { "Line {@line.number + 1}" } else { @gist.title.text }
 }
 
 pub fn Expense.billed_total(self) -> Rupees {
-  if @outcome is :billed(split) { split.total } else { 0 }
+  if @line.outcome is :accepted(split) { split.total } else { 0 }
 }
 
 spec fn Expense.share_of(self, position: Int) -> Int {
-  if @outcome is :billed(split) and 0 <= position < split.shares.size {
+  if @line.outcome is :accepted(split) and 0 <= position < split.shares.size {
     split.shares[position].units
   } else {
     0
@@ -136,7 +136,7 @@ spec fn Expense.share_of(self, position: Int) -> Int {
 }
 
 spec fn Expense.is_paid_by(self, flat: Flat) -> Bool {
-  @outcome is :billed(split) and split.rule.weight(flat) > 0
+  @line.outcome is :accepted(split) and split.rule.weight(flat) > 0
 }
 
 pub fn Ledger.billed_total(self) -> Rupees {
@@ -147,19 +147,19 @@ pub fn Ledger.billed_total(self) -> Rupees {
 
 pub fn Ledger.expense_on(self, line: Int) -> Expense? {
   claim every expense in @expenses {
-    if expense.line == line { result == expense }
+    if expense.line.number == line { result == expense }
   }
 
-  claim (result is none) == every expense in @expenses { expense.line != line }
+  claim (result is none) == every expense in @expenses { expense.line.number != line }
 
-  @expenses.first_where(expense => expense.line == line)
+  @expenses.first_where(expense => expense.line.number == line)
 }
 
 pub fn Ledger.flagged(self) -> List<Expense> {
   // Whatever isn't billed is among these.
-  claim result == @expenses.filter(expense => expense.outcome is not :billed(_))
+  claim result == @expenses.filter(expense => expense.line.outcome is not :accepted(_))
 
-  @expenses.filter(expense => expense.outcome is :flagged(_))
+  @expenses.filter(expense => expense.line.outcome is :flagged(_))
 }
 
 // A charge keeps the line of its rule, so that it can be traced back.
@@ -174,7 +174,7 @@ pub fn Ledger.bill(self, position: Size) -> Bill {
   claim result.total.units == @expenses.sum(expense => expense.share_of(position))
   claim every charge in result.charges {
     any expense in @expenses {
-      expense.line == charge.line and expense.share_of(position) == charge.amount.units
+      expense.line.number == charge.line and expense.share_of(position) == charge.amount.units
     }
   }
 
@@ -182,12 +182,13 @@ pub fn Ledger.bill(self, position: Size) -> Bill {
   claim result.charges.map(charge => charge.line)
     == @expenses
       .filter(expense => expense.is_paid_by(@flats[position]))
-      .map(expense => expense.line)
+      .map(expense => expense.line.number)
 
   // No charge is over the cap of its line.
   claim every charge in result.charges {
     every expense in @expenses {
-      if expense.line == charge.line and rule_in(expense.sentence, @flats)?.cap is some(cap) {
+      if expense.line.number == charge.line
+          and rule_in(expense.line.text, @flats)?.cap is some(cap) {
         charge.amount <= cap
       }
     }
@@ -195,25 +196,25 @@ pub fn Ledger.bill(self, position: Size) -> Bill {
 
   // A line that excepts the flat never appears on its bill.
   claim every expense in @expenses {
-    if expense.outcome is :billed(split) and split.rule.payers.excepts(@flats[position]) {
-      every charge in result.charges { charge.line != expense.line }
+    if expense.line.outcome is :accepted(split) and split.rule.payers.excepts(@flats[position]) {
+      every charge in result.charges { charge.line != expense.line.number }
     }
   }
 
   // Nor does one that has its number after "except", whatever other words go with that.
   claim every expense in @expenses {
-    if expense.outcome is :billed(split)
+    if expense.line.outcome is :accepted(split)
         and (any group in split.rule.payers.excepted { group.names(@flats[position]) }) {
-      every charge in result.charges { charge.line != expense.line }
+      every charge in result.charges { charge.line != expense.line.number }
     }
   }
 
   flat = @flats[position]
   var charges = List<Charge>()
   for expense in @expenses {
-    if expense.outcome is :billed(split) and split.rule.weight(flat) > 0 {
+    if expense.line.outcome is :accepted(split) and split.rule.weight(flat) > 0 {
       charges.push(Charge {
-        line: expense.line,
+        line: expense.line.number,
         title: expense.title(),
         amount: split.shares[position],
       })

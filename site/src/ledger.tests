@@ -25,14 +25,15 @@ test "a bill has just the charges that its flat pays, each with its rule's line"
 test "two lines that say the same are both billed, and each charge leads to its own" {
   ledger = Ledger(small_building, ["Gate ₹60 shared equally", "", "Gate ₹60 shared equally"])
   expect ledger.bill(0).charges.map(charge => (charge.line, charge.amount)) == [(0, 10), (2, 10)]
-  expect ledger.expense_on(2)?.line == 2 and ledger.expense_on(1) is none
+  expect ledger.expense_on(2)?.line.number == 2 and ledger.expense_on(1) is none
 }
 
 test "an expense that matches no flat is flagged with its amount, and so is one that can't be read" {
   [terrace, pump] = Ledger(small_building, month).flagged() else panic("two are flagged")
   expect (terrace.title(), terrace.gist.total) == ("Terrace", 500)
-  expect terrace.outcome is :flagged(problem) and problem.message.starts_with("No flat matches")
-  expect (pump.line, pump.gist.total) == (6, none)
+  expect terrace.line.outcome is :flagged(problem)
+    and problem.message.starts_with("No flat matches")
+  expect (pump.line.number, pump.gist.total) == (6, none)
 }
 
 test "a flagged line that has no name goes by its number" {
@@ -62,11 +63,11 @@ test "no jumble of the language's own words makes it panic, or point outside the
   )
   line = start + picks.map(pick => Text(words[Int(pick) % words.size])).join(" ")
   for expense in Ledger(small_building, [line]).expenses {
-    if expense.outcome is :flagged(problem) {
+    if expense.line.outcome is :flagged(problem) {
       expect line[problem.span.start..problem.span.end] != ""
     }
 
-    for mark in expense.marks { expect line[mark.span.start..mark.span.end] != "" }
+    for mark in expense.line.marks { expect line[mark.span.start..mark.span.end] != "" }
   }
 }
 

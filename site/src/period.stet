@@ -58,7 +58,7 @@ fn reckon(sheet: Sheet) -> Reckoning {
   accounts = Accounts(register, lines_of(sheet.accounts))
   Reckoning {
     statements: draw_up(ledger.bills(), accounts),
-    interest_line: accounts.interest_line?.sentence,
+    interest_line: accounts.interest_line?.text,
     flagged_count: ledger.flagged().size + register.flagged_count() + accounts.flagged_count(),
   }
 }

@@ -9,7 +9,7 @@ test "every phrase in the phrasebook is understood" {
   sentences = (expense_phrases + cap_phrases).map(phrase => phrase.text)
     + payer_phrases.map(phrase => "Lift ₹100 shared equally among {phrase.text}")
     + payer_phrases.map(phrase => "Lift ₹100 per flat for {phrase.text}")
-  expect Ledger(flats, sentences).flagged().map(expense => expense.sentence) == []
+  expect Ledger(flats, sentences).flagged().map(expense => expense.line.text) == []
   expect read_register(flat_phrases.map(phrase => phrase.text)).flagged_count() == 0
 }
 

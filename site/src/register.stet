@@ -1,30 +1,28 @@
 // The list of flats, read a line at a time.
 import ./flat { Flat }
 import ./flat_line { read_flat }
-import ./reader { Mark, Problem, Reader, is_remark }
+import ./line { Line }
+import ./reader { Mark, Reader, is_remark }
 
-// A flat's position is its place in the register's `flats`.
-pub type Listing = listed(position: Size) | flagged(Problem)
-
-// Lines count from 0.
-pub data Entry { key line: Int, marks: List<Mark>, outcome: Listing }
+// A line that's accepted has its flat's position in the register's `flats`.
+pub type FlatLine = Line<Size>
 
 pub type Register {
   pub readonly flats: List<Flat> = [],
-  pub readonly entries: List<Entry> = [],
+  pub readonly lines: List<FlatLine> = [],
   pub readonly line_of_name: Map<Text, Int> = Map(),
 }
   // No flat is listed twice.
   claim every later, flat in @flats {
     every earlier in 0..later { @flats[earlier].name != flat.name }
   }
-  // Each flat comes from just one entry, and they're in the same order.
-  claim @entries.filter_map(entry => entry.position()) == range_list(0, @flats.size)
+  // Each flat comes from just one line, and they're in the same order.
+  claim @lines.filter_map(line => position_on(line)) == range_list(0, @flats.size)
   // The index has just the listed flats.
   claim @line_of_name.keys() == @flats.map(flat => flat.name)
 
-spec fn Entry.position(self) -> Int? {
-  if @outcome is :listed(position) { position } else { none }
+spec fn position_on(line: FlatLine) -> Int? {
+  if line.outcome is :accepted(position) { position } else { none }
 }
 
 // The flat that a line describes, if it can be read. It's for claims, which can't edit `marks`.
@@ -35,43 +33,43 @@ fn flat_in(text: Str) -> Flat? {
 
 // A line lists the flat that it describes. It's flagged only if it can't be read, or if an earlier
 // line has listed that flat.
-spec fn Register.accounts_for(self, text: Str, entry: Entry) -> Bool {
-  flat = flat_in(text) else return entry.outcome is :flagged(_)
-  match entry.outcome {
-    :listed(position) => position < @flats.size
+spec fn Register.accounts_for(self, line: FlatLine) -> Bool {
+  flat = flat_in(line.text) else return line.outcome is :flagged(_)
+  match line.outcome {
+    :accepted(position) => position < @flats.size
       and identical(@flats[position], flat)
-      and @line_of_name.get(flat.name) == entry.line
-    :flagged(_) => @line_of_name.get(flat.name) is some(earlier) and earlier < entry.line
+      and @line_of_name.get(flat.name) == line.number
+    :flagged(_) => @line_of_name.get(flat.name) is some(earlier) and earlier < line.number
   }
 }
 
-pub fn read_register(lines: [Text]) -> Register {
-  // Each line has one entry, unless it's a remark.
-  claim result.entries.map(entry => entry.line)
-    == range_list(0, lines.size).filter(line => not is_remark(lines[line]))
-  claim every entry in result.entries {
-    lines.get(entry.line) is some(text) and result.accounts_for(text, entry)
+pub fn read_register(texts: [Text]) -> Register {
+  // Each line is there once, unless it's a remark.
+  claim result.lines.map(line => line.number)
+    == range_list(0, texts.size).filter(number => not is_remark(texts[number]))
+  claim every line in result.lines {
+    texts.get(line.number) == line.text and result.accounts_for(line)
   }
 
   var register = Register {}
-  for line, text in lines {
-    invariant every _, earlier in register.line_of_name { earlier < line }
+  for number, text in texts {
+    invariant every _, earlier in register.line_of_name { earlier < number }
 
-    if not is_remark(text) { register.enter(line, text) }
+    if not is_remark(text) { register.enter(number, text) }
   }
 
   register
 }
 
-fn Register.enter(edit self, line: Int, text: Str) {
+fn Register.enter(edit self, number: Int, text: Str) {
   var marks = List<Mark>()
   flat = read_new_flat(text, @line_of_name, edit marks) catch problem {
-    @entries.push(Entry { line, marks, outcome: :flagged(problem) })
+    @lines.push(Line { number, text, marks, outcome: :flagged(problem) })
     return
   }
 
-  @line_of_name[flat.name] = line
-  @entries.push(Entry { line, marks, outcome: :listed(@flats.size) })
+  @line_of_name[flat.name] = number
+  @lines.push(Line { number, text, marks, outcome: :accepted(@flats.size) })
   @flats.push(flat)
 }
 
@@ -89,8 +87,8 @@ fn read_new_flat(text: Str, line_of_name: Map<Text, Int>, edit marks: List<Mark>
   flat
 }
 
-pub fn Register.flagged_count(self) -> Int { @entries.count(entry => entry.outcome is :flagged(_)) }
+pub fn Register.flagged_count(self) -> Int { @lines.count(line => line.outcome is :flagged(_)) }
 
-pub fn Register.entry_on(self, line: Int) -> Entry? {
-  @entries.first_where(entry => entry.line == line)
+pub fn Register.line(self, number: Int) -> FlatLine? {
+  @lines.first_where(line => line.number == number)
 }

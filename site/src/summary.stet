@@ -22,9 +22,9 @@ pub data ExpenseRow { line: Int, title: Text, method: Text, flats: Int, total: R
 pub ExpenseRow is fields.Fields
 
 fn expense_row(expense: Expense) -> ExpenseRow? {
-  :billed(split) = expense.outcome else return none
+  :accepted(split) = expense.line.outcome else return none
   ExpenseRow {
-    line: expense.line,
+    line: expense.line.number,
     title: expense.title(),
     method: describe_method(split.rule),
     flats: split.rule.payer_count(books.ledger.flats),
