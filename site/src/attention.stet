@@ -11,6 +11,12 @@ pub table Section | label: Str   | part: Part? {
   letterhead      | "Letterhead" | none
 }
 
+table section_of(part: Part) -> Section {
+  :expenses => :expenses
+  :flats    => :flats
+  :accounts => :accounts
+}
+
 pub table Document | label: Str {
   summary          | "Summary"
   bills            | "Bills"
@@ -19,10 +25,10 @@ pub table Document | label: Str {
 pub var section = Section.expenses
 pub var document = Document.summary
 
-// The line of each text that the cursor is on. The page opens on the example's lift repairs.
-pub var expense_line = 1
-pub var flat_line = 0
-pub var account_line = 0
+// The line that the cursor is on in each part. The page opens on the example's lift repairs.
+var cursors = Map.of(Part.all, part => (part, if part == :expenses { 1 } else { 0 }))
+
+pub fn cursor_in(part: Part) -> Int { @cursors.get(part) else panic("each part has a cursor") }
 
 // This is a name and not a position, so that the same bill stays open as flats are added above it.
 var chosen_flat = ""
@@ -30,23 +36,25 @@ var chosen_flat = ""
 // While this is true, the bill explains the charge or the interest whose line the cursor is on.
 pub var is_explaining = false
 
+// These three are what's under the cursor, in the part that's open. The letterhead has no lines, so
+// it goes on showing the expense.
 pub live expense = if @section is :flats | :accounts {
   none
 } else {
-  books.ledger.expense_on(@expense_line)
+  books.ledger.expense_on(cursor_in(:expenses))
 }
 
-pub live entry = if @section == :flats { books.register.line(@flat_line) } else { none }
+pub live flat_line = if @section == :flats { books.register.line(cursor_in(:flats)) } else { none }
 
-pub live account_entry = if @section == :accounts {
-  books.accounts.line(@account_line)
+pub live account_line = if @section == :accounts {
+  books.accounts.line(cursor_in(:accounts))
 } else {
   none
 }
 
-pub live posting = if @account_entry is some(line) { posting_on(line) } else { none }
+pub live posting = if @account_line is some(line) { posting_on(line) } else { none }
 
-pub live listed_flat = match @entry?.outcome {
+pub live listed_flat = match @flat_line?.outcome {
   some(:accepted(position)) => books.register.flats.get(position)
   else => none
 }
@@ -72,21 +80,16 @@ pub fn open_section(chosen: Section) { @section = chosen }
 
 pub fn open_document(chosen: Document) { @document = chosen }
 
-pub fn point_at_expense(line: Int) { @expense_line = line }
-
-pub fn point_at_flat(line: Int) {
-  @flat_line = line
-  if @listed_flat is some(flat) { @chosen_flat = flat.name }
-}
-
-pub fn point_at_account(line: Int) {
-  @account_line = line
-  if @posting is some(posting) { choose_flat(posting.flat) }
+// A line that's about one flat brings up that flat's bill.
+pub fn point_at(part: Part, line: Int) {
+  @cursors[part] = line
+  if part == :flats and @listed_flat is some(flat) { @chosen_flat = flat.name }
+  if part == :accounts and @posting is some(posting) { choose_flat(posting.flat) }
 }
 
 pub fn choose_flat(name: Str) {
   @chosen_flat = name
-  @flat_line = books.register.line_of_name.get(name) else return
+  if books.register.line_of_name.get(name) is some(line) { @cursors[:flats] = line }
 }
 
 pub fn open_bill(name: Str, explains: Bool = false) {
@@ -95,27 +98,20 @@ pub fn open_bill(name: Str, explains: Bool = false) {
   Window.scroll_to("preview")
 }
 
-pub fn explain_charge(line: Int, is_open: Bool) {
-  (@section, @expense_line, @is_explaining) = (Section.expenses, line, is_open)
+// Opens or closes the working of the charge or the interest that comes from this line.
+pub fn explain_line(part: Part, line: Int, is_open: Bool) {
+  open_at(part, line)
+  @is_explaining = is_open
 }
 
-pub fn explain_interest(line: Int, is_open: Bool) {
-  (@section, @account_line, @is_explaining) = (Section.accounts, line, is_open)
+pub fn edit_line(part: Part, line: Int) {
+  open_at(part, line)
+  put_cursor(part, lines_of(books.sheet.text_of(part))[..line + 1].join("\n"), line)
 }
 
-pub fn edit_expense(line: Int) {
-  (@section, @expense_line) = (Section.expenses, line)
-  put_cursor_after("expenses", books.expenses_text, line)
-}
-
-pub fn edit_flat(line: Int) {
-  (@section, @flat_line) = (Section.flats, line)
-  put_cursor_after("flats", books.flats_text, line)
-}
-
-pub fn edit_account(line: Int) {
-  (@section, @account_line) = (Section.accounts, line)
-  put_cursor_after("accounts", books.accounts_text, line)
+fn open_at(part: Part, line: Int) {
+  @section = section_of(part)
+  @cursors[part] = line
 }
 
 // Undoes or redoes a step in the part that's open, and shows where. It returns false in the
@@ -124,29 +120,20 @@ pub fn retrace(way: Way) -> Bool {
   part = @section.part else return false
   draft = books.retrace(part, way) else return true
   line = lines_of(draft.before).size - 1
-  match part {
-    :expenses => point_at_expense(line)
-    :flats => point_at_flat(line)
-    :accounts => point_at_account(line)
-  }
-
-  put_cursor(part.name, draft.before, line)
+  point_at(part, line)
+  put_cursor(part, draft.before, line)
   true
 }
 
 // A sheet that has no flats yet opens where they're listed.
 pub fn start_over() {
   (@document, @is_explaining) = (Document.summary, false)
-  (@expense_line, @flat_line, @account_line) = (0, 0, 0)
-  if books.flats_text.is_blank() { edit_flat(0) } else { edit_expense(0) }
+  @cursors = Map.of(Part.all, part => (part, 0))
+  edit_line(if books.flats_text.is_blank() { :flats } else { :expenses }, 0)
 }
 
-fn put_cursor_after(editor_id: Str, text: Str, line: Int) {
-  put_cursor(editor_id, lines_of(text)[..line + 1].join("\n"), line)
-}
-
-fn put_cursor(editor_id: Str, text_before: Str, line: Int) {
-  Window.focus(editor_id)
-  Window.place_caret(editor_id, text_before)
+fn put_cursor(part: Part, text_before: Str, line: Int) {
+  Window.focus(part.name)
+  Window.place_caret(part.name, text_before)
   Window.scroll_into_view("line-{line}")
 }

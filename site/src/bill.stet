@@ -26,7 +26,7 @@ pub view OpenBill(position: Size) {
           title={charge.title}
           amount={charge.amount}
           is_current={charge.line == attention.expense?.line.number}
-          on.toggle={attention.explain_charge(charge.line, value)}
+          on.toggle={attention.explain_line(:expenses, charge.line, value)}
         >
           <Working charge={charge} position={position}/>
         </OpeningRow>
@@ -36,8 +36,8 @@ pub view OpenBill(position: Size) {
       <OpeningRow
         title={new_interest}
         amount={statement.interest()}
-        is_current={rule.number == attention.account_entry?.number}
-        on.toggle={attention.explain_interest(rule.number, value)}
+        is_current={rule.number == attention.account_line?.number}
+        on.toggle={attention.explain_line(:accounts, rule.number, value)}
       >
         <InterestWorking statement={statement} rule={rule}/>
       </OpeningRow>
@@ -146,7 +146,7 @@ view Working(charge: Charge, position: Size) {
     <p>{explanation.rounding}</p>
     <div class="check">
       <p><Icon name={icons.check}/>" {explanation.check}"</p>
-      <button type="button" class="link" on.click={attention.edit_expense(charge.line)}>
+      <button type="button" class="link" on.click={attention.edit_line(:expenses, charge.line)}>
         "Edit line {charge.line + 1}"
       </button>
     </div>
@@ -162,7 +162,7 @@ view InterestWorking(statement: Statement, rule: AccountLine) {
     <p class="working">{interest_working(statement, terms)}</p>
     <div class="check">
       <p><Icon name={icons.check}/>" Old interest and this period's charges bear none."</p>
-      <button type="button" class="link" on.click={attention.edit_account(rule.number)}>
+      <button type="button" class="link" on.click={attention.edit_line(:accounts, rule.number)}>
         "Edit line {rule.number + 1}"
       </button>
     </div>

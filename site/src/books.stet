@@ -24,9 +24,9 @@ task report_unreadable_sheet {
 }
 
 pub live sheet = @saved.value
-pub live expenses_text = @sheet.expenses
+live expenses_text = @sheet.expenses
 pub live flats_text = @sheet.flats
-pub live accounts_text = @sheet.accounts
+live accounts_text = @sheet.accounts
 pub live letterhead = @sheet.letterhead
 
 pub live register = read_register(lines_of(@flats_text))

@@ -14,12 +14,12 @@ pub view Caption() {
         />
         :flagged(problem) => <Flag title="{expense.title()} isn't billed." text={problem.message}/>
       }
-    } else if attention.entry?.outcome is some(:flagged(problem)) {
+    } else if attention.flat_line?.outcome is some(:flagged(problem)) {
       <Flag title="This line is left out." text={problem.message}/>
     } else if attention.listed_flat is some(flat) {
       <Said title="Flat {flat.name}" text={describe_flat(flat)}/>
-    } else if attention.account_entry is some(entry) {
-      match entry.outcome {
+    } else if attention.account_line is some(line) {
+      match line.outcome {
         :accepted(:posting(posting)) => <Said
           title="Flat {posting.flat}"
           text={describe_posting(posting)}

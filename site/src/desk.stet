@@ -9,6 +9,7 @@ import ./coloring { color_accounts, color_expenses, color_flats }
 import ./editor { Editor }
 import ./letterhead_form { LetterheadForm }
 import ./phrasebook { Phrasebook }
+import ./sheet { Part }
 
 pub view Desk() {
   var shows_help = false
@@ -32,58 +33,47 @@ pub view Desk() {
     </div>
     // A new key replaces the fields, or the browser's undo would splice the old text into the new.
     <tabs.Panel id="sections" class="writing" key={books.edition}>
-      match attention.section {
-        :expenses => <ExpensesEditor/>
-        :flats => <FlatsEditor/>
-        :accounts => <AccountsEditor/>
-        :letterhead => <LetterheadForm/>
+      if attention.section.part is some(part) {
+        <PartEditor key={part.name} part={part}/>
+      } else {
+        <LetterheadForm/>
       }
     </tabs.Panel>
     if @shows_help { <Phrasebook on.close={@shows_help = false}/> }
   </section>
 }
 
-view ExpensesEditor() {
-  <Editor
-    id="expenses"
-    aria-label="Expenses, one to a line"
-    placeholder="Write one expense to a line, such as\nSecurity guards Rs 54,000 shared equally among all flats"
-    text={books.expenses_text}
-    lines={color_expenses(books.expenses_text, books.ledger)}
-    cursor_line={attention.expense_line}
-    on.write={books.type_in(:expenses, value)}
-    on.blur={books.end_run(:expenses)}
-    on.retrace={_ = attention.retrace(value)}
-    on.move={attention.point_at_expense(value)}
-  />
+table label_of(part: Part) -> Str {
+  :expenses => "Expenses, one to a line"
+  :flats    => "Flats, one to a line"
+  :accounts => "Accounts, one entry to a line"
 }
 
-view FlatsEditor() {
-  <Editor
-    id="flats"
-    aria-label="Flats, one to a line"
-    placeholder="List one flat to a line, such as\nA-101 Anil Kulkarni, 650 sq ft, 1 parking"
-    text={books.flats_text}
-    lines={color_flats(books.flats_text, books.register)}
-    cursor_line={attention.flat_line}
-    on.write={books.type_in(:flats, value)}
-    on.blur={books.end_run(:flats)}
-    on.retrace={_ = attention.retrace(value)}
-    on.move={attention.point_at_flat(value)}
-  />
+table placeholder_of(part: Part) -> Str {
+  :expenses => "Write one expense to a line, such as\nSecurity guards Rs 54,000 shared equally among all flats"
+  :flats    => "List one flat to a line, such as\nA-101 Anil Kulkarni, 650 sq ft, 1 parking"
+  :accounts => "Write what a flat owes or has paid, such as\nA-101 owes Rs 5,000\nA-102 paid Rs 1,500, cheque 104233"
 }
 
-view AccountsEditor() {
+view PartEditor(part: Part) {
+  live text = Text(books.sheet.text_of(part))
+  live cursor_line = attention.cursor_in(part)
+  live lines = match part {
+    :expenses => color_expenses(@text, books.ledger)
+    :flats => color_flats(@text, books.register)
+    :accounts => color_accounts(@text, books.accounts)
+  }
+
   <Editor
-    id="accounts"
-    aria-label="Accounts, one entry to a line"
-    placeholder="Write what a flat owes or has paid, such as\nA-101 owes Rs 5,000\nA-102 paid Rs 1,500, cheque 104233"
-    text={books.accounts_text}
-    lines={color_accounts(books.accounts_text, books.accounts)}
-    cursor_line={attention.account_line}
-    on.write={books.type_in(:accounts, value)}
-    on.blur={books.end_run(:accounts)}
+    id={part.name}
+    aria-label={label_of(part)}
+    placeholder={placeholder_of(part)}
+    text={@text}
+    lines={@lines}
+    cursor_line={@cursor_line}
+    on.write={books.type_in(part, value)}
+    on.blur={books.end_run(part)}
     on.retrace={_ = attention.retrace(value)}
-    on.move={attention.point_at_account(value)}
+    on.move={attention.point_at(part, value)}
   />
 }

@@ -19,7 +19,7 @@ pub view Flags() {
           title={expense.title()}
           amount={amount}
           reason={problem.message}
-          on.open={attention.edit_expense(expense.line.number)}
+          on.open={attention.edit_line(:expenses, expense.line.number)}
         />
       }
       for entry in books.register.lines {
@@ -27,7 +27,7 @@ pub view Flags() {
         <Flag
           title="Line {entry.number + 1} of the flats"
           reason={problem.message}
-          on.open={attention.edit_flat(entry.number)}
+          on.open={attention.edit_line(:flats, entry.number)}
         />
       }
       for entry in books.accounts.lines {
@@ -35,7 +35,7 @@ pub view Flags() {
         <Flag
           title="Line {entry.number + 1} of the accounts"
           reason={problem.message}
-          on.open={attention.edit_account(entry.number)}
+          on.open={attention.edit_line(:accounts, entry.number)}
         />
       }
     </ul>

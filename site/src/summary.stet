@@ -62,7 +62,7 @@ view ByExpense() {
 }
 
 view ExpenseName(row: ExpenseRow) {
-  <button type="button" class="link" on.click={attention.edit_expense(row.line)}>
+  <button type="button" class="link" on.click={attention.edit_line(:expenses, row.line)}>
     {row.title}
   </button>
   " "
