@@ -103,8 +103,6 @@ pub fn Accounts.postings(self) -> List<Posting> {
 
 pub fn Accounts.terms(self) -> Terms? { terms_on(try @interest_line) }
 
-pub fn Accounts.flagged_count(self) -> Int { @lines.count(line => line.outcome is :flagged(_)) }
-
 pub fn Accounts.line(self, number: Int) -> AccountLine? {
   @lines.first_where(line => line.number == number)
 }

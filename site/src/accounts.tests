@@ -1,5 +1,5 @@
 import test_tabs { css, open_blank_tab, role }
-import ./fixtures { accounts_field, flats_field, open_accounts, three_flats }
+import ./fixtures { accounts_field, flagged_numbers, flats_field, open_accounts, three_flats }
 import ./register { read_register }
 import ./sheet { lines_of }
 
@@ -7,21 +7,17 @@ fn read(text: Str, flats: Str = three_flats) -> Accounts {
   Accounts(read_register(lines_of(flats)), lines_of(text))
 }
 
-fn flagged_lines(accounts: Accounts) -> List<Int> {
-  accounts.lines.filter(line => line.outcome is :flagged(_)).map(line => line.number)
-}
-
 test "the first interest line that can be read is the only one that counts" {
   accounts = read(
     "Interest 21%\n# Agreed at the AGM\nInterest 9% a year for 1 month\n\nInterest 9% a year for 1 month"
   )
-  expect flagged_lines(accounts) == [0, 4]
+  expect flagged_numbers(accounts.lines) == [0, 4]
   expect accounts.interest_line?.number == 2
 }
 
 test "a flat whose line is flagged has no account, but one that's listed twice keeps its own" {
   flats = "A-101 Kulkarni\nA-102, 400 sq ft\nA-102, 500 sq ft"
-  expect flagged_lines(read("A-101 paid ₹5\nA-102 paid ₹5", flats)) == [0]
+  expect flagged_numbers(read("A-101 paid ₹5\nA-102 paid ₹5", flats).lines) == [0]
 }
 
 test "accounts that are all remarks are empty" {

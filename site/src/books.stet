@@ -2,6 +2,7 @@
 import storage
 import ./accounts { Accounts }
 import ./example { example_sheet }
+import ./flagged_lines { flagged_lines }
 import ./history { Draft, Edit, History, Way }
 import ./ledger { Ledger }
 import ./register { read_register }
@@ -36,8 +37,8 @@ pub live accounts = Accounts(@register, lines_of(@accounts_text))
 
 pub live statements = draw_up(@bills, @accounts)
 
-pub live flagged_count =
-  @ledger.flagged().size + @register.flagged_count() + @accounts.flagged_count()
+pub live flagged = flagged_lines(@ledger, @register, @accounts)
+pub live flagged_count = @flagged.size
 
 pub fn write_part(part: Part, text: Str) { @saved.change(sheet => sheet.write(part, text)) }
 

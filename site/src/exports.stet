@@ -2,7 +2,9 @@
 // household.
 import csv
 import ./accounts { Accounts }
+import ./flagged_lines { FlaggedLine, flagged_lines }
 import ./ledger { Bill, Ledger }
+import ./line { verdict }
 import ./money { Rupees, in_figures, in_words }
 import ./register { Register }
 import ./sheet { Letterhead }
@@ -39,7 +41,11 @@ pub fn as_spreadsheet(ledger: Ledger, register: Register, accounts: Accounts) ->
 
   var writer = csv.Writer.for_people(',')
   writer.write_row(headings)
-  for row in rows + [totals] + flagged_rows(ledger, register, accounts) { writer.write_row(row) }
+  for row in rows + [totals] { writer.write_row(row) }
+
+  for flagged in flagged_lines(ledger, register, accounts) {
+    writer.write_row(flagged_row(flagged))
+  }
 
   // Excel only reads "₹" and Marathi names properly after a byte order mark.
   "\u{feff}{writer.take_text()}"
@@ -63,24 +69,13 @@ fn AccountColumn.amount(self, statement: Statement) -> Rupees {
   }
 }
 
-fn flagged_rows(ledger: Ledger, register: Register, accounts: Accounts) -> List<List<Text>> {
-  var rows = List<List<Text>>()
-  for expense in ledger.expenses {
-    :flagged(problem) = expense.line.outcome else continue
-    rows.push(["Not billed", expense.line.text, problem.message])
-  }
-
-  for entry in register.lines {
-    :flagged(problem) = entry.outcome else continue
-    rows.push(["Not billed", "Line {entry.number + 1} of the flats", problem.message])
-  }
-
-  for entry in accounts.lines {
-    :flagged(problem) = entry.outcome else continue
-    rows.push(["Not counted", entry.text, problem.message])
-  }
-
-  rows
+// A flat's line goes by its number, and any other is quoted.
+fn flagged_row(flagged: FlaggedLine) -> List<Text> {
+  [
+    verdict(flagged.part),
+    if flagged.part == :flats { flagged.title } else { flagged.text },
+    flagged.reason,
+  ]
 }
 
 pub fn as_message(

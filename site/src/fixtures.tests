@@ -4,6 +4,7 @@ import ./accounts { Accounts }
 import ./example { example_sheet }
 import ./flat { Flat }
 import ./ledger { Ledger }
+import ./line { Line }
 import ./money { Amount, Rupees }
 import ./reader { Mark, Problem }
 import ./register { read_register }
@@ -36,6 +37,10 @@ pub fn charges(line: Str, flats: Str = example_sheet.flats) -> Map<Text, Rupees>
 // The words that a flag points out, in brackets, and then its message.
 pub fn as_flag(line: Str, problem: Problem) -> Text {
   "[{line[problem.span.start..problem.span.end]}] {problem.message}"
+}
+
+pub fn flagged_numbers<T>(lines: [Line<T>]) -> List<Int> {
+  lines.filter_map(line => if line.outcome is :flagged(_) { line.number } else { none })
 }
 
 pub fn flag(line: Str, flats: Str = example_sheet.flats) -> Text {

@@ -2,6 +2,7 @@
 import icons { Icon }
 import ./attention
 import ./books
+import ./flagged_lines { FlaggedLine }
 import ./money { in_figures }
 
 pub view Flags() {
@@ -12,42 +13,22 @@ pub view Flags() {
       " {books.flagged_count.with_noun("line is", "lines are")} not in the bills"
     </h3>
     <ul>
-      for expense in books.ledger.expenses key expense.line.number {
-        :flagged(problem) = expense.line.outcome else continue
-        amount = expense.gist.total.map(total => in_figures(total)) else ""
-        <Flag
-          title={expense.title()}
-          amount={amount}
-          reason={problem.message}
-          on.open={attention.edit_line(:expenses, expense.line.number)}
-        />
-      }
-      for entry in books.register.lines {
-        :flagged(problem) = entry.outcome else continue
-        <Flag
-          title="Line {entry.number + 1} of the flats"
-          reason={problem.message}
-          on.open={attention.edit_line(:flats, entry.number)}
-        />
-      }
-      for entry in books.accounts.lines {
-        :flagged(problem) = entry.outcome else continue
-        <Flag
-          title="Line {entry.number + 1} of the accounts"
-          reason={problem.message}
-          on.open={attention.edit_line(:accounts, entry.number)}
-        />
-      }
+      for flagged in books.flagged key (flagged.part, flagged.number) { <Flag flagged={flagged}/> }
     </ul>
   </section>
 }
 
-view Flag(title: Str, amount: Str = "", reason: Str, on.open) {
+view Flag(flagged: FlaggedLine) {
   <li>
-    <button type="button" class="link" aria-label="Fix {title}" on.click={on.open()}>
-      {title}
+    <button
+      type="button"
+      class="link"
+      aria-label="Fix {flagged.title}"
+      on.click={attention.edit_line(flagged.part, flagged.number)}
+    >
+      {flagged.title}
     </button>
-    <strong class="number">{amount}</strong>
-    <p>{reason}</p>
+    <strong class="number">{flagged.total.map(total => in_figures(total)) else ""}</strong>
+    <p>{flagged.reason}</p>
   </li>
 }

@@ -1,5 +1,6 @@
 // Closes a period, and writes the sheet that the next one starts from.
 import ./accounts { Accounts }
+import ./flagged_lines { flagged_lines }
 import ./ledger { Ledger }
 import ./money { in_figures, max_amount }
 import ./register { read_register }
@@ -59,7 +60,7 @@ fn reckon(sheet: Sheet) -> Reckoning {
   Reckoning {
     statements: draw_up(ledger.bills(), accounts),
     interest_line: accounts.interest_line?.text,
-    flagged_count: ledger.flagged().size + register.flagged_count() + accounts.flagged_count(),
+    flagged_count: flagged_lines(ledger, register, accounts).size,
   }
 }
 

@@ -1,5 +1,6 @@
 import ./accounts { Accounts }
 import ./example { example_sheet }
+import ./fixtures { flagged_numbers }
 import ./ledger { Ledger }
 import ./register { read_register }
 import ./sheet { lines_of }
@@ -10,10 +11,10 @@ test "every phrase in the phrasebook is understood" {
     + payer_phrases.map(phrase => "Lift ₹100 shared equally among {phrase.text}")
     + payer_phrases.map(phrase => "Lift ₹100 per flat for {phrase.text}")
   expect Ledger(flats, sentences).flagged().map(expense => expense.line.text) == []
-  expect read_register(flat_phrases.map(phrase => phrase.text)).flagged_count() == 0
+  expect flagged_numbers(read_register(flat_phrases.map(phrase => phrase.text)).lines) == []
 }
 
 test "so is every line that it shows for Accounts" {
   register = read_register(lines_of(example_sheet.flats))
-  expect Accounts(register, account_phrases.map(phrase => phrase.text)).flagged_count() == 0
+  expect flagged_numbers(Accounts(register, account_phrases.map(phrase => phrase.text)).lines) == []
 }

@@ -87,8 +87,6 @@ fn read_new_flat(text: Str, line_of_name: Map<Text, Int>, edit marks: List<Mark>
   flat
 }
 
-pub fn Register.flagged_count(self) -> Int { @lines.count(line => line.outcome is :flagged(_)) }
-
 pub fn Register.line(self, number: Int) -> FlatLine? {
   @lines.first_where(line => line.number == number)
 }
