@@ -1,7 +1,7 @@
 // Reads one line of the accounts, such as "A-102 paid ₹1,500, cheque 104233".
 import unicode
 import ./amount_phrase { read_amount }
-import ./flat_line { read_number }
+import ./flat_line { read_flat_number }
 import ./money { Amount, with_indian_commas }
 import ./reader { Mark, Problem, Reader }
 import ./register { Register }
@@ -107,7 +107,7 @@ fn read_flat_name(edit reader: Reader) -> Text {
     reader.at += 1
   }
 
-  number = read_number(reader.text_of(reader.span_from(0))) else fail no_flat
+  number = read_flat_number(reader.text_of(reader.span_from(0))) else fail no_flat
   number.name()
 }
 

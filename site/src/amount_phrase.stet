@@ -50,7 +50,7 @@ pub fn read_amount(edit reader: Reader, purpose: Purpose) -> Amount fails Proble
   }
 
   hundredths = reader.hundredths()
-  scale = read_scale(edit reader)
+  scale = read_lakh_or_crore(edit reader)
   is_marked = reader.accept(currency_after) or has_currency
   too_large = reader.problem_from(first, "{purpose.subject} can't be more than ₹100 crore.")
   paise = hundredths.checked_mul(scale) else fail too_large
@@ -68,11 +68,11 @@ pub fn skim_amount(edit reader: Reader) -> Figures? {
   has_currency = reader.accept(currency)
   reader.accept(minus_in_cap)
   if reader.is_at(:number) { reader.at += 1 } else if not has_currency { return none }
-  _ = read_scale(edit reader)
+  _ = read_lakh_or_crore(edit reader)
   if reader.accept(currency_after) or has_currency { :rupees } else { :bare }
 }
 
-fn read_scale(edit reader: Reader) -> Int {
+fn read_lakh_or_crore(edit reader: Reader) -> Int {
   if reader.accept("lakh|lakhs|lac|lacs") { return 100_000 }
   if reader.accept("crore|crores|cr") { 10_000_000 } else { 1 }
 }

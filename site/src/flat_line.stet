@@ -7,7 +7,7 @@ import ./tokens { Token, leading_letters }
 pub data FlatNumber { wing: Text, door: Text }
 
 // Reads "A-101", "a/101", "A101", "B-G2" or "101".
-pub fn read_number(word: Str) -> FlatNumber? {
+pub fn read_flat_number(word: Str) -> FlatNumber? {
   text = word.upper_ascii().replace("/", "-")
   digits_at = try text.bytes.find_where(byte => byte.is_digit())
   if text.cut_last('-') is (wing, some(door)) { return FlatNumber { wing, door } }
@@ -42,7 +42,7 @@ type Details {
 
 pub fn read_flat(line: Str, edit marks: List<Mark>) -> Flat fails Problem {
   var reader = Reader(line)
-  written = read_number(reader.peek())
+  written = read_flat_number(reader.peek())
     else fail reader.problem("Begin with the flat's number, such as A-101.")
   refuse_joined_number(reader)
   reader.at += 1

@@ -1,6 +1,6 @@
 // Reads how an expense is shared: "shared equally", "by area" or "per parking space".
 import ./flat { Flat, Measure, parking }
-import ./flat_line { read_number }
+import ./flat_line { read_flat_number }
 import ./nouns { singular }
 import ./payers_phrase { read_feature }
 import ./reader { Reader, square_feet }
@@ -65,7 +65,7 @@ pub fn read_basis(edit reader: Reader, flats: [Flat]) -> Measure? {
 fn ends_kind_of_flat(reader: Reader) -> Bool {
   not reader.had_bracket('(', reader.at)
     and (reader.sees(several_flats)
-      or (reader.sees("flat") and read_number(reader.peek(1)) is none))
+      or (reader.sees("flat") and read_flat_number(reader.peek(1)) is none))
 }
 
 // Where each "by shops" or the like ends. Such a word is read as the measure, but no flat has more

@@ -9,7 +9,7 @@
 // This fails by itself only where words can't be read. What's read but in doubt is refused by
 // payers_doubts.stet, and the first fault that either meets is the one that's flagged.
 import ./flat { Flat, Floor, parking }
-import ./flat_line { read_number }
+import ./flat_line { read_flat_number }
 import ./payers { Comparison, Condition, Group, Payers }
 import ./payers_doubts {
   refuse_bare_flats, refuse_broken_condition, refuse_closing_comma, refuse_count,
@@ -156,7 +156,7 @@ fn read_condition(edit reader: Reader, flats: [Flat], side: Side) -> Condition {
   if reader.accept(having) { return :having(read_lone_feature(edit reader, flats)) }
   if read_wings(edit reader, flats) is some(wings) { return :in_wings(wings) }
   if read_floors(edit reader, flats) is some(condition) { return condition }
-  if read_number(reader.peek()) is not none { return :named(read_names(edit reader, flats)) }
+  if read_flat_number(reader.peek()) is not none { return :named(read_names(edit reader, flats)) }
 
   // What's left is a kind of flat, such as "shops" or the start of "rented flats".
   first = reader.at
@@ -303,7 +303,7 @@ pub fn read_floor_mention(edit reader: Reader, has_said_floor: Bool) -> FloorMen
 // Reads "A-101, A-102 and B-003".
 fn read_names(edit reader: Reader, flats: [Flat]) -> List<Text> {
   var names = List<Text>(), end = reader.at
-  while read_number(reader.peek()) is some(number)
+  while read_flat_number(reader.peek()) is some(number)
       and flats.any(flat => flat.name == number.name()) {
     names.push(number.name())
     reader.at += 1

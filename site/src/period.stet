@@ -51,13 +51,13 @@ fn Carried.as_lines(self, flat: Str) -> List<Text> {
 }
 
 // What a sheet comes to.
-data Reckoning { statements: List<Statement>, interest_line: Text?, flagged_count: Int }
+data WorkedSheet { statements: List<Statement>, interest_line: Text?, flagged_count: Int }
 
-fn reckon(sheet: Sheet) -> Reckoning {
+fn work_out(sheet: Sheet) -> WorkedSheet {
   register = read_register(lines_of(sheet.flats))
   ledger = Ledger(register.flats, lines_of(sheet.expenses))
   accounts = Accounts(register, lines_of(sheet.accounts))
-  Reckoning {
+  WorkedSheet {
     statements: draw_up(ledger.bills(), accounts),
     interest_line: accounts.interest_line?.text,
     flagged_count: flagged_lines(ledger, register, accounts).size,
@@ -81,13 +81,13 @@ spec fn are_brought_forward(opening: [Statement], closing: [Statement]) -> Bool 
 pub type Refusal = flagged(count: Int) | over_limit(flat: Text)
 
 pub fn next_period(sheet: Sheet) -> Sheet fails Refusal {
-  spec closing = reckon(sheet)
+  spec closing = work_out(sheet)
   claim fails
     == (closing.flagged_count > 0
       or any statement in closing.statements { carry(statement).is_over_limit() })
 
   claim if succeeds {
-    are_brought_forward(reckon(result).statements, closing.statements)
+    are_brought_forward(work_out(result).statements, closing.statements)
   }
 
   claim if succeeds {
@@ -96,7 +96,7 @@ pub fn next_period(sheet: Sheet) -> Sheet fails Refusal {
       and result.letterhead == Letterhead { ..sheet.letterhead, period: "", due: "" }
   }
 
-  Reckoning { statements, interest_line, flagged_count } = reckon(sheet)
+  WorkedSheet { statements, interest_line, flagged_count } = work_out(sheet)
   if flagged_count > 0 { fail :flagged(flagged_count) }
   if statements.first_where(statement => carry(statement).is_over_limit()) is some(statement) {
     fail :over_limit(statement.flat)
@@ -111,7 +111,7 @@ pub fn next_period(sheet: Sheet) -> Sheet fails Refusal {
   }
 
   // The proofs don't know what words mean, so the new lines are read back before they're relied on.
-  if not follows_on(reckon(next).statements, statements) {
+  if not follows_on(work_out(next).statements, statements) {
     panic("the next period's accounts don't read back as they were written")
   }
 

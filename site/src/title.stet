@@ -1,7 +1,7 @@
 // Judges an expense's name. A name never decides who pays, but it can show that the rest of its
 // sentence isn't what was meant.
 import ./flat { Flat }
-import ./flat_line { read_number }
+import ./flat_line { read_flat_number }
 import ./nouns { singular }
 import ./payers { Payers }
 import ./reader { Problem, Reader, Span }
@@ -144,6 +144,6 @@ fn is_about_flats(word: Str, flats: [Flat]) -> Bool {
 }
 
 fn is_listed(number: Str, flats: [Flat]) -> Bool {
-  name = read_number(number)?.name() else return false
+  name = read_flat_number(number)?.name() else return false
   flats.any(flat => flat.name == name)
 }
