@@ -6,7 +6,8 @@ import ./flat { Flat }
 import ./ledger { Ledger }
 import ./line { Line }
 import ./money { Amount, Rupees }
-import ./reader { Mark, Problem }
+import ./payers_phrase { read_payers }
+import ./reader { Mark, Problem, Reader }
 import ./register { read_register }
 import ./sentence { Gist, read_sentence }
 import ./sheet { Letterhead, Sheet, lines_of }
@@ -62,6 +63,16 @@ pub fn amount_in(line: Str) -> Amount? {
   var gist = Gist {}, marks = List<Mark>()
   rule = read_sentence(line, small_building, edit gist, edit marks) catch _ { return none }
   rule.amount
+}
+
+// The flats of the small building that these words cover, or else their flag.
+pub fn covered_by(phrase: Str) -> Text {
+  var reader = Reader(phrase)
+  payers = read_payers(edit reader, small_building, []) catch problem {
+    return as_flag(phrase, problem)
+  }
+
+  small_building.filter(flat => payers.covers(flat)).map(flat => flat.name).join(" ")
 }
 
 pub const expenses_field = "Expenses, one to a line"

@@ -1,4 +1,4 @@
-import ./fixtures { charges, flag, small_building }
+import ./fixtures { flag, small_building }
 
 const month: List<Text> = [
   "# January",
@@ -79,53 +79,4 @@ test "a sentence that can be read is billed, right up to each limit" {
     .ends_with("] At this rate it comes to more than ₹100 crore.")
   expect flag("Garage ₹900 shared by parking among shops")
     == "[shops] None of these flats has any parking spaces, so nobody is billed."
-}
-
-test "each flat that's excepted by name has to be one that would have paid" {
-  // A-102 may be a slip for B-102, which mustn't then be billed.
-  joiner = each(" and ", ", ", " & ", " or ", " plus ", " and flat ")
-  for names in ["B-101{joiner}A-102", "A-102{joiner}B-101"] {
-    expect flag("Lift ₹1,300 shared equally among wing B except {names}")
-      .starts_with("[except {names}] Part of this excepts no flat.")
-  }
-
-  lift = charges("Lift ₹1,300 shared equally among wing B except B-101 and B-102")
-  expect lift.size == 13 and not lift.has("B-101") and not lift.has("B-102")
-}
-
-test "sharing among things that a flat can have several of is flagged, with both wordings" {
-  expect flag("Garage repairs ₹20,000 shared equally among parking spaces")
-    == "[parking spaces] To count every parking space, write “shared by parking”. To count each flat once, write “among flats with parking”."
-  expect flag("Water ₹18,640 shared among all taps")
-    == "[taps] To count every tap, write “shared by taps”. To count each flat once, write “among flats with taps”."
-}
-
-test "when things are the payers, each one pays the same or the line is flagged" {
-  things = each("parking", "parking spaces", "car parking slots", "taps", "balconies")
-  (first, second) = (each(1..=3), each(0..=2))
-  flats = "A-101, 500 sq ft, {first} {things}\nA-102, 500 sq ft, {second} {things}"
-  total = "₹{100 * (first + second)}"
-  lines: List<Text> = [
-    "Repairs {total} shared equally among {things}",
-    "Repairs {total} shared among all the {things} in wing A",
-    "Repairs {total} shared equally by {things}",
-    "Repairs {total} split between first floor {things} equally",
-    "Repairs {total} shared among A-101 plus {things}",
-    "Repairs ₹100 each for {things}",
-  ]
-  for line in lines {
-    expect charges(line, flats).values()
-      == List.filled(if max(first, second) > 1 { 0 } else { first + second }, Rupees(100))
-  }
-}
-
-test "when flats are the payers, it doesn't matter how many things they have" {
-  flats = "A-101, 500 sq ft, 1 parking\nA-102, 500 sq ft, {each(1..=3)} parking\nA-103, 500 sq ft"
-  for who in ["flats with parking", "flats that have parking spaces", "parking flats"] {
-    expect charges("Gate ₹200 shared equally among {who}", flats).values() == [100, 100]
-  }
-
-  for who in ["parking spaces", "A-101 plus parking"] {
-    expect charges("Gate ₹200 shared equally except {who}", flats).keys() == ["A-103"]
-  }
 }
