@@ -67,7 +67,7 @@ test meaning {
   "INTEREST 100% A YEAR FOR 12 MONTHS"   => :terms(Terms { rate: 100, months: 12 })
 }
 
-test "any other line is flagged where it goes wrong" {
+test "a line that can't be read is flagged where it goes wrong" {
   cases: List<(Text, Text)> = [
     ("C-101 paid ₹500", "[C-101] Flat C-101 isn't listed"),
     ("A-101/102 paid ₹500", "[A-101/102] Flat A-101-102 isn't listed"),

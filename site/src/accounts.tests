@@ -53,7 +53,7 @@ test "deleting a flat flags its lines in Accounts, and each flag leads to its li
   expect tab.texts(css(".draft")) == ["Draft: 2 flagged lines are not yet in the bills."]
 }
 
-test "a sheet from before there were accounts opens with none, whether it's kept or a copy"
+test "a sheet that was saved without accounts opens with none, whether it's kept or a copy"
     with test_tabs {
   set_time_limit(120s)
   older = `{"expenses":"Paint ₹60 each","flats":"101, 500 sq ft","letterhead":{"society":"Tulsi CHS","address":"","period":"","due":"","note":""}}`

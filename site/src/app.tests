@@ -71,7 +71,7 @@ test "nothing is cut off on a phone" {
   expect tab.bounding_box(css(".working")).y < 800.0
 }
 
-test "nor are the balances" {
+test "the balances aren't cut off on a phone" {
   tab = open_accounts("A-101 owes ₹12,34,567\nA-102 paid ₹1,50,000")
   tab.resize(390, 800)
   expect not tab.overflows_horizontally(css("html, .on-paper, .by-household td"))

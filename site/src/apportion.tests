@@ -1,6 +1,6 @@
 import ./flat { Extent }
 
-test "it gives the same shares as Stet's own largest remainder method" (
+test "a total is divided into the same shares as by Stet's own largest remainder method" (
   amount: Amount,
   extents: List<Extent>,
 ) {
@@ -10,7 +10,7 @@ test "it gives the same shares as Stet's own largest remainder method" (
   }
 }
 
-test "so it does for a few paise among four small weights, where ties are common" {
+test "a few paise among four small weights, which often tie, agree with Stet's own method" {
   amount = Amount.of(Rupees.units(each(0..=13))) else panic("it's in range")
   for digits in 1..256 {
     weights: List<Int> = [digits % 4, digits / 4 % 4, digits / 16 % 4, digits / 64]

@@ -111,7 +111,7 @@ test "a tab that hasn't heard that the sheet was replaced doesn't undo into the 
   expect kept_sheet(tab) == example_sheet
 }
 
-test "nor does it once it has typed there" {
+test "a tab that types before it hears that the sheet was replaced doesn't undo into the old one" {
   tab = open_sheet()
   tab.store(:local, "sheet", json.encode(example_sheet), is_heard: false)
   tab.press_in(expenses_field, "ctrl+a")

@@ -108,14 +108,6 @@ test "a cap is never taken for the amount, or passed over as part of the name" {
   expect flag("Repair fund shared by area, at most ₹1,500 a flat: ₹9,000") != "billed"
 }
 
-test "an “at most” that isn't a cap means what it did" {
-  expect billed("Stickers (at most 2 per flat) ₹100 per flat") == [100, 100, 100]
-  expect charges("Fund (at most 1,500 a flat) ₹2 per sq ft").get("B-103") == 2100
-  expect billed("₹900 for tankers (at most 3) shared equally") == [300, 300, 300]
-  expect billed("{fund} for flats at most the 1st floor, at most 400 sq ft") == [800]
-  expect flag("{fund} for flats of at most 600").contains("Give a floor or an area here")
-}
-
 fn shows_a_cap(line: Str) -> Bool { flag(line, three_flats).contains("at most ₹1,500 a flat”") }
 
 test "a cap in other words, or with another ending, isn't billed as the amount or ignored" {
@@ -132,12 +124,6 @@ test "a cap in other words, or with another ending, isn't billed as the amount o
       "Repair fund ₹2 per sq ft, max ₹1,500 a flat",
     )
   )
-}
-
-test "a cap's words mean what they did, if rupees don't come straight after them" {
-  expect billed("Dues up to March ₹500 per flat") == [500, 500, 500]
-  expect billed("Max Life premium ₹500 per flat") == [500, 500, 500]
-  expect billed("Fund ₹2 per sq ft for flats of up to 600 sq ft") == [1200, 800]
 }
 
 const cap_wordings: List<Text> = [
@@ -176,6 +162,20 @@ test "however a cap is worded and wherever it is, it's kept as a cap or the line
       }
     }
   }
+}
+
+test "an “at most” with no rupees after it is part of the name, or says who pays" {
+  expect billed("Stickers (at most 2 per flat) ₹100 per flat") == [100, 100, 100]
+  expect charges("Fund (at most 1,500 a flat) ₹2 per sq ft").get("B-103") == 2100
+  expect billed("₹900 for tankers (at most 3) shared equally") == [300, 300, 300]
+  expect billed("{fund} for flats at most the 1st floor, at most 400 sq ft") == [800]
+  expect flag("{fund} for flats of at most 600").contains("Give a floor or an area here")
+}
+
+test "“up to” and “max” aren't a cap if rupees don't come straight after them" {
+  expect billed("Dues up to March ₹500 per flat") == [500, 500, 500]
+  expect billed("Max Life premium ₹500 per flat") == [500, 500, 500]
+  expect billed("Fund ₹2 per sq ft for flats of up to 600 sq ft") == [1200, 800]
 }
 
 test "a name can have a cap's words, so long as they don't lead to rupees" {

@@ -156,7 +156,11 @@ test "a household with a calculator gets what its explanation says" (amount: Amo
   }
 }
 
-test "so does one on a line that has a cap" (amount: Amount, homes: Homes, slack: u8) {
+test "a household with a calculator gets what a capped line's explanation says" (
+  amount: Amount,
+  homes: Homes,
+  slack: u8,
+) {
   flats = homes.map(((area, _)) => Flat { name: "X", wing: "", floor: 0, area })
 
   // It's from the average share to about twice that, so that it's often reached.

@@ -108,7 +108,7 @@ test "the next period starts once it's agreed to, and the closing sheet is downl
   expect tab.stored(:local, "sheet") == march and balances(tab) == march_balances
 }
 
-test "it says why it refuses, and changes nothing" {
+test "a next period that's refused says why, and changes nothing" {
   set_time_limit(120s)
   (flats, accounts, reason) = each(
     (

@@ -143,7 +143,7 @@ test "whatever commas a pasted name has, it's kept whole and changes nothing els
   }
 }
 
-test "outside a pasted name's cell, a comma still ends the name" {
+test "outside a pasted name's cell, a comma ends the name" {
   line = each(
     "A-101\tShah, 650 sq ft, rented",
     "A-101, Shah, rented\t650 sq ft\t",
@@ -219,7 +219,7 @@ test "a shop isn't listed as a household named “shop”" {
   expect read_back(line).starts_with("[{word}] Put “{word.lower_ascii()}” at the end of the line")
 }
 
-test "a shop can still be named for what it is" {
+test "a shop can be named “Shop” if it's listed as one too" {
   expect read_back("A-001, 300 sq ft, shop") == "A-001 () wing=A floor=0 area=300.00 shop=1"
   expect read_back("A-001 Shop, 300 sq ft, shop")
     == "A-001 (Shop) wing=A floor=0 area=300.00 shop=1"

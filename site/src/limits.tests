@@ -1,8 +1,8 @@
-// Lines that README.md gives as limits. Each is billed with no flag, and may not be what was meant.
+// Lines that README.md gives as limits. Each is read with no flag, and may not be what was meant.
 import ./fixtures { charges, listed, statements_of, three_flats, with_accounts }
 import ./money { Rupees }
 
-test "these lines are billed to this many of the example's flats, and raise this much" {
+test "a sentence that may be misread is billed to the flats, and for the total, that it's read as" {
   limits: List<(Text, Int, Rupees)> = [
     ("Fund ₹2 per sq ft among all flats (shops at most ₹500 a flat)", 2, 1000),
     ("Repairs, no more than ₹500 per flat", 27, 13_500),
@@ -26,7 +26,7 @@ test "these lines are billed to this many of the example's flats, and raise this
   }
 }
 
-test "these lines charge ₹100 each to this many of the example's flats" {
+test "“and” and “plus” join whole groups, and a floor that isn't there does nothing" {
   (line, count) = each(
     ("Lift ₹1,800 shared equally among wing B and first floor", 18),
     ("Lift ₹2,100 shared equally except floors 1 and 22", 21),

@@ -154,7 +154,7 @@ test "words after a list of flats can't quietly take one off it" {
 
 const write_plus = "[wing A and wing B] Write “plus”"
 
-test "floors that are named after a second wing aren't left out" {
+test "floors that are named after a second wing are billed in full, or the line is flagged" {
   lift = "Lift ₹42,000 shared equally"
   unclear: List<Text> = [
     "among floors 1 to 3 of wing A and wing B floors 1 to 4",

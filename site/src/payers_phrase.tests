@@ -1,13 +1,13 @@
 import ./fixtures { covered_by }
 
-test "wings" {
+test "a wing can be named in several ways, alone or in a list" {
   expect covered_by(
     each("all flats", "everyone", "wings A and B", "A & B wings", "in wing A and in wing B")
   ) == "A-001 A-101 B-001 B-101 B-201 B-301"
   expect covered_by(each("wing A", "A wing", "the A-wing flats", "wing-a only")) == "A-001 A-101"
 }
 
-test "floors" {
+test "floors can be listed, or be those above or below one" {
   expect covered_by("wing B above the ground floor") == "B-101 B-201 B-301"
   expect covered_by(each("the ground floor", "ground-floor flats", "below floor 1"))
     == "A-001 B-001"
@@ -34,7 +34,7 @@ test "a list of floors ends where it stops saying “floor”" {
   expect covered_by("all except flats on the ground floor and on the first floor") == "B-201 B-301"
 }
 
-test "areas" {
+test "flats can be picked by their area" {
   expect covered_by("flats over 700 sq ft") == "B-201 B-301"
   expect covered_by("flats of at least 700 sq ft") == "B-101 B-201 B-301"
   expect covered_by("flats under 500 sq ft") == "A-001"
@@ -50,7 +50,7 @@ test "each word for a comparison points the right way" {
   for words in phrases.split('|') { expect covered_by("flats {words} 700 sq ft") == flats }
 }
 
-test "features and flats by name" {
+test "flats can be picked by what they're listed with, or by their numbers" {
   expect covered_by("flats with parking") == "A-101 B-101 B-201"
   expect covered_by(each("flats without parking", "flats with no parking")) == "A-001 B-001 B-301"
   expect covered_by(each("rented flats", "flats that are rented", "b101 and B/301"))

@@ -14,7 +14,7 @@ test "every phrase in the phrasebook is understood" {
   expect flagged_numbers(read_register(flat_phrases.map(phrase => phrase.text)).lines) == []
 }
 
-test "so is every line that it shows for Accounts" {
+test "every line that the phrasebook shows for Accounts is understood" {
   register = read_register(lines_of(example_sheet.flats))
   expect flagged_numbers(Accounts(register, account_phrases.map(phrase => phrase.text)).lines) == []
 }

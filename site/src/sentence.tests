@@ -25,7 +25,7 @@ test "a flagged rate's amount isn't shown as the expense's total" {
   expect gist.total == total
 }
 
-test "nor is a cap that's out of place, or the rate before it" {
+test "a cap that's out of place isn't shown as the expense's total, and nor is the rate before it" {
   var gist = Gist {}, marks = List<Mark>()
   line = "Fund {each("2", "₹2")} per sq ft, max ₹1,500 per flat"
   expect read_sentence(line, small_building, edit gist, edit marks) fails Problem { .. }

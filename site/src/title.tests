@@ -24,7 +24,7 @@ test "a line that's only named as a payment, a credit or arrears is pointed to A
   }
 }
 
-test "a name that has any other word is billed" {
+test "a name that has any word besides those for payments and credits is billed" {
   expect charges("Payment to plumber ₹900 shared equally", three_flats).values() == [300, 300, 300]
   for name in ["Late payment fee", "Arrears 2026", "Cheque received", "Refund of deposit", "?"] {
     expect charges("{name} ₹100 for A-101", three_flats).map((flat, charge) => "{flat} {charge}")

@@ -1,5 +1,5 @@
 // Makes up accounts whose meaning it knows, and takes them through several periods beside a plain
-// model that's written from the ticket, with none of the page's code.
+// model that's written from README.md's rules, with none of the page's code.
 import random
 import ./fixtures { statements_of }
 import ./period { next_period }
