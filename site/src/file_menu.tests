@@ -22,6 +22,37 @@ test "a treasurer goes from an empty sheet to a bill" {
   expect tab.texts(css(".charge")) == ["Paint ₹66,666.67"]
 }
 
+test "README.md's example gives the bills that it shows" {
+  set_time_limit(120s)
+  tab = open_tab("/")
+  for button in ["File", "Start your own society", "Replace"] { tab.click(button) }
+
+  flats = """
+    A-101 Kulkarni, 600 sq ft, 1 parking
+    A-102 Shah, 400 sq ft
+    B-101 Desai, 1,000 sq ft, 2 parking
+    """
+  expenses = """
+    Maintenance ₹10,000 shared by area
+    Security ₹1,000 shared equally
+    Lift repairs ₹900 shared equally among wing A
+    Parking ₹400 per parking space
+    """
+  tab.type(flats_field, flats)
+  tab.click("Expenses")
+  tab.type(expenses_field, expenses)
+  tab.click("Open the bill for A-101")
+  bills: List<Text> = [
+    "A-101 Maintenance ₹3,000.00 Security ₹333.34 Lift repairs ₹450.00 Parking ₹400.00 Total payable ₹4,183.34",
+    "A-102 Maintenance ₹2,000.00 Security ₹333.33 Lift repairs ₹450.00 Total payable ₹2,783.33",
+    "B-101 Maintenance ₹5,000.00 Security ₹333.33 Parking ₹800.00 Total payable ₹6,133.33",
+  ]
+  for bill in bills {
+    expect tab.texts(css(".door-plate, .charge, .figures")).join(" ") == bill
+    tab.click("Next bill")
+  }
+}
+
 test "backing out of the question keeps the sheet" {
   tab = open_sheet()
   tab.click("File")
