@@ -1,4 +1,4 @@
-// Serves the built site and drives Chromium, since a page test can't print to a PDF.
+// Serves the built site and drives Chromium, since a page test can't print to a PDF, or count work.
 import { spawn } from "node:child_process";
 import { once } from "node:events";
 import { mkdtemp, readFile, rm } from "node:fs/promises";
@@ -47,7 +47,8 @@ class Tab {
   }
 
   async run(expression) {
-    const reply = await this.send("Runtime.evaluate", { expression, returnByValue: true });
+    const options = { expression, returnByValue: true, awaitPromise: true };
+    const reply = await this.send("Runtime.evaluate", options);
     if (reply.exceptionDetails) throw new Error(reply.exceptionDetails.exception.description);
     return reply.result.value;
   }
@@ -76,6 +77,30 @@ class Tab {
       .find((button) => button.textContent.trim().startsWith(${JSON.stringify(words)}))`;
     await this.waitFor(button);
     await this.run(`${button}.click()`);
+  }
+
+  // Types one character where the cursor is, and waits until the page has been drawn.
+  async press(key) {
+    await this.send("Input.dispatchKeyEvent", { type: "keyDown", key, text: key });
+    await this.send("Input.dispatchKeyEvent", { type: "keyUp", key });
+    await this.drawn();
+  }
+
+  async drawn() {
+    await this.run("new Promise((done) => requestAnimationFrame(() => setTimeout(done)))");
+  }
+
+  // Only a page that's opened after this has all its calls counted.
+  async startCounting() {
+    await this.send("Profiler.enable");
+    await this.send("Profiler.startPreciseCoverage", { callCount: true });
+  }
+
+  // Returns how many calls of functions the page has made since this was last asked.
+  async takeCalls() {
+    const { result } = await this.send("Profiler.takePreciseCoverage");
+    const functions = result.flatMap((script) => script.functions);
+    return functions.reduce((calls, { ranges }) => calls + ranges[0].count, 0);
   }
 
   async print() {
