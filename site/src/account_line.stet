@@ -4,7 +4,6 @@ import ./amount_phrase { read_amount }
 import ./flat_line { read_flat_number }
 import ./money { Amount, with_indian_commas }
 import ./reader { Mark, Problem, Reader }
-import ./register { Register }
 
 pub table Kind | label: Str                 | is_owed: Bool {
   arrears      | "Arrears brought forward"  | true
@@ -26,16 +25,17 @@ pub data Terms { rate: YearlyRate, months: Months }
 
 pub type Meaning = posting(Posting) | terms(Terms)
 
-pub fn read_account_line(line: Str, register: Register, edit marks: List<Mark>) -> Meaning
+// `listed` has the names of the listed flats.
+pub fn read_account_line(line: Str, listed: Set<Text>, edit marks: List<Mark>) -> Meaning
     fails Problem {
   // Money can't go to a flat that has no bill to show it on.
-  claim if succeeds and result is :posting(posting) { register.line_of_name.has(posting.flat) }
+  claim if succeeds and result is :posting(posting) { listed.has(posting.flat) }
 
   var reader = Reader(line.replace("\t", " "))
   if reader.accept("interest") {
     :terms(read_terms(edit reader, edit marks))
   } else {
-    :posting(read_posting(edit reader, register, edit marks))
+    :posting(read_posting(edit reader, listed, edit marks))
   }
 }
 
@@ -58,11 +58,11 @@ fn read_terms(edit reader: Reader, edit marks: List<Mark>) -> Terms {
   Terms { rate, months }
 }
 
-fn read_posting(edit reader: Reader, register: Register, edit marks: List<Mark>) -> Posting {
-  claim if succeeds { register.line_of_name.has(result.flat) }
+fn read_posting(edit reader: Reader, listed: Set<Text>, edit marks: List<Mark>) -> Posting {
+  claim if succeeds { listed.has(result.flat) }
 
   flat = read_flat_name(edit reader)
-  if not register.line_of_name.has(flat) {
+  if not listed.has(flat) {
     fail reader.problem_from(0, "Flat {flat} isn't listed in Flats, or its line there is flagged.")
   }
 

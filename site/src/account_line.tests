@@ -1,10 +1,9 @@
-import ./fixtures { as_flag, three_flats }
-import ./register { read_register }
-import ./sheet { lines_of }
+import ./fixtures { as_flag, listed, three_flats }
+import ./flat { names_of }
 
 fn meaning(line: Str, flats: Str = three_flats) -> Meaning {
   var marks = List<Mark>()
-  read_account_line(line, read_register(lines_of(flats)), edit marks)
+  read_account_line(line, names_of(listed(flats)), edit marks)
 }
 
 fn flag(line: Str) -> Text {

@@ -2,7 +2,6 @@
 import ./account_line { Meaning, Posting, Terms, read_account_line }
 import ./line { Line }
 import ./reader { Mark, Problem, Span, is_remark }
-import ./register { Register }
 
 pub type AccountLine = Line<Meaning>
 
@@ -20,9 +19,9 @@ pub type Accounts {
 }
 
 // What a line means, if it can be read. It's for claims, which can't edit `marks`.
-fn meaning_of(text: Str, register: Register) -> Meaning? {
+fn meaning_of(text: Str, listed: Set<Text>) -> Meaning? {
   var marks = List<Mark>()
-  read_account_line(text, register, edit marks) catch _ { return none }
+  read_account_line(text, listed, edit marks) catch _ { return none }
 }
 
 // A line counts for just what it says. It's flagged only if it can't be read, or if an earlier line
@@ -30,12 +29,11 @@ fn meaning_of(text: Str, register: Register) -> Meaning? {
 spec fn is_accounted_for(
   line: AccountLine,
   interest_line: AccountLine?,
-  register: Register,
+  listed: Set<Text>,
 ) -> Bool {
-  meaning = meaning_of(line.text, register) else return line.outcome is :flagged(_)
+  meaning = meaning_of(line.text, listed) else return line.outcome is :flagged(_)
   match meaning {
-    :posting(posting) =>
-      line.outcome == :accepted(meaning) and register.line_of_name.has(posting.flat)
+    :posting(posting) => line.outcome == :accepted(meaning) and listed.has(posting.flat)
     :terms(_) => interest_line is some(first) and match line.outcome {
       :accepted(counted) => counted == meaning and first == line
       :flagged(_) => first.number < line.number
@@ -43,11 +41,12 @@ spec fn is_accounted_for(
   }
 }
 
-pub fn Accounts.new(register: Register, texts: [Text]) -> Accounts {
+// It's given just the names of the listed flats, so nothing else in Flats can have it read again.
+pub fn Accounts.new(listed: Set<Text>, texts: [Text]) -> Accounts {
   // No line is dropped or counted twice, whatever it says.
   claim result.lines.map(line => line.text) == texts.filter(text => not is_remark(text))
   claim every line in result.lines { texts.get(line.number) == line.text }
-  claim every line in result.lines { is_accounted_for(line, result.interest_line, register) }
+  claim every line in result.lines { is_accounted_for(line, result.interest_line, listed) }
   claim if result.interest_line is some(first) {
     result.lines.has(first) and terms_on(first) is not none
   }
@@ -57,7 +56,7 @@ pub fn Accounts.new(register: Register, texts: [Text]) -> Accounts {
     invariant if interest_line is some(first) { first.number < number }
 
     if is_remark(text) { continue }
-    line = read_line(number, text, interest_line, register)
+    line = read_line(number, text, interest_line, listed)
     if terms_on(line) is not none { interest_line = line }
     lines.push(line)
   }
@@ -69,10 +68,10 @@ fn read_line(
   number: Int,
   text: Str,
   interest_line: AccountLine?,
-  register: Register,
+  listed: Set<Text>,
 ) -> AccountLine {
   var marks = List<Mark>()
-  meaning = read_account_line(text, register, edit marks) catch problem {
+  meaning = read_account_line(text, listed, edit marks) catch problem {
     return Line { number, text, marks, outcome: :flagged(problem) }
   }
 

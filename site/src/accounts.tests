@@ -1,10 +1,12 @@
 import test_tabs { css, open_blank_tab, role }
-import ./fixtures { accounts_field, flagged_numbers, flats_field, open_accounts, three_flats }
-import ./register { read_register }
+import ./fixtures {
+  accounts_field, flagged_numbers, flats_field, listed, open_accounts, three_flats,
+}
+import ./flat { names_of }
 import ./sheet { lines_of }
 
 fn read(text: Str, flats: Str = three_flats) -> Accounts {
-  Accounts(read_register(lines_of(flats)), lines_of(text))
+  Accounts(names_of(listed(flats)), lines_of(text))
 }
 
 test "the first interest line that can be read is the only one that counts" {

@@ -3,6 +3,7 @@ import storage
 import ./accounts { Accounts }
 import ./example { example_sheet }
 import ./flagged_lines { flagged_lines }
+import ./flat { names_of }
 import ./history { Draft, Edit, History, Way }
 import ./ledger { Ledger }
 import ./register { read_register }
@@ -31,9 +32,15 @@ live accounts_text = @sheet.accounts
 pub live letterhead = @sheet.letterhead
 
 pub live register = read_register(lines_of(@flats_text))
-pub live ledger = Ledger(@register.flats, lines_of(@expenses_text))
+
+// The register has each line's text, so most keys in Flats change it. These two change far less
+// often, and what's worked out from them is kept until they do.
+live flats = @register.flats
+live flat_names = names_of(@flats)
+
+pub live ledger = Ledger(@flats, lines_of(@expenses_text))
 pub live bills = @ledger.bills()
-pub live accounts = Accounts(@register, lines_of(@accounts_text))
+pub live accounts = Accounts(@flat_names, lines_of(@accounts_text))
 
 pub live statements = draw_up(@bills, @accounts)
 

@@ -2,7 +2,7 @@ import json
 import test_tabs { BrowserTab, open_blank_tab }
 import ./accounts { Accounts }
 import ./example { example_sheet }
-import ./flat { Flat }
+import ./flat { Flat, names_of }
 import ./ledger { Ledger }
 import ./line { Line }
 import ./money { Amount, Rupees }
@@ -110,7 +110,7 @@ pub const march_accounts = """
 pub fn statements_of(sheet: Sheet) -> List<Statement> {
   register = read_register(lines_of(sheet.flats))
   bills = Ledger(register.flats, lines_of(sheet.expenses)).bills()
-  draw_up(bills, Accounts(register, lines_of(sheet.accounts)))
+  draw_up(bills, Accounts(names_of(register.flats), lines_of(sheet.accounts)))
 }
 
 pub fn with_accounts(accounts: Str) -> Sheet {

@@ -29,6 +29,14 @@ pub fn Flat.label(self) -> Text {
   if @household == "" { @name } else { "{@name} {@household}" }
 }
 
+pub fn names_of(flats: [Flat]) -> Set<Text> {
+  claim every name: Text {
+    result.has(name) == any flat in flats { flat.name == name }
+  }
+
+  Set.of(flats.map(flat => flat.name))
+}
+
 pub fn Flat.count(self, feature: Str) -> Extent { @features.get(feature) else 0 }
 
 pub fn Flat.measure(self, measure: Measure) -> Extent {

@@ -1,6 +1,7 @@
 // Closes a period, and writes the sheet that the next one starts from.
 import ./accounts { Accounts }
 import ./flagged_lines { flagged_lines }
+import ./flat { names_of }
 import ./ledger { Ledger }
 import ./money { in_figures, max_amount }
 import ./register { read_register }
@@ -56,7 +57,7 @@ data WorkedSheet { statements: List<Statement>, interest_line: Text?, flagged_co
 fn work_out(sheet: Sheet) -> WorkedSheet {
   register = read_register(lines_of(sheet.flats))
   ledger = Ledger(register.flats, lines_of(sheet.expenses))
-  accounts = Accounts(register, lines_of(sheet.accounts))
+  accounts = Accounts(names_of(register.flats), lines_of(sheet.accounts))
   WorkedSheet {
     statements: draw_up(ledger.bills(), accounts),
     interest_line: accounts.interest_line?.text,

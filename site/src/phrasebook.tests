@@ -1,6 +1,7 @@
 import ./accounts { Accounts }
 import ./example { example_sheet }
 import ./fixtures { flagged_numbers }
+import ./flat { names_of }
 import ./ledger { Ledger }
 import ./register { read_register }
 import ./sheet { lines_of }
@@ -15,6 +16,6 @@ test "every phrase in the phrasebook is understood" {
 }
 
 test "every line that the phrasebook shows for Accounts is understood" {
-  register = read_register(lines_of(example_sheet.flats))
-  expect flagged_numbers(Accounts(register, account_phrases.map(phrase => phrase.text)).lines) == []
+  names = names_of(read_register(lines_of(example_sheet.flats)).flats)
+  expect flagged_numbers(Accounts(names, account_phrases.map(phrase => phrase.text)).lines) == []
 }
