@@ -61,11 +61,12 @@ const lines = {
 // A flat that's left out changes no bill, and nor does a remark. So their keys cost the same.
 async function leftOutCostsNoMoreThanRemark(tab, wings, texts) {
   await tab.open(society(wings));
-  const [{ calls: remarkCalls }] = await typeLine(tab, "flats", "# ", "T");
   for (const text of texts) {
+    const [remark] = await typeLine(tab, "flats", "# ", "T");
     const typed = await typeLine(tab, "flats", "", text);
     for (const { line, calls } of typed.filter((key) => !key.wasAccepted && !key.isAccepted)) {
-      assert(calls <= remarkCalls * 1.05, `“${line}” took ${calls} calls, a remark ${remarkCalls}`);
+      const counts = `“${line}” took ${calls} calls, and a remark ${remark.calls}`;
+      assert(calls <= remark.calls * 1.01, counts); // The 1% is for the line itself, and its flag.
     }
   }
 }
