@@ -5,7 +5,7 @@ import ./attention { Section }
 import ./books
 import ./building { Building }
 import ./caption { Caption }
-import ./coloring { color_accounts, color_expenses, color_flats }
+import ./coloring { ColoredLine, color_accounts, color_expenses, color_flats }
 import ./editor { Editor }
 import ./letterhead_form { LetterheadForm }
 import ./phrasebook { Phrasebook }
@@ -55,21 +55,31 @@ table placeholder_of(part: Part) -> Str {
   :accounts => "Write what a flat owes or has paid, such as\nA-101 owes Rs 5,000\nA-102 paid Rs 1,500, cheque 104233"
 }
 
-view PartEditor(part: Part) {
-  live text = Text(books.sheet.text_of(part))
-  live cursor_line = attention.cursor_in(part)
-  live lines = match part {
-    :expenses => color_expenses(@text, books.ledger)
-    :flats => color_flats(@text, books.register)
-    :accounts => color_accounts(@text, books.accounts)
+// After a key, the page compares this with the last one, up to the first difference. The text shows
+// that at once, where the lines would have to be gone through.
+data ColoredPart { text: Text, lines: List<ColoredLine> }
+
+fn color_part(part: Part) -> ColoredPart {
+  text = books.sheet.text_of(part)
+  lines = match part {
+    :expenses => color_expenses(text, books.ledger)
+    :flats => color_flats(text, books.register)
+    :accounts => color_accounts(text, books.accounts)
   }
+
+  ColoredPart { text, lines }
+}
+
+view PartEditor(part: Part) {
+  live colored = color_part(part)
+  live cursor_line = attention.cursor_in(part)
 
   <Editor
     id={part.name}
     aria-label={label_of(part)}
     placeholder={placeholder_of(part)}
-    text={@text}
-    lines={@lines}
+    text={@colored.text}
+    lines={@colored.lines}
     cursor_line={@cursor_line}
     on.write={books.type_in(part, value)}
     on.blur={books.end_run(part)}

@@ -7,9 +7,11 @@ import ./reader { Mark, Reader, is_remark }
 // A line that's accepted has its flat's position in the register's `flats`.
 pub type FlatLine = Line<Size>
 
+// After a key, the page compares this with the last one, up to the first difference. That's in the
+// lines, so they come first.
 pub type Register {
-  pub readonly flats: List<Flat> = [],
   pub readonly lines: List<FlatLine> = [],
+  pub readonly flats: List<Flat> = [],
   pub readonly line_of_name: Map<Text, Int> = Map(),
 }
   // No flat is listed twice.
