@@ -343,6 +343,9 @@ spaces or taps it has. "Flats of at most 600 sq ft" isn't a cap, and says who pa
 - **Wings can be one list where two groups were meant,** if they're joined by "or" or just a comma,
   share one "wing", or have only an area on one side. "Floors 1 to 3 of wing A and B floors 1 to 4"
   leaves out wing B's 4th floor.
+- **Two wings are one list after "as per", even if each has words of its own.** "Lift ₹900 shared as
+  per shops in wing A and wing B ground floor flats" charges just the shops A-001 and A-002, ₹450
+  each. With "by" in place of "as per", it's flagged, and told to write "plus".
 - **A count that isn't lone is taken for a floor or a flat.** "B wing 4 floors" is just the 4th, as
   is "all 4 floor of wing B", and "the ground floor and 3 floors" leaves out the 1st and 2nd.
 - **A part of a rule may do nothing.** "Except floors 1 and 22" passes, though there's no 22nd. So

@@ -1,5 +1,5 @@
 // Lines that README.md gives as limits. Each is read with no flag, and may not be what was meant.
-import ./fixtures { charges, listed, statements_of, three_flats, with_accounts }
+import ./fixtures { charges, flag, listed, statements_of, three_flats, with_accounts }
 import ./money { Rupees }
 
 test "a sentence that may be misread is billed to the flats, and for the total, that it's read as" {
@@ -33,6 +33,13 @@ test "“and” and “plus” join whole groups, and a floor that isn't there d
     ("Lift ₹1,000 shared equally among wing B except the ground floor plus rented flats", 10),
   )
   expect charges(line).values() == List.filled(count, Rupees(100))
+}
+
+test "two wings that each have words of their own are one list after “as per”, but not after “by”" {
+  who = "shops in wing A and wing B ground floor flats"
+  billed = charges("Lift ₹900 shared as per {who}")
+  expect billed.keys() == ["A-001", "A-002"] and billed.values() == [450, 450]
+  expect flag("Lift ₹900 shared by {who}").starts_with("[wing A and wing B] Write “plus”")
 }
 
 test "a limit on area says who pays, even where it's put like a cap" {
