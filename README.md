@@ -145,6 +145,11 @@ checked as each is read.
   print command, and not its print dialog.
 - Which part an undo goes to, which text it brings back, and when it starts afresh are compared with
   a plain model in [books.tests](site/src/books.tests).
+- That the page keeps up with each edit is tested by [typing.tests](site/src/typing.tests), which
+  compares it with a page that has just been opened on the same text.
+- [typing_work.mjs](test/typing_work.mjs) counts the calls that each key takes. It tests that a key
+  has another part read again only if it's on a listed flat's line, and that with up to 1,280 flats,
+  a key of a flat that's still left out costs what a remark's does. No test measures time.
 
 ## Rules that must always hold
 
@@ -161,6 +166,8 @@ checked as each is read.
    exactly its closing balance.
 9. A flat's printed bill never holds another household's name, charges or balance, seen or unseen.
    The one exception is a flat or a name that you wrote in a sentence, which each charge quotes.
+10. After every key, the lines, the flags, the strip, the bills and the spreadsheet show what's now
+    written.
 
 The sections below give the other rules, for each part of the page. Their **limits** are things that
 get no flag or warning, and any figures in them are for the example society.
